@@ -5,18 +5,18 @@ import ./households { Household }
 // The giver pays for a favor at the hour `bought`, and carries it round at the hour `brought`.
 pub table Favor | giver: Household | receiver: Household | loaves: Size | bought: Hour
     | brought: Hour {
-  supper   | :brandl | :havel  | 3 | 53 | 150
-  medicine | :brandl | :tull   | 4 | 37 | 128
+  supper   | :brandl | :havel  | 3 | 53 | 154
+  medicine | :brandl | :tull   | 3 | 37 | 154
   lesson   | :brandl | :gorse  | 1 | 9  | 158
-  goose    | :brandl | :sabo   | 4 | 85 | 140
-  bread    | :lenz   | :brandl | 3 | 3  | 154
-  soup     | :tull   | :brandl | 4 | 8  | 88
-  coal     | :gorse  | :brandl | 5 | 5  | 111
-  potatoes | :sabo   | :brandl | 3 | 7  | 136
-  tea      | :havel  | :brandl | 1 | 1  | 80
-  broth    | :tull   | :havel  | 3 | 26 | 120
-  rolls    | :lenz   | :havel  | 4 | 30 | 90
-  kindling | :gorse  | :sabo   | 3 | 28 | 118
+  goose    | :brandl | :sabo   | 4 | 85 | 146
+  bread    | :lenz   | :brandl | 3 | 3  | 155
+  soup     | :tull   | :brandl | 4 | 8  | 93
+  coal     | :gorse  | :brandl | 5 | 5  | 114
+  potatoes | :sabo   | :brandl | 3 | 7  | 139
+  tea      | :havel  | :brandl | 1 | 1  | 83
+  broth    | :tull   | :havel  | 3 | 26 | 148
+  rolls    | :lenz   | :havel  | 4 | 30 | 122
+  kindling | :gorse  | :sabo   | 3 | 28 | 154
   washing  | :sabo   | :lenz   | 2 | 24 | 146
 }
 
