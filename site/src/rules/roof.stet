@@ -90,3 +90,30 @@ pub fn Roof.reach(self) -> Hour {
 pub fn Roof.notch_for(self, purpose: Purpose) -> Notch? {
   @notches.first_where(notch => notch.purchase.purpose == purpose)
 }
+
+spec fn is_no_later(sooner: [Purchase], later: [Purchase]) -> Bool {
+  sooner.size == later.size and every i in 0..sooner.size {
+    sooner[i].loaves == later[i].loaves and sooner[i].hour <= later[i].hour
+  }
+}
+
+proof fn sooner_costs_no_more(prices: Prices, sooner: [Purchase], later: [Purchase]) {
+  require is_no_later(sooner, later)
+  claim bill(sooner, prices) <= bill(later, prices)
+
+  if sooner.size > 0 { sooner_costs_no_more(prices, sooner[1..], later[1..]) }
+}
+
+// Buying the same things earlier never leaves a household with less money on Friday.
+pub proof fn sooner_leaves_no_less(
+  wage: Amount,
+  prices: Prices,
+  sooner: [Purchase],
+  later: [Purchase],
+) {
+  require is_no_later(sooner, later)
+  claim Roof(wage, prices, sooner).friday.notes.saved
+    >= Roof(wage, prices, later).friday.notes.saved
+
+  sooner_costs_no_more(prices, sooner, later)
+}

@@ -26,3 +26,20 @@ pub fn Tally.spoil(self, amount: Amount) -> Tally {
 
   Tally { ..self, spoiled: @spoiled + amount, saved: @saved - amount }
 }
+
+pub fn total(tallies: [Tally]) -> Tally {
+  claim result.wage == tallies.sum(it => it.wage) and result.spent == tallies.sum(it => it.spent)
+  claim result.saved == tallies.sum(it => it.saved)
+
+  var sum = Tally(0)
+  for tally in tallies {
+    sum = Tally {
+      wage: sum.wage + tally.wage,
+      spent: sum.spent + tally.spent,
+      saved: sum.saved + tally.saved,
+      spoiled: sum.spoiled + tally.spoiled,
+    }
+  }
+
+  sum
+}

@@ -28,21 +28,22 @@ pub type Cover = roof | awning(Favor) | rain
 pub type Week { pub readonly index: WeekIndex, roofs: List<Roof> }
   claim @roofs.size == Household.all.size
 
-pub fn Week.new(index: WeekIndex) -> Week {
+// `moves` has a new hour for any of the Brandls' errands that should be run earlier than it was.
+pub fn Week.new(index: WeekIndex, moves: Map<Errand, Hour> = Map()) -> Week {
   prices = records.prices(index)
   roofs = Household.all.map(household => {
-    purchases = shopping(household, index) + favors_from(household, index)
+    purchases = shopping(household, index, moves) + favors_from(household, index)
     Roof(records.wage(household, index), prices, purchases)
   })
 
   Week { index, roofs }
 }
 
-fn shopping(household: Household, week: WeekIndex) -> List<Purchase> {
+fn shopping(household: Household, week: WeekIndex, moves: Map<Errand, Hour>) -> List<Purchase> {
   if household == :brandl {
     Errand.all.map(errand => Purchase {
       purpose: :errand(errand),
-      hour: errand.hour_in(week),
+      hour: moves.get(errand) else errand.hour_in(week),
       loaves: errand.loaves,
     })
   } else {

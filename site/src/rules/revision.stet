@@ -1,0 +1,68 @@
+// A week as it happened, beside the same week with some of the Brandls' errands run earlier.
+import ../town/errands { Errand }
+import ./calendar { Hour, WeekIndex }
+import ./roof { Notch }
+import ./tally { Unit }
+import ./week { Week }
+
+pub type Revision {
+  pub readonly recorded: Week,
+  pub readonly redrawn: Week,
+  pub readonly moves: Map<Errand, Hour>,
+}
+  // Only what was really bought can be moved, and only to an earlier hour.
+  claim every errand, hour in @moves {
+    was_bought(errand, @recorded) and hour < errand.hour_in(@recorded.index)
+  }
+
+fn notch_of(errand: Errand, week: Week) -> Notch {
+  week.roof(:brandl).notch_for(:errand(errand)) else panic("every errand is on each week's list")
+}
+
+fn was_bought(errand: Errand, week: Week) -> Bool {
+  week.roof(:brandl).notch_for(:errand(errand)) is some(notch) and notch.is_paid_in_full()
+}
+
+pub fn Revision.new(index: WeekIndex) -> Revision {
+  recorded = Week(index)
+  Revision { recorded, redrawn: recorded, moves: Map() }
+}
+
+pub fn Revision.can_move(self, errand: Errand) -> Bool { was_bought(errand, @recorded) }
+
+pub fn Revision.recorded_hour(self, errand: Errand) -> Hour { errand.hour_in(@recorded.index) }
+
+pub fn Revision.hour(self, errand: Errand) -> Hour {
+  @moves.get(errand) else @recorded_hour(errand)
+}
+
+// The errand stops at payday if `wanted` is too early, and at its recorded hour if it's too late.
+pub fn Revision.move(edit self, errand: Errand, wanted: Int) {
+  claim identical(@recorded, old @recorded)
+
+  hour = wanted.clamp(0, @recorded_hour(errand))
+  if not @can_move(errand) or hour == @hour(errand) { return }
+  if hour == @recorded_hour(errand) {
+    _ = @moves.swap_remove(errand)
+  } else {
+    @moves[errand] = hour
+  }
+
+  @redrawn = Week(@recorded.index, moves: @moves)
+}
+
+// In bread, what no longer spoils. In banknotes, how much less the moved errands cost.
+pub fn Revision.saving(self, unit: Unit) -> Int {
+  match unit {
+    :bread => spoiled(@recorded) - spoiled(@redrawn)
+    :banknotes => @moves.keys().sum(errand => {
+      notch_of(errand, @recorded).depth(unit) - notch_of(errand, @redrawn).depth(unit)
+    })
+  }
+}
+
+fn spoiled(week: Week) -> Int { week.roof(:brandl).friday.bread.spoiled }
+
+pub fn Revision.hours_gained(self) -> Int {
+  @redrawn.roof(:brandl).reach() - @recorded.roof(:brandl).reach()
+}

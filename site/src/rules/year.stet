@@ -1,0 +1,38 @@
+// The weeks added together.
+import ../town/households { Household }
+import ./purse { Purse }
+import ./tally { Tally, Unit }
+import ./week { Week }
+
+// What's left on a Friday goes into the thrift club, which is locked until New Year. It goes on
+// spoiling there, so the year counts it at the closing price and not at its own week's.
+pub fn tally_for(weeks: [Week], household: Household, unit: Unit) -> Tally {
+  purses = fridays(weeks, household)
+  closing_price = purses.map(purse => purse.price).max() else return Tally(0)
+  tally.total(purses.map(purse => purse.at_price(closing_price).tally(unit)))
+}
+
+// What was left on each Friday, at what it was worth then.
+pub fn put_by(weeks: [Week], household: Household, unit: Unit) -> Int {
+  fridays(weeks, household).sum(purse => purse.tally(unit).saved)
+}
+
+fn fridays(weeks: [Week], household: Household) -> List<Purse> {
+  weeks.map(week => week.roof(household).friday)
+}
+
+// All that one household gave another.
+pub data Bond { giver: Household, receiver: Household, weeks: Int, amount: Int }
+
+pub fn bonds(weeks: [Week], unit: Unit) -> List<Bond> {
+  var found = Map<(Household, Household), Bond>()
+  for awning in weeks.flat_map(week => week.awnings()) {
+    (giver, receiver) = (awning.favor.giver, awning.favor.receiver)
+    edit bond =
+      found.get_or_insert((giver, receiver), Bond { giver, receiver, weeks: 0, amount: 0 })
+    bond.weeks += 1
+    bond.amount += awning.notch.depth(unit)
+  }
+
+  found.values()
+}
