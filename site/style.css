@@ -26,15 +26,104 @@ body {
     linear-gradient(90deg, #ffffff07 1px, transparent 0) 0 0 / 20px 20px,
     radial-gradient(ellipse at 40% 40%, #17457f, var(--paper) 55%, var(--deep));
   min-height: 100dvh;
+  padding: 12px;
 }
 
-h1 {
-  margin: 0;
-  font-size: 1.9rem;
+button {
+  border: 1px solid var(--soft);
+  background: var(--deep);
+  color: var(--ink);
+  box-shadow: none;
 }
 
-hgroup p {
+button:hover:enabled {
+  background: #27589a;
+}
+
+button[aria-pressed="true"]:enabled {
+  background: var(--ink);
+  color: var(--deep);
+}
+
+:focus-visible {
+  outline: 2px solid var(--pencil);
+  outline-offset: 2px;
+}
+
+/* Everything in a drawing is a line in the current color, unless it says otherwise. */
+.drawing {
+  display: block;
+  width: 100%;
+  height: 100%;
+  overflow: visible;
+  fill: none;
+  stroke: currentColor;
+  stroke-width: 1.4;
+  stroke-linecap: round;
+  stroke-linejoin: round;
+  -webkit-user-select: none;
+  user-select: none;
+}
+
+:where(.drawing text) {
+  fill: currentColor;
+  stroke: none;
+  font-size: 12px;
+  letter-spacing: 0.06em;
+  text-transform: uppercase;
+}
+
+.centered {
+  text-anchor: middle;
+}
+
+.panel {
+  position: relative;
+  display: flex;
+  flex-direction: column;
+  gap: 8px;
+  padding: 12px 16px;
+  font-size: 0.82rem;
+}
+
+.panel + .panel {
+  border-top: 1px solid var(--faint);
+}
+
+.panel h2 {
   margin: 0;
   color: var(--soft);
-  font-size: 0.75rem;
+  font-size: 0.78rem;
+  font-weight: bold;
+  letter-spacing: 0;
+}
+
+.panel p {
+  margin: 0;
+  line-height: 1.4;
+}
+
+/* The parts of a wage have the same colors wherever they appear. */
+.tone-spent {
+  color: var(--soft);
+}
+
+.tone-spoiled {
+  color: var(--spoil);
+}
+
+.swatch {
+  display: inline-block;
+  width: 16px;
+  height: 10px;
+  margin-right: 8px;
+  border: 1px solid;
+}
+
+.swatch-saved {
+  background: repeating-linear-gradient(135deg, #e6f0ff 0 3px, #7fa3d3 0 4px);
+}
+
+.swatch-spoiled {
+  background: radial-gradient(var(--spoil) 1px, transparent 1.3px) 0 0 / 4px 4px;
 }

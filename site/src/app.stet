@@ -1,12 +1,20 @@
 import ./drawing/lettering { Writing }
+import ./drawing/week_drawing { WeekDrawing }
+import ./panels/account { Account }
+import ./panels/ruler { Ruler }
 
 view Page() {
-  <main class="sheet">
+  <main class="blueprint dark">
     <header>
       <hgroup>
         <h1><Writing text="A Roof Until Friday"/></h1>
-        <p>"The Brandls’ year of runaway prices · Tallow Lane, Varnow"</p>
+        <p>
+          "One family’s year of runaway prices. Each wage is a roof, as thick as what it will still buy."
+        </p>
       </hgroup>
     </header>
+    <div class="stage"><WeekDrawing/></div>
+    <aside><Account/></aside>
+    <Ruler/>
   </main>
 }

@@ -1,7 +1,43 @@
 import test_tabs { css, open_tab }
+import ./reading { account, corners, thickness, x_of }
 
 with test_tabs
 
 test "the handwritten title can be read as text" {
   expect open_tab("/").texts(css("h1")) == ["A Roof Until Friday"]
+}
+
+test "October's roof is as thick as what's left, and ends on Monday" {
+  tab = open_tab("/")
+  expect tab.texts(css("#date")) == ["Week 41 12 October"]
+  expect account(tab) == ["28.7", "0.0", "7.5", "36.2"]
+  expect tab.texts(css(".dimension .amount")) == ["36.2", "28.7", "0.0", "7.5"]
+  expect thickness(tab, "#roof", x_of(0.0)).is_near(36.2 * 3.2, 0.11)
+  expect thickness(tab, "#roof", x_of(36.0)).is_near(13.9 * 3.2, 0.11)
+  expect thickness(tab, "#week > .spoiled", x_of(36.0)).is_near(5.3 * 3.2, 0.11)
+  expect corners(tab, "#roof").all(it => it.0 <= x_of(77.0))
+  expect thickness(tab, "#roof", x_of(77.0)) > 0.0
+}
+
+test "January's roof reaches the far wall" {
+  tab = open_tab("/")
+  tab.type("Week", "1")
+  expect account(tab) == ["46.0", "11.1", "0.6", "57.7"]
+  expect thickness(tab, "#roof", x_of(168.0)).is_near(11.1 * 3.2, 0.11)
+}
+
+test "the weeks can be stepped through, as far as the year's ends" {
+  tab = open_tab("/")
+  tab.type("Week", "2")
+  tab.click("Previous week")
+  expect tab.texts(css("#date")) == ["Week 1 5 January"] and tab.is_disabled("Previous week")
+  tab.type("Week", "51")
+  tab.click("Next week")
+  expect tab.texts(css("#date")) == ["Week 52 28 December"] and tab.is_disabled("Next week")
+}
+
+test "a week's bar shows its hours under the roof and under awnings" {
+  tab = open_tab("/")
+  expect tab.attribute(css(".current .roofed"), "style") == "height: 45.8%;"
+  expect tab.attribute(css(".current .helped"), "style") == "height: 35.7%;"
 }

@@ -1,0 +1,36 @@
+// The sum beside the drawing, which shows that the parts add up to the wage.
+import ../desk
+import ../rules/tally { Tally }
+import ../story/figures
+
+pub view Account() {
+  <section id="account" class="panel" aria-label="Account">
+    <h2>"The Brandls, by next payday"</h2>
+    <Sum tally={desk.roof.friday.tally(desk.unit)}/>
+  </section>
+}
+
+view Sum(tally: Tally) {
+  live parts = [("spent", tally.spent), ("saved", tally.saved), ("spoiled", tally.spoiled)]
+
+  <div class="bar" aria-hidden="true">
+    for (name, amount) in @parts key name {
+      <span
+        class="swatch-{name}"
+        style.width="{100.0 * F64(amount) / F64(max(tally.wage, 1))}%"
+      ></span>
+    }
+  </div>
+  <dl>
+    for (name, amount) in @parts key name {
+      <div class="tone-{name}">
+        <dt><span class="swatch swatch-{name}"></span>{name}</dt>
+        <dd>{figures.number(amount, desk.unit)}</dd>
+      </div>
+    }
+    <div class="total">
+      <dt>"wage, {figures.noun(desk.unit)}"</dt>
+      <dd>{figures.number(tally.wage, desk.unit)}</dd>
+    </div>
+  </dl>
+}

@@ -1,0 +1,85 @@
+.ruler {
+  grid-area: ruler;
+  display: flex;
+  flex-wrap: wrap;
+  align-items: center;
+  gap: 10px 20px;
+  padding: 10px 16px 6px;
+  border-top: 1px solid var(--soft);
+}
+
+.steps {
+  display: flex;
+  align-items: center;
+  gap: 6px;
+}
+
+#date {
+  width: 13ch;
+  margin: 0;
+  font-weight: bold;
+  line-height: 1.25;
+  text-align: center;
+}
+
+small {
+  display: block;
+  color: var(--soft);
+  font-size: 0.72rem;
+  font-weight: normal;
+}
+
+.weeks {
+  position: relative;
+  flex: 1 1 320px;
+  display: flex;
+  gap: 0.35%;
+  padding-bottom: 18px;
+}
+
+.weeks:has(:focus-visible) {
+  outline: 2px solid var(--pencil);
+  outline-offset: 4px;
+}
+
+.week {
+  position: relative;
+  flex: 1;
+  display: flex;
+  flex-direction: column-reverse;
+  height: 34px;
+  background: repeating-linear-gradient(var(--soft) 0 3px, transparent 0 5px) center / 1px no-repeat;
+}
+
+.week small {
+  position: absolute;
+  top: calc(100% + 3px);
+}
+
+.roofed {
+  background: #7fa3d3;
+}
+
+.helped {
+  background: var(--pencil);
+}
+
+.current {
+  outline: 1.5px solid var(--ink);
+  outline-offset: 1px;
+}
+
+.current .roofed {
+  background: white;
+}
+
+/* The slider lies unseen over the bars, and gives them its dragging and its keys. */
+input {
+  position: absolute;
+  inset: 0;
+  width: 100%;
+  height: 100%;
+  margin: 0;
+  opacity: 0;
+  cursor: pointer;
+}

@@ -1,0 +1,23 @@
+// Helpers that read figures and shapes back from the page.
+import test_tabs { BrowserTab, css }
+
+// Spent, saved, spoiled and the wage.
+pub fn account(tab: BrowserTab) -> List<Text> { tab.texts(css("#account dd")) }
+
+// The corners of a path that's made of straight lines.
+pub fn corners(tab: BrowserTab, selector: Str) -> List<(F64, F64)> {
+  path = tab.attribute(css(selector), "d") else panic("{selector} isn't a path")
+  path.replace("M", "").replace("Z", "").split('L').list().map(corner => {
+    (x, some(y)) = corner.cut(' ') else panic("{corner} isn't a point")
+    (x.to_float() else panic("bad x"), y.to_float() else panic("bad y"))
+  })
+}
+
+// How thick a shape is, at an x where it has corners.
+pub fn thickness(tab: BrowserTab, selector: Str, x: F64) -> F64 {
+  heights = corners(tab, selector).filter(it => it.0.is_near(x, 0.06)).map(it => it.1)
+  (heights.max() else panic("no corner at {x}")) - (heights.min() else 0.0)
+}
+
+// Where an hour is in the week's drawing.
+pub fn x_of(hour: F64) -> F64 { 136.0 + 4.5 * hour }
