@@ -73,6 +73,25 @@ button[aria-pressed="true"]:enabled {
   text-transform: uppercase;
 }
 
+.solid {
+  fill: #1a4884;
+}
+
+.fine {
+  stroke-width: 0.8;
+}
+
+.scenery {
+  color: var(--soft);
+  stroke: #8fb1de;
+  stroke-width: 1.1;
+}
+
+.sign {
+  font-size: 11px;
+  letter-spacing: 0;
+}
+
 .centered {
   text-anchor: middle;
 }

@@ -41,3 +41,18 @@ test "a week's bar shows its hours under the roof and under awnings" {
   expect tab.attribute(css(".current .roofed"), "style") == "height: 45.8%;"
   expect tab.attribute(css(".current .helped"), "style") == "height: 35.7%;"
 }
+
+test "rain reaches the floor in just the hours that nothing covers" {
+  tab = open_tab("/")
+  gaps = [(77, 93), (109, 114), (134, 139), (151, 155), (167, 168)]
+  wet_hours = gaps.flat_map(((from, to)) => List.filled_by(to - from, i => from + i))
+  streaks = (tab.attribute(css("#rain"), "d") else "").split('M').list()[1..]
+  expect streaks.size == wet_hours.size
+  for i, streak in streaks {
+    expect streak.starts_with("{x_of(F64(wet_hours[i]) + 0.5).to_fixed(1)} ")
+    expect streak.ends_with("V452.0")
+  }
+
+  tab.type("Week", "1")
+  expect tab.attribute(css("#rain"), "d") == ""
+}

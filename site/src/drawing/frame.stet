@@ -29,6 +29,8 @@ pub fn Frame.rafter(self, hour: Int) -> F64 {
   @eaves - @pitch * (1.0 - from_ridge)
 }
 
+pub fn Frame.awning_top(self) -> F64 { @eaves + (@floor - @eaves) * 0.26 }
+
 // A point of a path, at a height above the rafters.
 pub fn Frame.above(self, hour: Int, height: F64) -> Text { point(@x(hour), @rafter(hour) - height) }
 

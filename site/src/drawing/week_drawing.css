@@ -8,3 +8,8 @@
   color: var(--soft);
   stroke-width: 0.8;
 }
+
+.lamplight {
+  fill: #9cc6ff1f;
+  stroke: none;
+}

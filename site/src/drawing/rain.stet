@@ -1,0 +1,45 @@
+// Rain falls on each hour that has no roof, and stops at an awning or at the floor.
+import ../rules/week { Cover }
+import ./frame { Frame, point }
+
+// Each streak starts at its own height, so that the drops don't fall in rows.
+fn streak(frame: Frame, hour: Int, from: F64, to: F64) -> Text {
+  stagger = F64(hour * hour * 7 % 23) * frame.width / 500.0
+  "M{point(frame.x(hour) + frame.hour_width() / 2.0, min(from + stagger, to))}V{to.to_fixed(1)}"
+}
+
+// A streak for each `step`th hour in which nothing is in the way, from `sky` down to the floor.
+pub fn indoors(frame: Frame, covers: [Cover], sky: F64, step: Int = 1) -> Text {
+  var path = ""
+  for hour, cover in covers {
+    if cover is :rain and hour % step == step / 2 { path += streak(frame, hour, sky, frame.floor) }
+  }
+
+  path
+}
+
+fn on_awnings(frame: Frame, covers: [Cover]) -> Text {
+  var path = ""
+  for hour, cover in covers {
+    if cover is :awning(_) { path += streak(frame, hour, 0.0, frame.awning_top()) }
+  }
+
+  path
+}
+
+pub view Rain(frame: Frame, covers: [Cover]) {
+  <linearGradient
+    id="rainfall"
+    gradientUnits="userSpaceOnUse"
+    x1="0"
+    x2="0"
+    y1="0"
+    y2={frame.floor}
+  >
+    <stop offset="0" stop-color="white" stop-opacity="0.05"/>
+    <stop offset="0.4" stop-color="white" stop-opacity="0.4"/>
+    <stop offset="0.8" stop-color="white" stop-opacity="0.95"/>
+  </linearGradient>
+  <path class="rain" d={on_awnings(frame, covers)}/>
+  <path id="rain" class="rain" d={indoors(frame, covers, 0.0)}/>
+}
