@@ -56,3 +56,18 @@ test "rain reaches the floor in just the hours that nothing covers" {
   tab.type("Week", "1")
   expect tab.attribute(css("#rain"), "d") == ""
 }
+
+test "each awning is as long as its gift, which is missing from the giver's roof" {
+  tab = open_tab("/")
+  expect tab.count(css(".awning")) == 4
+  expect tab.attribute(css("#awning-coal"), "transform") == "translate(649.0 292.2)"
+  expect tab.attribute(css("#awning-coal .dry"), "width") == "90"
+
+  // Mr Gorse's cottage is 120 wide and starts at 440, and he pays for the coal at hour 5.
+  expect thickness(tab, "#neighbor-gorse .piece-coal", 443.6).is_near(50.0 * 0.075, 0.11)
+  line = tab.attribute(css("#gift-coal .thread"), "d") else ""
+  expect line.starts_with("M443.6 ") and line.ends_with(" {x_of(124.0).to_fixed(1)} 455.0")
+
+  tab.type("Week", "1")
+  expect tab.count(css(".awning, .gift, .shelter, .gift-line")) == 0
+}

@@ -1,18 +1,18 @@
 .rain {
   stroke: url(#rainfall);
-  stroke-width: 0.8;
-  stroke-dasharray: 9 11 4 16;
+  stroke-width: 0.65;
+  stroke-dasharray: 15 13 7 21;
   pointer-events: none;
 }
 
 @media (prefers-reduced-motion: no-preference) {
   .rain {
-    animation: fall 0.6s linear infinite;
+    animation: fall 0.7s linear infinite;
   }
 }
 
 @keyframes fall {
   to {
-    stroke-dashoffset: -40;
+    stroke-dashoffset: -56;
   }
 }

@@ -38,3 +38,9 @@
   font-size: 15px;
   font-weight: bold;
 }
+
+.gift {
+  fill: var(--pencil);
+  stroke: none;
+  pointer-events: none;
+}

@@ -27,6 +27,9 @@ pub view LargeRoof(section: Section) {
   for notch in desk.roof.notches key notch.purchase.purpose {
     if notch.depth(:banknotes) == 0 { continue }
     <path class="spent" d={section.strip(notch)}/>
+    if notch.purchase.purpose is :favor(_) {
+      <path class="gift" d={section.strip(notch, hours: 8)}/>
+    }
   }
   <path class="wage" d={section.frame.gable(height: section.layers(desk.roof.payday).wage())}/>
   <path class="wage" d={section.frame.gable()}/>

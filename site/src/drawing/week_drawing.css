@@ -13,3 +13,10 @@
   fill: #9cc6ff1f;
   stroke: none;
 }
+
+/* A halo keeps the gifts' lines from running through the letters. */
+.days text {
+  stroke: var(--paper);
+  stroke-width: 5;
+  paint-order: stroke;
+}

@@ -3,9 +3,11 @@ import ../desk
 import ../rules/calendar
 import ../story/figures
 import ../town/seasons { season_of }
+import ./awnings { LargeAwning }
 import ./frame { Frame }
 import ./kitchen { Kitchen }
 import ./layout { house }
+import ./neighbors
 import ./outdoors
 import ./rain { Rain }
 import ./roofs
@@ -22,9 +24,14 @@ pub view WeekDrawing() {
     aria-label="The Brandls’ roof, which {figures.reach_text(desk.roof.reach())}"
   >
     <roofs.Hatching/>
+    <neighbors.Neighbors house={house}/>
+    <neighbors.Gifts house={house}/>
     <Lamplight frame={house}/>
-    <Kitchen frame={house}/>
     <Rain frame={house} covers={desk.week.covers(:brandl)}/>
+    for awning in desk.week.awnings_over(:brandl) key awning.favor {
+      <LargeAwning awning={awning} frame={house}/>
+    }
+    <Kitchen frame={house}/>
     <path class="walls" d={house.walls()}/>
     <roofs.LargeRoof section={@section}/>
     <Days frame={house}/>

@@ -1,0 +1,41 @@
+.awning {
+  color: var(--pencil);
+}
+
+.dry {
+  fill: #ffdf7e12;
+  stroke: none;
+  pointer-events: none;
+}
+
+.canvas {
+  fill: #ffdf7e22;
+}
+
+.stripes {
+  stroke-width: 1.1;
+  opacity: 0.8;
+}
+
+@media (prefers-reduced-motion: no-preference) {
+  .awning {
+    animation: appear 0.5s;
+  }
+
+  .canvas {
+    stroke-dasharray: 1;
+    animation: sketch 0.9s ease-out;
+  }
+}
+
+@keyframes appear {
+  from {
+    opacity: 0;
+  }
+}
+
+@keyframes sketch {
+  from {
+    stroke-dashoffset: 1;
+  }
+}

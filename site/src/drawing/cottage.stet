@@ -1,0 +1,58 @@
+// Any household's week, drawn small.
+import ../rules/week { Week }
+import ../town/households { Household }
+import ./frame { Frame, point }
+import ./rain
+import ./section { Section }
+
+// A gift is marked for this long after its notch, so that it can be seen at a small size.
+const gift_hours = 36
+
+pub view Cottage(week: Week, household: Household, frame: Frame) {
+  live section = Section(week.roof(household), frame)
+  live rain_step = (3.0 / frame.hour_width()).ceil().to_int_clamped(1, 24)
+  live rainfall =
+    rain.indoors(frame, week.covers(household), frame.eaves - frame.pitch * 2.0, step: @rain_step)
+  live awnings = week.awnings()
+
+  <path class="solid room" d={frame.room()}/>
+  <path d={frame.walls()}/>
+  <path class="fittings" d={door_and_window(frame)}/>
+  <path class="drizzle" d={@rainfall}/>
+  <path class="spoiled" d={@section.spoiled()}/>
+  <path class="saved" d={@section.saved()}/>
+  for awning in @awnings key awning.favor {
+    if awning.favor.giver == household {
+      <path
+        class="gift piece-{awning.favor.name}"
+        d={@section.strip(awning.notch, hours: gift_hours)}
+      />
+    } else if awning.favor.receiver == household {
+      <path
+        class="shelter"
+        d="M{point(frame.x(awning.from()), frame.awning_top())}L{point(frame.x(awning.until()), frame.awning_top())}"
+      />
+    }
+  }
+}
+
+fn door_and_window(frame: Frame) -> Text {
+  size = min(frame.width / 5.0, 10.0)
+  door = "M{point(frame.left + size * 0.7, frame.floor)}v{-2.0 * size}h{size}v{2.0 * size}"
+  window = "M{point(frame.left + size * 0.7, frame.eaves + size * 0.6)}h{size}v{size}h{-size}zm{size / 2.0} 0v{size}"
+  door + window
+}
+
+// A line from the roof that a gift came out of, to an arrowhead where it arrived.
+pub view Thread(from: (F64, F64), to: (F64, F64)) {
+  (x, y) = to
+  middle = (from.1 + y) / 2.0
+  barb = if y > from.1 { -5.0 } else { 5.0 }
+
+  <circle class="knot" cx={from.0} cy={from.1} r="1.8"/>
+  <path
+    class="thread"
+    d="M{point(from.0, from.1)}C{point(from.0, middle)} {point(x, middle)} {point(x, y)}"
+  />
+  <path d="M{point(x - 2.5, y + barb)}L{point(x, y)}L{point(x + 2.5, y + barb)}"/>
+}

@@ -1,0 +1,17 @@
+.trade {
+  color: var(--soft);
+  font-size: 11px;
+  letter-spacing: 0;
+  text-transform: none;
+}
+
+.gift-line {
+  color: var(--pencil);
+  stroke-width: 1;
+  opacity: 0.65;
+  pointer-events: none;
+}
+
+.between {
+  stroke-dasharray: 1 5;
+}

@@ -1,0 +1,70 @@
+// The neighbors' roofs in the same week, with a line for each gift.
+import ../desk
+import ../rules/week { Awning }
+import ../town/households { Household, neighbors }
+import ./cottage { Cottage, Thread }
+import ./frame { Frame, point }
+import ./layout
+
+// The cottages stand in a row below the Brandls' house.
+fn frame_for(neighbor: Household, house: Frame) -> Frame {
+  lot = layout.width / F64(neighbors.size)
+  Frame {
+    left: lot * (F64(neighbor.place()) + 0.2),
+    width: lot * 0.6,
+    eaves: house.floor + 112.0,
+    pitch: 9.0,
+    floor: house.floor + 152.0,
+    slice_thickness: 0.075,
+  }
+}
+
+pub view Neighbors(house: Frame) {
+  for neighbor in neighbors {
+    frame = frame_for(neighbor, house)
+    <g id="neighbor-{neighbor.name}">
+      <Cottage week={desk.week} household={neighbor} frame={frame}/>
+      <Nameplate household={neighbor} frame={frame}/>
+    </g>
+  }
+}
+
+pub view Nameplate(household: Household, frame: Frame) {
+  <text class="centered" x={frame.middle()} y={frame.floor + 16.0}>{household.title}</text>
+  <text class="centered trade" x={frame.middle()} y={frame.floor + 30.0}>{household.trade}</text>
+}
+
+pub view Gifts(house: Frame) {
+  for awning in desk.week.awnings() key awning.favor {
+    <g id="gift-{awning.favor.name}" class="gift-line"><Gift awning={awning} house={house}/></g>
+  }
+}
+
+// A line meets the Brandls' house at its floor, below the hour of the notch or the awning.
+view Gift(awning: Awning, house: Frame) {
+  favor = awning.favor
+  landing = (awning.from() + awning.until()) / 2
+
+  if favor.giver == :brandl {
+    to = frame_for(favor.receiver, house)
+    <Thread
+      from={(house.x(favor.bought), house.floor)}
+      to={(to.x(landing), to.awning_top() - 4.0)}
+    />
+  } else {
+    from = frame_for(favor.giver, house)
+    (x, y) = (
+      from.x(favor.bought),
+      from.rafter(favor.bought) - F64(awning.notch.before.bread.saved) * from.slice_thickness,
+    )
+    if favor.receiver == :brandl {
+      <Thread from={(x, y)} to={(house.x(landing), house.floor + 3.0)}/>
+    } else {
+      to = frame_for(favor.receiver, house)
+      <path
+        class="between"
+        d="M{point(x, y)}C{point(x, y - 30.0)} {point(to.x(landing), y - 50.0)} {point(to.x(landing), to.awning_top())}"
+      />
+    }
+  }
+}
