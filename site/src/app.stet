@@ -1,6 +1,7 @@
 import ./drawing/lettering { Writing }
 import ./drawing/week_drawing { WeekDrawing }
 import ./panels/account { Account }
+import ./panels/margin { Margin }
 import ./panels/ruler { Ruler }
 
 view Page() {
@@ -14,7 +15,7 @@ view Page() {
       </hgroup>
     </header>
     <div class="stage"><WeekDrawing/></div>
-    <aside><Account/></aside>
+    <aside><Margin/><Account/></aside>
     <Ruler/>
   </main>
 }

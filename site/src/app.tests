@@ -1,5 +1,5 @@
 import test_tabs { css, open_tab }
-import ./reading { account, corners, thickness, x_of }
+import ./reading { account, corners, facts, heading, thickness, x_of }
 
 with test_tabs
 
@@ -70,4 +70,15 @@ test "each awning is as long as its gift, which is missing from the giver's roof
 
   tab.type("Week", "1")
   expect tab.count(css(".awning, .gift, .shelter, .gift-line")) == 0
+}
+
+test "the margin has the week's diary and its figures" {
+  tab = open_tab("/")
+  expect heading(tab) == "Ilka Brandl’s diary, 12 October"
+  expect tab.has_text(css("#story"), "Paid on Friday, penniless on Monday.")
+  expect facts(tab)
+    == "A loaf goes from 6,850,000 to 18,500,000 drells. "
+      + "The roof ends Monday 5 pm, 91 hours short. Neighbors cover 60 of them."
+  tab.type("Week", "52")
+  expect facts(tab) == "A loaf stays at 51,900,000,000 drells. The roof holds until payday."
 }

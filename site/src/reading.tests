@@ -21,3 +21,7 @@ pub fn thickness(tab: BrowserTab, selector: Str, x: F64) -> F64 {
 
 // Where an hour is in the week's drawing.
 pub fn x_of(hour: F64) -> F64 { 136.0 + 4.5 * hour }
+
+pub fn heading(tab: BrowserTab) -> Text { tab.texts(css("#story h2")).join("") }
+
+pub fn facts(tab: BrowserTab) -> Text { tab.texts(css("#story blockquote + p")).join("") }

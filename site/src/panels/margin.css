@@ -1,0 +1,11 @@
+#story {
+  flex: 1 0 auto;
+}
+
+blockquote {
+  margin: 0;
+  padding: 0;
+  border: 0;
+  color: var(--pencil);
+  font-size: clamp(1.15rem, 1.45vw, 1.6rem);
+}
