@@ -73,6 +73,28 @@ button[aria-pressed="true"]:enabled {
   text-transform: uppercase;
 }
 
+/* An unseen shape that the pointer can land on. */
+.catch {
+  fill: transparent;
+  stroke: none;
+}
+
+.untouchable {
+  pointer-events: none;
+}
+
+.hotspot {
+  pointer-events: visiblePainted;
+}
+
+.pointed {
+  stroke: var(--pencil);
+}
+
+.hotspot:focus:not(:focus-visible) {
+  outline: none;
+}
+
 .solid {
   fill: #1a4884;
 }

@@ -14,7 +14,7 @@ test "October's roof is as thick as what's left, and ends on Monday" {
   expect tab.texts(css(".dimension .amount")) == ["36.2", "28.7", "0.0", "7.5"]
   expect thickness(tab, "#roof", x_of(0.0)).is_near(36.2 * 3.2, 0.11)
   expect thickness(tab, "#roof", x_of(36.0)).is_near(13.9 * 3.2, 0.11)
-  expect thickness(tab, "#week > .spoiled", x_of(36.0)).is_near(5.3 * 3.2, 0.11)
+  expect thickness(tab, "#shavings", x_of(36.0)).is_near(5.3 * 3.2, 0.11)
   expect corners(tab, "#roof").all(it => it.0 <= x_of(77.0))
   expect thickness(tab, "#roof", x_of(77.0)) > 0.0
 }

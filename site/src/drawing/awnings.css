@@ -5,7 +5,6 @@
 .dry {
   fill: #ffdf7e12;
   stroke: none;
-  pointer-events: none;
 }
 
 .canvas {

@@ -1,5 +1,6 @@
 // The room under the roof.
 import ../desk
+import ../pointer { Hotspot }
 import ../rules/calendar { hours_per_week }
 import ./family
 import ./frame { Frame }
@@ -7,20 +8,28 @@ import ./frame { Frame }
 pub view Kitchen(frame: Frame) {
   live is_glad = desk.roof.reach() == hours_per_week
 
-  <g transform="translate(0 {frame.floor - 2.0})">
+  <g class="untouchable" transform="translate(0 {frame.floor - 2.0})">
     <g class="scenery">
       <g transform="translate({frame.left + 47.0})"><Stove is_lit={@is_glad}/></g>
       <g transform="translate({frame.x(34)})"><Clock/></g>
       <g transform="translate({frame.right() - 16.0})"><Bed/></g>
     </g>
     <g transform="translate({frame.middle()})">
-      <g transform="translate(-34)"><family.Mira is_glad={@is_glad}/></g>
-      <g transform="translate(30)"><family.Pim is_glad={@is_glad}/></g>
+      <Hotspot target={:person(:mira)} label="Mira" transform="translate(-34)">
+        <family.Mira is_glad={@is_glad}/>
+      </Hotspot>
+      <Hotspot target={:person(:pim)} label="Pim" transform="translate(30)">
+        <family.Pim is_glad={@is_glad}/>
+      </Hotspot>
       <Table has_loaf={@is_glad}/>
-      <g transform="translate(-112)"><family.Anton is_glad={@is_glad}/></g>
-      <g transform="translate(112) scale(-1 1)"><family.Ilka is_glad={@is_glad}/></g>
+      <Hotspot target={:person(:anton)} label="Anton" transform="translate(-112)">
+        <family.Anton is_glad={@is_glad}/>
+      </Hotspot>
+      <Hotspot target={:person(:ilka)} label="Ilka" transform="translate(112) scale(-1 1)">
+        <family.Ilka is_glad={@is_glad}/>
+      </Hotspot>
       <g transform={if @is_glad { "translate(168) scale(-1 1)" } else { "translate(-160)" }}>
-        <family.Cat/>
+        <Hotspot target={:person(:cat)} label="The cat"><family.Cat/></Hotspot>
       </g>
     </g>
   </g>

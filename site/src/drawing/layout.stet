@@ -4,6 +4,12 @@ import ./frame { Frame }
 pub const width = 1000.0
 pub const height = 640.0
 
+// The drawing keeps its shape, and is centered in its element.
+pub fn x_of(event: PointerEvent) -> F64 {
+  scale = min(event.width / width, event.height / height)
+  width / 2.0 + (event.x - event.width / 2.0) / scale
+}
+
 pub const house = Frame {
   left: 136.0,
   width: 756.0,

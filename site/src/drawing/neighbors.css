@@ -15,3 +15,8 @@
 .between {
   stroke-dasharray: 1 5;
 }
+
+.lit {
+  stroke-width: 2.2;
+  opacity: 1;
+}

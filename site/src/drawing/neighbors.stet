@@ -1,6 +1,8 @@
 // The neighbors' roofs in the same week, with a line for each gift.
 import ../desk
+import ../pointer { Hotspot }
 import ../rules/week { Awning }
+import ../town/favors { Favor }
 import ../town/households { Household, neighbors }
 import ./cottage { Cottage, Thread }
 import ./frame { Frame, point }
@@ -22,10 +24,17 @@ fn frame_for(neighbor: Household, house: Frame) -> Frame {
 pub view Neighbors(house: Frame) {
   for neighbor in neighbors {
     frame = frame_for(neighbor, house)
-    <g id="neighbor-{neighbor.name}">
+    <Hotspot id="neighbor-{neighbor.name}" target={:neighbor(neighbor)} label={neighbor.title}>
+      <rect
+        class="catch"
+        x={frame.left - 8.0}
+        y={frame.eaves - 50.0}
+        width={frame.width + 16.0}
+        height="126"
+      />
       <Cottage week={desk.week} household={neighbor} frame={frame}/>
       <Nameplate household={neighbor} frame={frame}/>
-    </g>
+    </Hotspot>
   }
 }
 
@@ -34,9 +43,19 @@ pub view Nameplate(household: Household, frame: Frame) {
   <text class="centered trade" x={frame.middle()} y={frame.floor + 30.0}>{household.trade}</text>
 }
 
+fn is_lit(favor: Favor) -> Bool {
+  match pointer.spot {
+    some(:favor(pointed)) => pointed == favor
+    some(:neighbor(who)) => who == favor.giver or who == favor.receiver
+    else => false
+  }
+}
+
 pub view Gifts(house: Frame) {
   for awning in desk.week.awnings() key awning.favor {
-    <g id="gift-{awning.favor.name}" class="gift-line"><Gift awning={awning} house={house}/></g>
+    <g id="gift-{awning.favor.name}" class="gift-line" class.lit={is_lit(awning.favor)}>
+      <Gift awning={awning} house={house}/>
+    </g>
   }
 }
 

@@ -44,3 +44,8 @@
   stroke: none;
   pointer-events: none;
 }
+
+:global(.pointed) > .spent {
+  fill: #b4cdee44;
+  stroke-opacity: 0.8;
+}

@@ -1,6 +1,8 @@
 // The large roof, with its layers and their measurements.
 import ../desk
+import ../pointer { Hotspot }
 import ../rules/calendar { hours_per_week }
+import ../rules/roof { Notch }
 import ../story/figures
 import ./section { Section }
 
@@ -23,18 +25,27 @@ pub view Hatching() {
 }
 
 pub view LargeRoof(section: Section) {
-  <path class="spoiled" d={section.spoiled()}/>
+  <Hotspot target={:shavings}><path id="shavings" class="spoiled" d={section.spoiled()}/></Hotspot>
   for notch in desk.roof.notches key notch.purchase.purpose {
-    if notch.depth(:banknotes) == 0 { continue }
-    <path class="spent" d={section.strip(notch)}/>
-    if notch.purchase.purpose is :favor(_) {
-      <path class="gift" d={section.strip(notch, hours: 8)}/>
-    }
+    if notch.depth(:banknotes) > 0 { <Strip section={section} notch={notch}/> }
   }
   <path class="wage" d={section.frame.gable(height: section.layers(desk.roof.payday).wage())}/>
   <path class="wage" d={section.frame.gable()}/>
-  <path id="roof" class="saved" d={section.saved()}/>
+  <Hotspot target={:roof}><path id="roof" class="saved" d={section.saved()}/></Hotspot>
   <Dimensions section={section}/>
+}
+
+view Strip(section: Section, notch: Notch) {
+  match notch.purchase.purpose {
+    :errand(errand) => <Hotspot target={:errand(errand)}>
+      <path id="strip-{errand.name}" class="spent" d={section.strip(notch)}/>
+    </Hotspot>
+    :favor(favor) => <Hotspot target={:favor(favor)} label="A gift to {favor.receiver.title}">
+      <path class="spent" d={section.strip(notch)}/>
+      <path class="gift" d={section.strip(notch, hours: 8)}/>
+    </Hotspot>
+    :housekeeping => <path class="spent" d={section.strip(notch)}/>
+  }
 }
 
 // The wage is measured at the left wall, and what became of it at the right one.

@@ -20,3 +20,12 @@
   stroke-width: 5;
   paint-order: stroke;
 }
+
+.plumb {
+  stroke: #7fd4ff;
+  stroke-width: 1.2;
+}
+
+.plumb rect {
+  fill: var(--deep);
+}

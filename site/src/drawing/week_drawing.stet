@@ -1,6 +1,7 @@
 // One week, drawn as a section through the Brandls' house.
 import ../desk
-import ../rules/calendar
+import ../pointer { Hotspot }
+import ../rules/calendar { Hour }
 import ../story/figures
 import ../town/seasons { season_of }
 import ./awnings { LargeAwning }
@@ -22,40 +23,70 @@ pub view WeekDrawing() {
     viewBox="0 0 {layout.width} {layout.height}"
     role="group"
     aria-label="The Brandls’ roof, which {figures.reach_text(desk.roof.reach())}"
+    on.pointerover={pointer.move_to(house.hour_at(layout.x_of(event)))}
+    on.pointermove={pointer.move_to(house.hour_at(layout.x_of(event)))}
+    on.pointerleave={if not event.touch { pointer.leave() }}
   >
     <roofs.Hatching/>
+    <rect
+      class="catch"
+      width={layout.width}
+      height={layout.height}
+      on.pointerover={pointer.leave()}
+    />
+    <Hotspot target={:sky}>
+      <rect class="catch" x={house.left} width={house.width} height={house.floor + 24.0}/>
+    </Hotspot>
+    <Hotspot target={:kitchen}><path class="catch" d={house.room()}/></Hotspot>
     <neighbors.Neighbors house={house}/>
     <neighbors.Gifts house={house}/>
     <Lamplight frame={house}/>
     <Rain frame={house} covers={desk.week.covers(:brandl)}/>
     for awning in desk.week.awnings_over(:brandl) key awning.favor {
-      <LargeAwning awning={awning} frame={house}/>
+      <Hotspot target={:favor(awning.favor)} label="A gift from {awning.favor.giver.title}">
+        <LargeAwning awning={awning} frame={house}/>
+      </Hotspot>
     }
     <Kitchen frame={house}/>
     <path class="walls" d={house.walls()}/>
     <roofs.LargeRoof section={@section}/>
     <Days frame={house}/>
     <Outdoors frame={house}/>
+    if pointer.hour is some(hour) { <PlumbLine frame={house} hour={hour}/> }
   </svg>
 }
 
 // The part of the room that's under the roof is a little lighter than the rest.
 view Lamplight(frame: Frame) {
   <clipPath id="roofed"><rect width={frame.x(desk.roof.reach())} height={frame.floor}/></clipPath>
-  <path class="lamplight" d={frame.room()} clip-path="url(#roofed)"/>
+  <path class="lamplight untouchable" d={frame.room()} clip-path="url(#roofed)"/>
 }
 
 view Outdoors(frame: Frame) {
-  <g transform="translate(12 {frame.floor})">
+  <Hotspot target={:gate} label="The factory gate" transform="translate(12 {frame.floor})">
+    <rect class="catch" y="-170" width="108" height="170"/>
     <outdoors.Gate is_ilka_waiting={season_of(desk.week_index) == :runaway}/>
-  </g>
-  <g transform="translate({frame.right() + 9.0} {frame.floor})">
-    <outdoors.Bakery price={desk.roof.payday.price}/>
+  </Hotspot>
+  <Hotspot
+    target={:bakery}
+    label="The bakery"
+    transform="translate({frame.right() + 9.0} {frame.floor})"
+  >
+    <rect class="catch" y="-130" width="98" height="130"/>
+    <outdoors.Bakery price={desk.roof.prices.at(pointer.hour else 0)}/>
+  </Hotspot>
+}
+
+view PlumbLine(frame: Frame, hour: Hour) {
+  <g class="plumb untouchable" transform="translate({frame.x(hour)} {frame.floor})">
+    <path d="M0 {10.0 - frame.floor}V4"/>
+    <rect x="-72" y="4" width="144" height="21"/>
+    <text class="centered" y="19">{calendar.hour_text(hour)}</text>
   </g>
 }
 
 view Days(frame: Frame) {
-  <g class="days">
+  <g class="days untouchable">
     <path d="M0 {frame.floor}H{layout.width}M{frame.right()} {frame.floor}v20"/>
     for day, name in calendar.day_names key day {
       (from, to) = (frame.x(calendar.first_hour_of(day)), frame.x(calendar.first_hour_of(day + 1)))

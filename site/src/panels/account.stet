@@ -1,12 +1,19 @@
 // The sum beside the drawing, which shows that the parts add up to the wage.
 import ../desk
+import ../pointer
+import ../rules/calendar { hour_text, hours_per_week }
 import ../rules/tally { Tally }
 import ../story/figures
+import ../town/households { Household }
 
 pub view Account() {
+  live household: Household = if pointer.spot is some(:neighbor(who)) { who } else { :brandl }
+  live purse = desk.week.roof(@household).purse_at(pointer.hour else hours_per_week)
+  live period = "by {pointer.hour.map(hour_text) else "next payday"}"
+
   <section id="account" class="panel" aria-label="Account">
-    <h2>"The Brandls, by next payday"</h2>
-    <Sum tally={desk.roof.friday.tally(desk.unit)}/>
+    <h2>"{@household.title}, {@period}"</h2>
+    <Sum tally={@purse.tally(desk.unit)}/>
   </section>
 }
 

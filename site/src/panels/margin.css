@@ -9,3 +9,9 @@ blockquote {
   color: var(--pencil);
   font-size: clamp(1.15rem, 1.45vw, 1.6rem);
 }
+
+#story .hint {
+  margin-top: auto;
+  color: var(--soft);
+  font-style: italic;
+}

@@ -1,10 +1,16 @@
 // What the margin says about each part of a week. The notes are Ilka's, and every figure in the
 // facts is read from the same roofs that are drawn.
-import ../rules/calendar { date_text, hours_per_week }
+import ../rules/calendar { Hour, date_text, hour_text, hours_per_week }
+import ../rules/tally { Unit }
 import ../rules/week { Week }
+import ../town/errands { Errand }
+import ../town/favors { Favor }
 import ../town/households { Household }
+import ../town/seasons { season_of }
 import ./diary
-import ./figures
+import ./figures { with_unit }
+import ./notes
+import ./spot { Spot }
 
 pub data Story { heading: Text, note: Text, facts: Text }
 
@@ -32,4 +38,109 @@ fn shelter(week: Week, household: Household) -> Text {
   if gap == 0 { return "{roof}." }
   short = "{roof}, {gap.with_noun("hour", "hours")} short."
   if helped == 0 { short } else { "{short} Neighbors cover {helped} of them." }
+}
+
+// Returns none if there's nothing at that spot in this week.
+pub fn of_spot(week: Week, spot: Spot, hour: Hour?, unit: Unit) -> Story? {
+  roof = week.roof(:brandl)
+  match spot {
+    :sky => of_price(week, try hour)
+    :bakery => of_price(week, 0)
+    :roof => of_roof(week, try hour)
+    :shavings => of_shavings(week, try hour)
+    :kitchen => of_kitchen(week, try hour, unit)
+    :gate => Story {
+      heading: "The factory gate, Friday noon",
+      note: notes.gate(season_of(week.index)),
+      facts: "Anton is paid {with_unit(roof.payday.notes.wage, :banknotes)}, which at that moment will buy {with_unit(roof.payday.bread.wage, :bread)}.",
+    }
+    :person(who) => Story {
+      heading: who.title,
+      note: notes.person(who, roof.reach() == hours_per_week),
+      facts: shelter(week, :brandl),
+    }
+    :errand(errand) => of_errand(week, errand)
+    :favor(favor) => of_favor(week, favor, unit)
+    :neighbor(who) => Story {
+      heading: "{who.title}, {who.trade}",
+      note: notes.household(who),
+      facts: shelter(week, who),
+    }
+  }
+}
+
+fn of_price(week: Week, hour: Hour) -> Story {
+  prices = week.roof(:brandl).prices
+  rise = 100.0 * F64(prices.at(hour) - prices.at(0)) / F64(prices.at(0))
+  since = if rise > 0.0 { ", up {rise.to_fixed(1)}% since payday" } else { "" }
+  Story {
+    heading: "Prices, {hour_text(hour)}",
+    note: notes.prices(season_of(week.index)),
+    facts: "A loaf costs {with_unit(prices.at(hour), :banknotes)}{since}.",
+  }
+}
+
+fn of_roof(week: Week, hour: Hour) -> Story {
+  purse = week.roof(:brandl).purse_at(hour)
+  Story {
+    heading: "The roof, {hour_text(hour)}",
+    note: notes.roof(season_of(week.index)),
+    facts: "{with_unit(purse.notes.saved, :banknotes)} are left, which will buy {with_unit(purse.bread.saved, :bread)}.",
+  }
+}
+
+fn of_shavings(week: Week, hour: Hour) -> Story {
+  spoiled = week.roof(:brandl).purse_at(hour).bread.spoiled
+  Story {
+    heading: "Spoiled by {hour_text(hour)}",
+    note: notes.shavings(season_of(week.index)),
+    facts: "Rising prices have shaved {with_unit(spoiled, :bread)} off the money while it waited to be spent.",
+  }
+}
+
+fn of_kitchen(week: Week, hour: Hour, unit: Unit) -> Story? {
+  heading = "The kitchen, {hour_text(hour)}"
+  day = calendar.day_of(hour)
+  wait = (hours_per_week - hour).with_noun("hour", "hours")
+  match try week.covers(:brandl).get(hour) {
+    :roof => Story { heading, note: notes.dry_day(day), facts: of_roof(week, hour).facts }
+    :awning(favor) => of_favor(week, favor, unit)
+    :rain => Story {
+      heading,
+      note: notes.wet_day(day),
+      facts: "The money is gone, and payday is {wait} away.",
+    }
+  }
+}
+
+fn of_errand(week: Week, errand: Errand) -> Story? {
+  notch = try week.roof(:brandl).notch_for(:errand(errand))
+  cost = with_unit(errand.loaves * notch.before.price, :banknotes)
+  left = notch.before.notes.saved
+  outcome = if notch.is_paid_in_full() {
+    ""
+  } else if left == 0 {
+    " There is no money left for it."
+  } else {
+    " The last {with_unit(left, :banknotes)} buy {with_unit(notch.depth(:bread), :bread)}’ worth."
+  }
+
+  is_run_from_gate = errand.hour_in(week.index) < errand.usual_hour
+  Story {
+    heading: "For {errand.good.label}, {hour_text(notch.purchase.hour)}",
+    note: if is_run_from_gate {
+      notes.gate(:runaway)
+    } else {
+      notes.purchase(errand.good, notch.is_paid_in_full())
+    },
+    facts: "It costs {cost}, the price of {errand.loaves} loaves.{outcome}",
+  }
+}
+
+fn of_favor(week: Week, favor: Favor, unit: Unit) -> Story? {
+  awning = try week.awning(favor)
+  (heading, note) = notes.favor(favor)
+  cut = "{with_unit(awning.notch.depth(unit), unit)} come out of {favor.giver.possessive()} roof on {hour_text(favor.bought)}"
+  covered = "cover {favor.receiver.possessive()} table for {awning.until() - awning.from()} hours"
+  Story { heading, note, facts: "{cut}, and {covered}." }
 }

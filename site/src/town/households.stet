@@ -16,3 +16,7 @@ pub const neighbors: List<Household> = Household.all.filter(household => househo
 pub fn Household.place(self) -> Int {
   neighbors.find(self) else panic("the Brandls aren't their own neighbors")
 }
+
+pub fn Household.possessive(self) -> Text {
+  if self == :brandl { "the Brandls’" } else { "{@title}’s" }
+}

@@ -1,0 +1,54 @@
+import test_tabs { css, open_tab }
+import ./reading { account, facts, heading, x_of }
+
+with test_tabs
+
+test "pointing at the roof reads the account and the price at that hour" {
+  tab = open_tab("/")
+  tab.point_at(css("#week"), x_of(36.5), 200.0)
+  expect heading(tab) == "The roof, Sunday 12 am"
+  expect facts(tab) == "118,264,863 drells are left, which will buy 13.9 loaves."
+  expect account(tab) == ["17.0", "13.9", "5.3", "36.2"]
+  expect tab.texts(css("#price")) == ["8,475,217"]
+
+  tab.point_at(css("#week"), x_of(36.5), 108.0)
+  expect facts(tab).starts_with("Rising prices have shaved 5.3 loaves")
+  tab.point_at(css("#week"), x_of(36.5), 20.0)
+  expect facts(tab) == "A loaf costs 8,475,217 drells, up 23.7% since payday."
+
+  tab.hover(css("h1"))
+  expect heading(tab) == "Ilka Brandl’s diary, 12 October"
+  expect account(tab) == ["28.7", "0.0", "7.5", "36.2"]
+}
+
+test "the rain, the awnings and the gate each tell their own story" {
+  tab = open_tab("/")
+  tab.point_at(css("#week"), x_of(111.5), 330.0)
+  expect facts(tab) == "The money is gone, and payday is 57 hours away."
+  tab.point_at(css("#week"), x_of(100.0), 298.0)
+  expect heading(tab) == "Soup from downstairs"
+  expect facts(tab)
+    == "4.0 loaves come out of Mrs Tull’s roof on Friday 8 pm, and cover the Brandls’ table for 16 hours."
+  expect tab.count(css(".lit")) == 1 and tab.count(css("#gift-soup.lit")) == 1
+  tab.point_at(css("#week"), 70.0, 420.0)
+  expect tab.has_text(css("#story"), "I run it to the baker")
+  expect facts(tab)
+    == "Anton is paid 248,000,000 drells, which at that moment will buy 36.2 loaves."
+}
+
+test "the keyboard reaches a neighbor, whose own account is then shown" {
+  tab = open_tab("/")
+  tab.type("Week", "1")
+  tab.focus(css("#neighbor-sabo"))
+  expect tab.texts(css("#account h2")) == ["Miss Sabo, by next payday"]
+  expect account(tab) == ["28.0", "7.5", "0.5", "36.0"]
+  tab.focus("Week")
+  expect heading(tab) == "Ilka Brandl’s diary, 5 January"
+}
+
+test "a story stays after a finger lifts" {
+  tab = open_tab("/")
+  tab.finger_down(css("#week"), x_of(36.5), 200.0)
+  tab.finger_up()
+  expect heading(tab) == "The roof, Sunday 12 am"
+}
