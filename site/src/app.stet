@@ -1,11 +1,13 @@
+import ./desk
 import ./drawing/lettering { Writing }
 import ./drawing/week_drawing { WeekDrawing }
 import ./panels/account { Account }
 import ./panels/margin { Margin }
 import ./panels/ruler { Ruler }
+import ./panels/what_if { WhatIf }
 
 view Page() {
-  <main class="blueprint dark">
+  <main class="blueprint dark" on.keydown.escape={desk.cancel_drag()}>
     <header>
       <hgroup>
         <h1><Writing text="A Roof Until Friday"/></h1>
@@ -15,7 +17,7 @@ view Page() {
       </hgroup>
     </header>
     <div class="stage"><WeekDrawing/></div>
-    <aside><Margin/><Account/></aside>
+    <aside><Margin/><WhatIf/><Account/></aside>
     <Ruler/>
   </main>
 }

@@ -14,6 +14,10 @@ pub fn move_to(below: Hour?) { @hour_below = below }
 
 pub fn leave() { @spot = none }
 
+pub fn leave_from(target: Spot) {
+  if @spot == target { leave() }
+}
+
 // Its children tell the story of `target`. With a label, the Tab key reaches it too.
 pub view Hotspot(target: Spot, children: view(), label: Str? = none, ...g) {
   <g
@@ -24,7 +28,7 @@ pub view Hotspot(target: Spot, children: view(), label: Str? = none, ...g) {
     tabindex={if label is none { none } else { 0 }}
     on.pointerover={point_at(target)}
     on.focus={point_at(target)}
-    on.blur={if @spot == target { leave() }}
+    on.blur={leave_from(target)}
     ...
   >
     children()

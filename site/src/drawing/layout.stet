@@ -5,9 +5,10 @@ pub const width = 1000.0
 pub const height = 640.0
 
 // The drawing keeps its shape, and is centered in its element.
+pub fn scale(event: PointerEvent) -> F64 { min(event.width / width, event.height / height) }
+
 pub fn x_of(event: PointerEvent) -> F64 {
-  scale = min(event.width / width, event.height / height)
-  width / 2.0 + (event.x - event.width / 2.0) / scale
+  width / 2.0 + (event.x - event.width / 2.0) / scale(event)
 }
 
 pub const house = Frame {

@@ -46,6 +46,17 @@
 }
 
 :global(.pointed) > .spent {
-  fill: #b4cdee44;
-  stroke-opacity: 0.8;
+  fill: #b4cdee1c;
+  stroke-opacity: 0.6;
+}
+
+.gain {
+  fill: var(--gain);
+  stroke: none;
+}
+
+#recorded {
+  stroke: var(--gain);
+  stroke-width: 1;
+  stroke-dasharray: 4 4;
 }

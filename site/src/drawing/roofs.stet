@@ -32,7 +32,19 @@ pub view LargeRoof(section: Section) {
   <path class="wage" d={section.frame.gable(height: section.layers(desk.roof.payday).wage())}/>
   <path class="wage" d={section.frame.gable()}/>
   <Hotspot target={:roof}><path id="roof" class="saved" d={section.saved()}/></Hotspot>
+  if not desk.revision.moves.is_empty() { <Gain section={section}/> }
   <Dimensions section={section}/>
+}
+
+// The roof as it really was, in outline, and whatever the redrawn one has beyond that.
+view Gain(section: Section) {
+  live recorded = Section(desk.revision.recorded.roof(:brandl), section.frame).saved()
+
+  <clipPath id="beyond-recorded">
+    <path clip-rule="evenodd" d="M0 -5000H5000V5000H0Z{@recorded}"/>
+  </clipPath>
+  <path class="gain untouchable" d={section.saved()} clip-path="url(#beyond-recorded)"/>
+  <path id="recorded" class="untouchable" d={@recorded}/>
 }
 
 view Strip(section: Section, notch: Notch) {

@@ -29,3 +29,7 @@
 .plumb rect {
   fill: var(--deep);
 }
+
+#week {
+  touch-action: pan-y pinch-zoom;
+}

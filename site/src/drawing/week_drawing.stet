@@ -13,6 +13,12 @@ import ./outdoors
 import ./rain { Rain }
 import ./roofs
 import ./section { Section }
+import ./tags { Tags }
+
+fn follow(event: PointerEvent) {
+  pointer.move_to(house.hour_at(layout.x_of(event)))
+  desk.drag_to(event.id, event.client_x, house.hour_width() * layout.scale(event))
+}
 
 pub view WeekDrawing() {
   live section = Section(desk.roof, house)
@@ -23,8 +29,10 @@ pub view WeekDrawing() {
     viewBox="0 0 {layout.width} {layout.height}"
     role="group"
     aria-label="The Brandls’ roof, which {figures.reach_text(desk.roof.reach())}"
-    on.pointerover={pointer.move_to(house.hour_at(layout.x_of(event)))}
-    on.pointermove={pointer.move_to(house.hour_at(layout.x_of(event)))}
+    on.pointerover={follow(event)}
+    on.pointermove={follow(event)}
+    on.pointerup={desk.let_go(event.id)}
+    on.pointercancel={desk.cancel_drag()}
     on.pointerleave={if not event.touch { pointer.leave() }}
   >
     <roofs.Hatching/>
@@ -50,6 +58,7 @@ pub view WeekDrawing() {
     <Kitchen frame={house}/>
     <path class="walls" d={house.walls()}/>
     <roofs.LargeRoof section={@section}/>
+    <Tags section={@section}/>
     <Days frame={house}/>
     <Outdoors frame={house}/>
     if pointer.hour is some(hour) { <PlumbLine frame={house} hour={hour}/> }

@@ -1,0 +1,89 @@
+import test_tabs { BrowserTab, css, open_tab }
+import ../reading { account, corners, facts, x_of }
+
+with test_tabs
+
+const tag_y = 256.0
+
+fn verdict(tab: BrowserTab) -> Text { tab.texts(css("#what-if p")).join("") }
+
+fn coal_time(tab: BrowserTab) -> Text? { tab.attribute(css("#tag-coal_yard"), "aria-valuetext") }
+
+fn hold(tab: BrowserTab, from: F64, to: F64) {
+  tab.point_at(css("#week"), x_of(from), tag_y)
+  tab.pointer_down()
+  tab.point_at(css("#week"), x_of(to), tag_y)
+}
+
+test "dragging the coal past the other tags to payday lengthens the roof" {
+  tab = open_tab("/")
+  hold(tab, 68.0, 24.0)
+  expect coal_time(tab) == "Saturday noon"
+  tab.point_at(css("#week"), 20.0, 600.0)
+  tab.pointer_up()
+  tab.point_at(css("#week"), x_of(50.0), tag_y)
+  tab.hover(css("h1"))
+  expect coal_time(tab) == "Friday noon"
+  expect verdict(tab) == "2.4 loaves of roof saved. It now ends Tuesday 9 am, 16 hours later."
+  expect account(tab) == ["31.1", "0.0", "5.1", "36.2"]
+  expect corners(tab, "#roof").map(it => it.0).max() == x_of(93.0)
+  expect corners(tab, "#recorded").map(it => it.0).max() == x_of(77.0)
+}
+
+test "a purchase can't be dragged later than it was made" {
+  tab = open_tab("/")
+  hold(tab, 68.0, 120.0)
+  tab.pointer_up()
+  expect coal_time(tab) == "Monday 8 am" and tab.is_disabled("Put back")
+}
+
+test "what they couldn't afford stays where it is, and says why" {
+  tab = open_tab("/")
+  hold(tab, 93.0, 10.0)
+  expect facts(tab)
+    == "It costs 23,745,220 drells, the price of 2 loaves. There is no money left for it."
+  tab.pointer_up()
+  expect tab.is_disabled("Put back")
+}
+
+test "Escape abandons a drag" {
+  tab = open_tab("/")
+  hold(tab, 68.0, 24.0)
+  tab.press("escape")
+  tab.point_at(css("#week"), x_of(10.0), tag_y)
+  tab.pointer_up()
+  expect coal_time(tab) == "Monday 8 am"
+}
+
+test "a finger drags too, and an interrupted drag is undone" {
+  tab = open_tab("/")
+  tab.finger_down(css("#week"), x_of(68.0), tag_y)
+  tab.finger_move(css("#week"), x_of(24.0), tag_y)
+  expect coal_time(tab) == "Saturday noon"
+  tab.cancel_touch()
+  expect coal_time(tab) == "Monday 8 am"
+}
+
+test "the keys move a purchase by an hour, a day or all the way" {
+  tab = open_tab("/")
+  tab.press_in(css("#tag-coal_yard"), "left")
+  expect coal_time(tab) == "Monday 7 am"
+  tab.press("pagedown")
+  expect coal_time(tab) == "Sunday 7 am"
+  tab.press("home")
+  expect facts(tab) == "It costs 54,800,000 drells, the price of 8 loaves."
+  tab.press("end")
+  expect coal_time(tab) == "Monday 8 am" and tab.is_disabled("Put back")
+}
+
+test "each week keeps its own moves until they're put back" {
+  tab = open_tab("/")
+  tab.click("All on payday")
+  tab.click("Next week")
+  expect coal_time(tab) == "Monday 8 am"
+  tab.click("Previous week")
+  expect verdict(tab) == "3.8 loaves of roof saved. It now ends Tuesday 6 pm, 25 hours later."
+  expect tab.is_disabled("All on payday")
+  tab.click("Put back")
+  expect account(tab) == ["28.7", "0.0", "7.5", "36.2"]
+}

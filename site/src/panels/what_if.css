@@ -1,0 +1,7 @@
+[role="status"] {
+  min-height: 4.2em;
+}
+
+strong {
+  color: var(--gain);
+}
