@@ -161,6 +161,10 @@ button[aria-pressed="true"]:enabled {
   border: 1px solid;
 }
 
+.swatch-spent {
+  background: #b4cdee40;
+}
+
 .swatch-saved {
   background: repeating-linear-gradient(135deg, #e6f0ff 0 3px, #7fa3d3 0 4px);
 }

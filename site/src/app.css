@@ -13,7 +13,10 @@
   outline-offset: 3px;
 }
 
+/* A roof of banknotes rises behind the header, and on off the top of the page. */
 header {
+  z-index: 1;
+  background: #0f305ed0;
   grid-area: header;
   display: flex;
   align-items: center;

@@ -2,6 +2,7 @@ import ./desk
 import ./drawing/lettering { Writing }
 import ./drawing/week_drawing { WeekDrawing }
 import ./panels/account { Account }
+import ./panels/controls { Controls }
 import ./panels/margin { Margin }
 import ./panels/ruler { Ruler }
 import ./panels/what_if { WhatIf }
@@ -11,10 +12,9 @@ view Page() {
     <header>
       <hgroup>
         <h1><Writing text="A Roof Until Friday"/></h1>
-        <p>
-          "One family’s year of runaway prices. Each wage is a roof, as thick as what it will still buy."
-        </p>
+        <p>"A year of runaway prices. Each wage is a roof, as thick as what it will still buy."</p>
       </hgroup>
+      <Controls/>
     </header>
     <div class="stage"><WeekDrawing/></div>
     <aside><Margin/><WhatIf/><Account/></aside>

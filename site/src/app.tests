@@ -1,4 +1,4 @@
-import test_tabs { css, open_tab }
+import test_tabs { css, open_tab, role, wait }
 import ./reading { account, corners, facts, heading, thickness, x_of }
 
 with test_tabs
@@ -81,4 +81,28 @@ test "the margin has the week's diary and its figures" {
       + "The roof ends Monday 5 pm, 91 hours short. Neighbors cover 60 of them."
   tab.type("Week", "52")
   expect facts(tab) == "A loaf stays at 51,900,000,000 drells. The roof holds until payday."
+}
+
+test "in banknotes nothing spoils, and the roof swells off the sheet" {
+  tab = open_tab("/")
+  tab.click("Banknotes")
+  expect account(tab) == ["248,000,000", "0", "0", "248,000,000"]
+  wait(2s)
+  expect corners(tab, "#roof").any(it => it.1 < -1000.0)
+  expect tab.is_visible(role(:img, "536 meters thick"))
+
+  // On the first payday, the two units give the same roof.
+  tab.type("Week", "1")
+  expect account(tab) == ["18,557", "4,543", "0", "23,100"]
+  expect thickness(tab, "#roof", x_of(0.0)).is_near(57.75 * 3.2, 0.11)
+  expect tab.count(css("#off-the-sheet")) == 0
+}
+
+test "switching back while the roof is swelling brings it down again" {
+  tab = open_tab("/")
+  tab.click("Banknotes")
+  wait(600ms)
+  tab.click("Bread")
+  wait(2s)
+  expect thickness(tab, "#roof", x_of(0.0)).is_near(36.2 * 3.2, 0.11)
 }

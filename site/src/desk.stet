@@ -6,6 +6,7 @@ import ./town/errands { Errand }
 
 // The page opens in October, when there's most to see.
 const opening_week = 40
+const swelling_ms = 1300.0
 
 // An errand that's being dragged, and where it and the pointer were when it was picked up.
 type Drag { errand: Errand, hour: Hour, pointer_id: Int, pointer_x: F64 }
@@ -13,6 +14,9 @@ type Drag { errand: Errand, hour: Hour, pointer_id: Int, pointer_x: F64 }
 pub var year = List.filled_by(weeks_per_year, index => Revision(index))
 pub var week_index: WeekIndex = opening_week
 pub var unit = Unit.bread
+
+// How far the roofs have swollen, from 0 in bread to 1 in banknotes.
+pub var swell = 0.0
 var drag: Drag? = none
 
 pub live revision = @year[@week_index]
@@ -22,6 +26,26 @@ pub live roof = @week.roof(:brandl)
 pub fn turn_to(index: Int) {
   cancel_drag()
   @week_index = index.clamp(0, weeks_per_year - 1)
+}
+
+pub fn measure_in(chosen: Unit) { @unit = chosen }
+
+task follow_unit {
+  restart on @unit
+
+  (from, to) = (@swell.cbrt(), if @unit == :bread { 0.0 } else { 1.0 })
+  if from != to and not Window.matches_media("(prefers-reduced-motion: reduce)") {
+    start = await Window.next_frame()
+    loop {
+      progress = ((await Window.next_frame()) - start) / swelling_ms
+      if progress >= 1.0 { break }
+
+      // The cube gives most of the time to the part of the growth that's still on the sheet.
+      @swell = (from + (to - from) * progress).powi(3)
+    }
+  }
+
+  @swell = to
 }
 
 pub fn move(errand: Errand, hour: Int) { @year[@week_index].move(errand, hour) }

@@ -24,6 +24,7 @@
   fill: #e6f0ff;
   stroke: white;
   stroke-width: 0.6;
+  transition: fill-opacity 0.5s;
 }
 
 .gift {
@@ -40,4 +41,9 @@
 
 .knot {
   fill: currentColor;
+}
+
+.towering {
+  fill-opacity: 0.13;
+  stroke-opacity: 0.35;
 }

@@ -1,4 +1,5 @@
 // Any household's week, drawn small.
+import ../desk
 import ../rules/week { Week }
 import ../town/households { Household }
 import ./frame { Frame, point }
@@ -8,8 +9,11 @@ import ./section { Section }
 // A gift is marked for this long after its notch, so that it can be seen at a small size.
 const gift_hours = 36
 
+// A roof that's thicker than this is drawn faintly, so that it doesn't hide the rest of the sheet.
+const towering = 150.0
+
 pub view Cottage(week: Week, household: Household, frame: Frame) {
-  live section = Section(week.roof(household), frame)
+  live section = Section(week.roof(household), frame, desk.swell)
   live rain_step = (3.0 / frame.hour_width()).ceil().to_int_clamped(1, 24)
   live rainfall =
     rain.indoors(frame, week.covers(household), frame.eaves - frame.pitch * 2.0, step: @rain_step)
@@ -19,12 +23,16 @@ pub view Cottage(week: Week, household: Household, frame: Frame) {
   <path d={frame.walls()}/>
   <path class="fittings" d={door_and_window(frame)}/>
   <path class="drizzle" d={@rainfall}/>
-  <path class="spoiled" d={@section.spoiled()}/>
-  <path class="saved" d={@section.saved()}/>
+  <path class="spoiled untouchable" d={@section.spoiled()}/>
+  <path
+    class="saved untouchable"
+    class.towering={@section.thickness > towering}
+    d={@section.saved()}
+  />
   for awning in @awnings key awning.favor {
     if awning.favor.giver == household {
       <path
-        class="gift piece-{awning.favor.name}"
+        class="gift untouchable piece-{awning.favor.name}"
         d={@section.strip(awning.notch, hours: gift_hours)}
       />
     } else if awning.favor.receiver == household {

@@ -1,6 +1,9 @@
 // Where a week lies on the sheet. Time runs from the left wall to the right one.
 import ../rules/calendar { Hour, hours_per_week }
 
+// Browsers draw badly at the heights that a roof of banknotes reaches, so paths stop here.
+const out_of_sight = 2000.0
+
 pub data Frame {
   left: F64,
   width: F64,
@@ -32,7 +35,9 @@ pub fn Frame.rafter(self, hour: Int) -> F64 {
 pub fn Frame.awning_top(self) -> F64 { @eaves + (@floor - @eaves) * 0.26 }
 
 // A point of a path, at a height above the rafters.
-pub fn Frame.above(self, hour: Int, height: F64) -> Text { point(@x(hour), @rafter(hour) - height) }
+pub fn Frame.above(self, hour: Int, height: F64) -> Text {
+  point(@x(hour), @rafter(hour) - min(height, out_of_sight))
+}
 
 pub fn Frame.gable(self, height: F64 = 0.0) -> Text {
   "M" + [0, hours_per_week / 2, hours_per_week].map(hour => @above(hour, height)).join("L")

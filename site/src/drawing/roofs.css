@@ -60,3 +60,12 @@
   stroke-width: 1;
   stroke-dasharray: 4 4;
 }
+
+.paper {
+  fill: url(#banknotes);
+}
+
+#off-the-sheet {
+  color: var(--pencil);
+  fill: var(--deep);
+}

@@ -4,6 +4,9 @@ import ../pointer { Hotspot }
 import ../rules/calendar { hours_per_week }
 import ../rules/roof { Notch }
 import ../story/figures
+import ../story/swelling
+import ./frame { Frame }
+import ./lettering { Label }
 import ./section { Section }
 
 pub view Hatching() {
@@ -21,6 +24,15 @@ pub view Hatching() {
     <pattern id="sawdust" width="9" height="7" patternUnits="userSpaceOnUse">
       <path class="sawdust" d="M1 1h.1M6 2.5h.1M3.5 5.5h.1"/>
     </pattern>
+    <pattern id="banknotes" width="44" height="44" patternUnits="userSpaceOnUse">
+      <rect width="44" height="44" fill="#e6f0ff"/>
+      for place in ["0 0", "22 22", "-22 22"] {
+        <g transform="translate({place})" stroke="#4a78b5" stroke-width="0.7">
+          <path d="M2 2h40v18H2zM6 7h7M6 10h5M31 15h7M33 12h5M20 8v6q5 0 5 -3t-5 -3"/>
+          <circle cx="22" cy="11" r="6"/>
+        </g>
+      }
+    </pattern>
   </defs>
 }
 
@@ -29,16 +41,21 @@ pub view LargeRoof(section: Section) {
   for notch in desk.roof.notches key notch.purchase.purpose {
     if notch.depth(:banknotes) > 0 { <Strip section={section} notch={notch}/> }
   }
-  <path class="wage" d={section.frame.gable(height: section.layers(desk.roof.payday).wage())}/>
+  <path class="wage" d={section.frame.gable(height: section.thickness)}/>
   <path class="wage" d={section.frame.gable()}/>
-  <Hotspot target={:roof}><path id="roof" class="saved" d={section.saved()}/></Hotspot>
+  <Hotspot target={:roof}>
+    <path id="roof" class="saved" class.paper={desk.unit == :banknotes} d={section.saved()}/>
+  </Hotspot>
   if not desk.revision.moves.is_empty() { <Gain section={section}/> }
-  <Dimensions section={section}/>
+  if desk.swell == 0.0 { <Dimensions section={section}/> }
+  if desk.unit == :banknotes and section.thickness > section.frame.eaves {
+    <OffTheSheet frame={section.frame}/>
+  }
 }
 
 // The roof as it really was, in outline, and whatever the redrawn one has beyond that.
 view Gain(section: Section) {
-  live recorded = Section(desk.revision.recorded.roof(:brandl), section.frame).saved()
+  live recorded = Section(desk.revision.recorded.roof(:brandl), section.frame, desk.swell).saved()
 
   <clipPath id="beyond-recorded">
     <path clip-rule="evenodd" d="M0 -5000H5000V5000H0Z{@recorded}"/>
@@ -58,6 +75,21 @@ view Strip(section: Section, notch: Notch) {
     </Hotspot>
     :housekeeping => <path class="spent" d={section.strip(notch)}/>
   }
+}
+
+view OffTheSheet(frame: Frame) {
+  live centimeters = swelling.centimeters(desk.roof.payday.notes.wage)
+
+  <g
+    id="off-the-sheet"
+    class="untouchable"
+    transform="translate({frame.left + 152.0} 70) rotate(-2)"
+  >
+    <path d="M-138 -40H-10L0 -54L10 -40H138V40H-138z"/>
+    <Label text="At January’s scale, this roof is" x={0.0} y={-20.0}/>
+    <Label text="{swelling.length_text(@centimeters)} thick" x={0.0} y={8.0} size={1.4}/>
+    <Label text={swelling.comparison(@centimeters)} x={0.0} y={29.0}/>
+  </g>
 }
 
 // The wage is measured at the left wall, and what became of it at the right one.

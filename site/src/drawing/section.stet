@@ -4,6 +4,8 @@
 import ../rules/calendar { Hour, hours_per_week }
 import ../rules/purse { Purse }
 import ../rules/roof { Notch, Roof }
+import ../rules/tally { Tally }
+import ../town/records
 import ./frame { Frame }
 
 pub data Layers { saved: F64, spent: F64, spoiled: F64 }
@@ -12,12 +14,19 @@ pub fn Layers.wage(self) -> F64 { @saved + @spent + @spoiled }
 
 type Sample { hour: Hour, layers: Layers }
 
-pub type Section { pub readonly frame: Frame, samples: List<Sample> = [] }
+pub type Section {
+  pub readonly frame: Frame,
+  // The thickness of the whole wage.
+  pub readonly thickness: F64,
+  // From 0 when the roof is measured in bread, to 1 when it's in banknotes.
+  swell: F64,
+  samples: List<Sample> = [],
+}
 
-pub fn Section.new(roof: Roof, frame: Frame) -> Section {
+pub fn Section.new(roof: Roof, frame: Frame, swell: F64) -> Section {
   // A small roof needs fewer points. Both steps land on the ridge.
   step = if frame.width > 200.0 { 1 } else { 12 }
-  var section = Section { frame }
+  var section = Section { frame, swell, thickness: wage_thickness(roof.payday, frame, swell) }
   for hour in 0..=hours_per_week {
     notch = roof.notches.first_where(it => it.purchase.hour == hour)
     if notch is some(first) { section.add(hour, first.before) }
@@ -27,17 +36,30 @@ pub fn Section.new(roof: Roof, frame: Frame) -> Section {
   section
 }
 
-fn Section.add(edit self, hour: Hour, purse: Purse) {
-  @samples.push(Sample { hour, layers: @layers(purse) })
+fn Section.add(edit self, hour: Hour, held: Purse) {
+  @samples.push(Sample { hour, layers: @layers(held) })
 }
 
-pub fn Section.layers(self, purse: Purse) -> Layers {
-  scale = @frame.slice_thickness
+// Both units share one scale, on which a loaf is as thick as the notes that bought it at New Year.
+// The two can differ a hundred million times over, so a roof swells by a ratio and not by a sum.
+fn wage_thickness(payday: Purse, frame: Frame, swell: F64) -> F64 {
+  in_bread = F64(payday.bread.wage)
+  in_notes = F64(payday.notes.wage * purse.slices_per_loaf) / F64(records.new_year_price)
+  in_bread.pow(1.0 - swell) * in_notes.pow(swell) * frame.slice_thickness
+}
+
+pub fn Section.layers(self, held: Purse) -> Layers {
   Layers {
-    saved: F64(purse.bread.saved) * scale,
-    spent: F64(purse.bread.spent) * scale,
-    spoiled: F64(purse.bread.spoiled) * scale,
+    saved: @thickness_of(held, it => it.saved),
+    spent: @thickness_of(held, it => it.spent),
+    spoiled: @thickness_of(held, it => it.spoiled),
   }
+}
+
+fn Section.thickness_of(self, held: Purse, part: fn(Tally) -> Int) -> F64 {
+  of_bread = F64(part(held.bread)) / F64(max(held.bread.wage, 1))
+  of_notes = F64(part(held.notes)) / F64(max(held.notes.wage, 1))
+  @thickness * (of_bread * (1.0 - @swell) + of_notes * @swell)
 }
 
 // The shape between two heights, along the top from left to right and then back along the bottom.

@@ -9,6 +9,11 @@
   stroke-width: 0.8;
 }
 
+.room {
+  fill: var(--paper);
+  stroke: none;
+}
+
 .lamplight {
   fill: #9cc6ff1f;
   stroke: none;

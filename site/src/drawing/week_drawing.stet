@@ -21,7 +21,7 @@ fn follow(event: PointerEvent) {
 }
 
 pub view WeekDrawing() {
-  live section = Section(desk.roof, house)
+  live section = Section(desk.roof, house, desk.swell)
 
   <svg
     id="week"
@@ -45,7 +45,7 @@ pub view WeekDrawing() {
     <Hotspot target={:sky}>
       <rect class="catch" x={house.left} width={house.width} height={house.floor + 24.0}/>
     </Hotspot>
-    <Hotspot target={:kitchen}><path class="catch" d={house.room()}/></Hotspot>
+    <Hotspot target={:kitchen}><path class="room" d={house.room()}/></Hotspot>
     <neighbors.Neighbors house={house}/>
     <neighbors.Gifts house={house}/>
     <Lamplight frame={house}/>

@@ -9,7 +9,7 @@ fn pointed_story() -> Story? {
 }
 
 pub view Margin() {
-  live told = pointed_story() else story.of_week(desk.week)
+  live told = pointed_story() else story.of_week(desk.week, desk.unit)
 
   <section id="story" class="panel" aria-label="The story">
     <h2>{@told.heading}</h2>

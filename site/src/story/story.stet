@@ -14,7 +14,7 @@ import ./spot { Spot }
 
 pub data Story { heading: Text, note: Text, facts: Text }
 
-pub fn of_week(week: Week) -> Story {
+pub fn of_week(week: Week, unit: Unit) -> Story {
   prices = week.roof(:brandl).prices
   (opening, closing) = (prices.at(0).with_commas(), prices.at(hours_per_week).with_commas())
   change = if opening == closing {
@@ -26,7 +26,10 @@ pub fn of_week(week: Week) -> Story {
   Story {
     heading: "Ilka Brandl’s diary, {date_text(week.index)}",
     note: diary.entry(week.index),
-    facts: "A loaf {change} drells. {shelter(week, :brandl)}",
+    facts: match unit {
+      :bread => "A loaf {change} drells. {shelter(week, :brandl)}"
+      :banknotes => "No banknote ever spoils. It only buys less. {shelter(week, :brandl)}"
+    },
   }
 }
 

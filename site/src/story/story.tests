@@ -12,7 +12,7 @@ fn every_spot() -> List<Spot> {
 
 test "everything that's drawn has a story, in letters that the alphabet has" {
   week = Week(each(0..52))
-  expect can_write(of_week(week).note)
+  expect can_write(of_week(week, :bread).note)
   for spot in every_spot() {
     if spot is :favor(favor) and week.awning(favor) is none { continue }
     for day in 0..=7 {

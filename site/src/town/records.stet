@@ -6,7 +6,7 @@ import ../rules/tally { Amount }
 import ./favors { Favor }
 import ./households { Household }
 
-const new_year_price = 400
+pub const new_year_price = 400
 
 // The percentage by which bread rose in each week, with a line for each month.
 const rises_by_month: List<List<Int>> = [
