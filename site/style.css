@@ -114,6 +114,13 @@ button[aria-pressed="true"]:enabled {
   letter-spacing: 0;
 }
 
+.trade {
+  color: var(--soft);
+  font-size: 11px;
+  letter-spacing: 0;
+  text-transform: none;
+}
+
 .centered {
   text-anchor: middle;
 }
@@ -147,6 +154,10 @@ button[aria-pressed="true"]:enabled {
 /* The parts of a wage have the same colors wherever they appear. */
 .tone-spent {
   color: var(--soft);
+}
+
+.tone-gift {
+  color: var(--pencil);
 }
 
 .tone-spoiled {

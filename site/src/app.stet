@@ -1,8 +1,10 @@
 import ./desk
 import ./drawing/lettering { Writing }
+import ./drawing/street { Street }
 import ./drawing/week_drawing { WeekDrawing }
 import ./panels/account { Account }
 import ./panels/controls { Controls }
+import ./panels/key { Key }
 import ./panels/margin { Margin }
 import ./panels/ruler { Ruler }
 import ./panels/what_if { WhatIf }
@@ -16,8 +18,14 @@ view Page() {
       </hgroup>
       <Controls/>
     </header>
-    <div class="stage"><WeekDrawing/></div>
-    <aside><Margin/><WhatIf/><Account/></aside>
+    <div class="stage">
+      if desk.scene == :week { <WeekDrawing/> } else { <Street/> }
+    </div>
+    <aside>
+      <Margin/>
+      if desk.scene == :week { <WhatIf/> } else { <Key/> }
+      <Account/>
+    </aside>
     <Ruler/>
   </main>
 }

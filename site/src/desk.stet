@@ -1,4 +1,5 @@
 // What's on the drafting desk: the year, and the part of it that's being looked at.
+import ./pointer
 import ./rules/calendar { Hour, WeekIndex, weeks_per_year }
 import ./rules/revision { Revision }
 import ./rules/tally { Unit }
@@ -8,17 +9,21 @@ import ./town/errands { Errand }
 const opening_week = 40
 const swelling_ms = 1300.0
 
+pub type Scene = week | street
+
 // An errand that's being dragged, and where it and the pointer were when it was picked up.
 type Drag { errand: Errand, hour: Hour, pointer_id: Int, pointer_x: F64 }
 
-pub var year = List.filled_by(weeks_per_year, index => Revision(index))
+pub var year = as_recorded()
 pub var week_index: WeekIndex = opening_week
+pub var scene = Scene.week
 pub var unit = Unit.bread
 
 // How far the roofs have swollen, from 0 in bread to 1 in banknotes.
 pub var swell = 0.0
 var drag: Drag? = none
 
+pub live weeks = @year.map(it => it.redrawn)
 pub live revision = @year[@week_index]
 pub live week = @revision.redrawn
 pub live roof = @week.roof(:brandl)
@@ -26,6 +31,17 @@ pub live roof = @week.roof(:brandl)
 pub fn turn_to(index: Int) {
   cancel_drag()
   @week_index = index.clamp(0, weeks_per_year - 1)
+}
+
+pub fn show(chosen: Scene) {
+  cancel_drag()
+  pointer.leave()
+  @scene = chosen
+}
+
+pub fn open(index: WeekIndex) {
+  turn_to(index)
+  show(:week)
 }
 
 pub fn measure_in(chosen: Unit) { @unit = chosen }
@@ -51,6 +67,10 @@ task follow_unit {
 pub fn move(errand: Errand, hour: Int) { @year[@week_index].move(errand, hour) }
 
 pub fn put_back() { @year[@week_index] = Revision(@week_index) }
+
+pub fn put_all_back() { @year = as_recorded() }
+
+fn as_recorded() -> List<Revision> { List.filled_by(weeks_per_year, index => Revision(index)) }
 
 pub fn pick_up(errand: Errand, pointer_id: Int, pointer_x: F64) {
   @drag = Drag { errand, hour: @revision.hour(errand), pointer_id, pointer_x }

@@ -66,7 +66,7 @@ pub table glyph(letter: Char) -> (F64, Str)? {
   '7'  => (6.4, "M0 2.3L6.6 2L2.2 14M2 8.3L6.3 8")
   '8'  => (6.6, "M3.6 2C-4.5 4 11.5 10.5 4 14C-6 14 11.5 3 3.6 2")
   '9'  => (6.6, "M6.3 3.3C1 -1.5 -3.5 11.5 6 7.2M6.4 3Q6.4 10 4 14")
-  '.'  => (1.4, "M.5 13.5l.3 .3")
+  '.'  => (2.0, "M1.2 13.2a.4 .4 0 1 0 .1 0")
   ','  => (1.4, "M1 13.2Q1.2 15 -.2 16.2")
   ':'  => (1.6, "M.8 7l.3 .3M.6 13.5l.3 .3")
   '!'  => (2.0, "M1.2 1L.9 10M.7 13.5l.3 .3")

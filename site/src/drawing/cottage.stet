@@ -9,10 +9,10 @@ import ./section { Section }
 // A gift is marked for this long after its notch, so that it can be seen at a small size.
 const gift_hours = 36
 
-// A roof that's thicker than this is drawn faintly, so that it doesn't hide the rest of the sheet.
+// A roof that's thicker than this is drawn faintly, so that it doesn't hide what stands behind it.
 const towering = 150.0
 
-pub view Cottage(week: Week, household: Household, frame: Frame) {
+pub view Cottage(week: Week, household: Household, frame: Frame, has_open_sky: Bool = false) {
   live section = Section(week.roof(household), frame, desk.swell)
   live rain_step = (3.0 / frame.hour_width()).ceil().to_int_clamped(1, 24)
   live rainfall =
@@ -26,7 +26,7 @@ pub view Cottage(week: Week, household: Household, frame: Frame) {
   <path class="spoiled untouchable" d={@section.spoiled()}/>
   <path
     class="saved untouchable"
-    class.towering={@section.thickness > towering}
+    class.towering={@section.thickness > towering and not has_open_sky}
     d={@section.saved()}
   />
   for awning in @awnings key awning.favor {

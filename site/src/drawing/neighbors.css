@@ -1,10 +1,3 @@
-.trade {
-  color: var(--soft);
-  font-size: 11px;
-  letter-spacing: 0;
-  text-transform: none;
-}
-
 .gift-line {
   color: var(--pencil);
   stroke-width: 1;

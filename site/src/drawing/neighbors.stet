@@ -38,7 +38,7 @@ pub view Neighbors(house: Frame) {
   }
 }
 
-pub view Nameplate(household: Household, frame: Frame) {
+view Nameplate(household: Household, frame: Frame) {
   <text class="centered" x={frame.middle()} y={frame.floor + 16.0}>{household.title}</text>
   <text class="centered trade" x={frame.middle()} y={frame.floor + 30.0}>{household.trade}</text>
 }
@@ -46,7 +46,7 @@ pub view Nameplate(household: Household, frame: Frame) {
 fn is_lit(favor: Favor) -> Bool {
   match pointer.spot {
     some(:favor(pointed)) => pointed == favor
-    some(:neighbor(who)) => who == favor.giver or who == favor.receiver
+    some(:neighbor(who)) => favor.involves(who)
     else => false
   }
 }
@@ -62,7 +62,7 @@ pub view Gifts(house: Frame) {
 // A line meets the Brandls' house at its floor, below the hour of the notch or the awning.
 view Gift(awning: Awning, house: Frame) {
   favor = awning.favor
-  landing = (awning.from() + awning.until()) / 2
+  landing = awning.middle()
 
   if favor.giver == :brandl {
     to = frame_for(favor.receiver, house)

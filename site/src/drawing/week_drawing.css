@@ -38,3 +38,15 @@
 #week {
   touch-action: pan-y pinch-zoom;
 }
+
+@media (prefers-reduced-motion: no-preference) {
+  #week {
+    animation: develop 0.5s;
+  }
+}
+
+@keyframes develop {
+  from {
+    opacity: 0;
+  }
+}

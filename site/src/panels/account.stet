@@ -3,17 +3,34 @@ import ../desk
 import ../pointer
 import ../rules/calendar { hour_text, hours_per_week }
 import ../rules/tally { Tally }
+import ../rules/year
 import ../story/figures
 import ../town/households { Household }
 
+// The account follows the pointer: to a neighbor, to an hour, or to a house in the street.
+fn pointed_account() -> (Text, Tally) {
+  if pointer.spot is some(:house(index)) {
+    return (
+      "The Brandls, week {index + 1}",
+      desk.weeks[index].roof(:brandl).friday.tally(desk.unit),
+    )
+  }
+
+  household: Household = if pointer.spot is some(:neighbor(who)) { who } else { :brandl }
+  if desk.scene == :street {
+    return ("{household.title}, by New Year", year.tally_for(desk.weeks, household, desk.unit))
+  }
+
+  purse = desk.week.roof(household).purse_at(pointer.hour else hours_per_week)
+  ("{household.title}, by {pointer.hour.map(hour_text) else "next payday"}", purse.tally(desk.unit))
+}
+
 pub view Account() {
-  live household: Household = if pointer.spot is some(:neighbor(who)) { who } else { :brandl }
-  live purse = desk.week.roof(@household).purse_at(pointer.hour else hours_per_week)
-  live period = "by {pointer.hour.map(hour_text) else "next payday"}"
+  (title, tally) = pointed_account()
 
   <section id="account" class="panel" aria-label="Account">
-    <h2>"{@household.title}, {@period}"</h2>
-    <Sum tally={@purse.tally(desk.unit)}/>
+    <h2>{title}</h2>
+    <Sum tally={tally}/>
   </section>
 }
 

@@ -3,18 +3,35 @@ import ../desk
 import ../drawing/lettering { Writing }
 import ../pointer
 import ../story/story { Story }
+import ../story/street_story
 
 fn pointed_story() -> Story? {
-  story.of_spot(desk.week, try pointer.spot, pointer.hour, desk.unit)
+  spot = try pointer.spot
+  match desk.scene {
+    :week => story.of_spot(desk.week, spot, pointer.hour, desk.unit)
+    :street => street_story.of_spot(desk.weeks, spot, desk.unit)
+  }
+}
+
+fn whole_story() -> Story {
+  match desk.scene {
+    :week => story.of_week(desk.week, desk.unit)
+    :street => street_story.of_year(desk.weeks, desk.unit)
+  }
+}
+
+table hint(scene: desk.Scene) -> Str {
+  :week   => "Point anywhere for the story."
+  :street => "Click a house to open its week."
 }
 
 pub view Margin() {
-  live told = pointed_story() else story.of_week(desk.week, desk.unit)
+  live told = pointed_story() else whole_story()
 
-  <section id="story" class="panel" aria-label="The story">
+  <section id="story" class="panel" aria-label="The story" aria-live="polite">
     <h2>{@told.heading}</h2>
     <blockquote><Writing text={@told.note}/></blockquote>
     <p>{@told.facts}</p>
-    if pointer.spot is none { <p class="hint">"Point anywhere for the story."</p> }
+    if pointer.spot is none { <p class="hint">{hint(desk.scene)}</p> }
   </section>
 }

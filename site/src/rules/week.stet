@@ -22,6 +22,8 @@ pub fn Awning.until(self) -> Hour {
   min(@from() + @notch.depth(:bread) * hours_per_loaf / slices_per_loaf, hours_per_week)
 }
 
+pub fn Awning.middle(self) -> Hour { (@from() + @until()) / 2 }
+
 // What's over a household's table.
 pub type Cover = roof | awning(Favor) | rain
 

@@ -1,4 +1,5 @@
 // The weeks added together.
+import ../town/favors { Favor }
 import ../town/households { Household }
 import ./purse { Purse }
 import ./tally { Tally, Unit }
@@ -21,18 +22,14 @@ fn fridays(weeks: [Week], household: Household) -> List<Purse> {
   weeks.map(week => week.roof(household).friday)
 }
 
-// All that one household gave another.
-pub data Bond { giver: Household, receiver: Household, weeks: Int, amount: Int }
+// What one favor came to over the year.
+pub data Bond { key favor: Favor, weeks: Int, amount: Int }
+
+pub fn bond(weeks: [Week], favor: Favor, unit: Unit) -> Bond {
+  awnings = weeks.filter_map(week => week.awning(favor))
+  Bond { favor, weeks: awnings.size, amount: awnings.sum(awning => awning.notch.depth(unit)) }
+}
 
 pub fn bonds(weeks: [Week], unit: Unit) -> List<Bond> {
-  var found = Map<(Household, Household), Bond>()
-  for awning in weeks.flat_map(week => week.awnings()) {
-    (giver, receiver) = (awning.favor.giver, awning.favor.receiver)
-    edit bond =
-      found.get_or_insert((giver, receiver), Bond { giver, receiver, weeks: 0, amount: 0 })
-    bond.weeks += 1
-    bond.amount += awning.notch.depth(unit)
-  }
-
-  found.values()
+  Favor.all.map(favor => bond(weeks, favor, unit))
 }

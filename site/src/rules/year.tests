@@ -19,9 +19,9 @@ test "savings from the spring have spoiled by New Year, though every note is sti
 
 test "a bond adds up one direction of a trade" {
   found = bonds(whole_year(), :bread)
-  expect found.has(Bond { giver: :gorse, receiver: :brandl, weeks: 13, amount: 13 * 50 })
-  expect found.has(Bond { giver: :brandl, receiver: :gorse, weeks: 13, amount: 13 * 10 })
+  expect found.has(Bond { favor: :coal, weeks: 13, amount: 13 * 50 })
+  expect found.has(Bond { favor: :lesson, weeks: 13, amount: 13 * 10 })
   expect found.size == 13
 }
 
-expect tally_for([], :brandl, :bread).wage == 0 and bonds([], :bread).is_empty()
+expect tally_for([], :brandl, :bread).wage == 0 and bonds([], :bread).all(it => it.amount == 0)

@@ -67,7 +67,7 @@ const entries: List<Text> = [
   "Anton brought the pay home himself. I did not know what to do with my afternoon.",
   "We got as far as Thursday. Mrs Lenz is asking what paint costs.",
   "Friday morning, and money in the purse. I sat and listened to the rain staying outside.",
-  "The thrift club pays out. All our piano money will not buy a slice. We bought a share of a goose, and took it round to Miss Sabo.",
+  "The thrift club pays out. All the spring’s piano money will not buy a slice. We bought a share of a goose, and took it round to Miss Sabo.",
 ]
 
 expect entries.size == calendar.weeks_per_year

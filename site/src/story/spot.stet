@@ -1,4 +1,5 @@
 // The parts of a drawing that have a story.
+import ../rules/calendar { WeekIndex }
 import ../town/errands { Errand }
 import ../town/favors { Favor }
 import ../town/households { Household }
@@ -22,6 +23,7 @@ pub type Spot =
   | errand(Errand)
   | favor(Favor)
   | neighbor(Household)
+  | house(WeekIndex)
 
 // Whether the story changes as the pointer moves along the week.
 pub fn Spot.follows_the_hour(self) -> Bool { self is :sky | :roof | :shavings | :kitchen }

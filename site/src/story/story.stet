@@ -64,6 +64,7 @@ pub fn of_spot(week: Week, spot: Spot, hour: Hour?, unit: Unit) -> Story? {
     }
     :errand(errand) => of_errand(week, errand)
     :favor(favor) => of_favor(week, favor, unit)
+    :house(_) => none
     :neighbor(who) => Story {
       heading: "{who.title}, {who.trade}",
       note: notes.household(who),

@@ -21,3 +21,7 @@ pub table Favor | giver: Household | receiver: Household | loaves: Size | bought
 }
 
 claim every favor: Favor { favor.giver != favor.receiver }
+
+pub fn Favor.involves(self, household: Household) -> Bool {
+  household == @giver or household == @receiver
+}

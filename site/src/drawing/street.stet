@@ -1,0 +1,106 @@
+// The whole year, as a street with a house for each of the Brandls' weeks.
+import extra/zoomable { Zoomable }
+import ../desk
+import ../pointer { Hotspot }
+import ../rules/calendar
+import ../rules/week { Week }
+import ../town/households { Household, neighbors }
+import ./cottage { Cottage }
+import ./lettering { Label }
+import ./street_lines { Lines }
+import ./street_plan { far_curb, height, near_curb, width }
+
+const captions: List<(Int, Text)> = [
+  (2, "roof to spare"), (8, "we could still give"), (19, "the first rain"),
+  (30, "I wait at the gate"), (42, "it ends on Monday"),
+]
+
+pub view Street() {
+  <Zoomable label="The street" fills={true} most={6.0}>
+    <svg
+      id="street"
+      class="drawing"
+      viewBox="0 0 {width} {height}"
+      role="group"
+      aria-label="The year, with a house for each week"
+      on.pointerleave={if not event.touch { pointer.leave() }}
+    >
+      <rect class="catch" width={width} height={height} on.pointerover={pointer.leave()}/>
+      <PulledBack>
+        <Road/>
+        // The far side is drawn last, so that it stays in front of the near side's banknotes.
+        for revision in desk.year.reversed() key revision.recorded.index {
+          <House week={revision.redrawn}/>
+        }
+        <Lines/>
+        for neighbor in neighbors { <Neighbor household={neighbor}/> }
+      </PulledBack>
+    </svg>
+  </Zoomable>
+}
+
+// The street arrives by shrinking from the house whose week was open.
+view PulledBack(children: view()) {
+  var from = street_plan.house(desk.week_index)
+
+  <g class="pulled-back" style.transform-origin="{@from.middle()}px {@from.eaves}px">children()</g>
+}
+
+view Road() {
+  <g class="scenery untouchable">
+    <path d="M0 {far_curb}H{width}M0 {near_curb}H{width}"/>
+    <path class="paving" d="M0 {far_curb + 3.0}H{width}M0 {near_curb + 3.0}H{width}"/>
+    for curb in [far_curb, near_curb] key curb.to_fixed(0) {
+      <path d="M9 {curb}v-50h-3l-2 -11l5 -5l5 5l-2 11h-3M4 {curb - 61.0}h10"/>
+      <path d="M991 {curb}v-50h-3l-2 -11l5 -5l5 5l-2 11h-3M986 {curb - 61.0}h10"/>
+    }
+    for (week, caption) in captions key week {
+      y = if street_plan.is_on_far_side(week) { far_curb - 104.0 } else { near_curb + 46.0 }
+      if desk.unit == :bread {
+        <Label text={caption} x={street_plan.house(week).middle()} y={y} size={0.95}/>
+      }
+    }
+  </g>
+}
+
+view House(week: Week) {
+  live frame = street_plan.house(week.index)
+
+  <Hotspot
+    id="house-{week.index + 1}"
+    target={:house(week.index)}
+    class="house"
+    on.click={desk.open(week.index)}
+  >
+    <rect
+      class="catch"
+      class.chosen={week.index == desk.week_index}
+      x={@frame.left - 2.5}
+      y={@frame.floor - 88.0}
+      width={@frame.width + 5.0}
+      height="94"
+    />
+    <Cottage
+      week={week}
+      household={:brandl}
+      frame={@frame}
+      has_open_sky={street_plan.is_on_far_side(week.index)}
+    />
+  </Hotspot>
+  if calendar.opens_month(week.index) {
+    <text class="month untouchable" x={@frame.left} y={@frame.floor + 21.0}>
+      {calendar.month_names[calendar.month_of(week.index)]}
+    </text>
+  }
+}
+
+view Neighbor(household: Household) {
+  frame = street_plan.cottage(household)
+
+  <Hotspot id="neighbor-{household.name}" target={:neighbor(household)} label={household.title}>
+    <rect class="catch" x={frame.left} y={frame.eaves - 30.0} width="170" height="72"/>
+    <Cottage week={desk.week} household={household} frame={frame}/>
+    <text x={frame.right() + 8.0} y={frame.floor - 17.0}>{household.title}</text>
+    <text class="trade" x={frame.right() + 8.0} y={frame.floor - 2.0}>{household.trade}</text>
+  </Hotspot>
+}

@@ -1,0 +1,60 @@
+import test_tabs { BrowserTab, css, open_tab, wait }
+import ../reading { account, corners, facts, heading, thickness }
+
+with test_tabs
+
+fn open_street() -> BrowserTab {
+  tab = open_tab("/")
+  tab.click("Pull back")
+  wait(1s)
+  tab
+}
+
+test "the street has each week's roof, and the year's account" {
+  tab = open_street()
+  expect tab.count(css(".house")) == 52
+  expect thickness(tab, "#house-1 .saved", 22.0).is_near(577.0 * 0.055, 0.11)
+  expect thickness(tab, "#house-1 .saved", 54.0).is_near(111.0 * 0.055, 0.11)
+  expect corners(tab, "#house-41 .saved").map(it => it.0).max() == 554.7
+  expect tab.count(css("#house-41 .shelter")) == 4
+  expect account(tab) == ["2,122.2", "6.7", "326.3", "2,455.2"]
+  expect facts(tab)
+    == "The Brandls fell short in 31 of 52 weeks, gave 56.0 loaves and received 241.0 loaves."
+  expect tab.has_text(css("#thrift"), "put by 130.7 loaves")
+    and tab.has_text(css("#thrift"), "buys 6.7.")
+  tab.click("Banknotes")
+  expect account(tab) == ["9,773,073,731,877", "353,750,409,023", "0", "10,126,824,140,900"]
+}
+
+test "a line runs from each giver to each week that they sheltered" {
+  tab = open_street()
+  expect tab.count(css(".from-tull.to-brandl")) == 10
+    and tab.count(css(".from-brandl.to-tull")) == 4
+  line = tab.attribute(css(".from-brandl.to-sabo .thread"), "d") else ""
+  expect line.starts_with("M963.2 ") and line.ends_with(" 676.0 358.0")
+
+  tab.focus(css("#neighbor-tull"))
+  expect tab.count(css(".line:not(.faded)")) == 10 + 4 + 1
+  expect facts(tab).ends_with("gave 127.0 loaves and received 12.0 loaves.")
+  tab.focus(css("#bond-broth"))
+  expect facts(tab) == "Mrs Tull sheltered Mr Havel in 29 weeks, with 87.0 loaves in all."
+}
+
+test "a house tells its week's story, and opens at a click" {
+  tab = open_street()
+  tab.point_at(css("#street"), 40.0, 120.0)
+  expect heading(tab) == "Ilka Brandl’s diary, 5 January"
+  expect account(tab) == ["46.0", "11.1", "0.6", "57.7"]
+  tab.pointer_down()
+  tab.pointer_up()
+  expect tab.is_visible(css("#week")) and tab.texts(css("#date")) == ["Week 1 5 January"]
+}
+
+test "the year counts a redrawn week, until it's put back" {
+  tab = open_tab("/")
+  tab.click("All on payday")
+  tab.click("Pull back")
+  expect account(tab) == ["2,126.0", "6.7", "322.5", "2,455.2"]
+  tab.click("Put back 1 redrawn week")
+  expect account(tab) == ["2,122.2", "6.7", "326.3", "2,455.2"]
+}

@@ -1,0 +1,24 @@
+// How to read the street.
+import ../desk
+import ../rules/year
+import ../story/figures
+
+pub view Key() {
+  live put_by = year.put_by(desk.weeks, :brandl, :bread)
+  live left = year.tally_for(desk.weeks, :brandl, :bread).saved
+  live redrawn = desk.year.count(revision => not revision.moves.is_empty())
+
+  <section id="key" class="panel" aria-label="Who sheltered whom">
+    <h2>"Who sheltered whom"</h2>
+    <p><span class="tone-gift">"──▶ a neighbor’s gift"</span><br/>"──▶ the Brandls’ gift"</p>
+    <p id="thrift">
+      "The Brandls put by {figures.with_unit(@put_by, :bread)}’ worth in a thrift club. "
+      "When it pays out at New Year, that buys {figures.number(@left, :bread)}."
+    </p>
+    if @redrawn > 0 {
+      <button class="small" on.click={desk.put_all_back()}>
+        "Put back {@redrawn.with_noun("redrawn week", "redrawn weeks")}"
+      </button>
+    }
+  </section>
+}

@@ -1,0 +1,50 @@
+// What the margin says about the year as a whole.
+import ../rules/calendar { hours_per_week }
+import ../rules/tally { Unit }
+import ../rules/week { Week }
+import ../rules/year
+import ../town/households { Household }
+import ./figures { with_unit }
+import ./notes
+import ./spot { Spot }
+import ./story { Story }
+
+pub fn of_year(weeks: [Week], unit: Unit) -> Story {
+  Story {
+    heading: "The year in Tallow Lane, Varnow",
+    note: notes.household(:brandl),
+    facts: dealings(weeks, :brandl, unit),
+  }
+}
+
+pub fn of_spot(weeks: [Week], spot: Spot, unit: Unit) -> Story? {
+  match spot {
+    :house(index) => story.of_week(weeks[index], unit)
+    :neighbor(who) => Story {
+      heading: "{who.title}, {who.trade}",
+      note: notes.household(who),
+      facts: dealings(weeks, who, unit),
+    }
+    :favor(favor) => of_bond(year.bond(weeks, favor, unit), unit)
+    else => none
+  }
+}
+
+fn dealings(weeks: [Week], household: Household, unit: Unit) -> Text {
+  bonds = year.bonds(weeks, unit)
+  given = bonds.filter(bond => bond.favor.giver == household).sum(bond => bond.amount)
+  received = bonds.filter(bond => bond.favor.receiver == household).sum(bond => bond.amount)
+  short = weeks.count(week => week.roof(household).reach() < hours_per_week)
+  "{household.title} fell short in {short} of {weeks.size} weeks, "
+    + "gave {with_unit(given, unit)} and received {with_unit(received, unit)}."
+}
+
+fn of_bond(bond: year.Bond, unit: Unit) -> Story {
+  (heading, note) = notes.favor(bond.favor)
+  who = "{bond.favor.giver.title} sheltered {bond.favor.receiver.title}"
+  Story {
+    heading,
+    note,
+    facts: "{who} in {bond.weeks} weeks, with {with_unit(bond.amount, unit)} in all.",
+  }
+}
