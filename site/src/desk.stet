@@ -3,6 +3,7 @@ import ./pointer
 import ./rules/calendar { Hour, WeekIndex, weeks_per_year }
 import ./rules/revision { Revision }
 import ./rules/tally { Unit }
+import ./tour
 import ./town/errands { Errand }
 
 // The page opens in October, when there's most to see.
@@ -29,8 +30,15 @@ pub live week = @revision.redrawn
 pub live roof = @week.roof(:brandl)
 
 pub fn turn_to(index: Int) {
+  tour.pause()
   cancel_drag()
   @week_index = index.clamp(0, weeks_per_year - 1)
+}
+
+// Turns to the next week without pausing the tour.
+pub fn advance() {
+  cancel_drag()
+  @week_index += 1
 }
 
 pub fn show(chosen: Scene) {
@@ -64,7 +72,10 @@ task follow_unit {
   @swell = to
 }
 
-pub fn move(errand: Errand, hour: Int) { @year[@week_index].move(errand, hour) }
+pub fn move(errand: Errand, hour: Int) {
+  tour.pause()
+  @year[@week_index].move(errand, hour)
+}
 
 pub fn put_back() { @year[@week_index] = Revision(@week_index) }
 
@@ -73,6 +84,7 @@ pub fn put_all_back() { @year = as_recorded() }
 fn as_recorded() -> List<Revision> { List.filled_by(weeks_per_year, index => Revision(index)) }
 
 pub fn pick_up(errand: Errand, pointer_id: Int, pointer_x: F64) {
+  tour.pause()
   @drag = Drag { errand, hour: @revision.hour(errand), pointer_id, pointer_x }
 }
 

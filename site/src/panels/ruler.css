@@ -8,6 +8,14 @@
   border-top: 1px solid var(--soft);
 }
 
+.play {
+  width: 9.6rem;
+  padding-inline: 8px;
+  border-color: var(--pencil);
+  color: var(--pencil);
+  font-size: 0.82rem;
+}
+
 .steps {
   display: flex;
   align-items: center;

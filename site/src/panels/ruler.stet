@@ -4,9 +4,14 @@ import icons { Icon }
 import ../desk
 import ../rules/calendar { hours_per_week, weeks_per_year }
 import ../rules/week { Week }
+import ../tour
 
 pub view Ruler() {
   <nav class="ruler" aria-label="The year">
+    <button class="play" on.click={tour.toggle()}>
+      <Icon name={if tour.playback == :playing { icons.pause } else { icons.play }}/>
+      {tour.playback.button_label}
+    </button>
     <div class="steps">
       <button
         class="icon"
