@@ -13,6 +13,13 @@
   --pencil: #ffdf7e;
   --spoil: #ffa08c;
   --gain: #8ff0c8;
+  --background: var(--deep);
+  --card: var(--deep);
+  --popover: var(--deep);
+  --muted: var(--paper);
+  --accent: var(--paper);
+  --muted-foreground: var(--soft);
+  --border: var(--faint);
   --radius: 0;
   --font-size: 14px;
   --font-sans: ui-monospace, "SF Mono", Menlo, Consolas, "Liberation Mono", monospace;
@@ -29,14 +36,14 @@ body {
   padding: 12px;
 }
 
-button {
+button:where(:not(table *)) {
   border: 1px solid var(--soft);
   background: var(--deep);
   color: var(--ink);
   box-shadow: none;
 }
 
-button:hover:enabled {
+button:where(:not(table *)):hover:enabled {
   background: #27589a;
 }
 

@@ -2,6 +2,7 @@ import ./desk
 import ./drawing/lettering { Writing }
 import ./drawing/street { Street }
 import ./drawing/week_drawing { WeekDrawing }
+import ./keys
 import ./panels/account { Account }
 import ./panels/controls { Controls }
 import ./panels/key { Key }
@@ -10,7 +11,7 @@ import ./panels/ruler { Ruler }
 import ./panels/what_if { WhatIf }
 
 view Page() {
-  <main class="blueprint dark" on.keydown.escape={desk.cancel_drag()}>
+  <main class="blueprint dark" on.keydown={keys.press(event)}>
     <header>
       <hgroup>
         <h1><Writing text="A Roof Until Friday"/></h1>

@@ -106,3 +106,25 @@ test "switching back while the roof is swelling brings it down again" {
   wait(2s)
   expect thickness(tab, "#roof", x_of(0.0)).is_near(36.2 * 3.2, 0.11)
 }
+
+test "the keys do what the guide says" {
+  tab = open_tab("/")
+  tab.click("How to read this")
+  expect tab.is_visible("Bread or banknotes")
+  tab.click("Close")
+  for key in ["]", "]", "[", "b", "s"] { tab.press(key) }
+  expect tab.value("Week") == "42" and tab.is_visible(css("#street"))
+  expect tab.attribute("Banknotes", "aria-pressed") == "true"
+  tab.press("p")
+  expect tab.is_visible("Pause")
+}
+
+test "the account book lists the weeks, and opens the one that's chosen" {
+  tab = open_tab("/")
+  tab.click("The account book")
+  expect tab.texts(css("tbody tr")).has("5 January 46.0 11.1 0.6 57.7 0.0 0")
+  tab.click("= Wage")
+  expect tab.texts(css("tbody tr")).has("12 October 28.7 0.0 7.5 36.2 15.0 31")
+  tab.click("2 November")
+  expect tab.texts(css("#date")) == ["Week 44 2 November"] and tab.count(css("dialog")) == 0
+}

@@ -16,3 +16,28 @@ button {
 [role="group"] button + button {
   border-left: 0;
 }
+
+.leaflet {
+  width: min(42rem, 100vw - 24px);
+  max-width: none;
+  border: 1.5px solid var(--ink);
+  background: var(--deep);
+  color: var(--ink);
+}
+
+.leaflet-account_book {
+  width: min(74rem, 100vw - 24px);
+}
+
+.heading {
+  display: flex;
+  align-items: center;
+  justify-content: space-between;
+  margin-bottom: 12px;
+}
+
+h2 {
+  margin: 0;
+  color: var(--pencil);
+  font-size: 1.6rem;
+}

@@ -1,0 +1,28 @@
+// The keyboard shortcuts.
+import widgets/shortcuts { Command }
+import ./desk
+import ./tour
+
+pub type Shortcut = previous_week | next_week | switch_scene | switch_unit | play
+
+pub live commands: List<Command<Shortcut>> = [
+  Command { id: :previous_week, label: "Previous week", keys: "[" },
+  Command { id: :next_week, label: "Next week", keys: "]" },
+  Command { id: :switch_scene, label: "One week or the street", keys: "s" },
+  Command { id: :switch_unit, label: "Bread or banknotes", keys: "b" },
+  Command { id: :play, label: "Play or pause the year", keys: "p" },
+]
+
+var listener = shortcuts.Listener()
+
+pub fn press(event: KeyEvent) {
+  if event.key == "Escape" { desk.cancel_drag() }
+  shortcut = @listener.press(event, @commands) else return
+  match shortcut {
+    :previous_week => desk.turn_to(desk.week_index - 1)
+    :next_week => desk.turn_to(desk.week_index + 1)
+    :switch_scene => desk.show(if desk.scene == :week { :street } else { :week })
+    :switch_unit => desk.measure_in(if desk.unit == :bread { :banknotes } else { :bread })
+    :play => tour.toggle()
+  }
+}

@@ -1,0 +1,29 @@
+// How to read the drawing.
+import widgets/shortcuts
+import ../keys
+
+pub view Guide() {
+  <p>
+    "The Brandls live in Tallow Lane, Varnow, and are paid in drells at noon each Friday. "
+    "The left wall is that payday, and the right wall is the next. All of it is invented."
+  </p>
+  <ul>
+    <li>
+      <b><span class="swatch swatch-saved"></span>"Saved."</b>
+      " The roof is as thick as the bread that the remaining money will buy. Where it ends, the rain comes in."
+    </li>
+    <li>
+      <b class="tone-spent"><span class="swatch swatch-spent"></span>"Spent."</b>
+      " Each purchase cuts a notch, and hangs below it on a tag. White tags were paid in full, and can be dragged earlier."
+    </li>
+    <li>
+      <b class="tone-spoiled"><span class="swatch swatch-spoiled"></span>"Spoiled."</b>
+      " Rising prices shave the roof hour by hour. These three layers are always as thick as the wage."
+    </li>
+    <li>
+      <b class="tone-gift"><span class="swatch gift"></span>"Gifts."</b>
+      " Each awning is a notch in someone else’s roof, and is part of what they spent. A loaf’s worth covers four hours."
+    </li>
+  </ul>
+  <shortcuts.Sheet commands={keys.commands}/>
+}
