@@ -17,6 +17,8 @@ test "October's roof is as thick as what's left, and ends on Monday" {
   expect thickness(tab, "#shavings", x_of(36.0)).is_near(5.3 * 3.2, 0.11)
   expect corners(tab, "#roof").all(it => it.0 <= x_of(77.0))
   expect thickness(tab, "#roof", x_of(77.0)) > 0.0
+  expect (tab.attribute(css("#end"), "d") else "").starts_with("M{x_of(77.0)} ")
+  expect corners(tab, "#january")[0].1.is_near(236.0 - 57.7 * 3.2, 0.06)
 }
 
 test "January's roof reaches the far wall" {

@@ -11,6 +11,7 @@ import ./layout { house }
 import ./neighbors
 import ./outdoors
 import ./rain { Rain }
+import ./remarks { Remarks }
 import ./roofs
 import ./section { Section }
 import ./tags { Tags }
@@ -58,6 +59,7 @@ pub view WeekDrawing() {
     <Kitchen frame={house}/>
     <path class="walls" d={house.walls()}/>
     <roofs.LargeRoof section={@section}/>
+    if desk.swell == 0.0 { <Remarks section={@section}/> }
     <Tags section={@section}/>
     <Days frame={house}/>
     <Outdoors frame={house}/>
