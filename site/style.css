@@ -190,3 +190,17 @@ button[aria-pressed="true"]:enabled {
 .swatch-spoiled {
   background: radial-gradient(var(--spoil) 1px, transparent 1.3px) 0 0 / 4px 4px;
 }
+
+@media (max-width: 640px) {
+  body {
+    padding: 6px;
+  }
+}
+
+@media (max-height: 740px) {
+  .panel {
+    gap: 4px;
+    padding-block: 7px;
+    font-size: 0.75rem;
+  }
+}

@@ -5,7 +5,7 @@
     "stage aside" minmax(0, 1fr)
     "ruler ruler" auto / minmax(0, 1fr) clamp(310px, 23vw, 400px);
   height: calc(100dvh - 24px);
-  min-height: 660px;
+  min-height: 600px;
   background: none;
   color: inherit;
   border: 1.5px solid var(--ink);
@@ -53,4 +53,36 @@ aside {
   overflow-y: auto;
   border-left: 1px solid var(--soft);
   background: #0f305e88;
+}
+
+@media (max-width: 960px), (orientation: portrait) {
+  .blueprint {
+    grid-template: "header" "stage" "aside" "ruler" / minmax(0, 1fr);
+    height: auto;
+  }
+
+  header {
+    flex-wrap: wrap;
+    padding-inline: 10px;
+  }
+
+  .stage {
+    aspect-ratio: 1000 / 640;
+    padding: 4px;
+  }
+
+  aside {
+    border-top: 1px solid var(--soft);
+    border-left: 0;
+  }
+}
+
+@media (max-width: 640px) {
+  .stage {
+    aspect-ratio: 1.1;
+  }
+
+  .stage:has(:global(#week)) {
+    aspect-ratio: 520 / 640;
+  }
 }

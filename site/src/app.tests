@@ -130,3 +130,16 @@ test "the account book lists the weeks, and opens the one that's chosen" {
   tab.click("2 November")
   expect tab.texts(css("#date")) == ["Week 44 2 November"] and tab.count(css("dialog")) == 0
 }
+
+test "on a phone the whole week fits, and a finger can still drag" {
+  tab = open_tab("/")
+  tab.resize(375, 740)
+  wait(1s)
+  expect not tab.overflows_horizontally(css("html"))
+  tab.finger_down(css("#week"), 8.0 + 3.0 * 68.0, 256.0)
+  tab.finger_move(css("#week"), 8.0 + 3.0 * 24.0, 256.0)
+  tab.finger_up()
+  expect heading(tab) == "For coal, Saturday noon"
+  tab.click("Pull back")
+  expect not tab.overflows_horizontally(css("html"))
+}

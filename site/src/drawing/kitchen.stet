@@ -4,6 +4,7 @@ import ../pointer { Hotspot }
 import ../rules/calendar { hours_per_week }
 import ./family
 import ./frame { Frame }
+import ./layout
 
 pub view Kitchen(frame: Frame) {
   live is_glad = desk.roof.reach() == hours_per_week
@@ -11,7 +12,7 @@ pub view Kitchen(frame: Frame) {
   <g class="untouchable" transform="translate(0 {frame.floor - 2.0})">
     <g class="scenery">
       <g transform="translate({frame.left + 47.0})"><Stove is_lit={@is_glad}/></g>
-      <g transform="translate({frame.x(34)})"><Clock/></g>
+      if layout.has_margins { <g transform="translate({frame.x(34)})"><Clock/></g> }
       <g transform="translate({frame.right() - 16.0})"><Bed/></g>
     </g>
     <g transform="translate({frame.middle()})">

@@ -6,6 +6,7 @@ import ../rules/roof { Notch }
 import ../story/figures
 import ../story/swelling
 import ./frame { Frame }
+import ./layout
 import ./lettering { Label }
 import ./section { Section }
 
@@ -47,7 +48,7 @@ pub view LargeRoof(section: Section) {
     <path id="roof" class="saved" class.paper={desk.unit == :banknotes} d={section.saved()}/>
   </Hotspot>
   if not desk.revision.moves.is_empty() { <Gain section={section}/> }
-  if desk.swell == 0.0 { <Dimensions section={section}/> }
+  if desk.swell == 0.0 and layout.has_margins { <Dimensions section={section}/> }
   if desk.unit == :banknotes and section.thickness > section.frame.eaves {
     <OffTheSheet frame={section.frame}/>
   }

@@ -31,3 +31,14 @@
     transform: scale(12);
   }
 }
+
+@media (max-width: 640px) {
+  text {
+    font-size: 18px;
+    letter-spacing: 0;
+  }
+
+  .trade {
+    display: none;
+  }
+}

@@ -104,7 +104,7 @@ view Hint(frame: Frame) {
   x = frame.x(errand.usual_hour)
 
   <g class="hint untouchable">
-    <path d="M{x - 20.0} {frame.eaves + 21.0}q-14 3 -28 -1m6 -4l-6 4l5 6"/>
-    <Label text="drag it earlier" x={x - 30.0} y={frame.eaves + 54.0}/>
+    <path d="M{x - 56.0} {frame.eaves + 49.0}q-14 3 -28 -1m6 -4l-6 4l5 6"/>
+    <Label text="drag it earlier" x={x - 8.0} y={frame.eaves + 53.0}/>
   </g>
 }

@@ -7,7 +7,7 @@ import ../town/seasons { season_of }
 import ./awnings { LargeAwning }
 import ./frame { Frame }
 import ./kitchen { Kitchen }
-import ./layout { house }
+import ./layout
 import ./neighbors
 import ./outdoors
 import ./rain { Rain }
@@ -17,12 +17,13 @@ import ./section { Section }
 import ./tags { Tags }
 
 fn follow(event: PointerEvent) {
-  pointer.move_to(house.hour_at(layout.x_of(event)))
-  desk.drag_to(event.id, event.client_x, house.hour_width() * layout.scale(event))
+  pointer.move_to(layout.house.hour_at(layout.x_of(event)))
+  desk.drag_to(event.id, event.client_x, layout.house.hour_width() * layout.scale(event))
 }
 
 pub view WeekDrawing() {
-  live section = Section(desk.roof, house, desk.swell)
+  live section = Section(desk.roof, layout.house, desk.swell)
+  house = layout.house
 
   <svg
     id="week"
@@ -62,7 +63,7 @@ pub view WeekDrawing() {
     if desk.swell == 0.0 { <Remarks section={@section}/> }
     <Tags section={@section}/>
     <Days frame={house}/>
-    <Outdoors frame={house}/>
+    if layout.has_margins { <Outdoors frame={house}/> }
     if pointer.hour is some(hour) { <PlumbLine frame={house} hour={hour}/> }
   </svg>
 }
@@ -89,10 +90,13 @@ view Outdoors(frame: Frame) {
 }
 
 view PlumbLine(frame: Frame, hour: Hour) {
+  // The label slides sideways to stay on the sheet.
+  shift = frame.x(hour).clamp(74.0, layout.width - 74.0) - frame.x(hour)
+
   <g class="plumb untouchable" transform="translate({frame.x(hour)} {frame.floor})">
     <path d="M0 {10.0 - frame.floor}V4"/>
-    <rect x="-72" y="4" width="144" height="21"/>
-    <text class="centered" y="19">{calendar.hour_text(hour)}</text>
+    <rect x={shift - 72.0} y="4" width="144" height="21"/>
+    <text class="centered" x={shift} y="19">{calendar.hour_text(hour)}</text>
   </g>
 }
 

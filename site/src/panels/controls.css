@@ -1,6 +1,8 @@
 .controls {
   display: flex;
+  flex: none;
   flex-wrap: wrap;
+  max-width: 100%;
   gap: 8px 14px;
 }
 
@@ -40,4 +42,19 @@ h2 {
   margin: 0;
   color: var(--pencil);
   font-size: 1.6rem;
+}
+
+@media (max-width: 640px) {
+  .controls {
+    gap: 6px;
+  }
+
+  button {
+    padding-inline: 6px;
+    font-size: 0.7rem;
+  }
+
+  [aria-pressed] :global(svg) {
+    display: none;
+  }
 }

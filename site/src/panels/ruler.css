@@ -91,3 +91,32 @@ input {
   opacity: 0;
   cursor: pointer;
 }
+
+@media (max-width: 960px), (orientation: portrait) {
+  .ruler {
+    position: sticky;
+    bottom: 0;
+    justify-content: space-between;
+    gap: 8px;
+    padding: 6px 8px 4px;
+    background: var(--deep);
+  }
+
+  .play {
+    width: auto;
+    font-size: 0.72rem;
+  }
+
+  .steps {
+    gap: 0;
+    font-size: 0.8rem;
+  }
+
+  .week {
+    height: 20px;
+  }
+
+  .week small {
+    font-size: 0.6rem;
+  }
+}
