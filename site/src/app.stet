@@ -15,7 +15,10 @@ view Page() {
     <header>
       <hgroup>
         <h1><Writing text="A Roof Until Friday"/></h1>
-        <p>"A year of runaway prices. Each wage is a roof, as thick as what it will still buy."</p>
+        <p>
+          "A year of runaway prices. Each wage is a roof, as thick as "
+          if desk.unit == :bread { "what it will still buy." } else { "its pile of banknotes." }
+        </p>
       </hgroup>
       <Controls/>
     </header>

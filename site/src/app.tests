@@ -143,3 +143,8 @@ test "on a phone the whole week fits, and a finger can still drag" {
   tab.click("Pull back")
   expect not tab.overflows_horizontally(css("html"))
 }
+
+test "random use doesn't break the page" {
+  set_time_limit(120s)
+  open_tab("/").run_random_steps(40)
+}

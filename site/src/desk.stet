@@ -32,6 +32,7 @@ pub live roof = @week.roof(:brandl)
 pub fn turn_to(index: Int) {
   tour.pause()
   cancel_drag()
+  pointer.leave()
   @week_index = index.clamp(0, weeks_per_year - 1)
 }
 

@@ -46,9 +46,11 @@ test "the keyboard reaches a neighbor, whose own account is then shown" {
   expect heading(tab) == "Ilka Brandl’s diary, 5 January"
 }
 
-test "a story stays after a finger lifts" {
+test "a story stays after a finger lifts, until the week is turned" {
   tab = open_tab("/")
   tab.finger_down(css("#week"), x_of(36.5), 200.0)
   tab.finger_up()
   expect heading(tab) == "The roof, Sunday 12 am"
+  tab.tap("Next week")
+  expect heading(tab) == "Ilka Brandl’s diary, 19 October"
 }

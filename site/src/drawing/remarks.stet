@@ -52,12 +52,9 @@ view Sloping(section: Section, text: Str, hour: Int, height: F64) {
 view End(section: Section) {
   (frame, reach) = (section.frame, desk.roof.reach())
   top = frame.rafter(reach) - section.thickness - 16.0
+  tip = frame.rafter(reach) - section.layers(desk.roof.purse_at(max(reach - 1, 0))).saved - 6.0
 
-  <path
-    id="end"
-    stroke-width="1"
-    d="M{frame.x(reach)} {top}V{frame.rafter(reach) - 14.0}m-4 -7l4 7l4 -7"
-  />
+  <path id="end" stroke-width="1" d="M{frame.x(reach)} {top}V{tip}m-4 -7l4 7l4 -7"/>
   <Label
     text="the money runs out"
     x={min(frame.x(reach) + 50.0, frame.right() - 60.0)}

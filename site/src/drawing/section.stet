@@ -12,7 +12,7 @@ pub data Layers { saved: F64, spent: F64, spoiled: F64 }
 
 pub fn Layers.wage(self) -> F64 { @saved + @spent + @spoiled }
 
-type Sample { hour: Hour, layers: Layers }
+type Sample { hour: Hour, layers: Layers, has_notes: Bool }
 
 pub type Section {
   pub readonly frame: Frame,
@@ -37,7 +37,7 @@ pub fn Section.new(roof: Roof, frame: Frame, swell: F64) -> Section {
 }
 
 fn Section.add(edit self, hour: Hour, held: Purse) {
-  @samples.push(Sample { hour, layers: @layers(held) })
+  @samples.push(Sample { hour, layers: @layers(held), has_notes: held.notes.saved > 0 })
 }
 
 // Both units share one scale, on which a loaf is as thick as the notes that bought it at New Year.
@@ -74,8 +74,9 @@ fn Section.band(
   "M{(upper + lower).join("L")}Z"
 }
 
+// Notes that won't buy a slice have no thickness, but they still carry the roof on as a hairline.
 pub fn Section.saved(self) -> Text {
-  last = @samples.find_where(it => it.layers.saved == 0.0) else (@samples.size - 1)
+  last = @samples.find_where(it => not it.has_notes) else (@samples.size - 1)
   @band(@samples[..last + 1], it => it.saved, _ => 0.0)
 }
 

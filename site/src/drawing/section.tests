@@ -1,4 +1,6 @@
 import ../rules/calendar { WeekIndex }
+import ../rules/prices { Prices }
+import ../rules/roof { Purchase }
 import ../rules/week { Week }
 import ../town/households { Household }
 
@@ -20,4 +22,11 @@ test "the layers are as thick as the wage, even while it swells" (
   for sample in section.samples {
     expect (sample.layers.wage() / section.thickness).is_near(1.0, 1e-12)
   }
+}
+
+test "a roof is drawn as far as its last note, even if that buys less than a slice" {
+  purchases = [24, 48].map(hour => Purchase { purpose: :housekeeping, hour, loaves: 10 })
+  thin = Roof(1001, Prices(100, 100), purchases)
+  expect thin.reach() == 48
+  expect Section(thin, house, 0.0).saved().contains(house.above(48, 0.0))
 }

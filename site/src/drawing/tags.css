@@ -54,3 +54,13 @@ circle {
 .hint {
   color: var(--gain);
 }
+
+.hotspot:focus-visible {
+  outline: none;
+}
+
+.hotspot:focus-visible circle {
+  stroke: var(--pencil);
+  stroke-width: 5;
+  stroke-dasharray: none;
+}

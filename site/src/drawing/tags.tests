@@ -89,3 +89,14 @@ test "each week keeps its own moves until they're put back" {
   tab.click("Put back")
   expect account(tab) == ["28.7", "0.0", "7.5", "36.2"]
 }
+
+test "turning the week in the middle of a drag changes neither week" {
+  tab = open_tab("/")
+  hold(tab, 68.0, 24.0)
+  tab.press("]")
+  tab.point_at(css("#week"), x_of(10.0), tag_y)
+  tab.pointer_up()
+  expect tab.value("Week") == "42" and coal_time(tab) == "Monday 8 am"
+  tab.press("[")
+  expect coal_time(tab) == "Monday 8 am"
+}
