@@ -1,4 +1,4 @@
-#street :global(.house) {
+.house {
   cursor: zoom-in;
 }
 

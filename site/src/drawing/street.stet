@@ -66,11 +66,17 @@ view Road() {
 view House(week: Week) {
   live frame = street_plan.house(week.index)
 
-  <Hotspot
+  <g
     id="house-{week.index + 1}"
-    target={:house(week.index)}
     class="house"
+    class.pointed={pointer.spot == :house(week.index)}
+    role="button"
+    aria-label="Open the week of {calendar.date_text(week.index)}"
+    tabindex={if week.index == desk.week_index { 0 } else { -1 }}
+    on.pointerover={pointer.point_at(:house(week.index))}
     on.click={desk.open(week.index)}
+    on.keydown.enter={desk.open(week.index)}
+    on.keydown.space.prevent={desk.open(week.index)}
   >
     <rect
       class="catch"
@@ -86,7 +92,7 @@ view House(week: Week) {
       frame={@frame}
       has_open_sky={street_plan.is_on_far_side(week.index)}
     />
-  </Hotspot>
+  </g>
   if calendar.opens_month(week.index) {
     <text class="month untouchable" x={@frame.left} y={@frame.floor + 21.0}>
       {calendar.month_names[calendar.month_of(week.index)]}

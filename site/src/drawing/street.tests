@@ -58,3 +58,9 @@ test "the year counts a redrawn week, until it's put back" {
   tab.click("Put back 1 redrawn week")
   expect account(tab) == ["2,122.2", "6.7", "326.3", "2,455.2"]
 }
+
+test "the keyboard opens a house too" {
+  tab = open_street()
+  tab.press_in("Open the week of 3 August", "enter")
+  expect heading(tab) == "Ilka Brandl’s diary, 3 August" and tab.is_visible(css("#week"))
+}
