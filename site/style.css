@@ -3,7 +3,8 @@
 @palette { color: #2f6fc0 }
 
 /* A blueprint is the same by day and by night. */
-:root {
+:root,
+.dark {
   color-scheme: dark;
   --paper: #143d75;
   --deep: #0f305e;

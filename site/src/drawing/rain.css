@@ -6,8 +6,9 @@
 }
 
 @media (prefers-reduced-motion: no-preference) {
+  /* Each step repaints the drawing, so there are only 25 of them a second. */
   .rain {
-    animation: fall 0.7s linear infinite;
+    animation: fall 0.8s steps(20) infinite;
   }
 }
 

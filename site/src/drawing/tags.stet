@@ -70,11 +70,8 @@ view Tag(tag: Placed, section: Section) {
     on.pointermove={}
     on.keydown={nudge(errand, event)}
   >
-    <path
-      class="grip"
-      d="M{point(frame.x(hour), max(top, 0.0))}L{frame.above(hour, 0.0)}L{point(tag.x, y)}"
-    />
-    <path class="string" d="M{frame.above(hour, 0.0)}L{point(tag.x, y - radius)}"/>
+    <path class="grip" d="M{point(frame.x(hour), max(top, 0.0))}L{frame.above(hour, 0.0)}"/>
+    <path class="string untouchable" d="M{frame.above(hour, 0.0)}L{point(tag.x, y - radius)}"/>
     <g transform="translate({point(tag.x, y)})">
       <rect class="catch" x={-radius} y="-26" width={2.0 * radius} height="52"/>
       <circle r={radius}/>

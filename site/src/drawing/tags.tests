@@ -100,3 +100,13 @@ test "turning the week in the middle of a drag changes neither week" {
   tab.press("[")
   expect coal_time(tab) == "Monday 8 am"
 }
+
+test "a tag in a crowded row is the one that's picked up" {
+  tab = open_tab("/")
+  tab.click("All on payday")
+  tab.point_at(css("#week"), 184.0, 246.0)
+  tab.pointer_down()
+  tab.point_at(css("#week"), 184.0 + 45.0, 246.0)
+  tab.pointer_up()
+  expect tab.attribute(css("#tag-market"), "aria-valuetext") == "Friday 10 pm"
+}

@@ -47,8 +47,8 @@ pub view WeekDrawing() {
     <Hotspot target={:sky}>
       <rect class="catch" x={house.left} width={house.width} height={house.floor + 24.0}/>
     </Hotspot>
-    <Hotspot target={:kitchen}><path class="room" d={house.room()}/></Hotspot>
     <neighbors.Neighbors house={house}/>
+    <Hotspot target={:kitchen}><path class="room" d={house.room()}/></Hotspot>
     <neighbors.Gifts house={house}/>
     <Lamplight frame={house}/>
     <Rain frame={house} covers={desk.week.covers(:brandl)}/>

@@ -7,7 +7,7 @@ blockquote {
   padding: 0;
   border: 0;
   color: var(--pencil);
-  font-size: clamp(1.13.5rem, 1.45vw, 1.6rem);
+  font-size: clamp(1.15rem, 1.45vw, 1.6rem);
 }
 
 #story .hint {
@@ -19,6 +19,6 @@ blockquote {
 /* The panels below stay still while the story changes. */
 @media (max-width: 640px) {
   #story {
-    min-height: 15rem;
+    min-height: 13.5rem;
   }
 }
