@@ -1,5 +1,5 @@
 import test_tabs { css, open_tab, role, wait }
-import ./reading { account, corners, facts, heading, thickness, x_of }
+import ./reading { account, corners, facts, heading, outline, thickness, x_of }
 
 with test_tabs
 
@@ -17,7 +17,7 @@ test "October's roof is as thick as what's left, and ends on Monday" {
   expect thickness(tab, "#shavings", x_of(36.0)).is_near(5.3 * 3.2, 0.11)
   expect corners(tab, "#roof").all(it => it.0 <= x_of(77.0))
   expect thickness(tab, "#roof", x_of(77.0)) > 0.0
-  expect (tab.attribute(css("#end"), "d") else "").starts_with("M{x_of(77.0)} ")
+  expect outline(tab, "#end").starts_with("M{x_of(77.0)} ")
   expect corners(tab, "#january")[0].1.is_near(236.0 - 57.7 * 3.2, 0.06)
 }
 
@@ -48,7 +48,7 @@ test "rain reaches the floor in just the hours that nothing covers" {
   tab = open_tab("/")
   gaps = [(77, 93), (109, 114), (134, 139), (151, 155), (167, 168)]
   wet_hours = gaps.flat_map(((from, to)) => List.filled_by(to - from, i => from + i))
-  streaks = (tab.attribute(css("#rain"), "d") else "").split('M').list()[1..]
+  streaks = outline(tab, "#rain").split('M').list()[1..]
   expect streaks.size == wet_hours.size
   for i, streak in streaks {
     expect streak.starts_with("{x_of(F64(wet_hours[i]) + 0.5).to_fixed(1)} ")
@@ -67,7 +67,7 @@ test "each awning is as long as its gift, which is missing from the giver's roof
 
   // Mr Gorse's cottage is 120 wide and starts at 440, and he pays for the coal at hour 5.
   expect thickness(tab, "#neighbor-gorse .piece-coal", 443.6).is_near(50.0 * 0.075, 0.11)
-  line = tab.attribute(css("#gift-coal .thread"), "d") else ""
+  line = outline(tab, "#gift-coal .thread")
   expect line.starts_with("M443.6 ") and line.ends_with(" {x_of(124.0).to_fixed(1)} 455.0")
 
   tab.type("Week", "1")
@@ -147,4 +147,37 @@ test "on a phone the whole week fits, and a finger can still drag" {
 test "random use doesn't break the page" {
   set_time_limit(120s)
   open_tab("/").run_random_steps(40)
+}
+
+test "a neighbor's cottage has its own rain, and the Brandls' gift to it" {
+  tab = open_tab("/")
+
+  // Mr Gorse's roof ends at hour 117, and the lesson covers hours 158 to 162. A streak is drawn for
+  // every fifth hour.
+  expect corners(tab, "#neighbor-gorse .shelter").map(it => it.0) == [552.9, 555.7]
+  expect outline(tab, "#neighbor-gorse .drizzle").starts_with("M523.9 ")
+  line = outline(tab, "#gift-lesson .thread")
+  expect line.starts_with("M{x_of(9.0)} ") and line.ends_with(" 554.3 570.4")
+}
+
+test "the days are named under their own hours" {
+  tab = open_tab("/")
+  expect tab.texts(css(".days text")) == ["Fri", "Sat", "Sun", "Mon", "Tue", "Wed", "Thu", "Fri"]
+  expect tab.attribute(css(".days text", text: "Mon"), "x") == "460"
+}
+
+test "the account's figures and its bar add up to the wage, in every week and both units" {
+  set_time_limit(120s)
+  tab = open_tab("/")
+  tab.click(each("Bread", "Banknotes"))
+  for week in 1..=52 {
+    tab.type("Week", "{week}")
+    amounts = account(tab).filter_map(it => it.replace(",", "").replace(".", "").to_int())
+    expect amounts.size == 4 and amounts[..3].sum() == amounts[3]
+    for i, part in ["spent", "saved", "spoiled"] {
+      style = tab.attribute(css(".bar .swatch-{part}"), "style") else ""
+      percent = style.replace("width: ", "").replace("%;", "").to_float() else panic("no width")
+      expect percent.is_near(100.0 * F64(amounts[i]) / F64(amounts[3]), 0.001)
+    }
+  }
 }

@@ -6,8 +6,7 @@ pub fn account(tab: BrowserTab) -> List<Text> { tab.texts(css("#account dd")) }
 
 // The corners of a path that's made of straight lines.
 pub fn corners(tab: BrowserTab, selector: Str) -> List<(F64, F64)> {
-  path = tab.attribute(css(selector), "d") else panic("{selector} isn't a path")
-  path.replace("M", "").replace("Z", "").split('L').list().map(corner => {
+  outline(tab, selector).replace("M", "").replace("Z", "").split('L').list().map(corner => {
     (x, some(y)) = corner.cut(' ') else panic("{corner} isn't a point")
     (x.to_float() else panic("bad x"), y.to_float() else panic("bad y"))
   })
@@ -25,3 +24,7 @@ pub fn x_of(hour: F64) -> F64 { 136.0 + 4.5 * hour }
 pub fn heading(tab: BrowserTab) -> Text { tab.texts(css("#story h2")).join("") }
 
 pub fn facts(tab: BrowserTab) -> Text { tab.texts(css("#story blockquote + p")).join("") }
+
+pub fn outline(tab: BrowserTab, selector: Str) -> Text {
+  tab.attribute(css(selector), "d") else panic("{selector} isn't a path")
+}

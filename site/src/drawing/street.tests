@@ -1,5 +1,5 @@
 import test_tabs { BrowserTab, css, open_tab, wait }
-import ../reading { account, corners, facts, heading, thickness }
+import ../reading { account, corners, facts, heading, outline, thickness }
 
 with test_tabs
 
@@ -30,7 +30,7 @@ test "a line runs from each giver to each week that they sheltered" {
   tab = open_street()
   expect tab.count(css(".from-tull.to-brandl")) == 10
     and tab.count(css(".from-brandl.to-tull")) == 4
-  line = tab.attribute(css(".from-brandl.to-sabo .thread"), "d") else ""
+  line = outline(tab, ".from-brandl.to-sabo .thread")
   expect line.starts_with("M963.2 ") and line.ends_with(" 676.0 358.0")
 
   tab.focus(css("#neighbor-tull"))
@@ -63,4 +63,9 @@ test "the keyboard opens a house too" {
   tab = open_street()
   tab.press_in("Open the week of 3 August", "enter")
   expect heading(tab) == "Ilka Brandl’s diary, 3 August" and tab.is_visible(css("#week"))
+}
+
+test "an arch rises from the giver's cottage, and comes down on the receiver's" {
+  arch = outline(open_street(), "#bond-kindling [stroke-linecap]")
+  expect arch.starts_with("M428.0 ") and arch.ends_with(" 650.0 286.0")
 }

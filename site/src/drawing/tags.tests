@@ -110,3 +110,11 @@ test "a tag in a crowded row is the one that's picked up" {
   tab.pointer_up()
   expect tab.attribute(css("#tag-market"), "aria-valuetext") == "Friday 10 pm"
 }
+
+test "the purchase that ends the roof says how much of it they got" {
+  tab = open_tab("/")
+  tab.focus(css("#tag-monday_bread"))
+  expect facts(tab)
+    == "It costs 32,402,166 drells, the price of 3 loaves. "
+      + "The last 18,460,693 drells buy 1.7 loaves’ worth."
+}
