@@ -5,7 +5,7 @@ import ./drawing/week_drawing { WeekDrawing }
 import ./keys
 import ./panels/account { Account }
 import ./panels/controls { Controls }
-import ./panels/key { Key }
+import ./panels/legend { Legend }
 import ./panels/margin { Margin }
 import ./panels/ruler { Ruler }
 import ./panels/what_if { WhatIf }
@@ -27,7 +27,7 @@ view Page() {
     </div>
     <aside>
       <Margin/>
-      if desk.scene == :week { <WhatIf/> } else { <Key/> }
+      if desk.scene == :week { <WhatIf/> } else { <Legend/> }
       <Account/>
     </aside>
     <Ruler/>

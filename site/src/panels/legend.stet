@@ -3,12 +3,12 @@ import ../desk
 import ../rules/year
 import ../story/figures
 
-pub view Key() {
+pub view Legend() {
   live put_by = year.put_by(desk.weeks, :brandl, :bread)
   live left = year.tally_for(desk.weeks, :brandl, :bread).saved
   live redrawn = desk.year.count(revision => not revision.moves.is_empty())
 
-  <section id="key" class="panel" aria-label="Who sheltered whom">
+  <section id="legend" class="panel" aria-label="Who sheltered whom">
     <h2>"Who sheltered whom"</h2>
     <p><span class="tone-gift">"──▶ a neighbor’s gift"</span><br/>"──▶ the Brandls’ gift"</p>
     <p id="thrift">
