@@ -17,11 +17,11 @@ test "the street has each week's roof, and the year's account" {
   expect thickness(tab, "#house-1 .saved", 54.0).is_near(111.0 * 0.055, 0.11)
   expect corners(tab, "#house-41 .saved").map(it => it.0).max() == 554.7
   expect tab.count(css("#house-41 .shelter")) == 4
-  expect account(tab) == ["2,122.2", "6.7", "326.3", "2,455.2"]
+  expect account(tab) == ["2,122.2", "6.8", "326.2", "2,455.2"]
   expect facts(tab)
     == "The Brandls fell short in 31 of 52 weeks, gave 56.0 loaves and received 241.0 loaves."
   expect tab.has_text(css("#thrift"), "put by 130.7 loaves")
-    and tab.has_text(css("#thrift"), "buys 6.7.")
+    and tab.has_text(css("#thrift"), "buys 6.8.")
   tab.click("Banknotes")
   expect account(tab) == ["9,773,073,731,877", "353,750,409,023", "0", "10,126,824,140,900"]
 }
@@ -54,9 +54,31 @@ test "the year counts a redrawn week, until it's put back" {
   tab = open_tab("/")
   tab.click("All on payday")
   tab.click("Pull back")
-  expect account(tab) == ["2,126.0", "6.7", "322.5", "2,455.2"]
+  expect account(tab) == ["2,126.0", "6.8", "322.4", "2,455.2"]
   tab.click("Put back 1 redrawn week")
-  expect account(tab) == ["2,122.2", "6.7", "326.3", "2,455.2"]
+  expect account(tab) == ["2,122.2", "6.8", "326.2", "2,455.2"]
+}
+
+test "hurrying in December leaves more in the thrift club" {
+  tab = open_tab("/")
+  tab.type("Week", "51")
+  tab.click("All on payday")
+  tab.click("Pull back")
+  expect account(tab) == ["2,122.2", "7.1", "325.9", "2,455.2"]
+  tab.click("Banknotes")
+  expect account(tab)[1] == "373,600,067,888"
+}
+
+test "a cottage shows its household's account for the year" {
+  tab = open_street()
+  tab.hover(css("#neighbor-tull"))
+  expect account(tab) == ["1,127.0", "10.7", "292.6", "1,430.3"]
+  tab.hover(css("#neighbor-gorse"))
+  expect account(tab) == ["1,796.9", "22.5", "469.8", "2,289.2"]
+  tab.hover(css("#neighbor-lenz"))
+  expect account(tab) == ["1,894.4", "20.9", "613.6", "2,528.9"]
+  tab.hover(css("#neighbor-havel"))
+  expect account(tab) == ["627.5", "0.0", "186.3", "813.8"]
 }
 
 test "the keyboard opens a house too" {

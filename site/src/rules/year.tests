@@ -11,8 +11,8 @@ test "the year's wage is the sum of its pay packets" {
 test "savings from the spring have spoiled by New Year, though every note is still there" {
   weeks = whole_year()
 
-  // Only the last two weeks' savings are still worth anything.
-  expect tally_for(weeks, :brandl, :bread).saved == 28 + 39
+  // The club pays out 353,750,409,023 drells, and a slice costs 5,190,000,000.
+  expect tally_for(weeks, :brandl, :bread).saved == 68
   expect put_by(weeks, :brandl, :bread) == 1307
   expect tally_for(weeks, :brandl, :banknotes).saved == put_by(weeks, :brandl, :banknotes)
 }
