@@ -1,13 +1,23 @@
 // The weeks added together.
 import ../town/favors { Favor }
 import ../town/households { Household }
-import ./purse { Purse }
+import ./purse { Purse, slices_per_loaf }
 import ./tally { Tally, Unit }
 import ./week { Week }
 
 // What's left on a Friday goes into the thrift club, which is locked until New Year. It goes on
 // spoiling there, so the year counts it at the closing price and not at its own week's.
 pub fn tally_for(weeks: [Week], household: Household, unit: Unit) -> Tally {
+  claim result.wage == fridays(weeks, household).sum(it => it.tally(unit).wage)
+  claim result.spent == fridays(weeks, household).sum(it => it.tally(unit).spent)
+
+  // The club pays out every note that went in. In bread, that's the most whole slices that they
+  // buy.
+  spec payout = fridays(weeks, household).sum(it => it.notes.saved)
+  claim if fridays(weeks, household).map(it => it.price).max() is some(price) {
+    result.saved == if unit == :bread { payout * slices_per_loaf / price } else { payout }
+  }
+
   purses = fridays(weeks, household)
   closing_price = purses.map(purse => purse.price).max() else return Tally(0)
   tally.total(purses.map(purse => purse.at_price(closing_price).tally(unit)))

@@ -1,4 +1,7 @@
+import ../town/errands { Errand }
 import ../town/records
+import ./calendar { Hour }
+import ./revision { Revision }
 
 fn whole_year() -> List<Week> { List.filled_by(52, index => Week(index)) }
 
@@ -15,6 +18,24 @@ test "savings from the spring have spoiled by New Year, though every note is sti
   expect tally_for(weeks, :brandl, :bread).saved == 68
   expect put_by(weeks, :brandl, :bread) == 1307
   expect tally_for(weeks, :brandl, :banknotes).saved == put_by(weeks, :brandl, :banknotes)
+}
+
+test "the payout buys the year's saved bread and not a slice more, whatever is moved" (
+  errand: Errand,
+  hour: Hour,
+) {
+  weeks = List.filled_by(52, index => {
+    var revision = Revision(index)
+    revision.move(errand, hour)
+    revision.redrawn
+  })
+
+  slice_price = 5_190_000_000
+  for household in Household.all {
+    slices = tally_for(weeks, household, :bread).saved
+    payout = tally_for(weeks, household, :banknotes).saved
+    expect slices * slice_price <= payout < (slices + 1) * slice_price
+  }
 }
 
 test "a bond adds up one direction of a trade" {
