@@ -46,3 +46,14 @@ pub fn Purse.after_buying(self, loaves: Amount) -> Purse {
   notch = @bread.saved - slices_for(notes.saved, @price)
   Purse { price: @price, notes, bread: @bread.spend(notch) }
 }
+
+// Several purses emptied into one, when a loaf costs `price`. The notes are added up before they're
+// counted in bread, since the odd notes of each may come to a slice between them.
+pub fn pool(purses: [Purse], price: Price) -> Purse {
+  notes = tally.total(purses.map(it => it.notes))
+  bread = tally.total(purses.map(it => it.bread))
+  unspent = Tally(bread.wage).spend(bread.spent)
+  spoiled = Amount.of(unspent.saved - slices_for(notes.saved, price))
+    else panic("more has spoiled than the odd notes make up")
+  Purse { price, notes, bread: unspent.spoil(spoiled) }
+}

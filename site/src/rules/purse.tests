@@ -19,3 +19,10 @@ test "notes that won't buy a slice are worth no bread" {
 test "an empty purse buys nothing and loses nothing" {
   expect parts(Purse(0, 100).after_buying(2).at_price(300).bread) == (0, 0, 0)
 }
+
+test "notes that buy no slice apart may buy one together" {
+  purses = [Purse(1000, 100).after_buying(4), Purse(600, 200)]
+  expect purses.all(it => it.at_price(10_000).bread.saved == 0)
+  expect parts(pool(purses, 10_000).bread) == (40, 1, 89)
+  expect parts(pool(purses, 10_000).notes) == (400, 1200, 0)
+}

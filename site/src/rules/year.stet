@@ -19,8 +19,8 @@ pub fn tally_for(weeks: [Week], household: Household, unit: Unit) -> Tally {
   }
 
   purses = fridays(weeks, household)
-  closing_price = purses.map(purse => purse.price).max() else return Tally(0)
-  tally.total(purses.map(purse => purse.at_price(closing_price).tally(unit)))
+  closing_price = purses.map(it => it.price).max() else return Tally(0)
+  purse.pool(purses, closing_price).tally(unit)
 }
 
 // What was left on each Friday, at what it was worth then.
