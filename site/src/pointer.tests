@@ -54,3 +54,12 @@ test "a story stays after a finger lifts, until the week is turned" {
   tab.tap("Next week")
   expect heading(tab) == "Ilka Brandl’s diary, 19 October"
 }
+
+test "a gift's line tells the same story as its awning" {
+  tab = open_tab("/")
+  tab.point_at(css("#week"), 851.0, 492.0)
+  expect heading(tab) == "Bread on the step"
+  expect facts(tab)
+    == "3.0 loaves come out of Mrs Lenz’s roof on Friday 3 pm, and cover the Brandls’ table for 12 hours."
+  expect tab.count(css(".lit")) == 1 and tab.count(css("#gift-bread.lit")) == 1
+}

@@ -91,3 +91,36 @@ test "an arch rises from the giver's cottage, and comes down on the receiver's" 
   arch = outline(open_street(), "#bond-kindling [stroke-linecap]")
   expect arch.starts_with("M428.0 ") and arch.ends_with(" 650.0 286.0")
 }
+
+test "a line to the Brandls tells its favor's year, and the other favors fade" {
+  tab = open_street()
+  tab.point_at(css("#street"), 245.0, 384.0)
+  expect heading(tab) == "Soup from downstairs"
+  expect tab.has_text(css("#story"), "bangs on her ceiling with the ladle")
+  expect facts(tab) == "Mrs Tull sheltered the Brandls in 10 weeks, with 40.0 loaves in all."
+  expect tab.count(css(".line:not(.faded)")) == 10
+  expect tab.count(css(".from-tull.to-brandl.faded")) == 0
+  tab.press("b")
+  expect facts(tab).ends_with("with 139,353,772,936 drells in all.")
+}
+
+test "a finger gets a line's story, even if the keyboard was on that favor" {
+  tab = open_street()
+  if each(false, true) { tab.focus(css("#bond-soup")) }
+  tab.finger_down(css("#street"), 245.0, 384.0)
+  tab.finger_up()
+  expect heading(tab) == "Soup from downstairs"
+}
+
+test "the Tab key stops once at each favor" {
+  tab = open_street()
+  var stops = List<(Text, Text)>()
+  for _ in 0..30 {
+    tab.press("tab")
+    if facts(tab).contains(" sheltered ") { stops.push((heading(tab), facts(tab))) }
+  }
+
+  expect stops.size == 9 + 4 and Set.of(stops).size == stops.size
+  goose = "The Brandls sheltered Miss Sabo in 1 week, with 4.0 loaves in all."
+  expect stops.has(("A share of a goose", goose))
+}
