@@ -1,0 +1,150 @@
+// These follow every line that the page draws for a gift, and point at it.
+import test_tabs { BrowserTab, css, open_tab, wait }
+import ../reading { heading, outline }
+import ../story/notes
+import ../town/favors { Favor }
+
+with test_tabs
+
+type Point = (F64, F64)
+type Traced { favor: Favor, points: List<Point> }
+
+// Points along a path that's a single cubic curve.
+fn trace_curve(tab: BrowserTab, favor: Favor, selector: Str) -> Traced {
+  numbers = outline(tab, selector)
+    .replace("M", "")
+    .replace("C", " ")
+    .words()
+    .list()
+    .filter_map(it => it.to_float())
+  [x0, y0, x1, y1, x2, y2, x3, y3] = numbers else panic("{selector} isn't one curve")
+  points = List.filled_by(1001, i => {
+    t = F64(i) / 1000.0
+    u = 1.0 - t
+    (a, b, c, d) = (u * u * u, 3.0 * u * u * t, 3.0 * u * t * t, t * t * t)
+    (a * x0 + b * x1 + c * x2 + d * x3, a * y0 + b * y1 + c * y2 + d * y3)
+  })
+
+  Traced { favor, points }
+}
+
+fn cell(at: Point) -> (Int, Int) {
+  (at.0.round().to_int_clamped(), at.1.round().to_int_clamped())
+}
+
+// The favors whose lines pass within two units of each place.
+fn passers(lines: [Traced]) -> Map<(Int, Int), Set<Favor>> {
+  var found = Map<(Int, Int), Set<Favor>>()
+  for line in lines {
+    for (x, y) in Set.of(line.points.map(cell)) {
+      for dx in -2..=2 {
+        for dy in -2..=2 {
+          _ = found.get_or_insert((x + dx, y + dy), Set()).add(line.favor)
+        }
+      }
+    }
+  }
+
+  found
+}
+
+// Each line is tried where it's in the open and on its own: at the middle, at either end, and just
+// beside another favor's line, which mustn't answer for it.
+fn expect_stories(tab: BrowserTab, drawing: Str, lines: [Traced], is_open: fn(Point) -> Bool) {
+  passing = passers(lines)
+  for line in lines {
+    open = line.points.filter(it => is_open(it))
+    is_alone = open.map(it => passing.get(cell(it))?.size == 1)
+    alone = List.filled_by(open.size, i => i).filter(i => is_alone[i])
+    middle = alone[alone.size / 2]
+    beside = alone.first_where(i => is_alone.get(i + 1) == false) else middle
+    for i in Set.of([middle, alone[0], alone[alone.size - 1], beside]) {
+      tab.point_at(css(drawing), open[i].0, open[i].1)
+      expect (open[i], heading(tab)) == (open[i], notes.favor(line.favor).0)
+    }
+  }
+}
+
+fn street_lines(tab: BrowserTab) -> List<Traced> {
+  Favor.all.flat_map(favor => {
+    if not favor.involves(:brandl) {
+      arch: List<Traced> = [trace_curve(tab, favor, "#bond-{favor.name} [stroke-linecap]")]
+      return arch
+    }
+
+    kind = ".from-{favor.giver.name}.to-{favor.receiver.name}"
+    List.filled_by(
+      tab.count(css(kind)),
+      i => trace_curve(tab, favor, ":nth-child({i + 1} of {kind}) .thread"),
+    )
+  })
+}
+
+// Clear of both rows of houses, and of the cottages between them.
+fn is_roadway(at: Point) -> Bool { 148.0 < at.1 < 286.0 or 362.0 < at.1 < 490.0 }
+
+test "every line in the street tells its own favor's story" {
+  set_time_limit(300s)
+  tab = open_tab("/")
+  tab.click("Pull back")
+  wait(1s)
+  lines = street_lines(tab)
+  expect lines.size == tab.count(css(".line"))
+  expect_stories(tab, "#street", lines, is_roadway)
+}
+
+test "where a line reaches a house or a cottage, that keeps its story and its click" {
+  set_time_limit(120s)
+  tab = open_tab("/")
+  tab.click("Pull back")
+  wait(1s)
+  for line in street_lines(tab).filter(it => it.favor.involves(:brandl)) {
+    for (who, at) in [
+      (line.favor.giver, line.points[0]),
+      (line.favor.receiver, line.points[1000]),
+    ] {
+      tab.point_at(css("#street"), at.0, at.1)
+      expect heading(tab)
+        .starts_with(if who == :brandl { "Ilka Brandl’s diary" } else { who.title })
+    }
+  }
+
+  // The soup's arrowhead is here.
+  tab.point_at(css("#street"), 559.2, 520.0)
+  tab.pointer_down()
+  tab.pointer_up()
+  expect tab.is_visible(css("#week")) and tab.texts(css("#date")) == ["Week 41 12 October"]
+}
+
+// Below the days, and above or between the cottages.
+fn is_open_ground(at: Point) -> Bool {
+  at.1 > 478.0 and (at.1 < 512.0 or (at.0 % 200.0 - 100.0).abs() > 70.0)
+}
+
+test "every line in a week tells its gift's story, and leaves the house and cottages theirs" {
+  set_time_limit(120s)
+  tab = open_tab("/")
+  tab.click(each("Bread", "Banknotes"))
+  wait(2s)
+  var seen = Set<Favor>()
+  for week in ["7", "15", "44", "52"] {
+    tab.type("Week", week)
+    lines = Favor.all
+      .filter(it => tab.count(css("#gift-{it.name}")) > 0)
+      .map(it => trace_curve(tab, it, "#gift-{it.name} :is(.thread, .between)"))
+    expect lines.size == tab.count(css(".gift-line"))
+    expect_stories(tab, "#week", lines, is_open_ground)
+    for line in lines {
+      _ = seen.add(line.favor)
+      for (who, at) in [
+        (line.favor.giver, line.points[60]),
+        (line.favor.receiver, line.points[940]),
+      ] {
+        tab.point_at(css("#week"), at.0, at.1)
+        expect heading(tab).starts_with(if who == :brandl { "Prices" } else { who.title })
+      }
+    }
+  }
+
+  expect seen.size == Favor.all.size
+}
