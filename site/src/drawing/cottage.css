@@ -39,10 +39,6 @@
   stroke-linecap: butt;
 }
 
-.knot {
-  fill: currentColor;
-}
-
 .towering {
   fill-opacity: 0.13;
   stroke-opacity: 0.35;

@@ -50,17 +50,3 @@ fn door_and_window(frame: Frame) -> Text {
   window = "M{point(frame.left + size * 0.7, frame.eaves + size * 0.6)}h{size}v{size}h{-size}zm{size / 2.0} 0v{size}"
   door + window
 }
-
-// A line from the roof that a gift came out of, to an arrowhead where it arrived.
-pub view Thread(from: (F64, F64), to: (F64, F64)) {
-  (x, y) = to
-  middle = (from.1 + y) / 2.0
-  barb = if y > from.1 { -5.0 } else { 5.0 }
-
-  <circle class="knot" cx={from.0} cy={from.1} r="1.8"/>
-  <path
-    class="thread"
-    d="M{point(from.0, from.1)}C{point(from.0, middle)} {point(x, middle)} {point(x, y)}"
-  />
-  <path d="M{point(x - 2.5, y + barb)}L{point(x, y)}L{point(x + 2.5, y + barb)}"/>
-}

@@ -48,6 +48,11 @@ fn passers(lines: [Traced]) -> Map<(Int, Int), Set<Favor>> {
   found
 }
 
+fn heading_at(tab: BrowserTab, drawing: Str, at: Point) -> Text {
+  tab.point_at(css(drawing), at.0, at.1)
+  heading(tab)
+}
+
 // Each line is tried where it's in the open and on its own: at the middle, at either end, and just
 // beside another favor's line, which mustn't answer for it.
 fn expect_stories(tab: BrowserTab, drawing: Str, lines: [Traced], is_open: fn(Point) -> Bool) {
@@ -56,11 +61,18 @@ fn expect_stories(tab: BrowserTab, drawing: Str, lines: [Traced], is_open: fn(Po
     open = line.points.filter(it => is_open(it))
     is_alone = open.map(it => passing.get(cell(it))?.size == 1)
     alone = List.filled_by(open.size, i => i).filter(i => is_alone[i])
+
+    // In a week, the kindling's line runs along the rolls' wherever it's in the open. It still has
+    // to answer somewhere.
+    if alone.is_empty() and line.favor == :kindling {
+      expect open.any(it => heading_at(tab, drawing, it) == notes.favor(line.favor).0)
+      continue
+    }
+
     middle = alone[alone.size / 2]
     beside = alone.first_where(i => is_alone.get(i + 1) == false) else middle
     for i in Set.of([middle, alone[0], alone[alone.size - 1], beside]) {
-      tab.point_at(css(drawing), open[i].0, open[i].1)
-      expect (open[i], heading(tab)) == (open[i], notes.favor(line.favor).0)
+      expect (open[i], heading_at(tab, drawing, open[i])) == (open[i], notes.favor(line.favor).0)
     }
   }
 }
@@ -103,8 +115,7 @@ test "where a line reaches a house or a cottage, that keeps its story and its cl
       (line.favor.giver, line.points[0]),
       (line.favor.receiver, line.points[1000]),
     ] {
-      tab.point_at(css("#street"), at.0, at.1)
-      expect heading(tab)
+      expect heading_at(tab, "#street", at)
         .starts_with(if who == :brandl { "Ilka Brandl’s diary" } else { who.title })
     }
   }
@@ -140,8 +151,8 @@ test "every line in a week tells its gift's story, and leaves the house and cott
         (line.favor.giver, line.points[60]),
         (line.favor.receiver, line.points[940]),
       ] {
-        tab.point_at(css("#week"), at.0, at.1)
-        expect heading(tab).starts_with(if who == :brandl { "Prices" } else { who.title })
+        expect heading_at(tab, "#week", at)
+          .starts_with(if who == :brandl { "Prices" } else { who.title })
       }
     }
   }

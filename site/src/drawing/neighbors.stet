@@ -1,11 +1,12 @@
 // The neighbors' roofs in the same week, with a line for each gift.
 import ../desk
 import ../pointer { Hotspot }
-import ../rules/week { Awning }
+import ../rules/week { Awning, Week }
 import ../town/favors { Favor }
 import ../town/households { Household, neighbors }
-import ./cottage { Cottage, Thread }
+import ./cottage { Cottage }
 import ./frame { Frame, point }
+import ./gift_lines { Ends, Route, Thread }
 import ./layout
 
 // The cottages stand in a row below the Brandls' house.
@@ -51,25 +52,34 @@ fn is_lit(favor: Favor) -> Bool {
   }
 }
 
+pub fn routes(week: Week, house: Frame) -> List<Route> {
+  week.awnings().map(awning => {
+    (favor, ends) = (awning.favor, ends_of(awning, house))
+    Route { favor, path: if favor.involves(:brandl) { ends.curve() } else { hop(ends) } }
+  })
+}
+
 pub view Gifts(house: Frame) {
   for awning in desk.week.awnings() key awning.favor {
+    ends = ends_of(awning, house)
     <g id="gift-{awning.favor.name}" class="gift-line" class.lit={is_lit(awning.favor)}>
-      <Gift awning={awning} house={house}/>
+      if awning.favor.involves(:brandl) {
+        <Thread ends={ends}/>
+      } else {
+        <path class="between" d={hop(ends)}/>
+      }
     </g>
   }
 }
 
 // A line meets the Brandls' house at its floor, below the hour of the notch or the awning.
-view Gift(awning: Awning, house: Frame) {
+fn ends_of(awning: Awning, house: Frame) -> Ends {
   favor = awning.favor
   landing = awning.middle()
 
   if favor.giver == :brandl {
     to = frame_for(favor.receiver, house)
-    <Thread
-      from={(house.x(favor.bought), house.floor)}
-      to={(to.x(landing), to.awning_top() - 4.0)}
-    />
+    Ends { from: (house.x(favor.bought), house.floor), to: (to.x(landing), to.awning_top() - 4.0) }
   } else {
     from = frame_for(favor.giver, house)
     (x, y) = (
@@ -77,13 +87,16 @@ view Gift(awning: Awning, house: Frame) {
       from.rafter(favor.bought) - F64(awning.notch.before.bread.saved) * from.slice_thickness,
     )
     if favor.receiver == :brandl {
-      <Thread from={(x, y)} to={(house.x(landing), house.floor + 3.0)}/>
+      Ends { from: (x, y), to: (house.x(landing), house.floor + 3.0) }
     } else {
       to = frame_for(favor.receiver, house)
-      <path
-        class="between"
-        d="M{point(x, y)}C{point(x, y - 30.0)} {point(to.x(landing), y - 50.0)} {point(to.x(landing), to.awning_top())}"
-      />
+      Ends { from: (x, y), to: (to.x(landing), to.awning_top()) }
     }
   }
+}
+
+// The curve from one cottage over to another.
+fn hop(ends: Ends) -> Text {
+  Ends { from: (x, y), to } = ends
+  "M{point(x, y)}C{point(x, y - 30.0)} {point(to.0, y - 50.0)} {point(to.0, to.1)}"
 }

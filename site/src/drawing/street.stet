@@ -6,6 +6,7 @@ import ../rules/calendar
 import ../rules/week { Week }
 import ../town/households { Household, neighbors }
 import ./cottage { Cottage }
+import ./gift_lines { Catches }
 import ./lettering { Label }
 import ./street_lines { Lines }
 import ./street_plan { far_curb, height, near_curb, width }
@@ -27,6 +28,7 @@ pub view Street() {
     >
       <rect class="catch" width={width} height={height} on.pointerover={pointer.leave()}/>
       <PulledBack>
+        <Catches routes={street_lines.routes(desk.weeks)}/>
         <Road/>
         // The far side is drawn last, so that it stays in front of the near side's banknotes.
         for revision in desk.year.reversed() key revision.recorded.index {

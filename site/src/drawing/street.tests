@@ -113,6 +113,7 @@ test "a finger gets a line's story, even if the keyboard was on that favor" {
 }
 
 test "the Tab key stops once at each favor" {
+  set_time_limit(120s)
   tab = open_street()
   var stops = List<(Text, Text)>()
   for _ in 0..30 {

@@ -2,11 +2,11 @@
 import ../desk
 import ../pointer { Hotspot }
 import ../rules/calendar { WeekIndex }
-import ../rules/week { Awning }
+import ../rules/week { Awning, Week }
 import ../rules/year { Bond }
 import ../town/favors { Favor }
-import ./cottage { Thread }
 import ./frame { point }
+import ./gift_lines { Ends, Route, Thread }
 import ./street_plan
 
 // While something is pointed at, the lines that have nothing to do with it fade.
@@ -19,21 +19,42 @@ fn is_faded(favor: Favor, week: WeekIndex?) -> Bool {
   }
 }
 
-pub view Lines() {
-  for week in desk.weeks key week.index {
-    for awning in week.awnings() key awning.favor {
-      if awning.favor.involves(:brandl) {
-        <WeekLine awning={awning} week={week.index}/>
-      }
+pub fn routes(weeks: [Week]) -> List<Route> {
+  Favor.all.map(favor => {
+    path = if favor.involves(:brandl) {
+      fan(weeks, favor).map(line => line.ends.curve()).join("")
+    } else {
+      arch_curve(favor)
     }
-  }
+
+    Route { favor, path }
+  })
+}
+
+pub view Lines() {
   for bond in year.bonds(desk.weeks, :bread) {
-    if not bond.favor.involves(:brandl) { <Arch bond={bond}/> }
+    favor = bond.favor
+    <Hotspot
+      id="bond-{favor.name}"
+      target={:favor(favor)}
+      label="From {favor.giver.mid_sentence()} to {favor.receiver.mid_sentence()}"
+    >
+      if favor.involves(:brandl) { <Fan favor={favor}/> } else { <Arch bond={bond}/> }
+    </Hotspot>
   }
 }
 
-// One week's gift to the Brandls, or from them.
-view WeekLine(awning: Awning, week: WeekIndex) {
+// A favor to the Brandls, or from them, has a line for each week in which it was done.
+type WeekLine { key week: WeekIndex, ends: Ends }
+
+fn fan(weeks: [Week], favor: Favor) -> List<WeekLine> {
+  weeks.filter_map(week => {
+    week.awning(favor)
+      .map(awning => WeekLine { week: week.index, ends: ends_of(awning, week.index) })
+  })
+}
+
+fn ends_of(awning: Awning, week: WeekIndex) -> Ends {
   (giver, receiver) = (awning.favor.giver, awning.favor.receiver)
   is_given = giver == :brandl
   is_far = street_plan.is_on_far_side(week)
@@ -49,36 +70,42 @@ view WeekLine(awning: Awning, week: WeekIndex) {
     if is_far { cottage.eaves - 14.0 } else { cottage.floor },
   )
 
-  <g
-    class="line untouchable from-{giver.name} to-{receiver.name}"
-    class.faded={is_faded(awning.favor, week)}
-  >
-    if is_given {
-      <Thread from={at_house} to={at_cottage}/>
-    } else {
-      <Thread from={at_cottage} to={at_house}/>
-    }
-  </g>
+  if is_given {
+    Ends { from: at_house, to: at_cottage }
+  } else {
+    Ends { from: at_cottage, to: at_house }
+  }
+}
+
+view Fan(favor: Favor) {
+  for line in fan(desk.weeks, favor) {
+    <g
+      class="line untouchable from-{favor.giver.name} to-{favor.receiver.name}"
+      class.faded={is_faded(favor, line.week)}
+    >
+      <Thread ends={line.ends}/>
+    </g>
+  }
+}
+
+fn arch_ends(favor: Favor) -> Ends {
+  (giver, receiver) = (street_plan.cottage(favor.giver), street_plan.cottage(favor.receiver))
+  y = giver.eaves - 32.0
+  Ends { from: (giver.left + 8.0, y), to: (receiver.middle() + 2.0 * F64(favor.giver.place()), y) }
+}
+
+fn arch_curve(favor: Favor) -> Text {
+  Ends { from: (from, y), to: (to, _) } = arch_ends(favor)
+  top = y - 24.0 - (to - from).abs() / 10.0
+  "M{point(from, y)}C{point(from, top)} {point(to, top)} {point(to, y)}"
 }
 
 // A year of one neighbor's help to another. It's as wide as the bread that was given.
 view Arch(bond: Bond) {
-  favor = bond.favor
-  (giver, receiver) = (street_plan.cottage(favor.giver), street_plan.cottage(favor.receiver))
-  (from, to) = (giver.left + 8.0, receiver.middle() + 2.0 * F64(favor.giver.place()))
-  y = giver.eaves - 32.0
-  top = y - 24.0 - (to - from).abs() / 10.0
-  curve = "M{point(from, y)}C{point(from, top)} {point(to, top)} {point(to, y)}"
+  (x, y) = arch_ends(bond.favor).to
 
-  <Hotspot
-    id="bond-{favor.name}"
-    target={:favor(favor)}
-    label="From {favor.giver.title} to {favor.receiver.title}"
-  >
-    <g class="line" class.faded={is_faded(favor, none)}>
-      <path d={curve} stroke="transparent" stroke-width="12"/>
-      <path d={curve} stroke-width={F64(bond.amount) / 250.0} stroke-linecap="butt"/>
-      <path d="M{point(to - 5.0, y)}l5 8l5 -8z" fill="currentColor"/>
-    </g>
-  </Hotspot>
+  <g class="line untouchable" class.faded={is_faded(bond.favor, none)}>
+    <path d={arch_curve(bond.favor)} stroke-width={F64(bond.amount) / 250.0} stroke-linecap="butt"/>
+    <path d="M{point(x - 5.0, y)}l5 8l5 -8z" fill="currentColor"/>
+  </g>
 }

@@ -6,6 +6,7 @@ import ../story/figures
 import ../town/seasons { season_of }
 import ./awnings { LargeAwning }
 import ./frame { Frame }
+import ./gift_lines { Catches }
 import ./kitchen { Kitchen }
 import ./layout
 import ./neighbors
@@ -44,6 +45,7 @@ pub view WeekDrawing() {
       height={layout.height}
       on.pointerover={pointer.leave()}
     />
+    <Catches routes={neighbors.routes(desk.week, house)}/>
     <Hotspot target={:sky}>
       <rect class="catch" x={house.left} width={house.width} height={house.floor + 24.0}/>
     </Hotspot>

@@ -41,10 +41,10 @@ fn dealings(weeks: [Week], household: Household, unit: Unit) -> Text {
 
 fn of_bond(bond: year.Bond, unit: Unit) -> Story {
   (heading, note) = notes.favor(bond.favor)
-  who = "{bond.favor.giver.title} sheltered {bond.favor.receiver.title}"
+  who = "{bond.favor.giver.title} sheltered {bond.favor.receiver.mid_sentence()}"
   Story {
     heading,
     note,
-    facts: "{who} in {bond.weeks} weeks, with {with_unit(bond.amount, unit)} in all.",
+    facts: "{who} in {bond.weeks.with_noun("week", "weeks")}, with {with_unit(bond.amount, unit)} in all.",
   }
 }

@@ -17,6 +17,10 @@ pub fn Household.place(self) -> Int {
   neighbors.find(self) else panic("the Brandls aren't their own neighbors")
 }
 
+pub fn Household.mid_sentence(self) -> Str {
+  if self == :brandl { "the Brandls" } else { @title }
+}
+
 pub fn Household.possessive(self) -> Text {
   if self == :brandl { "the Brandls’" } else { "{@title}’s" }
 }

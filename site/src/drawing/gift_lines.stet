@@ -1,0 +1,48 @@
+// The lines that are drawn for gifts, in a week or in the street.
+import ../pointer
+import ../town/favors { Favor }
+import ./frame { point }
+
+// The narrower strokes lie over all of the wider ones, so that of two lines the nearer answers.
+const catch_widths = [12, 6, 3]
+
+// From the roof that a gift came out of, to where it arrived.
+pub data Ends { from: (F64, F64), to: (F64, F64) }
+
+pub fn Ends.curve(self) -> Text {
+  middle = (@from.1 + @to.1) / 2.0
+  "M{point(@from.0, @from.1)}C{point(@from.0, middle)} {point(@to.0, middle)} {point(@to.0, @to.1)}"
+}
+
+// A line with a knot at one end, and an arrowhead at the other.
+pub view Thread(ends: Ends) {
+  (x, y) = ends.to
+  barb = if y > ends.from.1 { -5.0 } else { 5.0 }
+
+  <circle cx={ends.from.0} cy={ends.from.1} r="1.8" fill="currentColor"/>
+  <path class="thread" d={ends.curve()}/>
+  <path d="M{point(x - 2.5, y + barb)}L{point(x, y)}L{point(x + 2.5, y + barb)}"/>
+}
+
+// All of one favor's lines, as a path.
+pub data Route { key favor: Favor, path: Text }
+
+// A line is too thin to hit, so the pointer lands on these unseen strokes. Draw them before
+// anything else that has a story, which then keeps it where a line passes over.
+pub view Catches(routes: [Route]) {
+  for width in catch_widths {
+    for route in routes {
+      <path
+        class="hotspot"
+        d={route.path}
+        stroke="transparent"
+        stroke-width={width}
+        on.pointerover={pointer.point_at(:favor(route.favor))}
+        // A tap may take the focus from this same favor's awning, which would end its story.
+        tabindex="-1"
+        on.focus={pointer.point_at(:favor(route.favor))}
+        on.blur={pointer.leave_from(:favor(route.favor))}
+      />
+    }
+  }
+}
