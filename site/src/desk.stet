@@ -24,6 +24,7 @@ pub var unit = Unit.bread
 pub var swell = 0.0
 var drag: Drag? = none
 
+pub live is_swollen = @swell > 0.0
 pub live weeks = @year.map(it => it.redrawn)
 pub live revision = @year[@week_index]
 pub live week = @revision.redrawn

@@ -24,7 +24,6 @@
   fill: #e6f0ff;
   stroke: white;
   stroke-width: 0.6;
-  transition: fill-opacity 0.5s;
 }
 
 .gift {
@@ -39,7 +38,6 @@
   stroke-linecap: butt;
 }
 
-.towering {
-  fill-opacity: 0.13;
-  stroke-opacity: 0.35;
+.paper {
+  fill: url(#small-notes);
 }

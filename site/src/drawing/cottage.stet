@@ -5,42 +5,38 @@ import ../town/households { Household }
 import ./frame { Frame, point }
 import ./rain
 import ./section { Section }
+import ./towers { Haze }
 
 // A gift is marked for this long after its notch, so that it can be seen at a small size.
 const gift_hours = 36
-
-// A roof that's thicker than this is drawn faintly, so that it doesn't hide what stands behind it.
-const towering = 150.0
 
 pub view Cottage(week: Week, household: Household, frame: Frame, has_open_sky: Bool = false) {
   live section = Section(week.roof(household), frame, desk.swell)
   live rain_step = (3.0 / frame.hour_width()).ceil().to_int_clamped(1, 24)
   live rainfall =
     rain.indoors(frame, week.covers(household), frame.eaves - frame.pitch * 2.0, step: @rain_step)
-  live awnings = week.awnings()
+  live gifts = week.awnings().filter(it => it.favor.giver == household)
+  live pieces = @gifts.map(it => (it.favor, @section.strip(it.notch, hours: gift_hours)))
+  live saved = @section.saved()
+  live is_tower = desk.is_swollen and not has_open_sky
 
   <path class="solid room" d={frame.room()}/>
   <path d={frame.walls()}/>
   <path class="fittings" d={door_and_window(frame)}/>
   <path class="drizzle" d={@rainfall}/>
   <path class="spoiled untouchable" d={@section.spoiled()}/>
-  <path
-    class="saved untouchable"
-    class.towering={@section.thickness > towering and not has_open_sky}
-    d={@section.saved()}
-  />
-  for awning in @awnings key awning.favor {
-    if awning.favor.giver == household {
-      <path
-        class="gift untouchable piece-{awning.favor.name}"
-        d={@section.strip(awning.notch, hours: gift_hours)}
-      />
-    } else if awning.favor.receiver == household {
-      <path
-        class="shelter"
-        d="M{point(frame.x(awning.from()), frame.awning_top())}L{point(frame.x(awning.until()), frame.awning_top())}"
-      />
-    }
+  <path class="saved untouchable" class.paper={@is_tower} d={@saved}/>
+  for (favor, piece) in @pieces key favor {
+    <path class="gift untouchable piece-{favor.name}" d={piece}/>
+  }
+  if @is_tower {
+    <Haze outline={@saved + @pieces.map(it => it.1).join("")} frame={frame}/>
+  }
+  for awning in week.awnings_over(household) key awning.favor {
+    <path
+      class="shelter"
+      d="M{point(frame.x(awning.from()), frame.awning_top())}L{point(frame.x(awning.until()), frame.awning_top())}"
+    />
   }
 }
 

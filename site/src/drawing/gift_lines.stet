@@ -1,4 +1,5 @@
 // The lines that are drawn for gifts, in a week or in the street.
+import ../desk
 import ../pointer
 import ../town/favors { Favor }
 import ./frame { point }
@@ -22,6 +23,13 @@ pub view Thread(ends: Ends) {
   <circle cx={ends.from.0} cy={ends.from.1} r="1.8" fill="currentColor"/>
   <path class="thread" d={ends.curve()}/>
   <path d="M{point(x - 2.5, y + barb)}L{point(x, y)}L{point(x + 2.5, y + barb)}"/>
+}
+
+// A dark edge for a line of that width, by which it shows against the banknotes.
+pub view Casing(path: Str, width: F64) {
+  if desk.is_swollen {
+    <path class="casing" d={path} stroke-width={width + 1.6}/>
+  }
 }
 
 // All of one favor's lines, as a path.

@@ -9,6 +9,10 @@
   stroke-dasharray: 1 5;
 }
 
+.bold {
+  opacity: 1;
+}
+
 .lit {
   stroke-width: 2.2;
   opacity: 1;

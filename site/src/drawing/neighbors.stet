@@ -6,7 +6,7 @@ import ../town/favors { Favor }
 import ../town/households { Household, neighbors }
 import ./cottage { Cottage }
 import ./frame { Frame, point }
-import ./gift_lines { Ends, Route, Thread }
+import ./gift_lines { Casing, Ends, Route, Thread }
 import ./layout
 
 // The cottages stand in a row below the Brandls' house.
@@ -53,20 +53,23 @@ fn is_lit(favor: Favor) -> Bool {
 }
 
 pub fn routes(week: Week, house: Frame) -> List<Route> {
-  week.awnings().map(awning => {
-    (favor, ends) = (awning.favor, ends_of(awning, house))
-    Route { favor, path: if favor.involves(:brandl) { ends.curve() } else { hop(ends) } }
-  })
+  week.awnings().map(awning => Route { favor: awning.favor, path: curve_of(awning, house) })
 }
 
 pub view Gifts(house: Frame) {
   for awning in desk.week.awnings() key awning.favor {
-    ends = ends_of(awning, house)
-    <g id="gift-{awning.favor.name}" class="gift-line" class.lit={is_lit(awning.favor)}>
+    curve = curve_of(awning, house)
+    <g
+      id="gift-{awning.favor.name}"
+      class="gift-line"
+      class.bold={desk.is_swollen}
+      class.lit={is_lit(awning.favor)}
+    >
+      <Casing path={curve} width={if is_lit(awning.favor) { 2.2 } else { 1.0 }}/>
       if awning.favor.involves(:brandl) {
-        <Thread ends={ends}/>
+        <Thread ends={ends_of(awning, house)}/>
       } else {
-        <path class="between" d={hop(ends)}/>
+        <path class="between" d={curve}/>
       }
     </g>
   }
@@ -95,8 +98,11 @@ fn ends_of(awning: Awning, house: Frame) -> Ends {
   }
 }
 
-// The curve from one cottage over to another.
-fn hop(ends: Ends) -> Text {
+fn curve_of(awning: Awning, house: Frame) -> Text {
+  ends = ends_of(awning, house)
+  if awning.favor.involves(:brandl) { return ends.curve() }
+
+  // A gift between neighbors hops from one cottage over to the other.
   Ends { from: (x, y), to } = ends
   "M{point(x, y)}C{point(x, y - 30.0)} {point(to.0, y - 50.0)} {point(to.0, to.1)}"
 }

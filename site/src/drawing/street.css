@@ -16,6 +16,13 @@
   stroke-dasharray: 16 2;
 }
 
+/* A halo keeps the banknotes from running through the letters. */
+text {
+  stroke: var(--paper);
+  stroke-width: 5;
+  paint-order: stroke;
+}
+
 .month {
   color: var(--soft);
 }

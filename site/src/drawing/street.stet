@@ -10,6 +10,7 @@ import ./gift_lines { Catches }
 import ./lettering { Label }
 import ./street_lines { Lines }
 import ./street_plan { far_curb, height, near_curb, width }
+import ./towers { NotePaper }
 
 const captions: List<(Int, Text)> = [
   (2, "roof to spare"), (8, "we could still give"), (19, "the first rain"),
@@ -27,15 +28,16 @@ pub view Street() {
       on.pointerleave={if not event.touch { pointer.leave() }}
     >
       <rect class="catch" width={width} height={height} on.pointerover={pointer.leave()}/>
+      <NotePaper/>
       <PulledBack>
         <Catches routes={street_lines.routes(desk.weeks)}/>
-        <Road/>
-        // The far side is drawn last, so that it stays in front of the near side's banknotes.
-        for revision in desk.year.reversed() key revision.recorded.index {
-          <House week={revision.redrawn}/>
-        }
-        <Lines/>
+        // Each row is drawn over the banknotes that rise from the rows below it.
+        <Side is_far={false}/>
         for neighbor in neighbors { <Neighbor household={neighbor}/> }
+        <Side is_far={true}/>
+        <Lines/>
+        <Months/>
+        if desk.unit == :bread { <Captions/> }
       </PulledBack>
     </svg>
   </Zoomable>
@@ -48,21 +50,27 @@ view PulledBack(children: view()) {
   <g class="pulled-back" style.transform-origin="{@from.middle()}px {@from.eaves}px">children()</g>
 }
 
-view Road() {
+view Captions() {
   <g class="scenery untouchable">
-    <path d="M0 {far_curb}H{width}M0 {near_curb}H{width}"/>
-    <path class="paving" d="M0 {far_curb + 3.0}H{width}M0 {near_curb + 3.0}H{width}"/>
-    for curb in [far_curb, near_curb] key curb.to_fixed(0) {
-      <path d="M9 {curb}v-50h-3l-2 -11l5 -5l5 5l-2 11h-3M4 {curb - 61.0}h10"/>
-      <path d="M991 {curb}v-50h-3l-2 -11l5 -5l5 5l-2 11h-3M986 {curb - 61.0}h10"/>
-    }
     for (week, caption) in captions key week {
       y = if street_plan.is_on_far_side(week) { far_curb - 104.0 } else { near_curb + 46.0 }
-      if desk.unit == :bread {
-        <Label text={caption} x={street_plan.house(week).middle()} y={y} size={0.95}/>
-      }
+      <Label text={caption} x={street_plan.house(week).middle()} y={y} size={0.95}/>
     }
   </g>
+}
+
+view Side(is_far: Bool) {
+  curb = if is_far { far_curb } else { near_curb }
+
+  <g class="scenery untouchable">
+    <path d="M0 {curb}H{width}"/>
+    <path class="paving" d="M0 {curb + 3.0}H{width}"/>
+    <path d="M9 {curb}v-50h-3l-2 -11l5 -5l5 5l-2 11h-3M4 {curb - 61.0}h10"/>
+    <path d="M991 {curb}v-50h-3l-2 -11l5 -5l5 5l-2 11h-3M986 {curb - 61.0}h10"/>
+  </g>
+  for week in desk.weeks.reversed() key week.index {
+    if street_plan.is_on_far_side(week.index) == is_far { <House week={week}/> }
+  }
 }
 
 view House(week: Week) {
@@ -95,9 +103,14 @@ view House(week: Week) {
       has_open_sky={street_plan.is_on_far_side(week.index)}
     />
   </g>
-  if calendar.opens_month(week.index) {
-    <text class="month untouchable" x={@frame.left} y={@frame.floor + 21.0}>
-      {calendar.month_names[calendar.month_of(week.index)]}
+}
+
+view Months() {
+  for week in 0..calendar.weeks_per_year {
+    if not calendar.opens_month(week) { continue }
+    frame = street_plan.house(week)
+    <text class="month untouchable" x={frame.left} y={frame.floor + 21.0}>
+      {calendar.month_names[calendar.month_of(week)]}
     </text>
   }
 }

@@ -6,7 +6,7 @@ import ../rules/week { Awning, Week }
 import ../rules/year { Bond }
 import ../town/favors { Favor }
 import ./frame { point }
-import ./gift_lines { Ends, Route, Thread }
+import ./gift_lines { Casing, Ends, Route, Thread }
 import ./street_plan
 
 // While something is pointed at, the lines that have nothing to do with it fade.
@@ -78,7 +78,18 @@ fn ends_of(awning: Awning, week: WeekIndex) -> Ends {
 }
 
 view Fan(favor: Favor) {
-  for line in fan(desk.weeks, favor) {
+  live lines = fan(desk.weeks, favor)
+
+  // The gifts to the near side are too many to have casings, which would blot out its roofs. They
+  // show where they land, in the gaps between those.
+  for line in @lines {
+    if favor.giver == :brandl or street_plan.is_on_far_side(line.week) {
+      <g class="untouchable" class.faded={is_faded(favor, line.week)}>
+        <Casing path={line.ends.curve()} width={0.8}/>
+      </g>
+    }
+  }
+  for line in @lines {
     <g
       class="line untouchable from-{favor.giver.name} to-{favor.receiver.name}"
       class.faded={is_faded(favor, line.week)}
@@ -103,9 +114,13 @@ fn arch_curve(favor: Favor) -> Text {
 // A year of one neighbor's help to another. It's as wide as the bread that was given.
 view Arch(bond: Bond) {
   (x, y) = arch_ends(bond.favor).to
+  (curve, width) = (arch_curve(bond.favor), F64(bond.amount) / 250.0)
+  head = "M{point(x - 5.0, y)}l5 8l5 -8z"
 
   <g class="line untouchable" class.faded={is_faded(bond.favor, none)}>
-    <path d={arch_curve(bond.favor)} stroke-width={F64(bond.amount) / 250.0} stroke-linecap="butt"/>
-    <path d="M{point(x - 5.0, y)}l5 8l5 -8z" fill="currentColor"/>
+    <Casing path={curve} width={width}/>
+    <Casing path={head} width={0.8}/>
+    <path d={curve} stroke-width={width} stroke-linecap="butt"/>
+    <path d={head} fill="currentColor"/>
   </g>
 }

@@ -58,3 +58,12 @@ test "no roof is drawn over the rows above it, the lines or the months" {
     expect tab.count(css(front)) > 0 and tab.count(css("{front} ~ :has(.paper)")) == 0
   }
 }
+
+test "back in bread, the roofs and lines are plain again" {
+  tab = open_banknotes("One week")
+  expect tab.count(css(".gift-line .casing")) == 9
+  tab.click("Bread")
+  wait(2s)
+  tab.click(each("One week", "Pull back"))
+  expect tab.count(css(".paper, .haze, .casing")) == 0
+}

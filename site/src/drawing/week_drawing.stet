@@ -16,6 +16,7 @@ import ./remarks { Remarks }
 import ./roofs
 import ./section { Section }
 import ./tags { Tags }
+import ./towers { NotePaper }
 
 fn follow(event: PointerEvent) {
   pointer.move_to(layout.house.hour_at(layout.x_of(event)))
@@ -39,6 +40,7 @@ pub view WeekDrawing() {
     on.pointerleave={if not event.touch { pointer.leave() }}
   >
     <roofs.Hatching/>
+    <NotePaper/>
     <rect
       class="catch"
       width={layout.width}

@@ -1,0 +1,4 @@
+.casing {
+  stroke: var(--deep);
+  stroke-linecap: butt;
+}
