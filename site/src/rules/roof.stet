@@ -3,8 +3,10 @@ import ../town/errands { Errand }
 import ../town/favors { Favor }
 import ./calendar { Hour, hours_per_week }
 import ./prices { Prices }
-import ./purse { Purse }
+import ./purse { Purse, slices_per_loaf }
 import ./tally { Amount, Unit }
+
+part proofs/roof
 
 // Only the Brandls' shopping is itemized. A neighbor's is a day's housekeeping at a time.
 pub type Purpose = errand(Errand) | favor(Favor) | housekeeping
@@ -18,9 +20,19 @@ pub type Notch {
   pub readonly after: Purse,
 }
   claim @after == @before.after_buying(@purchase.loaves)
+  // It takes what the goods cost, or all that's left, and spoils nothing.
+  claim @after.notes.saved == max(0, @before.notes.saved - @purchase.loaves * @before.price)
+  claim @after.bread.saved == max(0, @before.bread.saved - @purchase.loaves * slices_per_loaf)
+  claim @after.price == @before.price and @after.bread.spoiled == @before.bread.spoiled
+  claim has_same_wage(@after, @before)
 
 // How much the purchase took out of the roof.
 pub fn Notch.depth(self, unit: Unit) -> Amount {
+  claim result == match unit {
+    :bread => min(@purchase.loaves * slices_per_loaf, @before.bread.saved)
+    :banknotes => min(@purchase.loaves * @before.price, @before.notes.saved)
+  }
+
   @before.tally(unit).saved - @after.tally(unit).saved
 }
 
@@ -30,7 +42,14 @@ pub fn Notch.is_paid_in_full(self) -> Bool {
 
 // The notes that it would take to pay for all of the purchases, each at its own hour's price.
 pub spec fn bill(purchases: [Purchase], prices: Prices) -> Int {
+  claim result >= 0
+
   purchases.sum(purchase => purchase.loaves * prices.at(purchase.hour))
+}
+
+// The part of that bill which has fallen due by the end of an hour.
+pub spec fn due_by(purchases: [Purchase], prices: Prices, hour: Int) -> Int {
+  bill(purchases.filter(purchase => purchase.hour <= hour), prices)
 }
 
 pub type Roof {
@@ -40,6 +59,19 @@ pub type Roof {
   // The purse on the next payday, before any more comes in.
   pub readonly friday: Purse,
 }
+  // The week opens with the whole wage, and each purse is counted at its own hour's price.
+  claim @payday.notes.spent == 0 and @payday.bread.saved == @payday.bread.wage
+  claim @payday.price == @prices.at(0) and @friday.price == @prices.at(hours_per_week)
+  claim every notch in @notches { notch.before.price == @prices.at(notch.purchase.hour) }
+  // The notches are in the order of their hours.
+  claim every later in 0..@notches.size {
+    every earlier in 0..later {
+      @notches[earlier].purchase.hour <= @notches[later].purchase.hour
+    }
+  }
+  // Each purchase is made with what the earlier ones left, and Friday has the rest.
+  claim every i, notch in @notches { is_left_by(notch.before, @notches[..i], @prices) }
+  claim is_left_by(@friday, @notches, @prices)
   // It's one wage all week.
   claim every notch in @notches { has_same_wage(notch.after, @payday) }
   claim has_same_wage(@friday, @payday)
@@ -47,12 +79,25 @@ pub type Roof {
   claim @friday.bread.spent == @notches.sum(notch => notch.depth(:bread))
   claim @friday.notes.spent == @notches.sum(notch => notch.depth(:banknotes))
 
+pub spec fn bought(notches: [Notch]) -> [Purchase] { notches.map(notch => notch.purchase) }
+
+// The notes that are left at the end of an hour.
+pub spec fn Roof.notes_at(self, hour: Int) -> Int {
+  max(0, @payday.notes.wage - due_by(bought(@notches), @prices, hour))
+}
+
+// The purse has paid for just these notches.
+spec fn is_left_by(purse: Purse, notches: [Notch], prices: Prices) -> Bool {
+  purse.notes.saved == max(0, purse.notes.wage - bill(bought(notches), prices))
+    and purse.bread.spent == notches.sum(notch => notch.depth(:bread))
+}
+
 spec fn has_same_wage(a: Purse, b: Purse) -> Bool {
   a.notes.wage == b.notes.wage and a.bread.wage == b.bread.wage
 }
 
 pub fn Roof.new(wage: Amount, prices: Prices, purchases: [Purchase]) -> Roof {
-  claim result.payday == Purse(wage, prices.at(0))
+  claim result.prices == prices and result.payday == Purse(wage, prices.at(0))
   claim result.friday.price == prices.at(hours_per_week)
   claim result.friday.notes.saved == max(0, wage - bill(purchases, prices))
   claim is_permutation(result.notches.map(notch => notch.purchase), purchases)
@@ -63,6 +108,8 @@ pub fn Roof.new(wage: Amount, prices: Prices, purchases: [Purchase]) -> Roof {
   for done, purchase in in_order {
     invariant purse.notes.saved == max(0, wage - bill(in_order[..done], prices))
     invariant notches.map(notch => notch.purchase) == in_order[..done]
+    invariant has_same_wage(purse, payday) and is_left_by(purse, notches, prices)
+    invariant every i, notch in notches { is_left_by(notch.before, notches[..i], prices) }
 
     before = purse.at_price(prices.at(purchase.hour))
     purse = before.after_buying(purchase.loaves)
@@ -76,12 +123,25 @@ pub fn Roof.new(wage: Amount, prices: Prices, purchases: [Purchase]) -> Roof {
 pub fn Roof.purse_at(self, hour: Hour) -> Purse {
   claim has_same_wage(result, @payday) and result.price == @prices.at(hour)
 
+  // It counts every purchase up to that hour, and none after it.
+  claim result.notes.saved == @notes_at(hour)
+  claim result.bread.spent
+    == @notches.filter(notch => notch.purchase.hour <= hour).sum(notch => notch.depth(:bread))
+  claim if hour == hours_per_week { result == @friday }
+
+  proof latest_purse(self, hour)
   latest = @notches.last_where(notch => notch.purchase.hour <= hour)
   (latest?.after else @payday).at_price(@prices.at(hour))
 }
 
 // The hour at which the last note goes, or the next payday if it never does.
 pub fn Roof.reach(self) -> Hour {
+  claim every hour in 0..hours_per_week { (hour < result) == (@notes_at(hour) > 0) }
+
+  prove every hour in 0..hours_per_week { (@notes_at(hour) > 0) == outlasts(self, hour) } by {
+    notes_last(self, hour)
+  }
+
   if @payday.notes.saved == 0 { return 0 }
   last = @notches.first_where(notch => notch.after.notes.saved == 0) else return hours_per_week
   last.purchase.hour
