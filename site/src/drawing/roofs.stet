@@ -47,7 +47,7 @@ pub view LargeRoof(section: Section) {
   <Hotspot target={:roof}>
     <path id="roof" class="saved" class.paper={desk.unit == :banknotes} d={section.saved()}/>
   </Hotspot>
-  if not desk.revision.moves.is_empty() { <Gain section={section}/> }
+  if desk.revision.has_moves() { <Gain section={section}/> }
   if desk.swell == 0.0 and layout.has_margins { <Dimensions section={section}/> }
   if desk.unit == :banknotes and section.thickness > section.frame.eaves {
     <OffTheSheet frame={section.frame}/>

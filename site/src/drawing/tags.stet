@@ -39,7 +39,7 @@ fn place(roof: Roof, frame: Frame) -> List<Placed> {
 
 pub view Tags(section: Section) {
   for tag in place(desk.roof, section.frame) { <Tag tag={tag} section={section}/> }
-  if desk.revision.moves.is_empty() { <Hint frame={section.frame}/> }
+  if not desk.revision.has_moves() { <Hint frame={section.frame}/> }
 }
 
 view Tag(tag: Placed, section: Section) {
@@ -53,7 +53,7 @@ view Tag(tag: Placed, section: Section) {
     class="hotspot"
     class.movable={can_move}
     class.missed={tag.notch.depth(:banknotes) == 0}
-    class.moved={desk.revision.moves.has(errand)}
+    class.moved={desk.week.moves.has(errand)}
     role="slider"
     tabindex="0"
     aria-label="When to buy the {errand.good.label}"

@@ -6,7 +6,7 @@ import ../story/figures
 pub view Legend() {
   live put_by = year.put_by(desk.weeks, :brandl, :bread)
   live left = year.tally_for(desk.weeks, :brandl, :bread).saved
-  live redrawn = desk.year.count(revision => not revision.moves.is_empty())
+  live redrawn = desk.year.count(revision => revision.has_moves())
 
   <section id="legend" class="panel" aria-label="Who sheltered whom">
     <h2>"Who sheltered whom"</h2>

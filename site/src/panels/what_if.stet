@@ -20,7 +20,7 @@ fn reach_text(revision: Revision) -> Text {
 }
 
 pub view WhatIf() {
-  live has_moves = not desk.revision.moves.is_empty()
+  live has_moves = desk.revision.has_moves()
   live can_hurry = Errand.all.any(it => desk.revision.can_move(it) and desk.revision.hour(it) > 0)
 
   <section id="what-if" class="panel" aria-label="What if">

@@ -5,13 +5,11 @@ import ./roof { Notch }
 import ./tally { Unit }
 import ./week { Week }
 
-pub type Revision {
-  pub readonly recorded: Week,
-  pub readonly redrawn: Week,
-  pub readonly moves: Map<Errand, Hour>,
-}
+pub type Revision { pub readonly recorded: Week, pub readonly redrawn: Week }
+  // The two differ only by the moves.
+  claim @redrawn.index == @recorded.index and @recorded.moves.is_empty()
   // Only what was really bought can be moved, and only to an earlier hour.
-  claim every errand, hour in @moves {
+  claim every errand, hour in @redrawn.moves {
     was_bought(errand, @recorded) and hour < errand.hour_in(@recorded.index)
   }
 
@@ -24,38 +22,47 @@ fn was_bought(errand: Errand, week: Week) -> Bool {
 }
 
 pub fn Revision.new(index: WeekIndex) -> Revision {
+  claim result.recorded.index == index and not result.has_moves()
+
   recorded = Week(index)
-  Revision { recorded, redrawn: recorded, moves: Map() }
+  Revision { recorded, redrawn: recorded }
 }
+
+pub fn Revision.has_moves(self) -> Bool { not @redrawn.moves.is_empty() }
 
 pub fn Revision.can_move(self, errand: Errand) -> Bool { was_bought(errand, @recorded) }
 
 pub fn Revision.recorded_hour(self, errand: Errand) -> Hour { errand.hour_in(@recorded.index) }
 
 pub fn Revision.hour(self, errand: Errand) -> Hour {
-  @moves.get(errand) else @recorded_hour(errand)
+  @redrawn.moves.get(errand) else @recorded_hour(errand)
 }
 
 // The errand stops at payday if `wanted` is too early, and at its recorded hour if it's too late.
 pub fn Revision.move(edit self, errand: Errand, wanted: Int) {
   claim identical(@recorded, old @recorded)
+  claim @hour(errand)
+    == if @can_move(errand) {
+      max(0, min(wanted, @recorded_hour(errand)))
+    } else {
+      @recorded_hour(errand)
+    }
+
+  claim every other: Errand { other == errand or @hour(other) == old @hour(other) }
 
   hour = wanted.clamp(0, @recorded_hour(errand))
   if not @can_move(errand) or hour == @hour(errand) { return }
-  if hour == @recorded_hour(errand) {
-    _ = @moves.swap_remove(errand)
-  } else {
-    @moves[errand] = hour
-  }
+  var moves = copy @redrawn.moves
+  if hour == @recorded_hour(errand) { _ = moves.swap_remove(errand) } else { moves[errand] = hour }
 
-  @redrawn = Week(@recorded.index, moves: @moves)
+  @redrawn = Week(@recorded.index, moves: moves)
 }
 
 // In bread, what no longer spoils. In banknotes, how much less the moved errands cost.
 pub fn Revision.saving(self, unit: Unit) -> Int {
   match unit {
     :bread => spoiled(@recorded) - spoiled(@redrawn)
-    :banknotes => @moves.keys().sum(errand => {
+    :banknotes => @redrawn.moves.keys().sum(errand => {
       notch_of(errand, @recorded).depth(unit) - notch_of(errand, @redrawn).depth(unit)
     })
   }

@@ -4,8 +4,11 @@ import ../town/favors { Favor }
 import ../town/households { Household }
 import ../town/records
 import ./calendar { Hour, WeekIndex, hours_per_week }
+import ./prices { Prices }
 import ./purse { slices_per_loaf }
-import ./roof { Notch, Purchase, Roof }
+import ./roof { Notch, Purchase, Roof, bought }
+
+part proofs/week
 
 // A loaf's worth of help keeps the rain off a table for this long.
 const hours_per_loaf = 4
@@ -27,21 +30,81 @@ pub fn Awning.middle(self) -> Hour { (@from() + @until()) / 2 }
 // What's over a household's table.
 pub type Cover = roof | awning(Favor) | rain
 
-pub type Week { pub readonly index: WeekIndex, roofs: List<Roof> }
+// A new hour for any of the Brandls' errands that's run earlier than it was.
+pub type Moves = Map<Errand, Hour>
+
+pub type Week { pub readonly index: WeekIndex, pub readonly moves: Moves, roofs: List<Roof> }
   claim @roofs.size == Household.all.size
+  // Each roof is its own household's wage, spent on its own purchases at this week's prices.
+  claim every household: Household {
+    is_roof_of(@roofs[Int(household)], household, @index, @moves)
+  }
 
-// `moves` has a new hour for any of the Brandls' errands that should be run earlier than it was.
-pub fn Week.new(index: WeekIndex, moves: Map<Errand, Hour> = Map()) -> Week {
-  prices = records.prices(index)
-  roofs = Household.all.map(household => {
-    purchases = shopping(household, index, moves) + favors_from(household, index)
-    Roof(records.wage(household, index), prices, purchases)
-  })
-
-  Week { index, roofs }
+spec fn is_roof_of(roof: Roof, household: Household, week: WeekIndex, moves: Moves) -> Bool {
+  roof.payday.notes.wage == records.wage(household, week)
+    and roof.prices == records.prices(week)
+    and is_permutation(bought(roof.notches), purchases_of(household, week, moves))
+    and is_whole_list(bought(roof.notches), household, week, moves)
 }
 
-fn shopping(household: Household, week: WeekIndex, moves: Map<Errand, Hour>) -> List<Purchase> {
+pub fn Week.new(index: WeekIndex, moves: Moves = Map()) -> Week {
+  claim result.index == index and identical(result.moves, moves)
+
+  prices = records.prices(index)
+  roofs = Household.all.map(household => roof_of(household, index, moves, prices))
+  Week { index, moves, roofs }
+}
+
+fn roof_of(household: Household, week: WeekIndex, moves: Moves, prices: Prices) -> Roof {
+  proved require prices == records.prices(week)
+  claim is_roof_of(result, household, week, moves)
+
+  purchases = purchases_of(household, week, moves)
+  roof = Roof(records.wage(household, week), prices, purchases)
+  proof whole_in_any_order(bought(roof.notches), purchases, household, week, moves)
+  roof
+}
+
+// Whether the town's records, with these moves, have the household make this purchase.
+pub spec fn is_listed(
+  purchase: Purchase,
+  household: Household,
+  week: WeekIndex,
+  moves: Moves,
+) -> Bool {
+  match purchase.purpose {
+    :errand(errand) => household == :brandl
+      and purchase.hour == (moves.get(errand) else errand.hour_in(week))
+      and purchase.loaves == errand.loaves
+    :favor(favor) => household == favor.giver
+      and records.is_done_in(favor, week)
+      and purchase.hour == favor.bought
+      and purchase.loaves == favor.loaves
+    :housekeeping => household != :brandl
+      and housekeeping_hours.has(purchase.hour)
+      and purchase.loaves == household.daily_loaves
+  }
+}
+
+// Everything that's listed is paid for just once, and nothing else is.
+spec fn is_whole_list(
+  purchases: [Purchase],
+  household: Household,
+  week: WeekIndex,
+  moves: Moves,
+) -> Bool {
+  purchases.all_distinct(purchase => purchase) and every purchase: Purchase {
+    purchases.has(purchase) == is_listed(purchase, household, week, moves)
+  }
+}
+
+fn purchases_of(household: Household, week: WeekIndex, moves: Moves) -> List<Purchase> {
+  claim is_whole_list(result, household, week, moves)
+
+  shopping(household, week, moves) + favors_from(household, week)
+}
+
+fn shopping(household: Household, week: WeekIndex, moves: Moves) -> List<Purchase> {
   if household == :brandl {
     Errand.all.map(errand => Purchase {
       purpose: :errand(errand),
@@ -63,7 +126,11 @@ fn favors_from(giver: Household, week: WeekIndex) -> List<Purchase> {
     .map(favor => Purchase { purpose: :favor(favor), hour: favor.bought, loaves: favor.loaves })
 }
 
-pub fn Week.roof(self, household: Household) -> read Roof { @roofs[Int(household)] }
+pub fn Week.roof(self, household: Household) -> read Roof {
+  claim is_roof_of(result, household, @index, @moves)
+
+  @roofs[Int(household)]
+}
 
 // The awning that a favor became, unless it wasn't done or its giver had nothing left.
 pub fn Week.awning(self, favor: Favor) -> Awning? {
@@ -83,6 +150,12 @@ pub fn Week.awning(self, favor: Favor) -> Awning? {
   // A gift that was paid for arrives.
   claim if @roof(favor.giver).notch_for(:favor(favor)) is some(notch) {
     (result is none) == (notch.depth(:bread) == 0)
+  }
+
+  // It's the gift in the records, and it comes out of the wage that its giver was paid.
+  claim if result is some(awning) {
+    is_listed(awning.notch.purchase, favor.giver, @index, @moves)
+      and awning.notch.before.notes.wage == records.wage(favor.giver, @index)
   }
 
   notch = try @roof(favor.giver).notch_for(:favor(favor))
