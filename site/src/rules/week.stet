@@ -18,10 +18,20 @@ const housekeeping_hours: List<Hour> = [6, 45, 69, 93, 117, 141, 153]
 
 // An awning has no size of its own. It's the very piece that was cut from the giver's roof.
 pub type Awning { pub readonly favor: Favor, pub readonly notch: Notch }
+  claim @notch.purchase
+    == Purchase { purpose: :favor(@favor), hour: @favor.bought, loaves: @favor.loaves }
+
+// From the hour that it's brought, it lasts for as many whole hours as its bread pays for, at four
+// hours for every ten slices.
+pub spec fn Awning.is_up_at(self, hour: Int) -> Bool {
+  @favor.brought <= hour and (hour + 1 - @favor.brought) * 10 <= @notch.depth(:bread) * 4
+}
 
 pub fn Awning.from(self) -> Hour { @favor.brought }
 
 pub fn Awning.until(self) -> Hour {
+  claim every hour in 0..hours_per_week { (@from() <= hour < result) == @is_up_at(hour) }
+
   min(@from() + @notch.depth(:bread) * hours_per_loaf / slices_per_loaf, hours_per_week)
 }
 
@@ -93,6 +103,8 @@ spec fn is_whole_list(
   week: WeekIndex,
   moves: Moves,
 ) -> Bool {
+  opaque
+
   purchases.all_distinct(purchase => purchase) and every purchase: Purchase {
     purchases.has(purchase) == is_listed(purchase, household, week, moves)
   }
@@ -160,11 +172,26 @@ pub fn Week.awning(self, favor: Favor) -> Awning? {
 
   notch = try @roof(favor.giver).notch_for(:favor(favor))
   if notch.depth(:bread) == 0 { return none }
+  proof notch_is_listed(self, favor.giver, notch)
   Awning { favor, notch }
+}
+
+// Whatever any roof loses to a favor is that favor's awning, so no gift goes astray.
+pub proof fn no_gift_is_lost(week: Week, household: Household, notch: Notch, favor: Favor) {
+  require week.roof(household).notches.has(notch)
+  require notch.purchase.purpose == :favor(favor) and notch.depth(:bread) > 0
+  claim household == favor.giver
+  claim week.awning(favor) is some(awning) and awning.notch == notch
+
+  notch_is_listed(week, household, notch)
+  notch_is_found(week, household, notch)
 }
 
 pub fn Week.awnings(self) -> List<Awning> {
   claim every awning in result { @awning(awning.favor) == awning }
+  claim every favor: Favor {
+    if @awning(favor) is some(awning) { result.has(awning) }
+  }
 
   // No gift is counted twice.
   claim every later in 0..result.size {
@@ -175,11 +202,36 @@ pub fn Week.awnings(self) -> List<Awning> {
 }
 
 pub fn Week.awnings_over(self, household: Household) -> List<Awning> {
+  claim every awning in result {
+    awning.favor.receiver == household and @awning(awning.favor) == awning
+  }
+
+  claim every favor: Favor {
+    if favor.receiver == household and @awning(favor) is some(awning) { result.has(awning) }
+  }
+
   @awnings().filter(awning => awning.favor.receiver == household)
+}
+
+pub spec fn Week.shelters(self, favor: Favor, household: Household, hour: Int) -> Bool {
+  favor.receiver == household and @awning(favor) is some(awning) and awning.is_up_at(hour)
+}
+
+// It rains on a household just when it has no money left, and nobody's gift is over it.
+pub spec fn Week.is_wet(self, household: Household, hour: Int) -> Bool {
+  @roof(household).notes_at(hour) == 0
+    and every favor: Favor { not @shelters(favor, household, hour) }
 }
 
 // What's over the household in each hour of the week.
 pub fn Week.covers(self, household: Household) -> List<Cover> {
+  claim result.size == hours_per_week
+  claim every hour, cover in result { (cover is :roof) == (@roof(household).notes_at(hour) > 0) }
+  claim every hour, cover in result { (cover is :rain) == @is_wet(household, hour) }
+  claim every hour, cover in result {
+    if cover is :awning(favor) { @shelters(favor, household, hour) }
+  }
+
   reach = @roof(household).reach()
   awnings = @awnings_over(household)
   List.filled_by(hours_per_week, hour => {

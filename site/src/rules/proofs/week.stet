@@ -13,3 +13,29 @@ proof fn whole_in_any_order(
   permutation_distinct(a, b, purchase => purchase)
   prove every purchase: Purchase { a.has(purchase) == b.has(purchase) }
 }
+
+proof fn notch_is_listed(week: Week, household: Household, notch: Notch) {
+  require week.roof(household).notches.has(notch)
+  claim is_listed(notch.purchase, household, week.index, week.moves)
+  claim notch.before.notes.wage == records.wage(household, week.index)
+
+  purchases = bought(week.roof(household).notches)
+  prove is_whole_list(purchases, household, week.index, week.moves)
+  prove purchases.has(notch.purchase)
+}
+
+// An errand or a favor has only one notch.
+proof fn notch_is_found(week: Week, household: Household, notch: Notch) {
+  require week.roof(household).notches.has(notch) and notch.purchase.purpose is not :housekeeping
+  claim week.roof(household).notch_for(notch.purchase.purpose) == notch
+
+  notches = week.roof(household).notches
+  prove is_whole_list(bought(notches), household, week.index, week.moves)
+  prove notches.all_distinct(it => it.purchase)
+  notch_is_listed(week, household, notch)
+  prove every other in notches {
+    if other.purchase.purpose == notch.purchase.purpose { other.purchase == notch.purchase }
+  } by {
+    notch_is_listed(week, household, other)
+  }
+}
