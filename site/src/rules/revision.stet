@@ -1,14 +1,18 @@
 // A week as it happened, beside the same week with some of the Brandls' errands run earlier.
 import ../town/errands { Errand }
 import ./calendar { Hour, WeekIndex }
-import ./roof { Notch }
+import ./roof { Notch, Purchase }
 import ./tally { Unit }
 import ./week { Week }
+
+part proofs/revision
 
 pub type Revision { pub readonly recorded: Week, pub readonly redrawn: Week }
   // The two differ only by the moves.
   claim @redrawn.index == @recorded.index and @recorded.moves.is_empty()
-  // Only what was really bought can be moved, and only to an earlier hour.
+  // Only what was bought before the roof ended can be moved.
+  claim every errand, _ in @redrawn.moves { is_under_roof(errand, @recorded) }
+  // So it was paid for in full, and it only moves to an earlier hour.
   claim every errand, hour in @redrawn.moves {
     was_bought(errand, @recorded) and hour < errand.hour_in(@recorded.index)
   }
@@ -21,6 +25,15 @@ fn was_bought(errand: Errand, week: Week) -> Bool {
   week.roof(:brandl).notch_for(:errand(errand)) is some(notch) and notch.is_paid_in_full()
 }
 
+// Being paid in full isn't enough. A purchase may take exactly the last note, and if prices are
+// flat, making that one earlier would end the roof earlier.
+fn is_under_roof(errand: Errand, week: Week) -> Bool {
+  claim if result and week.moves.is_empty() { was_bought(errand, week) }
+
+  proof bought_under_roof(errand, week)
+  errand.hour_in(week.index) < week.roof(:brandl).reach()
+}
+
 pub fn Revision.new(index: WeekIndex) -> Revision {
   claim result.recorded.index == index and not result.has_moves()
 
@@ -30,7 +43,11 @@ pub fn Revision.new(index: WeekIndex) -> Revision {
 
 pub fn Revision.has_moves(self) -> Bool { not @redrawn.moves.is_empty() }
 
-pub fn Revision.can_move(self, errand: Errand) -> Bool { was_bought(errand, @recorded) }
+pub fn Revision.can_move(self, errand: Errand) -> Bool {
+  claim result == (@recorded.roof(:brandl).notes_at(@recorded_hour(errand)) > 0)
+
+  is_under_roof(errand, @recorded)
+}
 
 pub fn Revision.recorded_hour(self, errand: Errand) -> Hour { errand.hour_in(@recorded.index) }
 

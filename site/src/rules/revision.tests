@@ -21,6 +21,13 @@ test "an errand that wasn't paid for in full can't be moved" {
   expect revision == Revision(40)
 }
 
+test "in every week, the errands that can be moved are those that were paid in full" {
+  revision = Revision(each(0..52))
+  for errand in Errand.all {
+    expect revision.can_move(errand) == notch_of(errand, revision.recorded).is_paid_in_full()
+  }
+}
+
 test "no moves make the week worse, or touch a gift" (
   index: WeekIndex,
   moves: List<(Errand, Hour)>,

@@ -26,6 +26,13 @@ test "a purchase that takes exactly what's left is paid in full" {
   expect roof.notches[0].is_paid_in_full() and roof.reach() == 84
 }
 
+test "at a flat price, taking exactly the last note earlier ends the roof earlier" {
+  flat = Prices(100, 100)
+  later = Roof(1000, flat, [buy(10, 84)])
+  expect later.notches[0].is_paid_in_full() and later.reach() == 84
+  expect Roof(1000, flat, [buy(10, 20)]).reach() == 20
+}
+
 expect Roof(0, Prices(100, 100), []).reach() == 0
 
 test "a roof matches a plain count of each hour" (wage: u32, rise: u16, plan: List<(u8, Hour)>) {

@@ -72,3 +72,12 @@ proof fn notes_last(roof: Roof, hour: Int) {
     bill_grows(roof.notches, roof.prices, i, count)
   }
 }
+
+// Whatever is bought before the roof ends is paid in full.
+pub proof fn paid_under_roof(roof: Roof, notch: Notch) {
+  require roof.notches.has(notch) and notch.purchase.hour < roof.reach()
+  claim notch.before.notes.saved > notch.purchase.loaves * notch.before.price
+  claim notch.depth(:bread) == notch.purchase.loaves * slices_per_loaf
+
+  notes_last(roof, notch.purchase.hour)
+}

@@ -14,7 +14,7 @@ proof fn whole_in_any_order(
   prove every purchase: Purchase { a.has(purchase) == b.has(purchase) }
 }
 
-proof fn notch_is_listed(week: Week, household: Household, notch: Notch) {
+pub proof fn notch_is_listed(week: Week, household: Household, notch: Notch) {
   require week.roof(household).notches.has(notch)
   claim is_listed(notch.purchase, household, week.index, week.moves)
   claim notch.before.notes.wage == records.wage(household, week.index)
@@ -25,7 +25,7 @@ proof fn notch_is_listed(week: Week, household: Household, notch: Notch) {
 }
 
 // An errand or a favor has only one notch.
-proof fn notch_is_found(week: Week, household: Household, notch: Notch) {
+pub proof fn notch_is_found(week: Week, household: Household, notch: Notch) {
   require week.roof(household).notches.has(notch) and notch.purchase.purpose is not :housekeeping
   claim week.roof(household).notch_for(notch.purchase.purpose) == notch
 
@@ -37,5 +37,31 @@ proof fn notch_is_found(week: Week, household: Household, notch: Notch) {
     if other.purchase.purpose == notch.purchase.purpose { other.purchase == notch.purchase }
   } by {
     notch_is_listed(week, household, other)
+  }
+}
+
+// Each of the Brandls' errands has its notch.
+pub proof fn errand_is_found(week: Week, errand: Errand) {
+  claim week.roof(:brandl).notch_for(:errand(errand)) is some(notch)
+    and week.roof(:brandl).notches.has(notch)
+    and notch.purchase.hour == (week.moves.get(errand) else errand.hour_in(week.index))
+    and notch.purchase.loaves == errand.loaves
+
+  hour = week.moves.get(errand) else errand.hour_in(week.index)
+  listed_is_found(week, :brandl, Purchase { purpose: :errand(errand), hour, loaves: errand.loaves })
+}
+
+pub proof fn listed_is_found(week: Week, household: Household, purchase: Purchase) {
+  require is_listed(purchase, household, week.index, week.moves)
+    and purchase.purpose is not :housekeeping
+  claim week.roof(household).notch_for(purchase.purpose) is some(notch)
+    and week.roof(household).notches.has(notch)
+    and notch.purchase == purchase
+
+  notches = week.roof(household).notches
+  prove is_whole_list(bought(notches), household, week.index, week.moves)
+  prove bought(notches).has(purchase)
+  if notches.first_where(it => it.purchase == purchase) is some(notch) {
+    notch_is_found(week, household, notch)
   }
 }
