@@ -6,6 +6,7 @@ import ./prices { Prices }
 import ./purse { Purse, slices_per_loaf }
 import ./tally { Amount, Unit }
 
+part proofs/hurrying
 part proofs/roof
 
 // Only the Brandls' shopping is itemized. A neighbor's is a day's housekeeping at a time.
@@ -96,11 +97,24 @@ spec fn has_same_wage(a: Purse, b: Purse) -> Bool {
   a.notes.wage == b.notes.wage and a.bread.wage == b.bread.wage
 }
 
+// The roof has a notch for each of these purchases, and those of one hour keep their order.
+pub spec fn Roof.is_cut_by(self, purchases: [Purchase]) -> Bool {
+  opaque
+
+  made = bought(@notches)
+  is_permutation(made, purchases) and every later in 0..made.size {
+    every earlier in 0..later {
+      made[earlier].hour < made[later].hour or appears_before(purchases, made[earlier], made[later])
+    }
+  }
+}
+
 pub fn Roof.new(wage: Amount, prices: Prices, purchases: [Purchase]) -> Roof {
   claim result.prices == prices and result.payday == Purse(wage, prices.at(0))
   claim result.friday.price == prices.at(hours_per_week)
   claim result.friday.notes.saved == max(0, wage - bill(purchases, prices))
   claim is_permutation(result.notches.map(notch => notch.purchase), purchases)
+  claim result.is_cut_by(purchases)
 
   payday = Purse(wage, prices.at(0))
   in_order = purchases.sorted_by(purchase => purchase.hour)
@@ -176,4 +190,51 @@ pub proof fn sooner_leaves_no_less(
     >= Roof(wage, prices, later).friday.notes.saved
 
   sooner_costs_no_more(prices, sooner, later)
+}
+
+// The same shopping list, but for some purchases before the hour `end` that are made earlier still.
+pub spec fn is_hurried(sooner: [Purchase], later: [Purchase], end: Int) -> Bool {
+  is_no_later(sooner, later) and every i in 0..sooner.size {
+    sooner[i].purpose == later[i].purpose
+      and (later[i].hour < end or sooner[i].hour == later[i].hour)
+  }
+}
+
+// Hurrying what was bought under a roof leaves that roof no worse.
+pub proof fn hurrying_never_hurts(
+  redrawn: Roof,
+  recorded: Roof,
+  sooner: [Purchase],
+  later: [Purchase],
+) {
+  require has_same_start(redrawn, recorded)
+  require redrawn.is_cut_by(sooner) and recorded.is_cut_by(later)
+  require is_hurried(sooner, later, recorded.reach()) and later.all_distinct(purchase => purchase)
+  claim redrawn.reach() >= recorded.reach()
+  claim redrawn.friday.notes.saved >= recorded.friday.notes.saved
+  claim redrawn.friday.bread.spent >= recorded.friday.bread.spent
+  claim redrawn.friday.bread.spoiled <= recorded.friday.bread.spoiled
+
+  // Each of the purchases that the money didn't outlast gets at least what it got.
+  claim redrawn.notches.size == recorded.notches.size
+  claim every i, notch in recorded.notches {
+    if notch.purchase.hour >= recorded.reach() {
+      redrawn.notches[i].purchase == notch.purchase
+        and redrawn.notches[i].depth(:bread) >= notch.depth(:bread)
+    }
+  }
+
+  last_dry = recorded.reach() - 1
+  count = count_by(recorded, last_dry)
+  fronts_compare(redrawn, recorded, sooner, later)
+  backs_agree(redrawn, recorded, sooner, later, last_dry)
+  lead_is_kept(redrawn, recorded, count, recorded.notches.size)
+  prove every i in count..recorded.notches.size {
+    redrawn.notches[i].depth(:bread) >= recorded.notches[i].depth(:bread)
+  } by {
+    lead_is_kept(redrawn, recorded, count, i)
+    lead_buys_no_less(redrawn, recorded, i)
+  }
+
+  lead_on_friday(redrawn, recorded)
 }

@@ -1,0 +1,190 @@
+// Why hurrying never hurts. Split both roofs at the hour where the recorded one ends. In front of
+// that they buy the same goods in full, and the redrawn one pays no more for them. Behind it they
+// make the same purchases in the same order, so the redrawn one keeps its lead until Friday.
+part of roof
+
+spec fn has_same_start(a: Roof, b: Roof) -> Bool {
+  a.prices == b.prices and a.payday.notes.wage == b.payday.notes.wage
+}
+
+// Its first `count` notches have cost the redrawn roof no more, and have bought it no less.
+spec fn leads(redrawn: Roof, recorded: Roof, count: Int) -> Bool {
+  0 <= count <= recorded.notches.size
+    and redrawn.notches.size == recorded.notches.size
+    and bill(bought(redrawn.notches[..count]), redrawn.prices)
+      <= bill(bought(recorded.notches[..count]), recorded.prices)
+    and redrawn.notches[..count].sum(notch => notch.depth(:bread))
+      >= recorded.notches[..count].sum(notch => notch.depth(:bread))
+}
+
+spec fn agree_from(a: Roof, b: Roof, from: Int) -> Bool {
+  0 <= from
+    and a.notches.size == b.notches.size
+    and every i in from..a.notches.size { a.notches[i].purchase == b.notches[i].purchase }
+}
+
+spec fn front(purchases: [Purchase], hour: Int) -> [Purchase] {
+  purchases.filter(purchase => purchase.hour <= hour)
+}
+
+spec fn slices_in(purchases: [Purchase]) -> Int {
+  purchases.sum(purchase => purchase.loaves * slices_per_loaf)
+}
+
+proof fn hurried_fronts(sooner: [Purchase], later: [Purchase], prices: Prices, hour: Int) {
+  require is_hurried(sooner, later, hour + 1)
+  claim front(sooner, hour).size == front(later, hour).size
+  claim slices_in(front(sooner, hour)) == slices_in(front(later, hour))
+  claim due_by(sooner, prices, hour) <= due_by(later, prices, hour)
+
+  if sooner.size > 0 { hurried_fronts(sooner[1..], later[1..], prices, hour) }
+}
+
+proof fn front_in_any_order(roof: Roof, purchases: [Purchase], hour: Int) {
+  require roof.is_cut_by(purchases)
+
+  spec made = bought(roof.notches[..count_by(roof, hour)])
+  claim roof.notches.size == purchases.size and count_by(roof, hour) == front(purchases, hour).size
+  claim slices_in(made) == slices_in(front(purchases, hour))
+  claim bill(made, roof.prices) == due_by(purchases, roof.prices, hour)
+  claim roof.notes_at(hour) == max(0, roof.payday.notes.wage - bill(made, roof.prices))
+
+  made_by(roof, hour)
+  permutation_filter(bought(roof.notches), purchases, purchase => purchase.hour <= hour)
+  prove is_permutation(bought(roof.notches), purchases)
+  prove is_permutation(made, front(purchases, hour))
+}
+
+proof fn front_is_paid(roof: Roof, count: Int) {
+  require 0 <= count <= roof.notches.size
+  require every i in 0..count { roof.notches[i].purchase.hour < roof.reach() }
+  claim roof.notches[..count].sum(notch => notch.depth(:bread))
+    == slices_in(bought(roof.notches[..count]))
+
+  prove every notch in roof.notches[..count] {
+    notch.depth(:bread) == notch.purchase.loaves * slices_per_loaf
+  } by {
+    paid_under_roof(roof, notch)
+  }
+}
+
+proof fn fronts_compare(redrawn: Roof, recorded: Roof, sooner: [Purchase], later: [Purchase]) {
+  require has_same_start(redrawn, recorded) and is_hurried(sooner, later, recorded.reach())
+  require redrawn.is_cut_by(sooner) and recorded.is_cut_by(later)
+
+  spec hour = recorded.reach() - 1
+  claim count_by(redrawn, hour) == count_by(recorded, hour)
+  claim redrawn.reach() >= recorded.reach()
+  claim leads(redrawn, recorded, count_by(recorded, hour))
+
+  hurried_fronts(sooner, later, recorded.prices, hour)
+  front_in_any_order(redrawn, sooner, hour)
+  front_in_any_order(recorded, later, hour)
+  prove redrawn.notes_at(hour) >= recorded.notes_at(hour)
+  prove redrawn.reach() >= recorded.reach()
+  front_is_paid(redrawn, count_by(redrawn, hour))
+  front_is_paid(recorded, count_by(recorded, hour))
+}
+
+spec fn comes_first(purchases: [Purchase], a: Purchase, b: Purchase) -> Bool {
+  a.hour < b.hour or (a.hour == b.hour and (purchases.find(a) else 0) < (purchases.find(b) else 0))
+}
+
+proof fn tie_keeps_order(
+  sooner: [Purchase],
+  later: [Purchase],
+  hour: Int,
+  a: Purchase,
+  b: Purchase,
+) {
+  require is_hurried(sooner, later, hour + 1) and later.all_distinct(purchase => purchase)
+  require hour < a.hour <= b.hour and (a.hour < b.hour or appears_before(sooner, a, b))
+  claim comes_first(later, a, b)
+}
+
+// What's behind an hour is what `later` has there, in its one stable order.
+proof fn back_is_sorted(roof: Roof, sooner: [Purchase], later: [Purchase], hour: Int) {
+  require roof.is_cut_by(sooner)
+  require is_hurried(sooner, later, hour + 1) and later.all_distinct(purchase => purchase)
+
+  spec back = bought(roof.notches)[count_by(roof, hour)..]
+  claim back.strictly_sorted((a, b) => comes_first(later, a, b))
+  claim every purchase in back { later.has(purchase) and purchase.hour > hour }
+  claim every purchase in later { purchase.hour <= hour or back.has(purchase) }
+
+  made = bought(roof.notches)
+  count = count_by(roof, hour)
+  prove is_permutation(made, sooner)
+  prove every j in count..made.size {
+    every i in count..j { comes_first(later, made[i], made[j]) }
+  } by {
+    tie_keeps_order(sooner, later, hour, made[i], made[j])
+  }
+
+  prove every purchase in back { sooner.has(purchase) and purchase.hour > hour }
+  prove every purchase in later { purchase.hour <= hour or sooner.has(purchase) }
+  prove every purchase in later { purchase.hour <= hour or made.has(purchase) }
+}
+
+proof fn backs_agree(
+  redrawn: Roof,
+  recorded: Roof,
+  sooner: [Purchase],
+  later: [Purchase],
+  hour: Int,
+) {
+  require redrawn.is_cut_by(sooner) and recorded.is_cut_by(later)
+  require is_hurried(sooner, later, hour + 1) and later.all_distinct(purchase => purchase)
+  require count_by(redrawn, hour) == count_by(recorded, hour)
+  claim agree_from(redrawn, recorded, count_by(recorded, hour))
+
+  count = count_by(recorded, hour)
+  back_is_sorted(redrawn, sooner, later, hour)
+  back_is_sorted(recorded, later, later, hour)
+  same_members_sorted(
+    bought(redrawn.notches)[count..],
+    bought(recorded.notches)[count..],
+    (a, b) => comes_first(later, a, b),
+  )
+}
+
+proof fn more_notes_buy_no_less(rich: Purse, poor: Purse) {
+  require rich.price == poor.price and rich.notes.saved >= poor.notes.saved
+  claim rich.bread.saved >= poor.bread.saved
+}
+
+proof fn lead_buys_no_less(redrawn: Roof, recorded: Roof, at: Int) {
+  require has_same_start(redrawn, recorded) and leads(redrawn, recorded, at)
+  require at < recorded.notches.size
+    and redrawn.notches[at].purchase == recorded.notches[at].purchase
+  claim redrawn.notches[at].depth(:bread) >= recorded.notches[at].depth(:bread)
+  claim leads(redrawn, recorded, at + 1)
+
+  more_notes_buy_no_less(redrawn.notches[at].before, recorded.notches[at].before)
+  bill_grows(redrawn.notches, redrawn.prices, at, at + 1)
+  bill_grows(recorded.notches, recorded.prices, at, at + 1)
+}
+
+proof fn lead_is_kept(redrawn: Roof, recorded: Roof, from: Int, to: Int) {
+  require has_same_start(redrawn, recorded) and from <= to <= recorded.notches.size
+  require leads(redrawn, recorded, from) and agree_from(redrawn, recorded, from)
+  claim leads(redrawn, recorded, to)
+
+  if from < to {
+    lead_is_kept(redrawn, recorded, from, to - 1)
+    lead_buys_no_less(redrawn, recorded, to - 1)
+  }
+}
+
+proof fn lead_on_friday(redrawn: Roof, recorded: Roof) {
+  require has_same_start(redrawn, recorded) and leads(redrawn, recorded, recorded.notches.size)
+  claim redrawn.friday.notes.saved >= recorded.friday.notes.saved
+  claim redrawn.friday.bread.spent >= recorded.friday.bread.spent
+  claim redrawn.friday.bread.spoiled <= recorded.friday.bread.spoiled
+
+  prove redrawn.notches[..redrawn.notches.size] == redrawn.notches
+  prove recorded.notches[..recorded.notches.size] == recorded.notches
+
+  more_notes_buy_no_less(redrawn.friday, recorded.friday)
+  more_notes_buy_no_less(recorded.payday, redrawn.payday)
+}
