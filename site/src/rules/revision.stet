@@ -1,6 +1,8 @@
 // A week as it happened, beside the same week with some of the Brandls' errands run earlier.
 import ../town/errands { Errand }
-import ./calendar { Hour, WeekIndex }
+import ../town/favors { Favor }
+import ../town/households { Household }
+import ./calendar { Hour, WeekIndex, hours_per_week }
 import ./roof { Notch, Purchase }
 import ./tally { Unit }
 import ./week { Week }
@@ -77,6 +79,26 @@ pub fn Revision.move(edit self, errand: Errand, wanted: Int) {
 
 // In bread, what no longer spoils. In banknotes, how much less the moved errands cost.
 pub fn Revision.saving(self, unit: Unit) -> Int {
+  claim result >= 0
+
+  // Every slice that's said to be saved is on the table or in the purse.
+  spec was = @recorded.roof(:brandl).friday.bread
+  spec now = @redrawn.roof(:brandl).friday.bread
+  claim if unit == :bread { result == (now.spent + now.saved) - (was.spent + was.saved) }
+  claim if unit == :banknotes {
+    result == @redrawn.moves.keys().sum(errand => @discount(errand))
+  }
+
+  proof no_roof_is_worse(self, :brandl)
+  prove every errand in @redrawn.moves.keys() {
+    @discount(errand) >= 0
+      and notch_of(errand, @recorded).depth(:banknotes)
+          - notch_of(errand, @redrawn).depth(:banknotes)
+        == @discount(errand)
+  } by {
+    discount_is_real(self, errand)
+  }
+
   match unit {
     :bread => spoiled(@recorded) - spoiled(@redrawn)
     :banknotes => @redrawn.moves.keys().sum(errand => {
@@ -85,8 +107,52 @@ pub fn Revision.saving(self, unit: Unit) -> Int {
   }
 }
 
+// What an errand's loaves rose by, between its new hour and its recorded one.
+spec fn Revision.discount(self, errand: Errand) -> Int {
+  prices = @recorded.roof(:brandl).prices
+  errand.loaves * (prices.at(@recorded_hour(errand)) - prices.at(@hour(errand)))
+}
+
 fn spoiled(week: Week) -> Int { week.roof(:brandl).friday.bread.spoiled }
 
 pub fn Revision.hours_gained(self) -> Int {
+  claim result >= 0
+
+  proof no_roof_is_worse(self, :brandl)
   @redrawn.roof(:brandl).reach() - @recorded.roof(:brandl).reach()
+}
+
+// Buying earlier never hurts. These three hold of any week that the page can show.
+pub proof fn no_roof_is_worse(revision: Revision, household: Household) {
+  spec was = revision.recorded.roof(household)
+  spec now = revision.redrawn.roof(household)
+  claim now.reach() >= was.reach()
+  claim now.friday.notes.saved >= was.friday.notes.saved
+  claim now.friday.bread.spent >= was.friday.bread.spent
+  claim now.friday.bread.spoiled <= was.friday.bread.spoiled
+
+  week.roofs_compare(revision.redrawn, revision.recorded, household)
+}
+
+pub proof fn no_gift_shrinks(revision: Revision, favor: Favor) {
+  claim if revision.recorded.awning(favor) is some(was) {
+    revision.redrawn.awning(favor) is some(now)
+      and now.notch.depth(:bread) >= was.notch.depth(:bread)
+  }
+
+  week.gifts_compare(revision.redrawn, revision.recorded, favor)
+}
+
+pub proof fn nobody_gets_wetter(revision: Revision, household: Household, hour: Hour) {
+  require hour < hours_per_week
+  claim if revision.redrawn.is_wet(household, hour) { revision.recorded.is_wet(household, hour) }
+
+  no_roof_is_worse(revision, household)
+  prove every favor: Favor {
+    if revision.recorded.shelters(favor, household, hour) {
+      revision.redrawn.shelters(favor, household, hour)
+    }
+  } by {
+    no_gift_shrinks(revision, favor)
+  }
 }

@@ -200,6 +200,21 @@ pub spec fn is_hurried(sooner: [Purchase], later: [Purchase], end: Int) -> Bool 
   }
 }
 
+// It reaches as far, keeps as many notes, buys as much and spoils no more. Each purchase that the
+// recorded roof didn't outlast gets at least what it got there.
+pub spec fn Roof.is_no_worse_than(self, recorded: Roof) -> Bool {
+  @reach() >= recorded.reach()
+    and @friday.notes.saved >= recorded.friday.notes.saved
+    and @friday.bread.spent >= recorded.friday.bread.spent
+    and @friday.bread.spoiled <= recorded.friday.bread.spoiled
+    and @notches.size == recorded.notches.size
+    and every i, notch in recorded.notches {
+      if notch.purchase.hour >= recorded.reach() {
+        @notches[i].purchase == notch.purchase and @notches[i].depth(:bread) >= notch.depth(:bread)
+      }
+    }
+}
+
 // Hurrying what was bought under a roof leaves that roof no worse.
 pub proof fn hurrying_never_hurts(
   redrawn: Roof,
@@ -210,19 +225,7 @@ pub proof fn hurrying_never_hurts(
   require has_same_start(redrawn, recorded)
   require redrawn.is_cut_by(sooner) and recorded.is_cut_by(later)
   require is_hurried(sooner, later, recorded.reach()) and later.all_distinct(purchase => purchase)
-  claim redrawn.reach() >= recorded.reach()
-  claim redrawn.friday.notes.saved >= recorded.friday.notes.saved
-  claim redrawn.friday.bread.spent >= recorded.friday.bread.spent
-  claim redrawn.friday.bread.spoiled <= recorded.friday.bread.spoiled
-
-  // Each of the purchases that the money didn't outlast gets at least what it got.
-  claim redrawn.notches.size == recorded.notches.size
-  claim every i, notch in recorded.notches {
-    if notch.purchase.hour >= recorded.reach() {
-      redrawn.notches[i].purchase == notch.purchase
-        and redrawn.notches[i].depth(:bread) >= notch.depth(:bread)
-    }
-  }
+  claim redrawn.is_no_worse_than(recorded)
 
   last_dry = recorded.reach() - 1
   count = count_by(recorded, last_dry)

@@ -53,7 +53,7 @@ pub type Week { pub readonly index: WeekIndex, pub readonly moves: Moves, roofs:
 spec fn is_roof_of(roof: Roof, household: Household, week: WeekIndex, moves: Moves) -> Bool {
   roof.payday.notes.wage == records.wage(household, week)
     and roof.prices == records.prices(week)
-    and is_permutation(bought(roof.notches), purchases_of(household, week, moves))
+    and roof.is_cut_by(purchases_of(household, week, moves))
     and is_whole_list(bought(roof.notches), household, week, moves)
 }
 

@@ -12,3 +12,18 @@ proof fn bought_under_roof(errand: Errand, recorded: Week) {
     roof.paid_under_roof(recorded.roof(:brandl), notch)
   }
 }
+
+// A moved errand is paid in full in both weeks, so only its price differs.
+proof fn discount_is_real(revision: Revision, errand: Errand) {
+  require revision.redrawn.moves.has(errand)
+  claim revision.discount(errand) >= 0
+  claim notch_of(errand, revision.recorded).depth(:banknotes)
+      - notch_of(errand, revision.redrawn).depth(:banknotes)
+    == revision.discount(errand)
+
+  no_roof_is_worse(revision, :brandl)
+  week.errand_is_found(revision.recorded, errand)
+  week.errand_is_found(revision.redrawn, errand)
+  roof.paid_under_roof(revision.recorded.roof(:brandl), notch_of(errand, revision.recorded))
+  roof.paid_under_roof(revision.redrawn.roof(:brandl), notch_of(errand, revision.redrawn))
+}

@@ -65,3 +65,55 @@ pub proof fn listed_is_found(week: Week, household: Household, purchase: Purchas
     notch_is_found(week, household, notch)
   }
 }
+
+// The same week, with some of the errands that were run under its roof run earlier.
+pub spec fn is_redrawn_from(redrawn: Week, recorded: Week) -> Bool {
+  redrawn.index == recorded.index
+    and recorded.moves.is_empty()
+    and every errand, hour in redrawn.moves {
+      hour < errand.hour_in(recorded.index) < recorded.roof(:brandl).reach()
+    }
+}
+
+proof fn lists_compare(redrawn: Week, recorded: Week, household: Household) {
+  require is_redrawn_from(redrawn, recorded)
+
+  spec sooner = purchases_of(household, redrawn.index, redrawn.moves)
+  spec later = purchases_of(household, recorded.index, recorded.moves)
+  claim roof.is_hurried(sooner, later, recorded.roof(household).reach())
+  claim later.all_distinct(purchase => purchase)
+
+  prove is_whole_list(later, household, recorded.index, recorded.moves)
+}
+
+pub proof fn roofs_compare(redrawn: Week, recorded: Week, household: Household) {
+  require is_redrawn_from(redrawn, recorded)
+  claim redrawn.roof(household).is_no_worse_than(recorded.roof(household))
+
+  lists_compare(redrawn, recorded, household)
+  roof.hurrying_never_hurts(
+    redrawn.roof(household),
+    recorded.roof(household),
+    purchases_of(household, redrawn.index, redrawn.moves),
+    purchases_of(household, recorded.index, recorded.moves),
+  )
+}
+
+pub proof fn gifts_compare(redrawn: Week, recorded: Week, favor: Favor) {
+  require is_redrawn_from(redrawn, recorded)
+  claim if recorded.awning(favor) is some(was) {
+    redrawn.awning(favor) is some(now) and now.notch.depth(:bread) >= was.notch.depth(:bread)
+  }
+
+  was = recorded.awning(favor) else return
+  (old_roof, new_roof) = (recorded.roof(favor.giver), redrawn.roof(favor.giver))
+  roofs_compare(redrawn, recorded, favor.giver)
+  if favor.bought < old_roof.reach() {
+    listed_is_found(redrawn, favor.giver, was.notch.purchase)
+    notch = new_roof.notch_for(:favor(favor)) else return
+    roof.paid_under_roof(new_roof, notch)
+    no_gift_is_lost(redrawn, favor.giver, notch, favor)
+  } else if old_roof.notches.find(was.notch) is some(i) {
+    no_gift_is_lost(redrawn, favor.giver, new_roof.notches[i], favor)
+  }
+}
