@@ -1,8 +1,8 @@
 // What's on the drafting desk: the year, and the part of it that's being looked at.
 import ./pointer
 import ./rules/calendar { Hour, WeekIndex, weeks_per_year }
-import ./rules/revision { Revision }
 import ./rules/tally { Unit }
+import ./rules/year { Year }
 import ./tour
 import ./town/errands { Errand }
 
@@ -15,7 +15,7 @@ pub type Scene = week | street
 // An errand that's being dragged, and where it and the pointer were when it was picked up.
 type Drag { errand: Errand, hour: Hour, pointer_id: Int, pointer_x: F64 }
 
-pub var year = as_recorded()
+pub var year = Year()
 pub var week_index: WeekIndex = opening_week
 pub var scene = Scene.week
 pub var unit = Unit.bread
@@ -25,8 +25,8 @@ pub var swell = 0.0
 var drag: Drag? = none
 
 pub live is_swollen = @swell > 0.0
-pub live weeks = @year.map(it => it.redrawn)
-pub live revision = @year[@week_index]
+pub live weeks = @year.weeks()
+pub live revision = @year.revisions[@week_index]
 pub live week = @revision.redrawn
 pub live roof = @week.roof(:brandl)
 
@@ -76,14 +76,12 @@ task follow_unit {
 
 pub fn move(errand: Errand, hour: Int) {
   tour.pause()
-  @year[@week_index].move(errand, hour)
+  @year.move(@week_index, errand, hour)
 }
 
-pub fn put_back() { @year[@week_index] = Revision(@week_index) }
+pub fn put_back() { @year.put_back(@week_index) }
 
-pub fn put_all_back() { @year = as_recorded() }
-
-fn as_recorded() -> List<Revision> { List.filled_by(weeks_per_year, index => Revision(index)) }
+pub fn put_all_back() { @year = Year() }
 
 pub fn pick_up(errand: Errand, pointer_id: Int, pointer_x: F64) {
   tour.pause()

@@ -3,7 +3,6 @@ import ../desk
 import ../pointer
 import ../rules/calendar { hour_text, hours_per_week }
 import ../rules/tally { Tally }
-import ../rules/year
 import ../story/figures
 import ../town/households { Household }
 
@@ -18,7 +17,7 @@ fn pointed_account() -> (Text, Tally) {
 
   household: Household = if pointer.spot is some(:neighbor(who)) { who } else { :brandl }
   if desk.scene == :street {
-    return ("{household.title}, by New Year", year.tally_for(desk.weeks, household, desk.unit))
+    return ("{household.title}, by New Year", desk.year.tally(household, desk.unit))
   }
 
   purse = desk.week.roof(household).purse_at(pointer.hour else hours_per_week)

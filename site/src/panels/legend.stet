@@ -1,12 +1,11 @@
 // How to read the street.
 import ../desk
-import ../rules/year
 import ../story/figures
 
 pub view Legend() {
-  live put_by = year.put_by(desk.weeks, :brandl, :bread)
-  live left = year.tally_for(desk.weeks, :brandl, :bread).saved
-  live redrawn = desk.year.count(revision => revision.has_moves())
+  live put_by = desk.year.put_by(:brandl, :bread)
+  live left = desk.year.tally(:brandl, :bread).saved
+  live redrawn = desk.year.revisions.count(revision => revision.has_moves())
 
   <section id="legend" class="panel" aria-label="Who sheltered whom">
     <h2>"Who sheltered whom"</h2>

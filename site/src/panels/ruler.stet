@@ -34,7 +34,7 @@ pub view Ruler() {
       </button>
     </div>
     <div class="weeks">
-      for index, revision in desk.year key index { <Bar week={revision.redrawn}/> }
+      for index, revision in desk.year.revisions key index { <Bar week={revision.redrawn}/> }
       <input
         type="range"
         aria-label="Week"

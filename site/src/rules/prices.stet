@@ -11,13 +11,17 @@ pub type Prices { hourly: List<Price> }
 
 // The price climbs by the same ratio in every hour, to the nearest note.
 pub fn Prices.new(opening: Price, closing: Price) -> Prices {
+  require opening <= closing
+  claim result.at(0) == opening and result.at(hours_per_week) == closing
+
   ratio = F64(closing) / F64(opening)
   var hourly: List<Price> = [opening]
-  for hour in 1..=hours_per_week {
+  for hour in 1..hours_per_week {
     price = F64(opening) * ratio.pow(F64(hour) / F64(hours_per_week))
-    hourly.push(max(hourly[hour - 1], price.round().to_int_clamped()))
+    hourly.push(price.round().to_int_clamped(hourly[hour - 1], closing))
   }
 
+  hourly.push(closing)
   Prices { hourly }
 }
 

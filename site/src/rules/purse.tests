@@ -26,3 +26,5 @@ test "notes that buy no slice apart may buy one together" {
   expect parts(pool(purses, 10_000).bread) == (40, 1, 89)
   expect parts(pool(purses, 10_000).notes) == (400, 1200, 0)
 }
+
+expect pool([], 100).bread.wage == 0

@@ -51,6 +51,8 @@ pub type Week { pub readonly index: WeekIndex, pub readonly moves: Moves, roofs:
   }
 
 spec fn is_roof_of(roof: Roof, household: Household, week: WeekIndex, moves: Moves) -> Bool {
+  opaque
+
   roof.payday.notes.wage == records.wage(household, week)
     and roof.prices == records.prices(week)
     and roof.is_cut_by(purchases_of(household, week, moves))

@@ -1,35 +1,77 @@
 // The weeks added together.
+import ../town/errands { Errand }
 import ../town/favors { Favor }
 import ../town/households { Household }
+import ../town/records { closing_price }
+import ./calendar { WeekIndex, weeks_per_year }
 import ./purse { Purse, slices_per_loaf }
+import ./revision { Revision }
 import ./tally { Tally, Unit }
 import ./week { Week }
 
+pub type Year { pub readonly revisions: List<Revision> }
+  // It has every week, once and in order.
+  claim @revisions.size == weeks_per_year
+  claim every index, revision in @revisions { revision.recorded.index == index }
+
+pub fn Year.new() -> Year {
+  claim every revision in result.revisions { not revision.has_moves() }
+
+  Year { revisions: List.filled_by(weeks_per_year, index => Revision(index)) }
+}
+
+pub fn Year.move(edit self, index: WeekIndex, errand: Errand, hour: Int) {
+  claim @differs_only_in(index, old self)
+
+  @revisions[index].move(errand, hour)
+}
+
+pub fn Year.put_back(edit self, index: WeekIndex) {
+  claim @differs_only_in(index, old self) and not @revisions[index].has_moves()
+
+  @revisions[index] = Revision(index)
+}
+
+spec fn Year.differs_only_in(self, index: WeekIndex, other: Year) -> Bool {
+  every i in 0..weeks_per_year { i == index or identical(@revisions[i], other.revisions[i]) }
+}
+
+// The weeks as the page shows them, with their moves.
+pub fn Year.weeks(self) -> List<Week> {
+  claim result.size == weeks_per_year
+  claim every index, week in result { identical(week, @revisions[index].redrawn) }
+
+  @revisions.map(it => it.redrawn)
+}
+
 // What's left on a Friday goes into the thrift club, which is locked until New Year. It goes on
 // spoiling there, so the year counts it at the closing price and not at its own week's.
-pub fn tally_for(weeks: [Week], household: Household, unit: Unit) -> Tally {
-  claim result.wage == fridays(weeks, household).sum(it => it.tally(unit).wage)
-  claim result.spent == fridays(weeks, household).sum(it => it.tally(unit).spent)
+pub fn Year.tally(self, household: Household, unit: Unit) -> Tally {
+  claim result.wage == @fridays(household).sum(it => it.tally(unit).wage)
+  claim result.spent == @fridays(household).sum(it => it.tally(unit).spent)
 
   // The club pays out every note that went in. In bread, that's the most whole slices that they
-  // buy.
-  spec payout = fridays(weeks, household).sum(it => it.notes.saved)
-  claim if fridays(weeks, household).map(it => it.price).max() is some(price) {
-    result.saved == if unit == :bread { payout * slices_per_loaf / price } else { payout }
-  }
+  // buy at New Year.
+  spec payout = @fridays(household).sum(it => it.notes.saved)
+  claim result.saved
+    == if unit == :bread { payout * slices_per_loaf / closing_price } else { payout }
 
-  purses = fridays(weeks, household)
-  closing_price = purses.map(it => it.price).max() else return Tally(0)
-  purse.pool(purses, closing_price).tally(unit)
+  purse.pool(@fridays(household), closing_price).tally(unit)
 }
 
 // What was left on each Friday, at what it was worth then.
-pub fn put_by(weeks: [Week], household: Household, unit: Unit) -> Int {
-  fridays(weeks, household).sum(purse => purse.tally(unit).saved)
+pub fn Year.put_by(self, household: Household, unit: Unit) -> Int {
+  @fridays(household).sum(purse => purse.tally(unit).saved)
 }
 
-fn fridays(weeks: [Week], household: Household) -> List<Purse> {
-  weeks.map(week => week.roof(household).friday)
+fn Year.fridays(self, household: Household) -> List<Purse> {
+  claim result.size == weeks_per_year and result[weeks_per_year - 1].price == closing_price
+  claim every index, purse in result {
+    purse == @revisions[index].redrawn.roof(household).friday
+      and purse.notes.wage == records.wage(household, index)
+  }
+
+  @revisions.map(it => it.redrawn.roof(household).friday)
 }
 
 // What one favor came to over the year.

@@ -1,5 +1,5 @@
 // The year as it happened: what bread cost, what everyone was paid, and who helped whom.
-import ../rules/calendar { WeekIndex, month_of }
+import ../rules/calendar { WeekIndex, hours_per_week, month_of, weeks_per_year }
 import ../rules/prices { Prices }
 import ../rules/purse { Price }
 import ../rules/tally { Amount }
@@ -69,7 +69,14 @@ fn price_after(weeks: Size) -> Price {
   price
 }
 
-pub fn prices(week: WeekIndex) -> Prices { Prices(price_after(week), price_after(week + 1)) }
+// What a loaf costs at the New Year that ends the story.
+pub const closing_price: Price = price_after(weeks_per_year)
+
+pub fn prices(week: WeekIndex) -> Prices {
+  claim if week == weeks_per_year - 1 { result.at(hours_per_week) == closing_price }
+
+  Prices(price_after(week), price_after(week + 1))
+}
 
 // A wage's worth slides evenly from one month's figure to the next.
 pub fn wage(household: Household, week: WeekIndex) -> Amount {
@@ -80,9 +87,9 @@ pub fn wage(household: Household, week: WeekIndex) -> Amount {
   to_three_figures(thirtieths * price_after(week) / 30)
 }
 
-expect rises.size == calendar.weeks_per_year
+expect rises.size == weeks_per_year and closing_price == 51_900_000_000
 expect to_three_figures(999) == 999 and to_three_figures(123_500) == 124_000
 
 test "each week opens at the price on which the last one closed" {
-  for week in 1..calendar.weeks_per_year { expect prices(week).at(0) == prices(week - 1).at(168) }
+  for week in 1..weeks_per_year { expect prices(week).at(0) == prices(week - 1).at(168) }
 }
