@@ -47,13 +47,20 @@ pub fn Purse.after_buying(self, loaves: Amount) -> Purse {
   Purse { price: @price, notes, bread: @bread.spend(notch) }
 }
 
+// All of their notes together buy no more bread than went unspent, or spoiled would be negative.
+pub spec fn can_pool(purses: [Purse], price: Price) -> Bool {
+  purses.sum(it => it.notes.saved) * slices_per_loaf / price
+    <= purses.sum(it => it.bread.wage - it.bread.spent)
+}
+
 // Several purses emptied into one, when a loaf costs `price`. The notes are added up before they're
 // counted in bread, since the odd notes of each may come to a slice between them.
 pub fn pool(purses: [Purse], price: Price) -> Purse {
+  proved require can_pool(purses, price)
+
   notes = tally.total(purses.map(it => it.notes))
   bread = tally.total(purses.map(it => it.bread))
   unspent = Tally(bread.wage).spend(bread.spent)
-  spoiled = Amount.of(unspent.saved - slices_for(notes.saved, price))
-    else panic("more has spoiled than the odd notes make up")
+  spoiled = unspent.saved - slices_for(notes.saved, price)
   Purse { price, notes, bread: unspent.spoil(spoiled) }
 }

@@ -54,9 +54,15 @@ spec fn is_roof_of(roof: Roof, household: Household, week: WeekIndex, moves: Mov
   opaque
 
   roof.payday.notes.wage == records.wage(household, week)
-    and roof.prices == records.prices(week)
+    and are_prices_of(roof.prices, week)
     and roof.is_cut_by(purchases_of(household, week, moves))
     and is_whole_list(bought(roof.notches), household, week, moves)
+}
+
+spec fn are_prices_of(prices: Prices, week: WeekIndex) -> Bool {
+  prices == records.prices(week)
+    and prices.at(0) == records.friday_prices[week]
+    and prices.at(hours_per_week) == records.friday_prices[week + 1]
 }
 
 pub fn Week.new(index: WeekIndex, moves: Moves = Map()) -> Week {
@@ -68,7 +74,7 @@ pub fn Week.new(index: WeekIndex, moves: Moves = Map()) -> Week {
 }
 
 fn roof_of(household: Household, week: WeekIndex, moves: Moves, prices: Prices) -> Roof {
-  proved require prices == records.prices(week)
+  proved require are_prices_of(prices, week)
   claim is_roof_of(result, household, week, moves)
 
   purchases = purchases_of(household, week, moves)
@@ -118,7 +124,17 @@ fn purchases_of(household: Household, week: WeekIndex, moves: Moves) -> List<Pur
   shopping(household, week, moves) + favors_from(household, week)
 }
 
+spec fn weekly_loaves(household: Household) -> Int {
+  if household == :brandl {
+    Errand.all.sum(errand => errand.loaves)
+  } else {
+    7 * household.daily_loaves
+  }
+}
+
 fn shopping(household: Household, week: WeekIndex, moves: Moves) -> List<Purchase> {
+  claim result.sum(purchase => purchase.loaves) == weekly_loaves(household)
+
   if household == :brandl {
     Errand.all.map(errand => Purchase {
       purpose: :errand(errand),

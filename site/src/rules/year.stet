@@ -9,6 +9,8 @@ import ./revision { Revision }
 import ./tally { Tally, Unit }
 import ./week { Week }
 
+part proofs/year
+
 pub type Year { pub readonly revisions: List<Revision> }
   // It has every week, once and in order.
   claim @revisions.size == weeks_per_year
@@ -56,6 +58,7 @@ pub fn Year.tally(self, household: Household, unit: Unit) -> Tally {
   claim result.saved
     == if unit == :bread { payout * slices_per_loaf / closing_price } else { payout }
 
+  proof club_never_gains(self, household)
   purse.pool(@fridays(household), closing_price).tally(unit)
 }
 
@@ -65,10 +68,11 @@ pub fn Year.put_by(self, household: Household, unit: Unit) -> Int {
 }
 
 fn Year.fridays(self, household: Household) -> List<Purse> {
-  claim result.size == weeks_per_year and result[weeks_per_year - 1].price == closing_price
+  claim result.size == weeks_per_year
   claim every index, purse in result {
     purse == @revisions[index].redrawn.roof(household).friday
       and purse.notes.wage == records.wage(household, index)
+      and purse.price == records.friday_prices[index + 1]
   }
 
   @revisions.map(it => it.redrawn.roof(household).friday)

@@ -69,23 +69,32 @@ fn price_after(weeks: Size) -> Price {
   price
 }
 
-// What a loaf costs at the New Year that ends the story.
-pub const closing_price: Price = price_after(weeks_per_year)
+// What a loaf costs on each payday, and last at the New Year that ends the story.
+pub const friday_prices: List<Price> =
+  List.filled_by(weeks_per_year + 1, weeks => price_after(weeks))
+
+pub const closing_price: Price = friday_prices[weeks_per_year]
 
 pub fn prices(week: WeekIndex) -> Prices {
-  claim if week == weeks_per_year - 1 { result.at(hours_per_week) == closing_price }
+  claim result.at(0) == friday_prices[week] and result.at(hours_per_week) == friday_prices[week + 1]
 
-  Prices(price_after(week), price_after(week + 1))
+  Prices(friday_prices[week], friday_prices[week + 1])
 }
 
 // A wage's worth slides evenly from one month's figure to the next.
-pub fn wage(household: Household, week: WeekIndex) -> Amount {
+fn slid_wage(household: Household, week: WeekIndex) -> Amount {
   worth = monthly_worth(household)
   month = month_of(week)
   days_in = calendar.date_of(week, 0).day - 1
   thirtieths = worth[month] * (30 - days_in) + worth[month + 1] * days_in
-  to_three_figures(thirtieths * price_after(week) / 30)
+  to_three_figures(thirtieths * friday_prices[week] / 30)
 }
+
+// The build works these out, so that a proof can read the figures.
+const wages: List<List<Amount>> =
+  Household.all.map(household => List.filled_by(weeks_per_year, week => slid_wage(household, week)))
+
+pub fn wage(household: Household, week: WeekIndex) -> Amount { wages[Int(household)][week] }
 
 expect rises.size == weeks_per_year and closing_price == 51_900_000_000
 expect to_three_figures(999) == 999 and to_three_figures(123_500) == 124_000

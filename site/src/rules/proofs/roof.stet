@@ -81,3 +81,18 @@ pub proof fn paid_under_roof(roof: Roof, notch: Notch) {
 
   notes_last(roof, notch.purchase.hour)
 }
+
+pub proof fn spends_no_more_than_listed(roof: Roof, purchases: [Purchase]) {
+  require roof.is_cut_by(purchases)
+
+  spec loaves = purchases.sum(purchase => purchase.loaves)
+  claim roof.friday.bread.spent <= loaves * slices_per_loaf
+
+  prove is_permutation(bought(roof.notches), purchases)
+  prove bought(roof.notches).sum(purchase => purchase.loaves) == loaves
+  sum_le(
+    roof.notches,
+    notch => notch.depth(:bread),
+    notch => notch.purchase.loaves * slices_per_loaf,
+  )
+}

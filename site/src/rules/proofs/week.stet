@@ -117,3 +117,29 @@ pub proof fn gifts_compare(redrawn: Week, recorded: Week, favor: Favor) {
     no_gift_is_lost(redrawn, favor.giver, new_roof.notches[i], favor)
   }
 }
+
+proof fn first_wage_is_ample(household: Household) {
+  claim (weekly_loaves(household) + 6) * records.friday_prices[0] <= records.wage(household, 0)
+}
+
+proof fn first_list_is_short(household: Household, moves: Moves) {
+  spec loaves = purchases_of(household, 0, moves).sum(purchase => purchase.loaves)
+  claim (loaves + 6) * records.friday_prices[0] <= records.wage(household, 0)
+
+  prove favors_from(household, 0).size == 0
+  prove purchases_of(household, 0, moves) == shopping(household, 0, moves)
+  first_wage_is_ample(household)
+}
+
+// Everyone's first wage buys six loaves more than they want.
+pub proof fn first_week_is_easy(week: Week, household: Household) {
+  require week.index == 0
+
+  spec bread = week.roof(household).friday.bread
+  claim bread.wage - bread.spent >= 6 * slices_per_loaf
+
+  prove is_roof_of(week.roof(household), household, 0, week.moves)
+  prove bread.wage == records.wage(household, 0) * slices_per_loaf / records.friday_prices[0]
+  first_list_is_short(household, week.moves)
+  roof.spends_no_more_than_listed(week.roof(household), purchases_of(household, 0, week.moves))
+}
