@@ -1,3 +1,5 @@
+import ../plain_book { PlainWeek, Sums }
+
 test "coal bought on payday carries October's roof from Monday into Tuesday" {
   var revision = Revision(40)
   revision.move(:coal_yard, 0)
@@ -45,3 +47,44 @@ test "no moves make the week worse, or touch a gift" (
 }
 
 fn gifts(week: Week) -> List<Int> { week.awnings().map(awning => awning.notch.depth(:bread)) }
+
+test "every week matches the plain book, as recorded and with all on payday" {
+  index = each(0..52)
+  var revision = Revision(index)
+  for errand in Errand.all { revision.move(errand, 0) }
+  expect_match(revision.recorded, PlainWeek(index))
+  expect_match(revision.redrawn, plain_book.all_on_payday(index))
+}
+
+test "a week matches the plain book after any drags" (
+  index: WeekIndex,
+  drags: List<(Errand, Hour)>,
+) {
+  var revision = Revision(index)
+  for (errand, hour) in drags { revision.move(errand, hour) }
+  expect_match(revision.redrawn, plain_book.dragged(index, drags))
+}
+
+fn expect_match(week: Week, plain: PlainWeek) {
+  for household in Household.all {
+    for hour in 0..=168 {
+      for unit in Unit.all {
+        tally.Tally { spent, saved, spoiled, wage } =
+          week.roof(household).purse_at(hour).tally(unit)
+        expect Sums { spent, saved, spoiled, wage } == plain.sums(household, unit, hour: hour)
+      }
+    }
+
+    expect week.roof(household).reach() == plain.reach(household)
+    wet_hours = plain.wet_hours(household)
+    for hour, cover in week.covers(household) { expect (cover is :rain) == wet_hours.has(hour) }
+  }
+
+  given = week.awnings().map(it => plain_book.Gift {
+    favor: it.favor,
+    slices: it.notch.depth(:bread),
+    notes: it.notch.depth(:banknotes),
+  })
+
+  expect given == plain.gifts.sorted_by(gift => Int(gift.favor))
+}

@@ -1,3 +1,4 @@
+import ../plain_book { PlainWeek, Sums }
 import ./calendar { Hour }
 
 test "the year's wage is the sum of its pay packets" {
@@ -27,6 +28,27 @@ test "the payout buys the year's saved bread and not a slice more, whatever is m
     slices = year.tally(household, :bread).saved
     payout = year.tally(household, :banknotes).saved
     expect slices * slice_price <= payout < (slices + 1) * slice_price
+  }
+}
+
+test "everyone's year matches the plain book, however many of its weeks are hurried" {
+  hurried = each(0, 45, 52)
+  var year = Year()
+  for index in 0..hurried {
+    for errand in Errand.all { year.move(index, errand, 0) }
+  }
+
+  plain = List.filled_by(52, index => if index < hurried {
+    plain_book.all_on_payday(index)
+  } else {
+    PlainWeek(index)
+  })
+
+  for household in Household.all {
+    for unit in Unit.all {
+      Tally { spent, saved, spoiled, wage } = year.tally(household, unit)
+      expect Sums { spent, saved, spoiled, wage } == plain_book.year_sums(plain, household, unit)
+    }
   }
 }
 

@@ -1,0 +1,135 @@
+// The year as a clerk would keep it, an hour at a time. It reads the town's records, and must share
+// no arithmetic with rules/, since the tests compare both those and the page against it.
+import ./rules/calendar { Hour, WeekIndex }
+import ./rules/tally { Unit }
+import ./town/errands { Errand }
+import ./town/favors { Favor }
+import ./town/households { Household }
+import ./town/records
+
+pub data Sums { spent: Int = 0, saved: Int = 0, spoiled: Int = 0, wage: Int = 0 }
+
+// A household's account at the end of an hour.
+pub data Line { bread: Sums, notes: Sums }
+
+pub fn Line.sums(self, unit: Unit) -> Sums {
+  if unit == :bread { @bread } else { @notes }
+}
+
+pub data Gift { favor: Favor, slices: Int, notes: Int }
+
+pub fn Gift.amount(self, unit: Unit) -> Int {
+  if unit == :bread { @slices } else { @notes }
+}
+
+pub fn Gift.hours(self) -> Int { @slices * 4 / 10 }
+
+pub type PlainWeek {
+  lines: Map<Household, List<Line>> = Map(),
+  pub readonly gifts: List<Gift> = [],
+}
+
+pub fn PlainWeek.new(index: WeekIndex, moves: Map<Errand, Hour> = Map()) -> PlainWeek {
+  var week = PlainWeek {}
+  prices = records.prices(index)
+  for household in Household.all {
+    wage = records.wage(household, index)
+    worth = wage * 10 / prices.at(0)
+    var notes = Sums { saved: wage, wage }, bread = Sums { saved: worth, wage: worth }
+    for hour in 0..=168 {
+      price = prices.at(hour)
+      bread.spoiled += bread.saved - notes.saved * 10 / price
+      bread.saved = notes.saved * 10 / price
+      for (loaves, favor) in wanted_at(household, index, hour, moves) {
+        (slices, cost) = (min(loaves * 10, bread.saved), min(loaves * price, notes.saved))
+        bread.spend(slices)
+        notes.spend(cost)
+        if favor is some(given) { week.gifts.push(Gift { favor: given, slices, notes: cost }) }
+      }
+
+      week.lines.get_or_insert(household, []).push(Line { bread, notes })
+    }
+  }
+
+  week
+}
+
+fn Sums.spend(edit self, amount: Int) {
+  @spent += amount
+  @saved -= amount
+}
+
+// Each purchase's loaves, with its favor if it's a gift.
+fn wanted_at(
+  household: Household,
+  index: WeekIndex,
+  hour: Hour,
+  moves: Map<Errand, Hour>,
+) -> List<(Int, Favor?)> {
+  var wanted = List<(Int, Favor?)>()
+  if household == :brandl {
+    for errand in Errand.all {
+      if hour == (moves.get(errand) else errand.hour_in(index)) {
+        wanted.push((errand.loaves, none))
+      }
+    }
+  } else if hour is 6 | 45 | 69 | 93 | 117 | 141 | 153 {
+    wanted.push((household.daily_loaves, none))
+  }
+
+  for favor in Favor.all {
+    if favor.giver == household and favor.bought == hour and records.is_done_in(favor, index) {
+      wanted.push((favor.loaves, favor))
+    }
+  }
+
+  wanted
+}
+
+// The week after each of these errands has been dragged toward an hour.
+pub fn dragged(index: WeekIndex, drags: [(Errand, Hour)]) -> PlainWeek {
+  reach = PlainWeek(index).reach(:brandl)
+  var moves = Map<Errand, Hour>()
+  for (errand, hour) in drags {
+    if errand.hour_in(index) < reach { moves[errand] = min(hour, errand.hour_in(index)) }
+  }
+
+  PlainWeek(index, moves: moves)
+}
+
+pub fn all_on_payday(index: WeekIndex) -> PlainWeek {
+  dragged(index, Errand.all.map(errand => (errand, Hour(0))))
+}
+
+pub fn PlainWeek.sums(self, household: Household, unit: Unit, hour: Hour = 168) -> Sums {
+  @lines[household][hour].sums(unit)
+}
+
+pub fn PlainWeek.reach(self, household: Household) -> Int {
+  @lines[household][..168].count(line => line.notes.saved > 0)
+}
+
+pub fn PlainWeek.gifts_to(self, household: Household) -> List<Gift> {
+  @gifts.filter(gift => gift.favor.receiver == household)
+}
+
+pub fn PlainWeek.wet_hours(self, household: Household) -> List<Int> {
+  var hours = List.filled_by(168 - @reach(household), i => @reach(household) + i)
+  for gift in @gifts_to(household) {
+    hours.retain(hour => not (0 <= hour - gift.favor.brought < gift.hours()))
+  }
+
+  hours
+}
+
+pub fn year_sums(weeks: [PlainWeek], household: Household, unit: Unit) -> Sums {
+  payout = weeks.sum(week => week.sums(household, :banknotes).saved)
+  saved = if unit == :bread { payout / 5_190_000_000 } else { payout }
+  fridays = weeks.map(week => week.sums(household, unit))
+  Sums {
+    spent: fridays.sum(it => it.spent),
+    saved,
+    spoiled: fridays.sum(it => it.spoiled + it.saved) - saved,
+    wage: fridays.sum(it => it.wage),
+  }
+}
