@@ -1,5 +1,22 @@
 // Helpers that read figures and shapes back from the page.
-import test_tabs { BrowserTab, css }
+import test_tabs { BrowserTab, css, wait }
+import ./plain_book { Sums }
+import ./rules/tally { Unit }
+
+// Switches to a unit, without waiting for the roofs to swell frame by frame.
+pub fn choose(tab: BrowserTab, unit: Unit) {
+  tab.set_reduced_motion(true)
+  tab.click(if unit == :bread { "Bread" } else { "Banknotes" })
+}
+
+// How the page should print an amount.
+pub fn printed(amount: Int, unit: Unit) -> Text {
+  if unit == :bread { "{(amount / 10).with_commas()}.{amount % 10}" } else { amount.with_commas() }
+}
+
+pub fn printed_sums(sums: Sums, unit: Unit) -> List<Text> {
+  [sums.spent, sums.saved, sums.spoiled, sums.wage].map(amount => printed(amount, unit))
+}
 
 // Spent, saved, spoiled and the wage.
 pub fn account(tab: BrowserTab) -> List<Text> { tab.texts(css("#account dd")) }

@@ -1,0 +1,77 @@
+// These read back each account that the pointer can bring up, and compare it with the plain book.
+import test_tabs { BrowserTab, css, open_tab, wait }
+import ../plain_book { PlainWeek, Sums }
+import ../reading { account, choose, printed_sums, x_of }
+import ../rules/tally { Unit }
+import ../town/households { neighbors }
+
+with test_tabs
+
+fn expect_account(tab: BrowserTab, title: Str, sums: Sums, unit: Unit) {
+  expect tab.texts(css("#account :is(h2, dd)")) == [Text(title)] + printed_sums(sums, unit)
+}
+
+test "every household's account is right in every week" {
+  set_time_limit(300s)
+  unit = each(Unit.all)
+  tab = open_tab("/")
+  choose(tab, unit)
+  noun = if unit == :bread { "loaves" } else { "drells" }
+  expect tab.texts(css("#account dt")) == ["spent", "saved", "spoiled", "wage, {noun}"]
+  for index in 0..52 {
+    week = PlainWeek(index)
+    tab.type("Week", "{index + 1}")
+    expect_account(tab, "The Brandls, by next payday", week.sums(:brandl, unit), unit)
+    for neighbor in neighbors {
+      tab.focus(css("#neighbor-{neighbor.name}"))
+      expect_account(tab, "{neighbor.title}, by next payday", week.sums(neighbor, unit), unit)
+    }
+  }
+}
+
+// In February the roof holds and the Brandls give, and in November it ends on Monday.
+test "the account is right at every hour, as recorded and after a move" {
+  set_time_limit(300s)
+  unit = each(Unit.all)
+  (index, is_moved) = each((6, false), (43, false), (43, true))
+  tab = open_tab("/")
+  choose(tab, unit)
+  tab.type("Week", "{index + 1}")
+  if is_moved { tab.press_in(css("#tag-butcher"), "pagedown") }
+  week = if is_moved { plain_book.dragged(index, [(:butcher, 29 - 24)]) } else { PlainWeek(index) }
+  for hour in 0..168 {
+    tab.point_at(css("#week"), x_of(F64(hour) + 0.5), 464.0)
+    expect_account(
+      tab,
+      "The Brandls, by {hour_text(hour)}",
+      week.sums(:brandl, unit, hour: hour),
+      unit,
+    )
+  }
+}
+
+test "in the street, every house has its week's account, and every household its year's" {
+  set_time_limit(300s)
+  unit = each(Unit.all)
+  tab = open_tab("/")
+  choose(tab, unit)
+  var weeks = List.filled_by(52, index => PlainWeek(index))
+  for index in [18, 40, 50] {
+    tab.type("Week", "{index + 1}")
+    tab.click("All on payday")
+    weeks[index] = plain_book.all_on_payday(index)
+  }
+
+  tab.click("Pull back")
+  wait(1s)
+  for household in Household.all {
+    if household != :brandl { tab.focus(css("#neighbor-{household.name}")) }
+    sums = plain_book.year_sums(weeks, household, unit)
+    expect_account(tab, "{household.title}, by New Year", sums, unit)
+  }
+
+  for index, week in weeks {
+    tab.hover(css("#house-{index + 1} .room"))
+    expect_account(tab, "The Brandls, week {index + 1}", week.sums(:brandl, unit), unit)
+  }
+}

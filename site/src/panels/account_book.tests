@@ -1,0 +1,41 @@
+import test_tabs { BrowserTab, css, open_tab, wait }
+import ../plain_book { PlainWeek }
+import ../reading { choose, printed, printed_sums }
+
+with test_tabs
+
+fn row_for(index: WeekIndex, week: PlainWeek, unit: Unit) -> Text {
+  sums = printed_sums(week.sums(:brandl, unit), unit).join(" ")
+  received = printed(week.gifts_to(:brandl).sum(gift => gift.amount(unit)), unit)
+  "{calendar.date_text(index)} {sums} {received} {week.wet_hours(:brandl).size}"
+}
+
+// The table only draws the rows that are in view, so the window is made tall enough for them all.
+fn all_rows(tab: BrowserTab) -> List<Text> {
+  tab.resize(1440, 4400)
+  tab.click("The account book")
+  wait(1s)
+  tab.texts(css("tbody tr"))
+}
+
+test "every row of the account book is right, in both units and with some weeks hurried" {
+  set_time_limit(120s)
+  unit = each(Unit.all)
+  has_moves = each(false, true)
+  tab = open_tab("/")
+  choose(tab, unit)
+  var expected = List<Text>()
+  for index in 0..52 {
+    if has_moves and index % 5 == 0 {
+      tab.type("Week", "{index + 1}")
+      tab.click("All on payday")
+      expected.push(row_for(index, plain_book.all_on_payday(index), unit))
+    } else {
+      expected.push(row_for(index, PlainWeek(index), unit))
+    }
+  }
+
+  expect all_rows(tab) == expected
+  expect tab.texts(css("thead th"))
+    == ["Payday", "Spent", "+ Saved", "+ Spoiled", "= Wage", "Received", "Wet hours"]
+}
