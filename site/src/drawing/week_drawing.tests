@@ -1,0 +1,137 @@
+// These measure what's drawn for each week, and compare it with the plain book.
+import test_tabs { BrowserTab, css, open_tab }
+import ../plain_book { PlainWeek }
+import ../reading { corners, outline, printed, x_of }
+import ../town/households { Household }
+
+with test_tabs
+
+// Where a house's week lies, and how thick a slice is there.
+type Scale { left: F64, width: F64, slice: F64 }
+
+const large = Scale { left: 136.0, width: 756.0, slice: 0.32 }
+
+fn Scale.hour_at(self, x: F64) -> Int { ((x - @left) * 168.0 / @width).round().to_int_clamped() }
+
+// A layer's path runs along its top and back along its bottom. This is its thickness at the end of
+// each hour where it has corners.
+fn profile(tab: BrowserTab, selector: Str, scale: Scale) -> Map<Int, F64> {
+  points = corners(tab, selector)
+  var found = Map<Int, F64>()
+  for i, (x, top) in points[..points.size / 2] {
+    found[scale.hour_at(x)] = points[points.size - 1 - i].1 - top
+  }
+
+  found
+}
+
+fn expect_layers(
+  tab: BrowserTab,
+  saved: Str,
+  spoiled: Str,
+  scale: Scale,
+  week: PlainWeek,
+  household: Household,
+) {
+  roof = profile(tab, saved, scale)
+  expect roof.keys().min() == 0 and roof.keys().max() == week.reach(household)
+  for hour, thickness in roof {
+    expect thickness.is_near(
+      F64(week.sums(household, :bread, hour: hour).saved) * scale.slice,
+      0.11,
+    )
+  }
+
+  shavings = profile(tab, spoiled, scale)
+  expect shavings.has(0) and shavings.has(168)
+  for hour, thickness in shavings {
+    expect thickness.is_near(
+      F64(week.sums(household, :bread, hour: hour).spoiled) * scale.slice,
+      0.11,
+    )
+  }
+}
+
+// A streak falls in the middle of its hour.
+fn rainy_hours(tab: BrowserTab, selector: Str, scale: Scale) -> List<Int> {
+  outline(tab, selector).split('M').list()[1..].map(streak => {
+    x = streak.cut(' ').0.to_float() else panic("{streak} isn't a streak")
+    scale.hour_at(x - scale.width / 168.0 / 2.0)
+  })
+}
+
+fn expect_house(tab: BrowserTab, week: PlainWeek) {
+  expect_layers(tab, "#roof", "#shavings", large, week, :brandl)
+  friday = week.sums(:brandl, :bread)
+  expect tab.texts(css(".dimension .amount"))
+    == [friday.wage, friday.spent, friday.saved, friday.spoiled].map(it => printed(it, :bread))
+  expect rainy_hours(tab, "#rain", large) == week.wet_hours(:brandl)
+
+  expect tab.count(css(".awning")) == week.gifts_to(:brandl).size
+  for gift in week.gifts_to(:brandl) {
+    awning = "#awning-{gift.favor.name}"
+    expect tab.attribute(css(awning), "transform")
+      == "translate({x_of(F64(gift.favor.brought)).to_fixed(1)} 292.2)"
+    expect (tab.attribute(css("{awning} .dry"), "width") else "").to_float()
+      == 4.5 * F64(gift.hours())
+  }
+}
+
+fn expect_cottage(
+  tab: BrowserTab,
+  id: Str,
+  scale: Scale,
+  rain_step: Int,
+  week: PlainWeek,
+  household: Household,
+) {
+  expect_layers(tab, "{id} .saved", "{id} .spoiled", scale, week, household)
+  expect rainy_hours(tab, "{id} .drizzle", scale)
+    == week.wet_hours(household).filter(hour => hour % rain_step == rain_step / 2)
+
+  given = week.gifts.filter(gift => gift.favor.giver == household)
+  expect tab.count(css("{id} .gift")) == given.size
+  for gift in given {
+    piece = profile(tab, "{id} .piece-{gift.favor.name}", scale)
+    expect piece.keys().min() == gift.favor.bought
+    expect piece.all((_, thickness) => thickness.is_near(F64(gift.slices) * scale.slice, 0.11))
+  }
+
+  spans = List.filled_by(tab.count(css("{id} .shelter")), i => {
+    ends = corners(tab, "{id} :nth-child({i + 1} of .shelter)")
+    (scale.hour_at(ends[0].0), scale.hour_at(ends[1].0))
+  })
+
+  expect spans.sorted()
+    == week.gifts_to(household)
+      .map(it => (Int(it.favor.brought), it.favor.brought + it.hours()))
+      .sorted()
+}
+
+test "every week's roofs, rain and awnings are drawn to their figures" {
+  set_time_limit(300s)
+  is_hurried = each(false, true)
+  tab = open_tab("/")
+  for index in 0..52 {
+    tab.type("Week", "{index + 1}")
+    if is_hurried { tab.click("All on payday") }
+    week = if is_hurried { plain_book.all_on_payday(index) } else { PlainWeek(index) }
+    expect_house(tab, week)
+    for place, neighbor in households.neighbors {
+      scale = Scale { left: 40.0 + 200.0 * F64(place), width: 120.0, slice: 0.075 }
+      expect_cottage(tab, "#neighbor-{neighbor.name}", scale, 5, week, neighbor)
+    }
+  }
+}
+
+test "every house in the street is drawn to its own week's figures" {
+  set_time_limit(120s)
+  tab = open_tab("/")
+  tab.click("All on payday")
+  tab.click("Pull back")
+  for index in 0..52 {
+    week = if index == 40 { plain_book.all_on_payday(index) } else { PlainWeek(index) }
+    scale = Scale { left: 22.0 + 37.0 * F64(index % 26), width: 32.0, slice: 0.055 }
+    expect_cottage(tab, "#house-{index + 1}", scale, 16, week, :brandl)
+  }
+}
