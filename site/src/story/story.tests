@@ -1,4 +1,5 @@
 import ../drawing/lettering { can_write }
+import ../plain_book { PlainWeek }
 import ./spot { Person }
 
 fn every_spot() -> List<Spot> {
@@ -19,5 +20,32 @@ test "everything that's drawn has a story, in letters that the alphabet has" {
       told = of_spot(week, spot, calendar.first_hour_of(day), :bread)
       expect told is some(story) and can_write(story.note)
     }
+  }
+}
+
+test "every gift's story names its giver, its size and its hours" {
+  index = each(0..52)
+  week = Week(index)
+  for gift in PlainWeek(index).gifts {
+    favor = gift.favor
+    for unit in Unit.all {
+      expect of_spot(week, :favor(favor), none, unit)?.facts
+        == "{with_unit(gift.amount(unit), unit)} come out of {favor.giver.possessive()} roof "
+          + "on {hour_text(favor.bought)}, "
+          + "and cover {favor.receiver.possessive()} table for {gift.hours()} hours."
+    }
+  }
+}
+
+test "every neighbor's story says how short their own roof fell" {
+  index = each(0..52)
+  (week, plain) = (Week(index), PlainWeek(index))
+  for household in Household.all {
+    facts = of_spot(week, :neighbor(household), none, :bread)?.facts else ""
+    gap = 168 - plain.reach(household)
+    helped = gap - plain.wet_hours(household).size
+    expect (facts == "The roof holds until payday.") == (gap == 0)
+    expect facts.contains(", {gap} hour") == (gap > 0)
+    expect facts.ends_with("Neighbors cover {helped} of them.") == (helped > 0)
   }
 }

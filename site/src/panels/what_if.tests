@@ -1,0 +1,32 @@
+import test_tabs { css, open_tab }
+import ../plain_book { PlainWeek }
+import ../reading { choose, printed }
+import ../town/records
+
+test "every week shows what buying all on payday would have saved" with test_tabs {
+  set_time_limit(300s)
+  unit = each(Unit.all)
+  tab = open_tab("/")
+  choose(tab, unit)
+  for index in 0..52 {
+    (was, now, prices) = (PlainWeek(index), plain_book.all_on_payday(index), records.prices(index))
+    saving = if unit == :bread {
+      was.sums(:brandl, unit).spoiled - now.sums(:brandl, unit).spoiled
+    } else {
+      Errand.all
+        .filter(errand => errand.hour_in(index) < was.reach(:brandl))
+        .sum(errand => errand.loaves * (prices.at(errand.hour_in(index)) - prices.at(0)))
+    }
+
+    tab.type("Week", "{index + 1}")
+    tab.click("All on payday")
+    verdict = tab.texts(css("#what-if p")).join("")
+    expect verdict.starts_with("{printed(saving, unit)} {figures.noun(unit)} of roof saved.")
+
+    reach = figures.reach_text(now.reach(:brandl))
+    expect verdict.ends_with(match now.reach(:brandl) - was.reach(:brandl) {
+      0 => "It still {reach}."
+      gained => "It now {reach}, {gained.with_noun("hour", "hours")} later."
+    })
+  }
+}
