@@ -58,16 +58,16 @@ pub fn Revision.hour(self, errand: Errand) -> Hour {
 }
 
 // The errand stops at payday if `wanted` is too early, and at its recorded hour if it's too late.
+pub spec fn Revision.is_after_move(self, before: Revision, errand: Errand, wanted: Int) -> Bool {
+  latest = before.recorded_hour(errand)
+  stop = if before.can_move(errand) { max(0, min(wanted, latest)) } else { latest }
+  @hour(errand) == stop
+    and every other: Errand { other == errand or @hour(other) == before.hour(other) }
+}
+
 pub fn Revision.move(edit self, errand: Errand, wanted: Int) {
   claim identical(@recorded, old @recorded)
-  claim @hour(errand)
-    == if @can_move(errand) {
-      max(0, min(wanted, @recorded_hour(errand)))
-    } else {
-      @recorded_hour(errand)
-    }
-
-  claim every other: Errand { other == errand or @hour(other) == old @hour(other) }
+  claim @is_after_move(old self, errand, wanted)
 
   hour = wanted.clamp(0, @recorded_hour(errand))
   if not @can_move(errand) or hour == @hour(errand) { return }
@@ -117,6 +117,7 @@ fn spoiled(week: Week) -> Int { week.roof(:brandl).friday.bread.spoiled }
 
 pub fn Revision.hours_gained(self) -> Int {
   claim result >= 0
+  claim @recorded.roof(:brandl).reach() + result == @redrawn.roof(:brandl).reach()
 
   proof no_roof_is_worse(self, :brandl)
   @redrawn.roof(:brandl).reach() - @recorded.roof(:brandl).reach()

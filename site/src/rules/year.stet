@@ -24,6 +24,7 @@ pub fn Year.new() -> Year {
 
 pub fn Year.move(edit self, index: WeekIndex, errand: Errand, hour: Int) {
   claim @differs_only_in(index, old self)
+  claim @revisions[index].is_after_move((old self).revisions[index], errand, hour)
 
   @revisions[index].move(errand, hour)
 }
