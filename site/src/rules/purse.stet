@@ -57,6 +57,11 @@ pub spec fn can_pool(purses: [Purse], price: Price) -> Bool {
 // counted in bread, since the odd notes of each may come to a slice between them.
 pub fn pool(purses: [Purse], price: Price) -> Purse {
   proved require can_pool(purses, price)
+  claim result.price == price and result.notes.saved == purses.sum(it => it.notes.saved)
+  claim every unit: Unit {
+    result.tally(unit).wage == purses.sum(it => it.tally(unit).wage)
+      and result.tally(unit).spent == purses.sum(it => it.tally(unit).spent)
+  }
 
   notes = tally.total(purses.map(it => it.notes))
   bread = tally.total(purses.map(it => it.bread))

@@ -90,21 +90,17 @@ pub fn Revision.saving(self, unit: Unit) -> Int {
   }
 
   proof no_roof_is_worse(self, :brandl)
-  prove every errand in @redrawn.moves.keys() {
-    @discount(errand) >= 0
-      and notch_of(errand, @recorded).depth(:banknotes)
-          - notch_of(errand, @redrawn).depth(:banknotes)
-        == @discount(errand)
-  } by {
-    discount_is_real(self, errand)
-  }
-
   match unit {
     :bread => spoiled(@recorded) - spoiled(@redrawn)
-    :banknotes => @redrawn.moves.keys().sum(errand => {
-      notch_of(errand, @recorded).depth(unit) - notch_of(errand, @redrawn).depth(unit)
-    })
+    :banknotes => @redrawn.moves.keys().sum(errand => @notes_saved_on(errand))
   }
+}
+
+fn Revision.notes_saved_on(self, errand: Errand) -> Int {
+  claim if @redrawn.moves.has(errand) { result == @discount(errand) and result >= 0 }
+
+  proof moved_is_paid(self, errand)
+  notch_of(errand, @recorded).depth(:banknotes) - notch_of(errand, @redrawn).depth(:banknotes)
 }
 
 // What an errand's loaves rose by, between its new hour and its recorded one.

@@ -123,7 +123,6 @@ pub fn Roof.new(wage: Amount, prices: Prices, purchases: [Purchase]) -> Roof {
     invariant purse.notes.saved == max(0, wage - bill(in_order[..done], prices))
     invariant notches.map(notch => notch.purchase) == in_order[..done]
     invariant has_same_wage(purse, payday) and is_left_by(purse, notches, prices)
-    invariant every i, notch in notches { is_left_by(notch.before, notches[..i], prices) }
 
     before = purse.at_price(prices.at(purchase.hour))
     purse = before.after_buying(purchase.loaves)
@@ -235,6 +234,7 @@ pub proof fn hurrying_never_hurts(
   prove every i in count..recorded.notches.size {
     redrawn.notches[i].depth(:bread) >= recorded.notches[i].depth(:bread)
   } by {
+    // The redrawn roof still has its lead when it comes to this purchase.
     lead_is_kept(redrawn, recorded, count, i)
     lead_buys_no_less(redrawn, recorded, i)
   }

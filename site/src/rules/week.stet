@@ -134,6 +134,11 @@ spec fn weekly_loaves(household: Household) -> Int {
 
 fn shopping(household: Household, week: WeekIndex, moves: Moves) -> List<Purchase> {
   claim result.sum(purchase => purchase.loaves) == weekly_loaves(household)
+  claim result.all_distinct(purchase => purchase)
+  claim every purchase: Purchase {
+    result.has(purchase)
+      == (purchase.purpose is not :favor(_) and is_listed(purchase, household, week, moves))
+  }
 
   if household == :brandl {
     Errand.all.map(errand => Purchase {
@@ -151,6 +156,8 @@ fn shopping(household: Household, week: WeekIndex, moves: Moves) -> List<Purchas
 }
 
 fn favors_from(giver: Household, week: WeekIndex) -> List<Purchase> {
+  claim result.all_distinct(purchase => purchase)
+
   Favor.all
     .filter(favor => favor.giver == giver and records.is_done_in(favor, week))
     .map(favor => Purchase { purpose: :favor(favor), hour: favor.bought, loaves: favor.loaves })

@@ -52,7 +52,6 @@ proof fn front_in_any_order(roof: Roof, purchases: [Purchase], hour: Int) {
   made_by(roof, hour)
   permutation_filter(bought(roof.notches), purchases, purchase => purchase.hour <= hour)
   prove is_permutation(bought(roof.notches), purchases)
-  prove is_permutation(made, front(purchases, hour))
 }
 
 proof fn front_is_paid(roof: Roof, count: Int) {
@@ -80,10 +79,10 @@ proof fn fronts_compare(redrawn: Roof, recorded: Roof, sooner: [Purchase], later
   hurried_fronts(sooner, later, recorded.prices, hour)
   front_in_any_order(redrawn, sooner, hour)
   front_in_any_order(recorded, later, hour)
-  prove redrawn.notes_at(hour) >= recorded.notes_at(hour)
-  prove redrawn.reach() >= recorded.reach()
-  front_is_paid(redrawn, count_by(redrawn, hour))
+
+  // Both fronts are paid in full, so they buy the same bread.
   front_is_paid(recorded, count_by(recorded, hour))
+  front_is_paid(redrawn, count_by(redrawn, hour))
 }
 
 spec fn comes_first(purchases: [Purchase], a: Purchase, b: Purchase) -> Bool {
@@ -122,8 +121,6 @@ proof fn back_is_sorted(roof: Roof, sooner: [Purchase], later: [Purchase], hour:
   }
 
   prove every purchase in back { sooner.has(purchase) and purchase.hour > hour }
-  prove every purchase in later { purchase.hour <= hour or sooner.has(purchase) }
-  prove every purchase in later { purchase.hour <= hour or made.has(purchase) }
 }
 
 proof fn backs_agree(
@@ -182,9 +179,5 @@ proof fn lead_on_friday(redrawn: Roof, recorded: Roof) {
   claim redrawn.friday.bread.spent >= recorded.friday.bread.spent
   claim redrawn.friday.bread.spoiled <= recorded.friday.bread.spoiled
 
-  prove redrawn.notches[..redrawn.notches.size] == redrawn.notches
-  prove recorded.notches[..recorded.notches.size] == recorded.notches
-
   more_notes_buy_no_less(redrawn.friday, recorded.friday)
-  more_notes_buy_no_less(recorded.payday, redrawn.payday)
 }

@@ -1,3 +1,4 @@
+// Lemmas on what a movable errand costs.
 part of revision
 
 proof fn bought_under_roof(errand: Errand, recorded: Week) {
@@ -14,16 +15,28 @@ proof fn bought_under_roof(errand: Errand, recorded: Week) {
 }
 
 // A moved errand is paid in full in both weeks, so only its price differs.
-proof fn discount_is_real(revision: Revision, errand: Errand) {
-  require revision.redrawn.moves.has(errand)
-  claim revision.discount(errand) >= 0
-  claim notch_of(errand, revision.recorded).depth(:banknotes)
-      - notch_of(errand, revision.redrawn).depth(:banknotes)
-    == revision.discount(errand)
+proof fn moved_is_paid(revision: Revision, errand: Errand) {
+  claim if revision.redrawn.moves.has(errand) {
+    is_paid_at(errand, revision.recorded, revision.recorded_hour(errand))
+      and is_paid_at(errand, revision.redrawn, revision.hour(errand))
+  }
 
+  if not revision.redrawn.moves.has(errand) { return }
   no_roof_is_worse(revision, :brandl)
-  week.errand_is_found(revision.recorded, errand)
-  week.errand_is_found(revision.redrawn, errand)
-  roof.paid_under_roof(revision.recorded.roof(:brandl), notch_of(errand, revision.recorded))
-  roof.paid_under_roof(revision.redrawn.roof(:brandl), notch_of(errand, revision.redrawn))
+  paid_at_its_hour(errand, revision.recorded, revision.recorded_hour(errand))
+  paid_at_its_hour(errand, revision.redrawn, revision.hour(errand))
+}
+
+spec fn is_paid_at(errand: Errand, shown: Week, hour: Hour) -> Bool {
+  shown.roof(:brandl).notch_for(:errand(errand)) is some(notch)
+    and notch.depth(:banknotes) == errand.loaves * shown.roof(:brandl).prices.at(hour)
+}
+
+proof fn paid_at_its_hour(errand: Errand, shown: Week, hour: Hour) {
+  require hour == (shown.moves.get(errand) else errand.hour_in(shown.index))
+  require hour < shown.roof(:brandl).reach()
+  claim is_paid_at(errand, shown, hour)
+
+  week.errand_is_found(shown, errand)
+  roof.paid_under_roof(shown.roof(:brandl), notch_of(errand, shown))
 }

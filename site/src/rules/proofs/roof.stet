@@ -13,9 +13,7 @@ proof fn filter_keeps_front<T: Exact>(items: [T], count: Int, test: fn(T) -> Boo
   require every i, item in items { (i < count) == test(item) }
   claim identical(items.filter(test), items[..count])
 
-  filter_all(items[..count], test)
   filter_none(items[count..], test)
-  filter_join(items[..count], items[count..], test)
 }
 
 // The purchases that are made by an hour are the first few.
@@ -36,7 +34,6 @@ proof fn bill_grows(notches: [Notch], prices: Prices, at: Int, count: Int) {
   claim with_it == bill(bought(notches[..at + 1]), prices)
   claim with_it <= bill(bought(notches[..count]), prices)
 
-  prove bought(notches[..count]) == bought(notches[..count - 1]) + [notches[count - 1].purchase]
   if at + 1 < count { bill_grows(notches, prices, at, count - 1) }
 }
 
@@ -88,11 +85,5 @@ pub proof fn spends_no_more_than_listed(roof: Roof, purchases: [Purchase]) {
   spec loaves = purchases.sum(purchase => purchase.loaves)
   claim roof.friday.bread.spent <= loaves * slices_per_loaf
 
-  prove is_permutation(bought(roof.notches), purchases)
   prove bought(roof.notches).sum(purchase => purchase.loaves) == loaves
-  sum_le(
-    roof.notches,
-    notch => notch.depth(:bread),
-    notch => notch.purchase.loaves * slices_per_loaf,
-  )
 }

@@ -1,3 +1,4 @@
+// Lemmas that find a listed purchase's notch, and carry a roof's rules over to a week.
 part of week
 
 proof fn whole_in_any_order(
@@ -9,9 +10,6 @@ proof fn whole_in_any_order(
 ) {
   require is_permutation(a, b) and is_whole_list(b, household, week, moves)
   claim is_whole_list(a, household, week, moves)
-
-  permutation_distinct(a, b, purchase => purchase)
-  prove every purchase: Purchase { a.has(purchase) == b.has(purchase) }
 }
 
 pub proof fn notch_is_listed(week: Week, household: Household, notch: Notch) {
@@ -21,7 +19,6 @@ pub proof fn notch_is_listed(week: Week, household: Household, notch: Notch) {
 
   purchases = bought(week.roof(household).notches)
   prove is_whole_list(purchases, household, week.index, week.moves)
-  prove purchases.has(notch.purchase)
 }
 
 // An errand or a favor has only one notch.
@@ -31,7 +28,6 @@ pub proof fn notch_is_found(week: Week, household: Household, notch: Notch) {
 
   notches = week.roof(household).notches
   prove is_whole_list(bought(notches), household, week.index, week.moves)
-  prove notches.all_distinct(it => it.purchase)
   notch_is_listed(week, household, notch)
   prove every other in notches {
     if other.purchase.purpose == notch.purchase.purpose { other.purchase == notch.purchase }
@@ -59,7 +55,6 @@ pub proof fn listed_is_found(week: Week, household: Household, purchase: Purchas
     and notch.purchase == purchase
 
   notches = week.roof(household).notches
-  prove is_whole_list(bought(notches), household, week.index, week.moves)
   prove bought(notches).has(purchase)
   if notches.first_where(it => it.purchase == purchase) is some(notch) {
     notch_is_found(week, household, notch)
@@ -112,23 +107,14 @@ pub proof fn gifts_compare(redrawn: Week, recorded: Week, favor: Favor) {
     listed_is_found(redrawn, favor.giver, was.notch.purchase)
     notch = new_roof.notch_for(:favor(favor)) else return
     roof.paid_under_roof(new_roof, notch)
-    no_gift_is_lost(redrawn, favor.giver, notch, favor)
   } else if old_roof.notches.find(was.notch) is some(i) {
     no_gift_is_lost(redrawn, favor.giver, new_roof.notches[i], favor)
   }
 }
 
-proof fn first_wage_is_ample(household: Household) {
-  claim (weekly_loaves(household) + 6) * records.friday_prices[0] <= records.wage(household, 0)
-}
-
 proof fn first_list_is_short(household: Household, moves: Moves) {
   spec loaves = purchases_of(household, 0, moves).sum(purchase => purchase.loaves)
   claim (loaves + 6) * records.friday_prices[0] <= records.wage(household, 0)
-
-  prove favors_from(household, 0).size == 0
-  prove purchases_of(household, 0, moves) == shopping(household, 0, moves)
-  first_wage_is_ample(household)
 }
 
 // Everyone's first wage buys six loaves more than they want.
@@ -139,7 +125,6 @@ pub proof fn first_week_is_easy(week: Week, household: Household) {
   claim bread.wage - bread.spent >= 6 * slices_per_loaf
 
   prove is_roof_of(week.roof(household), household, 0, week.moves)
-  prove bread.wage == records.wage(household, 0) * slices_per_loaf / records.friday_prices[0]
   first_list_is_short(household, week.moves)
   roof.spends_no_more_than_listed(week.roof(household), purchases_of(household, 0, week.moves))
 }
