@@ -3,7 +3,7 @@ import ../town/errands { Errand }
 import ../town/favors { Favor }
 import ../town/households { Household }
 import ./calendar { Hour, WeekIndex, hours_per_week }
-import ./roof { Notch, Purchase }
+import ./roof { Notch }
 import ./tally { Unit }
 import ./week { Week }
 
