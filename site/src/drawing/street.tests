@@ -125,3 +125,9 @@ test "the Tab key stops once at each favor" {
   goose = "The Brandls sheltered Miss Sabo in 1 week, with 4.0 loaves in all."
   expect stops.has(("A share of a goose", goose))
 }
+
+test "it rains in the house that's captioned as the first rain" {
+  tab = open_street()
+  expect outline(tab, "#house-19 .drizzle") == ""
+  expect outline(tab, "#house-20 .drizzle") != ""
+}
