@@ -60,6 +60,19 @@ fn rainy_hours(tab: BrowserTab, selector: Str, scale: Scale) -> List<Int> {
   })
 }
 
+// A small house only has room for a streak every `step` hours, but no shower may go unseen.
+fn expect_showers(streaks: [Int], wet_hours: [Int], step: Int) {
+  expect streaks.all(streak => wet_hours.has(streak))
+  for hour in wet_hours {
+    near = streaks.filter(it => (it - hour).abs() < step and is_one_shower(wet_hours, it, hour))
+    if streaks.has(hour) { expect near == [hour] } else { expect not near.is_empty() }
+  }
+}
+
+fn is_one_shower(wet_hours: [Int], a: Int, b: Int) -> Bool {
+  wet_hours.count(hour => min(a, b) <= hour <= max(a, b)) == (a - b).abs() + 1
+}
+
 fn expect_house(tab: BrowserTab, week: PlainWeek) {
   expect_layers(tab, "#roof", "#shavings", large, week, :brandl)
   friday = week.sums(:brandl, :bread)
@@ -86,8 +99,7 @@ fn expect_cottage(
   household: Household,
 ) {
   expect_layers(tab, "{id} .saved", "{id} .spoiled", scale, week, household)
-  expect rainy_hours(tab, "{id} .drizzle", scale)
-    == week.wet_hours(household).filter(hour => hour % rain_step == rain_step / 2)
+  expect_showers(rainy_hours(tab, "{id} .drizzle", scale), week.wet_hours(household), rain_step)
 
   given = week.gifts.filter(gift => gift.favor.giver == household)
   expect tab.count(css("{id} .gift")) == given.size
@@ -133,5 +145,10 @@ test "every house in the street is drawn to its own week's figures" {
     week = if index == 40 { plain_book.all_on_payday(index) } else { PlainWeek(index) }
     scale = Scale { left: 22.0 + 37.0 * F64(index % 26), width: 32.0, slice: 0.055 }
     expect_cottage(tab, "#house-{index + 1}", scale, 16, week, :brandl)
+  }
+
+  for place, neighbor in households.neighbors {
+    scale = Scale { left: 40.0 + 190.0 * F64(place), width: 72.0, slice: 0.055 }
+    expect_cottage(tab, "#neighbor-{neighbor.name}", scale, 7, PlainWeek(40), neighbor)
   }
 }
