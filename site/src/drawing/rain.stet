@@ -8,11 +8,17 @@ fn streak(frame: Frame, hour: Int, from: F64, to: F64) -> Text {
   "M{point(frame.x(hour) + frame.hour_width() / 2.0, min(from + stagger, to))}V{to.to_fixed(1)}"
 }
 
-// A streak for each `step`th hour in which nothing is in the way, from `sky` down to the floor.
+// Streaks from `sky` down to the floor. A shower has one in its first hour, however short it is,
+// and then one every `step` hours.
 pub fn indoors(frame: Frame, covers: [Cover], sky: F64, step: Int = 1) -> Text {
-  var path = ""
+  var path = "", next_streak = 0
   for hour, cover in covers {
-    if cover is :rain and hour % step == step / 2 { path += streak(frame, hour, sky, frame.floor) }
+    if cover is not :rain {
+      next_streak = hour + 1
+    } else if hour == next_streak {
+      path += streak(frame, hour, sky, frame.floor)
+      next_streak += step
+    }
   }
 
   path
