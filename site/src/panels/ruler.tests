@@ -16,3 +16,18 @@ test "on a phone, the bar that's marked Feb opens February" {
   press_bar(tab, tab.bounding_box(css(".week", text: "Feb")), 0.5)
   expect tab.texts(css("#date")) == ["Week 5 2 February"]
 }
+
+// The slider's steps are even, so if it's right at both ends then it's right between them.
+test "either side of a bar opens that bar's week, at any width" {
+  set_time_limit(120s)
+  tab = open_tab("/")
+  tab.resize(each(320, 390, 700, 1000, 1440, 2560), 800)
+  wait(1s)
+  bars = tab.bounding_boxes(css(".weeks .week"))
+  for across in [0.2, 0.8] {
+    for index in [0, 50, 1, 51, 25] {
+      press_bar(tab, bars[index], across)
+      expect tab.value("Week") == "{index + 1}"
+    }
+  }
+}
