@@ -38,10 +38,12 @@ small {
 }
 
 .weeks {
+  --bar-gap: 0.35%;
+  --bar-width: calc((100% - 51 * var(--bar-gap)) / 52);
   position: relative;
   flex: 1 1 320px;
   display: flex;
-  gap: 0.35%;
+  gap: var(--bar-gap);
   padding-bottom: 18px;
 }
 
@@ -88,8 +90,22 @@ input {
   width: 100%;
   height: 100%;
   margin: 0;
+  border-radius: 0;
   opacity: 0;
   cursor: pointer;
+  appearance: none;
+}
+
+/* A slider's steps are measured to its thumb's middle, so the thumb has to be as wide as a bar. */
+input::-webkit-slider-thumb {
+  appearance: none;
+  width: var(--bar-width);
+  height: 34px;
+}
+
+input::-moz-range-thumb {
+  width: var(--bar-width);
+  border: 0;
 }
 
 @media (max-width: 960px), (orientation: portrait) {
