@@ -118,3 +118,15 @@ test "the purchase that ends the roof says how much of it they got" {
     == "It costs 32,402,166 drells, the price of 3 loaves. "
       + "The last 18,460,693 drells buy 1.7 loaves’ worth."
 }
+
+test "a second finger on another tag doesn't end a drag" {
+  tab = open_tab("/")
+  tab.finger_down(css("#week"), x_of(68.0), tag_y)
+  tab.finger_move(css("#week"), x_of(55.0), tag_y)
+  tab.finger_down(css("#week"), x_of(116.0), tag_y, finger: 2)
+  tab.finger_up(finger: 2)
+  tab.finger_move(css("#week"), x_of(24.0), tag_y)
+  expect coal_time(tab) == "Saturday noon"
+  tab.cancel_touch()
+  expect coal_time(tab) == "Monday 8 am"
+}
