@@ -130,3 +130,26 @@ test "a second finger on another tag doesn't end a drag" {
   tab.cancel_touch()
   expect coal_time(tab) == "Monday 8 am"
 }
+
+// The finger lands on a white tag, a tag that can't move, or no tag.
+test "a drag follows its own pointer, whatever another one does meanwhile" {
+  set_time_limit(120s)
+  tab = open_tab("/")
+  hold(tab, 68.0, 55.0)
+  hour = each(21.0, 116.0, 110.0)
+  tab.finger_down(css("#week"), x_of(hour), tag_y)
+  tab.finger_move(css("#week"), x_of(hour - 10.0), tag_y)
+  if each(false, true) { tab.cancel_touch() } else { tab.finger_up() }
+  expect coal_time(tab) == "Sunday 7 pm"
+  tab.point_at(css("#week"), x_of(24.0), tag_y)
+  expect coal_time(tab) == "Saturday noon"
+  tab.press("escape")
+  expect tab.is_disabled("Put back")
+}
+
+test "a finger that rests on a tag that can't move doesn't hold up the others" {
+  tab = open_tab("/")
+  tab.finger_down(css("#week"), x_of(116.0), tag_y)
+  hold(tab, 68.0, 24.0)
+  expect coal_time(tab) == "Saturday noon"
+}
