@@ -83,8 +83,13 @@ pub fn put_back() { @year.put_back(@week_index) }
 
 pub fn put_all_back() { @year = Year() }
 
+fn is_held_by_another(pointer_id: Int) -> Bool {
+  @drag is some(held) and held.pointer_id != pointer_id
+}
+
 pub fn pick_up(errand: Errand, pointer_id: Int, pointer_x: F64) {
   tour.pause()
+  if is_held_by_another(pointer_id) or not @revision.can_move(errand) { return }
   @drag = Drag { errand, hour: @revision.hour(errand), pointer_id, pointer_x }
 }
 
@@ -97,6 +102,10 @@ pub fn drag_to(pointer_id: Int, pointer_x: F64, pixels_per_hour: F64) {
 
 pub fn let_go(pointer_id: Int) {
   if @drag?.pointer_id == pointer_id { @drag = none }
+}
+
+pub fn lose_pointer(pointer_id: Int) {
+  if @drag?.pointer_id == pointer_id { cancel_drag() }
 }
 
 pub fn cancel_drag() {

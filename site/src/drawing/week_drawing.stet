@@ -36,7 +36,7 @@ pub view WeekDrawing() {
     on.pointerover={follow(event)}
     on.pointermove={follow(event)}
     on.pointerup={desk.let_go(event.id)}
-    on.pointercancel={desk.cancel_drag()}
+    on.pointercancel={desk.lose_pointer(event.id)}
     on.pointerleave={if not event.touch { pointer.leave() }}
   >
     <roofs.Hatching/>
