@@ -1,6 +1,9 @@
 // These use the page with only a keyboard.
 import test_tabs { BrowserTab, css, open_tab }
-import ./reading { account, facts, heading }
+import ./reading { account, choose, every_spot, facts, heading }
+import ./rules/calendar { Hour }
+import ./rules/week { Week }
+import ./story/story
 
 with test_tabs
 
@@ -36,4 +39,53 @@ test "the Tab key reaches a week's gift from one neighbor to another" {
   expect facts(tab)
     == "4.0 loaves come out of Mrs Lenz’s roof on Saturday 6 pm, and cover Mr Havel’s table for 16 hours."
   expect tab.count(css("#gift-rolls.lit")) == 1
+}
+
+fn margin(tab: BrowserTab) -> (Text, Text) { (heading(tab), facts(tab)) }
+
+// Tabs through the drawing, and at each stop goes as far through the days as it will, and back.
+// Every stop has to have a name, and a story of its own.
+fn stories_by_keyboard(tab: BrowserTab) -> List<(Text, Text)> {
+  var told = List<(Text, Text)>()
+  tab.focus("How to read this")
+  untouched = margin(tab)
+  while not tab.is_focused("Play the year") {
+    tab.press("tab")
+    if tab.count(css(".drawing :focus")) == 0 { continue }
+    expect margin(tab) != untouched and tab.attribute(css(":focus"), "aria-label") is not none
+    var days = List<(Text, Text)>()
+    while days.last() != margin(tab) {
+      days.push(margin(tab))
+      tab.press("pageup")
+    }
+
+    for _ in 1..days.size { tab.press("pagedown") }
+    told += days
+  }
+
+  told
+}
+
+// These four weeks have all of the favors between them.
+test "the keyboard reaches every story that a week has" {
+  set_time_limit(300s)
+  week = Week(each(6, 14, 43, 51))
+  tab = open_tab("/")
+  choose(tab, :bread)
+  tab.type("Week", "{week.index + 1}")
+  told = stories_by_keyboard(tab)
+  for spot in every_spot().filter(it => it != :neighbor(:brandl)) {
+    for day in 0..=7 {
+      wanted = story.of_spot(week, spot, Hour(min(day * 24, 167)), :bread) else continue
+      expect told.has((wanted.heading, wanted.facts))
+    }
+  }
+}
+
+test "in the street, the keyboard reaches the chosen house, each cottage and each favor" {
+  set_time_limit(300s)
+  tab = open_tab("/")
+  choose(tab, :bread)
+  tab.click("Pull back")
+  expect Set.of(stories_by_keyboard(tab)).size == 1 + 5 + 13
 }

@@ -2,6 +2,20 @@
 import test_tabs { BrowserTab, css, wait }
 import ./plain_book { Sums }
 import ./rules/tally { Unit }
+import ./story/spot { Person, Spot }
+import ./town/errands { Errand }
+import ./town/favors { Favor }
+import ./town/households { Household }
+
+// Everything that can have a story in a week.
+pub fn every_spot() -> List<Spot> {
+  fixed: List<Spot> = [:sky, :roof, :shavings, :kitchen, :gate, :bakery]
+  fixed
+    + Person.all.map(it => Spot.person(it))
+    + Errand.all.map(it => Spot.errand(it))
+    + Favor.all.map(it => Spot.favor(it))
+    + Household.all.map(it => Spot.neighbor(it))
+}
 
 // Switches to a unit, without waiting for the roofs to swell frame by frame.
 pub fn choose(tab: BrowserTab, unit: Unit) {

@@ -1,15 +1,6 @@
 import ../drawing/lettering { can_write }
 import ../plain_book { PlainWeek }
-import ./spot { Person }
-
-fn every_spot() -> List<Spot> {
-  fixed: List<Spot> = [:sky, :roof, :shavings, :kitchen, :gate, :bakery]
-  fixed
-    + Person.all.map(it => Spot.person(it))
-    + Errand.all.map(it => Spot.errand(it))
-    + Favor.all.map(it => Spot.favor(it))
-    + Household.all.map(it => Spot.neighbor(it))
-}
+import ../reading { every_spot }
 
 test "everything that's drawn has a story, in letters that the alphabet has" {
   week = Week(each(0..52))
