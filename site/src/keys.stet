@@ -1,6 +1,7 @@
 // The keyboard shortcuts.
 import widgets/shortcuts { Command }
 import ./desk
+import ./rules/calendar { hours_per_week }
 import ./tour
 
 pub type Shortcut = previous_week | next_week | switch_scene | switch_unit | play
@@ -25,4 +26,21 @@ pub fn press(event: KeyEvent) {
     :switch_unit => desk.measure_in(if desk.unit == :bread { :banknotes } else { :bread })
     :play => tour.toggle()
   }
+}
+
+// How far a key moves a slider along the week. If it's such a key, nothing else gets it.
+pub fn take_hours(event: KeyEvent) -> Int? {
+  hours = match event.key {
+    "ArrowLeft" | "ArrowDown" => -1
+    "ArrowRight" | "ArrowUp" => 1
+    "PageDown" => -24
+    "PageUp" => 24
+    "Home" => -hours_per_week
+    "End" => hours_per_week
+    else => return none
+  }
+
+  event.prevent_default()
+  event.stop_propagation()
+  hours
 }

@@ -1,6 +1,9 @@
 // What's being pointed at, by a mouse, a finger or the keyboard's focus.
-import ./rules/calendar { Hour }
+import ./keys
+import ./rules/calendar { Hour, hour_text, hours_per_week }
 import ./story/spot { Spot }
+
+const last_hour = hours_per_week - 1
 
 pub var spot: Spot? = none
 var hour_below: Hour? = none
@@ -19,13 +22,14 @@ pub fn leave_from(target: Spot) {
 }
 
 // Its children tell the story of `target`. With a label, the Tab key reaches it too.
-pub view Hotspot(target: Spot, children: view(), label: Str? = none, ...g) {
+pub view Hotspot(target: Spot, children: view(), label: Str? = none, role: Literal = "img", ...g) {
   <g
     class="hotspot"
     class.pointed={@spot == target}
-    role={if label is none { none } else { "img" }}
+    role={if label is none { none } else { role }}
     aria-label={label}
-    tabindex={if label is none { none } else { 0 }}
+    // Without a tabindex, Chromium would stop here for the sake of the focus handler.
+    tabindex={if label is none { -1 } else { 0 }}
     on.pointerover={point_at(target)}
     on.focus={point_at(target)}
     on.blur={leave_from(target)}
@@ -33,4 +37,26 @@ pub view Hotspot(target: Spot, children: view(), label: Str? = none, ...g) {
   >
     children()
   </g>
+}
+
+// A hotspot whose story follows the hour. The keys move along it, as the pointer does.
+pub view HourlySpot(target: Spot, label: Str, children: view()) {
+  live at: Hour = @hour_below else 0
+
+  <Hotspot
+    target={target}
+    label={label}
+    role="slider"
+    aria-valuemin="0"
+    aria-valuemax={last_hour}
+    aria-valuenow={@at}
+    aria-valuetext={hour_text(@at)}
+    on.focus={move_to(@at)}
+    on.keydown={
+      hours = keys.take_hours(event) else return
+      move_to((@at + hours).clamp(0, last_hour))
+    }
+  >
+    children()
+  </Hotspot>
 }

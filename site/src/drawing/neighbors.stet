@@ -69,7 +69,13 @@ pub view Gifts(house: Frame) {
       if awning.favor.involves(:brandl) {
         <Thread ends={ends_of(awning, house)}/>
       } else {
-        <path class="between" d={curve}/>
+        // The keyboard finds the Brandls' gifts in their house, and these on their lines.
+        <Hotspot
+          target={:favor(awning.favor)}
+          label="From {awning.favor.giver.title} to {awning.favor.receiver.title}"
+        >
+          <path class="between untouchable" d={curve}/>
+        </Hotspot>
       }
     </g>
   }

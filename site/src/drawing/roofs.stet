@@ -1,6 +1,6 @@
 // The large roof, with its layers and their measurements.
 import ../desk
-import ../pointer { Hotspot }
+import ../pointer { Hotspot, HourlySpot }
 import ../rules/calendar { hours_per_week }
 import ../rules/roof { Notch }
 import ../story/figures
@@ -38,15 +38,17 @@ pub view Hatching() {
 }
 
 pub view LargeRoof(section: Section) {
-  <Hotspot target={:shavings}><path id="shavings" class="spoiled" d={section.spoiled()}/></Hotspot>
+  <HourlySpot target={:shavings} label="What has spoiled">
+    <path id="shavings" class="spoiled" d={section.spoiled()}/>
+  </HourlySpot>
   for notch in desk.roof.notches key notch.purchase.purpose {
     if notch.depth(:banknotes) > 0 { <Strip section={section} notch={notch}/> }
   }
   <path class="wage" d={section.frame.gable(height: section.thickness)}/>
   <path class="wage" d={section.frame.gable()}/>
-  <Hotspot target={:roof}>
+  <HourlySpot target={:roof} label="The roof">
     <path id="roof" class="saved" class.paper={desk.unit == :banknotes} d={section.saved()}/>
-  </Hotspot>
+  </HourlySpot>
   if desk.revision.has_moves() { <Gain section={section}/> }
   if desk.swell == 0.0 and layout.has_margins { <Dimensions section={section}/> }
   if desk.unit == :banknotes and section.thickness > section.frame.eaves {

@@ -1,5 +1,6 @@
 // The week's shopping, which hangs from the notches on strings and can be dragged earlier.
 import ../desk
+import ../keys
 import ../pointer
 import ../rules/calendar { hour_text }
 import ../rules/roof { Notch, Roof }
@@ -81,18 +82,7 @@ view Tag(tag: Placed, section: Section) {
 }
 
 fn nudge(errand: Errand, event: KeyEvent) {
-  hours = match event.key {
-    "ArrowLeft" | "ArrowDown" => -1
-    "ArrowRight" | "ArrowUp" => 1
-    "PageDown" => -24
-    "PageUp" => 24
-    "Home" => -calendar.hours_per_week
-    "End" => calendar.hours_per_week
-    else => return
-  }
-
-  event.prevent_default()
-  event.stop_propagation()
+  hours = keys.take_hours(event) else return
   desk.move(errand, desk.revision.hour(errand) + hours)
 }
 

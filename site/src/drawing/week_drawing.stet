@@ -1,6 +1,6 @@
 // One week, drawn as a section through the Brandls' house.
 import ../desk
-import ../pointer { Hotspot }
+import ../pointer { Hotspot, HourlySpot }
 import ../rules/calendar { Hour }
 import ../story/figures
 import ../town/seasons { season_of }
@@ -48,11 +48,13 @@ pub view WeekDrawing() {
       on.pointerover={pointer.leave()}
     />
     <Catches routes={neighbors.routes(desk.week, house)}/>
-    <Hotspot target={:sky}>
+    <HourlySpot target={:sky} label="Prices">
       <rect class="catch" x={house.left} width={house.width} height={house.floor + 24.0}/>
-    </Hotspot>
+    </HourlySpot>
     <neighbors.Neighbors house={house}/>
-    <Hotspot target={:kitchen}><path class="room" d={house.room()}/></Hotspot>
+    <HourlySpot target={:kitchen} label="The kitchen">
+      <path class="room" d={house.room()}/>
+    </HourlySpot>
     <neighbors.Gifts house={house}/>
     <Lamplight frame={house}/>
     <Rain frame={house} covers={desk.week.covers(:brandl)}/>

@@ -25,5 +25,9 @@ pub view Guide() {
       " Each awning is a notch in someone else’s roof, and is part of what they spent. A loaf’s worth covers four hours."
     </li>
   </ul>
+  <p>
+    "The Tab key goes from story to story. On the sky, the roof, the shavings, the kitchen or a white tag, "
+    "the arrow keys move by an hour, and Page Up and Page Down by a day."
+  </p>
   <shortcuts.Sheet commands={keys.commands}/>
 }
