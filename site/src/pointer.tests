@@ -63,3 +63,12 @@ test "a gift's line tells the same story as its awning" {
     == "3.0 loaves come out of Mrs Lenz’s roof on Friday 3 pm, and cover the Brandls’ table for 12 hours."
   expect tab.count(css(".lit")) == 1 and tab.count(css("#gift-bread.lit")) == 1
 }
+
+test "after a key turns the week, the mouse goes on reading the kitchen" {
+  tab = open_tab("/")
+  tab.point_at(css("#week"), x_of(20.5), 300.0)
+  tab.press("]")
+  expect heading(tab) == "Ilka Brandl’s diary, 19 October"
+  tab.point_at(css("#week"), x_of(24.5), 300.0)
+  expect heading(tab) == "The kitchen, Saturday noon"
+}
