@@ -1,5 +1,5 @@
-import test_tabs { css, open_tab }
-import ./reading { account, facts, heading, x_of }
+import test_tabs { BrowserTab, css, open_tab }
+import ./reading { account, choose, facts, heading, x_of }
 
 with test_tabs
 
@@ -71,4 +71,44 @@ test "after a key turns the week, the mouse goes on reading the kitchen" {
   expect heading(tab) == "Ilka Brandl’s diary, 19 October"
   tab.point_at(css("#week"), x_of(24.5), 300.0)
   expect heading(tab) == "The kitchen, Saturday noon"
+}
+
+// Turns to the next week and back, which drops the story, and returns the heading that it had.
+fn drop_story(tab: BrowserTab) -> Text {
+  told = heading(tab)
+  for key in ["]", "["] { tab.press(key) }
+  expect heading(tab) != told
+  told
+}
+
+test "the least move of the mouse brings back the story of whatever it's on" {
+  set_time_limit(120s)
+  tab = open_tab("/")
+  choose(tab, :bread)
+  for (scene, x, y) in [
+    ("One week", 300.0, 20.0),    // The sky
+    ("One week", 300.0, 200.0),   // The roof
+    ("One week", 442.0, 256.0),   // A tag
+    ("One week", 586.0, 340.0),   // An awning
+    ("One week", 30.0, 320.0),    // The gate
+    ("One week", 851.0, 492.0),   // A gift's line
+    ("One week", 300.0, 590.0),   // A cottage
+    ("Pull back", 44.0, 120.0),   // A house
+    ("Pull back", 245.0, 384.0),  // A favor's line
+  ] {
+    tab.click(scene)
+    tab.point_at(css(".drawing"), x, y)
+    told = drop_story(tab)
+    tab.point_at(css(".drawing"), x + 0.3, y)
+    expect heading(tab) == told
+  }
+}
+
+test "an arrow key brings back the story of whatever it moves along" {
+  tab = open_tab("/")
+  tab.focus(each("Prices", "The roof", "What has spoiled", "The kitchen", "When to buy the coal"))
+  tab.press("home")
+  told = drop_story(tab)
+  tab.press("right")
+  expect heading(tab) == told.replace("noon", "1 pm")
 }
