@@ -31,6 +31,8 @@ pub view Hotspot(target: Spot, children: view(), label: Str? = none, role: Liter
     // Without a tabindex, Chromium would stop here for the sake of the focus handler.
     tabindex={if label is none { -1 } else { 0 }}
     on.pointerover={point_at(target)}
+    // Turning the week drops a story, though the pointer may still be here.
+    on.pointermove={point_at(target)}
     on.focus={point_at(target)}
     on.blur={leave_from(target)}
     ...
@@ -54,6 +56,7 @@ pub view HourlySpot(target: Spot, label: Str, children: view()) {
     on.focus={move_to(@at)}
     on.keydown={
       hours = keys.take_hours(event) else return
+      point_at(target)
       move_to((@at + hours).clamp(0, last_hour))
     }
   >

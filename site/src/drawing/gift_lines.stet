@@ -1,6 +1,6 @@
 // The lines that are drawn for gifts, in a week or in the street.
 import ../desk
-import ../pointer
+import ../pointer { Hotspot }
 import ../town/favors { Favor }
 import ./frame { point }
 
@@ -40,17 +40,9 @@ pub data Route { key favor: Favor, path: Text }
 pub view Catches(routes: [Route]) {
   for width in catch_widths {
     for route in routes {
-      <path
-        class="hotspot"
-        d={route.path}
-        stroke="transparent"
-        stroke-width={width}
-        on.pointerover={pointer.point_at(:favor(route.favor))}
-        // A tap may take the focus from this same favor's awning, which would end its story.
-        tabindex="-1"
-        on.focus={pointer.point_at(:favor(route.favor))}
-        on.blur={pointer.leave_from(:favor(route.favor))}
-      />
+      <Hotspot target={:favor(route.favor)}>
+        <path d={route.path} stroke="transparent" stroke-width={width}/>
+      </Hotspot>
     }
   }
 }

@@ -84,6 +84,7 @@ view House(week: Week) {
     aria-label="Open the week of {calendar.date_text(week.index)}"
     tabindex={if week.index == desk.week_index { 0 } else { -1 }}
     on.pointerover={pointer.point_at(:house(week.index))}
+    on.pointermove={pointer.point_at(:house(week.index))}
     on.focus={pointer.point_at(:house(week.index))}
     on.blur={pointer.leave_from(:house(week.index))}
     on.click={desk.open(week.index)}

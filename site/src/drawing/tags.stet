@@ -67,8 +67,8 @@ view Tag(tag: Placed, section: Section) {
     on.focus={pointer.point_at(:errand(errand))}
     on.blur={pointer.leave_from(:errand(errand))}
     on.pointerdown={if event.button == 0 { desk.pick_up(errand, event.id, event.client_x) }}
-    // This captures the pointer. Its moves are followed by the drawing, which knows the scale.
-    on.pointermove={}
+    // This also captures the pointer. A drag is followed by the drawing, which knows the scale.
+    on.pointermove={pointer.point_at(:errand(errand))}
     on.keydown={nudge(errand, event)}
   >
     <path class="grip" d="M{point(frame.x(hour), max(top, 0.0))}L{frame.above(hour, 0.0)}"/>
@@ -83,6 +83,7 @@ view Tag(tag: Placed, section: Section) {
 
 fn nudge(errand: Errand, event: KeyEvent) {
   hours = keys.take_hours(event) else return
+  pointer.point_at(:errand(errand))
   desk.move(errand, desk.revision.hour(errand) + hours)
 }
 
