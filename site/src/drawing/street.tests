@@ -88,8 +88,15 @@ test "the keyboard opens a house too" {
 }
 
 test "an arch rises from the giver's cottage, and comes down on the receiver's" {
-  arch = outline(open_street(), "#bond-kindling [stroke-linecap]")
-  expect arch.starts_with("M428.0 ") and arch.ends_with(" 650.0 286.0")
+  tab = open_street()
+
+  // The cottages are 72 wide, and start at 40, 230, 420, 610 and 800.
+  for (favor, from, to) in [
+    ("kindling", 428, 650), ("broth", 238, 78), ("rolls", 808, 84), ("washing", 618, 842),
+  ] {
+    arch = outline(tab, "#bond-{favor} [stroke-linecap]")
+    expect arch.starts_with("M{from}.0 ") and arch.ends_with(" {to}.0 286.0")
+  }
 }
 
 test "a line to the Brandls tells its favor's year, and the other favors fade" {

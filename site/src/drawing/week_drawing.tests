@@ -1,7 +1,8 @@
 // These measure what's drawn for each week, and compare it with the plain book.
-import test_tabs { BrowserTab, css, open_tab }
-import ../plain_book { PlainWeek }
+import test_tabs { BrowserTab, css, open_tab, wait }
+import ../plain_book { Gift, PlainWeek }
 import ../reading { corners, outline, printed, x_of }
+import ../rules/tally { Unit }
 import ../town/households { Household }
 
 with test_tabs
@@ -10,6 +11,25 @@ with test_tabs
 type Scale { left: F64, width: F64, slice: F64 }
 
 const large = Scale { left: 136.0, width: 756.0, slice: 0.32 }
+
+fn week_scale(household: Household) -> Scale {
+  if household == :brandl { return large }
+  Scale { left: 40.0 + 200.0 * F64(household.place()), width: 120.0, slice: 0.075 }
+}
+
+fn street_scale(household: Household, index: Int) -> Scale {
+  if household == :brandl {
+    Scale { left: 22.0 + 37.0 * F64(index % 26), width: 32.0, slice: 0.055 }
+  } else {
+    Scale { left: 40.0 + 190.0 * F64(household.place()), width: 72.0, slice: 0.055 }
+  }
+}
+
+// January's scale has 40 drells to a slice, and a roof is cut off far above the sheet.
+fn Scale.thickness(self, amount: Int, unit: Unit) -> F64 {
+  slices = if unit == :bread { F64(amount) } else { F64(amount) / 40.0 }
+  min(slices * @slice, 2000.0)
+}
 
 fn Scale.hour_at(self, x: F64) -> Int { ((x - @left) * 168.0 / @width).round().to_int_clamped() }
 
@@ -32,23 +52,20 @@ fn expect_layers(
   scale: Scale,
   week: PlainWeek,
   household: Household,
+  unit: Unit = :bread,
 ) {
   roof = profile(tab, saved, scale)
   expect roof.keys().min() == 0 and roof.keys().max() == week.reach(household)
   for hour, thickness in roof {
-    expect thickness.is_near(
-      F64(week.sums(household, :bread, hour: hour).saved) * scale.slice,
-      0.11,
-    )
+    amount = week.sums(household, unit, hour: hour).saved
+    expect thickness.is_near(scale.thickness(amount, unit), 0.11)
   }
 
   shavings = profile(tab, spoiled, scale)
   expect shavings.has(0) and shavings.has(168)
   for hour, thickness in shavings {
-    expect thickness.is_near(
-      F64(week.sums(household, :bread, hour: hour).spoiled) * scale.slice,
-      0.11,
-    )
+    amount = week.sums(household, unit, hour: hour).spoiled
+    expect thickness.is_near(scale.thickness(amount, unit), 0.11)
   }
 }
 
@@ -129,9 +146,8 @@ test "every week's roofs, rain and awnings are drawn to their figures" {
     if is_hurried { tab.click("All on payday") }
     week = if is_hurried { plain_book.all_on_payday(index) } else { PlainWeek(index) }
     expect_house(tab, week)
-    for place, neighbor in households.neighbors {
-      scale = Scale { left: 40.0 + 200.0 * F64(place), width: 120.0, slice: 0.075 }
-      expect_cottage(tab, "#neighbor-{neighbor.name}", scale, 5, week, neighbor)
+    for neighbor in households.neighbors {
+      expect_cottage(tab, "#neighbor-{neighbor.name}", week_scale(neighbor), 5, week, neighbor)
     }
   }
 }
@@ -143,12 +159,76 @@ test "every house in the street is drawn to its own week's figures" {
   tab.click("Pull back")
   for index in 0..52 {
     week = if index == 40 { plain_book.all_on_payday(index) } else { PlainWeek(index) }
-    scale = Scale { left: 22.0 + 37.0 * F64(index % 26), width: 32.0, slice: 0.055 }
-    expect_cottage(tab, "#house-{index + 1}", scale, 16, week, :brandl)
+    expect_cottage(tab, "#house-{index + 1}", street_scale(:brandl, index), 16, week, :brandl)
   }
 
-  for place, neighbor in households.neighbors {
-    scale = Scale { left: 40.0 + 190.0 * F64(place), width: 72.0, slice: 0.055 }
+  for neighbor in households.neighbors {
+    scale = street_scale(neighbor, 40)
     expect_cottage(tab, "#neighbor-{neighbor.name}", scale, 7, PlainWeek(40), neighbor)
+  }
+}
+
+test "in banknotes, every roof is as thick as the notes that are left" {
+  set_time_limit(300s)
+  tab = open_tab("/")
+  tab.click("Banknotes")
+  wait(2s)
+  var weeks = List<PlainWeek>()
+  for index in 0..52 {
+    tab.type("Week", "{index + 1}")
+    is_hurried = index % 5 == 0
+    if is_hurried { tab.click("All on payday") }
+    week = if is_hurried { plain_book.all_on_payday(index) } else { PlainWeek(index) }
+    expect_layers(tab, "#roof", "#shavings", large, week, :brandl, unit: :banknotes)
+    for neighbor in households.neighbors {
+      (id, scale) = ("#neighbor-{neighbor.name}", week_scale(neighbor))
+      expect_layers(tab, "{id} .saved", "{id} .spoiled", scale, week, neighbor, unit: :banknotes)
+    }
+
+    weeks.push(week)
+  }
+
+  tab.click("Pull back")
+  for index, week in weeks {
+    (id, scale) = ("#house-{index + 1}", street_scale(:brandl, index))
+    expect_layers(tab, "{id} .saved", "{id} .spoiled", scale, week, :brandl, unit: :banknotes)
+  }
+}
+
+// It leaves its giver's house at the hour of the notch, and comes to the middle of the awning.
+fn expect_line(tab: BrowserTab, selector: Str, gift: Gift, giver: Scale, receiver: Scale) {
+  curve = outline(tab, selector).replace("M", "").replace("C", " ")
+  [from, _, _, _, _, _, to, _] = curve.words().list().filter_map(it => it.to_float()) else {
+    panic("{selector} isn't one curve")
+  }
+
+  expect giver.hour_at(from) == gift.favor.bought
+  expect receiver.hour_at(to) == gift.favor.brought + gift.hours() / 2
+}
+
+test "every gift's line runs from its notch to its awning, in its week and in the street" {
+  set_time_limit(300s)
+  tab = open_tab("/")
+  tab.click(each("Bread", "Banknotes"))
+  wait(2s)
+  weeks = List.filled_by(52, index => PlainWeek(index))
+  for index, week in weeks {
+    tab.type("Week", "{index + 1}")
+    expect tab.count(css(".gift-line")) == week.gifts.size
+    for gift in week.gifts {
+      line = "#gift-{gift.favor.name} :is(.thread, .between)"
+      expect_line(tab, line, gift, week_scale(gift.favor.giver), week_scale(gift.favor.receiver))
+    }
+  }
+
+  tab.click("Pull back")
+  for index, week in weeks {
+    for gift in week.gifts.filter(it => it.favor.involves(:brandl)) {
+      favor = gift.favor
+      place = weeks[..index + 1].count(it => it.gifts.any(other => other.favor == favor))
+      line = "#bond-{favor.name} :nth-child({place} of .line) .thread"
+      (giver, receiver) = (street_scale(favor.giver, index), street_scale(favor.receiver, index))
+      expect_line(tab, line, gift, giver, receiver)
+    }
   }
 }

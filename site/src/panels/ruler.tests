@@ -1,4 +1,5 @@
 import test_tabs { BoundingBox, BrowserTab, css, open_tab, wait }
+import ../plain_book { PlainWeek }
 
 with test_tabs
 
@@ -29,5 +30,24 @@ test "either side of a bar opens that bar's week, at any width" {
       press_bar(tab, bars[index], across)
       expect tab.value("Week") == "{index + 1}"
     }
+  }
+}
+
+fn hours_of(tab: BrowserTab, selector: Str) -> Int {
+  style = tab.attribute(css(selector), "style") else panic("{selector} has no style")
+  percent = style.replace("height: ", "").replace("%;", "").to_float() else panic("no height")
+  (percent * 1.68).round().to_int_clamped()
+}
+
+test "every bar has its own week's hours under the roof and under awnings" {
+  set_time_limit(120s)
+  tab = open_tab("/")
+  tab.click("All on payday")
+  for index in 0..52 {
+    week = if index == 40 { plain_book.all_on_payday(index) } else { PlainWeek(index) }
+    bar = ".weeks > :nth-child({index + 1})"
+    expect hours_of(tab, "{bar} .roofed") == week.reach(:brandl)
+    expect hours_of(tab, "{bar} .helped")
+      == 168 - week.reach(:brandl) - week.wet_hours(:brandl).size
   }
 }
