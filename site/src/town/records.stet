@@ -54,8 +54,6 @@ pub table is_done_in(favor: Favor, week: WeekIndex) -> Bool {
   _         | _       => false
 }
 
-pub fn rise_percent(week: WeekIndex) -> Int { rises[week] }
-
 // Shops and pay clerks kept to three figures, followed by however many zeros it took.
 fn to_three_figures(notes: Int) -> Int {
   var step = 1
