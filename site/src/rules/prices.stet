@@ -11,7 +11,7 @@ pub type Prices { hourly: List<Price> }
 
 // The price climbs by the same ratio in every hour, to the nearest note.
 pub fn Prices.new(opening: Price, closing: Price) -> Prices {
-  require opening <= closing
+  proved require opening <= closing
   claim result.at(0) == opening and result.at(hours_per_week) == closing
 
   ratio = F64(closing) / F64(opening)
