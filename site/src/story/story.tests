@@ -40,3 +40,10 @@ test "every neighbor's story says how short their own roof fell" {
     expect facts.ends_with("Neighbors cover {helped} of them.") == (helped > 0)
   }
 }
+
+test "nobody is given oranges on 19 January, or a stranger's bread on 19 October" {
+  expect Week(2).awnings().is_empty()
+  expect not of_week(Week(2), :bread).note.contains("brought the children oranges")
+  expect not of_week(Week(41), :bread).note.contains("gave me")
+  expect not notes.household(:havel).contains("presents")
+}
