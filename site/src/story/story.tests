@@ -47,3 +47,43 @@ test "nobody is given oranges on 19 January, or a stranger's bread on 19 October
   expect not of_week(Week(41), :bread).note.contains("gave me")
   expect not notes.household(:havel).contains("presents")
 }
+
+// No test can understand a note, so this goes by the ways that Ilka has of saying it.
+fn tells_of_giving(note: Str) -> Bool {
+  var plain = note.lower_ascii()
+  for idiom in ["given up", "gave out", "brought the pay", "took the pram"] {
+    plain = plain.replace(idiom, "")
+  }
+
+  [
+    "give", "gave", "gift", "present", "bring", "brought", "took", "sent", "lent", "share", "treat",
+    "came up with", "came down with", "drop", "on the step", "we left",
+  ].any(words => " {plain}".contains(" {words}"))
+}
+
+fn names(note: Str, favor: Favor) -> Bool {
+  thing = if favor == :medicine { "syrup" } else { favor.name }
+  note.lower_ascii().contains(thing)
+    and [favor.giver, favor.receiver].all(who => who == :brandl or note.contains(who.title))
+}
+
+// A favor's own note is left out, since it's only told where that favor is drawn.
+test "a note that tells of giving names a gift that's charted in its week" {
+  var uncharted = List<Text>()
+  for index in 0..52 {
+    (week, gifts) = (Week(index), PlainWeek(index).gifts)
+    var stories: List<Story> = [of_week(week, :bread)]
+    for spot in every_spot().filter(it => it is not :favor(_)) {
+      for day in 0..=7 {
+        stories.push(of_spot(week, spot, calendar.first_hour_of(day), :bread) else panic("untold"))
+      }
+    }
+
+    for story in stories {
+      if not tells_of_giving(story.note) or uncharted.has(story.note) { continue }
+      if not gifts.any(gift => names(story.note, gift.favor)) { uncharted.push(story.note) }
+    }
+  }
+
+  expect uncharted == []
+}
