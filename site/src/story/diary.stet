@@ -7,13 +7,13 @@ const entries: List<Text> = [
   // January
   "A new account book. Anton’s pay lasts the week with some over, and the rest goes to the thrift club. Mira shall have a piano.",
   "Bread is up eight drells. Mrs Lenz apologized to each of us separately.",
-  "Snow. Mr Havel brought the children oranges. A postmaster’s pension is a fine thing, he says.",
+  "Snow. Mr Havel goes out in it only to air his fur collar. A postmaster’s pension is a fine thing, he says.",
   "Anton carried his pay about all afternoon and forgot that he had it.",
   // February
   "The paper says that prices are only finding their level. I hope they find it soon.",
   "The works canteen is on short hours, and Mrs Tull coughs all night below us.",
   "Took syrup down to Mrs Tull. She said she would not forget it. I told her it was nothing, and it nearly was.",
-  "Pim has lost a tooth. We left ten drells under the pillow, and he means to save them.",
+  "Pim has lost a tooth. He has heard that everything is going up, and means to hold on to it.",
   // March
   "Mrs Tull is sitting up and finding fault with my dumplings. A good sign.",
   "The piano in Orlo’s window has a new ticket, pinned over the old one.",
@@ -55,7 +55,7 @@ const entries: List<Text> = [
   // October
   "Monday. It has never been Monday before.",
   "Paid on Friday, penniless on Monday. After that we live on knocks at the door. I know them all by their knuckles.",
-  "Bread went up while I stood in the queue. The woman ahead of me broke hers and gave me the end.",
+  "Bread went up while I stood in the queue. The woman ahead of me would chat. I never paid so much to hear about a knee.",
   "Pim has made a kite out of last month’s wages. It flies very well.",
   // November
   "Mr Havel came down with a twist of tea. He has nothing at all. I have never been so careful with a kettle.",

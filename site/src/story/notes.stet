@@ -101,7 +101,7 @@ pub table favor(kind: Favor) -> (Str, Str) {
 
 pub table household(who: Household) -> Str {
   :brandl => "I set out to keep account of what we had. It has turned into an account of who we had."
-  :havel  => "Top floor. Forty years the postmaster, and he saved all his life. In January he was the one who gave presents."
+  :havel  => "Top floor. Forty years the postmaster, and he saved all his life. In January he was the one we all envied."
   :tull   => "Downstairs. She feeds three hundred men a day, and cannot cook for fewer than six."
   :gorse  => "Across the yard. People will always want coal, so he does better than most, and is ashamed of it."
   :sabo   => "Over the wall. She washes for the big houses, who pay late and think that it makes no difference."
