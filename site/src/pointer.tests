@@ -112,3 +112,25 @@ test "an arrow key brings back the story of whatever it moves along" {
   tab.press("right")
   expect heading(tab) == told.replace("noon", "1 pm")
 }
+
+// What an awning's story says, after where it came from.
+fn hours_told(tab: BrowserTab, giver: Str) -> Text {
+  tab.focus("A gift from {giver}")
+  facts(tab).cut_text(", and ").1 else panic("that isn't an awning's story")
+}
+
+test "an awning takes no credit for the hours that a longer roof covers" {
+  tab = open_tab("/")
+  table = "cover the Brandls’ table for"
+  expect hours_told(tab, "Mrs Tull") == "{table} 16 hours."
+  tab.click("All on payday")
+  expect hours_told(tab, "Mrs Tull") == "{table} 7 hours, with 9 more under the roof."
+
+  tab.type("Week", "39")
+  tab.click("All on payday")
+  expect facts(tab).ends_with("Neighbors cover 42 of them.")
+  expect hours_told(tab, "Mrs Tull") == "{table} no hours, since all 16 fall under the roof."
+  expect hours_told(tab, "Mr Gorse") == "{table} 18 hours, with 2 more under the roof."
+  expect hours_told(tab, "Miss Sabo") == "{table} 12 hours."
+  expect hours_told(tab, "Mrs Lenz") == "{table} 12 hours."
+}

@@ -138,3 +138,14 @@ test "it rains in the house that's captioned as the first rain" {
   expect outline(tab, "#house-19 .drizzle") == ""
   expect outline(tab, "#house-20 .drizzle") != ""
 }
+
+test "a week whose gift fell wholly under the roof isn't counted as sheltered" {
+  tab = open_tab("/")
+  tab.type("Week", "39")
+  tab.click("All on payday")
+  tab.click("Pull back")
+  tab.focus(css("#bond-soup"))
+  expect facts(tab)
+    == "Mrs Tull sheltered the Brandls in 9 weeks, with 40.0 loaves in all, "
+      + "counting 1 more week when it all fell under the roof."
+}
