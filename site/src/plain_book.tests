@@ -113,6 +113,12 @@ pub fn PlainWeek.gifts_to(self, household: Household) -> List<Gift> {
   @gifts.filter(gift => gift.favor.receiver == household)
 }
 
+// Those of a gift's hours in which its receiver had no money.
+pub fn PlainWeek.hours_needed(self, gift: Gift) -> Int {
+  from = gift.favor.brought
+  @lines[gift.favor.receiver][from..from + gift.hours()].count(line => line.notes.saved == 0)
+}
+
 pub fn PlainWeek.wet_hours(self, household: Household) -> List<Int> {
   var hours = List.filled_by(168 - @reach(household), i => @reach(household) + i)
   for gift in @gifts_to(household) {

@@ -1,6 +1,7 @@
 import ../drawing/lettering { can_write }
 import ../plain_book { PlainWeek }
 import ../reading { every_spot }
+import ../rules/revision { Revision }
 
 test "everything that's drawn has a story, in letters that the alphabet has" {
   week = Week(each(0..52))
@@ -14,23 +15,25 @@ test "everything that's drawn has a story, in letters that the alphabet has" {
   }
 }
 
-test "every gift's story names its giver, its size and its hours" {
-  index = each(0..52)
-  week = Week(index)
-  for gift in PlainWeek(index).gifts {
+fn expect_gift_stories(week: Week, plain: PlainWeek) {
+  for gift in plain.gifts {
     favor = gift.favor
+    hours = match (plain.hours_needed(gift), gift.hours() - plain.hours_needed(gift)) {
+      (needed, 0) => "{needed} hours"
+      (0, roofed) => "no hours, since all {roofed} fall under the roof"
+      (needed, roofed) => "{needed.with_noun("hour", "hours")}, with {roofed} more under the roof"
+    }
+
     for unit in Unit.all {
       expect of_spot(week, :favor(favor), none, unit)?.facts
         == "{with_unit(gift.amount(unit), unit)} come out of {favor.giver.possessive()} roof "
           + "on {hour_text(favor.bought)}, "
-          + "and cover {favor.receiver.possessive()} table for {gift.hours()} hours."
+          + "and cover {favor.receiver.possessive()} table for {hours}."
     }
   }
 }
 
-test "every neighbor's story says how short their own roof fell" {
-  index = each(0..52)
-  (week, plain) = (Week(index), PlainWeek(index))
+fn expect_neighbor_stories(week: Week, plain: PlainWeek) {
   for household in Household.all {
     facts = of_spot(week, :neighbor(household), none, :bread)?.facts else ""
     gap = 168 - plain.reach(household)
@@ -38,6 +41,28 @@ test "every neighbor's story says how short their own roof fell" {
     expect (facts == "The roof holds until payday.") == (gap == 0)
     expect facts.contains(", {gap} hour") == (gap > 0)
     expect facts.ends_with("Neighbors cover {helped} of them.") == (helped > 0)
+  }
+}
+
+test "every gift's story names its giver, its size and its hours" {
+  index = each(0..52)
+  expect_gift_stories(Week(index), PlainWeek(index))
+}
+
+test "every neighbor's story says how short their own roof fell" {
+  index = each(0..52)
+  expect_neighbor_stories(Week(index), PlainWeek(index))
+}
+
+test "as any week's roof grows, the neighbors are credited with just the hours beyond it" {
+  index = each(0..52)
+  var revision = Revision(index), drags = List<(Errand, Hour)>()
+  for errand in Errand.all {
+    revision.move(errand, 0)
+    drags.push((errand, 0))
+    plain = plain_book.dragged(index, drags)
+    expect_gift_stories(revision.redrawn, plain)
+    expect_neighbor_stories(revision.redrawn, plain)
   }
 }
 

@@ -1,5 +1,6 @@
 import ../plain_book { PlainWeek }
 import ../rules/year { Year }
+import ../town/errands { Errand }
 import ../town/favors { Favor }
 
 test "the street's stories add up everyone's gifts as the plain book has them" {
@@ -22,5 +23,25 @@ test "the street's stories add up everyone's gifts as the plain book has them" {
       == "{favor.giver.title} sheltered {favor.receiver.mid_sentence()} "
         + "in {amounts.size.with_noun("week", "weeks")}, "
         + "with {with_unit(amounts.sum(), unit)} in all."
+  }
+}
+
+test "with all on payday all year, a favor shelters in just the weeks that needed it" {
+  var hurried = Year()
+  for index in 0..52 {
+    for errand in Errand.all { hurried.move(index, errand, 0) }
+  }
+
+  plain = List.filled_by(52, index => plain_book.all_on_payday(index))
+  for favor in Favor.all {
+    hours = plain.flat_map(week => {
+      week.gifts.filter(it => it.favor == favor).map(it => week.hours_needed(it))
+    })
+
+    (needed, roofed) = (hours.count(it => it > 0), hours.count(it => it == 0))
+    facts = of_spot(hurried.weeks(), :favor(favor), :bread)?.facts else panic("untold")
+    expect facts.contains(" in {needed} week")
+    expect facts.contains(" with {hours.size * favor.loaves}.0 loaves in all")
+    expect facts.contains(if roofed == 0 { "in all." } else { "counting {roofed} more week" })
   }
 }
