@@ -242,6 +242,19 @@ pub spec fn Week.shelters(self, favor: Favor, household: Household, hour: Int) -
   favor.receiver == household and @awning(favor) is some(awning) and awning.is_up_at(hour)
 }
 
+// How many of an awning's hours its giver has the credit for.
+pub fn Week.hours_covered(self, awning: Awning) -> Int {
+  claim 0 <= result <= awning.until() - awning.from()
+
+  // They're its last ones, and are just those in which its receiver has no money left.
+  claim every hour in 0..hours_per_week {
+    (awning.until() - result <= hour < awning.until())
+      == (awning.is_up_at(hour) and @roof(awning.favor.receiver).notes_at(hour) == 0)
+  }
+
+  max(0, awning.until() - max(awning.from(), @roof(awning.favor.receiver).reach()))
+}
+
 // It rains on a household just when it has no money left, and nobody's gift is over it.
 pub spec fn Week.is_wet(self, household: Household, hour: Int) -> Bool {
   @roof(household).notes_at(hour) == 0

@@ -79,12 +79,18 @@ fn Year.fridays(self, household: Household) -> List<Purse> {
   @revisions.map(it => it.redrawn.roof(household).friday)
 }
 
-// What one favor came to over the year.
-pub data Bond { key favor: Favor, weeks: Int, amount: Int }
+// What one favor came to over the year. In a roofed week it was given, but covered no hours.
+pub data Bond { key favor: Favor, sheltered_weeks: Int, roofed_weeks: Int, amount: Int }
 
 pub fn bond(weeks: [Week], favor: Favor, unit: Unit) -> Bond {
   awnings = weeks.filter_map(week => week.awning(favor))
-  Bond { favor, weeks: awnings.size, amount: awnings.sum(awning => awning.notch.depth(unit)) }
+  hours = weeks.filter_map(week => week.awning(favor).map(awning => week.hours_covered(awning)))
+  Bond {
+    favor,
+    sheltered_weeks: hours.count(it => it > 0),
+    roofed_weeks: hours.count(it => it == 0),
+    amount: awnings.sum(awning => awning.notch.depth(unit)),
+  }
 }
 
 pub fn bonds(weeks: [Week], unit: Unit) -> List<Bond> {

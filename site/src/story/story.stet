@@ -145,6 +145,18 @@ fn of_favor(week: Week, favor: Favor, unit: Unit) -> Story? {
   awning = try week.awning(favor)
   (heading, note) = notes.favor(favor)
   cut = "{with_unit(awning.notch.depth(unit), unit)} come out of {favor.giver.possessive()} roof on {hour_text(favor.bought)}"
-  covered = "cover {favor.receiver.possessive()} table for {awning.until() - awning.from()} hours"
-  Story { heading, note, facts: "{cut}, and {covered}." }
+  covered = week.hours_covered(awning)
+  hours = hours_text(covered, awning.until() - awning.from() - covered)
+  Story {
+    heading,
+    note,
+    facts: "{cut}, and cover {favor.receiver.possessive()} table for {hours}.",
+  }
+}
+
+fn hours_text(covered: Int, roofed: Int) -> Text {
+  hours = covered.with_noun("hour", "hours")
+  if roofed == 0 { return hours }
+  if covered == 0 { return "no hours, since all {roofed} fall under the roof" }
+  "{hours}, with {roofed} more under the roof"
 }

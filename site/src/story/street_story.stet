@@ -42,9 +42,16 @@ fn dealings(weeks: [Week], household: Household, unit: Unit) -> Text {
 fn of_bond(bond: year.Bond, unit: Unit) -> Story {
   (heading, note) = notes.favor(bond.favor)
   who = "{bond.favor.giver.title} sheltered {bond.favor.receiver.mid_sentence()}"
+  weeks = bond.sheltered_weeks.with_noun("week", "weeks")
+  others = if bond.roofed_weeks == 0 {
+    ""
+  } else {
+    ", counting {bond.roofed_weeks.with_noun("more week", "more weeks")} when it all fell under the roof"
+  }
+
   Story {
     heading,
     note,
-    facts: "{who} in {bond.weeks.with_noun("week", "weeks")}, with {with_unit(bond.amount, unit)} in all.",
+    facts: "{who} in {weeks}, with {with_unit(bond.amount, unit)} in all{others}.",
   }
 }
