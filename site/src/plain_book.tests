@@ -25,12 +25,13 @@ pub fn Gift.amount(self, unit: Unit) -> Int {
 pub fn Gift.hours(self) -> Int { @slices * 4 / 10 }
 
 pub type PlainWeek {
+  pub readonly moves: Map<Errand, Hour>,
   lines: Map<Household, List<Line>> = Map(),
   pub readonly gifts: List<Gift> = [],
 }
 
 pub fn PlainWeek.new(index: WeekIndex, moves: Map<Errand, Hour> = Map()) -> PlainWeek {
-  var week = PlainWeek {}
+  var week = PlainWeek { moves }
   prices = records.prices(index)
   for household in Household.all {
     wage = records.wage(household, index)
@@ -86,13 +87,25 @@ fn wanted_at(
   wanted
 }
 
+// Finds where a drag lands by trying it alone, at each hour from the wanted one back to payday.
+fn landing(index: WeekIndex, reach: Int, errand: Errand, wanted: Hour) -> Hour {
+  was = errand.hour_in(index)
+  if wanted >= was or was > reach { return was }
+  if was < reach { return wanted }
+  for hour in reverse 0..=wanted {
+    var alone = Map<Errand, Hour>()
+    alone[errand] = hour
+    if PlainWeek(index, moves: alone).reach(:brandl) > reach { return hour }
+  }
+
+  was
+}
+
 // The week after each of these errands has been dragged toward an hour.
 pub fn dragged(index: WeekIndex, drags: [(Errand, Hour)]) -> PlainWeek {
   reach = PlainWeek(index).reach(:brandl)
   var moves = Map<Errand, Hour>()
-  for (errand, hour) in drags {
-    if errand.hour_in(index) < reach { moves[errand] = min(hour, errand.hour_in(index)) }
-  }
+  for (errand, hour) in drags { moves[errand] = landing(index, reach, errand, hour) }
 
   PlainWeek(index, moves: moves)
 }

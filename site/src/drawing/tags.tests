@@ -1,5 +1,5 @@
 import test_tabs { BrowserTab, css, open_tab }
-import ../reading { account, corners, facts, x_of }
+import ../reading { account, corners, facts, outline, x_of }
 
 with test_tabs
 
@@ -152,4 +152,45 @@ test "a finger that rests on a tag that can't move doesn't hold up the others" {
   tab.finger_down(css("#week"), x_of(116.0), tag_y)
   hold(tab, 68.0, 24.0)
   expect coal_time(tab) == "Saturday noon"
+}
+
+fn open_worst_week() -> BrowserTab {
+  tab = open_tab("/")
+  tab.type("Week", "46")
+  tab
+}
+
+test "the coal that ends the roof of 16 November can be dragged to payday" {
+  tab = open_worst_week()
+  expect tab.count(css("#tag-coal_yard.movable")) == 1
+  hold(tab, 68.0, 0.0)
+  tab.pointer_up()
+  tab.hover(css("h1"))
+  expect verdict(tab) == "3.2 loaves of roof saved. It now ends Monday 5 pm, 9 hours later."
+  expect account(tab) == ["29.5", "0.0", "5.9", "35.4"]
+  tab.click("Banknotes")
+  expect verdict(tab).starts_with("12,824,863,856 drells of roof saved.")
+}
+
+test "a drag to an hour that would only empty the purse lands on the latest that wouldn't" {
+  tab = open_worst_week()
+  hold(tab, 68.0, 58.0)
+  expect coal_time(tab) == "Sunday 9 pm"
+  tab.point_at(css("#week"), x_of(67.0), tag_y)
+  expect coal_time(tab) == "Sunday 9 pm"
+  if each(false, true) {
+    tab.press("escape")
+  } else {
+    tab.point_at(css("#week"), x_of(68.0), tag_y)
+  }
+
+  expect coal_time(tab) == "Monday 8 am" and tab.is_disabled("Put back")
+}
+
+test "All on payday takes the coal of 16 November too" {
+  tab = open_worst_week()
+  tab.click("All on payday")
+  expect verdict(tab) == "4.9 loaves of roof saved. It now ends Tuesday 9 am, 25 hours later."
+  expect outline(tab, "#rain").bytes.count(it => it == 'M') == 15
+  expect tab.is_disabled("All on payday") and tab.count(css("#tag-monday_bread.movable")) == 0
 }

@@ -14,7 +14,7 @@ pub view Guide() {
     </li>
     <li>
       <b class="tone-spent"><span class="swatch swatch-spent"></span>"Spent."</b>
-      " Each purchase cuts a notch, and hangs below it on a tag. White tags were paid in full, and can be dragged earlier."
+      " Each purchase cuts a notch, and hangs below it on a tag. White tags can be dragged earlier. The one that ends the roof is only white if that would make it last longer."
     </li>
     <li>
       <b class="tone-spoiled"><span class="swatch swatch-spoiled"></span>"Spoiled."</b>

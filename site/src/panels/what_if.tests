@@ -14,7 +14,7 @@ test "every week shows what buying all on payday would have saved" with test_tab
       was.sums(:brandl, unit).spoiled - now.sums(:brandl, unit).spoiled
     } else {
       Errand.all
-        .filter(errand => errand.hour_in(index) < was.reach(:brandl))
+        .filter(errand => now.moves[errand] == 0)
         .sum(errand => errand.loaves * (prices.at(errand.hour_in(index)) - prices.at(0)))
     }
 

@@ -12,29 +12,8 @@ part proofs/revision
 pub type Revision { pub readonly recorded: Week, pub readonly redrawn: Week }
   // The two differ only by the moves.
   claim @redrawn.index == @recorded.index and @recorded.moves.is_empty()
-  // Only what was bought before the roof ended can be moved.
-  claim every errand, _ in @redrawn.moves { is_under_roof(errand, @recorded) }
-  // So it was paid for in full, and it only moves to an earlier hour.
-  claim every errand, hour in @redrawn.moves {
-    was_bought(errand, @recorded) and hour < errand.hour_in(@recorded.index)
-  }
-
-fn notch_of(errand: Errand, week: Week) -> Notch {
-  week.roof(:brandl).notch_for(:errand(errand)) else panic("every errand is on each week's list")
-}
-
-fn was_bought(errand: Errand, week: Week) -> Bool {
-  week.roof(:brandl).notch_for(:errand(errand)) is some(notch) and notch.is_paid_in_full()
-}
-
-// Being paid in full isn't enough. A purchase may take exactly the last note, and if prices are
-// flat, making that one earlier would end the roof earlier.
-fn is_under_roof(errand: Errand, week: Week) -> Bool {
-  claim if result and week.moves.is_empty() { was_bought(errand, week) }
-
-  proof bought_under_roof(errand, week)
-  errand.hour_in(week.index) < week.roof(:brandl).reach()
-}
+  // Each move is judged by the recorded week, and not by the other moves.
+  claim every errand, hour in @redrawn.moves { @recorded.allows_move(errand, hour) }
 
 pub fn Revision.new(index: WeekIndex) -> Revision {
   claim result.recorded.index == index and not result.has_moves()
@@ -45,10 +24,28 @@ pub fn Revision.new(index: WeekIndex) -> Revision {
 
 pub fn Revision.has_moves(self) -> Bool { not @redrawn.moves.is_empty() }
 
-pub fn Revision.can_move(self, errand: Errand) -> Bool {
-  claim result == (@recorded.roof(:brandl).notes_at(@recorded_hour(errand)) > 0)
+// An errand can move to this hour or any before it.
+pub fn Revision.latest_move(self, errand: Errand) -> Hour? {
+  claim every hour: Hour {
+    @recorded.allows_move(errand, hour) == (result is some(latest) and hour <= latest)
+  }
 
-  is_under_roof(errand, @recorded)
+  (roof, was) = (@recorded.roof(:brandl), @recorded_hour(errand))
+  if was > roof.reach() { return none }
+  if was < roof.reach() { return was - 1 }
+  shortfall = roof.shortfall(was)
+  for hour in reverse 0..was {
+    if errand.loaves * (roof.prices.at(was) - roof.prices.at(hour)) > shortfall { return hour }
+  }
+
+  none
+}
+
+pub fn Revision.can_move(self, errand: Errand) -> Bool {
+  claim result == @recorded.allows_move(errand, 0)
+  claim if @recorded.roof(:brandl).notes_at(@recorded_hour(errand)) > 0 { result }
+
+  @latest_move(errand) is not none
 }
 
 pub fn Revision.recorded_hour(self, errand: Errand) -> Hour { errand.hour_in(@recorded.index) }
@@ -58,9 +55,14 @@ pub fn Revision.hour(self, errand: Errand) -> Hour {
 }
 
 // The errand stops at payday if `wanted` is too early, and at its recorded hour if it's too late.
+// Between its latest move and its recorded hour, it lands on the latest move.
 pub spec fn Revision.is_after_move(self, before: Revision, errand: Errand, wanted: Int) -> Bool {
-  latest = before.recorded_hour(errand)
-  stop = if before.can_move(errand) { max(0, min(wanted, latest)) } else { latest }
+  was = before.recorded_hour(errand)
+  stop = match before.latest_move(errand) {
+    some(latest) if wanted < was => max(0, min(wanted, latest))
+    else => was
+  }
+
   @hour(errand) == stop
     and every other: Errand { other == errand or @hour(other) == before.hour(other) }
 }
@@ -69,10 +71,12 @@ pub fn Revision.move(edit self, errand: Errand, wanted: Int) {
   claim identical(@recorded, old @recorded)
   claim @is_after_move(old self, errand, wanted)
 
-  hour = wanted.clamp(0, @recorded_hour(errand))
-  if not @can_move(errand) or hour == @hour(errand) { return }
+  latest = @latest_move(errand) else return
+  was = @recorded_hour(errand)
+  hour = if wanted < was { wanted.clamp(0, latest) } else { was }
+  if hour == @hour(errand) { return }
   var moves = copy @redrawn.moves
-  if hour == @recorded_hour(errand) { _ = moves.swap_remove(errand) } else { moves[errand] = hour }
+  if hour == was { _ = moves.swap_remove(errand) } else { moves[errand] = hour }
 
   @redrawn = Week(@recorded.index, moves: moves)
 }
@@ -96,11 +100,17 @@ pub fn Revision.saving(self, unit: Unit) -> Int {
   }
 }
 
+// It compares whole purchases, even if the recorded week could only pay for a part.
 fn Revision.notes_saved_on(self, errand: Errand) -> Int {
-  claim if @redrawn.moves.has(errand) { result == @discount(errand) and result >= 0 }
+  claim result == @discount(errand) and result >= 0
 
-  proof moved_is_paid(self, errand)
-  notch_of(errand, @recorded).depth(:banknotes) - notch_of(errand, @redrawn).depth(:banknotes)
+  proof week.errand_is_found(@recorded, errand)
+  proof week.errand_is_found(@redrawn, errand)
+  notch_of(errand, @recorded).cost() - notch_of(errand, @redrawn).cost()
+}
+
+fn notch_of(errand: Errand, week: Week) -> Notch {
+  week.roof(:brandl).notch_for(:errand(errand)) else panic("every errand is on each week's list")
 }
 
 // What an errand's loaves rose by, between its new hour and its recorded one.

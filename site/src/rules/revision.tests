@@ -17,16 +17,35 @@ test "an errand stops at payday and at its recorded hour" {
   expect revision == Revision(40)
 }
 
-test "an errand that wasn't paid for in full can't be moved" {
+test "on 12 October, neither the errand that ends the roof nor a later one can be moved" {
   var revision = Revision(40)
   revision.move(each(Errand.monday_bread, Errand.soap), 0)
   expect revision == Revision(40)
 }
 
-test "in every week, the errands that can be moved are those that were paid in full" {
-  revision = Revision(each(0..52))
+test "what was paid in full can be moved, and in ten weeks so can what ends the roof" {
+  ten_weeks = [
+    "1 June", "22 June", "3 August", "24 August", "7 September", "21 September", "5 October",
+    "2 November", "9 November", "16 November",
+  ]
+
+  index = each(0..52)
+  revision = Revision(index)
   for errand in Errand.all {
-    expect revision.can_move(errand) == notch_of(errand, revision.recorded).is_paid_in_full()
+    notch = notch_of(errand, revision.recorded)
+    is_freed = notch.depth(:banknotes) > 0 and ten_weeks.has(calendar.date_text(index))
+    expect revision.can_move(errand) == (notch.is_paid_in_full() or is_freed)
+  }
+}
+
+test "every errand's latest hour is the plain book's, whatever else has been moved" {
+  index = each(0..52)
+  var revision = Revision(index)
+  for errand in Errand.all {
+    just_before = Hour(errand.hour_in(index) - 1)
+    revision.move(errand, just_before)
+    expect revision.hour(errand) == plain_book.dragged(index, [(errand, just_before)]).moves[errand]
+    revision.move(errand, 0)
   }
 }
 
@@ -40,7 +59,9 @@ test "no moves make the week worse, or touch a gift" (
   expect revision.saving(:bread) >= 0 and revision.saving(:banknotes) >= 0
   expect revision.hours_gained() >= 0
   for errand in Errand.all {
-    expect was_bought(errand, revision.redrawn) or not revision.can_move(errand)
+    if revision.redrawn.moves.has(errand) or notch_of(errand, revision.recorded).is_paid_in_full() {
+      expect notch_of(errand, revision.redrawn).is_paid_in_full()
+    }
   }
 
   expect gifts(revision.redrawn) == gifts(revision.recorded)

@@ -37,9 +37,10 @@ pub fn Notch.depth(self, unit: Unit) -> Amount {
   @before.tally(unit).saved - @after.tally(unit).saved
 }
 
-pub fn Notch.is_paid_in_full(self) -> Bool {
-  @before.notes.saved >= @purchase.loaves * @before.price
-}
+// The notes that the whole purchase costs, whether or not the purse had them.
+pub fn Notch.cost(self) -> Amount { @purchase.loaves * @before.price }
+
+pub fn Notch.is_paid_in_full(self) -> Bool { @before.notes.saved >= @cost() }
 
 // The notes that it would take to pay for all of the purchases, each at its own hour's price.
 pub spec fn bill(purchases: [Purchase], prices: Prices) -> Int {
@@ -82,10 +83,10 @@ pub type Roof {
 
 pub spec fn bought(notches: [Notch]) -> [Purchase] { notches.map(notch => notch.purchase) }
 
+pub spec fn Roof.due_at(self, hour: Int) -> Int { due_by(bought(@notches), @prices, hour) }
+
 // The notes that are left at the end of an hour.
-pub spec fn Roof.notes_at(self, hour: Int) -> Int {
-  max(0, @payday.notes.wage - due_by(bought(@notches), @prices, hour))
-}
+pub spec fn Roof.notes_at(self, hour: Int) -> Int { max(0, @payday.notes.wage - @due_at(hour)) }
 
 // The purse has paid for just these notches.
 spec fn is_left_by(purse: Purse, notches: [Notch], prices: Prices) -> Bool {
@@ -160,6 +161,14 @@ pub fn Roof.reach(self) -> Hour {
   last.purchase.hour
 }
 
+// How many notes the wage lacks, to pay in full for all that's due by the end of an hour.
+pub fn Roof.shortfall(self, hour: Hour) -> Int {
+  claim result == @due_at(hour) - @payday.notes.wage
+
+  due = @notches.map(notch => notch.purchase).filter(purchase => purchase.hour <= hour)
+  due.sum(purchase => purchase.loaves * @prices.at(purchase.hour)) - @payday.notes.wage
+}
+
 pub fn Roof.notch_for(self, purpose: Purpose) -> Notch? {
   @notches.first_where(notch => notch.purchase.purpose == purpose)
 }
@@ -199,8 +208,8 @@ pub spec fn is_hurried(sooner: [Purchase], later: [Purchase], end: Int) -> Bool 
   }
 }
 
-// It reaches as far, keeps as many notes, buys as much and spoils no more. Each purchase that the
-// recorded roof didn't outlast gets at least what it got there.
+// It reaches as far, keeps as many notes, buys as much and spoils no more. Each purchase that it
+// doesn't outlast gets at least what it got under the recorded roof.
 pub spec fn Roof.is_no_worse_than(self, recorded: Roof) -> Bool {
   @reach() >= recorded.reach()
     and @friday.notes.saved >= recorded.friday.notes.saved
@@ -208,13 +217,13 @@ pub spec fn Roof.is_no_worse_than(self, recorded: Roof) -> Bool {
     and @friday.bread.spoiled <= recorded.friday.bread.spoiled
     and @notches.size == recorded.notches.size
     and every i, notch in recorded.notches {
-      if notch.purchase.hour >= recorded.reach() {
+      if notch.purchase.hour >= @reach() {
         @notches[i].purchase == notch.purchase and @notches[i].depth(:bread) >= notch.depth(:bread)
       }
     }
 }
 
-// Hurrying what was bought under a roof leaves that roof no worse.
+// Hurrying purchases leaves a roof no worse, so long as either roof outlasts their recorded hours.
 pub proof fn hurrying_never_hurts(
   redrawn: Roof,
   recorded: Roof,
@@ -223,10 +232,11 @@ pub proof fn hurrying_never_hurts(
 ) {
   require has_same_start(redrawn, recorded)
   require redrawn.is_cut_by(sooner) and recorded.is_cut_by(later)
-  require is_hurried(sooner, later, recorded.reach()) and later.all_distinct(purchase => purchase)
+  require is_hurried(sooner, later, max(recorded.reach(), redrawn.reach()))
+  require later.all_distinct(purchase => purchase)
   claim redrawn.is_no_worse_than(recorded)
 
-  last_dry = recorded.reach() - 1
+  last_dry = redrawn.reach() - 1
   count = count_by(recorded, last_dry)
   fronts_compare(redrawn, recorded, sooner, later)
   backs_agree(redrawn, recorded, sooner, later, last_dry)

@@ -169,6 +169,45 @@ pub fn Week.roof(self, household: Household) -> read Roof {
   @roofs[Int(household)]
 }
 
+// An errand that's run under the roof can move to any earlier hour. The one that ends the roof has
+// to save more than the wage lacked, or it would only empty the purse sooner.
+pub spec fn Week.allows_move(self, errand: Errand, hour: Hour) -> Bool {
+  spec recorded = errand.hour_in(@index)
+  claim if @roof(:brandl).notes_at(recorded) > 0 { result == (hour < recorded) }
+
+  // Nothing moves later, and nothing that's wanted after the money has gone moves at all.
+  claim if result {
+    hour < recorded and @roof(:brandl).notes_at(recorded - 1) > 0
+  }
+
+  (roof, was) = (@roof(:brandl), errand.hour_in(@index))
+  if hour >= was or was > roof.reach() { return false }
+  saving = errand.loaves * (roof.prices.at(was) - roof.prices.at(hour))
+  was < roof.reach() or saving > roof.due_at(was) - roof.payday.notes.wage
+}
+
+spec fn Week.moves_only(self, errand: Errand) -> Bool {
+  every other, _ in @moves { other == errand }
+}
+
+// The errand that ends the roof can move to just those hours at which, moved alone, it makes the
+// roof last longer.
+pub proof fn last_errand_moves_if_it_helps(
+  alone: Week,
+  recorded: Week,
+  errand: Errand,
+  hour: Hour,
+) {
+  require alone.index == recorded.index and recorded.moves.is_empty()
+  require alone.moves_only(errand) and alone.moves.get(errand) == hour
+  require hour < errand.hour_in(recorded.index)
+  require errand.hour_in(recorded.index) == recorded.roof(:brandl).reach()
+  claim recorded.allows_move(errand, hour)
+    == (alone.roof(:brandl).reach() > recorded.roof(:brandl).reach())
+
+  end_is_passed(alone, recorded, errand, hour)
+}
+
 // The awning that a favor became, unless it wasn't done or its giver had nothing left.
 pub fn Week.awning(self, favor: Favor) -> Awning? {
   // Every gift is a notch in the roof of a household other than the one that it shelters.

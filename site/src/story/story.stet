@@ -119,7 +119,7 @@ fn of_kitchen(week: Week, hour: Hour, unit: Unit) -> Story? {
 
 fn of_errand(week: Week, errand: Errand) -> Story? {
   notch = try week.roof(:brandl).notch_for(:errand(errand))
-  cost = with_unit(errand.loaves * notch.before.price, :banknotes)
+  cost = with_unit(notch.cost(), :banknotes)
   left = notch.before.notes.saved
   outcome = if notch.is_paid_in_full() {
     ""

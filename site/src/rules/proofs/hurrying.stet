@@ -1,6 +1,6 @@
-// Why hurrying never hurts. Split both roofs at the hour where the recorded one ends. In front of
-// that they buy the same goods in full, and the redrawn one pays no more for them. Behind it they
-// make the same purchases in the same order, so the redrawn one keeps its lead until Friday.
+// Why hurrying never hurts. Split both roofs at the hour where the longer one ends. In front of
+// that they want the same goods, and the redrawn one gets them all for a bill that's no higher.
+// Behind it they make the same purchases in the same order, so it keeps its lead until Friday.
 part of roof
 
 spec fn has_same_start(a: Roof, b: Roof) -> Bool {
@@ -40,6 +40,57 @@ proof fn hurried_fronts(sooner: [Purchase], later: [Purchase], prices: Prices, h
   if sooner.size > 0 { hurried_fronts(sooner[1..], later[1..], prices, hour) }
 }
 
+spec fn saving_at(sooner: [Purchase], later: [Purchase], prices: Prices, at: Int) -> Int {
+  if not (0 <= at < sooner.size and at < later.size) { return 0 }
+  later[at].loaves * (prices.at(later[at].hour) - prices.at(sooner[at].hour))
+}
+
+pub spec fn moves_only(sooner: [Purchase], later: [Purchase], at: Int) -> Bool {
+  sooner.size == later.size
+    and every i in 0..sooner.size { i == at or sooner[i].hour == later[i].hour }
+}
+
+// The bill falls by what one purchase saves, and by more only if others have moved too.
+proof fn saving_is_kept(sooner: [Purchase], later: [Purchase], prices: Prices, hour: Int, at: Int) {
+  require is_hurried(sooner, later, hour + 1)
+
+  spec fall = due_by(later, prices, hour) - due_by(sooner, prices, hour)
+  claim fall >= saving_at(sooner, later, prices, at)
+  claim if moves_only(sooner, later, at) { fall == saving_at(sooner, later, prices, at) }
+
+  if sooner.size > 0 {
+    saving_is_kept(sooner[1..], later[1..], prices, hour, at - 1)
+  }
+}
+
+proof fn due_in_any_order(roof: Roof, purchases: [Purchase], hour: Int) {
+  require roof.is_cut_by(purchases)
+  claim roof.due_at(hour) == due_by(purchases, roof.prices, hour)
+
+  made_by(roof, hour)
+  front_in_any_order(roof, purchases, hour)
+}
+
+pub proof fn due_falls(
+  redrawn: Roof,
+  recorded: Roof,
+  sooner: [Purchase],
+  later: [Purchase],
+  hour: Hour,
+  at: Int,
+) {
+  require has_same_start(redrawn, recorded) and is_hurried(sooner, later, hour + 1)
+  require redrawn.is_cut_by(sooner) and recorded.is_cut_by(later)
+
+  spec fall = recorded.due_at(hour) - redrawn.due_at(hour)
+  claim fall >= saving_at(sooner, later, recorded.prices, at)
+  claim if moves_only(sooner, later, at) { fall == saving_at(sooner, later, recorded.prices, at) }
+
+  saving_is_kept(sooner, later, recorded.prices, hour, at)
+  due_in_any_order(redrawn, sooner, hour)
+  due_in_any_order(recorded, later, hour)
+}
+
 proof fn front_in_any_order(roof: Roof, purchases: [Purchase], hour: Int) {
   require roof.is_cut_by(purchases)
 
@@ -67,11 +118,18 @@ proof fn front_is_paid(roof: Roof, count: Int) {
   }
 }
 
+proof fn buys_no_more_than_wanted(notches: [Notch]) {
+  claim notches.sum(notch => notch.depth(:bread)) <= slices_in(bought(notches))
+
+  if notches.size > 0 { buys_no_more_than_wanted(notches[1..]) }
+}
+
 proof fn fronts_compare(redrawn: Roof, recorded: Roof, sooner: [Purchase], later: [Purchase]) {
-  require has_same_start(redrawn, recorded) and is_hurried(sooner, later, recorded.reach())
+  require has_same_start(redrawn, recorded)
+  require is_hurried(sooner, later, max(recorded.reach(), redrawn.reach()))
   require redrawn.is_cut_by(sooner) and recorded.is_cut_by(later)
 
-  spec hour = recorded.reach() - 1
+  spec hour = max(recorded.reach(), redrawn.reach()) - 1
   claim count_by(redrawn, hour) == count_by(recorded, hour)
   claim redrawn.reach() >= recorded.reach()
   claim leads(redrawn, recorded, count_by(recorded, hour))
@@ -80,8 +138,8 @@ proof fn fronts_compare(redrawn: Roof, recorded: Roof, sooner: [Purchase], later
   front_in_any_order(redrawn, sooner, hour)
   front_in_any_order(recorded, later, hour)
 
-  // Both fronts are paid in full, so they buy the same bread.
-  front_is_paid(recorded, count_by(recorded, hour))
+  // The redrawn front is paid in full, and the recorded one can't do better than that.
+  buys_no_more_than_wanted(recorded.notches[..count_by(recorded, hour)])
   front_is_paid(redrawn, count_by(redrawn, hour))
 }
 
