@@ -84,12 +84,12 @@ view Tag(tag: Placed, section: Section) {
 fn nudge(errand: Errand, event: KeyEvent) {
   hours = keys.take_hours(event) else return
   pointer.point_at(:errand(errand))
-  desk.move(errand, desk.revision.hour(errand) + hours)
+  desk.move(errand, desk.revision.hour_after_step(errand, hours))
 }
 
 view Hint(frame: Frame) {
-  errand: Errand = if desk.revision.can_move(:coal_yard) { :coal_yard } else { :sunday_milk }
-  x = frame.x(errand.usual_hour)
+  // The coal can be moved in every week.
+  x = frame.x(Errand.coal_yard.usual_hour)
 
   <g class="hint untouchable">
     <path d="M{x - 56.0} {frame.eaves + 49.0}q-14 3 -28 -1m6 -4l-6 4l5 6"/>

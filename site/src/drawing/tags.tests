@@ -194,3 +194,21 @@ test "All on payday takes the coal of 16 November too" {
   expect outline(tab, "#rain").bytes.count(it => it == 'M') == 15
   expect tab.is_disabled("All on payday") and tab.count(css("#tag-monday_bread.movable")) == 0
 }
+
+test "the keys step straight between the latest hour and the recorded one" {
+  tab = open_worst_week()
+  tab.press_in(css("#tag-coal_yard"), "left")
+  expect coal_time(tab) == "Sunday 9 pm"
+  expect verdict(tab) == "0.7 loaves of roof saved. It now ends Monday 5 pm, 9 hours later."
+  tab.press("right")
+  expect coal_time(tab) == "Monday 8 am" and tab.is_disabled("Put back")
+}
+
+test "the Page keys cross a gap of more than a day" {
+  tab = open_tab("/")
+  tab.type("Week", "40")
+  tab.press_in(css("#tag-monday_bread"), "pagedown")
+  expect tab.attribute(css("#tag-monday_bread"), "aria-valuetext") == "Sunday 1 pm"
+  tab.press("pageup")
+  expect tab.is_disabled("Put back")
+}

@@ -54,6 +54,12 @@ pub fn Revision.hour(self, errand: Errand) -> Hour {
   @redrawn.moves.get(errand) else @recorded_hour(errand)
 }
 
+// The hour that a key asks for. A short step on from the latest move would only land there again.
+pub fn Revision.hour_after_step(self, errand: Errand, hours: Int) -> Int {
+  if hours > 0 and @latest_move(errand) == @hour(errand) { return @recorded_hour(errand) }
+  @hour(errand) + hours
+}
+
 // The errand stops at payday if `wanted` is too early, and at its recorded hour if it's too late.
 // Between its latest move and its recorded hour, it lands on the latest move.
 pub spec fn Revision.is_after_move(self, before: Revision, errand: Errand, wanted: Int) -> Bool {

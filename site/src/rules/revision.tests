@@ -109,3 +109,20 @@ fn expect_match(week: Week, plain: PlainWeek) {
 
   expect given == plain.gifts.sorted_by(gift => Int(gift.favor))
 }
+
+test "single steps visit each of an errand's hours once, out to payday and back" {
+  var revision = Revision(each(0..52))
+  reach = revision.recorded.roof(:brandl).reach()
+  errand = Errand.all.filter(it => revision.recorded_hour(it) <= reach).last() else panic("none")
+  count = revision.latest_move(errand).map(latest => latest + 1) else 0
+  hours = List.filled_by(count, hour => hour) + [Int(revision.recorded_hour(errand))]
+  for hour in reverse hours[..count] {
+    revision.move(errand, revision.hour_after_step(errand, -1))
+    expect revision.hour(errand) == hour
+  }
+
+  for hour in hours[1..] {
+    revision.move(errand, revision.hour_after_step(errand, 1))
+    expect revision.hour(errand) == hour
+  }
+}
