@@ -2,7 +2,7 @@
 import test_tabs { BrowserTab, css, open_tab }
 import ./reading { account, choose, every_spot, facts, heading }
 import ./rules/calendar { Hour }
-import ./rules/week { Week }
+import ./rules/revision { Revision }
 import ./story/story
 
 with test_tabs
@@ -69,14 +69,14 @@ fn stories_by_keyboard(tab: BrowserTab) -> List<(Text, Text)> {
 // These four weeks have all of the favors between them.
 test "the keyboard reaches every story that a week has" {
   set_time_limit(300s)
-  week = Week(each(6, 14, 43, 51))
+  revision = Revision(each(6, 14, 43, 51))
   tab = open_tab("/")
   choose(tab, :bread)
-  tab.type("Week", "{week.index + 1}")
+  tab.type("Week", "{revision.recorded.index + 1}")
   told = stories_by_keyboard(tab)
   for spot in every_spot().filter(it => it != :neighbor(:brandl)) {
     for day in 0..=7 {
-      wanted = story.of_spot(week, spot, Hour(min(day * 24, 167)), :bread) else continue
+      wanted = story.of_spot(revision, spot, Hour(min(day * 24, 167)), :bread) else continue
       expect told.has((wanted.heading, wanted.facts))
     }
   }

@@ -5,6 +5,9 @@ with test_tabs
 
 const tag_y = 256.0
 
+const stays_fixed =
+  "It stays fixed: in the week as it was, going earlier would only empty the purse sooner."
+
 fn verdict(tab: BrowserTab) -> Text { tab.texts(css("#what-if p")).join("") }
 
 fn coal_time(tab: BrowserTab) -> Text? { tab.attribute(css("#tag-coal_yard"), "aria-valuetext") }
@@ -116,7 +119,8 @@ test "the purchase that ends the roof says how much of it they got" {
   tab.focus(css("#tag-monday_bread"))
   expect facts(tab)
     == "It costs 32,402,166 drells, the price of 3 loaves. "
-      + "The last 18,460,693 drells buy 1.7 loaves’ worth."
+      + "The last 18,460,693 drells buy 1.7 loaves’ worth. "
+      + stays_fixed
 }
 
 test "a second finger on another tag doesn't end a drag" {
@@ -211,4 +215,25 @@ test "the Page keys cross a gap of more than a day" {
   expect tab.attribute(css("#tag-monday_bread"), "aria-valuetext") == "Sunday 1 pm"
   tab.press("pageup")
   expect tab.is_disabled("Put back")
+}
+
+test "Monday's bread on 12 October stays fixed after All on payday, and says why" {
+  tab = open_tab("/")
+  tab.click("All on payday")
+  tab.press_in(css("#tag-monday_bread"), "home")
+  expect tab.attribute(css("#tag-monday_bread:not(.movable)"), "aria-valuetext") == "Monday 5 pm"
+  expect facts(tab) == "It costs 32,402,166 drells, the price of 3 loaves. {stays_fixed}"
+}
+
+test "a white tag that ends the roof gives its latest hour, before and after the moves" {
+  (week, errand, latest) =
+    each(("40", "monday_bread", "Sunday 1 pm"), ("46", "coal_yard", "Sunday 9 pm"))
+  limit = " To make the roof last longer than it did, go by {latest} at the latest."
+  tab = open_tab("/")
+  tab.type("Week", week)
+  tab.focus(css("#tag-{errand}.movable"))
+  expect facts(tab).ends_with("worth.{limit}")
+  tab.click("All on payday")
+  tab.focus(css("#tag-{errand}.moved"))
+  expect facts(tab).ends_with("loaves.{limit}")
 }

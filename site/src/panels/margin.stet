@@ -8,7 +8,7 @@ import ../story/street_story
 fn pointed_story() -> Story? {
   spot = try pointer.spot
   match desk.scene {
-    :week => story.of_spot(desk.week, spot, pointer.hour, desk.unit)
+    :week => story.of_spot(desk.revision, spot, pointer.hour, desk.unit)
     :street => street_story.of_spot(desk.weeks, spot, desk.unit)
   }
 }

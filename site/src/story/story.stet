@@ -1,6 +1,7 @@
 // What the margin says about each part of a week. The notes are Ilka's, and every figure in the
 // facts is read from the same roofs that are drawn.
 import ../rules/calendar { Hour, date_text, hour_text, hours_per_week }
+import ../rules/revision { Revision }
 import ../rules/tally { Unit }
 import ../rules/week { Week }
 import ../town/errands { Errand }
@@ -44,7 +45,8 @@ fn shelter(week: Week, household: Household) -> Text {
 }
 
 // Returns none if there's nothing at that spot in this week.
-pub fn of_spot(week: Week, spot: Spot, hour: Hour?, unit: Unit) -> Story? {
+pub fn of_spot(revision: Revision, spot: Spot, hour: Hour?, unit: Unit) -> Story? {
+  week = revision.redrawn
   roof = week.roof(:brandl)
   match spot {
     :sky => of_price(week, try hour)
@@ -62,7 +64,7 @@ pub fn of_spot(week: Week, spot: Spot, hour: Hour?, unit: Unit) -> Story? {
       note: notes.person(who, roof.reach() == hours_per_week),
       facts: shelter(week, :brandl),
     }
-    :errand(errand) => of_errand(week, errand)
+    :errand(errand) => of_errand(revision, errand)
     :favor(favor) => of_favor(week, favor, unit)
     :house(_) => none
     :neighbor(who) => Story {
@@ -117,7 +119,8 @@ fn of_kitchen(week: Week, hour: Hour, unit: Unit) -> Story? {
   }
 }
 
-fn of_errand(week: Week, errand: Errand) -> Story? {
+fn of_errand(revision: Revision, errand: Errand) -> Story? {
+  week = revision.redrawn
   notch = try week.roof(:brandl).notch_for(:errand(errand))
   cost = with_unit(notch.cost(), :banknotes)
   left = notch.before.notes.saved
@@ -137,7 +140,18 @@ fn of_errand(week: Week, errand: Errand) -> Story? {
     } else {
       notes.purchase(errand.good, notch.is_paid_in_full())
     },
-    facts: "It costs {cost}, the price of {errand.loaves} loaves.{outcome}",
+    facts: "It costs {cost}, the price of {errand.loaves} loaves.{outcome}{limit_text(revision, errand)}",
+  }
+}
+
+// How far the errand that ends the recorded roof can move, whatever has been moved since.
+fn limit_text(revision: Revision, errand: Errand) -> Text {
+  if revision.recorded_hour(errand) != revision.recorded.roof(:brandl).reach() { return "" }
+  match revision.latest_move(errand) {
+    some(latest) =>
+      " To make the roof last longer than it did, go by {hour_text(latest)} at the latest."
+    none =>
+      " It stays fixed: in the week as it was, going earlier would only empty the purse sooner."
   }
 }
 

@@ -4,18 +4,19 @@ import ../reading { every_spot }
 import ../rules/revision { Revision }
 
 test "everything that's drawn has a story, in letters that the alphabet has" {
-  week = Week(each(0..52))
+  revision = Revision(each(0..52))
+  week = revision.recorded
   expect can_write(of_week(week, :bread).note)
   for spot in every_spot() {
     if spot is :favor(favor) and week.awning(favor) is none { continue }
     for day in 0..=7 {
-      told = of_spot(week, spot, calendar.first_hour_of(day), :bread)
+      told = of_spot(revision, spot, calendar.first_hour_of(day), :bread)
       expect told is some(story) and can_write(story.note)
     }
   }
 }
 
-fn expect_gift_stories(week: Week, plain: PlainWeek) {
+fn expect_gift_stories(revision: Revision, plain: PlainWeek) {
   for gift in plain.gifts {
     favor = gift.favor
     hours = match (plain.hours_needed(gift), gift.hours() - plain.hours_needed(gift)) {
@@ -25,7 +26,7 @@ fn expect_gift_stories(week: Week, plain: PlainWeek) {
     }
 
     for unit in Unit.all {
-      expect of_spot(week, :favor(favor), none, unit)?.facts
+      expect of_spot(revision, :favor(favor), none, unit)?.facts
         == "{with_unit(gift.amount(unit), unit)} come out of {favor.giver.possessive()} roof "
           + "on {hour_text(favor.bought)}, "
           + "and cover {favor.receiver.possessive()} table for {hours}."
@@ -33,9 +34,9 @@ fn expect_gift_stories(week: Week, plain: PlainWeek) {
   }
 }
 
-fn expect_neighbor_stories(week: Week, plain: PlainWeek) {
+fn expect_neighbor_stories(revision: Revision, plain: PlainWeek) {
   for household in Household.all {
-    facts = of_spot(week, :neighbor(household), none, :bread)?.facts else ""
+    facts = of_spot(revision, :neighbor(household), none, :bread)?.facts else ""
     gap = 168 - plain.reach(household)
     helped = gap - plain.wet_hours(household).size
     expect (facts == "The roof holds until payday.") == (gap == 0)
@@ -46,12 +47,12 @@ fn expect_neighbor_stories(week: Week, plain: PlainWeek) {
 
 test "every gift's story names its giver, its size and its hours" {
   index = each(0..52)
-  expect_gift_stories(Week(index), PlainWeek(index))
+  expect_gift_stories(Revision(index), PlainWeek(index))
 }
 
 test "every neighbor's story says how short their own roof fell" {
   index = each(0..52)
-  expect_neighbor_stories(Week(index), PlainWeek(index))
+  expect_neighbor_stories(Revision(index), PlainWeek(index))
 }
 
 test "as any week's roof grows, the neighbors are credited with just the hours beyond it" {
@@ -61,8 +62,8 @@ test "as any week's roof grows, the neighbors are credited with just the hours b
     revision.move(errand, 0)
     drags.push((errand, 0))
     plain = plain_book.dragged(index, drags)
-    expect_gift_stories(revision.redrawn, plain)
-    expect_neighbor_stories(revision.redrawn, plain)
+    expect_gift_stories(revision, plain)
+    expect_neighbor_stories(revision, plain)
   }
 }
 
@@ -96,11 +97,13 @@ fn names(note: Str, favor: Favor) -> Bool {
 test "a note that tells of giving names a gift that's charted in its week" {
   var uncharted = List<Text>()
   for index in 0..52 {
-    (week, gifts) = (Week(index), PlainWeek(index).gifts)
-    var stories: List<Story> = [of_week(week, :bread)]
+    (revision, gifts) = (Revision(index), PlainWeek(index).gifts)
+    var stories: List<Story> = [of_week(revision.recorded, :bread)]
     for spot in every_spot().filter(it => it is not :favor(_)) {
       for day in 0..=7 {
-        stories.push(of_spot(week, spot, calendar.first_hour_of(day), :bread) else panic("untold"))
+        stories.push(
+          of_spot(revision, spot, calendar.first_hour_of(day), :bread) else panic("untold")
+        )
       }
     }
 
