@@ -49,3 +49,60 @@ test "in a small window, the story is in sight beside the week and the street" {
   expect heading(tab) == "Ilka Brandl’s diary, 5 January"
   expect_in_sight(tab, window, "#street, #street :is(.house, .hotspot, .month)")
 }
+
+// These are the extremes, and either side of each size at which the styles change.
+const sizes = [
+  (667, 375), (667, 666), (961, 375), (960, 959), (961, 624), (961, 625), (1100, 450), (1280, 600),
+  (2560, 375), (2560, 625), (2560, 1440),
+]
+
+test "in any wide window, the longest notes are in sight, even after the panels have been used" {
+  set_time_limit(300s)
+  (width, height) = each(sizes)
+  (tab, window) = open_window(width, height)
+  tab.click("All on payday")
+  tab.hover(css("#account .total"))
+  tab.point_at(css("#week"), 70.0, 420.0)
+  expect heading(tab) == "The factory gate, Friday noon"
+  expect_in_sight(tab, window, "#week, h1, .controls")
+
+  tab.click("Pull back")
+  wait(1s)
+  tab.point_at(css("#street"), 963.0, 560.0)
+  expect heading(tab) == "Ilka Brandl’s diary, 28 December"
+  expect_in_sight(tab, window, "#street, h1, .controls")
+  expect not tab.overflows_horizontally(css("html, aside"))
+  buttons = tab.bounding_boxes(css(".stage button"))
+  for house in tab.bounding_boxes(css("#street :is(.room, .month)")) {
+    expect not buttons.any(button => button.overlaps(house))
+  }
+}
+
+test "in the smallest window, every week's diary fits, and the panels below it stay still" {
+  set_time_limit(300s)
+  (tab, window) = open_window(667, 375)
+  panel_top = tab.bounding_box(css("#what-if")).y
+  expect panel_top + 60.0 <= tab.bounding_box(css(".ruler")).y
+  for week in 1..=52 {
+    tab.type("Week", "{week}")
+    expect_in_sight(tab, window, "#week, #what-if h2")
+    expect tab.bounding_box(css("#what-if")).y == panel_top
+  }
+}
+
+test "in a small window, a finger can still drag a tag" {
+  set_time_limit(120s)
+  (width, height) = each((900, 600), (844, 390), (667, 375))
+  (tab, window) = open_window(width, height)
+  tab.finger_down(css("#week"), x_of(68.0), 256.0)
+  tab.finger_move(css("#week"), x_of(24.0), 256.0)
+  tab.finger_up()
+  expect heading(tab) == "For coal, Saturday noon"
+  expect_in_sight(tab, window, "#week")
+}
+
+test "on an upright phone, the story is still below the drawing" {
+  (tab, _) = open_window(390, 844)
+  drawing = tab.bounding_box(css("#week"))
+  expect tab.bounding_box(css("#story")).y >= drawing.y + drawing.height
+}
