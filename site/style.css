@@ -205,3 +205,27 @@ button[aria-pressed="true"]:enabled {
     font-size: 0.75rem;
   }
 }
+
+@media (orientation: landscape) and (min-width: 667px) and ((max-width: 960px) or (max-height: 624px)) {
+  body {
+    padding: 5px;
+  }
+
+  /* A touch screen's larger buttons would crowd out the drawing. */
+  .blueprint button {
+    min-height: 32px;
+  }
+
+  .blueprint button.icon {
+    width: 32px;
+  }
+
+  .panel {
+    padding: 5px 8px;
+    font-size: 0.7rem;
+  }
+
+  .panel :is(h2, button) {
+    font-size: inherit;
+  }
+}

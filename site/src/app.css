@@ -5,7 +5,6 @@
     "stage aside" minmax(0, 1fr)
     "ruler ruler" auto / minmax(0, 1fr) clamp(310px, 23vw, 400px);
   height: calc(100dvh - 24px);
-  min-height: 600px;
   background: none;
   color: inherit;
   border: 1.5px solid var(--ink);
@@ -55,10 +54,60 @@ aside {
   background: #0f305e88;
 }
 
-@media (max-width: 960px), (orientation: portrait) {
+/* These scroll by themselves, so that reaching them never takes the story out of sight. */
+.figures {
+  min-height: 4rem;
+  overflow-y: auto;
+  border-top: 1px solid var(--faint);
+}
+
+/* A small, wide window keeps the story beside the drawing, and trims what's around them. */
+@media (orientation: landscape) and (min-width: 667px) and ((max-width: 960px) or (max-height: 624px)) {
+  .blueprint {
+    grid-template-columns: minmax(0, 1fr) clamp(250px, 33vw, 400px);
+    height: calc(100dvh - 10px);
+  }
+
+  header {
+    padding: 3px 8px;
+  }
+
+  h1 {
+    font-size: 1.2rem;
+  }
+
+  hgroup p {
+    font-size: 0.65rem;
+  }
+
+  .stage {
+    padding: 2px;
+  }
+
+  /* In their usual corner, the zoom buttons would hide December. */
+  .stage :global(.zoomable-buttons) {
+    inset: 0 0 auto auto;
+  }
+
+  .stage :global(.zoomable-buttons button) {
+    width: 26px;
+    height: 26px;
+    min-height: 0;
+    padding: 0;
+  }
+}
+
+@media (orientation: landscape) and (667px <= width <= 960px) and (max-height: 450px) {
+  hgroup p {
+    display: none;
+  }
+}
+
+@media (width < 667px), (orientation: portrait) {
   .blueprint {
     grid-template: "header" "stage" "aside" "ruler" / minmax(0, 1fr);
     height: auto;
+    min-height: 600px;
   }
 
   header {

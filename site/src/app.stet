@@ -27,8 +27,10 @@ view Page() {
     </div>
     <aside>
       <Margin/>
-      if desk.scene == :week { <WhatIf/> } else { <Legend/> }
-      <Account/>
+      <div class="figures">
+        if desk.scene == :week { <WhatIf/> } else { <Legend/> }
+        <Account/>
+      </div>
     </aside>
     <Ruler/>
   </main>

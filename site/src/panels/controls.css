@@ -44,7 +44,8 @@ h2 {
   font-size: 1.6rem;
 }
 
-@media (max-width: 640px) {
+@media (max-width: 640px),
+  (orientation: landscape) and (min-width: 667px) and ((max-width: 960px) or (max-height: 624px)) {
   .controls {
     gap: 6px;
   }

@@ -22,3 +22,14 @@ blockquote {
     min-height: 13.5rem;
   }
 }
+
+@media (orientation: landscape) and (min-width: 667px) and ((max-width: 960px) or (max-height: 624px)) {
+  #story {
+    flex-basis: max(12.5rem, 50%);
+    overflow-y: auto;
+  }
+
+  blockquote {
+    font-size: clamp(0.9rem, min(3.2vh, 1.8vw), 1.15rem);
+  }
+}

@@ -108,7 +108,7 @@ input::-moz-range-thumb {
   border: 0;
 }
 
-@media (max-width: 960px), (orientation: portrait) {
+@media (max-width: 960px), (max-height: 624px), (orientation: portrait) {
   .ruler {
     position: sticky;
     bottom: 0;
@@ -134,5 +134,12 @@ input::-moz-range-thumb {
 
   .week small {
     font-size: 0.6rem;
+  }
+}
+
+/* A wide window has no height to spare for a second row. */
+@media (orientation: landscape) and (min-width: 667px) {
+  .weeks {
+    flex-basis: 0;
   }
 }
