@@ -87,6 +87,8 @@ pub proof fn due_falls(
   claim if moves_only(sooner, later, at) { fall == saving_at(sooner, later, recorded.prices, at) }
 
   saving_is_kept(sooner, later, recorded.prices, hour, at)
+
+  // A roof sorts its purchases by the hour, which doesn't change what's due.
   due_in_any_order(redrawn, sooner, hour)
   due_in_any_order(recorded, later, hour)
 }

@@ -12,8 +12,6 @@ proof fn filter_keeps_front<T: Exact>(items: [T], count: Int, test: fn(T) -> Boo
   require 0 <= count <= items.size
   require every i, item in items { (i < count) == test(item) }
   claim identical(items.filter(test), items[..count])
-
-  filter_none(items[count..], test)
 }
 
 // The purchases that are made by an hour are the first few.

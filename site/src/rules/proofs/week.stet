@@ -202,7 +202,6 @@ pub proof fn first_week_is_easy(week: Week, household: Household) {
   spec bread = week.roof(household).friday.bread
   claim bread.wage - bread.spent >= 6 * slices_per_loaf
 
-  prove is_roof_of(week.roof(household), household, 0, week.moves)
   first_list_is_short(household, week.moves)
   roof.spends_no_more_than_listed(week.roof(household), purchases_of(household, 0, week.moves))
 }
