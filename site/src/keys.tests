@@ -72,7 +72,7 @@ test "the keyboard reaches every story that a week has" {
   revision = Revision(each(6, 14, 43, 51))
   tab = open_tab("/")
   choose(tab, :bread)
-  tab.type("Week", "{revision.recorded.index + 1}")
+  tab.type("Week", "{revision.unmoved.index + 1}")
   told = stories_by_keyboard(tab)
   for spot in every_spot().filter(it => it != :neighbor(:brandl)) {
     for day in 0..=7 {

@@ -10,7 +10,7 @@ const least_fall = 150
 
 pub view Remarks(section: Section) {
   frame = section.frame
-  january = desk.year.revisions[0].recorded.roof(:brandl).payday.bread.wage
+  january = desk.year.revisions[0].unmoved.roof(:brandl).payday.bread.wage
   january_thickness = F64(january) * frame.slice_thickness
 
   <g class="untouchable">

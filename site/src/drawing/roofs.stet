@@ -56,15 +56,15 @@ pub view LargeRoof(section: Section) {
   }
 }
 
-// The roof as it really was, in outline, and whatever the redrawn one has beyond that.
+// The roof with nothing moved, in outline, and whatever the redrawn one has beyond that.
 view Gain(section: Section) {
-  live recorded = Section(desk.revision.recorded.roof(:brandl), section.frame, desk.swell).saved()
+  live unmoved = Section(desk.revision.unmoved.roof(:brandl), section.frame, desk.swell).saved()
 
   <clipPath id="beyond-recorded">
-    <path clip-rule="evenodd" d="M0 -5000H5000V5000H0Z{@recorded}"/>
+    <path clip-rule="evenodd" d="M0 -5000H5000V5000H0Z{@unmoved}"/>
   </clipPath>
   <path class="gain untouchable" d={section.saved()} clip-path="url(#beyond-recorded)"/>
-  <path id="recorded" class="untouchable" d={@recorded}/>
+  <path id="recorded" class="untouchable" d={@unmoved}/>
 }
 
 view Strip(section: Section, notch: Notch) {

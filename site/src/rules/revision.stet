@@ -9,17 +9,17 @@ import ./week { Week }
 
 part proofs/revision
 
-pub type Revision { pub readonly recorded: Week, pub readonly redrawn: Week }
+pub type Revision { pub readonly unmoved: Week, pub readonly redrawn: Week }
   // The two differ only by the moves.
-  claim @redrawn.index == @recorded.index and @recorded.moves.is_empty()
-  // Each move is judged by the recorded week, and not by the other moves.
-  claim every errand, hour in @redrawn.moves { @recorded.allows_move(errand, hour) }
+  claim @redrawn.index == @unmoved.index and @unmoved.moves.is_empty()
+  // Each move is judged by the unmoved week, and not by the other moves.
+  claim every errand, hour in @redrawn.moves { @unmoved.allows_move(errand, hour) }
 
 pub fn Revision.new(index: WeekIndex) -> Revision {
-  claim result.recorded.index == index and not result.has_moves()
+  claim result.unmoved.index == index and not result.has_moves()
 
-  recorded = Week(index)
-  Revision { recorded, redrawn: recorded }
+  unmoved = Week(index)
+  Revision { unmoved, redrawn: unmoved }
 }
 
 pub fn Revision.has_moves(self) -> Bool { not @redrawn.moves.is_empty() }
@@ -27,10 +27,10 @@ pub fn Revision.has_moves(self) -> Bool { not @redrawn.moves.is_empty() }
 // An errand can move to this hour or any before it.
 pub fn Revision.latest_move(self, errand: Errand) -> Hour? {
   claim every hour: Hour {
-    @recorded.allows_move(errand, hour) == (result is some(latest) and hour <= latest)
+    @unmoved.allows_move(errand, hour) == (result is some(latest) and hour <= latest)
   }
 
-  (roof, was) = (@recorded.roof(:brandl), @recorded_hour(errand))
+  (roof, was) = (@unmoved.roof(:brandl), @recorded_hour(errand))
   if was > roof.reach() { return none }
   if was < roof.reach() { return was - 1 }
   shortfall = roof.shortfall(was)
@@ -42,13 +42,13 @@ pub fn Revision.latest_move(self, errand: Errand) -> Hour? {
 }
 
 pub fn Revision.can_move(self, errand: Errand) -> Bool {
-  claim result == @recorded.allows_move(errand, 0)
-  claim if @recorded.roof(:brandl).notes_at(@recorded_hour(errand)) > 0 { result }
+  claim result == @unmoved.allows_move(errand, 0)
+  claim if @unmoved.roof(:brandl).notes_at(@recorded_hour(errand)) > 0 { result }
 
   @latest_move(errand) is not none
 }
 
-pub fn Revision.recorded_hour(self, errand: Errand) -> Hour { errand.hour_in(@recorded.index) }
+pub fn Revision.recorded_hour(self, errand: Errand) -> Hour { errand.hour_in(@unmoved.index) }
 
 pub fn Revision.hour(self, errand: Errand) -> Hour {
   @redrawn.moves.get(errand) else @recorded_hour(errand)
@@ -74,7 +74,7 @@ pub spec fn Revision.is_after_move(self, before: Revision, errand: Errand, wante
 }
 
 pub fn Revision.move(edit self, errand: Errand, wanted: Int) {
-  claim identical(@recorded, old @recorded)
+  claim identical(@unmoved, old @unmoved)
   claim @is_after_move(old self, errand, wanted)
 
   latest = @latest_move(errand) else return
@@ -84,7 +84,7 @@ pub fn Revision.move(edit self, errand: Errand, wanted: Int) {
   var moves = copy @redrawn.moves
   if hour == was { _ = moves.swap_remove(errand) } else { moves[errand] = hour }
 
-  @redrawn = Week(@recorded.index, moves: moves)
+  @redrawn = Week(@unmoved.index, moves: moves)
 }
 
 // In bread, what no longer spoils. In banknotes, how much less the moved errands cost.
@@ -92,7 +92,7 @@ pub fn Revision.saving(self, unit: Unit) -> Int {
   claim result >= 0
 
   // Every slice that's said to be saved is on the table or in the purse.
-  spec was = @recorded.roof(:brandl).friday.bread
+  spec was = @unmoved.roof(:brandl).friday.bread
   spec now = @redrawn.roof(:brandl).friday.bread
   claim if unit == :bread { result == (now.spent + now.saved) - (was.spent + was.saved) }
   claim if unit == :banknotes {
@@ -101,18 +101,18 @@ pub fn Revision.saving(self, unit: Unit) -> Int {
 
   proof no_roof_is_worse(self, :brandl)
   match unit {
-    :bread => spoiled(@recorded) - spoiled(@redrawn)
+    :bread => spoiled(@unmoved) - spoiled(@redrawn)
     :banknotes => @redrawn.moves.keys().sum(errand => @notes_saved_on(errand))
   }
 }
 
-// It compares whole purchases, even if the recorded week could only pay for a part.
+// It compares whole purchases, even if the unmoved week could only pay for a part.
 fn Revision.notes_saved_on(self, errand: Errand) -> Int {
   claim result == @discount(errand) and result >= 0
 
-  proof week.errand_is_found(@recorded, errand)
+  proof week.errand_is_found(@unmoved, errand)
   proof week.errand_is_found(@redrawn, errand)
-  notch_of(errand, @recorded).cost() - notch_of(errand, @redrawn).cost()
+  notch_of(errand, @unmoved).cost() - notch_of(errand, @redrawn).cost()
 }
 
 fn notch_of(errand: Errand, week: Week) -> Notch {
@@ -121,7 +121,7 @@ fn notch_of(errand: Errand, week: Week) -> Notch {
 
 // What an errand's loaves rose by, between its new hour and its recorded one.
 spec fn Revision.discount(self, errand: Errand) -> Int {
-  prices = @recorded.roof(:brandl).prices
+  prices = @unmoved.roof(:brandl).prices
   errand.loaves * (prices.at(@recorded_hour(errand)) - prices.at(@hour(errand)))
 }
 
@@ -129,40 +129,40 @@ fn spoiled(week: Week) -> Int { week.roof(:brandl).friday.bread.spoiled }
 
 pub fn Revision.hours_gained(self) -> Int {
   claim result >= 0
-  claim @recorded.roof(:brandl).reach() + result == @redrawn.roof(:brandl).reach()
+  claim @unmoved.roof(:brandl).reach() + result == @redrawn.roof(:brandl).reach()
 
   proof no_roof_is_worse(self, :brandl)
-  @redrawn.roof(:brandl).reach() - @recorded.roof(:brandl).reach()
+  @redrawn.roof(:brandl).reach() - @unmoved.roof(:brandl).reach()
 }
 
 // Buying earlier never hurts. These three hold of any week that the page can show.
 pub proof fn no_roof_is_worse(revision: Revision, household: Household) {
-  spec was = revision.recorded.roof(household)
+  spec was = revision.unmoved.roof(household)
   spec now = revision.redrawn.roof(household)
   claim now.reach() >= was.reach()
   claim now.friday.notes.saved >= was.friday.notes.saved
   claim now.friday.bread.spent >= was.friday.bread.spent
   claim now.friday.bread.spoiled <= was.friday.bread.spoiled
 
-  week.roofs_compare(revision.redrawn, revision.recorded, household)
+  week.roofs_compare(revision.redrawn, revision.unmoved, household)
 }
 
 pub proof fn no_gift_shrinks(revision: Revision, favor: Favor) {
-  claim if revision.recorded.awning(favor) is some(was) {
+  claim if revision.unmoved.awning(favor) is some(was) {
     revision.redrawn.awning(favor) is some(now)
       and now.notch.depth(:bread) >= was.notch.depth(:bread)
   }
 
-  week.gifts_compare(revision.redrawn, revision.recorded, favor)
+  week.gifts_compare(revision.redrawn, revision.unmoved, favor)
 }
 
 pub proof fn nobody_gets_wetter(revision: Revision, household: Household, hour: Hour) {
   require hour < hours_per_week
-  claim if revision.redrawn.is_wet(household, hour) { revision.recorded.is_wet(household, hour) }
+  claim if revision.redrawn.is_wet(household, hour) { revision.unmoved.is_wet(household, hour) }
 
   no_roof_is_worse(revision, household)
   prove every favor: Favor {
-    if revision.recorded.shelters(favor, household, hour) {
+    if revision.unmoved.shelters(favor, household, hour) {
       revision.redrawn.shelters(favor, household, hour)
     }
   } by {

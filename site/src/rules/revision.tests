@@ -32,7 +32,7 @@ test "what was paid in full can be moved, and in ten weeks so can what ends the 
   index = each(0..52)
   revision = Revision(index)
   for errand in Errand.all {
-    notch = notch_of(errand, revision.recorded)
+    notch = notch_of(errand, revision.unmoved)
     is_freed = notch.depth(:banknotes) > 0 and ten_weeks.has(calendar.date_text(index))
     expect revision.can_move(errand) == (notch.is_paid_in_full() or is_freed)
   }
@@ -59,12 +59,12 @@ test "no moves make the week worse, or touch a gift" (
   expect revision.saving(:bread) >= 0 and revision.saving(:banknotes) >= 0
   expect revision.hours_gained() >= 0
   for errand in Errand.all {
-    if revision.redrawn.moves.has(errand) or notch_of(errand, revision.recorded).is_paid_in_full() {
+    if revision.redrawn.moves.has(errand) or notch_of(errand, revision.unmoved).is_paid_in_full() {
       expect notch_of(errand, revision.redrawn).is_paid_in_full()
     }
   }
 
-  expect gifts(revision.redrawn) == gifts(revision.recorded)
+  expect gifts(revision.redrawn) == gifts(revision.unmoved)
 }
 
 fn gifts(week: Week) -> List<Int> { week.awnings().map(awning => awning.notch.depth(:bread)) }
@@ -73,7 +73,7 @@ test "every week matches the plain book, as recorded and with all on payday" {
   index = each(0..52)
   var revision = Revision(index)
   for errand in Errand.all { revision.move(errand, 0) }
-  expect_match(revision.recorded, PlainWeek(index))
+  expect_match(revision.unmoved, PlainWeek(index))
   expect_match(revision.redrawn, plain_book.all_on_payday(index))
 }
 
@@ -112,7 +112,7 @@ fn expect_match(week: Week, plain: PlainWeek) {
 
 test "single steps visit each of an errand's hours once, out to payday and back" {
   var revision = Revision(each(0..52))
-  reach = revision.recorded.roof(:brandl).reach()
+  reach = revision.unmoved.roof(:brandl).reach()
   errand = Errand.all.filter(it => revision.recorded_hour(it) <= reach).last() else panic("none")
   count = revision.latest_move(errand).map(latest => latest + 1) else 0
   hours = List.filled_by(count, hour => hour) + [Int(revision.recorded_hour(errand))]

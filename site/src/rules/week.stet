@@ -194,18 +194,18 @@ spec fn Week.moves_only(self, errand: Errand) -> Bool {
 // roof last longer.
 pub proof fn last_errand_moves_if_it_helps(
   alone: Week,
-  recorded: Week,
+  unmoved: Week,
   errand: Errand,
   hour: Hour,
 ) {
-  require alone.index == recorded.index and recorded.moves.is_empty()
+  require alone.index == unmoved.index and unmoved.moves.is_empty()
   require alone.moves_only(errand) and alone.moves.get(errand) == hour
-  require hour < errand.hour_in(recorded.index)
-  require errand.hour_in(recorded.index) == recorded.roof(:brandl).reach()
-  claim recorded.allows_move(errand, hour)
-    == (alone.roof(:brandl).reach() > recorded.roof(:brandl).reach())
+  require hour < errand.hour_in(unmoved.index)
+  require errand.hour_in(unmoved.index) == unmoved.roof(:brandl).reach()
+  claim unmoved.allows_move(errand, hour)
+    == (alone.roof(:brandl).reach() > unmoved.roof(:brandl).reach())
 
-  end_is_passed(alone, recorded, errand, hour)
+  end_is_passed(alone, unmoved, errand, hour)
 }
 
 // The awning that a favor became, unless it wasn't done or its giver had nothing left.

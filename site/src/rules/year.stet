@@ -14,7 +14,7 @@ part proofs/year
 pub type Year { pub readonly revisions: List<Revision> }
   // It has every week, once and in order.
   claim @revisions.size == weeks_per_year
-  claim every index, revision in @revisions { revision.recorded.index == index }
+  claim every index, revision in @revisions { revision.unmoved.index == index }
 
 pub fn Year.new() -> Year {
   claim every revision in result.revisions { not revision.has_moves() }

@@ -144,9 +144,9 @@ fn of_errand(revision: Revision, errand: Errand) -> Story? {
   }
 }
 
-// How far the errand that ends the recorded roof can move, whatever has been moved since.
+// How far the errand that ends the unmoved roof can move, whatever has been moved since.
 fn limit_text(revision: Revision, errand: Errand) -> Text {
-  if revision.recorded_hour(errand) != revision.recorded.roof(:brandl).reach() { return "" }
+  if revision.recorded_hour(errand) != revision.unmoved.roof(:brandl).reach() { return "" }
   match revision.latest_move(errand) {
     some(latest) =>
       " To make the roof last longer than it did, go by {hour_text(latest)} at the latest."

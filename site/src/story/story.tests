@@ -5,7 +5,7 @@ import ../rules/revision { Revision }
 
 test "everything that's drawn has a story, in letters that the alphabet has" {
   revision = Revision(each(0..52))
-  week = revision.recorded
+  week = revision.unmoved
   expect can_write(of_week(week, :bread).note)
   for spot in every_spot() {
     if spot is :favor(favor) and week.awning(favor) is none { continue }
@@ -98,7 +98,7 @@ test "a note that tells of giving names a gift that's charted in its week" {
   var uncharted = List<Text>()
   for index in 0..52 {
     (revision, gifts) = (Revision(index), PlainWeek(index).gifts)
-    var stories: List<Story> = [of_week(revision.recorded, :bread)]
+    var stories: List<Story> = [of_week(revision.unmoved, :bread)]
     for spot in every_spot().filter(it => it is not :favor(_)) {
       for day in 0..=7 {
         stories.push(

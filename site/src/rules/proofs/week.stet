@@ -62,33 +62,33 @@ pub proof fn listed_is_found(week: Week, household: Household, purchase: Purchas
 }
 
 // The same week, with some of the moves that it allows.
-pub spec fn is_redrawn_from(redrawn: Week, recorded: Week) -> Bool {
-  redrawn.index == recorded.index
-    and recorded.moves.is_empty()
-    and every errand, hour in redrawn.moves { recorded.allows_move(errand, hour) }
+pub spec fn is_redrawn_from(redrawn: Week, unmoved: Week) -> Bool {
+  redrawn.index == unmoved.index
+    and unmoved.moves.is_empty()
+    and every errand, hour in redrawn.moves { unmoved.allows_move(errand, hour) }
 }
 
 // The same week with some errands run earlier, whether or not it allows that.
-spec fn is_sooner(redrawn: Week, recorded: Week) -> Bool {
-  redrawn.index == recorded.index
-    and recorded.moves.is_empty()
-    and every errand, hour in redrawn.moves { hour < errand.hour_in(recorded.index) }
+spec fn is_sooner(redrawn: Week, unmoved: Week) -> Bool {
+  redrawn.index == unmoved.index
+    and unmoved.moves.is_empty()
+    and every errand, hour in redrawn.moves { hour < errand.hour_in(unmoved.index) }
 }
 
 spec fn are_moves_before(week: Week, end: Int) -> Bool {
   every errand, _ in week.moves { errand.hour_in(week.index) < end }
 }
 
-proof fn lists_compare(redrawn: Week, recorded: Week, household: Household, end: Int) {
-  require is_sooner(redrawn, recorded)
+proof fn lists_compare(redrawn: Week, unmoved: Week, household: Household, end: Int) {
+  require is_sooner(redrawn, unmoved)
   require household != :brandl or are_moves_before(redrawn, end)
 
   spec sooner = purchases_of(household, redrawn.index, redrawn.moves)
-  spec later = purchases_of(household, recorded.index, recorded.moves)
+  spec later = purchases_of(household, unmoved.index, unmoved.moves)
   claim roof.is_hurried(sooner, later, end)
   claim later.all_distinct(purchase => purchase)
 
-  prove is_whole_list(later, household, recorded.index, recorded.moves)
+  prove is_whole_list(later, household, unmoved.index, unmoved.moves)
 }
 
 proof fn errand_has_its_place(week: Week, errand: Errand) {
@@ -97,90 +97,90 @@ proof fn errand_has_its_place(week: Week, errand: Errand) {
   claim purchases[Int(errand)].hour == (week.moves.get(errand) else errand.hour_in(week.index))
 }
 
-proof fn others_stay(redrawn: Week, recorded: Week, errand: Errand) {
-  require is_sooner(redrawn, recorded)
+proof fn others_stay(redrawn: Week, unmoved: Week, errand: Errand) {
+  require is_sooner(redrawn, unmoved)
 
   spec sooner = purchases_of(:brandl, redrawn.index, redrawn.moves)
-  spec later = purchases_of(:brandl, recorded.index, recorded.moves)
+  spec later = purchases_of(:brandl, unmoved.index, unmoved.moves)
   claim if redrawn.moves_only(errand) { roof.moves_only(sooner, later, Int(errand)) }
 }
 
-proof fn move_cuts_due(redrawn: Week, recorded: Week, errand: Errand, hour: Hour, end: Hour) {
-  require is_sooner(redrawn, recorded) and redrawn.moves.get(errand) == hour
-  require errand.hour_in(recorded.index) == end and are_moves_before(redrawn, end + 1)
+proof fn move_cuts_due(redrawn: Week, unmoved: Week, errand: Errand, hour: Hour, end: Hour) {
+  require is_sooner(redrawn, unmoved) and redrawn.moves.get(errand) == hour
+  require errand.hour_in(unmoved.index) == end and are_moves_before(redrawn, end + 1)
 
-  spec was = recorded.roof(:brandl)
+  spec was = unmoved.roof(:brandl)
   spec saving = errand.loaves * (was.prices.at(end) - was.prices.at(hour))
   spec fall = was.due_at(end) - redrawn.roof(:brandl).due_at(end)
   claim fall >= saving
   claim if redrawn.moves_only(errand) { fall == saving }
 
-  lists_compare(redrawn, recorded, :brandl, end + 1)
+  lists_compare(redrawn, unmoved, :brandl, end + 1)
   errand_has_its_place(redrawn, errand)
-  errand_has_its_place(recorded, errand)
-  others_stay(redrawn, recorded, errand)
+  errand_has_its_place(unmoved, errand)
+  others_stay(redrawn, unmoved, errand)
   roof.due_falls(
     redrawn.roof(:brandl),
-    recorded.roof(:brandl),
+    unmoved.roof(:brandl),
     purchases_of(:brandl, redrawn.index, redrawn.moves),
-    purchases_of(:brandl, recorded.index, recorded.moves),
+    purchases_of(:brandl, unmoved.index, unmoved.moves),
     end,
     Int(errand),
   )
 }
 
 // An allowed move carries the roof past the errand that ended it, whatever else is moved.
-proof fn end_is_passed(redrawn: Week, recorded: Week, errand: Errand, hour: Hour) {
-  require is_sooner(redrawn, recorded) and redrawn.moves.get(errand) == hour
-  require errand.hour_in(recorded.index) == recorded.roof(:brandl).reach()
-  require are_moves_before(redrawn, recorded.roof(:brandl).reach() + 1)
+proof fn end_is_passed(redrawn: Week, unmoved: Week, errand: Errand, hour: Hour) {
+  require is_sooner(redrawn, unmoved) and redrawn.moves.get(errand) == hour
+  require errand.hour_in(unmoved.index) == unmoved.roof(:brandl).reach()
+  require are_moves_before(redrawn, unmoved.roof(:brandl).reach() + 1)
 
-  spec end = recorded.roof(:brandl).reach()
-  claim if recorded.allows_move(errand, hour) { redrawn.roof(:brandl).reach() > end }
+  spec end = unmoved.roof(:brandl).reach()
+  claim if unmoved.allows_move(errand, hour) { redrawn.roof(:brandl).reach() > end }
   claim if redrawn.moves_only(errand) and redrawn.roof(:brandl).reach() > end {
-    recorded.allows_move(errand, hour)
+    unmoved.allows_move(errand, hour)
   }
 
-  move_cuts_due(redrawn, recorded, errand, hour, end)
+  move_cuts_due(redrawn, unmoved, errand, hour, end)
 }
 
-proof fn moves_are_outlasted(redrawn: Week, recorded: Week) {
-  require is_redrawn_from(redrawn, recorded)
+proof fn moves_are_outlasted(redrawn: Week, unmoved: Week) {
+  require is_redrawn_from(redrawn, unmoved)
 
-  spec end = max(recorded.roof(:brandl).reach(), redrawn.roof(:brandl).reach())
+  spec end = max(unmoved.roof(:brandl).reach(), redrawn.roof(:brandl).reach())
   claim are_moves_before(redrawn, end)
 
   prove every errand, hour in redrawn.moves { errand.hour_in(redrawn.index) < end } by {
-    if errand.hour_in(recorded.index) == recorded.roof(:brandl).reach() {
-      end_is_passed(redrawn, recorded, errand, hour)
+    if errand.hour_in(unmoved.index) == unmoved.roof(:brandl).reach() {
+      end_is_passed(redrawn, unmoved, errand, hour)
     }
   }
 }
 
-pub proof fn roofs_compare(redrawn: Week, recorded: Week, household: Household) {
-  require is_redrawn_from(redrawn, recorded)
-  claim redrawn.roof(household).is_no_worse_than(recorded.roof(household))
+pub proof fn roofs_compare(redrawn: Week, unmoved: Week, household: Household) {
+  require is_redrawn_from(redrawn, unmoved)
+  claim redrawn.roof(household).is_no_worse_than(unmoved.roof(household))
 
-  end = max(recorded.roof(household).reach(), redrawn.roof(household).reach())
-  moves_are_outlasted(redrawn, recorded)
-  lists_compare(redrawn, recorded, household, end)
+  end = max(unmoved.roof(household).reach(), redrawn.roof(household).reach())
+  moves_are_outlasted(redrawn, unmoved)
+  lists_compare(redrawn, unmoved, household, end)
   roof.hurrying_never_hurts(
     redrawn.roof(household),
-    recorded.roof(household),
+    unmoved.roof(household),
     purchases_of(household, redrawn.index, redrawn.moves),
-    purchases_of(household, recorded.index, recorded.moves),
+    purchases_of(household, unmoved.index, unmoved.moves),
   )
 }
 
-pub proof fn gifts_compare(redrawn: Week, recorded: Week, favor: Favor) {
-  require is_redrawn_from(redrawn, recorded)
-  claim if recorded.awning(favor) is some(was) {
+pub proof fn gifts_compare(redrawn: Week, unmoved: Week, favor: Favor) {
+  require is_redrawn_from(redrawn, unmoved)
+  claim if unmoved.awning(favor) is some(was) {
     redrawn.awning(favor) is some(now) and now.notch.depth(:bread) >= was.notch.depth(:bread)
   }
 
-  was = recorded.awning(favor) else return
-  (old_roof, new_roof) = (recorded.roof(favor.giver), redrawn.roof(favor.giver))
-  roofs_compare(redrawn, recorded, favor.giver)
+  was = unmoved.awning(favor) else return
+  (old_roof, new_roof) = (unmoved.roof(favor.giver), redrawn.roof(favor.giver))
+  roofs_compare(redrawn, unmoved, favor.giver)
   if favor.bought < new_roof.reach() {
     listed_is_found(redrawn, favor.giver, was.notch.purchase)
     notch = new_roof.notch_for(:favor(favor)) else return
