@@ -13,7 +13,7 @@ pub fn every_spot() -> List<Spot> {
   fixed
     + Person.all.map(it => Spot.person(it))
     + Errand.all.map(it => Spot.errand(it))
-    + Favor.all.map(it => Spot.favor(it))
+    + Favor.all.map(it => Spot.gift(:recorded(it)))
     + Household.all.map(it => Spot.neighbor(it))
 }
 

@@ -9,7 +9,7 @@ pub view LargeAwning(awning: Awning, frame: Frame) {
   live width = frame.x(awning.until()) - frame.x(awning.from())
 
   <g
-    id="awning-{awning.favor.name}"
+    id="awning-{awning.gift.name()}"
     class="awning"
     transform="translate({point(frame.x(awning.from()), frame.awning_top())})"
   >
@@ -18,7 +18,7 @@ pub view LargeAwning(awning: Awning, frame: Frame) {
     <path class="stripes" d={stripes(@width)}/>
     // A pencil goes over its lines twice, and overshoots the corners.
     <path class="fine" d="M-2 1.5L{@width + 2.0} -1.5M-4 {drop - 1.0}L{@width + 4.0} {drop + 0.8}"/>
-    <Label text={awning.favor.name} x={@width / 2.0} y={drop + 20.0}/>
+    <Label text={awning.gift.name()} x={@width / 2.0} y={drop + 20.0}/>
   </g>
 }
 

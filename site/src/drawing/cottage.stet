@@ -15,8 +15,8 @@ pub view Cottage(week: Week, household: Household, frame: Frame, has_open_sky: B
   live rain_step = (3.0 / frame.hour_width()).ceil().to_int_clamped(1, 24)
   live rainfall =
     rain.indoors(frame, week.covers(household), frame.eaves - frame.pitch * 2.0, step: @rain_step)
-  live gifts = week.awnings().filter(it => it.favor.giver == household)
-  live pieces = @gifts.map(it => (it.favor, @section.strip(it.notch, hours: gift_hours)))
+  live gifts = week.awnings().filter(it => it.gift.giver() == household)
+  live pieces = @gifts.map(it => (it.gift, @section.strip(it.notch, hours: gift_hours)))
   live saved = @section.saved()
   live is_tower = desk.is_swollen and not has_open_sky
 
@@ -26,13 +26,13 @@ pub view Cottage(week: Week, household: Household, frame: Frame, has_open_sky: B
   <path class="drizzle" d={@rainfall}/>
   <path class="spoiled untouchable" d={@section.spoiled()}/>
   <path class="saved untouchable" class.paper={@is_tower} d={@saved}/>
-  for (favor, piece) in @pieces key favor {
-    <path class="gift untouchable piece-{favor.name}" d={piece}/>
+  for (gift, piece) in @pieces key gift {
+    <path class="gift untouchable piece-{gift.name()}" d={piece}/>
   }
   if @is_tower {
     <Haze outline={@saved + @pieces.map(it => it.1).join("")} frame={frame}/>
   }
-  for awning in week.awnings_over(household) key awning.favor {
+  for awning in week.awnings_over(household) key awning.gift {
     <path
       class="shelter"
       d="M{point(frame.x(awning.from()), frame.awning_top())}L{point(frame.x(awning.until()), frame.awning_top())}"

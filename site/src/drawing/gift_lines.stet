@@ -1,7 +1,7 @@
 // The lines that are drawn for gifts, in a week or in the street.
 import ../desk
 import ../pointer { Hotspot }
-import ../town/favors { Favor }
+import ../rules/gift { Gift }
 import ./frame { point }
 
 // The narrower strokes lie over all of the wider ones, so that of two lines the nearer answers.
@@ -33,14 +33,14 @@ pub view Casing(path: Str, width: F64) {
 }
 
 // All of one favor's lines, as a path.
-pub data Route { key favor: Favor, path: Text }
+pub data Route { key gift: Gift, path: Text }
 
 // A line is too thin to hit, so the pointer lands on these unseen strokes. Draw them before
 // anything else that has a story, which then keeps it where a line passes over.
 pub view Catches(routes: [Route]) {
   for width in catch_widths {
     for route in routes {
-      <Hotspot target={:favor(route.favor)}>
+      <Hotspot target={:gift(route.gift)}>
         <path d={route.path} stroke="transparent" stroke-width={width}/>
       </Hotspot>
     }

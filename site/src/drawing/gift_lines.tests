@@ -79,7 +79,7 @@ fn expect_stories(tab: BrowserTab, drawing: Str, lines: [Traced], is_open: fn(Po
 
 fn street_lines(tab: BrowserTab) -> List<Traced> {
   Favor.all.flat_map(favor => {
-    if not favor.involves(:brandl) {
+    if not Gift.recorded(favor).involves(:brandl) {
       arch: List<Traced> = [trace_curve(tab, favor, "#bond-{favor.name} [stroke-linecap]")]
       return arch
     }
@@ -110,7 +110,7 @@ test "where a line reaches a house or a cottage, that keeps its story and its cl
   tab = open_tab("/")
   tab.click("Pull back")
   wait(1s)
-  for line in street_lines(tab).filter(it => it.favor.involves(:brandl)) {
+  for line in street_lines(tab).filter(it => Gift.recorded(it.favor).involves(:brandl)) {
     for (who, at) in [
       (line.favor.giver, line.points[0]),
       (line.favor.receiver, line.points[1000]),

@@ -1,8 +1,8 @@
 // The neighbors' roofs in the same week, with a line for each gift.
 import ../desk
 import ../pointer { Hotspot }
+import ../rules/gift { Gift }
 import ../rules/week { Awning, Week }
-import ../town/favors { Favor }
 import ../town/households { Household, neighbors }
 import ./cottage { Cottage }
 import ./frame { Frame, point }
@@ -44,35 +44,35 @@ view Nameplate(household: Household, frame: Frame) {
   <text class="centered trade" x={frame.middle()} y={frame.floor + 30.0}>{household.trade}</text>
 }
 
-fn is_lit(favor: Favor) -> Bool {
+fn is_lit(gift: Gift) -> Bool {
   match pointer.spot {
-    some(:favor(pointed)) => pointed == favor
-    some(:neighbor(who)) => favor.involves(who)
+    some(:gift(pointed)) => pointed == gift
+    some(:neighbor(who)) => gift.involves(who)
     else => false
   }
 }
 
 pub fn routes(week: Week, house: Frame) -> List<Route> {
-  week.awnings().map(awning => Route { favor: awning.favor, path: curve_of(awning, house) })
+  week.awnings().map(awning => Route { gift: awning.gift, path: curve_of(awning, house) })
 }
 
 pub view Gifts(house: Frame) {
-  for awning in desk.week.awnings() key awning.favor {
+  for awning in desk.week.awnings() key awning.gift {
     curve = curve_of(awning, house)
     <g
-      id="gift-{awning.favor.name}"
+      id="gift-{awning.gift.name()}"
       class="gift-line"
       class.bold={desk.is_swollen}
-      class.lit={is_lit(awning.favor)}
+      class.lit={is_lit(awning.gift)}
     >
-      <Casing path={curve} width={if is_lit(awning.favor) { 2.2 } else { 1.0 }}/>
-      if awning.favor.involves(:brandl) {
+      <Casing path={curve} width={if is_lit(awning.gift) { 2.2 } else { 1.0 }}/>
+      if awning.gift.involves(:brandl) {
         <Thread ends={ends_of(awning, house)}/>
       } else {
         // The keyboard finds the Brandls' gifts in their house, and these on their lines.
         <Hotspot
-          target={:favor(awning.favor)}
-          label="From {awning.favor.giver.title} to {awning.favor.receiver.title}"
+          target={:gift(awning.gift)}
+          label="From {awning.gift.giver().title} to {awning.gift.receiver().title}"
         >
           <path class="between untouchable" d={curve}/>
         </Hotspot>
@@ -83,22 +83,22 @@ pub view Gifts(house: Frame) {
 
 // A line meets the Brandls' house at its floor, below the hour of the notch or the awning.
 fn ends_of(awning: Awning, house: Frame) -> Ends {
-  favor = awning.favor
+  gift = awning.gift
   landing = awning.middle()
 
-  if favor.giver == :brandl {
-    to = frame_for(favor.receiver, house)
-    Ends { from: (house.x(favor.bought), house.floor), to: (to.x(landing), to.awning_top() - 4.0) }
+  if gift.giver() == :brandl {
+    to = frame_for(gift.receiver(), house)
+    Ends { from: (house.x(gift.bought()), house.floor), to: (to.x(landing), to.awning_top() - 4.0) }
   } else {
-    from = frame_for(favor.giver, house)
+    from = frame_for(gift.giver(), house)
     (x, y) = (
-      from.x(favor.bought),
-      from.rafter(favor.bought) - F64(awning.notch.before.bread.saved) * from.slice_thickness,
+      from.x(gift.bought()),
+      from.rafter(gift.bought()) - F64(awning.notch.before.bread.saved) * from.slice_thickness,
     )
-    if favor.receiver == :brandl {
+    if gift.receiver() == :brandl {
       Ends { from: (x, y), to: (house.x(landing), house.floor + 3.0) }
     } else {
-      to = frame_for(favor.receiver, house)
+      to = frame_for(gift.receiver(), house)
       Ends { from: (x, y), to: (to.x(landing), to.awning_top()) }
     }
   }
@@ -106,7 +106,7 @@ fn ends_of(awning: Awning, house: Frame) -> Ends {
 
 fn curve_of(awning: Awning, house: Frame) -> Text {
   ends = ends_of(awning, house)
-  if awning.favor.involves(:brandl) { return ends.curve() }
+  if awning.gift.involves(:brandl) { return ends.curve() }
 
   // A gift between neighbors hops from one cottage over to the other.
   Ends { from: (x, y), to } = ends

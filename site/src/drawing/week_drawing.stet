@@ -58,8 +58,8 @@ pub view WeekDrawing() {
     <neighbors.Gifts house={house}/>
     <Lamplight frame={house}/>
     <Rain frame={house} covers={desk.week.covers(:brandl)}/>
-    for awning in desk.week.awnings_over(:brandl) key awning.favor {
-      <Hotspot target={:favor(awning.favor)} label="A gift from {awning.favor.giver.title}">
+    for awning in desk.week.awnings_over(:brandl) key awning.gift {
+      <Hotspot target={:gift(awning.gift)} label="A gift from {awning.gift.giver().title}">
         <LargeAwning awning={awning} frame={house}/>
       </Hotspot>
     }

@@ -223,7 +223,7 @@ test "every gift's line runs from its notch to its awning, in its week and in th
 
   tab.click("Pull back")
   for index, week in weeks {
-    for gift in week.gifts.filter(it => it.favor.involves(:brandl)) {
+    for gift in week.gifts.filter(it => [it.favor.giver, it.favor.receiver].has(:brandl)) {
       favor = gift.favor
       place = weeks[..index + 1].count(it => it.gifts.any(other => other.favor == favor))
       line = "#bond-{favor.name} :nth-child({place} of .line) .thread"

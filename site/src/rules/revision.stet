@@ -1,8 +1,8 @@
 // A week as it happened, beside the same week with some of the Brandls' errands run earlier.
 import ../town/errands { Errand }
-import ../town/favors { Favor }
 import ../town/households { Household }
 import ./calendar { Hour, WeekIndex, hours_per_week }
+import ./gift { Gift }
 import ./roof { Notch }
 import ./tally { Unit }
 import ./week { Week }
@@ -147,13 +147,13 @@ pub proof fn no_roof_is_worse(revision: Revision, household: Household) {
   week.roofs_compare(revision.redrawn, revision.unmoved, household)
 }
 
-pub proof fn no_gift_shrinks(revision: Revision, favor: Favor) {
-  claim if revision.unmoved.awning(favor) is some(was) {
-    revision.redrawn.awning(favor) is some(now)
+pub proof fn no_gift_shrinks(revision: Revision, gift: Gift) {
+  claim if revision.unmoved.awning(gift) is some(was) {
+    revision.redrawn.awning(gift) is some(now)
       and now.notch.depth(:bread) >= was.notch.depth(:bread)
   }
 
-  week.gifts_compare(revision.redrawn, revision.unmoved, favor)
+  week.gifts_compare(revision.redrawn, revision.unmoved, gift)
 }
 
 pub proof fn nobody_gets_wetter(revision: Revision, household: Household, hour: Hour) {
@@ -161,11 +161,11 @@ pub proof fn nobody_gets_wetter(revision: Revision, household: Household, hour: 
   claim if revision.redrawn.is_wet(household, hour) { revision.unmoved.is_wet(household, hour) }
 
   no_roof_is_worse(revision, household)
-  prove every favor: Favor {
-    if revision.unmoved.shelters(favor, household, hour) {
-      revision.redrawn.shelters(favor, household, hour)
+  prove every gift: Gift {
+    if revision.unmoved.shelters(gift, household, hour) {
+      revision.redrawn.shelters(gift, household, hour)
     }
   } by {
-    no_gift_shrinks(revision, favor)
+    no_gift_shrinks(revision, gift)
   }
 }

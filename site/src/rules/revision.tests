@@ -101,13 +101,11 @@ fn expect_match(week: Week, plain: PlainWeek) {
     for hour, cover in week.covers(household) { expect (cover is :rain) == wet_hours.has(hour) }
   }
 
-  given = week.awnings().map(it => plain_book.Gift {
-    favor: it.favor,
-    slices: it.notch.depth(:bread),
-    notes: it.notch.depth(:banknotes),
-  })
-
-  expect given == plain.gifts.sorted_by(gift => Int(gift.favor))
+  expect week.awnings()
+      .map(it => (it.gift, Int(it.notch.depth(:bread)), Int(it.notch.depth(:banknotes))))
+    == plain.gifts
+      .sorted_by(it => Int(it.favor))
+      .map(it => (Gift.recorded(it.favor), it.slices, it.notes))
 }
 
 test "single steps visit each of an errand's hours once, out to payday and back" {

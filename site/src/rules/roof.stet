@@ -1,7 +1,7 @@
 // A roof is one household's wage, followed from one payday toward the next.
 import ../town/errands { Errand }
-import ../town/favors { Favor }
 import ./calendar { Hour, hours_per_week }
+import ./gift { Gift }
 import ./prices { Prices }
 import ./purse { Purse, slices_per_loaf }
 import ./tally { Amount, Unit }
@@ -10,7 +10,7 @@ part proofs/hurrying
 part proofs/roof
 
 // Only the Brandls' shopping is itemized. A neighbor's is a day's housekeeping at a time.
-pub type Purpose = errand(Errand) | favor(Favor) | housekeeping
+pub type Purpose = errand(Errand) | gift(Gift) | housekeeping
 
 pub data Purchase { purpose: Purpose, hour: Hour, loaves: Amount }
 

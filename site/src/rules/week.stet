@@ -4,6 +4,7 @@ import ../town/favors { Favor }
 import ../town/households { Household }
 import ../town/records
 import ./calendar { Hour, WeekIndex, hours_per_week }
+import ./gift { Gift }
 import ./prices { Prices }
 import ./purse { slices_per_loaf }
 import ./roof { Notch, Purchase, Roof, bought }
@@ -17,17 +18,20 @@ const hours_per_loaf = 4
 const housekeeping_hours: List<Hour> = [6, 45, 69, 93, 117, 141, 153]
 
 // An awning has no size of its own. It's the very piece that was cut from the giver's roof.
-pub type Awning { pub readonly favor: Favor, pub readonly notch: Notch }
-  claim @notch.purchase
-    == Purchase { purpose: :favor(@favor), hour: @favor.bought, loaves: @favor.loaves }
+pub type Awning { pub readonly gift: Gift, brought: Hour, pub readonly notch: Notch }
+  claim @notch.purchase.purpose == :gift(@gift)
+  claim @notch.purchase.hour == @gift.bought() <= @brought
+  claim if @gift is :recorded(favor) {
+    @notch.purchase.loaves == favor.loaves and @brought == favor.brought
+  }
 
 // From the hour that it's brought, it lasts for as many whole hours as its bread pays for, at four
 // hours for every ten slices.
 pub spec fn Awning.is_up_at(self, hour: Int) -> Bool {
-  @favor.brought <= hour and (hour + 1 - @favor.brought) * 10 <= @notch.depth(:bread) * 4
+  @brought <= hour and (hour + 1 - @brought) * 10 <= @notch.depth(:bread) * 4
 }
 
-pub fn Awning.from(self) -> Hour { @favor.brought }
+pub fn Awning.from(self) -> Hour { @brought }
 
 pub fn Awning.until(self) -> Hour {
   claim every hour in 0..hours_per_week { (@from() <= hour < result) == @is_up_at(hour) }
@@ -38,7 +42,7 @@ pub fn Awning.until(self) -> Hour {
 pub fn Awning.middle(self) -> Hour { (@from() + @until()) / 2 }
 
 // What's over a household's table.
-pub type Cover = roof | awning(Favor) | rain
+pub type Cover = roof | awning(Gift) | rain
 
 // A new hour for any of the Brandls' errands that's run earlier than it was.
 pub type Moves = Map<Errand, Hour>
@@ -94,7 +98,7 @@ pub spec fn is_listed(
     :errand(errand) => household == :brandl
       and purchase.hour == (moves.get(errand) else errand.hour_in(week))
       and purchase.loaves == errand.loaves
-    :favor(favor) => household == favor.giver
+    :gift(:recorded(favor)) => household == favor.giver
       and records.is_done_in(favor, week)
       and purchase.hour == favor.bought
       and purchase.loaves == favor.loaves
@@ -137,7 +141,7 @@ fn shopping(household: Household, week: WeekIndex, moves: Moves) -> List<Purchas
   claim result.all_distinct(purchase => purchase)
   claim every purchase: Purchase {
     result.has(purchase)
-      == (purchase.purpose is not :favor(_) and is_listed(purchase, household, week, moves))
+      == (purchase.purpose is not :gift(_) and is_listed(purchase, household, week, moves))
   }
 
   if household == :brandl {
@@ -160,7 +164,11 @@ fn favors_from(giver: Household, week: WeekIndex) -> List<Purchase> {
 
   Favor.all
     .filter(favor => favor.giver == giver and records.is_done_in(favor, week))
-    .map(favor => Purchase { purpose: :favor(favor), hour: favor.bought, loaves: favor.loaves })
+    .map(favor => Purchase {
+      purpose: :gift(:recorded(favor)),
+      hour: favor.bought,
+      loaves: favor.loaves,
+    })
 }
 
 pub fn Week.roof(self, household: Household) -> read Roof {
@@ -192,12 +200,7 @@ spec fn Week.moves_only(self, errand: Errand) -> Bool {
 
 // The errand that ends the roof can move to just those hours at which, moved alone, it makes the
 // roof last longer.
-pub proof fn last_errand_moves_if_it_helps(
-  alone: Week,
-  unmoved: Week,
-  errand: Errand,
-  hour: Hour,
-) {
+pub proof fn last_errand_moves_if_it_helps(alone: Week, unmoved: Week, errand: Errand, hour: Hour) {
   require alone.index == unmoved.index and unmoved.moves.is_empty()
   require alone.moves_only(errand) and alone.moves.get(errand) == hour
   require hour < errand.hour_in(unmoved.index)
@@ -208,77 +211,83 @@ pub proof fn last_errand_moves_if_it_helps(
   end_is_passed(alone, unmoved, errand, hour)
 }
 
-// The awning that a favor became, unless it wasn't done or its giver had nothing left.
-pub fn Week.awning(self, favor: Favor) -> Awning? {
+fn Week.hour_brought(self, gift: Gift) -> Hour? {
+  match gift {
+    :recorded(favor) => favor.brought
+  }
+}
+
+// The awning that a gift became, unless it wasn't made or its giver had nothing left.
+pub fn Week.awning(self, gift: Gift) -> Awning? {
   // Every gift is a notch in the roof of a household other than the one that it shelters.
   claim if result is some(awning) {
-    awning.favor == favor
-      and favor.giver != favor.receiver
-      and awning.notch.purchase.purpose == :favor(favor)
-      and @roof(favor.giver).notches.has(awning.notch)
+    awning.gift == gift
+      and gift.giver() != gift.receiver()
+      and awning.notch.purchase.purpose == :gift(gift)
+      and @roof(gift.giver()).notches.has(awning.notch)
   }
 
   // Nobody is sheltered by more than the giver spent.
   claim if result is some(awning) {
-    0 < awning.notch.depth(:bread) <= @roof(favor.giver).friday.bread.spent
+    0 < awning.notch.depth(:bread) <= @roof(gift.giver()).friday.bread.spent
   }
 
   // A gift that was paid for arrives.
-  claim if @roof(favor.giver).notch_for(:favor(favor)) is some(notch) {
+  claim if @roof(gift.giver()).notch_for(:gift(gift)) is some(notch) {
     (result is none) == (notch.depth(:bread) == 0)
   }
 
   // It's the gift in the records, and it comes out of the wage that its giver was paid.
   claim if result is some(awning) {
-    is_listed(awning.notch.purchase, favor.giver, @index, @moves)
-      and awning.notch.before.notes.wage == records.wage(favor.giver, @index)
+    is_listed(awning.notch.purchase, gift.giver(), @index, @moves)
+      and awning.notch.before.notes.wage == records.wage(gift.giver(), @index)
   }
 
-  notch = try @roof(favor.giver).notch_for(:favor(favor))
+  notch = try @roof(gift.giver()).notch_for(:gift(gift))
   if notch.depth(:bread) == 0 { return none }
-  proof notch_is_listed(self, favor.giver, notch)
-  Awning { favor, notch }
+  proof notch_is_listed(self, gift.giver(), notch)
+  Awning { gift, brought: try @hour_brought(gift), notch }
 }
 
-// Whatever any roof loses to a favor is that favor's awning, so no gift goes astray.
-pub proof fn no_gift_is_lost(week: Week, household: Household, notch: Notch, favor: Favor) {
+// Whatever any roof loses to a gift is that gift's awning, so none goes astray.
+pub proof fn no_gift_is_lost(week: Week, household: Household, notch: Notch, gift: Gift) {
   require week.roof(household).notches.has(notch)
-  require notch.purchase.purpose == :favor(favor) and notch.depth(:bread) > 0
-  claim household == favor.giver
-  claim week.awning(favor) is some(awning) and awning.notch == notch
+  require notch.purchase.purpose == :gift(gift) and notch.depth(:bread) > 0
+  claim household == gift.giver()
+  claim week.awning(gift) is some(awning) and awning.notch == notch
 
   notch_is_listed(week, household, notch)
   notch_is_found(week, household, notch)
 }
 
 pub fn Week.awnings(self) -> List<Awning> {
-  claim every awning in result { @awning(awning.favor) == awning }
-  claim every favor: Favor {
-    if @awning(favor) is some(awning) { result.has(awning) }
+  claim every awning in result { @awning(awning.gift) == awning }
+  claim every gift: Gift {
+    if @awning(gift) is some(awning) { result.has(awning) }
   }
 
   // No gift is counted twice.
   claim every later in 0..result.size {
-    every earlier in 0..later { result[earlier].favor != result[later].favor }
+    every earlier in 0..later { result[earlier].gift != result[later].gift }
   }
 
-  Favor.all.filter_map(favor => @awning(favor))
+  Favor.all.filter_map(favor => @awning(:recorded(favor)))
 }
 
 pub fn Week.awnings_over(self, household: Household) -> List<Awning> {
   claim every awning in result {
-    awning.favor.receiver == household and @awning(awning.favor) == awning
+    awning.gift.receiver() == household and @awning(awning.gift) == awning
   }
 
-  claim every favor: Favor {
-    if favor.receiver == household and @awning(favor) is some(awning) { result.has(awning) }
+  claim every gift: Gift {
+    if gift.receiver() == household and @awning(gift) is some(awning) { result.has(awning) }
   }
 
-  @awnings().filter(awning => awning.favor.receiver == household)
+  @awnings().filter(awning => awning.gift.receiver() == household)
 }
 
-pub spec fn Week.shelters(self, favor: Favor, household: Household, hour: Int) -> Bool {
-  favor.receiver == household and @awning(favor) is some(awning) and awning.is_up_at(hour)
+pub spec fn Week.shelters(self, gift: Gift, household: Household, hour: Int) -> Bool {
+  gift.receiver() == household and @awning(gift) is some(awning) and awning.is_up_at(hour)
 }
 
 // How many of an awning's hours its giver has the credit for.
@@ -288,16 +297,15 @@ pub fn Week.hours_covered(self, awning: Awning) -> Int {
   // They're its last ones, and are just those in which its receiver has no money left.
   claim every hour in 0..hours_per_week {
     (awning.until() - result <= hour < awning.until())
-      == (awning.is_up_at(hour) and @roof(awning.favor.receiver).notes_at(hour) == 0)
+      == (awning.is_up_at(hour) and @roof(awning.gift.receiver()).notes_at(hour) == 0)
   }
 
-  max(0, awning.until() - max(awning.from(), @roof(awning.favor.receiver).reach()))
+  max(0, awning.until() - max(awning.from(), @roof(awning.gift.receiver()).reach()))
 }
 
 // It rains on a household just when it has no money left, and nobody's gift is over it.
 pub spec fn Week.is_wet(self, household: Household, hour: Int) -> Bool {
-  @roof(household).notes_at(hour) == 0
-    and every favor: Favor { not @shelters(favor, household, hour) }
+  @roof(household).notes_at(hour) == 0 and every gift: Gift { not @shelters(gift, household, hour) }
 }
 
 // What's over the household in each hour of the week.
@@ -306,7 +314,7 @@ pub fn Week.covers(self, household: Household) -> List<Cover> {
   claim every hour, cover in result { (cover is :roof) == (@roof(household).notes_at(hour) > 0) }
   claim every hour, cover in result { (cover is :rain) == @is_wet(household, hour) }
   claim every hour, cover in result {
-    if cover is :awning(favor) { @shelters(favor, household, hour) }
+    if cover is :awning(gift) { @shelters(gift, household, hour) }
   }
 
   reach = @roof(household).reach()
@@ -314,6 +322,6 @@ pub fn Week.covers(self, household: Household) -> List<Cover> {
   List.filled_by(hours_per_week, hour => {
     if hour < reach { return Cover.roof }
     awning = awnings.first_where(it => it.from() <= hour < it.until()) else return Cover.rain
-    Cover.awning(awning.favor)
+    Cover.awning(awning.gift)
   })
 }

@@ -12,12 +12,12 @@ test "from October to late November their roof ends on Monday" {
 
 test "every favor in the records is paid in full, and lands in a gap of its own" {
   week = Week(each(0..52))
-  expect week.awnings().map(it => it.favor)
-    == Favor.all.filter(it => records.is_done_in(it, week.index))
-  for awning in week.awnings() {
-    favor = awning.favor
+  favors = Favor.all.filter(it => records.is_done_in(it, week.index))
+  expect week.awnings().map(it => it.gift) == favors.map(it => Gift.recorded(it))
+  for i, awning in week.awnings() {
+    favor = favors[i]
     expect awning.notch.depth(:bread) == favor.loaves * 10 and favor.bought <= favor.brought
-    expect week.covers(favor.receiver).count(it => it == :awning(favor)) == favor.loaves * 4
+    expect week.covers(favor.receiver).count(it => it == :awning(awning.gift)) == favor.loaves * 4
   }
 }
 
@@ -25,7 +25,7 @@ test "the lane receives just what it gives" {
   week = Week(each(0..52))
   for unit in Unit.all {
     notches = Household.all.flat_map(household => week.roof(household).notches)
-    given = notches.filter(it => it.purchase.purpose is :favor(_)).sum(it => it.depth(unit))
+    given = notches.filter(it => it.purchase.purpose is :gift(_)).sum(it => it.depth(unit))
     awnings = Household.all.flat_map(household => week.awnings_over(household))
     expect given == awnings.sum(it => it.notch.depth(unit))
   }
@@ -34,6 +34,8 @@ test "the lane receives just what it gives" {
 test "rain falls wherever there's neither roof nor awning" {
   covers = Week(40).covers(:brandl)
   expect covers[76] == :roof and covers[77] == :rain and covers[92] == :rain
-  expect covers[93] == :awning(:soup) and covers[108] == :awning(:soup) and covers[109] == :rain
+  expect covers[93] == :awning(:recorded(:soup))
+    and covers[108] == :awning(:recorded(:soup))
+    and covers[109] == :rain
   expect covers.count(it => it == :rain) == 168 - 77 - (16 + 20 + 12 + 12)
 }

@@ -4,6 +4,7 @@ import ../town/favors { Favor }
 import ../town/households { Household }
 import ../town/records { closing_price }
 import ./calendar { WeekIndex, weeks_per_year }
+import ./gift { Gift }
 import ./purse { Purse, slices_per_loaf }
 import ./revision { Revision }
 import ./tally { Tally, Unit }
@@ -80,13 +81,13 @@ fn Year.fridays(self, household: Household) -> List<Purse> {
 }
 
 // What one favor came to over the year. In a roofed week it was given, but covered no hours.
-pub data Bond { key favor: Favor, sheltered_weeks: Int, roofed_weeks: Int, amount: Int }
+pub data Bond { key gift: Gift, sheltered_weeks: Int, roofed_weeks: Int, amount: Int }
 
-pub fn bond(weeks: [Week], favor: Favor, unit: Unit) -> Bond {
-  awnings = weeks.filter_map(week => week.awning(favor))
-  hours = weeks.filter_map(week => week.awning(favor).map(awning => week.hours_covered(awning)))
+pub fn bond(weeks: [Week], gift: Gift, unit: Unit) -> Bond {
+  awnings = weeks.filter_map(week => week.awning(gift))
+  hours = weeks.filter_map(week => week.awning(gift).map(awning => week.hours_covered(awning)))
   Bond {
-    favor,
+    gift,
     sheltered_weeks: hours.count(it => it > 0),
     roofed_weeks: hours.count(it => it == 0),
     amount: awnings.sum(awning => awning.notch.depth(unit)),
@@ -94,5 +95,5 @@ pub fn bond(weeks: [Week], favor: Favor, unit: Unit) -> Bond {
 }
 
 pub fn bonds(weeks: [Week], unit: Unit) -> List<Bond> {
-  Favor.all.map(favor => bond(weeks, favor, unit))
+  Favor.all.map(favor => bond(weeks, :recorded(favor), unit))
 }

@@ -54,8 +54,20 @@ test "everyone's year matches the plain book, however many of its weeks are hurr
 
 test "a bond adds up one direction of a trade" {
   found = bonds(Year().weeks(), :bread)
-  expect found.has(Bond { favor: :coal, sheltered_weeks: 13, roofed_weeks: 0, amount: 13 * 50 })
-  expect found.has(Bond { favor: :lesson, sheltered_weeks: 13, roofed_weeks: 0, amount: 13 * 10 })
+  expect found.has(Bond {
+    gift: :recorded(:coal),
+    sheltered_weeks: 13,
+    roofed_weeks: 0,
+    amount: 13 * 50,
+  })
+
+  expect found.has(Bond {
+    gift: :recorded(:lesson),
+    sheltered_weeks: 13,
+    roofed_weeks: 0,
+    amount: 13 * 10,
+  })
+
   expect found.size == 13
 }
 

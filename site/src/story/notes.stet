@@ -1,4 +1,5 @@
 // Ilka's notes on the people and things in the drawing.
+import ../rules/gift { Gift }
 import ../town/errands { Good }
 import ../town/favors { Favor }
 import ../town/households { Household }
@@ -81,6 +82,13 @@ pub table purchase(good: Good, was_bought: Bool) -> Str {
   :soap      | false => "Wood ash will do, Miss Sabo says. It does not."
   :herring   | true  => "Four herring, wrapped in last week’s news."
   :herring   | false => "The cat waited by the door all evening."
+}
+
+// A gift's heading and note.
+pub fn on_gift(gift: Gift) -> (Text, Text) {
+  match gift {
+    :recorded(kind) => favor(kind)
+  }
 }
 
 pub table favor(kind: Favor) -> (Str, Str) {

@@ -1,7 +1,7 @@
 // The parts of a drawing that have a story.
 import ../rules/calendar { WeekIndex }
+import ../rules/gift { Gift }
 import ../town/errands { Errand }
-import ../town/favors { Favor }
 import ../town/households { Household }
 
 pub table Person | title: Str {
@@ -21,7 +21,7 @@ pub type Spot =
   | bakery
   | person(Person)
   | errand(Errand)
-  | favor(Favor)
+  | gift(Gift)
   | neighbor(Household)
   | house(WeekIndex)
 

@@ -1,11 +1,11 @@
 // What the margin says about each part of a week. The notes are Ilka's, and every figure in the
 // facts is read from the same roofs that are drawn.
 import ../rules/calendar { Hour, date_text, hour_text, hours_per_week }
+import ../rules/gift { Gift }
 import ../rules/revision { Revision }
 import ../rules/tally { Unit }
 import ../rules/week { Week }
 import ../town/errands { Errand }
-import ../town/favors { Favor }
 import ../town/households { Household }
 import ../town/seasons { season_of }
 import ./diary
@@ -65,7 +65,7 @@ pub fn of_spot(revision: Revision, spot: Spot, hour: Hour?, unit: Unit) -> Story
       facts: shelter(week, :brandl),
     }
     :errand(errand) => of_errand(revision, errand)
-    :favor(favor) => of_favor(week, favor, unit)
+    :gift(gift) => of_gift(week, gift, unit)
     :house(_) => none
     :neighbor(who) => Story {
       heading: "{who.title}, {who.trade}",
@@ -110,7 +110,7 @@ fn of_kitchen(week: Week, hour: Hour, unit: Unit) -> Story? {
   wait = (hours_per_week - hour).with_noun("hour", "hours")
   match try week.covers(:brandl).get(hour) {
     :roof => Story { heading, note: notes.dry_day(day), facts: of_roof(week, hour).facts }
-    :awning(favor) => of_favor(week, favor, unit)
+    :awning(gift) => of_gift(week, gift, unit)
     :rain => Story {
       heading,
       note: notes.wet_day(day),
@@ -155,16 +155,16 @@ fn limit_text(revision: Revision, errand: Errand) -> Text {
   }
 }
 
-fn of_favor(week: Week, favor: Favor, unit: Unit) -> Story? {
-  awning = try week.awning(favor)
-  (heading, note) = notes.favor(favor)
-  cut = "{with_unit(awning.notch.depth(unit), unit)} come out of {favor.giver.possessive()} roof on {hour_text(favor.bought)}"
+fn of_gift(week: Week, gift: Gift, unit: Unit) -> Story? {
+  awning = try week.awning(gift)
+  (heading, note) = notes.on_gift(gift)
+  cut = "{with_unit(awning.notch.depth(unit), unit)} come out of {gift.giver().possessive()} roof on {hour_text(gift.bought())}"
   covered = week.hours_covered(awning)
   hours = hours_text(covered, awning.until() - awning.from() - covered)
   Story {
     heading,
     note,
-    facts: "{cut}, and cover {favor.receiver.possessive()} table for {hours}.",
+    facts: "{cut}, and cover {gift.receiver().possessive()} table for {hours}.",
   }
 }
 

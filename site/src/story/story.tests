@@ -2,13 +2,14 @@ import ../drawing/lettering { can_write }
 import ../plain_book { PlainWeek }
 import ../reading { every_spot }
 import ../rules/revision { Revision }
+import ../town/favors { Favor }
 
 test "everything that's drawn has a story, in letters that the alphabet has" {
   revision = Revision(each(0..52))
   week = revision.unmoved
   expect can_write(of_week(week, :bread).note)
   for spot in every_spot() {
-    if spot is :favor(favor) and week.awning(favor) is none { continue }
+    if spot is :gift(:recorded(favor)) and week.awning(:recorded(favor)) is none { continue }
     for day in 0..=7 {
       told = of_spot(revision, spot, calendar.first_hour_of(day), :bread)
       expect told is some(story) and can_write(story.note)
@@ -26,7 +27,7 @@ fn expect_gift_stories(revision: Revision, plain: PlainWeek) {
     }
 
     for unit in Unit.all {
-      expect of_spot(revision, :favor(favor), none, unit)?.facts
+      expect of_spot(revision, :gift(:recorded(favor)), none, unit)?.facts
         == "{with_unit(gift.amount(unit), unit)} come out of {favor.giver.possessive()} roof "
           + "on {hour_text(favor.bought)}, "
           + "and cover {favor.receiver.possessive()} table for {hours}."
@@ -99,7 +100,7 @@ test "a note that tells of giving names a gift that's charted in its week" {
   for index in 0..52 {
     (revision, gifts) = (Revision(index), PlainWeek(index).gifts)
     var stories: List<Story> = [of_week(revision.unmoved, :bread)]
-    for spot in every_spot().filter(it => it is not :favor(_)) {
+    for spot in every_spot().filter(it => it is not :gift(_)) {
       for day in 0..=7 {
         stories.push(
           of_spot(revision, spot, calendar.first_hour_of(day), :bread) else panic("untold")

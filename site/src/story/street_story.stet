@@ -25,23 +25,23 @@ pub fn of_spot(weeks: [Week], spot: Spot, unit: Unit) -> Story? {
       note: notes.household(who),
       facts: dealings(weeks, who, unit),
     }
-    :favor(favor) => of_bond(year.bond(weeks, favor, unit), unit)
+    :gift(gift) => of_bond(year.bond(weeks, gift, unit), unit)
     else => none
   }
 }
 
 fn dealings(weeks: [Week], household: Household, unit: Unit) -> Text {
   bonds = year.bonds(weeks, unit)
-  given = bonds.filter(bond => bond.favor.giver == household).sum(bond => bond.amount)
-  received = bonds.filter(bond => bond.favor.receiver == household).sum(bond => bond.amount)
+  given = bonds.filter(bond => bond.gift.giver() == household).sum(bond => bond.amount)
+  received = bonds.filter(bond => bond.gift.receiver() == household).sum(bond => bond.amount)
   short = weeks.count(week => week.roof(household).reach() < hours_per_week)
   "{household.title} fell short in {short} of {weeks.size} weeks, "
     + "gave {with_unit(given, unit)} and received {with_unit(received, unit)}."
 }
 
 fn of_bond(bond: year.Bond, unit: Unit) -> Story {
-  (heading, note) = notes.favor(bond.favor)
-  who = "{bond.favor.giver.title} sheltered {bond.favor.receiver.mid_sentence()}"
+  (heading, note) = notes.on_gift(bond.gift)
+  who = "{bond.gift.giver().title} sheltered {bond.gift.receiver().mid_sentence()}"
   weeks = bond.sheltered_weeks.with_noun("week", "weeks")
   others = if bond.roofed_weeks == 0 {
     ""

@@ -19,7 +19,7 @@ test "the street's stories add up everyone's gifts as the plain book has them" {
 
   for favor in Favor.all {
     amounts = gifts.filter(it => it.favor == favor).map(it => it.amount(unit))
-    expect of_spot(weeks, :favor(favor), unit)?.facts
+    expect of_spot(weeks, :gift(:recorded(favor)), unit)?.facts
       == "{favor.giver.title} sheltered {favor.receiver.mid_sentence()} "
         + "in {amounts.size.with_noun("week", "weeks")}, "
         + "with {with_unit(amounts.sum(), unit)} in all."
@@ -39,7 +39,7 @@ test "with all on payday all year, a favor shelters in just the weeks that neede
     })
 
     (needed, roofed) = (hours.count(it => it > 0), hours.count(it => it == 0))
-    facts = of_spot(hurried.weeks(), :favor(favor), :bread)?.facts else panic("untold")
+    facts = of_spot(hurried.weeks(), :gift(:recorded(favor)), :bread)?.facts else panic("untold")
     expect facts.contains(" in {needed} week")
     expect facts.contains(" with {hours.size * favor.loaves}.0 loaves in all")
     expect facts.contains(if roofed == 0 { "in all." } else { "counting {roofed} more week" })

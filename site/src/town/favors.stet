@@ -24,7 +24,3 @@ claim every favor: Favor { favor.giver != favor.receiver }
 
 // Nobody is sheltered by a gift that hasn't yet come out of a roof.
 claim every favor: Favor { favor.bought <= favor.brought }
-
-pub fn Favor.involves(self, household: Household) -> Bool {
-  household == @giver or household == @receiver
-}

@@ -21,7 +21,7 @@ pub proof fn notch_is_listed(week: Week, household: Household, notch: Notch) {
   prove is_whole_list(purchases, household, week.index, week.moves)
 }
 
-// An errand or a favor has only one notch.
+// An errand or a gift has only one notch.
 pub proof fn notch_is_found(week: Week, household: Household, notch: Notch) {
   require week.roof(household).notches.has(notch) and notch.purchase.purpose is not :housekeeping
   claim week.roof(household).notch_for(notch.purchase.purpose) == notch
@@ -172,21 +172,21 @@ pub proof fn roofs_compare(redrawn: Week, unmoved: Week, household: Household) {
   )
 }
 
-pub proof fn gifts_compare(redrawn: Week, unmoved: Week, favor: Favor) {
+pub proof fn gifts_compare(redrawn: Week, unmoved: Week, gift: Gift) {
   require is_redrawn_from(redrawn, unmoved)
-  claim if unmoved.awning(favor) is some(was) {
-    redrawn.awning(favor) is some(now) and now.notch.depth(:bread) >= was.notch.depth(:bread)
+  claim if unmoved.awning(gift) is some(was) {
+    redrawn.awning(gift) is some(now) and now.notch.depth(:bread) >= was.notch.depth(:bread)
   }
 
-  was = unmoved.awning(favor) else return
-  (old_roof, new_roof) = (unmoved.roof(favor.giver), redrawn.roof(favor.giver))
-  roofs_compare(redrawn, unmoved, favor.giver)
-  if favor.bought < new_roof.reach() {
-    listed_is_found(redrawn, favor.giver, was.notch.purchase)
-    notch = new_roof.notch_for(:favor(favor)) else return
+  was = unmoved.awning(gift) else return
+  (old_roof, new_roof) = (unmoved.roof(gift.giver()), redrawn.roof(gift.giver()))
+  roofs_compare(redrawn, unmoved, gift.giver())
+  if gift.bought() < new_roof.reach() {
+    listed_is_found(redrawn, gift.giver(), was.notch.purchase)
+    notch = new_roof.notch_for(:gift(gift)) else return
     roof.paid_under_roof(new_roof, notch)
   } else if old_roof.notches.find(was.notch) is some(i) {
-    no_gift_is_lost(redrawn, favor.giver, new_roof.notches[i], favor)
+    no_gift_is_lost(redrawn, gift.giver(), new_roof.notches[i], gift)
   }
 }
 
