@@ -1,6 +1,7 @@
 // The year as a clerk would keep it, an hour at a time. It reads the town's records, and must share
 // no arithmetic with rules/, since the tests compare both those and the page against it.
 import ./rules/calendar { Hour, WeekIndex }
+import ./rules/gift { Offer }
 import ./rules/tally { Unit }
 import ./town/errands { Errand }
 import ./town/favors { Favor }
@@ -26,17 +27,27 @@ pub fn Gift.hours(self) -> Int { @slices * 4 / 10 }
 
 pub type PlainWeek {
   pub readonly moves: Map<Errand, Hour>,
+  pub readonly offers: List<Offer>,
   lines: Map<Household, List<Line>> = Map(),
+  // The recorded gifts.
   pub readonly gifts: List<Gift> = [],
+  // The households that couldn't pay in full for some gift, recorded or penciled.
+  pub readonly debtors: List<Household> = [],
 }
 
-pub fn PlainWeek.new(index: WeekIndex, moves: Map<Errand, Hour> = Map()) -> PlainWeek {
-  var week = PlainWeek { moves }
+pub fn PlainWeek.new(index: WeekIndex, offers: List<Offer> = [], moves: Map<Errand, Hour> = Map()) -> PlainWeek {
+  var week = PlainWeek { moves, offers }
   prices = records.prices(index)
   for household in Household.all {
     wage = records.wage(household, index)
     worth = wage * 10 / prices.at(0)
     var notes = Sums { saved: wage, wage }, bread = Sums { saved: worth, wage: worth }
+    for offer in offers.filter(it => it.pair.giver == household) {
+      if notes.saved < offer.loaves * prices.at(0) { week.debtors.push(household) }
+      bread.spend(min(offer.loaves * 10, bread.saved))
+      notes.spend(min(offer.loaves * prices.at(0), notes.saved))
+    }
+
     for hour in 0..=168 {
       price = prices.at(hour)
       bread.spoiled += bread.saved - notes.saved * 10 / price
@@ -46,6 +57,7 @@ pub fn PlainWeek.new(index: WeekIndex, moves: Map<Errand, Hour> = Map()) -> Plai
         bread.spend(slices)
         notes.spend(cost)
         if favor is some(given) { week.gifts.push(Gift { favor: given, slices, notes: cost }) }
+        if favor is not none and cost < loaves * price { week.debtors.push(household) }
       }
 
       week.lines.get_or_insert(household, []).push(Line { bread, notes })
@@ -138,7 +150,30 @@ pub fn PlainWeek.wet_hours(self, household: Household) -> List<Int> {
     hours.retain(hour => not (0 <= hour - gift.favor.brought < gift.hours()))
   }
 
+  for offer in @offers.filter(it => it.pair.receiver == household) {
+    hours.retain(hour => not (0 <= hour - offer.brought < 4 * offer.loaves))
+  }
+
   hours
+}
+
+// The hours that a penciled gift covers, those under the roof, and those under other awnings.
+pub fn PlainWeek.hours_of(self, offer: Offer) -> (Int, Int, Int) {
+  receiver = offer.pair.receiver
+  older = @offers[..@offers.find(offer) else panic("it isn't penciled")]
+  wet_before = PlainWeek { ..self, offers: older }.wet_hours(receiver)
+  var covered = 0, roofed = 0, shared = 0
+  for hour in Int(offer.brought)..min(offer.brought + 4 * offer.loaves, 168) {
+    if wet_before.has(hour) {
+      covered += 1
+    } else if hour < @reach(receiver) {
+      roofed += 1
+    } else {
+      shared += 1
+    }
+  }
+
+  (covered, roofed, shared)
 }
 
 pub fn year_sums(weeks: [PlainWeek], household: Household, unit: Unit) -> Sums {

@@ -1,14 +1,25 @@
 // What one household can give another.
 import ../town/favors { Favor }
 import ../town/households { Household }
-import ./calendar { Hour }
+import ./calendar { Hour, hours_per_week }
+
+pub data Pair { giver: Household, receiver: Household } where giver != receiver
 
 // It names one gift in a week, and all of its like in the year.
-pub type Gift = recorded(Favor)
+pub type Gift = recorded(Favor) | penciled(Pair)
+
+pub type Loaves = Int where it >= 1
+
+// Any hour from payday noon to next Friday 11 am.
+pub type Arrival = Int where 0 <= it < hours_per_week
+
+// What the reader has penciled in for a pair, in one week.
+pub data Offer { key pair: Pair, loaves: Loaves, brought: Arrival }
 
 pub fn Gift.giver(self) -> Household {
   match self {
     :recorded(favor) => favor.giver
+    :penciled(pair) => pair.giver
   }
 }
 
@@ -17,6 +28,7 @@ pub fn Gift.receiver(self) -> Household {
 
   match self {
     :recorded(favor) => favor.receiver
+    :penciled(pair) => pair.receiver
   }
 }
 
@@ -24,6 +36,7 @@ pub fn Gift.receiver(self) -> Household {
 pub fn Gift.bought(self) -> Hour {
   match self {
     :recorded(favor) => favor.bought
+    :penciled(_) => 0
   }
 }
 
@@ -34,5 +47,6 @@ pub fn Gift.involves(self, household: Household) -> Bool {
 pub fn Gift.name(self) -> Text {
   match self {
     :recorded(favor) => favor.name
+    :penciled(pair) => "{pair.giver.name}-to-{pair.receiver.name}"
   }
 }

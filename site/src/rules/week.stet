@@ -4,7 +4,7 @@ import ../town/favors { Favor }
 import ../town/households { Household }
 import ../town/records
 import ./calendar { Hour, WeekIndex, hours_per_week }
-import ./gift { Gift }
+import ./gift { Gift, Offer, Pair }
 import ./prices { Prices }
 import ./purse { slices_per_loaf }
 import ./roof { Notch, Purchase, Roof, bought }
@@ -47,20 +47,33 @@ pub type Cover = roof | awning(Gift) | rain
 // A new hour for any of the Brandls' errands that's run earlier than it was.
 pub type Moves = Map<Errand, Hour>
 
-pub type Week { pub readonly index: WeekIndex, pub readonly moves: Moves, roofs: List<Roof> }
+pub type Week {
+  pub readonly index: WeekIndex,
+  // The penciled gifts, oldest first.
+  pub readonly offers: List<Offer>,
+  pub readonly moves: Moves,
+  roofs: List<Roof>,
+}
+  claim @offers.all_distinct(offer => offer.pair)
   claim @roofs.size == Household.all.size
   // Each roof is its own household's wage, spent on its own purchases at this week's prices.
   claim every household: Household {
-    is_roof_of(@roofs[Int(household)], household, @index, @moves)
+    is_roof_of(@roofs[Int(household)], household, @index, @offers, @moves)
   }
 
-spec fn is_roof_of(roof: Roof, household: Household, week: WeekIndex, moves: Moves) -> Bool {
+spec fn is_roof_of(
+  roof: Roof,
+  household: Household,
+  week: WeekIndex,
+  offers: [Offer],
+  moves: Moves,
+) -> Bool {
   opaque
 
   roof.payday.notes.wage == records.wage(household, week)
     and are_prices_of(roof.prices, week)
-    and roof.is_cut_by(purchases_of(household, week, moves))
-    and is_whole_list(bought(roof.notches), household, week, moves)
+    and roof.is_cut_by(purchases_of(household, week, offers, moves))
+    and is_whole_list(bought(roof.notches), household, week, offers, moves)
 }
 
 spec fn are_prices_of(prices: Prices, week: WeekIndex) -> Bool {
@@ -69,29 +82,37 @@ spec fn are_prices_of(prices: Prices, week: WeekIndex) -> Bool {
     and prices.at(hours_per_week) == records.friday_prices[week + 1]
 }
 
-pub fn Week.new(index: WeekIndex, moves: Moves = Map()) -> Week {
-  claim result.index == index and identical(result.moves, moves)
+pub fn Week.new(index: WeekIndex, offers: List<Offer> = [], moves: Moves = Map()) -> Week {
+  proved require offers.all_distinct(offer => offer.pair)
+  claim result.index == index and result.offers == offers and identical(result.moves, moves)
 
   prices = records.prices(index)
-  roofs = Household.all.map(household => roof_of(household, index, moves, prices))
-  Week { index, moves, roofs }
+  roofs = Household.all.map(household => roof_of(household, index, offers, moves, prices))
+  Week { index, offers, moves, roofs }
 }
 
-fn roof_of(household: Household, week: WeekIndex, moves: Moves, prices: Prices) -> Roof {
-  proved require are_prices_of(prices, week)
-  claim is_roof_of(result, household, week, moves)
+fn roof_of(
+  household: Household,
+  week: WeekIndex,
+  offers: [Offer],
+  moves: Moves,
+  prices: Prices,
+) -> Roof {
+  proved require are_prices_of(prices, week) and offers.all_distinct(offer => offer.pair)
+  claim is_roof_of(result, household, week, offers, moves)
 
-  purchases = purchases_of(household, week, moves)
+  purchases = purchases_of(household, week, offers, moves)
   roof = Roof(records.wage(household, week), prices, purchases)
-  proof whole_in_any_order(bought(roof.notches), purchases, household, week, moves)
+  proof whole_in_any_order(bought(roof.notches), purchases, household, week, offers, moves)
   roof
 }
 
-// Whether the town's records, with these moves, have the household make this purchase.
+// Whether the town's records, with these gifts and moves, have the household make this purchase.
 pub spec fn is_listed(
   purchase: Purchase,
   household: Household,
   week: WeekIndex,
+  offers: [Offer],
   moves: Moves,
 ) -> Bool {
   match purchase.purpose {
@@ -102,6 +123,9 @@ pub spec fn is_listed(
       and records.is_done_in(favor, week)
       and purchase.hour == favor.bought
       and purchase.loaves == favor.loaves
+    :gift(:penciled(pair)) => household == pair.giver
+      and purchase.hour == 0
+      and offers.any(offer => offer.pair == pair and offer.loaves == purchase.loaves)
     :housekeeping => household != :brandl
       and housekeeping_hours.has(purchase.hour)
       and purchase.loaves == household.daily_loaves
@@ -113,19 +137,26 @@ spec fn is_whole_list(
   purchases: [Purchase],
   household: Household,
   week: WeekIndex,
+  offers: [Offer],
   moves: Moves,
 ) -> Bool {
   opaque
 
   purchases.all_distinct(purchase => purchase) and every purchase: Purchase {
-    purchases.has(purchase) == is_listed(purchase, household, week, moves)
+    purchases.has(purchase) == is_listed(purchase, household, week, offers, moves)
   }
 }
 
-fn purchases_of(household: Household, week: WeekIndex, moves: Moves) -> List<Purchase> {
-  claim is_whole_list(result, household, week, moves)
+fn purchases_of(
+  household: Household,
+  week: WeekIndex,
+  offers: [Offer],
+  moves: Moves,
+) -> List<Purchase> {
+  proved require offers.all_distinct(offer => offer.pair)
+  claim is_whole_list(result, household, week, offers, moves)
 
-  shopping(household, week, moves) + favors_from(household, week)
+  shopping(household, week, moves) + favors_from(household, week) + offers_from(household, offers)
 }
 
 spec fn weekly_loaves(household: Household) -> Int {
@@ -141,7 +172,7 @@ fn shopping(household: Household, week: WeekIndex, moves: Moves) -> List<Purchas
   claim result.all_distinct(purchase => purchase)
   claim every purchase: Purchase {
     result.has(purchase)
-      == (purchase.purpose is not :gift(_) and is_listed(purchase, household, week, moves))
+      == (purchase.purpose is not :gift(_) and is_listed(purchase, household, week, [], moves))
   }
 
   if household == :brandl {
@@ -171,8 +202,16 @@ fn favors_from(giver: Household, week: WeekIndex) -> List<Purchase> {
     })
 }
 
+fn offers_from(giver: Household, offers: [Offer]) -> List<Purchase> {
+  offers
+    .filter(offer => offer.pair.giver == giver)
+    .map(offer => Purchase { purpose: :gift(:penciled(offer.pair)), hour: 0, loaves: offer.loaves })
+}
+
+pub fn Week.offer(self, pair: Pair) -> Offer? { @offers.first_where(offer => offer.pair == pair) }
+
 pub fn Week.roof(self, household: Household) -> read Roof {
-  claim is_roof_of(result, household, @index, @moves)
+  claim is_roof_of(result, household, @index, @offers, @moves)
 
   @roofs[Int(household)]
 }
@@ -201,7 +240,8 @@ spec fn Week.moves_only(self, errand: Errand) -> Bool {
 // The errand that ends the roof can move to just those hours at which, moved alone, it makes the
 // roof last longer.
 pub proof fn last_errand_moves_if_it_helps(alone: Week, unmoved: Week, errand: Errand, hour: Hour) {
-  require alone.index == unmoved.index and unmoved.moves.is_empty()
+  require alone.index == unmoved.index and alone.offers == unmoved.offers
+  require unmoved.moves.is_empty()
   require alone.moves_only(errand) and alone.moves.get(errand) == hour
   require hour < errand.hour_in(unmoved.index)
   require errand.hour_in(unmoved.index) == unmoved.roof(:brandl).reach()
@@ -214,6 +254,7 @@ pub proof fn last_errand_moves_if_it_helps(alone: Week, unmoved: Week, errand: E
 fn Week.hour_brought(self, gift: Gift) -> Hour? {
   match gift {
     :recorded(favor) => favor.brought
+    :penciled(pair) => (try @offer(pair)).brought
   }
 }
 
@@ -239,7 +280,7 @@ pub fn Week.awning(self, gift: Gift) -> Awning? {
 
   // It's the gift in the records, and it comes out of the wage that its giver was paid.
   claim if result is some(awning) {
-    is_listed(awning.notch.purchase, gift.giver(), @index, @moves)
+    is_listed(awning.notch.purchase, gift.giver(), @index, @offers, @moves)
       and awning.notch.before.notes.wage == records.wage(gift.giver(), @index)
   }
 
@@ -260,18 +301,28 @@ pub proof fn no_gift_is_lost(week: Week, household: Household, notch: Notch, gif
   notch_is_found(week, household, notch)
 }
 
+// Where gifts overlap, the recorded ones come first, and then the penciled ones, oldest first.
+pub spec fn Week.turn(self, gift: Gift) -> Int {
+  match gift {
+    :recorded(favor) => Int(favor)
+    :penciled(pair) =>
+      Favor.all.size + (@offers.find_where(it => it.pair == pair) else @offers.size)
+  }
+}
+
 pub fn Week.awnings(self) -> List<Awning> {
   claim every awning in result { @awning(awning.gift) == awning }
   claim every gift: Gift {
     if @awning(gift) is some(awning) { result.has(awning) }
   }
 
-  // No gift is counted twice.
+  // They're in the order of their turns, so no gift is counted twice.
   claim every later in 0..result.size {
-    every earlier in 0..later { result[earlier].gift != result[later].gift }
+    every earlier in 0..later { @turn(result[earlier].gift) < @turn(result[later].gift) }
   }
 
-  Favor.all.filter_map(favor => @awning(:recorded(favor)))
+  recorded = Favor.all.map(favor => Gift.recorded(favor))
+  (recorded + @offers.map(offer => Gift.penciled(offer.pair))).filter_map(gift => @awning(gift))
 }
 
 pub fn Week.awnings_over(self, household: Household) -> List<Awning> {
@@ -283,6 +334,10 @@ pub fn Week.awnings_over(self, household: Household) -> List<Awning> {
     if gift.receiver() == household and @awning(gift) is some(awning) { result.has(awning) }
   }
 
+  claim every later in 0..result.size {
+    every earlier in 0..later { @turn(result[earlier].gift) < @turn(result[later].gift) }
+  }
+
   @awnings().filter(awning => awning.gift.receiver() == household)
 }
 
@@ -290,17 +345,11 @@ pub spec fn Week.shelters(self, gift: Gift, household: Household, hour: Int) -> 
   gift.receiver() == household and @awning(gift) is some(awning) and awning.is_up_at(hour)
 }
 
-// How many of an awning's hours its giver has the credit for.
-pub fn Week.hours_covered(self, awning: Awning) -> Int {
-  claim 0 <= result <= awning.until() - awning.from()
-
-  // They're its last ones, and are just those in which its receiver has no money left.
-  claim every hour in 0..hours_per_week {
-    (awning.until() - result <= hour < awning.until())
-      == (awning.is_up_at(hour) and @roof(awning.gift.receiver()).notes_at(hour) == 0)
+// A gift has the credit for an hour that neither the roof nor a gift with an earlier turn covers.
+pub spec fn Week.is_credited(self, gift: Gift, household: Household, hour: Int) -> Bool {
+  @roof(household).notes_at(hour) == 0 and @shelters(gift, household, hour) and every other: Gift {
+    if @shelters(other, household, hour) { @turn(gift) <= @turn(other) }
   }
-
-  max(0, awning.until() - max(awning.from(), @roof(awning.gift.receiver()).reach()))
 }
 
 // It rains on a household just when it has no money left, and nobody's gift is over it.
@@ -314,7 +363,9 @@ pub fn Week.covers(self, household: Household) -> List<Cover> {
   claim every hour, cover in result { (cover is :roof) == (@roof(household).notes_at(hour) > 0) }
   claim every hour, cover in result { (cover is :rain) == @is_wet(household, hour) }
   claim every hour, cover in result {
-    if cover is :awning(gift) { @shelters(gift, household, hour) }
+    every gift: Gift {
+      (cover == :awning(gift)) == @is_credited(gift, household, hour)
+    }
   }
 
   reach = @roof(household).reach()
@@ -324,4 +375,21 @@ pub fn Week.covers(self, household: Household) -> List<Cover> {
     awning = awnings.first_where(it => it.from() <= hour < it.until()) else return Cover.rain
     Cover.awning(awning.gift)
   })
+}
+
+// An awning's hours: those that it has the credit for, those under its receiver's roof, and those
+// under other awnings.
+pub data Hours { covered: Int, roofed: Int, shared: Int }
+
+pub fn Week.hours_of(self, awning: Awning) -> Hours {
+  spec hours = range_list(awning.from(), awning.until())
+  spec receiver = awning.gift.receiver()
+  claim result.covered == hours.count(hour => @is_credited(awning.gift, receiver, hour))
+  claim result.roofed == hours.count(hour => @roof(receiver).notes_at(hour) > 0)
+  claim result.shared >= 0 and result.covered + result.roofed + result.shared == hours.size
+
+  covers = @covers(awning.gift.receiver())[awning.from()..awning.until()]
+  covered = covers.count(cover => cover == :awning(awning.gift))
+  roofed = covers.count(cover => cover is :roof)
+  Hours { covered, roofed, shared: covers.size - covered - roofed }
 }

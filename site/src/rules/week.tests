@@ -1,3 +1,4 @@
+import ./gift { Arrival, Loaves }
 import ./tally { Unit }
 
 test "in January the Brandls' roof spans the week easily" {
@@ -38,4 +39,26 @@ test "rain falls wherever there's neither roof nor awning" {
     and covers[108] == :awning(:recorded(:soup))
     and covers[109] == :rain
   expect covers.count(it => it == :rain) == 168 - 77 - (16 + 20 + 12 + 12)
+}
+
+fn offer(giver: Household, loaves: Loaves, brought: Arrival) -> Offer {
+  Offer { pair: Pair { giver, receiver: :brandl }, loaves, brought }
+}
+
+test "an hour goes to the roof, then to a recorded gift, then to the oldest penciled one" {
+  week = Week(40, offers: [offer(:sabo, 3, 73), offer(:lenz, 6, 73)])
+  (older, newer) = (Gift.penciled(week.offers[0].pair), Gift.penciled(week.offers[1].pair))
+  covers = week.covers(:brandl)
+  expect covers[76] == :roof and covers[77] == :awning(older) and covers[84] == :awning(older)
+  expect covers[85] == :awning(newer) and covers[93] == :awning(:recorded(:soup))
+  expect week.awnings()[week.awnings().size - 2..].map(it => week.hours_of(it))
+    == [Hours { covered: 8, roofed: 4, shared: 0 }, Hours { covered: 8, roofed: 4, shared: 12 }]
+}
+
+test "a penciled gift is cut at payday's price, and its awning stops at the next payday" {
+  week = Week(40, offers: [offer(:lenz, 4, 167)])
+  awning = week.awning(:penciled(week.offers[0].pair)) else panic("no awning")
+  expect week.roof(:lenz).notches[0] == awning.notch and awning.notch.purchase.hour == 0
+  expect awning.notch.depth(:banknotes) == 4 * 6_850_000
+  expect (awning.from(), awning.until()) == (167, 168)
 }

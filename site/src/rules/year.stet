@@ -85,7 +85,7 @@ pub data Bond { key gift: Gift, sheltered_weeks: Int, roofed_weeks: Int, amount:
 
 pub fn bond(weeks: [Week], gift: Gift, unit: Unit) -> Bond {
   awnings = weeks.filter_map(week => week.awning(gift))
-  hours = weeks.filter_map(week => week.awning(gift).map(awning => week.hours_covered(awning)))
+  hours = weeks.filter_map(week => week.awning(gift).map(awning => week.hours_of(awning).covered))
   Bond {
     gift,
     sheltered_weeks: hours.count(it => it > 0),

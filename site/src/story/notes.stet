@@ -88,7 +88,17 @@ pub table purchase(good: Good, was_bought: Bool) -> Str {
 pub fn on_gift(gift: Gift) -> (Text, Text) {
   match gift {
     :recorded(kind) => favor(kind)
+    :penciled(pair) => ("Your gift, {pair.giver.mid_sentence()} to {pair.receiver.mid_sentence()}", penciled(pair.giver))
   }
+}
+
+table penciled(giver: Household) -> Str {
+  :brandl => "This is not my pencil. It says that we shared the pay before it was home, and I should like to think that we did."
+  :havel  => "Not my pencil, but he would, you know. He would carry it round in his good collar, and go without."
+  :tull   => "Someone has added this in violet. It is just like her. She will say that she made too much."
+  :gorse  => "I did not write this, but I believe it. He would leave it at the door and blame the horse."
+  :sabo   => "Another hand has been at my book. Well, she would do it, and iron the cloth that it came in."
+  :lenz   => "This is not my writing. It seems that Mrs Lenz has had another of her accidents with the oven."
 }
 
 pub table favor(kind: Favor) -> (Str, Str) {

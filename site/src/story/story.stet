@@ -4,7 +4,7 @@ import ../rules/calendar { Hour, date_text, hour_text, hours_per_week }
 import ../rules/gift { Gift }
 import ../rules/revision { Revision }
 import ../rules/tally { Unit }
-import ../rules/week { Week }
+import ../rules/week { Hours, Week }
 import ../town/errands { Errand }
 import ../town/households { Household }
 import ../town/seasons { season_of }
@@ -159,8 +159,7 @@ fn of_gift(week: Week, gift: Gift, unit: Unit) -> Story? {
   awning = try week.awning(gift)
   (heading, note) = notes.on_gift(gift)
   cut = "{with_unit(awning.notch.depth(unit), unit)} come out of {gift.giver().possessive()} roof on {hour_text(gift.bought())}"
-  covered = week.hours_covered(awning)
-  hours = hours_text(covered, awning.until() - awning.from() - covered)
+  hours = hours_text(week.hours_of(awning))
   Story {
     heading,
     note,
@@ -168,9 +167,15 @@ fn of_gift(week: Week, gift: Gift, unit: Unit) -> Story? {
   }
 }
 
-fn hours_text(covered: Int, roofed: Int) -> Text {
-  hours = covered.with_noun("hour", "hours")
-  if roofed == 0 { return hours }
-  if covered == 0 { return "no hours, since all {roofed} fall under the roof" }
-  "{hours}, with {roofed} more under the roof"
+fn hours_text(hours: Hours) -> Text {
+  Hours { covered, roofed, shared } = hours
+  places = [(roofed, "under the roof"), (shared, "under other awnings")].filter(it => it.0 > 0)
+  count = if covered == 0 { "no hours" } else { covered.with_noun("hour", "hours") }
+  match places {
+    [] => count
+    [(1, place)] if covered == 0 => "{count}, since its one hour falls {place}"
+    [(all, place)] if covered == 0 => "{count}, since all {all} fall {place}"
+    [(more, place)] => "{count}, with {more} more {place}"
+    else => "{count}, with {roofed} under the roof and {shared} under other awnings"
+  }
 }

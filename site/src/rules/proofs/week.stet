@@ -6,19 +6,20 @@ proof fn whole_in_any_order(
   b: [Purchase],
   household: Household,
   week: WeekIndex,
+  offers: [Offer],
   moves: Moves,
 ) {
-  require is_permutation(a, b) and is_whole_list(b, household, week, moves)
-  claim is_whole_list(a, household, week, moves)
+  require is_permutation(a, b) and is_whole_list(b, household, week, offers, moves)
+  claim is_whole_list(a, household, week, offers, moves)
 }
 
 pub proof fn notch_is_listed(week: Week, household: Household, notch: Notch) {
   require week.roof(household).notches.has(notch)
-  claim is_listed(notch.purchase, household, week.index, week.moves)
+  claim is_listed(notch.purchase, household, week.index, week.offers, week.moves)
   claim notch.before.notes.wage == records.wage(household, week.index)
 
   purchases = bought(week.roof(household).notches)
-  prove is_whole_list(purchases, household, week.index, week.moves)
+  prove is_whole_list(purchases, household, week.index, week.offers, week.moves)
 }
 
 // An errand or a gift has only one notch.
@@ -27,7 +28,7 @@ pub proof fn notch_is_found(week: Week, household: Household, notch: Notch) {
   claim week.roof(household).notch_for(notch.purchase.purpose) == notch
 
   notches = week.roof(household).notches
-  prove is_whole_list(bought(notches), household, week.index, week.moves)
+  prove is_whole_list(bought(notches), household, week.index, week.offers, week.moves)
   notch_is_listed(week, household, notch)
   prove every other in notches {
     if other.purchase.purpose == notch.purchase.purpose { other.purchase == notch.purchase }
@@ -48,7 +49,7 @@ pub proof fn errand_is_found(week: Week, errand: Errand) {
 }
 
 pub proof fn listed_is_found(week: Week, household: Household, purchase: Purchase) {
-  require is_listed(purchase, household, week.index, week.moves)
+  require is_listed(purchase, household, week.index, week.offers, week.moves)
     and purchase.purpose is not :housekeeping
   claim week.roof(household).notch_for(purchase.purpose) is some(notch)
     and week.roof(household).notches.has(notch)
@@ -64,6 +65,7 @@ pub proof fn listed_is_found(week: Week, household: Household, purchase: Purchas
 // The same week, with some of the moves that it allows.
 pub spec fn is_redrawn_from(redrawn: Week, unmoved: Week) -> Bool {
   redrawn.index == unmoved.index
+    and redrawn.offers == unmoved.offers
     and unmoved.moves.is_empty()
     and every errand, hour in redrawn.moves { unmoved.allows_move(errand, hour) }
 }
@@ -71,6 +73,7 @@ pub spec fn is_redrawn_from(redrawn: Week, unmoved: Week) -> Bool {
 // The same week with some errands run earlier, whether or not it allows that.
 spec fn is_sooner(redrawn: Week, unmoved: Week) -> Bool {
   redrawn.index == unmoved.index
+    and redrawn.offers == unmoved.offers
     and unmoved.moves.is_empty()
     and every errand, hour in redrawn.moves { hour < errand.hour_in(unmoved.index) }
 }
@@ -83,16 +86,16 @@ proof fn lists_compare(redrawn: Week, unmoved: Week, household: Household, end: 
   require is_sooner(redrawn, unmoved)
   require household != :brandl or are_moves_before(redrawn, end)
 
-  spec sooner = purchases_of(household, redrawn.index, redrawn.moves)
-  spec later = purchases_of(household, unmoved.index, unmoved.moves)
+  spec sooner = purchases_of(household, redrawn.index, redrawn.offers, redrawn.moves)
+  spec later = purchases_of(household, unmoved.index, unmoved.offers, unmoved.moves)
   claim roof.is_hurried(sooner, later, end)
   claim later.all_distinct(purchase => purchase)
 
-  prove is_whole_list(later, household, unmoved.index, unmoved.moves)
+  prove is_whole_list(later, household, unmoved.index, unmoved.offers, unmoved.moves)
 }
 
 proof fn errand_has_its_place(week: Week, errand: Errand) {
-  spec purchases = purchases_of(:brandl, week.index, week.moves)
+  spec purchases = purchases_of(:brandl, week.index, week.offers, week.moves)
   claim Int(errand) < purchases.size and purchases[Int(errand)].loaves == errand.loaves
   claim purchases[Int(errand)].hour == (week.moves.get(errand) else errand.hour_in(week.index))
 }
@@ -100,8 +103,8 @@ proof fn errand_has_its_place(week: Week, errand: Errand) {
 proof fn others_stay(redrawn: Week, unmoved: Week, errand: Errand) {
   require is_sooner(redrawn, unmoved)
 
-  spec sooner = purchases_of(:brandl, redrawn.index, redrawn.moves)
-  spec later = purchases_of(:brandl, unmoved.index, unmoved.moves)
+  spec sooner = purchases_of(:brandl, redrawn.index, redrawn.offers, redrawn.moves)
+  spec later = purchases_of(:brandl, unmoved.index, unmoved.offers, unmoved.moves)
   claim if redrawn.moves_only(errand) { roof.moves_only(sooner, later, Int(errand)) }
 }
 
@@ -122,8 +125,8 @@ proof fn move_cuts_due(redrawn: Week, unmoved: Week, errand: Errand, hour: Hour,
   roof.due_falls(
     redrawn.roof(:brandl),
     unmoved.roof(:brandl),
-    purchases_of(:brandl, redrawn.index, redrawn.moves),
-    purchases_of(:brandl, unmoved.index, unmoved.moves),
+    purchases_of(:brandl, redrawn.index, redrawn.offers, redrawn.moves),
+    purchases_of(:brandl, unmoved.index, unmoved.offers, unmoved.moves),
     end,
     Int(errand),
   )
@@ -167,8 +170,8 @@ pub proof fn roofs_compare(redrawn: Week, unmoved: Week, household: Household) {
   roof.hurrying_never_hurts(
     redrawn.roof(household),
     unmoved.roof(household),
-    purchases_of(household, redrawn.index, redrawn.moves),
-    purchases_of(household, unmoved.index, unmoved.moves),
+    purchases_of(household, redrawn.index, redrawn.offers, redrawn.moves),
+    purchases_of(household, unmoved.index, unmoved.offers, unmoved.moves),
   )
 }
 
@@ -191,7 +194,7 @@ pub proof fn gifts_compare(redrawn: Week, unmoved: Week, gift: Gift) {
 }
 
 proof fn first_list_is_short(household: Household, moves: Moves) {
-  spec loaves = purchases_of(household, 0, moves).sum(purchase => purchase.loaves)
+  spec loaves = purchases_of(household, 0, [], moves).sum(purchase => purchase.loaves)
   claim (loaves + 6) * records.friday_prices[0] <= records.wage(household, 0)
 }
 
@@ -203,5 +206,8 @@ pub proof fn first_week_is_easy(week: Week, household: Household) {
   claim bread.wage - bread.spent >= 6 * slices_per_loaf
 
   first_list_is_short(household, week.moves)
-  roof.spends_no_more_than_listed(week.roof(household), purchases_of(household, 0, week.moves))
+  roof.spends_no_more_than_listed(
+    week.roof(household),
+    purchases_of(household, 0, week.offers, week.moves),
+  )
 }
