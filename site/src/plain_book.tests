@@ -1,7 +1,7 @@
 // The year as a clerk would keep it, an hour at a time. It reads the town's records, and must share
 // no arithmetic with rules/, since the tests compare both those and the page against it.
 import ./rules/calendar { Hour, WeekIndex }
-import ./rules/gift { Offer }
+import ./rules/gift { Offer, Pair }
 import ./rules/tally { Unit }
 import ./town/errands { Errand }
 import ./town/favors { Favor }
@@ -100,14 +100,14 @@ fn wanted_at(
 }
 
 // Finds where a drag lands by trying it alone, at each hour from the wanted one back to payday.
-fn landing(index: WeekIndex, reach: Int, errand: Errand, wanted: Hour) -> Hour {
+fn landing(index: WeekIndex, offers: [Offer], reach: Int, errand: Errand, wanted: Hour) -> Hour {
   was = errand.hour_in(index)
   if wanted >= was or was > reach { return was }
   if was < reach { return wanted }
   for hour in reverse 0..=wanted {
     var alone = Map<Errand, Hour>()
     alone[errand] = hour
-    if PlainWeek(index, moves: alone).reach(:brandl) > reach { return hour }
+    if PlainWeek(index, offers: offers, moves: alone).reach(:brandl) > reach { return hour }
   }
 
   was
@@ -117,13 +117,48 @@ fn landing(index: WeekIndex, reach: Int, errand: Errand, wanted: Hour) -> Hour {
 pub fn dragged(index: WeekIndex, drags: [(Errand, Hour)]) -> PlainWeek {
   reach = PlainWeek(index).reach(:brandl)
   var moves = Map<Errand, Hour>()
-  for (errand, hour) in drags { moves[errand] = landing(index, reach, errand, hour) }
+  for (errand, hour) in drags { moves[errand] = landing(index, [], reach, errand, hour) }
 
   PlainWeek(index, moves: moves)
 }
 
 pub fn all_on_payday(index: WeekIndex) -> PlainWeek {
   dragged(index, Errand.all.map(errand => (errand, Hour(0))))
+}
+
+// What a reader can do to a week.
+pub type Step = drag(Errand, Hour) | pencil(Offer) | rub_out(Pair) | put_back
+
+pub fn after_steps(index: WeekIndex, steps: [Step]) -> PlainWeek {
+  var offers = List<Offer>(), moves = Map<Errand, Hour>()
+  for step in steps {
+    match step {
+      :drag(errand, hour) => moves[errand] = hour
+      :pencil(wanted) => offers = with_offer(index, offers, wanted)
+      :rub_out(pair) => offers.retain(it => it.pair != pair)
+      :put_back => moves.clear()
+    }
+
+    reach = PlainWeek(index, offers: offers).reach(:brandl)
+    if step is :drag(errand, hour) { moves[errand] = landing(index, offers, reach, errand, hour) }
+    moves.retain((errand, hour) => landing(index, offers, reach, errand, hour) == hour)
+  }
+
+  PlainWeek(index, offers: offers, moves: moves)
+}
+
+// Tries one loaf after another, until there are enough or some gift goes unpaid.
+fn with_offer(index: WeekIndex, offers: [Offer], wanted: Offer) -> List<Offer> {
+  place = offers.find_where(it => it.pair == wanted.pair) else offers.size
+  var best: List<Offer> = offers
+  for loaves in 1..=wanted.loaves {
+    var tried = offers.filter(it => it.pair != wanted.pair)
+    tried.insert(place, Offer { ..wanted, loaves })
+    if not PlainWeek(index, offers: tried).debtors.is_empty() { break }
+    best = tried
+  }
+
+  best
 }
 
 pub fn PlainWeek.sums(self, household: Household, unit: Unit, hour: Hour = 168) -> Sums {

@@ -28,7 +28,7 @@ fn entry_for(week: Week, unit: Unit) -> Entry {
     spoiled: tally.spoiled,
     wage: tally.wage,
     gifts: week.awnings_over(:brandl).sum(awning => awning.notch.depth(unit)),
-    rain: week.covers(:brandl).count(cover => cover is :rain),
+    rain: week.wet_hours(:brandl),
   }
 }
 

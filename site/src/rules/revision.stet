@@ -1,8 +1,9 @@
-// A week as it happened, beside the same week with some of the Brandls' errands run earlier.
+// A week with its penciled gifts, beside the same week with some of the Brandls' errands run
+// earlier.
 import ../town/errands { Errand }
 import ../town/households { Household }
 import ./calendar { Hour, WeekIndex, hours_per_week }
-import ./gift { Gift }
+import ./gift { Arrival, Gift, Loaves, Offer, Pair }
 import ./roof { Notch }
 import ./tally { Unit }
 import ./week { Week }
@@ -12,17 +13,26 @@ part proofs/revision
 pub type Revision { pub readonly unmoved: Week, pub readonly redrawn: Week }
   // The two differ only by the moves.
   claim @redrawn.index == @unmoved.index and @unmoved.moves.is_empty()
+  claim @redrawn.offers == @unmoved.offers
+  // Nobody gives more than they can pay for, with the shopping at its recorded hours.
+  claim every giver: Household { @unmoved.spare_notes(giver) >= 0 }
   // Each move is judged by the unmoved week, and not by the other moves.
   claim every errand, hour in @redrawn.moves { @unmoved.allows_move(errand, hour) }
 
 pub fn Revision.new(index: WeekIndex) -> Revision {
-  claim result.unmoved.index == index and not result.has_moves()
+  claim result.unmoved.index == index and not result.is_changed()
 
   unmoved = Week(index)
+  if Household.all.any(giver => unmoved.spare_notes(giver) < 0) {
+    panic("the town's records have a gift that isn't paid for")
+  }
+
   Revision { unmoved, redrawn: unmoved }
 }
 
 pub fn Revision.has_moves(self) -> Bool { not @redrawn.moves.is_empty() }
+
+pub fn Revision.is_changed(self) -> Bool { @has_moves() or not @unmoved.offers.is_empty() }
 
 // An errand can move to this hour or any before it.
 pub fn Revision.latest_move(self, errand: Errand) -> Hour? {
@@ -84,7 +94,90 @@ pub fn Revision.move(edit self, errand: Errand, wanted: Int) {
   var moves = copy @redrawn.moves
   if hour == was { _ = moves.swap_remove(errand) } else { moves[errand] = hour }
 
-  @redrawn = Week(@unmoved.index, moves: moves)
+  @redrawn = Week(@unmoved.index, offers: @unmoved.offers, moves: moves)
+}
+
+pub fn Revision.put_back(edit self) {
+  claim identical(@unmoved, old @unmoved) and not @has_moves()
+
+  @redrawn = @unmoved
+}
+
+// The most loaves that the pair's gift can be, counting any that it has already.
+pub fn Revision.most_loaves(self, pair: Pair) -> Int {
+  claim result >= (@unmoved.offer(pair)?.loaves else 0)
+
+  more = @unmoved.spare_notes(pair.giver) / @unmoved.roof(pair.giver).prices.at(0)
+  (@unmoved.offer(pair)?.loaves else 0) + more
+}
+
+// The gift stops at the most loaves, and isn't made if that's none. A new one goes last, and one
+// that's changed keeps its place.
+pub spec fn Revision.is_after_penciling(self, before: Revision, wanted: Offer) -> Bool {
+  most = before.most_loaves(wanted.pair)
+  if most == 0 { return identical(self, before) }
+  (was, made) = (before.unmoved.offers, Offer { ..wanted, loaves: min(wanted.loaves, most) })
+  @keeps_allowed_moves(before)
+    and @unmoved.offers == match was.find_where(it => it.pair == wanted.pair) {
+      some(place) => was.with_item_at(place, made)
+      none => was + [made]
+    }
+}
+
+pub spec fn Revision.is_after_rubbing_out(self, before: Revision, pair: Pair) -> Bool {
+  @keeps_allowed_moves(before)
+    and @unmoved.offers == before.unmoved.offers.filter(offer => offer.pair != pair)
+}
+
+// Each errand stays where it was if that's still allowed, and otherwise is at its recorded hour.
+pub spec fn Revision.keeps_allowed_moves(self, before: Revision) -> Bool {
+  @unmoved.index == before.unmoved.index and every errand: Errand {
+    @hour(errand)
+      == if @unmoved.allows_move(errand, before.hour(errand)) {
+        before.hour(errand)
+      } else {
+        @recorded_hour(errand)
+      }
+  }
+}
+
+pub fn Revision.pencil(edit self, wanted: Offer) {
+  claim @is_after_penciling(old self, wanted)
+
+  most = Loaves.of(@most_loaves(wanted.pair)) else return
+  made = Offer { ..wanted, loaves: min(wanted.loaves, most) }
+  var offers = copy @unmoved.offers
+  match offers.find_where(it => it.pair == wanted.pair) {
+    some(place) => offers[place] = made
+    none => offers.push(made)
+  }
+
+  @redraw_from(Week(@unmoved.index, offers: offers))
+}
+
+pub fn Revision.rub_out(edit self, pair: Pair) {
+  claim @is_after_rubbing_out(old self, pair)
+
+  @redraw_from(Week(@unmoved.index, offers: @unmoved.offers.filter(offer => offer.pair != pair)))
+}
+
+fn Revision.redraw_from(edit self, unmoved: Week) {
+  proved require unmoved.index == @unmoved.index and unmoved.moves.is_empty()
+  proved require every giver: Household { unmoved.spare_notes(giver) >= 0 }
+  claim identical(@unmoved, unmoved) and @keeps_allowed_moves(old self)
+
+  fresh = Revision { unmoved, redrawn: unmoved }
+  var moves = copy @redrawn.moves
+  moves.retain((errand, hour) => fresh.latest_move(errand) is some(latest) and hour <= latest)
+  self = Revision { unmoved, redrawn: Week(unmoved.index, offers: unmoved.offers, moves: moves) }
+}
+
+// The week with the shopping as it now stands, and no penciled gifts.
+pub fn Revision.unpenciled(self) -> Week {
+  claim result.index == @redrawn.index and result.offers.is_empty()
+  claim identical(result.moves, @redrawn.moves)
+
+  Week(@redrawn.index, moves: @redrawn.moves)
 }
 
 // In bread, what no longer spoils. In banknotes, how much less the moved errands cost.

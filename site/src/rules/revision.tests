@@ -1,4 +1,4 @@
-import ../plain_book { PlainWeek, Sums }
+import ../plain_book { PlainWeek, Step, Sums }
 
 test "coal bought on payday carries October's roof from Monday into Tuesday" {
   var revision = Revision(40)
@@ -102,10 +102,18 @@ fn expect_match(week: Week, plain: PlainWeek) {
   }
 
   expect week.awnings()
+      .filter(it => it.gift is :recorded(_))
       .map(it => (it.gift, Int(it.notch.depth(:bread)), Int(it.notch.depth(:banknotes))))
     == plain.gifts
       .sorted_by(it => Int(it.favor))
       .map(it => (Gift.recorded(it.favor), it.slices, it.notes))
+
+  expect week.offers == plain.offers
+  for offer in plain.offers {
+    awning = week.awning(:penciled(offer.pair)) else panic("no awning")
+    hours = week.hours_of(awning)
+    expect (hours.covered, hours.roofed, hours.shared) == plain.hours_of(offer)
+  }
 }
 
 test "single steps visit each of an errand's hours once, out to payday and back" {
@@ -123,4 +131,88 @@ test "single steps visit each of an errand's hours once, out to payday and back"
     revision.move(errand, revision.hour_after_step(errand, 1))
     expect revision.hour(errand) == hour
   }
+}
+
+fn Revision.take_step(edit self, step: Step) {
+  match step {
+    :drag(errand, hour) => @move(errand, hour)
+    :pencil(wanted) => @pencil(wanted)
+    :rub_out(pair) => @rub_out(pair)
+    :put_back => @put_back()
+  }
+}
+
+// The ticket's three rules, read from the week itself.
+fn expect_no_harm(revision: Revision) {
+  (shown, unpenciled) = (revision.redrawn, revision.unpenciled())
+  for household in Household.all {
+    notches = shown.roof(household).notches
+    expect notches.all(it => it.purchase.purpose is not :gift(_) or it.is_paid_in_full())
+
+    covered = shown.awnings_over(household).sum(it => shown.hours_of(it).covered)
+    expect shown.roof(household).reach() + covered + shown.wet_hours(household) == 168
+
+    if shown.offers.any(it => it.pair.giver == household) { continue }
+    without = unpenciled.covers(household)
+    for hour, cover in shown.covers(household) { expect cover != :rain or without[hour] == :rain }
+  }
+}
+
+fn expect_steps_match(index: WeekIndex, steps: [Step]) {
+  var revision = Revision(index)
+  for step in steps {
+    revision.take_step(step)
+    expect_no_harm(revision)
+  }
+
+  expect_match(revision.redrawn, plain_book.after_steps(index, steps))
+}
+
+type Steps = List<Step> where it.size <= 12
+
+test "a week matches the plain book, whatever is penciled, moved or rubbed out" (
+  index: WeekIndex,
+  steps: Steps,
+) {
+  set_time_limit(120s)
+  expect_steps_match(index, steps)
+}
+
+fn give(giver: Household, receiver: Household, loaves: Loaves, brought: Arrival) -> Step {
+  :pencil(Offer { pair: Pair { giver, receiver }, loaves, brought })
+}
+
+test "in every week, a hurried week matches the plain book as the Brandls give more and more" {
+  set_time_limit(120s)
+  (index, loaves) = (each(0..52), each(3, 8, 20, 99))
+  hurry = Errand.all.map(errand => Step.drag(errand, errand.usual_hour / 2))
+  expect_steps_match(index, hurry + [give(:brandl, :havel, loaves, 45)])
+}
+
+test "in every week, everyone can give as much as the plain book allows, and then no more" {
+  set_time_limit(120s)
+  steps = Household.all.flat_map(giver => {
+    others = Household.all.filter(it => it != giver)
+    [give(giver, others[0], 2, 100), give(giver, others[1], 99, 0), give(giver, others[2], 1, 0)]
+  })
+
+  expect_steps_match(each(0..52), steps)
+}
+
+test "a changed gift keeps its place, and one that's rubbed out and made again goes last" {
+  (lenz, gorse) =
+    (Pair { giver: :lenz, receiver: :brandl }, Pair { giver: :gorse, receiver: :brandl })
+  var revision = Revision(40)
+  for step in [
+    give(:lenz, :brandl, 4, 77), give(:gorse, :brandl, 6, 89), give(:lenz, :brandl, 5, 9),
+  ] {
+    revision.take_step(step)
+  }
+
+  expect revision.redrawn.offers.map(it => it.pair) == [lenz, gorse]
+  revision.rub_out(lenz)
+  revision.take_step(give(:lenz, :brandl, 4, 77))
+  expect revision.redrawn.offers.map(it => it.pair) == [gorse, lenz]
+  for pair in [lenz, gorse] { revision.rub_out(pair) }
+  expect revision == Revision(40)
 }

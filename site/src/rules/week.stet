@@ -4,7 +4,7 @@ import ../town/favors { Favor }
 import ../town/households { Household }
 import ../town/records
 import ./calendar { Hour, WeekIndex, hours_per_week }
-import ./gift { Gift, Offer, Pair }
+import ./gift { Arrival, Gift, Offer, Pair }
 import ./prices { Prices }
 import ./purse { slices_per_loaf }
 import ./roof { Notch, Purchase, Roof, bought }
@@ -216,6 +216,15 @@ pub fn Week.roof(self, household: Household) -> read Roof {
   @roofs[Int(household)]
 }
 
+fn last_gift_hour(giver: Household, week: WeekIndex) -> Hour {
+  favors_from(giver, week).map(purchase => purchase.hour).max() else 0
+}
+
+// The notes that a household has left once the last of its gifts is paid for, or less than none.
+pub fn Week.spare_notes(self, giver: Household) -> Int {
+  -@roof(giver).shortfall(last_gift_hour(giver, @index))
+}
+
 // An errand that's run under the roof can move to any earlier hour. The one that ends the roof has
 // to save more than the wage lacked, or it would only empty the purse sooner.
 pub spec fn Week.allows_move(self, errand: Errand, hour: Hour) -> Bool {
@@ -375,6 +384,20 @@ pub fn Week.covers(self, household: Household) -> List<Cover> {
     awning = awnings.first_where(it => it.from() <= hour < it.until()) else return Cover.rain
     Cover.awning(awning.gift)
   })
+}
+
+// How many hours a household is wet for.
+pub fn Week.wet_hours(self, household: Household) -> Int {
+  claim result == range_list(0, hours_per_week).count(hour => @is_wet(household, hour))
+
+  @covers(household).count(cover => cover is :rain)
+}
+
+pub fn Week.first_wet_hour(self, household: Household) -> Arrival? {
+  claim if result is some(first) { @is_wet(household, first) }
+  claim every hour in 0..(result else hours_per_week) { not @is_wet(household, hour) }
+
+  try @covers(household).find(:rain)
 }
 
 // An awning's hours: those that it has the credit for, those under its receiver's roof, and those

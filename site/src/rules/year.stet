@@ -4,7 +4,7 @@ import ../town/favors { Favor }
 import ../town/households { Household }
 import ../town/records { closing_price }
 import ./calendar { WeekIndex, weeks_per_year }
-import ./gift { Gift }
+import ./gift { Gift, Offer, Pair }
 import ./purse { Purse, slices_per_loaf }
 import ./revision { Revision }
 import ./tally { Tally, Unit }
@@ -18,7 +18,7 @@ pub type Year { pub readonly revisions: List<Revision> }
   claim every index, revision in @revisions { revision.unmoved.index == index }
 
 pub fn Year.new() -> Year {
-  claim every revision in result.revisions { not revision.has_moves() }
+  claim every revision in result.revisions { not revision.is_changed() }
 
   Year { revisions: List.filled_by(weeks_per_year, index => Revision(index)) }
 }
@@ -32,15 +32,30 @@ pub fn Year.move(edit self, index: WeekIndex, errand: Errand, hour: Int) {
 
 pub fn Year.put_back(edit self, index: WeekIndex) {
   claim @differs_only_in(index, old self) and not @revisions[index].has_moves()
+  claim identical(@revisions[index].unmoved, (old self).revisions[index].unmoved)
 
-  @revisions[index] = Revision(index)
+  @revisions[index].put_back()
+}
+
+pub fn Year.pencil(edit self, index: WeekIndex, wanted: Offer) {
+  claim @differs_only_in(index, old self)
+  claim @revisions[index].is_after_penciling((old self).revisions[index], wanted)
+
+  @revisions[index].pencil(wanted)
+}
+
+pub fn Year.rub_out(edit self, index: WeekIndex, pair: Pair) {
+  claim @differs_only_in(index, old self)
+  claim @revisions[index].is_after_rubbing_out((old self).revisions[index], pair)
+
+  @revisions[index].rub_out(pair)
 }
 
 spec fn Year.differs_only_in(self, index: WeekIndex, other: Year) -> Bool {
   every i in 0..weeks_per_year { i == index or identical(@revisions[i], other.revisions[i]) }
 }
 
-// The weeks as the page shows them, with their moves.
+// The weeks as the page shows them, with their penciled gifts and their moves.
 pub fn Year.weeks(self) -> List<Week> {
   claim result.size == weeks_per_year
   claim every index, week in result { identical(week, @revisions[index].redrawn) }

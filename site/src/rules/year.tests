@@ -72,3 +72,28 @@ test "a bond adds up one direction of a trade" {
 }
 
 expect bonds([], :bread).all(it => it.amount == 0)
+
+// That leaves the least to spoil, while the odd notes of December's Fridays still add up.
+test "the year matches the plain book when everyone gives away all that they can spare" {
+  set_time_limit(120s)
+  keeps_from = each(46, 52)
+  var year = Year()
+  for index in 0..52 {
+    for giver in Household.all {
+      pair = Pair { giver, receiver: if giver == :havel { :brandl } else { :havel } }
+      left = year.revisions[index].unmoved.roof(giver).friday.bread.saved / 10
+      loaves = gift.Loaves.of(if index < keeps_from { 99 } else { left }) else continue
+      year.pencil(index, Offer { pair, loaves, brought: 0 })
+    }
+
+    for errand in Errand.all { year.move(index, errand, 0) }
+  }
+
+  plain = year.weeks().map(it => PlainWeek(it.index, offers: it.offers, moves: it.moves))
+  for household in Household.all {
+    for unit in Unit.all {
+      Tally { spent, saved, spoiled, wage } = year.tally(household, unit)
+      expect Sums { spent, saved, spoiled, wage } == plain_book.year_sums(plain, household, unit)
+    }
+  }
+}
