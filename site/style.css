@@ -14,6 +14,7 @@
   --pencil: #ffdf7e;
   --spoil: #ffa08c;
   --gain: #8ff0c8;
+  --violet: #eba6ff;
   --background: var(--deep);
   --card: var(--deep);
   --popover: var(--deep);

@@ -5,13 +5,14 @@ import ./drawing/week_drawing { WeekDrawing }
 import ./keys
 import ./panels/account { Account }
 import ./panels/controls { Controls }
+import ./panels/gifts { Gifts }
 import ./panels/legend { Legend }
 import ./panels/margin { Margin }
 import ./panels/ruler { Ruler }
 import ./panels/what_if { WhatIf }
 
 view Page() {
-  <main class="blueprint dark" on.keydown={keys.press(event)}>
+  <main class="blueprint dark" class.giving={desk.scene == :week and gifts.is_pad_open} on.keydown={keys.press(event)}>
     <header>
       <hgroup>
         <h1><Writing text="A Roof Until Friday"/></h1>
@@ -28,7 +29,12 @@ view Page() {
     <aside>
       <Margin/>
       <div class="figures">
-        if desk.scene == :week { <WhatIf/> } else { <Legend/> }
+        if desk.scene == :week {
+          <WhatIf/>
+          <Gifts/>
+        } else {
+          <Legend/>
+        }
         <Account/>
       </div>
     </aside>

@@ -1,6 +1,7 @@
 // What's on the drafting desk: the year, and the part of it that's being looked at.
 import ./pointer
-import ./rules/calendar { Hour, WeekIndex, weeks_per_year }
+import ./rules/calendar { Hour, WeekIndex, hours_per_week, weeks_per_year }
+import ./rules/gift { Offer, Pair }
 import ./rules/tally { Unit }
 import ./rules/year { Year }
 import ./tour
@@ -24,6 +25,12 @@ pub var unit = Unit.bread
 pub var swell = 0.0
 var drag: Drag? = none
 
+// The pair whose gift was last asked to be more than its giver can pay for.
+pub var stopped: Pair? = none
+
+// The errands that gifts have sent back to their recorded hours, since anything was last moved.
+pub var returned: List<Errand> = []
+
 pub live is_swollen = @swell > 0.0
 pub live weeks = @year.weeks()
 pub live revision = @year.revisions[@week_index]
@@ -33,6 +40,7 @@ pub live roof = @week.roof(:brandl)
 pub fn turn_to(index: Int) {
   tour.pause()
   cancel_drag()
+  drop_notices()
   pointer.leave()
   @week_index = index.clamp(0, weeks_per_year - 1)
 }
@@ -40,7 +48,13 @@ pub fn turn_to(index: Int) {
 // Turns to the next week without pausing the tour.
 pub fn advance() {
   cancel_drag()
+  drop_notices()
   @week_index += 1
+}
+
+fn drop_notices() {
+  @stopped = none
+  @returned = []
 }
 
 pub fn show(chosen: Scene) {
@@ -76,12 +90,52 @@ task follow_unit {
 
 pub fn move(errand: Errand, hour: Int) {
   tour.pause()
+  drop_notices()
   @year.move(@week_index, errand, hour)
 }
 
-pub fn put_back() { @year.put_back(@week_index) }
+pub fn put_back() {
+  drop_notices()
+  @year.put_back(@week_index)
+}
 
-pub fn put_all_back() { @year = Year() }
+pub fn put_all_back() {
+  drop_notices()
+  @year = Year()
+}
+
+pub fn pencil_in(pair: Pair) {
+  cancel_drag()
+  pencil(Offer { pair, loaves: 1, brought: @week.first_wet_hour(pair.receiver) else 0 })
+}
+
+pub fn give(pair: Pair, loaves: Int) {
+  cancel_drag()
+  offer = @week.offer(pair) else return
+  pencil(Offer { ..offer, loaves: max(loaves, 1) })
+}
+
+pub fn bring(pair: Pair, hour: Int) {
+  offer = @week.offer(pair) else return
+  pencil(Offer { ..offer, brought: hour.clamp(0, hours_per_week - 1) })
+}
+
+fn pencil(wanted: Offer) {
+  tour.pause()
+  moved = Errand.all.filter(errand => @week.moves.has(errand))
+  @stopped = if wanted.loaves > @revision.most_loaves(wanted.pair) { wanted.pair } else { none }
+  if @week.offer(wanted.pair) != wanted { @year.pencil(@week_index, wanted) }
+  @returned += moved.filter(errand => not @week.moves.has(errand))
+  if @week.offer(wanted.pair) is not none { pointer.point_at(:gift(:penciled(wanted.pair))) }
+}
+
+pub fn rub_out(pair: Pair) {
+  tour.pause()
+  cancel_drag()
+  drop_notices()
+  pointer.leave_from(:gift(:penciled(pair)))
+  @year.rub_out(@week_index, pair)
+}
 
 fn is_held_by_another(pointer_id: Int) -> Bool {
   @drag is some(held) and held.pointer_id != pointer_id

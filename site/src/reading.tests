@@ -1,6 +1,7 @@
 // Helpers that read figures and shapes back from the page.
-import test_tabs { BrowserTab, css, wait }
+import test_tabs { BrowserTab, css, open_tab, wait }
 import ./plain_book { Sums }
+import ./rules/calendar
 import ./rules/tally { Unit }
 import ./story/spot { Person, Spot }
 import ./town/errands { Errand }
@@ -58,4 +59,36 @@ pub fn facts(tab: BrowserTab) -> Text { tab.texts(css("#story blockquote + p")).
 
 pub fn outline(tab: BrowserTab, selector: Str) -> Text {
   tab.attribute(css(selector), "d") else panic("{selector} isn't a path")
+}
+
+pub fn note(tab: BrowserTab) -> Text { tab.texts(css("#story blockquote")).join("") }
+
+pub fn open_week(date: Str) -> BrowserTab {
+  tab = open_tab("/")
+  turn_to(tab, date)
+  tab
+}
+
+pub fn turn_to(tab: BrowserTab, date: Str) {
+  dates = List.filled_by(52, index => calendar.date_text(index))
+  tab.type("Week", "{(dates.find(date) else panic("{date} isn't a payday")) + 1}")
+}
+
+// Chooses a pair on the pad, and pencils in their gift unless it's there already.
+pub fn pencil(tab: BrowserTab, giver: Household, receiver: Household) {
+  if tab.is_visible("Pencil in a gift") { tab.click("Pencil in a gift") }
+  tab.type("Giver", giver.name)
+  tab.type("Receiver", receiver.name)
+  if tab.is_visible("Pencil it in") { tab.click("Pencil it in") }
+}
+
+pub fn ask_for(tab: BrowserTab, loaves: Int) {
+  tab.type("Loaves", "{loaves}")
+  tab.press("enter")
+}
+
+pub fn give(tab: BrowserTab, giver: Household, receiver: Household, loaves: Int, brought: Int) {
+  pencil(tab, giver, receiver)
+  ask_for(tab, loaves)
+  tab.type("When it’s brought", "{brought}")
 }

@@ -72,7 +72,7 @@ view Strip(section: Section, notch: Notch) {
     :errand(errand) => <Hotspot target={:errand(errand)}>
       <path id="strip-{errand.name}" class="spent" d={section.strip(notch)}/>
     </Hotspot>
-    :gift(gift) => <Hotspot target={:gift(gift)} label="A gift to {gift.receiver().title}">
+    :gift(gift) => <Hotspot target={:gift(gift)} label="{gift.title()} to {gift.receiver().title}">
       <path class="spent" d={section.strip(notch)}/>
       <path class="gift" d={section.strip(notch, hours: 8)}/>
     </Hotspot>

@@ -59,7 +59,7 @@ pub view WeekDrawing() {
     <Lamplight frame={house}/>
     <Rain frame={house} covers={desk.week.covers(:brandl)}/>
     for awning in desk.week.awnings_over(:brandl) key awning.gift {
-      <Hotspot target={:gift(awning.gift)} label="A gift from {awning.gift.giver().title}">
+      <Hotspot target={:gift(awning.gift)} label="{awning.gift.title()} from {awning.gift.giver().title}">
         <LargeAwning awning={awning} frame={house}/>
       </Hotspot>
     }

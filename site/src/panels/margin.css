@@ -1,4 +1,5 @@
 #story {
+  --note-size: clamp(1.15rem, 1.45vw, 1.6rem);
   flex: 1 0 auto;
 }
 
@@ -7,7 +8,7 @@ blockquote {
   padding: 0;
   border: 0;
   color: var(--pencil);
-  font-size: clamp(1.15rem, 1.45vw, 1.6rem);
+  font-size: var(--note-size);
 }
 
 #story .hint {
@@ -25,11 +26,14 @@ blockquote {
 
 @media (orientation: landscape) and (min-width: 667px) and ((max-width: 960px) or (max-height: 624px)) {
   #story {
+    --note-size: clamp(0.9rem, min(3.2vh, 1.8vw), 1.15rem);
     flex-basis: max(12.5rem, 50%);
     overflow-y: auto;
   }
+}
 
-  blockquote {
-    font-size: clamp(0.9rem, min(3.2vh, 1.8vw), 1.15rem);
-  }
+/* The pad stays still too, as its gift's story changes. The longest note has room. */
+:global(.giving) #story {
+  flex: 0 0 max(8 * var(--note-size) + 3.2rem, 44%);
+  overflow-y: auto;
 }

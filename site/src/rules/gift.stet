@@ -50,3 +50,7 @@ pub fn Gift.name(self) -> Text {
     :penciled(pair) => "{pair.giver.name}-to-{pair.receiver.name}"
   }
 }
+
+pub fn Gift.title(self) -> Str {
+  if self is :penciled(_) { "Your gift" } else { "A gift" }
+}

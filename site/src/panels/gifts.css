@@ -1,0 +1,103 @@
+/* There's room for the pad to be scrolled to the top, with the account below it. */
+.open {
+  min-height: calc(100% - 10rem);
+}
+
+#open-pad,
+#pencil-in {
+  border-color: var(--violet);
+  color: var(--violet);
+}
+
+#open-pad {
+  align-self: start;
+}
+
+.line {
+  display: flex;
+  align-items: center;
+  gap: 6px;
+}
+
+.end {
+  flex: none;
+  margin-left: auto;
+}
+
+select,
+[type="number"] {
+  min-width: 0;
+  min-height: 32px;
+  padding-block: 0;
+  padding-left: 6px;
+  border: 1px solid var(--soft);
+  background-color: var(--deep);
+  color: var(--ink);
+  font-size: inherit;
+}
+
+select {
+  flex: 1;
+  padding-right: 26px;
+}
+
+[type="number"] {
+  width: 2.6rem;
+  padding: 0;
+  text-align: center;
+  appearance: textfield;
+}
+
+[type="number"]::-webkit-inner-spin-button {
+  appearance: none;
+}
+
+.step {
+  flex: none;
+  width: 32px;
+  min-height: 32px;
+  padding: 0;
+}
+
+.arrival {
+  flex: 1;
+  display: grid;
+  min-width: 0;
+  text-align: center;
+}
+
+[type="range"] {
+  width: 100%;
+  height: 20px;
+  min-height: 0;
+  margin: 0;
+}
+
+#caveats,
+strong {
+  color: var(--violet);
+}
+
+#caveats:empty {
+  position: absolute;
+}
+
+ul {
+  display: grid;
+  gap: 4px;
+  margin: 0;
+  padding: 0;
+  list-style: none;
+}
+
+li {
+  margin: 0;
+}
+
+.link {
+  border: 0;
+  background: none;
+  color: var(--violet);
+  font-size: inherit;
+  text-decoration: underline;
+}

@@ -1,0 +1,213 @@
+// The hours here count from Friday noon, so 45 is Sunday 9 am, 77 Monday 5 pm and 117 Wednesday 9
+// am.
+import test_tabs { BrowserTab, css, open_tab, wait }
+import ../reading { account, ask_for, choose, facts, give, heading, open_week, pencil, turn_to }
+
+with test_tabs
+
+fn offers(tab: BrowserTab) -> List<Text> { tab.texts(css("#offers span")) }
+
+fn wet_hours(tab: BrowserTab) -> List<Text> { tab.texts(css("#wet-hours li")) }
+
+fn notices(tab: BrowserTab) -> List<Text> { tab.texts(css("#caveats p")) }
+
+fn verdict(tab: BrowserTab) -> Text { tab.texts(css("#what-if p")).join("") }
+
+fn account_of(tab: BrowserTab, neighbor: Household) -> List<Text> {
+  tab.focus(css("#neighbor-{neighbor.name}"))
+  account(tab)
+}
+
+// The pad brings up a gift's story whenever it's asked for a change.
+fn story_of(tab: BrowserTab, giver: Household, receiver: Household) -> Text {
+  pencil(tab, giver, receiver)
+  tab.click("An hour later")
+  tab.click("An hour earlier")
+  facts(tab)
+}
+
+test "on 11 May, Mrs Lenz's spare loaves keep Mr Havel dry" {
+  tab = open_week("11 May")
+  his_account = account_of(tab, :havel)
+  pencil(tab, :lenz, :havel)
+  expect offers(tab) == ["Mrs Lenz to Mr Havel 1 loaf, Wednesday 9 am"]
+  ask_for(tab, 9)
+  expect heading(tab) == "Your gift, Mrs Lenz to Mr Havel"
+  choose(tab, :banknotes)
+  expect facts(tab)
+    == "9,630 drells come out of Mrs Lenz’s roof on Friday noon, and cover Mr Havel’s table for 36 hours."
+  choose(tab, :bread)
+  expect wet_hours(tab) == ["Mr Havel: 39 without, 3 with", "Mrs Lenz: 0 without, 0 with"]
+  expect account_of(tab, :havel) == his_account
+  expect account_of(tab, :lenz) == ["44.0", "1.8", "2.5", "48.3"]
+
+  tab.click("A loaf more")
+  expect facts(tab).ends_with("for 37 hours, with 3 more under other awnings.")
+  tab.focus("A gift to Mr Havel")
+  expect heading(tab) == "A fifth plate" and facts(tab).ends_with("for 12 hours.")
+}
+
+test "on 12 October, Mrs Lenz's gift to the Brandls gets her wet" {
+  tab = open_tab("/")
+  give(tab, :lenz, :brandl, 4, 77)
+  choose(tab, :banknotes)
+  expect facts(tab).starts_with("27,400,000 drells come out of Mrs Lenz’s roof")
+  expect wet_hours(tab) == ["The Brandls: 31 without, 15 with", "Mrs Lenz: 19 without, 43 with"]
+  tab.focus(css("#neighbor-lenz"))
+  expect facts(tab).starts_with("The roof ends Wednesday 9 am")
+  tab.type("When it’s brought", "164")
+  expect tab.texts(css("#arrival")) == ["Brought next Friday 8 am"]
+  expect facts(tab).ends_with("for 1 hour, with 3 more under other awnings.")
+}
+
+test "of two penciled gifts the older has the credit, until it's rubbed out" {
+  tab = open_tab("/")
+  give(tab, :lenz, :brandl, 4, 77)
+  give(tab, :gorse, :brandl, 6, 89)
+  expect facts(tab).ends_with("for 4 hours, with 20 more under other awnings.")
+  expect wet_hours(tab)[0] == "The Brandls: 31 without, 11 with"
+
+  tab.click("All on payday")
+  expect story_of(tab, :lenz, :brandl).ends_with("no hours, since all 16 fall under the roof.")
+  expect story_of(tab, :gorse, :brandl)
+    .ends_with("for 4 hours, with 13 under the roof and 7 under other awnings.")
+  tab.click("Put back")
+  expect offers(tab) == [
+    "Mrs Lenz to the Brandls 4 loaves, Monday 5 pm",
+    "Mr Gorse to the Brandls 6 loaves, Tuesday 5 am",
+  ]
+
+  tab.click("Rub out Mrs Lenz to the Brandls")
+  expect story_of(tab, :gorse, :brandl).contains("for 8 hours")
+  expect wet_hours(tab)[0] == "The Brandls: 31 without, 23 with" and wet_hours(tab).size == 2
+  tab.focus(css("#neighbor-lenz"))
+  expect facts(tab).ends_with("27 hours short. Neighbors cover 8 of them.")
+}
+
+test "on 2 November, Mr Havel's gifts stop where his tea would go unpaid" {
+  tab = open_week("2 November")
+  give(tab, :havel, :brandl, 4, 68)
+  expect notices(tab) == []
+  for _ in 0..2 {
+    ask_for(tab, 5)
+    expect tab.value("Loaves") == "4"
+    expect notices(tab)
+      == ["Mr Havel can give at most 4 loaves, since the tea must still be paid for."]
+  }
+
+  tab.focus("A gift from Mr Havel")
+  expect heading(tab) == "A twist of tea" and facts(tab).starts_with("1.0 loaves")
+  tab.focus(css("#neighbor-havel"))
+  expect facts(tab).starts_with("The roof ends Friday 6 pm")
+  expect wet_hours(tab)[1] == "Mr Havel: 95 without, 134 with"
+
+  pencil(tab, :havel, :tull)
+  expect offers(tab).size == 1
+  expect notices(tab) == [
+    "No gift is made. Mr Havel can’t spare a loaf, "
+      + "since the tea and the gift to the Brandls must still be paid for.",
+  ]
+  tab.click("Next week")
+  expect notices(tab) == [] and offers(tab) == []
+}
+
+test "a gift from the Brandls narrows where the coal can go, and then sends it back" {
+  tab = open_tab("/")
+  tab.click("All on payday")
+  give(tab, :brandl, :havel, 5, 45)
+  tab.focus(css("#tag-coal_yard.moved"))
+  expect heading(tab) == "For coal, Friday noon"
+  expect facts(tab).ends_with("go by Saturday 7 pm at the latest.")
+  expect verdict(tab).starts_with("4.2 loaves of roof saved.") and notices(tab) == []
+
+  if each(false, true) {
+    ask_for(tab, 8)
+  } else {
+    for _ in 5..8 { tab.click("A loaf more") }
+  }
+
+  expect notices(tab)
+    == ["The gift leaves too little for one of your moves, so the coal went back to Monday 8 am."]
+  expect tab.attribute(css("#tag-coal_yard:not(.movable)"), "aria-valuetext") == "Monday 8 am"
+  expect tab.count(css(".moved[aria-valuenow='0']")) == 4
+  expect verdict(tab) == "1.7 loaves of roof saved. It still ends Monday 8 am."
+  expect account(tab) == ["33.1", "0.0", "3.1", "36.2"]
+  expect wet_hours(tab) == ["The Brandls: 15 without, 40 with", "Mr Havel: 95 without, 63 with"]
+  choose(tab, :banknotes)
+  expect verdict(tab).starts_with("17,087,723 drells")
+}
+
+test "on 12 October, the Brandls can give 31 loaves and still pay for the lesson" {
+  tab = open_tab("/")
+  give(tab, :brandl, :havel, 1_000_000_000_000, 45)
+  expect offers(tab) == ["The Brandls to Mr Havel 31 loaves, Sunday 9 am"]
+  expect wet_hours(tab) == ["The Brandls: 31 without, 87 with", "Mr Havel: 95 without, 0 with"]
+  tab.focus("A gift to Mr Gorse")
+  expect facts(tab).starts_with("1.0 loaves")
+  tab.focus("Pim")
+  expect facts(tab).starts_with("The roof ends Saturday 9 am")
+}
+
+test "on 5 January, Miss Sabo can give her whole wage to someone who doesn't need it" {
+  tab = open_week("5 January")
+  pencil(tab, :sabo, :tull)
+  expect offers(tab) == ["Miss Sabo to Mrs Tull 1 loaf, Friday noon"]
+  ask_for(tab, 37)
+  expect notices(tab) == ["Miss Sabo can give at most 36 loaves, since the wage will buy no more."]
+  expect facts(tab).ends_with("for no hours, since all 144 fall under the roof.")
+  expect account_of(tab, :sabo) == ["36.0", "0.0", "0.0", "36.0"]
+  expect wet_hours(tab) == ["Mrs Tull: 0 without, 0 with", "Miss Sabo: 0 without, 168 with"]
+}
+
+test "a gift stops at one loaf, and at either end of the week" {
+  tab = open_tab("/")
+  give(tab, :lenz, :havel, each(0, -3), 0)
+  tab.click("A loaf fewer")
+  tab.click("An hour earlier")
+  expect offers(tab) == ["Mrs Lenz to Mr Havel 1 loaf, Friday noon"]
+  tab.press_in("When it’s brought", "end")
+  tab.click("An hour later")
+  expect offers(tab) == ["Mrs Lenz to Mr Havel 1 loaf, next Friday 11 am"]
+}
+
+test "choosing the receiver as the giver turns the pair round" {
+  tab = open_tab("/")
+  tab.click("Pencil in a gift")
+  tab.type("Giver", "havel")
+  expect tab.value("Receiver") == "lenz" and tab.count(css("[aria-label=Receiver] option")) == 5
+}
+
+test "the keyboard alone makes a gift, changes it and rubs it out" {
+  tab = open_tab("/")
+  tab.press_in("Pencil in a gift", "enter")
+  expect tab.is_focused("Giver")
+  for key in ["tab", "tab", "enter", "enter", "tab", "tab", "tab", "pageup", "left"] {
+    tab.press(key)
+  }
+
+  expect offers(tab) == ["Mrs Lenz to Mr Havel 2 loaves, Monday 8 am"]
+  for key in ["tab", "tab", "tab", "enter"] { tab.press(key) }
+  expect offers(tab) == [] and tab.is_focused("Pencil it in")
+}
+
+test "each week lists its own gifts, which open on the pad, until a reload" {
+  tab = open_tab("/")
+  give(tab, :tull, :sabo, 2, 100)
+  turn_to(tab, "11 May")
+  pencil(tab, :lenz, :havel)
+  tab.click("Done")
+  turn_to(tab, "12 October")
+  expect offers(tab) == ["Mrs Tull to Miss Sabo 2 loaves, Tuesday 4 pm"]
+  tab.click("Mrs Tull to Miss Sabo")
+  expect [tab.value("Giver"), tab.value("Receiver"), tab.value("Loaves")] == ["tull", "sabo", "2"]
+  tab.reload()
+  expect offers(tab) == [] and tab.is_visible("Pencil in a gift")
+}
+
+test "penciling pauses the year" {
+  tab = open_tab("/")
+  tab.click("Play the year")
+  pencil(tab, :lenz, :havel)
+  wait(10s)
+  expect tab.is_visible("Play on") and offers(tab).size == 1
+}

@@ -1,0 +1,47 @@
+// What the page says when a penciled gift can't be all that was asked, or undoes a move.
+import ../rules/calendar { hour_text }
+import ../rules/gift { Gift, Pair }
+import ../rules/revision { Revision }
+import ../town/errands { Errand }
+
+pub fn loaves_text(loaves: Int) -> Text { loaves.with_noun("loaf", "loaves") }
+
+pub fn limit_text(revision: Revision, pair: Pair) -> Text {
+  others = revision.unmoved
+    .awnings()
+    .map(awning => awning.gift)
+    .filter(gift => gift.giver() == pair.giver and gift != :penciled(pair))
+  reason = if others.is_empty() {
+    "the wage will buy no more"
+  } else {
+    "{listed(others.map(mention))} must still be paid for"
+  }
+
+  match revision.most_loaves(pair) {
+    0 => "No gift is made. {pair.giver.title} can’t spare a loaf, since {reason}."
+    most => "{pair.giver.title} can give at most {loaves_text(most)}, since {reason}."
+  }
+}
+
+fn mention(gift: Gift) -> Text {
+  match gift {
+    :recorded(favor) => "the {favor.name}"
+    :penciled(pair) => "the gift to {pair.receiver.mid_sentence()}"
+  }
+}
+
+pub fn returned_text(revision: Revision, errands: [Errand]) -> Text {
+  returns = errands.map(errand => {
+    "the {errand.good.label} went back to {hour_text(revision.recorded_hour(errand))}"
+  })
+
+  undone = if errands.size == 1 { "one of your moves" } else { "{errands.size} of your moves" }
+  "The gift leaves too little for {undone}, so {listed(returns)}."
+}
+
+fn listed(items: [Text]) -> Text {
+  last = items.size - 1
+  if last == 0 { items[0] } else { "{items[..last].join(", ")} and {items[last]}" }
+}
+
+expect listed(["a"]) == "a" and listed(["a", "b", "c"]) == "a, b and c"
