@@ -12,7 +12,11 @@ import ./panels/ruler { Ruler }
 import ./panels/what_if { WhatIf }
 
 view Page() {
-  <main class="blueprint dark" class.giving={desk.scene == :week and gifts.is_pad_open} on.keydown={keys.press(event)}>
+  <main
+    class="blueprint dark"
+    class.giving={desk.scene == :week and gifts.is_pad_open}
+    on.keydown={keys.press(event)}
+  >
     <header>
       <hgroup>
         <h1><Writing text="A Roof Until Friday"/></h1>

@@ -35,7 +35,11 @@ pub type PlainWeek {
   pub readonly debtors: List<Household> = [],
 }
 
-pub fn PlainWeek.new(index: WeekIndex, offers: List<Offer> = [], moves: Map<Errand, Hour> = Map()) -> PlainWeek {
+pub fn PlainWeek.new(
+  index: WeekIndex,
+  offers: List<Offer> = [],
+  moves: Map<Errand, Hour> = Map(),
+) -> PlainWeek {
   var week = PlainWeek { moves, offers }
   prices = records.prices(index)
   for household in Household.all {

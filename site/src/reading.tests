@@ -2,6 +2,7 @@
 import test_tabs { BrowserTab, css, open_tab, wait }
 import ./plain_book { Sums }
 import ./rules/calendar
+import ./rules/gift { Offer, Pair }
 import ./rules/tally { Unit }
 import ./story/spot { Person, Spot }
 import ./town/errands { Errand }
@@ -91,4 +92,28 @@ pub fn give(tab: BrowserTab, giver: Household, receiver: Household, loaves: Int,
   pencil(tab, giver, receiver)
   ask_for(tab, loaves)
   tab.type("When it’s brought", "{brought}")
+}
+
+// Five awnings over the Brandls and five over Mr Havel. In October, most of them overlap each other
+// and a recorded one, and the rest are as small as can be. The Brandls give all that they can.
+pub fn a_crowd_of_offers() -> List<Offer> {
+  wanted: List<(Household, Household, Int, Int)> = [
+    (:lenz, :brandl, 4, 93), (:gorse, :brandl, 6, 89), (:tull, :brandl, 1, 97),
+    (:sabo, :brandl, 1, 167), (:havel, :brandl, 1, 99), (:lenz, :havel, 4, 122),
+    (:gorse, :havel, 1, 167), (:tull, :havel, 1, 163), (:sabo, :havel, 2, 125),
+    (:brandl, :havel, 99, 45),
+  ]
+
+  wanted.map(((giver, receiver, loaves, brought)) => {
+    Offer { pair: Pair { giver, receiver }, loaves, brought }
+  })
+}
+
+pub fn open_crowded_week() -> BrowserTab {
+  tab = open_tab("/")
+  for offer in a_crowd_of_offers() {
+    give(tab, offer.pair.giver, offer.pair.receiver, offer.loaves, offer.brought)
+  }
+
+  tab
 }

@@ -16,6 +16,24 @@
   opacity: 0.8;
 }
 
+.penciled {
+  color: var(--violet);
+  stroke: currentColor;
+}
+
+.penciled .dry {
+  fill: #eba6ff12;
+}
+
+.cloth {
+  fill: #43348c;
+}
+
+:global(.pointed) .cloth {
+  fill: #5d43ab;
+  stroke-width: 2.2;
+}
+
 @media (prefers-reduced-motion: no-preference) {
   .awning {
     animation: appear 0.5s;

@@ -1,11 +1,72 @@
 // What other hands have penciled in over the Brandls' table.
-import ../rules/week { Awning }
+import ../pointer { Hotspot }
+import ../rules/gift { Pair }
+import ../rules/week { Awning, Week }
 import ./frame { Frame, point }
 import ./lettering { Label }
+import ./stacking { Hung }
 
 const drop = 14.0
+const row_height = 22.0
 
-pub view LargeAwning(awning: Awning, frame: Frame) {
+// A finger needs this much to take hold of.
+const least_width = 28.0
+
+pub fn hang(week: Week, frame: Frame) -> List<Hung> {
+  least_hours = (least_width / frame.hour_width()).ceil().to_int_clamped()
+  stacking.stack(week.awnings_over(:brandl), least_hours)
+}
+
+// The top row has room under it for the recorded awnings' names.
+pub fn top_of(row: Int, frame: Frame) -> F64 {
+  if row == 0 { frame.awning_top() } else { frame.awning_top() + 18.0 + row_height * F64(row) }
+}
+
+pub view Recorded(hung: [Hung], frame: Frame) {
+  for it in hung.filter(it => not it.gift.is_penciled()) {
+    <Hotspot target={:gift(it.gift)} label="A gift from {it.gift.giver().title}">
+      <LargeAwning awning={it.awning} frame={frame}/>
+    </Hotspot>
+  }
+}
+
+pub view Penciled(hung: [Hung], frame: Frame) {
+  for it in hung {
+    if it.gift is :penciled(pair) { <PenciledAwning pair={pair} hung={it} frame={frame}/> }
+  }
+}
+
+// The reader's awnings are violet, have a pinked hem, and bear their giver's name.
+view PenciledAwning(pair: Pair, hung: Hung, frame: Frame) {
+  (left, top) = (frame.x(hung.awning.from()), top_of(hung.row, frame))
+  width = frame.x(hung.awning.until()) - left
+  grip = max(width, least_width)
+  name = pair.giver.surname()
+
+  <Hotspot target={:gift(hung.gift)} label="Your gift from {pair.giver.title}">
+    <g id="awning-{hung.gift.name()}" class="penciled" transform="translate({point(left, top)})">
+      <rect class="dry untouchable" y={drop} width={width} height={frame.floor - top - drop}/>
+      <rect class="catch" x={(width - grip) / 2.0} y="-1" width={grip} height={row_height}/>
+      <path class="cloth" d={pinked(width)}/>
+      if width >= 12.0 {
+        <Label
+          text={if width >= 36.0 { name } else { name.first_bytes(1) }}
+          x={width / 2.0 - 1.0}
+          y={drop - 1.5}
+          size={0.72}
+        />
+      }
+    </g>
+  </Hotspot>
+}
+
+fn pinked(width: F64) -> Text {
+  count = scallop_count(width)
+  half = width / F64(count) / 2.0
+  "M0 0H{width}V{drop + 1.0}" + "l{-half} 4l{-half} -4".repeat(count) + "Z"
+}
+
+view LargeAwning(awning: Awning, frame: Frame) {
   live width = frame.x(awning.until()) - frame.x(awning.from())
 
   <g

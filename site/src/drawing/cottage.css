@@ -38,6 +38,16 @@
   stroke-linecap: butt;
 }
 
+.gift.penciled {
+  fill: var(--violet);
+  stroke: var(--violet);
+}
+
+.shelter.penciled {
+  stroke: var(--violet);
+  stroke-width: 3.8;
+}
+
 .paper {
   fill: url(#small-notes);
 }

@@ -3,12 +3,16 @@ import ../desk
 import ../rules/week { Week }
 import ../town/households { Household }
 import ./frame { Frame, point }
+import ./gift_lines { Route }
 import ./rain
 import ./section { Section }
+import ./stacking
 import ./towers { Haze }
 
 // A gift is marked for this long after its notch, so that it can be seen at a small size.
 const gift_hours = 36
+
+pub const row_height = 5.4
 
 pub view Cottage(week: Week, household: Household, frame: Frame, has_open_sky: Bool = false) {
   live section = Section(week.roof(household), frame, desk.swell)
@@ -27,17 +31,27 @@ pub view Cottage(week: Week, household: Household, frame: Frame, has_open_sky: B
   <path class="spoiled untouchable" d={@section.spoiled()}/>
   <path class="saved untouchable" class.paper={@is_tower} d={@saved}/>
   for (gift, piece) in @pieces key gift {
-    <path class="gift untouchable piece-{gift.name()}" d={piece}/>
+    <path
+      class="gift untouchable piece-{gift.name()}"
+      class.penciled={gift.is_penciled()}
+      d={piece}
+    />
   }
   if @is_tower {
     <Haze outline={@saved + @pieces.map(it => it.1).join("")} frame={frame}/>
   }
-  for awning in week.awnings_over(household) key awning.gift {
-    <path
-      class="shelter"
-      d="M{point(frame.x(awning.from()), frame.awning_top())}L{point(frame.x(awning.until()), frame.awning_top())}"
-    />
+  for shelter in shelters(week, household, frame) {
+    <path class="shelter" class.penciled={shelter.gift.is_penciled()} d={shelter.path}/>
   }
+}
+
+pub fn shelters(week: Week, household: Household, frame: Frame) -> List<Route> {
+  least_hours = (2.0 * row_height / frame.hour_width()).ceil().to_int_clamped()
+  stacking.stack(week.awnings_over(household), least_hours).map(it => {
+    y = frame.awning_top() + row_height * F64(it.row)
+    (from, to) = (frame.x(it.awning.from()), frame.x(it.awning.until()))
+    Route { gift: it.gift, path: "M{point(from, y)}L{point(to, y)}" }
+  })
 }
 
 fn door_and_window(frame: Frame) -> Text {

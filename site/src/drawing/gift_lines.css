@@ -2,3 +2,7 @@
   stroke: var(--deep);
   stroke-linecap: butt;
 }
+
+.dashed {
+  stroke-dasharray: 6 3;
+}

@@ -9,6 +9,17 @@
   stroke-dasharray: 1 5;
 }
 
+.penciled {
+  color: var(--violet);
+  stroke-width: 1.3;
+  opacity: 1;
+}
+
+.penciled .between {
+  stroke: var(--violet);
+  stroke-dasharray: 6 3;
+}
+
 .bold {
   opacity: 1;
 }

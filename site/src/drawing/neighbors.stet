@@ -36,6 +36,22 @@ pub view Neighbors(house: Frame) {
       <Cottage week={desk.week} household={neighbor} frame={frame}/>
       <Nameplate household={neighbor} frame={frame}/>
     </Hotspot>
+    <Shelters household={neighbor} frame={frame}/>
+  }
+}
+
+// Where the reader has added to a cottage's awnings, each of them tells its own story.
+view Shelters(household: Household, frame: Frame) {
+  if not desk.week.offers.any(offer => offer.pair.receiver == household) { return }
+  for shelter in cottage.shelters(desk.week, household, frame).reversed() {
+    <Hotspot target={:gift(shelter.gift)}>
+      <path
+        d={shelter.path}
+        stroke="transparent"
+        stroke-width={cottage.row_height}
+        stroke-linecap={if shelter.gift.is_penciled() { "square" } else { "butt" }}
+      />
+    </Hotspot>
   }
 }
 
@@ -62,6 +78,7 @@ pub view Gifts(house: Frame) {
     <g
       id="gift-{awning.gift.name()}"
       class="gift-line"
+      class.penciled={awning.gift.is_penciled()}
       class.bold={desk.is_swollen}
       class.lit={is_lit(awning.gift)}
     >
@@ -72,7 +89,7 @@ pub view Gifts(house: Frame) {
         // The keyboard finds the Brandls' gifts in their house, and these on their lines.
         <Hotspot
           target={:gift(awning.gift)}
-          label="From {awning.gift.giver().title} to {awning.gift.receiver().title}"
+          label="{if awning.gift.is_penciled() { "Your gift from" } else { "From" }} {awning.gift.giver().title} to {awning.gift.receiver().title}"
         >
           <path class="between untouchable" d={curve}/>
         </Hotspot>
@@ -84,11 +101,15 @@ pub view Gifts(house: Frame) {
 // A line meets the Brandls' house at its floor, below the hour of the notch or the awning.
 fn ends_of(awning: Awning, house: Frame) -> Ends {
   gift = awning.gift
-  landing = awning.middle()
+  (landing, is_penciled) = (awning.middle(), gift.is_penciled())
 
   if gift.giver() == :brandl {
     to = frame_for(gift.receiver(), house)
-    Ends { from: (house.x(gift.bought()), house.floor), to: (to.x(landing), to.awning_top() - 4.0) }
+    Ends {
+      from: (house.x(gift.bought()), house.floor),
+      to: (to.x(landing), to.awning_top() - 4.0),
+      is_penciled,
+    }
   } else {
     from = frame_for(gift.giver(), house)
     (x, y) = (
@@ -96,10 +117,10 @@ fn ends_of(awning: Awning, house: Frame) -> Ends {
       from.rafter(gift.bought()) - F64(awning.notch.before.bread.saved) * from.slice_thickness,
     )
     if gift.receiver() == :brandl {
-      Ends { from: (x, y), to: (house.x(landing), house.floor + 3.0) }
+      Ends { from: (x, y), to: (house.x(landing), house.floor + 3.0), is_penciled }
     } else {
       to = frame_for(gift.receiver(), house)
-      Ends { from: (x, y), to: (to.x(landing), to.awning_top()) }
+      Ends { from: (x, y), to: (to.x(landing), to.awning_top()), is_penciled }
     }
   }
 }
@@ -108,7 +129,9 @@ fn curve_of(awning: Awning, house: Frame) -> Text {
   ends = ends_of(awning, house)
   if awning.gift.involves(:brandl) { return ends.curve() }
 
-  // A gift between neighbors hops from one cottage over to the other.
-  Ends { from: (x, y), to } = ends
-  "M{point(x, y)}C{point(x, y - 30.0)} {point(to.0, y - 50.0)} {point(to.0, to.1)}"
+  // A gift between neighbors hops from one cottage over to the other, and a penciled one hops
+  // higher.
+  Ends { from: (x, y), to, is_penciled } = ends
+  top = if is_penciled { y - 22.0 } else { y }
+  "M{point(x, y)}C{point(x, top - 30.0)} {point(to.0, top - 50.0)} {point(to.0, to.1)}"
 }

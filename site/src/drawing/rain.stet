@@ -1,6 +1,8 @@
 // Rain falls on each hour that has no roof, and stops at an awning or at the floor.
 import ../rules/week { Cover }
+import ./awnings
 import ./frame { Frame, point }
+import ./stacking { Hung }
 
 // Each streak starts at its own height, so that the drops don't fall in rows.
 fn streak(frame: Frame, hour: Int, from: F64, to: F64) -> Text {
@@ -24,16 +26,18 @@ pub fn indoors(frame: Frame, covers: [Cover], sky: F64, step: Int = 1) -> Text {
   path
 }
 
-fn on_awnings(frame: Frame, covers: [Cover]) -> Text {
+fn on_awnings(frame: Frame, covers: [Cover], hung: [Hung]) -> Text {
   var path = ""
   for hour, cover in covers {
-    if cover is :awning(_) { path += streak(frame, hour, 0.0, frame.awning_top()) }
+    if hung.first_where(it => cover == :awning(it.gift)) is some(top) {
+      path += streak(frame, hour, 0.0, awnings.top_of(top.row, frame))
+    }
   }
 
   path
 }
 
-pub view Rain(frame: Frame, covers: [Cover]) {
+pub view Rain(frame: Frame, covers: [Cover], hung: [Hung]) {
   <linearGradient
     id="rainfall"
     gradientUnits="userSpaceOnUse"
@@ -46,6 +50,6 @@ pub view Rain(frame: Frame, covers: [Cover]) {
     <stop offset="0.4" stop-color="white" stop-opacity="0.4"/>
     <stop offset="0.8" stop-color="white" stop-opacity="0.95"/>
   </linearGradient>
-  <path class="rain" d={on_awnings(frame, covers)}/>
+  <path class="rain" d={on_awnings(frame, covers, hung)}/>
   <path id="rain" class="rain" d={indoors(frame, covers, 0.0)}/>
 }

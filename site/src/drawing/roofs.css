@@ -45,6 +45,13 @@
   pointer-events: none;
 }
 
+.penciled {
+  fill: var(--violet);
+  fill-opacity: 0.55;
+  stroke: var(--violet);
+  stroke-dasharray: 6 3;
+}
+
 :global(.pointed) > .spent {
   fill: #b4cdee1c;
   stroke-opacity: 0.6;

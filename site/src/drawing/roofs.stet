@@ -74,7 +74,7 @@ view Strip(section: Section, notch: Notch) {
     </Hotspot>
     :gift(gift) => <Hotspot target={:gift(gift)} label="{gift.title()} to {gift.receiver().title}">
       <path class="spent" d={section.strip(notch)}/>
-      <path class="gift" d={section.strip(notch, hours: 8)}/>
+      <path class="gift" class.penciled={gift.is_penciled()} d={section.strip(notch, hours: 8)}/>
     </Hotspot>
     :housekeeping => <path class="spent" d={section.strip(notch)}/>
   }

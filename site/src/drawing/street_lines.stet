@@ -71,9 +71,9 @@ fn ends_of(awning: Awning, week: WeekIndex) -> Ends {
   )
 
   if is_given {
-    Ends { from: at_house, to: at_cottage }
+    Ends { from: at_house, to: at_cottage, is_penciled: awning.gift.is_penciled() }
   } else {
-    Ends { from: at_cottage, to: at_house }
+    Ends { from: at_cottage, to: at_house, is_penciled: awning.gift.is_penciled() }
   }
 }
 
@@ -102,11 +102,15 @@ view Fan(gift: Gift) {
 fn arch_ends(gift: Gift) -> Ends {
   (giver, receiver) = (street_plan.cottage(gift.giver()), street_plan.cottage(gift.receiver()))
   y = giver.eaves - 32.0
-  Ends { from: (giver.left + 8.0, y), to: (receiver.middle() + 2.0 * F64(gift.giver().place()), y) }
+  Ends {
+    from: (giver.left + 8.0, y),
+    to: (receiver.middle() + 2.0 * F64(gift.giver().place()), y),
+    is_penciled: gift.is_penciled(),
+  }
 }
 
 fn arch_curve(gift: Gift) -> Text {
-  Ends { from: (from, y), to: (to, _) } = arch_ends(gift)
+  Ends { from: (from, y), to: (to, _), .. } = arch_ends(gift)
   top = y - 24.0 - (to - from).abs() / 10.0
   "M{point(from, y)}C{point(from, top)} {point(to, top)} {point(to, y)}"
 }

@@ -4,7 +4,7 @@ import ../pointer { Hotspot, HourlySpot }
 import ../rules/calendar { Hour }
 import ../story/figures
 import ../town/seasons { season_of }
-import ./awnings { LargeAwning }
+import ./awnings
 import ./frame { Frame }
 import ./gift_lines { Catches }
 import ./kitchen { Kitchen }
@@ -25,6 +25,7 @@ fn follow(event: PointerEvent) {
 
 pub view WeekDrawing() {
   live section = Section(desk.roof, layout.house, desk.swell)
+  live hung = awnings.hang(desk.week, layout.house)
   house = layout.house
 
   <svg
@@ -57,17 +58,14 @@ pub view WeekDrawing() {
     </HourlySpot>
     <neighbors.Gifts house={house}/>
     <Lamplight frame={house}/>
-    <Rain frame={house} covers={desk.week.covers(:brandl)}/>
-    for awning in desk.week.awnings_over(:brandl) key awning.gift {
-      <Hotspot target={:gift(awning.gift)} label="{awning.gift.title()} from {awning.gift.giver().title}">
-        <LargeAwning awning={awning} frame={house}/>
-      </Hotspot>
-    }
+    <Rain frame={house} covers={desk.week.covers(:brandl)} hung={@hung}/>
+    <awnings.Recorded hung={@hung} frame={house}/>
     <Kitchen frame={house}/>
     <path class="walls" d={house.walls()}/>
     <roofs.LargeRoof section={@section}/>
     if desk.swell == 0.0 { <Remarks section={@section}/> }
     <Tags section={@section}/>
+    <awnings.Penciled hung={@hung} frame={house}/>
     <Days frame={house}/>
     if layout.has_margins { <Outdoors frame={house}/> }
     if pointer.hour is some(hour) { <PlumbLine frame={house} hour={hour}/> }

@@ -1,7 +1,7 @@
 // These measure what's drawn for each week, and compare it with the plain book.
 import test_tabs { BrowserTab, css, open_tab, wait }
-import ../plain_book { Gift, PlainWeek }
-import ../reading { corners, outline, printed, x_of }
+import ../plain_book { Gift, PlainWeek, Step }
+import ../reading { corners, give, outline, printed, x_of }
 import ../rules/tally { Unit }
 import ../town/households { Household }
 
@@ -105,6 +105,16 @@ fn expect_house(tab: BrowserTab, week: PlainWeek) {
     expect (tab.attribute(css("{awning} .dry"), "width") else "").to_float()
       == 4.5 * F64(gift.hours())
   }
+
+  offers = week.offers.filter(it => it.pair.receiver == :brandl)
+  expect tab.count(css(".cloth")) == offers.size
+  for offer in offers {
+    awning = "#awning-{offer.pair.giver.name}-to-brandl"
+    place = tab.attribute(css(awning), "transform") else ""
+    expect place.starts_with("translate({x_of(F64(offer.brought)).to_fixed(1)} ")
+    expect (tab.attribute(css("{awning} .dry"), "width") else "").to_float()
+      == 4.5 * F64(min(4 * offer.loaves, 168 - offer.brought))
+  }
 }
 
 fn expect_cottage(
@@ -119,7 +129,17 @@ fn expect_cottage(
   expect_showers(rainy_hours(tab, "{id} .drizzle", scale), week.wet_hours(household), rain_step)
 
   given = week.gifts.filter(gift => gift.favor.giver == household)
-  expect tab.count(css("{id} .gift")) == given.size
+  offered = week.offers.filter(it => it.pair.giver == household)
+  expect tab.count(css("{id} .gift")) == given.size + offered.size
+  for offer in offered {
+    piece =
+      profile(tab, "{id} .penciled.piece-{household.name}-to-{offer.pair.receiver.name}", scale)
+    expect piece.keys().min() == 0
+    expect piece.all(
+      (_, thickness) => thickness.is_near(F64(offer.loaves * 10) * scale.slice, 0.11)
+    )
+  }
+
   for gift in given {
     piece = profile(tab, "{id} .piece-{gift.favor.name}", scale)
     expect piece.keys().min() == gift.favor.bought
@@ -131,10 +151,13 @@ fn expect_cottage(
     (scale.hour_at(ends[0].0), scale.hour_at(ends[1].0))
   })
 
-  expect spans.sorted()
-    == week.gifts_to(household)
-      .map(it => (Int(it.favor.brought), it.favor.brought + it.hours()))
-      .sorted()
+  recorded =
+    week.gifts_to(household).map(it => (Int(it.favor.brought), it.favor.brought + it.hours()))
+  penciled = week.offers
+    .filter(it => it.pair.receiver == household)
+    .map(it => (Int(it.brought), min(it.brought + 4 * it.loaves, 168)))
+  expect spans.sorted() == (recorded + penciled).sorted()
+  expect tab.count(css("{id} .shelter.penciled")) == penciled.size
 }
 
 test "every week's roofs, rain and awnings are drawn to their figures" {
@@ -150,6 +173,27 @@ test "every week's roofs, rain and awnings are drawn to their figures" {
       expect_cottage(tab, "#neighbor-{neighbor.name}", week_scale(neighbor), 5, week, neighbor)
     }
   }
+}
+
+test "penciled gifts are drawn to their figures, in the week and in the street" {
+  set_time_limit(300s)
+  index = each(0, 43)
+  tab = open_tab("/")
+  tab.type("Week", "{index + 1}")
+  var steps = List<Step>()
+  for offer in reading.a_crowd_of_offers() {
+    give(tab, offer.pair.giver, offer.pair.receiver, offer.loaves, offer.brought)
+    steps.push(:pencil(offer))
+  }
+
+  week = plain_book.after_steps(index, steps)
+  expect_house(tab, week)
+  for neighbor in households.neighbors {
+    expect_cottage(tab, "#neighbor-{neighbor.name}", week_scale(neighbor), 5, week, neighbor)
+  }
+
+  tab.click("Pull back")
+  expect_cottage(tab, "#house-{index + 1}", street_scale(:brandl, index), 16, week, :brandl)
 }
 
 test "every house in the street is drawn to its own week's figures" {

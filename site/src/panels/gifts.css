@@ -70,7 +70,8 @@ select {
   width: 100%;
   height: 20px;
   min-height: 0;
-  margin: 0;
+  margin: 2px 0 0;
+  outline-offset: 0;
 }
 
 #caveats,

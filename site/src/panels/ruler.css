@@ -74,6 +74,10 @@ small {
   background: var(--pencil);
 }
 
+.penciled {
+  background: var(--violet);
+}
+
 .current {
   outline: 1.5px solid var(--ink);
   outline-offset: 1px;

@@ -57,7 +57,11 @@ view Bar(week: Week) {
     <span class="roofed" style.height="{percent_of_week(@covers.count(it => it is :roof))}%"></span>
     <span
       class="helped"
-      style.height="{percent_of_week(@covers.count(it => it is :awning(_)))}%"
+      style.height="{percent_of_week(@covers.count(it => it is :awning(:recorded(_))))}%"
+    ></span>
+    <span
+      class="penciled"
+      style.height="{percent_of_week(@covers.count(it => it is :awning(:penciled(_))))}%"
     ></span>
     if calendar.opens_month(week.index) {
       <small>{calendar.month_names[calendar.month_of(week.index)].first_bytes(3)}</small>

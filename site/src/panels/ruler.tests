@@ -1,5 +1,6 @@
 import test_tabs { BoundingBox, BrowserTab, css, open_tab, wait }
 import ../plain_book { PlainWeek }
+import ../reading
 
 with test_tabs
 
@@ -50,4 +51,10 @@ test "every bar has its own week's hours under the roof and under awnings" {
     expect hours_of(tab, "{bar} .helped")
       == 168 - week.reach(:brandl) - week.wet_hours(:brandl).size
   }
+}
+
+test "a bar shows the hours that penciled gifts cover apart from the recorded ones" {
+  tab = open_tab("/")
+  reading.give(tab, :gorse, :brandl, 6, 89)
+  expect ["roofed", "helped", "penciled"].map(it => hours_of(tab, ".current .{it}")) == [77, 60, 8]
 }

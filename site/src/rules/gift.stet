@@ -51,6 +51,8 @@ pub fn Gift.name(self) -> Text {
   }
 }
 
+pub fn Gift.is_penciled(self) -> Bool { self is :penciled(_) }
+
 pub fn Gift.title(self) -> Str {
-  if self is :penciled(_) { "Your gift" } else { "A gift" }
+  if @is_penciled() { "Your gift" } else { "A gift" }
 }

@@ -7,8 +7,7 @@ import ../town/errands { Errand }
 pub fn loaves_text(loaves: Int) -> Text { loaves.with_noun("loaf", "loaves") }
 
 pub fn limit_text(revision: Revision, pair: Pair) -> Text {
-  others = revision.unmoved
-    .awnings()
+  others = revision.unmoved.awnings()
     .map(awning => awning.gift)
     .filter(gift => gift.giver() == pair.giver and gift != :penciled(pair))
   reason = if others.is_empty() {

@@ -88,7 +88,10 @@ pub table purchase(good: Good, was_bought: Bool) -> Str {
 pub fn on_gift(gift: Gift) -> (Text, Text) {
   match gift {
     :recorded(kind) => favor(kind)
-    :penciled(pair) => ("Your gift, {pair.giver.mid_sentence()} to {pair.receiver.mid_sentence()}", penciled(pair.giver))
+    :penciled(pair) => (
+      "Your gift, {pair.giver.mid_sentence()} to {pair.receiver.mid_sentence()}",
+      penciled(pair.giver),
+    )
   }
 }
 

@@ -21,6 +21,8 @@ pub fn Household.mid_sentence(self) -> Str {
   if self == :brandl { "the Brandls" } else { @title }
 }
 
+pub fn Household.surname(self) -> Str { @title.cut(' ').1 else @title }
+
 pub fn Household.possessive(self) -> Text {
   if self == :brandl { "the Brandls’" } else { "{@title}’s" }
 }
