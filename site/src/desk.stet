@@ -13,8 +13,10 @@ const swelling_ms = 1300.0
 
 pub type Scene = week | street
 
-// An errand that's being dragged, and where it and the pointer were when it was picked up.
-type Drag { errand: Errand, hour: Hour, pointer_id: Int, pointer_x: F64 }
+pub type Piece = tag(Errand) | awning(Pair)
+
+// What's being dragged, and where it and the pointer were when it was picked up.
+type Drag { piece: Piece, hour: Hour, pointer_id: Int, pointer_x: F64 }
 
 pub var year = Year()
 pub var week_index: WeekIndex = opening_week
@@ -141,17 +143,33 @@ fn is_held_by_another(pointer_id: Int) -> Bool {
   @drag is some(held) and held.pointer_id != pointer_id
 }
 
-pub fn pick_up(errand: Errand, pointer_id: Int, pointer_x: F64) {
+// Returns none if the piece can't be moved.
+fn hour_of(piece: Piece) -> Hour? {
+  match piece {
+    :tag(errand) => if @revision.can_move(errand) { @revision.hour(errand) } else { none }
+    :awning(pair) => (try @week.offer(pair)).brought
+  }
+}
+
+fn slide(piece: Piece, hour: Int) {
+  match piece {
+    :tag(errand) => move(errand, hour)
+    :awning(pair) => bring(pair, hour)
+  }
+}
+
+pub fn pick_up(piece: Piece, pointer_id: Int, pointer_x: F64) {
   tour.pause()
-  if is_held_by_another(pointer_id) or not @revision.can_move(errand) { return }
-  @drag = Drag { errand, hour: @revision.hour(errand), pointer_id, pointer_x }
+  if is_held_by_another(pointer_id) { return }
+  hour = hour_of(piece) else return
+  @drag = Drag { piece, hour, pointer_id, pointer_x }
 }
 
 pub fn drag_to(pointer_id: Int, pointer_x: F64, pixels_per_hour: F64) {
   held = @drag else return
   if held.pointer_id != pointer_id { return }
   hour = F64(held.hour) + (pointer_x - held.pointer_x) / pixels_per_hour
-  move(held.errand, hour.round().to_int_clamped())
+  slide(held.piece, hour.round().to_int_clamped())
 }
 
 pub fn let_go(pointer_id: Int) {
@@ -164,5 +182,5 @@ pub fn lose_pointer(pointer_id: Int) {
 
 pub fn cancel_drag() {
   held = @drag.take() else return
-  move(held.errand, held.hour)
+  slide(held.piece, held.hour)
 }

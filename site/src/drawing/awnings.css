@@ -19,6 +19,12 @@
 .penciled {
   color: var(--violet);
   stroke: currentColor;
+  cursor: grab;
+  touch-action: none;
+}
+
+.penciled:active {
+  cursor: grabbing;
 }
 
 .penciled .dry {

@@ -1,5 +1,8 @@
 // What other hands have penciled in over the Brandls' table.
+import ../desk
+import ../keys
 import ../pointer { Hotspot }
+import ../rules/calendar { hour_text, hours_per_week }
 import ../rules/gift { Pair }
 import ../rules/week { Awning, Week }
 import ./frame { Frame, point }
@@ -43,7 +46,20 @@ view PenciledAwning(pair: Pair, hung: Hung, frame: Frame) {
   grip = max(width, least_width)
   name = pair.giver.surname()
 
-  <Hotspot target={:gift(hung.gift)} label="Your gift from {pair.giver.title}">
+  <Hotspot
+    target={:gift(hung.gift)}
+    label="Your gift from {pair.giver.title}"
+    role="slider"
+    aria-valuemin="0"
+    aria-valuemax={hours_per_week - 1}
+    aria-valuenow={hung.awning.from()}
+    aria-valuetext={hour_text(hung.awning.from())}
+    // A drag is followed by the drawing, as a tag's is.
+    on.pointerdown={if event.button == 0 { desk.pick_up(:awning(pair), event.id, event.client_x) }}
+    on.keydown={
+      if keys.take_hours(event) is some(hours) { desk.bring(pair, hung.awning.from() + hours) }
+    }
+  >
     <g id="awning-{hung.gift.name()}" class="penciled" transform="translate({point(left, top)})">
       <rect class="dry untouchable" y={drop} width={width} height={frame.floor - top - drop}/>
       <rect class="catch" x={(width - grip) / 2.0} y="-1" width={grip} height={row_height}/>

@@ -1,5 +1,5 @@
 import test_tabs { BrowserTab, css, open_tab, wait }
-import ../reading { give, heading, open_crowded_week, outline, x_of }
+import ../reading { facts, give, heading, open_crowded_week, outline, x_of }
 import ../story/notes
 
 with test_tabs
@@ -43,4 +43,86 @@ test "an awning hangs in the top row unless it overlaps one, and the rain stops 
   expect tab.attribute(css("#awning-lenz-to-brandl"), "transform") == "translate(487.0 332.2)"
   streaks = outline(tab, ".rain:not(#rain)").split('M').list()
   expect streaks.count(it => it.ends_with("V332.2")) == 93 - 78
+}
+
+const top_row = 300.0
+
+fn open_with_gift() -> BrowserTab {
+  tab = open_tab("/")
+  give(tab, :lenz, :brandl, 4, 77)
+  tab
+}
+
+fn brought(tab: BrowserTab) -> Text? { tab.attribute("Your gift from Mrs Lenz", "aria-valuetext") }
+
+fn hold(tab: BrowserTab, from: F64, to: F64) {
+  tab.point_at(css("#week"), x_of(from), top_row)
+  tab.pointer_down()
+  tab.point_at(css("#week"), x_of(to), top_row)
+}
+
+test "an awning is dragged either way, and Escape returns it" {
+  tab = open_with_gift()
+  hold(tab, 80.0, 72.0)
+  expect brought(tab) == "Monday 9 am"
+  expect facts(tab).ends_with("for 8 hours, with 8 more under the roof.")
+  tab.point_at(css("#week"), x_of(167.0), 600.0)
+  expect brought(tab) == "next Friday 8 am"
+  expect facts(tab).ends_with("for 1 hour, with 3 more under other awnings.")
+  tab.press("escape")
+  tab.point_at(css("#week"), x_of(10.0), top_row)
+  tab.pointer_up()
+  expect brought(tab) == "Monday 5 pm"
+}
+
+test "a dropped awning stays put, at either end of the week, whatever else changes" {
+  (to, hour) = each((-25.0, "Friday noon"), (72.0, "Monday 9 am"), (190.0, "next Friday 11 am"))
+  tab = open_with_gift()
+  hold(tab, 80.0, to)
+  tab.pointer_up()
+  tab.press("escape")
+  tab.click("All on payday")
+  give(tab, :brandl, :havel, 20, 0)
+  expect brought(tab) == hour
+}
+
+test "a finger drags an awning past another, and an interrupted drag is undone" {
+  tab = open_with_gift()
+  tab.finger_down(css("#week"), x_of(80.0), top_row)
+  for hour in [90.0, 104.0] { tab.finger_move(css("#week"), x_of(hour), top_row) }
+  expect brought(tab) == "Tuesday 5 pm"
+  tab.cancel_touch()
+  expect brought(tab) == "Monday 5 pm"
+}
+
+test "a finger on a tag doesn't take over an awning's drag" {
+  tab = open_with_gift()
+  hold(tab, 80.0, 72.0)
+  tab.finger_down(css("#week"), x_of(68.0), 256.0)
+  tab.finger_move(css("#week"), x_of(24.0), 256.0)
+  tab.finger_up()
+  expect brought(tab) == "Monday 9 am" and tab.is_disabled("Put back")
+}
+
+test "turning the week in the middle of an awning's drag changes neither week" {
+  tab = open_with_gift()
+  hold(tab, 80.0, 72.0)
+  tab.press("]")
+  tab.point_at(css("#week"), x_of(10.0), top_row)
+  tab.pointer_up()
+  expect tab.count(css(".cloth")) == 0
+  tab.press("[")
+  expect brought(tab) == "Monday 5 pm"
+}
+
+test "a tag's keys move an awning" {
+  tab = open_with_gift()
+  tab.focus("Your gift from Mrs Lenz")
+  for (key, hour) in [
+    ("right", "Monday 6 pm"), ("pageup", "Tuesday 6 pm"), ("left", "Tuesday 5 pm"),
+    ("pagedown", "Monday 5 pm"), ("end", "next Friday 11 am"), ("home", "Friday noon"),
+  ] {
+    tab.press(key)
+    expect brought(tab) == hour
+  }
 }
