@@ -169,6 +169,10 @@ button[aria-pressed="true"]:enabled {
   color: var(--pencil);
 }
 
+.tone-penciled {
+  color: var(--violet);
+}
+
 .tone-spoiled {
   color: var(--spoil);
 }

@@ -103,6 +103,7 @@ pub fn put_back() {
 
 pub fn put_all_back() {
   drop_notices()
+  pointer.leave()
   @year = Year()
 }
 

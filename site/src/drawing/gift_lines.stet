@@ -51,3 +51,8 @@ pub view Catches(routes: [Route]) {
     }
   }
 }
+
+pub fn label(gift: Gift) -> Text {
+  from = if gift.is_penciled() { "Your gift from" } else { "From" }
+  "{from} {gift.giver().mid_sentence()} to {gift.receiver().mid_sentence()}"
+}

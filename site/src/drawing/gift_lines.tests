@@ -1,16 +1,18 @@
 // These follow every line that the page draws for a gift, and point at it.
 import test_tabs { BrowserTab, css, open_tab, wait }
 import ../reading { heading, outline }
+import ../rules/gift { Pair }
 import ../story/notes
 import ../town/favors { Favor }
+import ../town/households { Household }
 
 with test_tabs
 
 type Point = (F64, F64)
-type Traced { favor: Favor, points: List<Point> }
+type Traced { gift: Gift, points: List<Point> }
 
 // Points along a path that's a single cubic curve.
-fn trace_curve(tab: BrowserTab, favor: Favor, selector: Str) -> Traced {
+fn trace_curve(tab: BrowserTab, gift: Gift, selector: Str) -> Traced {
   numbers = outline(tab, selector)
     .replace("M", "")
     .replace("C", " ")
@@ -25,21 +27,21 @@ fn trace_curve(tab: BrowserTab, favor: Favor, selector: Str) -> Traced {
     (a * x0 + b * x1 + c * x2 + d * x3, a * y0 + b * y1 + c * y2 + d * y3)
   })
 
-  Traced { favor, points }
+  Traced { gift, points }
 }
 
 fn cell(at: Point) -> (Int, Int) {
   (at.0.round().to_int_clamped(), at.1.round().to_int_clamped())
 }
 
-// The favors whose lines pass within two units of each place.
-fn passers(lines: [Traced]) -> Map<(Int, Int), Set<Favor>> {
-  var found = Map<(Int, Int), Set<Favor>>()
+// The gifts whose lines pass within two units of each place.
+fn passers(lines: [Traced]) -> Map<(Int, Int), Set<Gift>> {
+  var found = Map<(Int, Int), Set<Gift>>()
   for line in lines {
     for (x, y) in Set.of(line.points.map(cell)) {
       for dx in -2..=2 {
         for dy in -2..=2 {
-          _ = found.get_or_insert((x + dx, y + dy), Set()).add(line.favor)
+          _ = found.get_or_insert((x + dx, y + dy), Set()).add(line.gift)
         }
       }
     }
@@ -64,15 +66,15 @@ fn expect_stories(tab: BrowserTab, drawing: Str, lines: [Traced], is_open: fn(Po
 
     // In a week, the kindling's line runs along the rolls' wherever it's in the open. It still has
     // to answer somewhere.
-    if alone.is_empty() and line.favor == :kindling {
-      expect open.any(it => heading_at(tab, drawing, it) == notes.favor(line.favor).0)
+    if alone.is_empty() and line.gift == :recorded(:kindling) {
+      expect open.any(it => heading_at(tab, drawing, it) == notes.on_gift(line.gift).0)
       continue
     }
 
     middle = alone[alone.size / 2]
     beside = alone.first_where(i => is_alone.get(i + 1) == false) else middle
     for i in Set.of([middle, alone[0], alone[alone.size - 1], beside]) {
-      expect (open[i], heading_at(tab, drawing, open[i])) == (open[i], notes.favor(line.favor).0)
+      expect (open[i], heading_at(tab, drawing, open[i])) == (open[i], notes.on_gift(line.gift).0)
     }
   }
 }
@@ -80,14 +82,16 @@ fn expect_stories(tab: BrowserTab, drawing: Str, lines: [Traced], is_open: fn(Po
 fn street_lines(tab: BrowserTab) -> List<Traced> {
   Favor.all.flat_map(favor => {
     if not Gift.recorded(favor).involves(:brandl) {
-      arch: List<Traced> = [trace_curve(tab, favor, "#bond-{favor.name} [stroke-linecap]")]
+      arch: List<Traced> = [
+        trace_curve(tab, :recorded(favor), "#bond-{favor.name} [stroke-linecap]"),
+      ]
       return arch
     }
 
     kind = ".from-{favor.giver.name}.to-{favor.receiver.name}"
     List.filled_by(
       tab.count(css(kind)),
-      i => trace_curve(tab, favor, ":nth-child({i + 1} of {kind}) .thread"),
+      i => trace_curve(tab, :recorded(favor), ":nth-child({i + 1} of {kind}) .thread"),
     )
   })
 }
@@ -110,10 +114,10 @@ test "where a line reaches a house or a cottage, that keeps its story and its cl
   tab = open_tab("/")
   tab.click("Pull back")
   wait(1s)
-  for line in street_lines(tab).filter(it => Gift.recorded(it.favor).involves(:brandl)) {
+  for line in street_lines(tab).filter(it => it.gift.involves(:brandl)) {
     for (who, at) in [
-      (line.favor.giver, line.points[0]),
-      (line.favor.receiver, line.points[1000]),
+      (line.gift.giver(), line.points[0]),
+      (line.gift.receiver(), line.points[1000]),
     ] {
       expect heading_at(tab, "#street", at)
         .starts_with(if who == :brandl { "Ilka Brandl’s diary" } else { who.title })
@@ -137,19 +141,19 @@ test "every line in a week tells its gift's story, and leaves the house and cott
   tab = open_tab("/")
   tab.click(each("Bread", "Banknotes"))
   wait(2s)
-  var seen = Set<Favor>()
+  var seen = Set<Gift>()
   for week in ["7", "15", "44", "52"] {
     tab.type("Week", week)
     lines = Favor.all
       .filter(it => tab.count(css("#gift-{it.name}")) > 0)
-      .map(it => trace_curve(tab, it, "#gift-{it.name} :is(.thread, .between)"))
+      .map(it => trace_curve(tab, :recorded(it), "#gift-{it.name} :is(.thread, .between)"))
     expect lines.size == tab.count(css(".gift-line"))
     expect_stories(tab, "#week", lines, is_open_ground)
     for line in lines {
-      _ = seen.add(line.favor)
+      _ = seen.add(line.gift)
       for (who, at) in [
-        (line.favor.giver, line.points[60]),
-        (line.favor.receiver, line.points[940]),
+        (line.gift.giver(), line.points[60]),
+        (line.gift.receiver(), line.points[940]),
       ] {
         expect heading_at(tab, "#week", at)
           .starts_with(if who == :brandl { "Prices" } else { who.title })
@@ -158,4 +162,50 @@ test "every line in a week tells its gift's story, and leaves the house and cott
   }
 
   expect seen.size == Favor.all.size
+}
+
+// Each has a recorded gift's pair and middle, or is the way back of one that's also penciled.
+fn pencil_lookalikes(tab: BrowserTab) -> List<Gift> {
+  wanted: List<(Household, Household, Int, Int)> = [
+    (:lenz, :brandl, 3, 155), (:lenz, :havel, 4, 122), (:havel, :lenz, 1, 0),
+    (:tull, :brandl, 1, 0), (:brandl, :tull, 1, 0),
+  ]
+
+  wanted.map(((giver, receiver, loaves, brought)) => {
+    reading.give(tab, giver, receiver, loaves, brought)
+    Gift.penciled(Pair { giver, receiver })
+  })
+}
+
+test "in a week, penciled lines and the recorded ones beside them each tell their own story" {
+  set_time_limit(120s)
+  tab = open_tab("/")
+  gifts = pencil_lookalikes(tab) + [Gift.recorded(:bread), Gift.recorded(:rolls)]
+  for gift in gifts {
+    line = trace_curve(tab, gift, "#gift-{gift.name()} :is(.thread, .between)")
+    expect answers_mostly(tab, "#week", line, is_open_ground)
+  }
+}
+
+test "in the street, penciled lines and the recorded ones beside them each tell their own story" {
+  set_time_limit(300s)
+  tab = open_tab("/")
+  gifts = pencil_lookalikes(tab) + [Gift.recorded(:rolls)]
+  tab.click("Pull back")
+  wait(1s)
+  for gift in gifts {
+    line = trace_curve(tab, gift, "#bond-{gift.name()} :is(.thread, .arch)")
+    expect answers_mostly(tab, "#street", line, is_roadway)
+  }
+
+  // The bread's sixteenth week is this one.
+  bread = trace_curve(tab, :recorded(:bread), "#bond-bread :nth-child(16 of .line) .thread")
+  expect answers_mostly(tab, "#street", bread, is_roadway)
+}
+
+// Lines cross, so this tries nine places along one, of which most have to answer for it.
+fn answers_mostly(tab: BrowserTab, drawing: Str, line: Traced, is_open: fn(Point) -> Bool) -> Bool {
+  open = line.points.filter(it => is_open(it))
+  told = List.filled_by(9, i => heading_at(tab, drawing, open[(i + 1) * open.size / 10]))
+  told.count(it => it == notes.on_gift(line.gift).0) >= 5
 }

@@ -87,10 +87,7 @@ pub view Gifts(house: Frame) {
         <Thread ends={ends_of(awning, house)}/>
       } else {
         // The keyboard finds the Brandls' gifts in their house, and these on their lines.
-        <Hotspot
-          target={:gift(awning.gift)}
-          label="{if awning.gift.is_penciled() { "Your gift from" } else { "From" }} {awning.gift.giver().title} to {awning.gift.receiver().title}"
-        >
+        <Hotspot target={:gift(awning.gift)} label={gift_lines.label(awning.gift)}>
           <path class="between untouchable" d={curve}/>
         </Hotspot>
       }

@@ -1,5 +1,5 @@
 import test_tabs { BrowserTab, css, open_tab, wait }
-import ../reading { account, corners, facts, heading, outline, thickness }
+import ../reading { account, corners, facts, give, heading, outline, thickness, turn_to }
 
 with test_tabs
 
@@ -148,4 +148,53 @@ test "a week whose gift fell wholly under the roof isn't counted as sheltered" {
   expect facts(tab)
     == "Mrs Tull sheltered the Brandls in 9 weeks, with 40.0 loaves in all, "
       + "counting 1 more week when it all fell under the roof."
+}
+
+test "the year counts penciled gifts, apart from the recorded favors, until they're put back" {
+  set_time_limit(120s)
+  tab = open_tab("/")
+  give(tab, :lenz, :brandl, 4, 77)
+  for (date, loaves) in [("11 May", 9), ("18 May", 5)] {
+    turn_to(tab, date)
+    give(tab, :lenz, :havel, loaves, 117)
+  }
+
+  tab.click("Pull back")
+  tab.focus("Your gift from Mrs Lenz to Mr Havel")
+  expect facts(tab) == "Mrs Lenz sheltered Mr Havel in 2 weeks, with 14.0 loaves in all."
+  tab.press("b")
+  expect facts(tab).ends_with("with 15,630 drells in all.")
+  tab.press("b")
+  tab.focus(css("#bond-rolls"))
+  expect facts(tab).ends_with("with 124.0 loaves in all.")
+  tab.focus(css("#neighbor-lenz"))
+  expect facts(tab).contains("gave 217.0 loaves")
+  expect account(tab) == ["1,910.4", "20.9", "597.6", "2,528.9"]
+  tab.focus(css("#neighbor-havel"))
+  expect facts(tab).ends_with("received 252.0 loaves.")
+  tab.click("The account book")
+  expect facts(tab).ends_with("received 245.0 loaves.")
+  tab.click("= Wage")
+  expect tab.texts(css("tbody tr")).has("12 October 28.7 0.0 7.5 36.2 19.0 15")
+  tab.click("Close")
+
+  tab.click("Put back 3 redrawn weeks")
+  expect facts(tab).ends_with("received 241.0 loaves.") and tab.count(css(".line.penciled")) == 0
+  tab.focus(css("#neighbor-lenz"))
+  expect account(tab) == ["1,894.4", "20.9", "613.6", "2,528.9"]
+}
+
+test "a week with both a gift and a move is put back as one, and its idle gift is still totaled" {
+  set_time_limit(120s)
+  tab = open_tab("/")
+  give(tab, :tull, :brandl, 2, 95)
+  tab.click("All on payday")
+  tab.click("Pull back")
+  tab.focus("Your gift from Mrs Tull to the Brandls")
+  expect facts(tab)
+    == "Mrs Tull sheltered the Brandls in 0 weeks, with 2.0 loaves in all, "
+      + "counting 1 more week when it covered no hours."
+  tab.click("Put back 1 redrawn week")
+  tab.click("One week")
+  expect tab.is_disabled("Put back") and tab.count(css("#offers")) == 0
 }

@@ -10,6 +10,16 @@
   color: var(--ink);
 }
 
+.penciled {
+  color: var(--violet);
+  stroke-width: 1.4;
+  opacity: 1;
+}
+
+.penciled .arch {
+  stroke-dasharray: 8 3;
+}
+
 .faded {
   opacity: 0.1;
 }

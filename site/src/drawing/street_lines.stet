@@ -20,7 +20,7 @@ fn is_faded(gift: Gift, week: WeekIndex?) -> Bool {
 }
 
 pub fn routes(weeks: [Week]) -> List<Route> {
-  year.bonds(weeks, :bread).map(bond => bond.gift).map(gift => {
+  year.gifts(weeks).map(gift => {
     path = if gift.involves(:brandl) {
       fan(weeks, gift).map(line => line.ends.curve()).join("")
     } else {
@@ -34,17 +34,13 @@ pub fn routes(weeks: [Week]) -> List<Route> {
 pub view Lines() {
   for bond in year.bonds(desk.weeks, :bread) {
     gift = bond.gift
-    <Hotspot
-      id="bond-{gift.name()}"
-      target={:gift(gift)}
-      label="From {gift.giver().mid_sentence()} to {gift.receiver().mid_sentence()}"
-    >
+    <Hotspot id="bond-{gift.name()}" target={:gift(gift)} label={gift_lines.label(gift)}>
       if gift.involves(:brandl) { <Fan gift={gift}/> } else { <Arch bond={bond}/> }
     </Hotspot>
   }
 }
 
-// A favor to the Brandls, or from them, has a line for each week in which it was done.
+// A gift to the Brandls, or from them, has a line for each week in which it was done.
 type WeekLine { key week: WeekIndex, ends: Ends }
 
 fn fan(weeks: [Week], gift: Gift) -> List<WeekLine> {
@@ -80,10 +76,10 @@ fn ends_of(awning: Awning, week: WeekIndex) -> Ends {
 view Fan(gift: Gift) {
   live lines = fan(desk.weeks, gift)
 
-  // The gifts to the near side are too many to have casings, which would blot out its roofs. They
+  // The favors to the near side are too many to have casings, which would blot out its roofs. They
   // show where they land, in the gaps between those.
   for line in @lines {
-    if gift.giver() == :brandl or street_plan.is_on_far_side(line.week) {
+    if gift.is_penciled() or gift.giver() == :brandl or street_plan.is_on_far_side(line.week) {
       <g class="untouchable" class.faded={is_faded(gift, line.week)}>
         <Casing path={line.ends.curve()} width={0.8}/>
       </g>
@@ -92,6 +88,7 @@ view Fan(gift: Gift) {
   for line in @lines {
     <g
       class="line untouchable from-{gift.giver().name} to-{gift.receiver().name}"
+      class.penciled={gift.is_penciled()}
       class.faded={is_faded(gift, line.week)}
     >
       <Thread ends={line.ends}/>
@@ -99,32 +96,51 @@ view Fan(gift: Gift) {
   }
 }
 
+// A penciled arch has feet of its own, and rises higher, so that it hides no other.
 fn arch_ends(gift: Gift) -> Ends {
   (giver, receiver) = (street_plan.cottage(gift.giver()), street_plan.cottage(gift.receiver()))
   y = giver.eaves - 32.0
+  (out, back) = if gift.is_penciled() {
+    (14.0 + 3.0 * F64(gift.receiver().place()), 18.0 + 7.0 * F64(gift.giver().place()))
+  } else {
+    (8.0, 2.0 * F64(gift.giver().place()))
+  }
+
   Ends {
-    from: (giver.left + 8.0, y),
-    to: (receiver.middle() + 2.0 * F64(gift.giver().place()), y),
+    from: (giver.left + out, y),
+    to: (receiver.middle() + back, y),
     is_penciled: gift.is_penciled(),
   }
 }
 
 fn arch_curve(gift: Gift) -> Text {
-  Ends { from: (from, y), to: (to, _), .. } = arch_ends(gift)
-  top = y - 24.0 - (to - from).abs() / 10.0
+  Ends { from: (from, y), to: (to, _), is_penciled } = arch_ends(gift)
+  lift = if not is_penciled { 0.0 } else if from < to { 16.0 } else { 30.0 }
+  top = y - 24.0 - lift - (to - from).abs() / 10.0
   "M{point(from, y)}C{point(from, top)} {point(to, top)} {point(to, y)}"
 }
 
-// A year of one neighbor's help to another. It's as wide as the bread that was given.
+// An arch is as wide as the bread that was given. The reader's can be one loaf or thousands, so
+// they're kept wide enough to see, and narrow enough to see past.
+fn arch_width(bond: Bond) -> F64 {
+  width = F64(bond.amount) / 250.0
+  if bond.gift.is_penciled() { width.clamp(1.4, 6.0) } else { width }
+}
+
+// A year of one neighbor's help to another.
 view Arch(bond: Bond) {
   (x, y) = arch_ends(bond.gift).to
-  (curve, width) = (arch_curve(bond.gift), F64(bond.amount) / 250.0)
+  (curve, width) = (arch_curve(bond.gift), arch_width(bond))
   head = "M{point(x - 5.0, y)}l5 8l5 -8z"
 
-  <g class="line untouchable" class.faded={is_faded(bond.gift, none)}>
+  <g
+    class="line untouchable"
+    class.penciled={bond.gift.is_penciled()}
+    class.faded={is_faded(bond.gift, none)}
+  >
     <Casing path={curve} width={width}/>
     <Casing path={head} width={0.8}/>
-    <path d={curve} stroke-width={width} stroke-linecap="butt"/>
+    <path class="arch" d={curve} stroke-width={width} stroke-linecap="butt"/>
     <path d={head} fill="currentColor"/>
   </g>
 }

@@ -5,11 +5,16 @@ import ../story/figures
 pub view Legend() {
   live put_by = desk.year.put_by(:brandl, :bread)
   live left = desk.year.tally(:brandl, :bread).saved
-  live redrawn = desk.year.revisions.count(revision => revision.has_moves())
+  live redrawn = desk.year.revisions.count(revision => revision.is_changed())
 
   <section id="legend" class="panel" aria-label="Who sheltered whom">
     <h2>"Who sheltered whom"</h2>
-    <p><span class="tone-gift">"──▶ a neighbor’s gift"</span><br/>"──▶ the Brandls’ gift"</p>
+    <p>
+      <span class="tone-gift">"──▶ a neighbor’s gift"</span><br/>"──▶ the Brandls’ gift"
+      if desk.weeks.any(week => not week.offers.is_empty()) {
+        <br/><span class="tone-penciled">"- -▶ a gift that you penciled in"</span>
+      }
+    </p>
     <p id="thrift">
       "The Brandls put by {figures.with_unit(@put_by, :bread)}’ worth in a thrift club. "
       "When it pays out at New Year, that buys {figures.number(@left, :bread)}."

@@ -95,8 +95,9 @@ fn Year.fridays(self, household: Household) -> List<Purse> {
   @revisions.map(it => it.redrawn.roof(household).friday)
 }
 
-// What one favor came to over the year. In a roofed week it was given, but covered no hours.
-pub data Bond { key gift: Gift, sheltered_weeks: Int, roofed_weeks: Int, amount: Int }
+// What a favor, or one pair's penciled gifts, came to over the year. In an idle week it was given,
+// but covered no hours.
+pub data Bond { key gift: Gift, sheltered_weeks: Int, idle_weeks: Int, amount: Int }
 
 pub fn bond(weeks: [Week], gift: Gift, unit: Unit) -> Bond {
   awnings = weeks.filter_map(week => week.awning(gift))
@@ -104,11 +105,23 @@ pub fn bond(weeks: [Week], gift: Gift, unit: Unit) -> Bond {
   Bond {
     gift,
     sheltered_weeks: hours.count(it => it > 0),
-    roofed_weeks: hours.count(it => it == 0),
+    idle_weeks: hours.count(it => it == 0),
     amount: awnings.sum(awning => awning.notch.depth(unit)),
   }
 }
 
 pub fn bonds(weeks: [Week], unit: Unit) -> List<Bond> {
-  Favor.all.map(favor => bond(weeks, :recorded(favor), unit))
+  gifts(weeks).map(gift => bond(weeks, gift, unit))
+}
+
+// Every favor, and then each pair that has been penciled in.
+pub fn gifts(weeks: [Week]) -> List<Gift> {
+  var found = Favor.all.map(favor => Gift.recorded(favor))
+  for week in weeks {
+    for offer in week.offers {
+      if not found.has(:penciled(offer.pair)) { found.push(:penciled(offer.pair)) }
+    }
+  }
+
+  found
 }

@@ -57,14 +57,14 @@ test "a bond adds up one direction of a trade" {
   expect found.has(Bond {
     gift: :recorded(:coal),
     sheltered_weeks: 13,
-    roofed_weeks: 0,
+    idle_weeks: 0,
     amount: 13 * 50,
   })
 
   expect found.has(Bond {
     gift: :recorded(:lesson),
     sheltered_weeks: 13,
-    roofed_weeks: 0,
+    idle_weeks: 0,
     amount: 13 * 10,
   })
 

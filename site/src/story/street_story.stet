@@ -43,10 +43,11 @@ fn of_bond(bond: year.Bond, unit: Unit) -> Story {
   (heading, note) = notes.on_gift(bond.gift)
   who = "{bond.gift.giver().title} sheltered {bond.gift.receiver().mid_sentence()}"
   weeks = bond.sheltered_weeks.with_noun("week", "weeks")
-  others = if bond.roofed_weeks == 0 {
+  why = if bond.gift.is_penciled() { "it covered no hours" } else { "it all fell under the roof" }
+  others = if bond.idle_weeks == 0 {
     ""
   } else {
-    ", counting {bond.roofed_weeks.with_noun("more week", "more weeks")} when it all fell under the roof"
+    ", counting {bond.idle_weeks.with_noun("more week", "more weeks")} when {why}"
   }
 
   Story {
