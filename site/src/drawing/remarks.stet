@@ -8,10 +8,17 @@ import ./section { Section }
 const least_shavings = 50
 const least_fall = 150
 
+// A roof that ends before this hour needs the rising slope for its own label.
+const least_reach = 68
+
+// The highest that the arrow can start, with its label still on the sheet.
+const sky_top = 24.0
+
 pub view Remarks(section: Section) {
   frame = section.frame
   january = desk.year.revisions[0].unmoved.roof(:brandl).payday.bread.wage
   january_thickness = F64(january) * frame.slice_thickness
+  hour = if desk.roof.reach() < least_reach { hours_per_week - 34 } else { 34 }
 
   <g class="untouchable">
     if desk.roof.friday.bread.spoiled >= least_shavings {
@@ -19,7 +26,7 @@ pub view Remarks(section: Section) {
         <Sloping
           section={section}
           text="shaved off by rising prices"
-          hour={34}
+          hour={hour}
           height={section.thickness + 9.0}
         />
       </g>
@@ -30,7 +37,7 @@ pub view Remarks(section: Section) {
         <Sloping
           section={section}
           text="January’s wage came up to here"
-          hour={34}
+          hour={hour}
           height={january_thickness - 17.0}
         />
       </g>
@@ -39,10 +46,11 @@ pub view Remarks(section: Section) {
   </g>
 }
 
-// Writing that follows the roof's rising slope.
+// Writing that follows the roof's slope.
 view Sloping(section: Section, text: Str, hour: Int, height: F64) {
   frame = section.frame
-  slope = (-2.0 * frame.pitch / frame.width).atan().to_degrees()
+  rise = if hour < hours_per_week / 2 { frame.pitch } else { -frame.pitch }
+  slope = (-2.0 * rise / frame.width).atan().to_degrees()
 
   <g transform="translate({frame.above(hour, height)}) rotate({slope})">
     <Label text={text} x={0.0} y={0.0}/>
@@ -51,13 +59,13 @@ view Sloping(section: Section, text: Str, hour: Int, height: F64) {
 
 view End(section: Section) {
   (frame, reach) = (section.frame, desk.roof.reach())
-  top = frame.rafter(reach) - section.thickness - 16.0
+  top = max(frame.rafter(reach) - section.thickness - 16.0, sky_top)
   tip = frame.rafter(reach) - section.layers(desk.roof.purse_at(max(reach - 1, 0))).saved - 6.0
 
   <path id="end" stroke-width="1" d="M{frame.x(reach)} {top}V{tip}m-4 -7l4 7l4 -7"/>
   <Label
     text="the money runs out"
-    x={min(frame.x(reach) + 50.0, frame.right() - 60.0)}
+    x={(frame.x(reach) + 50.0).clamp(frame.left + 64.0, frame.right() - 60.0)}
     y={top - 7.0}
     size={0.9}
   />

@@ -2,8 +2,9 @@
 import extra/zoomable { Zoomable }
 import ../desk
 import ../pointer { Hotspot }
-import ../rules/calendar
+import ../rules/calendar { WeekIndex }
 import ../rules/week { Week }
+import ../rules/year { Year }
 import ../town/households { Household, neighbors }
 import ./cottage { Cottage }
 import ./gift_lines { Catches }
@@ -12,10 +13,24 @@ import ./street_lines { Lines }
 import ./street_plan { far_curb, height, near_curb, width }
 import ./towers { NotePaper }
 
-const captions: List<(Int, Text)> = [
-  (2, "roof to spare"), (8, "we could still give"), (19, "the first rain"),
-  (30, "I wait at the gate"), (42, "it ends on Monday"),
-]
+table Caption   | week: WeekIndex | text: Str {
+  roof_to_spare | 2               | "roof to spare"
+  still_giving  | 8               | "we could still give"
+  first_rain    | 19              | "the first rain"
+  at_the_gate   | 30              | "I wait at the gate"
+  monday        | 42              | "it ends on Monday"
+}
+
+// Penciled gifts can make a caption untrue, and it's then left off.
+fn Caption.is_true_of(self, year: Year) -> Bool {
+  reach = year.revisions[@week].unmoved.roof(:brandl).reach()
+  match self {
+    :roof_to_spare => reach == calendar.hours_per_week
+    :first_rain => year.revisions.find_where(it => it.unmoved.wet_hours(:brandl) > 0) == @week
+    :monday => calendar.day_names[calendar.day_of(reach)] == "Monday"
+    :still_giving | :at_the_gate => true
+  }
+}
 
 pub view Street() {
   <Zoomable label="The street" fills={true} most={6.0}>
@@ -52,9 +67,10 @@ view PulledBack(children: view()) {
 
 view Captions() {
   <g class="scenery untouchable">
-    for (week, caption) in captions key week {
+    for caption in Caption.all.filter(it => it.is_true_of(desk.year)) {
+      week = caption.week
       y = if street_plan.is_on_far_side(week) { far_curb - 104.0 } else { near_curb + 46.0 }
-      <Label text={caption} x={street_plan.house(week).middle()} y={y} size={0.95}/>
+      <Label text={caption.text} x={street_plan.house(week).middle()} y={y} size={0.95}/>
     }
   </g>
 }

@@ -1,4 +1,4 @@
-import test_tabs { BrowserTab, css, open_tab, wait }
+import test_tabs { BrowserTab, css, open_tab, role, wait }
 import ../reading { account, corners, facts, give, heading, outline, thickness, turn_to }
 
 with test_tabs
@@ -197,4 +197,19 @@ test "a week with both a gift and a move is put back as one, and its idle gift i
   tab.click("Put back 1 redrawn week")
   tab.click("One week")
   expect tab.is_disabled("Put back") and tab.count(css("#offers")) == 0
+}
+
+test "a caption that a gift makes untrue is left off" {
+  set_time_limit(120s)
+  tab = open_street()
+  captions = ["roof to spare", "the first rain", "it ends on Monday"]
+  expect captions.all(it => tab.is_visible(role(:img, it)))
+  tab.click("One week")
+  for date in ["19 January", "26 October"] {
+    turn_to(tab, date)
+    give(tab, :brandl, :havel, 99, 0)
+  }
+
+  tab.click("Pull back")
+  expect not captions.any(it => tab.is_visible(role(:img, it)))
 }

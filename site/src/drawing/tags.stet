@@ -88,8 +88,10 @@ fn nudge(errand: Errand, event: KeyEvent) {
 }
 
 view Hint(frame: Frame) {
-  // The coal can be moved in every week.
-  x = frame.x(Errand.coal_yard.usual_hour)
+  // It's under the coal, unless gifts have left too little for that to move.
+  errand =
+    Errand.all[..Int(Errand.coal_yard) + 1].last_where(it => desk.revision.can_move(it)) else return
+  x = max(frame.x(errand.usual_hour), frame.left + 90.0)
 
   <g class="hint untouchable">
     <path d="M{x - 56.0} {frame.eaves + 49.0}q-14 3 -28 -1m6 -4l-6 4l5 6"/>

@@ -29,8 +29,10 @@ pub view WhatIf() {
       if @has_moves {
         <strong>{saving_text(desk.revision, desk.unit)}</strong>
         " {reach_text(desk.revision)}"
-      } else {
+      } else if @can_hurry {
         "Drag a white tag to the left, to make that purchase before its price went up."
+      } else {
+        "Their gifts leave so little that no purchase can be made earlier."
       }
     </p>
     <div class="row">

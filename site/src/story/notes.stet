@@ -45,6 +45,9 @@ pub table dry_day(day: Int) -> Str {
 }
 
 pub table wet_day(day: Int) -> Str {
+  0    => "Payday, and the jug is empty already. I put out the clean cloth, so as to have something on the table."
+  1    => "Saturday, and nothing to take to market. We have our baths early, since the water is free."
+  2    => "Sunday dinner is mostly grace. Anton sharpens the knife out of habit."
   3    => "The jug is empty and the week has hardly begun. I lay the table anyway."
   4    => "We go to bed early. It saves the lamp, and one is less hungry lying down."
   5    => "Anton says that he ate at the works. I say that I ate while cooking."
@@ -52,17 +55,32 @@ pub table wet_day(day: Int) -> Str {
   else => "Hot water for breakfast. Only a few hours more."
 }
 
-pub table person(who: Person, is_dry: Bool) -> Str {
-  :anton | true  => "Nineteen years at the kilns and never late. He believes that if a man does his work, the rest follows."
-  :anton | false => "He works the same hours and makes the same saucepans. He keeps asking me what he is doing wrong."
-  :ilka  | true  => "My father drew houses for a living. I find that I cannot keep accounts any other way."
-  :ilka  | false => "I multiply in my sleep. Anton says that I carry the one aloud."
-  :mira  | true  => "She has drawn a keyboard on the table in pencil, and thinks I have not seen."
-  :mira  | false => "She has stopped asking about the piano. I wish she would ask."
-  :pim   | true  => "He comes to table with his spoon already raised."
-  :pim   | false => "He builds forts out of bundled notes, and thinks that we are very rich."
-  :cat   | true  => "Anton named him. He sleeps all day and takes the cream."
-  :cat   | false => "He has found the dry end of the room, as ministers do."
+// How the Brandls' week goes. One that they cut short by giving may end at any hour of any season.
+pub type Lot = dry | short | cut_short
+
+pub const light_jug =
+  "Some of the pay never got as far as the blue jug this week. I keep looking in it all the same."
+
+pub const no_shavings = "Nothing to put in this column. Money cannot go bad if it does not stay."
+
+pub const no_coal = "No coal. We sit in our coats, like people waiting for a train."
+
+pub table person(who: Person, lot: Lot) -> Str {
+  :anton | :dry       => "Nineteen years at the kilns and never late. He believes that if a man does his work, the rest follows."
+  :anton | :short     => "He works the same hours and makes the same saucepans. He keeps asking me what he is doing wrong."
+  :anton | :cut_short => "He has not said a word about where the pay went. He has taken in his belt, and he whistles."
+  :ilka  | :dry       => "My father drew houses for a living. I find that I cannot keep accounts any other way."
+  :ilka  | :short     => "I multiply in my sleep. Anton says that I carry the one aloud."
+  :ilka  | :cut_short => "I have been down the column three times. It is quite right, and there is still nothing at the bottom."
+  :mira  | :dry       => "She has drawn a keyboard on the table in pencil, and thinks I have not seen."
+  :mira  | :short     => "She has stopped asking about the piano. I wish she would ask."
+  :mira  | :cut_short => "She asked whose dinner ours had turned into, and then whether they had liked it."
+  :pim   | :dry       => "He comes to table with his spoon already raised."
+  :pim   | :short     => "He builds forts out of bundled notes, and thinks that we are very rich."
+  :pim   | :cut_short => "He has licked his spoon clean, in case anything should turn up."
+  :cat   | :dry       => "Anton named him. He sleeps all day and takes the cream."
+  :cat   | :short     => "He has found the dry end of the room, as ministers do."
+  :cat   | :cut_short => "He has resigned, and refers all questions to next Friday."
 }
 
 pub table purchase(good: Good, was_bought: Bool) -> Str {

@@ -61,7 +61,7 @@ pub fn of_spot(revision: Revision, spot: Spot, hour: Hour?, unit: Unit) -> Story
     }
     :person(who) => Story {
       heading: who.title,
-      note: notes.person(who, roof.reach() == hours_per_week),
+      note: notes.person(who, lot_of(week)),
       facts: shelter(week, :brandl),
     }
     :errand(errand) => of_errand(revision, errand)
@@ -73,6 +73,11 @@ pub fn of_spot(revision: Revision, spot: Spot, hour: Hour?, unit: Unit) -> Story
       facts: shelter(week, who),
     }
   }
+}
+
+fn lot_of(week: Week) -> notes.Lot {
+  if week.roof(:brandl).reach() == hours_per_week { return :dry }
+  if week.offers.any(offer => offer.pair.giver == :brandl) { :cut_short } else { :short }
 }
 
 fn of_price(week: Week, hour: Hour) -> Story {
@@ -90,7 +95,11 @@ fn of_roof(week: Week, hour: Hour) -> Story {
   purse = week.roof(:brandl).purse_at(hour)
   Story {
     heading: "The roof, {hour_text(hour)}",
-    note: notes.roof(season_of(week.index)),
+    note: if lot_of(week) == :cut_short {
+      notes.light_jug
+    } else {
+      notes.roof(season_of(week.index))
+    },
     facts: "{with_unit(purse.notes.saved, :banknotes)} are left, which will buy {with_unit(purse.bread.saved, :bread)}.",
   }
 }
@@ -99,7 +108,11 @@ fn of_shavings(week: Week, hour: Hour) -> Story {
   spoiled = week.roof(:brandl).purse_at(hour).bread.spoiled
   Story {
     heading: "Spoiled by {hour_text(hour)}",
-    note: notes.shavings(season_of(week.index)),
+    note: if spoiled == 0 and lot_of(week) == :cut_short {
+      notes.no_shavings
+    } else {
+      notes.shavings(season_of(week.index))
+    },
     facts: "Rising prices have shaved {with_unit(spoiled, :bread)} off the money while it waited to be spent.",
   }
 }
@@ -137,6 +150,8 @@ fn of_errand(revision: Revision, errand: Errand) -> Story? {
     heading: "For {errand.good.label}, {hour_text(notch.purchase.hour)}",
     note: if is_run_from_gate {
       notes.gate(:runaway)
+    } else if errand.good == :coal and left == 0 {
+      notes.no_coal
     } else {
       notes.purchase(errand.good, notch.is_paid_in_full())
     },

@@ -1,6 +1,7 @@
 import ../drawing/lettering { can_write }
 import ../plain_book { PlainWeek }
 import ../reading { every_spot }
+import ../rules/gift { Offer, Pair }
 import ../rules/revision { Revision }
 import ../town/favors { Favor }
 
@@ -115,4 +116,50 @@ test "a note that tells of giving names a gift that's charted in its week" {
   }
 
   expect uncharted == []
+}
+
+fn given_away(index: Int, giver: Household) -> Revision {
+  var revision = Revision(index)
+  pair = Pair { giver, receiver: if giver == :havel { :brandl } else { :havel } }
+  revision.pencil(Offer { pair, loaves: 99, brought: 0 })
+  revision
+}
+
+test "whoever gives all that they can, every story is told in letters that the alphabet has" {
+  revision = given_away(each(0, 18, 40, 51), each(Household.all))
+  gift = Spot.gift(:penciled(revision.redrawn.offers[0].pair))
+  for spot in every_spot().filter(it => it is not :gift(_)) + [gift] {
+    for day in 0..=7 {
+      told = of_spot(revision, spot, calendar.first_hour_of(day), :bread)
+      expect told is some(story) and can_write(story.note)
+    }
+  }
+}
+
+fn note_at(revision: Revision, spot: Spot, hour: Hour = 0) -> Text {
+  of_spot(revision, spot, hour, :bread)?.note else panic("untold")
+}
+
+test "each wet day has its own note, and only the last says that it's a few hours more" {
+  revision = given_away(0, :brandl)
+  told = [6, 24, 48, 72, 96, 120, 144, 160].map(hour => note_at(revision, :kitchen, hour: hour))
+  expect Set.of(told).size == 8 and told.find_where(it => it.contains("few hours more")) == 7
+  expect told[0].starts_with("Payday") and told[2].starts_with("Sunday")
+  expect note_at(given_away(40, :brandl), :kitchen, hour: 24).starts_with("Saturday, and nothing")
+}
+
+test "under a roof that ends on payday, no note has money, coal or a dry corner" {
+  revision = given_away(each(0..52), :brandl)
+  if revision.redrawn.roof(:brandl).reach() > 12 { return }
+  spots = every_spot().filter(it => it is :roof | :person(_) | :errand(:coal_yard))
+  for note in spots.map(spot => note_at(revision, spot, hour: 24)) {
+    expect not ["in the morning", "lives in", "bundled", "dry end", "bucket"].any(
+      it => note.contains(it)
+    )
+  }
+}
+
+test "if the wage was given before any could spoil, the shavings' note says so" {
+  expect note_at(given_away(0, :brandl), :shavings, hour: 100) == notes.no_shavings
+  expect note_at(given_away(45, :brandl), :shavings, hour: 100) == notes.shavings(:runaway)
 }
