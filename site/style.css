@@ -234,3 +234,10 @@ button[aria-pressed="true"]:enabled {
     font-size: inherit;
   }
 }
+
+/* Whatever is scrolled to has to clear the drawing, which is then at the top. */
+@media (width < 667px), (orientation: portrait) {
+  :root:has(.giving) {
+    scroll-padding-block: 50dvh 8px;
+  }
+}

@@ -124,6 +124,22 @@ aside {
     border-top: 1px solid var(--soft);
     border-left: 0;
   }
+
+  /* While the pad is open, the drawing stays at the top, and the panels scroll under it. */
+  .giving {
+    display: block;
+  }
+
+  .giving .stage {
+    position: sticky;
+    top: 0;
+    z-index: 1;
+    width: 100%;
+    max-height: 50dvh;
+    overflow: clip;
+    border-bottom: 1px solid var(--soft);
+    background: var(--paper);
+  }
 }
 
 @media (max-width: 640px) {

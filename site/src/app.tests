@@ -112,7 +112,7 @@ test "switching back while the roof is swelling brings it down again" {
 test "the keys do what the guide says" {
   tab = open_tab("/")
   tab.click("How to read this")
-  expect tab.is_visible("Bread or banknotes")
+  expect tab.is_visible("Bread or banknotes") and tab.has_text(css("dialog"), "Pencil in a gift")
   tab.click("Close")
   for key in ["]", "]", "[", "b", "s"] { tab.press(key) }
   expect tab.value("Week") == "42" and tab.is_visible(css("#street"))
@@ -147,6 +147,11 @@ test "on a phone the whole week fits, and a finger can still drag" {
 test "random use doesn't break the page" {
   set_time_limit(120s)
   open_tab("/").run_random_steps(40)
+}
+
+test "random use doesn't break a week that's full of penciled gifts" {
+  set_time_limit(120s)
+  reading.open_crowded_week().run_random_steps(40)
 }
 
 test "a neighbor's cottage has its own rain, and the Brandls' gift to it" {

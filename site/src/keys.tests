@@ -89,3 +89,21 @@ test "in the street, the keyboard reaches the chosen house, each cottage and eac
   tab.click("Pull back")
   expect Set.of(stories_by_keyboard(tab)).size == 1 + 5 + 13
 }
+
+test "the keyboard reaches each penciled gift in the drawing" {
+  set_time_limit(300s)
+  tab = open_tab("/")
+  reading.pencil(tab, :lenz, :brandl)
+  reading.pencil(tab, :brandl, :tull)
+  reading.pencil(tab, :gorse, :sabo)
+  tab.focus("How to read this")
+  var told = List<Text>()
+  while not tab.is_focused("All on payday") {
+    tab.press("tab")
+    if tab.count(css(".drawing :focus")) > 0 { told.push(heading(tab)) }
+  }
+
+  for pair in ["Mrs Lenz to the Brandls", "the Brandls to Mrs Tull", "Mr Gorse to Miss Sabo"] {
+    expect told.has("Your gift, {pair}")
+  }
+}

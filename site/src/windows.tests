@@ -1,4 +1,4 @@
-// These measure the page in windows that are wider than they're tall.
+// These measure the page in windows of many shapes.
 import test_tabs { BoundingBox, BrowserTab, css, open_blank_tab, wait }
 import ./reading { heading, x_of }
 
@@ -105,4 +105,45 @@ test "on an upright phone, the story is still below the drawing" {
   (tab, _) = open_window(390, 844)
   drawing = tab.bounding_box(css("#week"))
   expect tab.bounding_box(css("#story")).y >= drawing.y + drawing.height
+}
+
+// The part and the whole drawing are both in the window, and nothing lies over the part.
+fn expect_beside_drawing(tab: BrowserTab, window: BoundingBox, part: Str) {
+  (drawing, box) = (tab.bounding_box(css("#week")), tab.bounding_box(css(part)))
+  expect is_inside(drawing, window) and is_inside(box, window)
+  expect not [drawing, tab.bounding_box(css(".ruler"))].any(it => it.overlaps(box))
+  expect box.y >= tab.bounding_box(css(".figures")).y
+}
+
+test "in any window, a finger makes a gift and reads why it stops, with the drawing in sight" {
+  set_time_limit(300s)
+  (width, height) = each((320, 568), (390, 844), (768, 1024), (667, 375), (961, 625), (1440, 900))
+  (tab, window) = open_window(width, height)
+  tab.tap("Pencil in a gift")
+  wait(1s)
+  expect_beside_drawing(tab, window, "#giver")
+  expect_beside_drawing(tab, window, "#pencil-in")
+  tab.type("Giver", "havel")
+  tab.tap("Pencil it in")
+  wait(1s)
+  button = tab.bounding_box("A loaf more")
+  for _ in 1..5 { tab.tap("A loaf more") }
+
+  // A button that's been pressed shrinks a little, about its middle.
+  expect tab.value("Loaves") == "5" and is_inside(tab.bounding_box("A loaf more"), button)
+  expect_beside_drawing(tab, window, "#more-loaves")
+  tab.tap("A loaf more")
+  wait(1s)
+  expect_beside_drawing(tab, window, "#caveats p")
+  expect not tab.overflows_horizontally(css("html, aside, .figures"))
+}
+
+test "in any wide window, the longest note is still in sight while the pad is open" {
+  set_time_limit(300s)
+  (width, height) = each(sizes)
+  (tab, window) = open_window(width, height)
+  tab.click("Pencil in a gift")
+  tab.point_at(css("#week"), 70.0, 420.0)
+  expect heading(tab) == "The factory gate, Friday noon"
+  expect_in_sight(tab, window, "#week, #giver")
 }

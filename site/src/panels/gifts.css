@@ -79,6 +79,10 @@ strong {
   color: var(--violet);
 }
 
+#caveats {
+  scroll-margin-block: 4px;
+}
+
 #caveats:empty {
   position: absolute;
 }

@@ -9,3 +9,7 @@ ul {
 .gift {
   background: var(--pencil);
 }
+
+.penciled {
+  background: var(--violet);
+}

@@ -24,10 +24,17 @@ pub view Guide() {
       <b class="tone-gift"><span class="swatch gift"></span>"Gifts."</b>
       " Each awning is a notch in someone else’s roof, and is part of what they spent. A loaf’s worth covers four hours."
     </li>
+    <li>
+      <b class="tone-penciled"><span class="swatch penciled"></span>"Your gifts."</b>
+      " Press “Pencil in a gift”, and choose who gives, who receives, how many loaves, and when they’re brought. "
+      "They’re bought at payday noon, so they may get the giver wet, and they stop where any of that giver’s gifts would go unpaid. "
+      "A violet awning over the Brandls’ table can be dragged either way. "
+      "The roof has the credit for an hour first, then a recorded gift, then yours, oldest first."
+    </li>
   </ul>
   <p>
-    "The Tab key goes from story to story. On the sky, the roof, the shavings, the kitchen or a white tag, "
-    "the arrow keys move by an hour, and Page Up and Page Down by a day."
+    "The Tab key goes from story to story. On the sky, the roof, the shavings, the kitchen, a white tag or a violet awning, "
+    "the arrow keys move by an hour, and Page Up and Page Down by a day. Escape abandons a drag."
   </p>
   <shortcuts.Sheet commands={keys.commands}/>
 }

@@ -34,6 +34,6 @@ blockquote {
 
 /* The pad stays still too, as its gift's story changes. The longest note has room. */
 :global(.giving) #story {
-  flex: 0 0 max(8 * var(--note-size) + 3.2rem, 44%);
+  flex: 0 0 max(8 * var(--note-size) + 3.2rem, 30vh);
   overflow-y: auto;
 }

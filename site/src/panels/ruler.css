@@ -147,3 +147,8 @@ input::-moz-range-thumb {
     flex-basis: 0;
   }
 }
+
+/* With the drawing held at the top of a small phone, the pad needs all of the rest. */
+:global(.giving) .ruler {
+  position: static;
+}
