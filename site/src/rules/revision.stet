@@ -15,7 +15,7 @@ pub type Revision { pub readonly unmoved: Week, pub readonly redrawn: Week }
   claim @redrawn.index == @unmoved.index and @unmoved.moves.is_empty()
   claim @redrawn.offers == @unmoved.offers
   // Nobody gives more than they can pay for, with the shopping at its recorded hours.
-  claim every giver: Household { @unmoved.spare_notes(giver) >= 0 }
+  claim every giver: Household { @unmoved.spare(giver) >= 0 }
   // Each move is judged by the unmoved week, and not by the other moves.
   claim every errand, hour in @redrawn.moves { @unmoved.allows_move(errand, hour) }
 
@@ -23,8 +23,10 @@ pub fn Revision.new(index: WeekIndex) -> Revision {
   claim result.unmoved.index == index and not result.is_changed()
 
   unmoved = Week(index)
-  if Household.all.any(giver => unmoved.spare_notes(giver) < 0) {
-    panic("the town's records have a gift that isn't paid for")
+  for giver in Household.all {
+    if unmoved.spare_notes(giver) < 0 {
+      panic("the town's records have a gift that isn't paid for")
+    }
   }
 
   Revision { unmoved, redrawn: unmoved }
@@ -111,17 +113,20 @@ pub fn Revision.most_loaves(self, pair: Pair) -> Int {
   (@unmoved.offer(pair)?.loaves else 0) + more
 }
 
-// The gift stops at the most loaves, and isn't made if that's none. A new one goes last, and one
-// that's changed keeps its place.
+// A new gift goes last, and one that's changed keeps its place.
+pub spec fn with_offer(offers: [Offer], offer: Offer) -> [Offer] {
+  match offers.find_where(it => it.pair == offer.pair) {
+    some(place) => offers.with_item_at(place, offer)
+    none => offers + [offer]
+  }
+}
+
+// The gift stops at the most loaves, and isn't made if that's none.
 pub spec fn Revision.is_after_penciling(self, before: Revision, wanted: Offer) -> Bool {
   most = before.most_loaves(wanted.pair)
   if most == 0 { return identical(self, before) }
-  (was, made) = (before.unmoved.offers, Offer { ..wanted, loaves: min(wanted.loaves, most) })
-  @keeps_allowed_moves(before)
-    and @unmoved.offers == match was.find_where(it => it.pair == wanted.pair) {
-      some(place) => was.with_item_at(place, made)
-      none => was + [made]
-    }
+  made = Offer { ..wanted, loaves: min(wanted.loaves, most) }
+  @keeps_allowed_moves(before) and @unmoved.offers == with_offer(before.unmoved.offers, made)
 }
 
 pub spec fn Revision.is_after_rubbing_out(self, before: Revision, pair: Pair) -> Bool {
@@ -152,18 +157,28 @@ pub fn Revision.pencil(edit self, wanted: Offer) {
     none => offers.push(made)
   }
 
-  @redraw_from(Week(@unmoved.index, offers: offers))
+  unmoved = Week(@unmoved.index, offers: offers)
+  prove every giver: Household { unmoved.spare(giver) >= 0 } by {
+    offer_takes_spare(self, unmoved, made, giver)
+  }
+
+  @redraw_from(unmoved)
 }
 
 pub fn Revision.rub_out(edit self, pair: Pair) {
   claim @is_after_rubbing_out(old self, pair)
 
-  @redraw_from(Week(@unmoved.index, offers: @unmoved.offers.filter(offer => offer.pair != pair)))
+  unmoved = Week(@unmoved.index, offers: @unmoved.offers.filter(offer => offer.pair != pair))
+  prove every giver: Household { unmoved.spare(giver) >= 0 } by {
+    rubbing_out_is_affordable(self, unmoved, pair, giver)
+  }
+
+  @redraw_from(unmoved)
 }
 
 fn Revision.redraw_from(edit self, unmoved: Week) {
   proved require unmoved.index == @unmoved.index and unmoved.moves.is_empty()
-  proved require every giver: Household { unmoved.spare_notes(giver) >= 0 }
+  proved require every giver: Household { unmoved.spare(giver) >= 0 }
   claim identical(@unmoved, unmoved) and @keeps_allowed_moves(old self)
 
   fresh = Revision { unmoved, redrawn: unmoved }
@@ -260,5 +275,50 @@ pub proof fn nobody_gets_wetter(revision: Revision, household: Household, hour: 
     }
   } by {
     no_gift_shrinks(revision, gift)
+  }
+}
+
+// Every gift is paid in full out of its giver's roof, whatever is penciled, moved or rubbed out.
+pub proof fn every_gift_is_paid(revision: Revision, gift: Gift) {
+  require revision.redrawn.loaves_promised(gift) > 0
+  claim revision.redrawn.keeps_promise(gift)
+
+  week.gift_is_paid(revision.unmoved, gift)
+  no_gift_shrinks(revision, gift)
+  week.whole_gift_shelters(revision.redrawn, gift)
+}
+
+// A gift only stops where it has to. With any more loaves, one of its giver's would go unpaid.
+pub proof fn more_would_go_unpaid(revision: Revision, offer: Offer, tried: Week) {
+  require offer.loaves > revision.most_loaves(offer.pair)
+  require tried.index == revision.unmoved.index and tried.moves.is_empty()
+  require tried.offers == with_offer(revision.unmoved.offers, offer)
+  claim any notch in tried.roof(offer.pair.giver).notches {
+    notch.purchase.purpose is :gift(_) and not notch.is_paid_in_full()
+  }
+
+  offer_takes_spare(revision, tried, offer, offer.pair.giver)
+  week.shortfall_hits_a_gift(tried, offer.pair.giver)
+}
+
+// A penciled gift makes nobody wetter but its giver. Anyone else would be as wet with it rubbed
+// out.
+pub proof fn only_the_giver_gets_wetter(
+  revision: Revision,
+  without: Revision,
+  pair: Pair,
+  household: Household,
+  hour: Hour,
+) {
+  require without.is_after_rubbing_out(revision, pair) and household != pair.giver
+  claim if revision.redrawn.is_wet(household, hour) { without.redrawn.is_wet(household, hour) }
+
+  others_keep_their_roofs(revision, without, pair, household, hour)
+  prove every gift: Gift {
+    if without.redrawn.shelters(gift, household, hour) {
+      revision.redrawn.shelters(gift, household, hour)
+    }
+  } by {
+    other_gifts_stay(revision, without, pair, gift, hour)
   }
 }

@@ -7,8 +7,10 @@ import ./calendar { Hour, WeekIndex, hours_per_week }
 import ./gift { Arrival, Gift, Offer, Pair }
 import ./prices { Prices }
 import ./purse { slices_per_loaf }
+import ./tally { Amount }
 import ./roof { Notch, Purchase, Roof, bought }
 
+part proofs/giving
 part proofs/week
 
 // A loaf's worth of help keeps the rain off a table for this long.
@@ -55,6 +57,7 @@ pub type Week {
   roofs: List<Roof>,
 }
   claim @offers.all_distinct(offer => offer.pair)
+  claim @offers.size <= Household.all.size * Household.all.size
   claim @roofs.size == Household.all.size
   // Each roof is its own household's wage, spent on its own purchases at this week's prices.
   claim every household: Household {
@@ -86,6 +89,7 @@ pub fn Week.new(index: WeekIndex, offers: List<Offer> = [], moves: Moves = Map()
   proved require offers.all_distinct(offer => offer.pair)
   claim result.index == index and result.offers == offers and identical(result.moves, moves)
 
+  proof pigeonhole_in_range(offers, it => Int(it.pair.giver) * 6 + Int(it.pair.receiver), 0, 36)
   prices = records.prices(index)
   roofs = Household.all.map(household => roof_of(household, index, offers, moves, prices))
   Week { index, offers, moves, roofs }
@@ -119,17 +123,25 @@ pub spec fn is_listed(
     :errand(errand) => household == :brandl
       and purchase.hour == (moves.get(errand) else errand.hour_in(week))
       and purchase.loaves == errand.loaves
-    :gift(:recorded(favor)) => household == favor.giver
-      and records.is_done_in(favor, week)
-      and purchase.hour == favor.bought
-      and purchase.loaves == favor.loaves
-    :gift(:penciled(pair)) => household == pair.giver
-      and purchase.hour == 0
-      and offers.any(offer => offer.pair == pair and offer.loaves == purchase.loaves)
+    :gift(:recorded(favor)) => is_favor(purchase, favor, household, week)
+    :gift(:penciled(pair)) => is_offered(purchase, pair, household, offers)
     :housekeeping => household != :brandl
       and housekeeping_hours.has(purchase.hour)
       and purchase.loaves == household.daily_loaves
   }
+}
+
+spec fn is_favor(purchase: Purchase, favor: Favor, giver: Household, week: WeekIndex) -> Bool {
+  giver == favor.giver
+    and records.is_done_in(favor, week)
+    and purchase.hour == favor.bought
+    and purchase.loaves == favor.loaves
+}
+
+spec fn is_offered(purchase: Purchase, pair: Pair, giver: Household, offers: [Offer]) -> Bool {
+  giver == pair.giver
+    and purchase.hour == 0
+    and offers.any(offer => offer.pair == pair and offer.loaves == purchase.loaves)
 }
 
 // Everything that's listed is paid for just once, and nothing else is.
@@ -159,7 +171,7 @@ fn purchases_of(
   shopping(household, week, moves) + favors_from(household, week) + offers_from(household, offers)
 }
 
-spec fn weekly_loaves(household: Household) -> Int {
+pub spec fn weekly_loaves(household: Household) -> Int {
   if household == :brandl {
     Errand.all.sum(errand => errand.loaves)
   } else {
@@ -192,6 +204,10 @@ fn shopping(household: Household, week: WeekIndex, moves: Moves) -> List<Purchas
 
 fn favors_from(giver: Household, week: WeekIndex) -> List<Purchase> {
   claim result.all_distinct(purchase => purchase)
+  claim every purchase: Purchase {
+    result.has(purchase)
+      == (purchase.purpose is :gift(:recorded(favor)) and is_favor(purchase, favor, giver, week))
+  }
 
   Favor.all
     .filter(favor => favor.giver == giver and records.is_done_in(favor, week))
@@ -203,6 +219,12 @@ fn favors_from(giver: Household, week: WeekIndex) -> List<Purchase> {
 }
 
 fn offers_from(giver: Household, offers: [Offer]) -> List<Purchase> {
+  claim if offers.all_distinct(offer => offer.pair) { result.all_distinct(purchase => purchase) }
+  claim every purchase: Purchase {
+    result.has(purchase)
+      == (purchase.purpose is :gift(:penciled(pair)) and is_offered(purchase, pair, giver, offers))
+  }
+
   offers
     .filter(offer => offer.pair.giver == giver)
     .map(offer => Purchase { purpose: :gift(:penciled(offer.pair)), hour: 0, loaves: offer.loaves })
@@ -217,11 +239,25 @@ pub fn Week.roof(self, household: Household) -> read Roof {
 }
 
 fn last_gift_hour(giver: Household, week: WeekIndex) -> Hour {
+  claim every favor: Favor {
+    if favor.giver == giver and records.is_done_in(favor, week) { favor.bought <= result }
+  }
+
+  claim result == 0 or any favor: Favor {
+    favor.giver == giver and records.is_done_in(favor, week) and favor.bought == result
+  }
+
   favors_from(giver, week).map(purchase => purchase.hour).max() else 0
 }
 
 // The notes that a household has left once the last of its gifts is paid for, or less than none.
+pub spec fn Week.spare(self, giver: Household) -> Int {
+  @roof(giver).payday.notes.wage - @roof(giver).due_at(last_gift_hour(giver, @index))
+}
+
 pub fn Week.spare_notes(self, giver: Household) -> Int {
+  claim result == @spare(giver)
+
   -@roof(giver).shortfall(last_gift_hour(giver, @index))
 }
 
@@ -299,6 +335,28 @@ pub fn Week.awning(self, gift: Gift) -> Awning? {
   Awning { gift, brought: try @hour_brought(gift), notch }
 }
 
+// The loaves that the records or the reader have down for a gift, or 0 if it isn't made this week.
+pub spec fn Week.loaves_promised(self, gift: Gift) -> Amount {
+  match gift {
+    :recorded(favor) => if records.is_done_in(favor, @index) { favor.loaves } else { 0 }
+    :penciled(pair) => @offer(pair)?.loaves else 0
+  }
+}
+
+// The gift is a notch in its giver's roof, for all of its loaves at that hour's price. Its awning
+// goes up when it's brought, and lasts four hours a loaf.
+pub spec fn Week.keeps_promise(self, gift: Gift) -> Bool {
+  (loaves, roof) = (@loaves_promised(gift), @roof(gift.giver()))
+  @awning(gift) is some(awning)
+    and roof.notches.has(awning.notch)
+    and awning.notch.depth(:bread) == loaves * slices_per_loaf
+    and awning.notch.depth(:banknotes) == loaves * roof.prices.at(gift.bought())
+    and @hour_brought(gift) == awning.from()
+    and every hour: Int {
+      awning.is_up_at(hour) == (0 <= hour - awning.from() < 4 * loaves)
+    }
+}
+
 // Whatever any roof loses to a gift is that gift's awning, so none goes astray.
 pub proof fn no_gift_is_lost(week: Week, household: Household, notch: Notch, gift: Gift) {
   require week.roof(household).notches.has(notch)
@@ -319,6 +377,16 @@ pub spec fn Week.turn(self, gift: Gift) -> Int {
   }
 }
 
+// Every favor, whether or not it was done this week, and then the penciled gifts.
+fn Week.gifts(self) -> List<Gift> {
+  claim every turn, gift in result { @turn(gift) == turn }
+  claim every gift: Gift {
+    if @hour_brought(gift) is not none { result.has(gift) }
+  }
+
+  Favor.all.map(favor => Gift.recorded(favor)) + @offers.map(offer => Gift.penciled(offer.pair))
+}
+
 pub fn Week.awnings(self) -> List<Awning> {
   claim every awning in result { @awning(awning.gift) == awning }
   claim every gift: Gift {
@@ -330,8 +398,21 @@ pub fn Week.awnings(self) -> List<Awning> {
     every earlier in 0..later { @turn(result[earlier].gift) < @turn(result[later].gift) }
   }
 
-  recorded = Favor.all.map(favor => Gift.recorded(favor))
-  (recorded + @offers.map(offer => Gift.penciled(offer.pair))).filter_map(gift => @awning(gift))
+  gifts = @gifts()
+  var awnings = List<Awning>()
+  for turn, gift in gifts {
+    invariant every awning in awnings {
+      @awning(awning.gift) == awning and @turn(awning.gift) < turn
+    }
+
+    invariant every done in gifts[..turn] {
+      if @awning(done) is some(awning) { awnings.has(awning) }
+    }
+
+    if @awning(gift) is some(awning) { awnings.push(awning) }
+  }
+
+  awnings
 }
 
 pub fn Week.awnings_over(self, household: Household) -> List<Awning> {
@@ -361,6 +442,31 @@ pub spec fn Week.is_credited(self, gift: Gift, household: Household, hour: Int) 
   }
 }
 
+// No hour is credited to two gifts, or to a gift and the roof.
+pub proof fn no_hour_is_credited_twice(
+  week: Week,
+  a: Gift,
+  b: Gift,
+  household: Household,
+  hour: Int,
+) {
+  claim if week.is_credited(a, household, hour) { week.roof(household).notes_at(hour) == 0 }
+  claim if week.is_credited(a, household, hour) and week.is_credited(b, household, hour) { a == b }
+}
+
+// A recorded gift has the credit for all of its hours beyond the roof, whatever is penciled.
+pub proof fn favor_keeps_its_credit(week: Week, favor: Favor, hour: Int) {
+  require week.shelters(:recorded(favor), favor.receiver, hour)
+  claim week.is_credited(:recorded(favor), favor.receiver, hour)
+    == (week.roof(favor.receiver).notes_at(hour) == 0)
+
+  prove every other: Favor {
+    if week.shelters(:recorded(other), favor.receiver, hour) { other == favor }
+  } by {
+    favors_are_apart(week.index, favor, other, hour)
+  }
+}
+
 // It rains on a household just when it has no money left, and nobody's gift is over it.
 pub spec fn Week.is_wet(self, household: Household, hour: Int) -> Bool {
   @roof(household).notes_at(hour) == 0 and every gift: Gift { not @shelters(gift, household, hour) }
@@ -372,9 +478,7 @@ pub fn Week.covers(self, household: Household) -> List<Cover> {
   claim every hour, cover in result { (cover is :roof) == (@roof(household).notes_at(hour) > 0) }
   claim every hour, cover in result { (cover is :rain) == @is_wet(household, hour) }
   claim every hour, cover in result {
-    every gift: Gift {
-      (cover == :awning(gift)) == @is_credited(gift, household, hour)
-    }
+    if cover is :awning(gift) { @is_credited(gift, household, hour) }
   }
 
   reach = @roof(household).reach()
@@ -382,6 +486,10 @@ pub fn Week.covers(self, household: Household) -> List<Cover> {
   List.filled_by(hours_per_week, hour => {
     if hour < reach { return Cover.roof }
     awning = awnings.first_where(it => it.from() <= hour < it.until()) else return Cover.rain
+    prove every other in awnings {
+      if other.is_up_at(hour) { @turn(awning.gift) <= @turn(other.gift) }
+    }
+
     Cover.awning(awning.gift)
   })
 }
@@ -412,6 +520,14 @@ pub fn Week.hours_of(self, awning: Awning) -> Hours {
   claim result.shared >= 0 and result.covered + result.roofed + result.shared == hours.size
 
   covers = @covers(awning.gift.receiver())[awning.from()..awning.until()]
+  prove every i, cover in covers {
+    (cover == :awning(awning.gift)) == @is_credited(awning.gift, receiver, awning.from() + i)
+  } by {
+    if cover is :awning(other) {
+      no_hour_is_credited_twice(self, awning.gift, other, receiver, awning.from() + i)
+    }
+  }
+
   covered = covers.count(cover => cover == :awning(awning.gift))
   roofed = covers.count(cover => cover is :roof)
   Hours { covered, roofed, shared: covers.size - covered - roofed }

@@ -16,10 +16,20 @@ pub type Year { pub readonly revisions: List<Revision> }
   // It has every week, once and in order.
   claim @revisions.size == weeks_per_year
   claim every index, revision in @revisions { revision.unmoved.index == index }
+  claim is_steep(@revisions[worst_week].unmoved.index)
+
+const worst_week = 45
+
+// The year's spoiled is only sure not to be negative if prices really did run away. A proof can't
+// work out the price at an hour, so this much is checked when a year is made.
+fn is_steep(index: WeekIndex) -> Bool {
+  records.prices(index).at(24) * 10 >= records.friday_prices[index] * 11
+}
 
 pub fn Year.new() -> Year {
   claim every revision in result.revisions { not revision.is_changed() }
 
+  if not is_steep(worst_week) { panic("in the worst week, bread rises by a tenth in a day") }
   Year { revisions: List.filled_by(weeks_per_year, index => Revision(index)) }
 }
 

@@ -63,7 +63,7 @@ proof fn saving_is_kept(sooner: [Purchase], later: [Purchase], prices: Prices, h
   }
 }
 
-proof fn due_in_any_order(roof: Roof, purchases: [Purchase], hour: Int) {
+pub proof fn due_in_any_order(roof: Roof, purchases: [Purchase], hour: Int) {
   require roof.is_cut_by(purchases)
   claim roof.due_at(hour) == due_by(purchases, roof.prices, hour)
 

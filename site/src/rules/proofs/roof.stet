@@ -77,11 +77,75 @@ pub proof fn paid_under_roof(roof: Roof, notch: Notch) {
   notes_last(roof, notch.purchase.hour)
 }
 
-pub proof fn spends_no_more_than_listed(roof: Roof, purchases: [Purchase]) {
-  require roof.is_cut_by(purchases)
+// Whatever is bought by an hour is paid in full, if the wage meets all that's due by then.
+pub proof fn paid_if_affordable(roof: Roof, notch: Notch, hour: Hour) {
+  require roof.notches.has(notch) and notch.purchase.hour <= hour
+  require roof.due_at(hour) <= roof.payday.notes.wage
+  claim notch.before.notes.saved >= notch.purchase.loaves * notch.before.price
+  claim notch.depth(:bread) == notch.purchase.loaves * slices_per_loaf
 
-  spec loaves = purchases.sum(purchase => purchase.loaves)
-  claim roof.friday.bread.spent <= loaves * slices_per_loaf
+  made_by(roof, hour)
+  at = roof.notches.find(notch) else return
+  bill_grows(roof.notches, roof.prices, at, count_by(roof, hour))
+}
 
-  prove bought(roof.notches).sum(purchase => purchase.loaves) == loaves
+pub proof fn last_due_is_unpaid(roof: Roof, hour: Hour) {
+  require roof.due_at(hour) > roof.payday.notes.wage
+  claim roof.notches.last_where(it => it.purchase.hour <= hour) is some(last)
+    and (last.purchase.loaves == 0
+      or last.before.notes.saved < last.purchase.loaves * last.before.price)
+    and every notch in roof.notches {
+      notch.purchase.hour > hour or notch.purchase.hour <= last.purchase.hour
+    }
+
+  made_by(roof, hour)
+  count = count_by(roof, hour)
+  prove count > 0
+  prove roof.notches.last_where(it => it.purchase.hour <= hour) == roof.notches[count - 1]
+  bill_grows(roof.notches, roof.prices, count - 1, count)
+}
+
+// What a purchase paid beyond its bread's price on payday, in tenths of a note.
+pub spec fn premium(notch: Notch, opening: Int) -> Int {
+  notch.depth(:banknotes) * slices_per_loaf - notch.depth(:bread) * opening
+}
+
+proof fn premium_is_not_negative(notch: Notch, opening: Int) {
+  require 0 < opening <= notch.before.price
+  claim premium(notch, opening) >= 0
+
+  prove notch.depth(:bread) * notch.before.price <= notch.depth(:banknotes) * slices_per_loaf
+}
+
+proof fn premiums_add_up(notches: [Notch], opening: Int) {
+  require every notch in notches { 0 < opening <= notch.before.price }
+
+  spec total = notches.sum(it => it.depth(:banknotes)) * slices_per_loaf
+    - notches.sum(it => it.depth(:bread)) * opening
+  claim total >= 0 and every notch in notches { total >= premium(notch, opening) }
+
+  if notches.size > 0 {
+    premium_is_not_negative(notches[0], opening)
+    premiums_add_up(notches[1..], opening)
+  }
+}
+
+// Nothing is bought for less than its price on payday.
+pub proof fn pays_a_premium(roof: Roof) {
+  spec opening = roof.prices.at(0)
+  spec total = roof.friday.notes.spent * slices_per_loaf - roof.friday.bread.spent * opening
+  claim total >= 0 and every notch in roof.notches { total >= premium(notch, opening) }
+
+  premiums_add_up(roof.notches, roof.prices.at(0))
+}
+
+// Notes are only left on Friday if the wage would have bought the whole list on payday.
+pub proof fn leftovers_need_a_wage(roof: Roof, purchases: [Purchase]) {
+  require roof.is_cut_by(purchases) and roof.friday.notes.saved > 0
+  claim roof.payday.notes.wage > purchases.sum(purchase => purchase.loaves) * roof.prices.at(0)
+
+  (made, opening) = (bought(roof.notches), roof.prices.at(0))
+  prove made.sum(it => it.loaves) == purchases.sum(it => it.loaves)
+  sum_scaled(made, opening, it => it.loaves, it => opening * it.loaves)
+  sum_le(made, it => opening * it.loaves, it => it.loaves * roof.prices.at(it.hour))
 }

@@ -193,21 +193,31 @@ pub proof fn gifts_compare(redrawn: Week, unmoved: Week, gift: Gift) {
   }
 }
 
-proof fn first_list_is_short(household: Household, moves: Moves) {
-  spec loaves = purchases_of(household, 0, [], moves).sum(purchase => purchase.loaves)
-  claim (loaves + 6) * records.friday_prices[0] <= records.wage(household, 0)
+pub proof fn leftovers_need_a_wage(week: Week, household: Household) {
+  require week.roof(household).friday.notes.saved > 0
+  claim records.wage(household, week.index)
+    > weekly_loaves(household) * records.friday_prices[week.index]
+
+  purchases = purchases_of(household, week.index, week.offers, week.moves)
+  prove purchases.sum(purchase => purchase.loaves) >= weekly_loaves(household)
+  roof.leftovers_need_a_wage(week.roof(household), purchases)
 }
 
-// Everyone's first wage buys six loaves more than they want.
-pub proof fn first_week_is_easy(week: Week, household: Household) {
-  require week.index == 0
+pub proof fn opens_as_recorded(week: Week, household: Household) {
+  spec payday = week.roof(household).payday
+  claim week.roof(household).prices == records.prices(week.index)
+  claim payday.price == records.friday_prices[week.index]
+  claim payday.notes.wage == records.wage(household, week.index)
+  claim payday.bread.wage == payday.notes.wage * slices_per_loaf / payday.price
+}
 
-  spec bread = week.roof(household).friday.bread
-  claim bread.wage - bread.spent >= 6 * slices_per_loaf
+spec fn is_due_up(favor: Favor, week: WeekIndex, hour: Int) -> Bool {
+  records.is_done_in(favor, week) and favor.brought <= hour < favor.brought + 4 * favor.loaves
+}
 
-  first_list_is_short(household, week.moves)
-  roof.spends_no_more_than_listed(
-    week.roof(household),
-    purchases_of(household, 0, week.offers, week.moves),
-  )
+// In the town's records, no two favors are over one table at once.
+proof fn favors_are_apart(week: WeekIndex, a: Favor, b: Favor, hour: Int) {
+  claim if a.receiver == b.receiver and is_due_up(a, week, hour) and is_due_up(b, week, hour) {
+    a == b
+  }
 }

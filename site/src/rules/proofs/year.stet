@@ -1,20 +1,129 @@
 // Why the year's spoiled is never negative. That isn't true of every year: at flat prices, the odd
-// notes of 52 Fridays would buy slices that no week had lost. But each Friday's come to less than
-// one slice, and in this town's records the first week's savings alone lose more than 52.
+// notes of 52 Fridays would buy slices that no week had lost. And the reader can give away nearly
+// everything before it spoils. But only December's odd notes are worth much at New Year. In this
+// town's records they come to less than a slice, but for three neighbors who each lose more than
+// that on a favor in the worst week.
 part of year
+
+import ../roof
 
 // What a purse's notes fall short of buying its unspent bread at New Year, in tenths of a note.
 spec fn loss(purse: Purse) -> Int {
   (purse.bread.wage - purse.bread.spent) * closing_price - purse.notes.saved * slices_per_loaf
 }
 
-proof fn first_loss_is_enough(purses: [Purse]) {
-  require purses.size == weeks_per_year and loss(purses[0]) >= weeks_per_year * closing_price
-  require every purse in purses { purse.price <= closing_price }
+// The part of a wage that's too small to buy a slice on payday, in tenths of a note.
+spec fn odd_notes(household: Household, index: WeekIndex) -> Int {
+  records.wage(household, index) * slices_per_loaf % records.friday_prices[index]
+}
+
+spec fn gives_late(household: Household) -> Bool { household is :tull | :gorse | :lenz }
+
+spec fn least_loss(household: Household, index: WeekIndex) -> Int {
+  (wage, opening) = (records.wage(household, index), records.friday_prices[index])
+  if index == worst_week and gives_late(household) { return 2 * closing_price }
+  if wage > week.weekly_loaves(household) * opening { -odd_notes(household, index) } else { 0 }
+}
+
+proof fn loss_of_unspent(purse: Purse, opening: Int, odd: Int) {
+  spec unspent = purse.bread.wage - purse.bread.spent
+
+  require 0 < opening <= closing_price
+  require purse.notes.saved * slices_per_loaf <= unspent * opening + odd
+
+  claim loss(purse) >= unspent * (closing_price - opening) - odd >= -odd
+}
+
+// What's left is the unspent bread's price on payday and the odd notes, less the premiums paid.
+proof fn notes_left(shown: Week, household: Household) {
+  spec friday = shown.roof(household).friday
+  spec opening = records.friday_prices[shown.index]
+  spec room = (friday.bread.wage - friday.bread.spent) * opening
+    + odd_notes(household, shown.index)
+    - friday.notes.saved * slices_per_loaf
+  claim room >= 0
+  claim every notch in shown.roof(household).notches { room >= roof.premium(notch, opening) }
+
+  week.opens_as_recorded(shown, household)
+  roof.pays_a_premium(shown.roof(household))
+}
+
+proof fn late_favor_spoils(changed: Revision, favor: Favor) {
+  require is_steep(worst_week) and changed.redrawn.index == worst_week
+  require favor is :broth | :kindling | :rolls
+
+  spec bread = changed.redrawn.roof(favor.giver).friday.bread
+  claim bread.wage - bread.spent >= 3
+
+  (shown, opening) = (changed.redrawn, records.friday_prices[worst_week])
+  revision.every_gift_is_paid(changed, :recorded(favor))
+  week.opens_as_recorded(shown, favor.giver)
+  awning = shown.awning(:recorded(favor)) else return
+  prove shown.roof(favor.giver).prices.at(favor.bought) * 10 >= opening * 11
+  prove roof.premium(awning.notch, opening) >= 3 * opening by { cases favor }
+  notes_left(shown, favor.giver)
+}
+
+proof fn week_loses_enough(changed: Revision, household: Household) {
+  require is_steep(worst_week)
+  claim loss(changed.redrawn.roof(household).friday) >= least_loss(household, changed.redrawn.index)
+
+  (shown, index) = (changed.redrawn, changed.redrawn.index)
+  friday = shown.roof(household).friday
+  notes_left(shown, household)
+  loss_of_unspent(friday, records.friday_prices[index], odd_notes(household, index))
+  if friday.notes.saved > 0 { week.leftovers_need_a_wage(shown, household) }
+  if index == worst_week and gives_late(household) {
+    late_favor_spoils(changed, match household {
+      :tull => :broth
+      :gorse => :kindling
+      else => :rolls
+    })
+  }
+}
+
+proof fn early_losses(purses: [Purse], household: Household) {
+  require purses.size == weeks_per_year
+  require every index in 0..weeks_per_year { loss(purses[index]) >= least_loss(household, index) }
+  claim purses[..44].sum(loss) >= -closing_price / 5
+
+  prove every index in 0..44 { least_loss(household, index) >= -closing_price / 250 }
+
+  sum_le(purses[..44], _ => -closing_price / 250, loss)
+}
+
+proof fn late_losses(purses: [Purse], household: Household) {
+  require purses.size == weeks_per_year
+  require every index in 0..weeks_per_year { loss(purses[index]) >= least_loss(household, index) }
+  claim purses[44..].sum(loss) >= -closing_price * 3 / 4
+
+  prove least_loss(household, 44)
+        + least_loss(household, 45)
+        + least_loss(household, 46)
+        + least_loss(household, 47)
+        + least_loss(household, 48)
+        + least_loss(household, 49)
+        + least_loss(household, 50)
+        + least_loss(household, 51)
+      >= -closing_price * 3 / 4 by {
+    cases household
+  }
+
+  prove purses[44..].sum(loss)
+    == loss(purses[44])
+      + loss(purses[45])
+      + loss(purses[46])
+      + loss(purses[47])
+      + loss(purses[48])
+      + loss(purses[49])
+      + loss(purses[50])
+      + loss(purses[51])
+}
+
+proof fn small_gain_is_no_slice(purses: [Purse]) {
+  require purses.sum(loss) > -closing_price
   claim purse.can_pool(purses, closing_price)
 
-  // No Friday's odd notes come to a whole slice.
-  sum_le(purses[1..], _ => -closing_price, loss)
   prove purses.sum(loss)
     == purses.sum(it => it.bread.wage - it.bread.spent) * closing_price
       - purses.sum(it => it.notes.saved) * slices_per_loaf
@@ -24,9 +133,13 @@ proof fn club_never_gains(year: Year, household: Household) {
   claim purse.can_pool(year.fridays(household), closing_price)
 
   purses = year.fridays(household)
-  week.first_week_is_easy(year.revisions[0].redrawn, household)
+  prove every index in 0..weeks_per_year {
+    loss(purses[index]) >= least_loss(household, index)
+  } by {
+    week_loses_enough(year.revisions[index], household)
+  }
 
-  // By New Year, the whole of the first wage wouldn't buy a slice.
-  prove purses[0].notes.wage * slices_per_loaf < closing_price
-  first_loss_is_enough(purses)
+  early_losses(purses, household)
+  late_losses(purses, household)
+  small_gain_is_no_slice(purses)
 }
