@@ -523,6 +523,7 @@ pub fn Week.hours_of(self, awning: Awning) -> Hours {
   prove every i, cover in covers {
     (cover == :awning(awning.gift)) == @is_credited(awning.gift, receiver, awning.from() + i)
   } by {
+    // An hour that's another gift's can't be this one's too.
     if cover is :awning(other) {
       no_hour_is_credited_twice(self, awning.gift, other, receiver, awning.from() + i)
     }

@@ -15,7 +15,6 @@ proof fn offers_are_due(giver: Household, offers: [Offer], prices: Prices, hour:
 
   purchases = offers_from(giver, offers)
   filter_all(purchases, purchase => purchase.hour <= hour)
-  filter_sum(offers, offer => offer.pair.giver == giver, offer => offer.loaves)
   prove purchases.sum(it => it.loaves) == penciled_loaves(giver, offers)
   sum_scaled(purchases, prices.at(0), it => it.loaves, it => it.loaves * prices.at(it.hour))
 }
@@ -39,9 +38,6 @@ proof fn due_has_three_parts(week: Week, household: Household, hour: Hour) {
 proof fn due_joins(a: [Purchase], b: [Purchase], c: [Purchase], prices: Prices, hour: Hour) {
   claim roof.due_by(a + b + c, prices, hour)
     == roof.due_by(a, prices, hour) + roof.due_by(b, prices, hour) + roof.due_by(c, prices, hour)
-
-  filter_join(a + b, c, purchase => purchase.hour <= hour)
-  filter_join(a, b, purchase => purchase.hour <= hour)
 }
 
 pub spec fn has_same_shopping(a: Week, b: Week, household: Household) -> Bool {

@@ -113,8 +113,6 @@ pub spec fn premium(notch: Notch, opening: Int) -> Int {
 proof fn premium_is_not_negative(notch: Notch, opening: Int) {
   require 0 < opening <= notch.before.price
   claim premium(notch, opening) >= 0
-
-  prove notch.depth(:bread) * notch.before.price <= notch.depth(:banknotes) * slices_per_loaf
 }
 
 proof fn premiums_add_up(notches: [Notch], opening: Int) {
@@ -146,6 +144,5 @@ pub proof fn leftovers_need_a_wage(roof: Roof, purchases: [Purchase]) {
 
   (made, opening) = (bought(roof.notches), roof.prices.at(0))
   prove made.sum(it => it.loaves) == purchases.sum(it => it.loaves)
-  sum_scaled(made, opening, it => it.loaves, it => opening * it.loaves)
   sum_le(made, it => opening * it.loaves, it => it.loaves * roof.prices.at(it.hour))
 }

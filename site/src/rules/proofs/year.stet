@@ -59,6 +59,8 @@ proof fn late_favor_spoils(changed: Revision, favor: Favor) {
   revision.every_gift_is_paid(changed, :recorded(favor))
   week.opens_as_recorded(shown, favor.giver)
   awning = shown.awning(:recorded(favor)) else return
+
+  // Three loaves or more, at a tenth above payday's price, lose three slices.
   prove shown.roof(favor.giver).prices.at(favor.bought) * 10 >= opening * 11
   prove roof.premium(awning.notch, opening) >= 3 * opening by { cases favor }
   notes_left(shown, favor.giver)
@@ -82,32 +84,20 @@ proof fn week_loses_enough(changed: Revision, household: Household) {
   }
 }
 
+// Until November, a slice costs next to nothing of New Year's money.
 proof fn early_losses(purses: [Purse], household: Household) {
   require purses.size == weeks_per_year
   require every index in 0..weeks_per_year { loss(purses[index]) >= least_loss(household, index) }
   claim purses[..44].sum(loss) >= -closing_price / 5
 
   prove every index in 0..44 { least_loss(household, index) >= -closing_price / 250 }
-
-  sum_le(purses[..44], _ => -closing_price / 250, loss)
 }
 
+// The last eight weeks are added up from the town's figures.
 proof fn late_losses(purses: [Purse], household: Household) {
   require purses.size == weeks_per_year
   require every index in 0..weeks_per_year { loss(purses[index]) >= least_loss(household, index) }
   claim purses[44..].sum(loss) >= -closing_price * 3 / 4
-
-  prove least_loss(household, 44)
-        + least_loss(household, 45)
-        + least_loss(household, 46)
-        + least_loss(household, 47)
-        + least_loss(household, 48)
-        + least_loss(household, 49)
-        + least_loss(household, 50)
-        + least_loss(household, 51)
-      >= -closing_price * 3 / 4 by {
-    cases household
-  }
 
   prove purses[44..].sum(loss)
     == loss(purses[44])
