@@ -31,9 +31,9 @@ pub fn of_spot(weeks: [Week], spot: Spot, unit: Unit) -> Story? {
 }
 
 fn dealings(weeks: [Week], household: Household, unit: Unit) -> Text {
-  bonds = year.bonds(weeks, unit)
-  given = bonds.filter(bond => bond.gift.giver() == household).sum(bond => bond.amount)
-  received = bonds.filter(bond => bond.gift.receiver() == household).sum(bond => bond.amount)
+  gifts = weeks.flat_map(week => week.awnings().map(it => (it.gift, it.notch.depth(unit))))
+  given = gifts.filter(it => it.0.giver() == household).sum(it => it.1)
+  received = gifts.filter(it => it.0.receiver() == household).sum(it => it.1)
   short = weeks.count(week => week.roof(household).reach() < hours_per_week)
   "{household.title} fell short in {short} of {weeks.size} weeks, "
     + "gave {with_unit(given, unit)} and received {with_unit(received, unit)}."
