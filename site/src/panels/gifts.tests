@@ -129,6 +129,9 @@ test "a gift from the Brandls narrows where the coal can go, and then sends it b
   expect notices(tab)
     == ["The gift leaves too little for one of your moves, so the coal went back to Monday 8 am."]
   expect tab.attribute(css("#tag-coal_yard:not(.movable)"), "aria-valuetext") == "Monday 8 am"
+  tab.focus(css("#tag-coal_yard"))
+  expect facts(tab).contains("It stays fixed: with what they’ve given,")
+  tab.focus("Week")
   expect tab.count(css(".moved[aria-valuenow='0']")) == 4
   expect verdict(tab) == "1.7 loaves of roof saved. It still ends Monday 8 am."
   expect account(tab) == ["33.1", "0.0", "3.1", "36.2"]

@@ -75,9 +75,11 @@ pub fn of_spot(revision: Revision, spot: Spot, hour: Hour?, unit: Unit) -> Story
   }
 }
 
+fn have_brandls_given(week: Week) -> Bool { week.offers.any(offer => offer.pair.giver == :brandl) }
+
 fn lot_of(week: Week) -> notes.Lot {
   if week.roof(:brandl).reach() == hours_per_week { return :dry }
-  if week.offers.any(offer => offer.pair.giver == :brandl) { :cut_short } else { :short }
+  if have_brandls_given(week) { :cut_short } else { :short }
 }
 
 fn of_price(week: Week, hour: Hour) -> Story {
@@ -162,11 +164,16 @@ fn of_errand(revision: Revision, errand: Errand) -> Story? {
 // How far the errand that ends the unmoved roof can move, whatever has been moved since.
 fn limit_text(revision: Revision, errand: Errand) -> Text {
   if revision.recorded_hour(errand) != revision.unmoved.roof(:brandl).reach() { return "" }
+  basis = if have_brandls_given(revision.unmoved) {
+    "with what they’ve given"
+  } else {
+    "in the week as it was"
+  }
+
   match revision.latest_move(errand) {
     some(latest) =>
       " To make the roof last longer than it did, go by {hour_text(latest)} at the latest."
-    none =>
-      " It stays fixed: in the week as it was, going earlier would only empty the purse sooner."
+    none => " It stays fixed: {basis}, going earlier would only empty the purse sooner."
   }
 }
 
