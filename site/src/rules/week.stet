@@ -230,7 +230,13 @@ fn offers_from(giver: Household, offers: [Offer]) -> List<Purchase> {
     .map(offer => Purchase { purpose: :gift(:penciled(offer.pair)), hour: 0, loaves: offer.loaves })
 }
 
-pub fn Week.offer(self, pair: Pair) -> Offer? { @offers.first_where(offer => offer.pair == pair) }
+pub fn Week.offer(self, pair: Pair) -> Offer? {
+  claim every offer: Offer {
+    (result == offer) == (offer.pair == pair and @offers.has(offer))
+  }
+
+  @offers.first_where(offer => offer.pair == pair)
+}
 
 pub fn Week.roof(self, household: Household) -> read Roof {
   claim is_roof_of(result, household, @index, @offers, @moves)
@@ -297,6 +303,10 @@ pub proof fn last_errand_moves_if_it_helps(alone: Week, unmoved: Week, errand: E
 }
 
 fn Week.hour_brought(self, gift: Gift) -> Hour? {
+  claim every offer in @offers {
+    if gift == :penciled(offer.pair) { result == offer.brought }
+  }
+
   match gift {
     :recorded(favor) => favor.brought
     :penciled(pair) => (try @offer(pair)).brought
