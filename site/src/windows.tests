@@ -1,6 +1,6 @@
 // These measure the page in windows of many shapes.
 import test_tabs { BoundingBox, BrowserTab, css, open_blank_tab, wait }
-import ./reading { heading, x_of }
+import ./reading { ask_for, heading, turn_to, x_of }
 
 with test_tabs
 
@@ -146,4 +146,46 @@ test "in any wide window, the longest note is still in sight while the pad is op
   tab.point_at(css("#week"), 70.0, 420.0)
   expect heading(tab) == "The factory gate, Friday noon"
   expect_in_sight(tab, window, "#week, #giver")
+}
+
+// The part is in sight in the panels, which scroll by themselves.
+fn expect_in_panels(tab: BrowserTab, window: BoundingBox, part: Str) {
+  expect_beside_drawing(tab, window, part)
+  expect is_inside(tab.bounding_box(css(part)), tab.bounding_box(css(".figures")))
+}
+
+fn open_smallest_pad() -> (BrowserTab, BoundingBox) {
+  (tab, window) = open_window(667, 375)
+  turn_to(tab, "11 May")
+  for button in ["Pencil in a gift", "Pencil it in"] {
+    tab.tap(button)
+    wait(1s)
+  }
+
+  (tab, window)
+}
+
+test "in the smallest window, the pad opens with its slider in sight, whatever the hour" {
+  set_time_limit(300s)
+  (tab, window) = open_smallest_pad()
+  expect tab.texts(css("#arrival")) == ["Brought Wednesday 9 am"]
+  expect_in_panels(tab, window, "#gifts [type=range]")
+  slider = tab.bounding_box("When it’s brought")
+  for hour in 0..168 {
+    tab.type("When it’s brought", "{hour}")
+    expect tab.bounding_box("When it’s brought") == slider
+
+    // These tests have no scroll bar, which on a desktop takes 15 pixels.
+    expect tab.bounding_box(css("#arrival")).width <= slider.width - 15.0
+  }
+
+  // A notice that's left from before doesn't take the controls' place.
+  ask_for(tab, 99)
+  for button in ["Done", "Pencil in a gift"] {
+    tab.tap(button)
+    wait(1s)
+  }
+
+  expect tab.texts(css("#arrival")) == ["Brought next Friday 11 am"]
+  for part in ["#giver", "#arrival", "#gifts [type=range]"] { expect_in_panels(tab, window, part) }
 }

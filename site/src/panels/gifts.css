@@ -106,3 +106,27 @@ li {
   font-size: inherit;
   text-decoration: underline;
 }
+
+/* In a small, wide window the pad's three lines only just fit, so the hour must never wrap. */
+@media (orientation: landscape) and (min-width: 667px) and ((max-width: 960px) or (max-height: 624px)) {
+  #gifts.open {
+    gap: 3px;
+    padding-top: 3px;
+  }
+
+  .line:has(.arrival) {
+    gap: 2px;
+  }
+
+  #arrival {
+    justify-self: center;
+    line-height: 12px;
+    letter-spacing: -0.03em;
+    word-spacing: -0.25em;
+    white-space: nowrap;
+  }
+
+  [type="range"] {
+    margin: 0;
+  }
+}

@@ -29,6 +29,15 @@ fn choose_giver(giver: Household) {
 }
 
 pub view Gifts() {
+  // In a small window a new notice has to be fetched. Opening the pad doesn't fetch an old one.
+  task show_notices {
+    restart on desk.stopped, desk.returned
+
+    if desk.stopped is not none or not desk.returned.is_empty() {
+      Window.scroll_into_view("caveats")
+    }
+  }
+
   <section id="gifts" class="panel" class.open={@is_pad_open} aria-label="Your gifts">
     if @is_pad_open {
       <Pad/>
@@ -140,16 +149,8 @@ view Arrival(offer: Offer) {
   </div>
 }
 
-// They're below the controls, which so stay still, and in a small window they have to be fetched.
+// They're below the controls, which so stay still.
 view Notices() {
-  task show {
-    restart on desk.stopped, desk.returned
-
-    if desk.stopped is not none or not desk.returned.is_empty() {
-      Window.scroll_into_view("caveats")
-    }
-  }
-
   <div id="caveats" role="status">
     if desk.stopped == @chosen { <p>{giving.limit_text(desk.revision, @chosen)}</p> }
     if not desk.returned.is_empty() {
