@@ -151,6 +151,16 @@ pub fn after_steps(index: WeekIndex, steps: [Step]) -> PlainWeek {
   PlainWeek(index, offers: offers, moves: moves)
 }
 
+// The year after steps in some of its weeks, and then after a gift is asked for in each week that
+// follows `from`.
+pub fn after_repeating(steps: [(WeekIndex, Step)], from: WeekIndex, gift: Offer) -> List<PlainWeek> {
+  List.filled_by(52, index => {
+    var own = steps.filter(it => it.0 == index).map(it => it.1)
+    if index > from { own.push(:pencil(gift)) }
+    after_steps(index, own)
+  })
+}
+
 // Tries one loaf after another, until there are enough or some gift goes unpaid.
 fn with_offer(index: WeekIndex, offers: [Offer], wanted: Offer) -> List<Offer> {
   place = offers.find_where(it => it.pair == wanted.pair) else offers.size

@@ -61,6 +61,21 @@ pub fn Year.rub_out(edit self, index: WeekIndex, pair: Pair) {
   @revisions[index].rub_out(pair)
 }
 
+// Asks for a gift in each week after this one.
+pub fn Year.repeat(edit self, index: WeekIndex, wanted: Offer) {
+  spec was = (old self).revisions
+  claim every i in 0..=index { identical(@revisions[i], was[i]) }
+  claim every i in index + 1..weeks_per_year { @revisions[i].is_after_penciling(was[i], wanted) }
+
+  // Every other pair keeps its loaves, its hour and its place, and none gains a gift.
+  claim every i in 0..weeks_per_year {
+    @revisions[i].redrawn.offers.filter(it => it.pair != wanted.pair)
+      == was[i].redrawn.offers.filter(it => it.pair != wanted.pair)
+  }
+
+  for later in index + 1..weeks_per_year { @pencil(later, wanted) }
+}
+
 spec fn Year.differs_only_in(self, index: WeekIndex, other: Year) -> Bool {
   every i in 0..weeks_per_year { i == index or identical(@revisions[i], other.revisions[i]) }
 }

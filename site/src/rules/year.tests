@@ -1,4 +1,4 @@
-import ../plain_book { PlainWeek, Sums }
+import ../plain_book { PlainWeek, Step, Sums }
 import ./calendar { Hour }
 
 test "the year's wage is the sum of its pay packets" {
@@ -96,4 +96,69 @@ test "the year matches the plain book when everyone gives away all that they can
       expect Sums { spent, saved, spoiled, wage } == plain_book.year_sums(plain, household, unit)
     }
   }
+}
+
+fn Year.take_step(edit self, index: WeekIndex, step: Step) {
+  match step {
+    :drag(errand, hour) => @move(index, errand, hour)
+    :pencil(wanted) => @pencil(index, wanted)
+    :rub_out(pair) => @rub_out(index, pair)
+    :put_back => @put_back(index)
+  }
+}
+
+fn expect_repeat_matches(steps: [(WeekIndex, Step)], from: WeekIndex, wanted: Offer) {
+  var year = Year()
+  for (index, step) in steps { year.take_step(index, step) }
+  before = copy year
+  year.repeat(from, wanted)
+  expect year.revisions[..from + 1] == before.revisions[..from + 1]
+
+  plain = plain_book.after_repeating(steps, from, wanted)
+  for index, revision in year.revisions {
+    expect revision.redrawn.offers == plain[index].offers
+    for errand in Errand.all {
+      expect revision.hour(errand) == (plain[index].moves.get(errand) else errand.hour_in(index))
+    }
+  }
+
+  once = copy year
+  year.repeat(from, wanted)
+  expect year == once
+}
+
+fn offer(giver: Household, receiver: Household, loaves: gift.Loaves, hour: gift.Arrival) -> Offer {
+  Offer { pair: Pair { giver, receiver }, loaves, brought: hour }
+}
+
+// These copies change older gifts, follow others, stop short, aren't made, and send purchases back.
+test "a repeat from either end of the year matches the plain book, among other gifts and moves" {
+  set_time_limit(120s)
+  from = each(0, 39, 50, 51)
+  wanted = each(offer(:brandl, :havel, 8, 45), offer(:havel, :brandl, 7, 167))
+  steps: List<(WeekIndex, Step)> = [
+    (40, :drag(:coal_yard, 0)),
+    (40, :drag(:market, 3)),
+    (41, :drag(:coal_yard, 0)),
+    (42, :pencil(Offer { ..wanted, loaves: 1, brought: 0 })),
+    (42, :pencil(offer(:lenz, :havel, 2, 9))),
+    (43, :pencil(offer(:havel, :tull, 99, 9))),
+    (44, :pencil(offer(:brandl, :tull, 99, 9))),
+    (51, :pencil(Offer { ..wanted, loaves: 99 })),
+  ]
+
+  expect_repeat_matches(steps, from, wanted)
+}
+
+// The steps fall in a few weeks, so that they meet.
+type LateWeek = Int where 46 <= it < 52
+type LateSteps = List<(LateWeek, Step)> where it.size <= 8
+
+test "a repeat matches the plain book, whatever was done before" (
+  steps: LateSteps,
+  from: WeekIndex,
+  wanted: Offer,
+) {
+  set_time_limit(120s)
+  expect_repeat_matches(steps.map(((index, step)) => (WeekIndex(index), step)), from, wanted)
 }
