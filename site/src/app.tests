@@ -113,6 +113,7 @@ test "the keys do what the guide says" {
   tab = open_tab("/")
   tab.click("How to read this")
   expect tab.is_visible("Bread or banknotes") and tab.has_text(css("dialog"), "Pencil in a gift")
+  expect tab.has_text(css("dialog"), "Every week from here")
   tab.click("Close")
   for key in ["]", "]", "[", "b", "s"] { tab.press(key) }
   expect tab.value("Week") == "42" and tab.is_visible(css("#street"))

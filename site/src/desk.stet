@@ -132,6 +132,13 @@ fn pencil(wanted: Offer) {
   if @week.offer(wanted.pair) is not none { pointer.point_at(:gift(:penciled(wanted.pair))) }
 }
 
+pub fn repeat(pair: Pair) {
+  tour.pause()
+  cancel_drag()
+  offer = @week.offer(pair) else return
+  @year.repeat(@week_index, offer)
+}
+
 pub fn rub_out(pair: Pair) {
   tour.pause()
   cancel_drag()

@@ -4,12 +4,14 @@
 }
 
 #open-pad,
-#pencil-in {
+#pencil-in,
+#repeat {
   border-color: var(--violet);
   color: var(--violet);
 }
 
-#open-pad {
+#open-pad,
+#repeat {
   align-self: start;
 }
 

@@ -2,7 +2,7 @@
 import icons { Icon }
 import ../desk
 import ../keys
-import ../rules/calendar { hour_text, hours_per_week }
+import ../rules/calendar { hour_text, hours_per_week, weeks_per_year }
 import ../rules/gift { Offer, Pair }
 import ../story/giving { loaves_text }
 import ../town/households { Household }
@@ -90,6 +90,13 @@ view Pad() {
   </div>
   if @offer is some(offer) { <Arrival offer={offer}/> }
   <Notices/>
+
+  // Above the notices, it could be scrolled under a finger that's asking for more loaves.
+  if @offer is not none and desk.week_index < weeks_per_year - 1 {
+    <button id="repeat" class="small" on.click={desk.repeat(@chosen)}>
+      <Icon name={icons.repeat}/>"Every week from here"
+    </button>
+  }
 }
 
 view Loaves(offer: Offer) {

@@ -189,7 +189,7 @@ test "the keyboard alone makes a gift, changes it and rubs it out" {
   }
 
   expect offers(tab) == ["Mrs Lenz to Mr Havel 2 loaves, Monday 8 am"]
-  for key in ["tab", "tab", "tab", "enter"] { tab.press(key) }
+  for key in ["tab", "tab", "tab", "tab", "enter"] { tab.press(key) }
   expect offers(tab) == [] and tab.is_focused("Pencil it in")
 }
 
@@ -213,4 +213,94 @@ test "penciling pauses the year" {
   pencil(tab, :lenz, :havel)
   wait(10s)
   expect tab.is_visible("Play on") and offers(tab).size == 1
+}
+
+const every_week = "Every week from here"
+
+fn repeat_from_may() -> BrowserTab {
+  tab = open_week("11 May")
+  give(tab, :lenz, :havel, 9, 117)
+  tab.click(every_week)
+  tab
+}
+
+test "a gift that's repeated from 11 May counts in every view, until the year is put back" {
+  set_time_limit(120s)
+  tab = repeat_from_may()
+  expect tab.texts(css("#date")) == ["Week 19 11 May"]
+  turn_to(tab, "4 May")
+  expect offers(tab) == [] and not tab.is_visible(every_week)
+  turn_to(tab, "12 October")
+  choose(tab, :banknotes)
+  expect story_of(tab, :lenz, :havel)
+    == "61,650,000 drells come out of Mrs Lenz’s roof on Friday noon, "
+      + "and cover Mr Havel’s table for 15 hours, with 21 more under other awnings."
+
+  choose(tab, :bread)
+  tab.click("Pull back")
+  tab.focus("Your gift from Mrs Lenz to Mr Havel")
+  expect facts(tab) == "Mrs Lenz sheltered Mr Havel in 34 weeks, with 306.0 loaves in all."
+  expect account_of(tab, :lenz) == ["2,061.3", "3.5", "464.1", "2,528.9"]
+  expect facts(tab).contains("gave 505.0 loaves")
+  tab.click("Put back 34 redrawn weeks")
+  expect account_of(tab, :lenz) == ["1,894.4", "20.9", "613.6", "2,528.9"]
+  expect tab.count(css(".line.penciled")) == 0
+}
+
+fn offers_on(tab: BrowserTab, date: Str) -> List<Text> {
+  turn_to(tab, date)
+  offers(tab)
+}
+
+test "changing or rubbing out a copy affects no other, until it's repeated in its turn" {
+  set_time_limit(120s)
+  (two, nine) = (
+    "Mrs Lenz to Mr Havel 2 loaves, Wednesday 9 am",
+    "Mrs Lenz to Mr Havel 9 loaves, Wednesday 9 am",
+  )
+  tab = repeat_from_may()
+  turn_to(tab, "12 October")
+  ask_for(tab, 2)
+  expect offers_on(tab, "19 October") == [nine]
+  turn_to(tab, "12 October")
+  tab.click(every_week)
+  expect offers_on(tab, "5 October") == [nine] and offers_on(tab, "19 October") == [two]
+
+  tab.click("Rub out Mrs Lenz to Mr Havel")
+  expect offers_on(tab, "12 October") == [two] and offers_on(tab, "26 October") == [two]
+}
+
+test "a copy keeps the place of the gift that it changes, and is otherwise the newest" {
+  set_time_limit(120s)
+  hers = "Mrs Lenz to the Brandls 4 loaves, Monday 5 pm"
+  his = "Mr Gorse to the Brandls 6 loaves, Monday 5 pm"
+  tab = open_week("19 October")
+  give(tab, :lenz, :brandl, 1, 68)
+  for date in ["19 October", "26 October"] {
+    turn_to(tab, date)
+    give(tab, :gorse, :brandl, 6, 77)
+  }
+
+  turn_to(tab, "12 October")
+  give(tab, :lenz, :brandl, 4, 77)
+  tab.click(every_week)
+  expect offers_on(tab, "19 October") == [hers, his]
+  expect story_of(tab, :lenz, :brandl).contains("for 16 hours")
+  expect story_of(tab, :gorse, :brandl).contains("for no hours")
+  expect offers_on(tab, "26 October") == [his, hers]
+  expect story_of(tab, :gorse, :brandl).contains("for 16 hours")
+  expect story_of(tab, :lenz, :brandl).contains("for no hours")
+}
+
+test "the keyboard repeats a gift into the last week, which has no button" {
+  tab = open_week("21 December")
+  give(tab, :brandl, :havel, 2, 117)
+  for key in ["tab", "tab"] { tab.press(key) }
+  expect tab.is_focused(every_week)
+  tab.press("enter")
+  tab.press("]")
+  expect offers(tab) == ["The Brandls to Mr Havel 2 loaves, Wednesday 9 am"]
+  expect tab.value("Loaves") == "2" and not tab.is_visible(every_week)
+  tab.press("[")
+  expect tab.is_visible(every_week)
 }

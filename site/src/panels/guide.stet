@@ -28,6 +28,7 @@ pub view Guide() {
       <b class="tone-penciled"><span class="swatch penciled"></span>"Your gifts."</b>
       " Press “Pencil in a gift”, and choose who gives, who receives, how many loaves, and when they’re brought. "
       "They’re bought at payday noon, so they may get the giver wet, and they stop where any of that giver’s gifts would go unpaid. "
+      "“Every week from here” asks for the same gift in each later week, and each copy can then be changed by itself. "
       "A violet awning over the Brandls’ table can be dragged either way. "
       "The roof has the credit for an hour first, then a recorded gift, then yours, oldest first."
     </li>
