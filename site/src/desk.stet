@@ -3,7 +3,7 @@ import ./pointer
 import ./rules/calendar { Hour, WeekIndex, hours_per_week, weeks_per_year }
 import ./rules/gift { Offer, Pair }
 import ./rules/tally { Unit }
-import ./rules/year { Year }
+import ./rules/year { Repeat, Year }
 import ./tour
 import ./town/errands { Errand }
 
@@ -33,6 +33,9 @@ pub var stopped: Pair? = none
 // The errands that gifts have sent back to their recorded hours, since anything was last moved.
 pub var returned: List<Errand> = []
 
+// The gift that was last repeated, until the year is changed again or the week is turned.
+pub var repeated: Repeat? = none
+
 pub live is_swollen = @swell > 0.0
 pub live weeks = @year.weeks()
 pub live revision = @year.revisions[@week_index]
@@ -44,13 +47,16 @@ pub fn turn_to(index: Int) {
   cancel_drag()
   drop_notices()
   pointer.leave()
-  @week_index = index.clamp(0, weeks_per_year - 1)
+  chosen = index.clamp(0, weeks_per_year - 1)
+  if chosen != @week_index { @repeated = none }
+  @week_index = chosen
 }
 
 // Turns to the next week without pausing the tour.
 pub fn advance() {
   cancel_drag()
   drop_notices()
+  @repeated = none
   @week_index += 1
 }
 
@@ -93,18 +99,22 @@ task follow_unit {
 pub fn move(errand: Errand, hour: Int) {
   tour.pause()
   drop_notices()
+  was = @revision.hour(errand)
   @year.move(@week_index, errand, hour)
+  if @revision.hour(errand) != was { @repeated = none }
 }
 
 pub fn put_back() {
   drop_notices()
   @year.put_back(@week_index)
+  @repeated = none
 }
 
 pub fn put_all_back() {
   drop_notices()
   pointer.leave()
   @year = Year()
+  @repeated = none
 }
 
 pub fn pencil_in(pair: Pair) {
@@ -127,7 +137,9 @@ fn pencil(wanted: Offer) {
   tour.pause()
   moved = Errand.all.filter(errand => @week.moves.has(errand))
   @stopped = if wanted.loaves > @revision.most_loaves(wanted.pair) { wanted.pair } else { none }
-  if @week.offer(wanted.pair) != wanted { @year.pencil(@week_index, wanted) }
+  was = @week.offer(wanted.pair)
+  if was != wanted { @year.pencil(@week_index, wanted) }
+  if @week.offer(wanted.pair) != was { @repeated = none }
   @returned += moved.filter(errand => not @week.moves.has(errand))
   if @week.offer(wanted.pair) is not none { pointer.point_at(:gift(:penciled(wanted.pair))) }
 }
@@ -136,7 +148,7 @@ pub fn repeat(pair: Pair) {
   tour.pause()
   cancel_drag()
   offer = @week.offer(pair) else return
-  @year.repeat(@week_index, offer)
+  @repeated = @year.repeat(@week_index, offer)
 }
 
 pub fn rub_out(pair: Pair) {
@@ -145,6 +157,7 @@ pub fn rub_out(pair: Pair) {
   drop_notices()
   pointer.leave_from(:gift(:penciled(pair)))
   @year.rub_out(@week_index, pair)
+  @repeated = none
 }
 
 fn is_held_by_another(pointer_id: Int) -> Bool {

@@ -154,20 +154,18 @@ fn expect_in_panels(tab: BrowserTab, window: BoundingBox, part: Str) {
   expect is_inside(tab.bounding_box(css(part)), tab.bounding_box(css(".figures")))
 }
 
-fn open_smallest_pad() -> (BrowserTab, BoundingBox) {
-  (tab, window) = open_window(667, 375)
+fn pencil_in_may(tab: BrowserTab) {
   turn_to(tab, "11 May")
   for button in ["Pencil in a gift", "Pencil it in"] {
     tab.tap(button)
     wait(1s)
   }
-
-  (tab, window)
 }
 
 test "in the smallest window, the pad opens with its slider in sight, whatever the hour" {
   set_time_limit(300s)
-  (tab, window) = open_smallest_pad()
+  (tab, window) = open_window(667, 375)
+  pencil_in_may(tab)
   expect tab.texts(css("#arrival")) == ["Brought Wednesday 9 am"]
   expect_in_panels(tab, window, "#gifts [type=range]")
   slider = tab.bounding_box("When it’s brought")
@@ -188,4 +186,18 @@ test "in the smallest window, the pad opens with its slider in sight, whatever t
 
   expect tab.texts(css("#arrival")) == ["Brought next Friday 11 am"]
   for part in ["#giver", "#arrival", "#gifts [type=range]"] { expect_in_panels(tab, window, part) }
+}
+
+test "in any window, a finger repeats a gift and reads the report, with the drawing in sight" {
+  set_time_limit(300s)
+  (width, height) = each((320, 568), (390, 844), (667, 375), (961, 625), (1440, 900))
+  (tab, window) = open_window(width, height)
+  pencil_in_may(tab)
+  ask_for(tab, 9)
+  tab.press_in("Done", "b")
+  tab.tap("Every week from here")
+  wait(2s)
+  expect tab.has_text(css("#report"), "1,991,503,727,910 drells")
+  expect_in_panels(tab, window, "#report")
+  expect not tab.overflows_horizontally(css("html, aside, .figures"))
 }

@@ -77,15 +77,18 @@ select {
 }
 
 #caveats,
+#report,
 strong {
   color: var(--violet);
 }
 
-#caveats {
+#caveats,
+#report {
   scroll-margin-block: 4px;
 }
 
-#caveats:empty {
+#caveats:empty,
+#report:empty {
   position: absolute;
 }
 

@@ -93,10 +93,18 @@ view Pad() {
 
   // Above the notices, it could be scrolled under a finger that's asking for more loaves.
   if @offer is not none and desk.week_index < weeks_per_year - 1 {
-    <button id="repeat" class="small" on.click={desk.repeat(@chosen)}>
+    <button
+      id="repeat"
+      class="small"
+      on.click={
+        desk.repeat(@chosen)
+        Window.scroll_into_view("report")
+      }
+    >
       <Icon name={icons.repeat}/>"Every week from here"
     </button>
   }
+  <Report/>
 }
 
 view Loaves(offer: Offer) {
@@ -162,6 +170,16 @@ view Notices() {
     if desk.stopped == @chosen { <p>{giving.limit_text(desk.revision, @chosen)}</p> }
     if not desk.returned.is_empty() {
       <p>{giving.returned_text(desk.revision, desk.returned)}</p>
+    }
+  </div>
+}
+
+view Report() {
+  <div id="report" role="status">
+    if desk.repeated is some(done) {
+      for i, line in giving.report(desk.year, desk.week_index, done, desk.unit) key i {
+        <p>{line}</p>
+      }
     }
   </div>
 }

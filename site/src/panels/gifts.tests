@@ -11,6 +11,8 @@ fn wet_hours(tab: BrowserTab) -> List<Text> { tab.texts(css("#wet-hours li")) }
 
 fn notices(tab: BrowserTab) -> List<Text> { tab.texts(css("#caveats p")) }
 
+fn report(tab: BrowserTab) -> List<Text> { tab.texts(css("#report p")) }
+
 fn verdict(tab: BrowserTab) -> Text { tab.texts(css("#what-if p")).join("") }
 
 fn account_of(tab: BrowserTab, neighbor: Household) -> List<Text> {
@@ -224,6 +226,24 @@ fn repeat_from_may() -> BrowserTab {
   tab
 }
 
+test "the pad reports a repeat in either unit, and a second press changes nothing" {
+  set_time_limit(120s)
+  tab = repeat_from_may()
+  first: List<Text> = [
+    "33 later weeks now have Mrs Lenz’s gift to Mr Havel, 297.0 loaves in all.",
+    "Wet hours in all later weeks:",
+    "Mrs Lenz: from 459 to 1,029",
+    "Mr Havel: from 2,351 to 1,828",
+  ]
+  expect report(tab) == first
+  choose(tab, :banknotes)
+  expect report(tab) == first.map(line => line.replace("297.0 loaves", "1,991,503,727,910 drells"))
+  choose(tab, :bread)
+  tab.click(every_week)
+  expect report(tab)
+    == [first[0], first[1], "Mrs Lenz: from 1,029 to 1,029", "Mr Havel: from 1,828 to 1,828"]
+}
+
 test "a gift that's repeated from 11 May counts in every view, until the year is put back" {
   set_time_limit(120s)
   tab = repeat_from_may()
@@ -264,6 +284,12 @@ test "changing or rubbing out a copy affects no other, until it's repeated in it
   expect offers_on(tab, "19 October") == [nine]
   turn_to(tab, "12 October")
   tab.click(every_week)
+  expect report(tab) == [
+    "11 later weeks now have Mrs Lenz’s gift to Mr Havel, 22.0 loaves in all.",
+    "Wet hours in all later weeks:",
+    "Mrs Lenz: from 490 to 307",
+    "Mr Havel: from 664 to 771",
+  ]
   expect offers_on(tab, "5 October") == [nine] and offers_on(tab, "19 October") == [two]
 
   tab.click("Rub out Mrs Lenz to Mr Havel")
@@ -298,9 +324,71 @@ test "the keyboard repeats a gift into the last week, which has no button" {
   for key in ["tab", "tab"] { tab.press(key) }
   expect tab.is_focused(every_week)
   tab.press("enter")
+  expect report(tab) == [
+    "1 later week now has the Brandls’ gift to Mr Havel, 2.0 loaves in all.",
+    "Wet hours in all later weeks:",
+    "The Brandls: from 0 to 0",
+    "Mr Havel: from 15 to 15",
+  ]
+  tab.press("b")
+  expect report(tab)[0].ends_with(", 103,800,000,000 drells in all.")
   tab.press("]")
+  expect report(tab) == []
   expect offers(tab) == ["The Brandls to Mr Havel 2 loaves, Wednesday 9 am"]
   expect tab.value("Loaves") == "2" and not tab.is_visible(every_week)
   tab.press("[")
   expect tab.is_visible(every_week)
+}
+
+// The groceries have been moved, and the gift is one loaf on Friday noon.
+fn repeat_after_a_move() -> BrowserTab {
+  tab = open_week("30 November")
+  tab.press_in(css("#tag-market"), "left")
+  give(tab, :lenz, :brandl, 1, 0)
+  tab.click(every_week)
+  expect report(tab).size == 4
+  tab
+}
+
+test "the report goes when a gift is changed, a purchase is moved or the week is turned" {
+  set_time_limit(300s)
+  tab = repeat_after_a_move()
+  match each(0..9) {
+    0 => tab.click("A loaf more")
+    1 => tab.click("An hour later")
+    2 => pencil(tab, :gorse, :tull)
+    3 => tab.click("Rub out Mrs Lenz to the Brandls")
+    4 => tab.press_in(css("#tag-market"), "left")
+    5 => tab.click("Put back")
+    6 => for button in ["Previous week", "Next week"] { tab.click(button) }
+    7 => for button in ["Pull back", "Put back 5 redrawn weeks", "One week"] { tab.click(button) }
+    else => tab.click("Play the year")
+  }
+
+  expect report(tab) == []
+}
+
+test "the report stays through whatever changes nothing" {
+  set_time_limit(120s)
+  tab = repeat_after_a_move()
+  told = report(tab)
+  for button in ["A loaf fewer", "An hour earlier", "Done", "Pencil in a gift", "Pull back"] {
+    tab.click(button)
+  }
+
+  tab.press_in("Open the week of 30 November", "enter")
+  tab.press_in(css("#tag-butcher"), "right")
+  tab.type("Giver", "gorse")
+  expect report(tab) == told
+}
+
+test "repeating pauses the year, and playing on drops the report" {
+  tab = open_week("5 January")
+  pencil(tab, :lenz, :havel)
+  for button in ["Play the year", every_week] { tab.click(button) }
+  wait(10s)
+  expect report(tab)[0].starts_with("51 later weeks")
+  tab.click("Play on")
+  wait(5100ms)
+  expect tab.value("Week") == "2" and report(tab) == []
 }

@@ -61,8 +61,11 @@ pub fn Year.rub_out(edit self, index: WeekIndex, pair: Pair) {
   @revisions[index].rub_out(pair)
 }
 
+// What was asked for, and whatever the year can no longer tell of the later weeks before that.
+pub data Repeat { wanted: Offer, giver_was_wet: Int, receiver_was_wet: Int }
+
 // Asks for a gift in each week after this one.
-pub fn Year.repeat(edit self, index: WeekIndex, wanted: Offer) {
+pub fn Year.repeat(edit self, index: WeekIndex, wanted: Offer) -> Repeat {
   spec was = (old self).revisions
   claim every i in 0..=index { identical(@revisions[i], was[i]) }
   claim every i in index + 1..weeks_per_year { @revisions[i].is_after_penciling(was[i], wanted) }
@@ -73,7 +76,41 @@ pub fn Year.repeat(edit self, index: WeekIndex, wanted: Offer) {
       == was[i].redrawn.offers.filter(it => it.pair != wanted.pair)
   }
 
+  claim result.wanted == wanted
+  claim result.giver_was_wet == (old self).wet_hours_after(index, wanted.pair.giver)
+  claim result.receiver_was_wet == (old self).wet_hours_after(index, wanted.pair.receiver)
+
+  giver_was_wet = @wet_hours_after(index, wanted.pair.giver)
+  receiver_was_wet = @wet_hours_after(index, wanted.pair.receiver)
   for later in index + 1..weeks_per_year { @pencil(later, wanted) }
+
+  Repeat { wanted, giver_was_wet, receiver_was_wet }
+}
+
+pub fn Year.wet_hours_after(self, index: WeekIndex, household: Household) -> Int {
+  claim result == @weeks()[index + 1..].sum(week => week.wet_hours(household))
+
+  @revisions[index + 1..].sum(it => it.redrawn.wet_hours(household))
+}
+
+// How many of the later weeks have a pair's gift, and what it comes to in them.
+pub data Copies { weeks: Int, amount: Int }
+
+pub fn Year.copies_after(self, index: WeekIndex, pair: Pair, unit: Unit) -> Copies {
+  spec later = @revisions[index + 1..]
+  claim result.weeks == later.count(it => it.redrawn.offer(pair) is not none)
+
+  // That's every loaf that's listed, each at its own payday's price.
+  claim result.amount == later.sum(it => {
+    it.redrawn.loaves_promised(:penciled(pair))
+      * if unit == :bread { slices_per_loaf } else { records.friday_prices[it.redrawn.index] }
+  })
+
+  revisions = @revisions[index + 1..]
+  Copies {
+    weeks: revisions.count(it => it.redrawn.offer(pair) is not none),
+    amount: revisions.sum(it => it.redrawn.awning(:penciled(pair))?.notch.depth(unit) else 0),
+  }
 }
 
 spec fn Year.differs_only_in(self, index: WeekIndex, other: Year) -> Bool {

@@ -111,7 +111,7 @@ fn expect_repeat_matches(steps: [(WeekIndex, Step)], from: WeekIndex, wanted: Of
   var year = Year()
   for (index, step) in steps { year.take_step(index, step) }
   before = copy year
-  year.repeat(from, wanted)
+  done = year.repeat(from, wanted)
   expect year.revisions[..from + 1] == before.revisions[..from + 1]
 
   plain = plain_book.after_repeating(steps, from, wanted)
@@ -122,8 +122,26 @@ fn expect_repeat_matches(steps: [(WeekIndex, Step)], from: WeekIndex, wanted: Of
     }
   }
 
+  (later, Pair { giver, receiver }) = (plain[from + 1..], wanted.pair)
+  were = plain_book.after_repeating(steps, 51, wanted)[from + 1..]
+  for (household, was_wet) in [(giver, done.giver_was_wet), (receiver, done.receiver_was_wet)] {
+    expect was_wet == were.sum(it => it.wet_hours(household).size)
+    expect year.wet_hours_after(from, household) == later.sum(it => it.wet_hours(household).size)
+  }
+
+  var weeks = 0, slices = 0, notes = 0
+  for index in from + 1..52 {
+    made = plain[index].offers.first_where(it => it.pair == wanted.pair) else continue
+    weeks += 1
+    slices += made.loaves * 10
+    notes += made.loaves * records.friday_prices[index]
+  }
+
+  expect year.copies_after(from, wanted.pair, :bread) == Copies { weeks, amount: slices }
+  expect year.copies_after(from, wanted.pair, :banknotes) == Copies { weeks, amount: notes }
+
   once = copy year
-  year.repeat(from, wanted)
+  _ = year.repeat(from, wanted)
   expect year == once
 }
 
@@ -150,13 +168,13 @@ test "a repeat from either end of the year matches the plain book, among other g
   expect_repeat_matches(steps, from, wanted)
 }
 
-// The steps fall in a few weeks, so that they meet.
+// The steps and the repeat fall in a few weeks, so that they meet, and the plain book is quick.
 type LateWeek = Int where 46 <= it < 52
 type LateSteps = List<(LateWeek, Step)> where it.size <= 8
 
 test "a repeat matches the plain book, whatever was done before" (
   steps: LateSteps,
-  from: WeekIndex,
+  from: LateWeek,
   wanted: Offer,
 ) {
   set_time_limit(120s)

@@ -1,8 +1,13 @@
-// What the page says when a penciled gift can't be all that was asked, or undoes a move.
-import ../rules/calendar { hour_text }
+// What the page says when a penciled gift can't be all that was asked, undoes a move or is
+// repeated.
+import ../rules/calendar { WeekIndex, hour_text }
 import ../rules/gift { Gift, Pair }
 import ../rules/revision { Revision }
+import ../rules/tally { Unit }
+import ../rules/year { Repeat, Year }
 import ../town/errands { Errand }
+import ../town/households { Household }
+import ./figures
 
 pub fn loaves_text(loaves: Int) -> Text { loaves.with_noun("loaf", "loaves") }
 
@@ -36,6 +41,24 @@ pub fn returned_text(revision: Revision, errands: [Errand]) -> Text {
 
   undone = if errands.size == 1 { "one of your moves" } else { "{errands.size} of your moves" }
   "The gift leaves too little for {undone}, so {listed(returns)}."
+}
+
+// All but the hours before the press are read from the year as it stands.
+pub fn report(year: Year, index: WeekIndex, done: Repeat, unit: Unit) -> List<Text> {
+  Pair { giver, receiver } = done.wanted.pair
+  copies = year.copies_after(index, done.wanted.pair, unit)
+  weeks = copies.weeks.with_noun("later week now has", "later weeks now have")
+  [
+    "{weeks} {giver.possessive()} gift to {receiver.mid_sentence()}, "
+      + "{figures.with_unit(copies.amount, unit)} in all.",
+    "Wet hours in all later weeks:",
+    change_text(giver, done.giver_was_wet, year.wet_hours_after(index, giver)),
+    change_text(receiver, done.receiver_was_wet, year.wet_hours_after(index, receiver)),
+  ]
+}
+
+fn change_text(household: Household, before: Int, after: Int) -> Text {
+  "{household.title}: from {before.with_commas()} to {after.with_commas()}"
 }
 
 fn listed(items: [Text]) -> Text {
