@@ -153,7 +153,11 @@ pub fn after_steps(index: WeekIndex, steps: [Step]) -> PlainWeek {
 
 // The year after steps in some of its weeks, and then after a gift is asked for in each week that
 // follows `from`.
-pub fn after_repeating(steps: [(WeekIndex, Step)], from: WeekIndex, gift: Offer) -> List<PlainWeek> {
+pub fn after_repeating(
+  steps: [(WeekIndex, Step)],
+  from: WeekIndex,
+  gift: Offer,
+) -> List<PlainWeek> {
   List.filled_by(52, index => {
     var own = steps.filter(it => it.0 == index).map(it => it.1)
     if index > from { own.push(:pencil(gift)) }

@@ -87,6 +87,11 @@ strong {
   scroll-margin-block: 4px;
 }
 
+/* The three lines on wet hours stay together. */
+#report p:is(:nth-child(2), :nth-child(n + 5)) {
+  margin-top: 4px;
+}
+
 #caveats:empty,
 #report:empty {
   position: absolute;

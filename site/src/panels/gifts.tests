@@ -392,3 +392,37 @@ test "repeating pauses the year, and playing on drops the report" {
   wait(5100ms)
   expect tab.value("Week") == "2" and report(tab) == []
 }
+
+// His wage always buys 5 loaves, but from 2 to 23 November it doesn't buy 6, and the tea takes one.
+// On 16 November the rest go to Mrs Tull.
+test "the report tells of the weeks in which a copy stops short or isn't made" {
+  set_time_limit(120s)
+  tab = open_week("16 November")
+  give(tab, :havel, :tull, 99, 0)
+  turn_to(tab, "5 October")
+  give(tab, :havel, :brandl, 5, 68)
+  tab.click(every_week)
+  expect report(tab)[0]
+    == "11 later weeks now have Mr Havel’s gift to the Brandls, 52.0 loaves in all."
+  expect report(tab)[4..] == [
+    "In 3 weeks it stops short of 5 loaves, since Mr Havel can spare no more.",
+    "In 1 week it isn’t made, since Mr Havel can’t spare a loaf.",
+  ]
+  expect offers_on(tab, "9 November") == ["Mr Havel to the Brandls 4 loaves, Monday 8 am"]
+  expect offers_on(tab, "16 November") == ["Mr Havel to Mrs Tull 4 loaves, Friday noon"]
+  expect offers_on(tab, "30 November") == ["Mr Havel to the Brandls 5 loaves, Monday 8 am"]
+}
+
+test "the report tells of each purchase that a copy sends back" {
+  set_time_limit(120s)
+  tab = open_tab("/")
+  tab.click("All on payday")
+  turn_to(tab, "5 October")
+  give(tab, :brandl, :havel, 8, 45)
+  tab.click(every_week)
+  expect report(tab)[4..]
+    == ["In the week of 12 October it leaves too little, so the coal went back to Monday 8 am."]
+  turn_to(tab, "12 October")
+  expect tab.attribute(css("#tag-coal_yard"), "aria-valuetext") == "Monday 8 am"
+  expect tab.count(css(".moved[aria-valuenow='0']")) == 4
+}

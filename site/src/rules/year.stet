@@ -62,7 +62,13 @@ pub fn Year.rub_out(edit self, index: WeekIndex, pair: Pair) {
 }
 
 // What was asked for, and whatever the year can no longer tell of the later weeks before that.
-pub data Repeat { wanted: Offer, giver_was_wet: Int, receiver_was_wet: Int }
+pub data Repeat {
+  wanted: Offer,
+  giver_was_wet: Int,
+  receiver_was_wet: Int,
+  // For each week of the year, the errands that were sent back to their recorded hours.
+  returned: List<List<Errand>>,
+}
 
 // Asks for a gift in each week after this one.
 pub fn Year.repeat(edit self, index: WeekIndex, wanted: Offer) -> Repeat {
@@ -79,12 +85,25 @@ pub fn Year.repeat(edit self, index: WeekIndex, wanted: Offer) -> Repeat {
   claim result.wanted == wanted
   claim result.giver_was_wet == (old self).wet_hours_after(index, wanted.pair.giver)
   claim result.receiver_was_wet == (old self).wet_hours_after(index, wanted.pair.receiver)
+  claim result.returned.size == weeks_per_year
+  claim every i, errands in result.returned {
+    every errand: Errand {
+      errands.has(errand) == (@revisions[i].hour(errand) != was[i].hour(errand))
+    }
+  }
 
+  moves = @revisions.map(it => it.redrawn.moves)
   giver_was_wet = @wet_hours_after(index, wanted.pair.giver)
   receiver_was_wet = @wet_hours_after(index, wanted.pair.receiver)
   for later in index + 1..weeks_per_year { @pencil(later, wanted) }
 
-  Repeat { wanted, giver_was_wet, receiver_was_wet }
+  returned = List.filled_by(weeks_per_year, i => {
+    Errand.all.filter(
+      errand => moves[i].has(errand) and not @revisions[i].redrawn.moves.has(errand)
+    )
+  })
+
+  Repeat { wanted, giver_was_wet, receiver_was_wet, returned }
 }
 
 pub fn Year.wet_hours_after(self, index: WeekIndex, household: Household) -> Int {
@@ -93,23 +112,32 @@ pub fn Year.wet_hours_after(self, index: WeekIndex, household: Household) -> Int
   @revisions[index + 1..].sum(it => it.redrawn.wet_hours(household))
 }
 
-// How many of the later weeks have a pair's gift, and what it comes to in them.
-pub data Copies { weeks: Int, amount: Int }
+// How many of the later weeks have a gift and what it comes to in them, how many of those have
+// fewer loaves than were wanted, and how many other weeks have none.
+pub data Copies { weeks: Int, amount: Int, short: Int, missing: Int }
 
-pub fn Year.copies_after(self, index: WeekIndex, pair: Pair, unit: Unit) -> Copies {
+pub fn Year.copies_after(self, index: WeekIndex, wanted: Offer, unit: Unit) -> Copies {
   spec later = @revisions[index + 1..]
-  claim result.weeks == later.count(it => it.redrawn.offer(pair) is not none)
+  spec given = Gift.penciled(wanted.pair)
+  claim result.weeks == later.count(it => it.redrawn.loaves_promised(given) > 0)
+  claim result.short == later.count(it => 0 < it.redrawn.loaves_promised(given) < wanted.loaves)
+  claim result.weeks + result.missing == later.size
 
   // That's every loaf that's listed, each at its own payday's price.
   claim result.amount == later.sum(it => {
-    it.redrawn.loaves_promised(:penciled(pair))
+    it.redrawn.loaves_promised(given)
       * if unit == :bread { slices_per_loaf } else { records.friday_prices[it.redrawn.index] }
   })
 
-  revisions = @revisions[index + 1..]
+  (revisions, pair) = (@revisions[index + 1..], wanted.pair)
+  weeks = revisions.count(it => it.redrawn.offer(pair) is not none)
   Copies {
-    weeks: revisions.count(it => it.redrawn.offer(pair) is not none),
+    weeks,
     amount: revisions.sum(it => it.redrawn.awning(:penciled(pair))?.notch.depth(unit) else 0),
+    short: revisions.count(
+      it => it.redrawn.offer(pair) is some(made) and made.loaves < wanted.loaves
+    ),
+    missing: revisions.size - weeks,
   }
 }
 

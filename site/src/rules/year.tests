@@ -120,6 +120,9 @@ fn expect_repeat_matches(steps: [(WeekIndex, Step)], from: WeekIndex, wanted: Of
     for errand in Errand.all {
       expect revision.hour(errand) == (plain[index].moves.get(errand) else errand.hour_in(index))
     }
+
+    expect done.returned[index]
+      == Errand.all.filter(it => revision.hour(it) != before.revisions[index].hour(it))
   }
 
   (later, Pair { giver, receiver }) = (plain[from + 1..], wanted.pair)
@@ -129,16 +132,21 @@ fn expect_repeat_matches(steps: [(WeekIndex, Step)], from: WeekIndex, wanted: Of
     expect year.wet_hours_after(from, household) == later.sum(it => it.wet_hours(household).size)
   }
 
-  var weeks = 0, slices = 0, notes = 0
+  var bread = Copies { weeks: 0, amount: 0, short: 0, missing: 0 }, notes = 0
   for index in from + 1..52 {
-    made = plain[index].offers.first_where(it => it.pair == wanted.pair) else continue
-    weeks += 1
-    slices += made.loaves * 10
+    made = plain[index].offers.first_where(it => it.pair == wanted.pair) else {
+      bread.missing += 1
+      continue
+    }
+
+    bread.weeks += 1
+    bread.amount += made.loaves * 10
     notes += made.loaves * records.friday_prices[index]
+    if made != wanted { bread.short += 1 }
   }
 
-  expect year.copies_after(from, wanted.pair, :bread) == Copies { weeks, amount: slices }
-  expect year.copies_after(from, wanted.pair, :banknotes) == Copies { weeks, amount: notes }
+  expect year.copies_after(from, wanted, :bread) == bread
+  expect year.copies_after(from, wanted, :banknotes) == Copies { ..bread, amount: notes }
 
   once = copy year
   _ = year.repeat(from, wanted)

@@ -1,6 +1,6 @@
 // What the page says when a penciled gift can't be all that was asked, undoes a move or is
 // repeated.
-import ../rules/calendar { WeekIndex, hour_text }
+import ../rules/calendar { WeekIndex, date_text, hour_text }
 import ../rules/gift { Gift, Pair }
 import ../rules/revision { Revision }
 import ../rules/tally { Unit }
@@ -35,27 +35,52 @@ fn mention(gift: Gift) -> Text {
 }
 
 pub fn returned_text(revision: Revision, errands: [Errand]) -> Text {
-  returns = errands.map(errand => {
-    "the {errand.good.label} went back to {hour_text(revision.recorded_hour(errand))}"
-  })
-
   undone = if errands.size == 1 { "one of your moves" } else { "{errands.size} of your moves" }
-  "The gift leaves too little for {undone}, so {listed(returns)}."
+  "The gift leaves too little for {undone}, so {returns_text(revision, errands)}."
 }
 
-// All but the hours before the press are read from the year as it stands.
+fn returns_text(revision: Revision, errands: [Errand]) -> Text {
+  listed(errands.map(errand => {
+    "the {errand.good.label} went back to {hour_text(revision.recorded_hour(errand))}"
+  }))
+}
+
+// The weeks, the amount and the hours after the press are read from the year as it stands.
 pub fn report(year: Year, index: WeekIndex, done: Repeat, unit: Unit) -> List<Text> {
   Pair { giver, receiver } = done.wanted.pair
-  copies = year.copies_after(index, done.wanted.pair, unit)
+  copies = year.copies_after(index, done.wanted, unit)
   weeks = copies.weeks.with_noun("later week now has", "later weeks now have")
-  [
+  var lines: List<Text> = [
     "{weeks} {giver.possessive()} gift to {receiver.mid_sentence()}, "
       + "{figures.with_unit(copies.amount, unit)} in all.",
     "Wet hours in all later weeks:",
     change_text(giver, done.giver_was_wet, year.wet_hours_after(index, giver)),
     change_text(receiver, done.receiver_was_wet, year.wet_hours_after(index, receiver)),
   ]
+
+  who = giver.mid_sentence()
+  if copies.short > 0 {
+    lines.push(
+      "In {weeks_text(copies.short)} it stops short of {loaves_text(done.wanted.loaves)}, "
+        + "since {who} can spare no more."
+    )
+  }
+
+  if copies.missing > 0 {
+    lines.push("In {weeks_text(copies.missing)} it isn’t made, since {who} can’t spare a loaf.")
+  }
+
+  for revision in year.revisions {
+    errands = done.returned[revision.unmoved.index]
+    if errands.is_empty() { continue }
+    date = date_text(revision.unmoved.index)
+    lines.push("In the week of {date} it leaves too little, so {returns_text(revision, errands)}.")
+  }
+
+  lines
 }
+
+fn weeks_text(weeks: Int) -> Text { weeks.with_noun("week", "weeks") }
 
 fn change_text(household: Household, before: Int, after: Int) -> Text {
   "{household.title}: from {before.with_commas()} to {after.with_commas()}"
