@@ -2,8 +2,10 @@
 // earlier.
 import ../town/errands { Errand }
 import ../town/households { Household }
+import ../town/records
 import ./calendar { Hour, WeekIndex, hours_per_week }
 import ./gift { Arrival, Gift, Loaves, Offer, Pair }
+import ./purse { slices_per_loaf }
 import ./roof { Notch }
 import ./tally { Unit }
 import ./week { Week }
@@ -146,11 +148,27 @@ pub spec fn Revision.keeps_allowed_moves(self, before: Revision) -> Bool {
   }
 }
 
+pub spec fn Revision.keeps_other_gifts(self, before: Revision, pair: Pair) -> Bool {
+  @redrawn.offers.filter(offer => offer.pair != pair)
+    == before.redrawn.offers.filter(offer => offer.pair != pair)
+}
+
+// If the pair has a gift, it comes at the wanted hour, and isn't more than the wanted loaves.
+pub spec fn Revision.has_at_most(self, wanted: Offer) -> Bool {
+  every offer in @redrawn.offers {
+    if offer.pair == wanted.pair {
+      offer.brought == wanted.brought and offer.loaves <= wanted.loaves
+    }
+  }
+}
+
 pub fn Revision.pencil(edit self, wanted: Offer) {
   claim @is_after_penciling(old self, wanted)
+  claim @keeps_other_gifts(old self, wanted.pair) and @has_at_most(wanted)
 
   most = Loaves.of(@most_loaves(wanted.pair)) else return
   made = Offer { ..wanted, loaves: min(wanted.loaves, most) }
+  proof one_offer_changes(@unmoved.offers, made)
   var offers = copy @unmoved.offers
   match offers.find_where(it => it.pair == wanted.pair) {
     some(place) => offers[place] = made

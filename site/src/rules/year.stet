@@ -77,10 +77,10 @@ pub fn Year.repeat(edit self, index: WeekIndex, wanted: Offer) -> Repeat {
   claim every i in index + 1..weeks_per_year { @revisions[i].is_after_penciling(was[i], wanted) }
 
   // Every other pair keeps its loaves, its hour and its place, and none gains a gift.
-  claim every i in 0..weeks_per_year {
-    @revisions[i].redrawn.offers.filter(it => it.pair != wanted.pair)
-      == was[i].redrawn.offers.filter(it => it.pair != wanted.pair)
-  }
+  claim every i in 0..weeks_per_year { @revisions[i].keeps_other_gifts(was[i], wanted.pair) }
+
+  // No week is left with an older gift for the pair, or gives more than was asked.
+  claim every i in index + 1..weeks_per_year { @revisions[i].has_at_most(wanted) }
 
   claim result.wanted == wanted
   claim result.giver_was_wet == (old self).wet_hours_after(index, wanted.pair.giver)
@@ -95,7 +95,19 @@ pub fn Year.repeat(edit self, index: WeekIndex, wanted: Offer) -> Repeat {
   moves = @revisions.map(it => it.redrawn.moves)
   giver_was_wet = @wet_hours_after(index, wanted.pair.giver)
   receiver_was_wet = @wet_hours_after(index, wanted.pair.receiver)
-  for later in index + 1..weeks_per_year { @pencil(later, wanted) }
+  for later in index + 1..weeks_per_year {
+    invariant every i in 0..weeks_per_year {
+      if index < i < later {
+        @revisions[i].is_after_penciling(was[i], wanted)
+          and @revisions[i].keeps_other_gifts(was[i], wanted.pair)
+          and @revisions[i].has_at_most(wanted)
+      } else {
+        identical(@revisions[i], was[i])
+      }
+    }
+
+    @revisions[later].pencil(wanted)
+  }
 
   returned = List.filled_by(weeks_per_year, i => {
     Errand.all.filter(
@@ -130,6 +142,14 @@ pub fn Year.copies_after(self, index: WeekIndex, wanted: Offer, unit: Unit) -> C
   })
 
   (revisions, pair) = (@revisions[index + 1..], wanted.pair)
+  prove every it in revisions {
+    (it.redrawn.awning(given)?.notch.depth(unit) else 0)
+      == it.redrawn.loaves_promised(given)
+        * if unit == :bread { slices_per_loaf } else { records.friday_prices[it.redrawn.index] }
+  } by {
+    revision.awning_is_all_its_loaves(it, pair, unit)
+  }
+
   weeks = revisions.count(it => it.redrawn.offer(pair) is not none)
   Copies {
     weeks,

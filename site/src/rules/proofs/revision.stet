@@ -113,3 +113,25 @@ proof fn other_gifts_stay(
   every_gift_is_paid(without, gift)
   every_gift_is_paid(revision, gift)
 }
+
+proof fn one_offer_changes(offers: [Offer], made: Offer) {
+  require offers.all_distinct(offer => offer.pair)
+  claim with_offer(offers, made).filter(offer => offer.pair != made.pair)
+    == offers.filter(offer => offer.pair != made.pair)
+  claim every offer in with_offer(offers, made) { offer.pair != made.pair or offer == made }
+
+  place = offers.find_where(it => it.pair == made.pair) else return
+  prove offers == offers[..place] + [offers[place]] + offers[place + 1..]
+  prove with_offer(offers, made) == offers[..place] + [made] + offers[place + 1..]
+}
+
+pub proof fn awning_is_all_its_loaves(revision: Revision, pair: Pair, unit: Unit) {
+  spec shown = revision.redrawn
+  spec per_loaf = if unit == :bread { slices_per_loaf } else { records.friday_prices[shown.index] }
+  claim (shown.awning(:penciled(pair))?.notch.depth(unit) else 0)
+    == shown.loaves_promised(:penciled(pair)) * per_loaf
+
+  week.only_promises_shelter(shown, :penciled(pair))
+  week.opens_as_recorded(shown, pair.giver)
+  if shown.offer(pair) is not none { every_gift_is_paid(revision, :penciled(pair)) }
+}
