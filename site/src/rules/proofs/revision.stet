@@ -119,10 +119,6 @@ proof fn one_offer_changes(offers: [Offer], made: Offer) {
   claim with_offer(offers, made).filter(offer => offer.pair != made.pair)
     == offers.filter(offer => offer.pair != made.pair)
   claim every offer in with_offer(offers, made) { offer.pair != made.pair or offer == made }
-
-  place = offers.find_where(it => it.pair == made.pair) else return
-  prove offers == offers[..place] + [offers[place]] + offers[place + 1..]
-  prove with_offer(offers, made) == offers[..place] + [made] + offers[place + 1..]
 }
 
 pub proof fn awning_is_all_its_loaves(revision: Revision, pair: Pair, unit: Unit) {
@@ -131,7 +127,6 @@ pub proof fn awning_is_all_its_loaves(revision: Revision, pair: Pair, unit: Unit
   claim (shown.awning(:penciled(pair))?.notch.depth(unit) else 0)
     == shown.loaves_promised(:penciled(pair)) * per_loaf
 
-  week.only_promises_shelter(shown, :penciled(pair))
   week.opens_as_recorded(shown, pair.giver)
   if shown.offer(pair) is not none { every_gift_is_paid(revision, :penciled(pair)) }
 }
