@@ -1,5 +1,5 @@
 // Helpers that read figures and shapes back from the page.
-import test_tabs { BrowserTab, css, open_tab, wait }
+import test_tabs { BoundingBox, BrowserTab, css, open_blank_tab, open_tab, wait }
 import ./plain_book { Sums }
 import ./rules/calendar
 import ./rules/gift { Offer, Pair }
@@ -64,6 +64,30 @@ pub fn outline(tab: BrowserTab, selector: Str) -> Text {
 
 pub fn note(tab: BrowserTab) -> Text { tab.texts(css("#story blockquote")).join("") }
 
+pub fn offers(tab: BrowserTab) -> List<Text> { tab.texts(css("#offers span")) }
+
+pub fn notices(tab: BrowserTab) -> List<Text> { tab.texts(css("#caveats p")) }
+
+pub fn report(tab: BrowserTab) -> List<Text> { tab.texts(css("#report p")) }
+
+pub fn verdict(tab: BrowserTab) -> Text { tab.texts(css("#what-if p")).join("") }
+
+pub fn offers_on(tab: BrowserTab, date: Str) -> List<Text> {
+  turn_to(tab, date)
+  offers(tab)
+}
+
+pub fn open_window(width: Int, height: Int) -> (BrowserTab, BoundingBox) {
+  tab = open_blank_tab()
+
+  // A touch screen has larger buttons, which leave less room.
+  tab.add_touch_screen()
+  tab.resize(width, height)
+  tab.visit("/")
+  wait(1s)
+  (tab, BoundingBox { x: 0.0, y: 0.0, width: F64(width), height: F64(height) })
+}
+
 pub fn open_week(date: Str) -> BrowserTab {
   tab = open_tab("/")
   turn_to(tab, date)
@@ -81,6 +105,14 @@ pub fn pencil(tab: BrowserTab, giver: Household, receiver: Household) {
   tab.type("Giver", giver.name)
   tab.type("Receiver", receiver.name)
   if tab.is_visible("Pencil it in") { tab.click("Pencil it in") }
+}
+
+pub fn pencil_in_may(tab: BrowserTab) {
+  turn_to(tab, "11 May")
+  for button in ["Pencil in a gift", "Pencil it in"] {
+    tab.tap(button)
+    wait(1s)
+  }
 }
 
 pub fn ask_for(tab: BrowserTab, loaves: Int) {

@@ -1,19 +1,8 @@
 // These measure the page in windows of many shapes.
-import test_tabs { BoundingBox, BrowserTab, css, open_blank_tab, wait }
-import ./reading { ask_for, heading, turn_to, x_of }
+import test_tabs { BoundingBox, BrowserTab, css, wait }
+import ./reading { ask_for, heading, open_window, pencil_in_may, x_of }
 
 with test_tabs
-
-fn open_window(width: Int, height: Int) -> (BrowserTab, BoundingBox) {
-  tab = open_blank_tab()
-
-  // A touch screen has larger buttons, which leave less room.
-  tab.add_touch_screen()
-  tab.resize(width, height)
-  tab.visit("/")
-  wait(1s)
-  (tab, BoundingBox { x: 0.0, y: 0.0, width: F64(width), height: F64(height) })
-}
 
 fn is_inside(inner: BoundingBox, outer: BoundingBox) -> Bool {
   outer.x <= inner.x <= outer.x + outer.width - inner.width
@@ -152,14 +141,6 @@ test "in any wide window, the longest note is still in sight while the pad is op
 fn expect_in_panels(tab: BrowserTab, window: BoundingBox, part: Str) {
   expect_beside_drawing(tab, window, part)
   expect is_inside(tab.bounding_box(css(part)), tab.bounding_box(css(".figures")))
-}
-
-fn pencil_in_may(tab: BrowserTab) {
-  turn_to(tab, "11 May")
-  for button in ["Pencil in a gift", "Pencil it in"] {
-    tab.tap(button)
-    wait(1s)
-  }
 }
 
 test "in the smallest window, the pad opens with its slider in sight, whatever the hour" {

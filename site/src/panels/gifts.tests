@@ -1,19 +1,14 @@
 // The hours here count from Friday noon, so 45 is Sunday 9 am, 77 Monday 5 pm and 117 Wednesday 9
 // am.
 import test_tabs { BrowserTab, css, open_tab, wait }
-import ../reading { account, ask_for, choose, facts, give, heading, open_week, pencil, turn_to }
+import ../reading {
+  account, ask_for, choose, facts, give, heading, notices, offers, offers_on, open_week, pencil,
+  report, turn_to, verdict,
+}
 
 with test_tabs
 
-fn offers(tab: BrowserTab) -> List<Text> { tab.texts(css("#offers span")) }
-
 fn wet_hours(tab: BrowserTab) -> List<Text> { tab.texts(css("#wet-hours li")) }
-
-fn notices(tab: BrowserTab) -> List<Text> { tab.texts(css("#caveats p")) }
-
-fn report(tab: BrowserTab) -> List<Text> { tab.texts(css("#report p")) }
-
-fn verdict(tab: BrowserTab) -> Text { tab.texts(css("#what-if p")).join("") }
 
 fn account_of(tab: BrowserTab, neighbor: Household) -> List<Text> {
   tab.focus(css("#neighbor-{neighbor.name}"))
@@ -265,11 +260,6 @@ test "a gift that's repeated from 11 May counts in every view, until the year is
   tab.click("Put back 34 redrawn weeks")
   expect account_of(tab, :lenz) == ["1,894.4", "20.9", "613.6", "2,528.9"]
   expect tab.count(css(".line.penciled")) == 0
-}
-
-fn offers_on(tab: BrowserTab, date: Str) -> List<Text> {
-  turn_to(tab, date)
-  offers(tab)
 }
 
 test "changing or rubbing out a copy affects no other, until it's repeated in its turn" {
