@@ -3,6 +3,7 @@ import test_tabs { BrowserTab, css, open_tab, wait }
 import ./reading {
   notices, offers, offers_on, open_week, open_window, pencil, pencil_in_may, turn_to, verdict,
 }
+import ./town/households { Household }
 
 with test_tabs
 
@@ -96,4 +97,91 @@ test "going into the field pauses the year, so the loaves go to that week's gift
     tab.type("Week", "{week}")
     expect tab.value("Loaves") == if week == 3 { "12" } else { "1" }
   }
+}
+
+fn press(tab: BrowserTab, device: Device, control: Str) {
+  if device == :mouse { tab.click(control) } else { tab.tap(control) }
+}
+
+// The ways to go on from the field. All but the first two put something else on the pad.
+type WayOn =
+  | arrival
+  | tag
+  | later_week
+  | earlier_week
+  | slide
+  | next
+  | previous
+  | key
+  | play
+  | account_book
+  | giver
+  | receiver
+  | list
+  | done
+  | street
+  | bare_click
+
+fn go_on(tab: BrowserTab, device: Device, way: WayOn) {
+  match way {
+    :arrival => press(tab, device, "When it’s brought")
+    :tag => press(tab, device, css("#tag-market circle"))
+    :later_week => press_ruler(tab, device, [52])
+    :earlier_week => press_ruler(tab, device, [10])
+    :slide => press_ruler(tab, device, [50, 52, 10, 51])
+    :next => press(tab, device, "Next week")
+    :previous => press(tab, device, "Previous week")
+    :key => for key in ["tab", "]"] { tab.press(key) }
+    :play => press(tab, device, "Play the year")
+    :account_book => for control in ["The account book", "12 January"] {
+      press(tab, device, control)
+    }
+    :giver => tab.type("Giver", "gorse")
+    :receiver => tab.type("Receiver", "tull")
+    :list => press(tab, device, "Mr Gorse to Mr Havel")
+    :done => for control in ["Done", "Pencil in a gift"] { press(tab, device, control) }
+    :street => for control in ["Pull back", "One week"] { press(tab, device, control) }
+
+    // Some browsers leave the focus in the field when a button is tapped.
+    :bare_click => tab.fire_event("Mr Gorse to Mr Havel", "click")
+  }
+
+  wait(1s)
+}
+
+// The loaves that the list gives for the pair that's on the pad.
+fn listed_loaves(tab: BrowserTab) -> Text? {
+  (giver, receiver) =
+    (try Household.from_name(tab.value("Giver")), try Household.from_name(tab.value("Receiver")))
+  listed =
+    try offers(tab).filter_map(it => it.strip_prefix("{giver.title} to {receiver.title} ")).first()
+  listed.cut(' ').0
+}
+
+test "however the reader goes on, the typed loaves go to their own gift and no other" {
+  set_time_limit(600s)
+  (way, device) = (each(WayOn.all), each(Device.all))
+  (tab, _) = open_window(1440, 900)
+  tab.set_reduced_motion(true)
+  turn_to(tab, "7 December")
+  for giver in [Household.gorse, Household.lenz] {
+    pencil(tab, giver, :havel)
+    tab.click(every_week)
+  }
+
+  turn_to(tab, "14 December")
+  tab.type("Loaves", "9")
+  go_on(tab, device, way)
+  expect listed_loaves(tab) == if tab.is_visible("Loaves") { tab.value("Loaves") } else { none }
+
+  // Nothing is left over to land later.
+  for control in ["Done", "Pencil in a gift"] { tab.click(control) }
+  for date in ["7 December", "14 December", "21 December", "28 December"] {
+    loaves = offers_on(tab, date).map(it => Text(it.cut(',').0))
+    hers = if date == "14 December" { "9 loaves" } else { "1 loaf" }
+    expect loaves == ["Mr Gorse to Mr Havel 1 loaf", "Mrs Lenz to Mr Havel {hers}"]
+  }
+
+  tab.click("Pull back")
+  expect tab.is_visible("Put back 4 redrawn weeks")
 }
