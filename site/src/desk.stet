@@ -18,6 +18,9 @@ pub type Piece = tag(Errand) | awning(Pair)
 // What's being dragged, and where it and the pointer were when it was picked up.
 type Drag { piece: Piece, hour: Hour, pointer_id: Int, pointer_x: F64 }
 
+// What's been typed for a gift of this week, and hasn't yet taken effect.
+type Typed { pair: Pair, loaves: Int }
+
 pub var year = Year()
 pub var week_index: WeekIndex = opening_week
 pub var scene = Scene.week
@@ -26,6 +29,7 @@ pub var unit = Unit.bread
 // How far the roofs have swollen, from 0 in bread to 1 in banknotes.
 pub var swell = 0.0
 var drag: Drag? = none
+var typed: Typed? = none
 
 // The pair whose gift was last asked to be more than its giver can pay for.
 pub var stopped: Pair? = none
@@ -37,12 +41,14 @@ pub var returned: List<Errand> = []
 pub var repeated: Repeat? = none
 
 pub live is_swollen = @swell > 0.0
+pub live is_typing = @typed is not none
 pub live weeks = @year.weeks()
 pub live revision = @year.revisions[@week_index]
 pub live week = @revision.redrawn
 pub live roof = @week.roof(:brandl)
 
 pub fn turn_to(index: Int) {
+  take_typed()
   tour.pause()
   cancel_drag()
   drop_notices()
@@ -66,6 +72,7 @@ fn drop_notices() {
 }
 
 pub fn show(chosen: Scene) {
+  take_typed()
   cancel_drag()
   pointer.leave()
   @scene = chosen
@@ -128,7 +135,20 @@ pub fn give(pair: Pair, loaves: Int) {
   pencil(Offer { ..offer, loaves: max(loaves, 1) })
 }
 
+pub fn type_loaves(pair: Pair, loaves: Int) {
+  tour.pause()
+  @typed = Typed { pair, loaves }
+}
+
+// Does what Enter would. A slider or a drag can act while the field still has the focus, so it
+// begins with this, as does whatever puts another gift on the pad.
+pub fn take_typed() {
+  Typed { pair, loaves } = @typed.take() else return
+  give(pair, loaves)
+}
+
 pub fn bring(pair: Pair, hour: Int) {
+  take_typed()
   offer = @week.offer(pair) else return
   pencil(Offer { ..offer, brought: hour.clamp(0, hours_per_week - 1) })
 }
@@ -180,6 +200,7 @@ fn slide(piece: Piece, hour: Int) {
 }
 
 pub fn pick_up(piece: Piece, pointer_id: Int, pointer_x: F64) {
+  take_typed()
   tour.pause()
   if is_held_by_another(pointer_id) { return }
   hour = hour_of(piece) else return

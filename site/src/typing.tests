@@ -1,7 +1,8 @@
 // Loaves that are typed, and left without pressing Enter.
 import test_tabs { BrowserTab, css, open_tab, wait }
 import ./reading {
-  notices, offers, offers_on, open_week, open_window, pencil, pencil_in_may, turn_to, verdict,
+  ask_for, notices, offers, offers_on, open_week, open_window, pencil, pencil_in_may, turn_to,
+  verdict,
 }
 import ./town/households { Household }
 
@@ -184,4 +185,20 @@ test "however the reader goes on, the typed loaves go to their own gift and no o
 
   tab.click("Pull back")
   expect tab.is_visible("Put back 4 redrawn weeks")
+}
+
+test "a blank, or text that isn't a whole number, leaves the gift as it was" {
+  set_time_limit(120s)
+  tab = repeat_in_window(1440, 900)
+  ask_for(tab, 4)
+  tab.type("Loaves", each("", "2.5", "9".repeat(20)))
+  tab.press("tab")
+  expect tab.value("Loaves") == "4" and offers(tab) == her_gift("4 loaves")
+}
+
+test "the up arrow in the field adds a loaf at once" {
+  set_time_limit(120s)
+  tab = repeat_in_window(1440, 900)
+  tab.press_in("Loaves", "up")
+  expect tab.is_focused("Loaves") and offers(tab) == her_gift("2 loaves")
 }

@@ -5,19 +5,26 @@ import ../keys
 import ../rules/calendar { hour_text, hours_per_week, weeks_per_year }
 import ../rules/gift { Offer, Pair }
 import ../story/giving { loaves_text }
+import ../tour
 import ../town/households { Household }
 
 pub var is_pad_open = false
 var chosen = Pair { giver: :lenz, receiver: :havel }
 
-fn open_pad(pair: Pair) {
+fn choose_pair(pair: Pair) {
+  desk.take_typed()
   @chosen = pair
+}
+
+fn open_pad(pair: Pair) {
+  choose_pair(pair)
   @is_pad_open = true
   Window.scroll_to("gifts")
   Window.focus("giver")
 }
 
 fn close_pad() {
+  desk.take_typed()
   @is_pad_open = false
   Window.focus("open-pad")
 }
@@ -25,7 +32,7 @@ fn close_pad() {
 // Nobody gives to themselves, so choosing the receiver turns the pair round.
 fn choose_giver(giver: Household) {
   receiver = if giver == @chosen.receiver { @chosen.giver } else { @chosen.receiver }
-  @chosen = Pair { giver, receiver }
+  choose_pair(Pair { giver, receiver })
 }
 
 pub view Gifts() {
@@ -64,7 +71,7 @@ view Pad() {
     <select
       aria-label="Receiver"
       value={@chosen.receiver}
-      on.change={@chosen = Pair { giver: @chosen.giver, receiver: value }}
+      on.change={choose_pair(Pair { giver: @chosen.giver, receiver: value })}
     >
       for who in Household.all.filter(it => it != @chosen.giver) {
         <option value={who.name}>{who.title}</option>
@@ -111,14 +118,7 @@ view Loaves(offer: Offer) {
   <button class="step" aria-label="A loaf fewer" on.click={desk.give(offer.pair, offer.loaves - 1)}>
     <Icon name={icons.minus}/>
   </button>
-  <input
-    type="number"
-    inputmode="numeric"
-    aria-label="Loaves"
-    min="1"
-    value={Int(offer.loaves)}
-    on.change={desk.give(offer.pair, value)}
-  />
+  <LoavesField key={(desk.week_index, offer.pair)} offer={offer}/>
   <button
     id="more-loaves"
     class="step"
@@ -128,6 +128,30 @@ view Loaves(offer: Offer) {
     <Icon name={icons.plus}/>
   </button>
   if offer.loaves == 1 { "loaf" } else { "loaves" }
+}
+
+view LoavesField(offer: Offer) {
+  // While the text isn't a whole number, this has the loaves from before it was typed.
+  var entry: Int = offer.loaves
+
+  task follow_gift {
+    run while not desk.is_typing
+    restart on offer.loaves
+
+    @entry = offer.loaves
+  }
+
+  <input
+    type="number"
+    inputmode="numeric"
+    aria-label="Loaves"
+    min="1"
+    value={edit @entry}
+    on.focus={tour.pause()}
+    on.input={desk.type_loaves(offer.pair, @entry)}
+    on.change={desk.take_typed()}
+    on.blur={desk.take_typed()}
+  />
 }
 
 view Arrival(offer: Offer) {
