@@ -1,8 +1,8 @@
 // Loaves that are typed, and left without pressing Enter.
 import test_tabs { BrowserTab, css, open_tab, wait }
 import ./reading {
-  ask_for, notices, offers, offers_on, open_week, open_window, pencil, pencil_in_may, turn_to,
-  verdict,
+  ask_for, notices, offers, offers_on, open_week, open_window, pencil, pencil_in_may, report,
+  turn_to, verdict,
 }
 import ./town/households { Household }
 
@@ -201,4 +201,37 @@ test "the up arrow in the field adds a loaf at once" {
   tab = repeat_in_window(1440, 900)
   tab.press_in("Loaves", "up")
   expect tab.is_focused("Loaves") and offers(tab) == her_gift("2 loaves")
+}
+
+const windows = [(1440, 900, Device.mouse), (390, 844, Device.finger), (667, 375, Device.finger)]
+
+test "one press takes the typed loaves and repeats them, and another rubs them out" {
+  set_time_limit(300s)
+  (width, height, device) = each(windows)
+  (tab, _) = open_window(width, height)
+  pencil_in_may(tab)
+  ask_for(tab, 99)
+  tab.type("Loaves", "9")
+  press(tab, device, every_week)
+  expect report(tab).first()
+    == "33 later weeks now have Mrs Lenz’s gift to Mr Havel, 297.0 loaves in all."
+
+  tab.type("Loaves", "6")
+  press(tab, device, "Rub out Mrs Lenz to Mr Havel")
+  expect offers(tab) == [] and offers_on(tab, "18 May") == her_gift("9 loaves")
+}
+
+test "one press stops 99 typed loaves at 48, repeats those, and brings the report into sight" {
+  set_time_limit(300s)
+  (width, height, device) = each(windows)
+  (tab, window) = open_window(width, height)
+  pencil_in_may(tab)
+  tab.type("Loaves", "99")
+  press(tab, device, every_week)
+  wait(2s)
+  expect offers(tab) == her_gift("48 loaves") and tab.value("Loaves") == "48"
+  expect report(tab).first()
+    == "33 later weeks now have Mrs Lenz’s gift to Mr Havel, 1,208.0 loaves in all."
+  last_line = tab.bounding_box(css("#report p:nth-child(4)"))
+  expect last_line.overlaps(window) and last_line.overlaps(tab.bounding_box(css(".figures")))
 }
