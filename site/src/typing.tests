@@ -235,3 +235,42 @@ test "one press stops 99 typed loaves at 48, repeats those, and brings the repor
   last_line = tab.bounding_box(css("#report p:nth-child(4)"))
   expect last_line.overlaps(window) and last_line.overlaps(tab.bounding_box(css(".figures")))
 }
+
+// Every button that's beside the field, on a week with a move and a gift.
+const buttons: List<Text> = [
+  "One week", "Pull back", "Bread", "Banknotes", "The account book", "How to read this",
+  "All on payday", "Put back", "A loaf fewer", "A loaf more", "Done", "An hour earlier",
+  "An hour later", every_week, "Mrs Lenz to Mr Havel", "Rub out Mrs Lenz to Mr Havel",
+  "Play the year", "Previous week", "Next week",
+]
+
+// The number drops a repeat's report and brings a notice, so the buttons round those move.
+fn type_too_many() -> BrowserTab {
+  (tab, _) = open_window(1440, 900)
+  tab.set_reduced_motion(true)
+  turn_to(tab, "30 November")
+  tab.press_in(css("#tag-market"), "left")
+  pencil(tab, :lenz, :havel)
+  tab.click(every_week)
+  tab.type("Loaves", "99")
+  tab
+}
+
+test "a press on any button, after typing, leaves the page as Enter and that press would" {
+  set_time_limit(600s)
+  button = each(buttons)
+  entered = type_too_many()
+  expect entered.count(css("main button")) == buttons.size
+  entered.press("enter")
+  expect notices(entered).size == 1 and report(entered) == []
+  entered.click(button)
+  wanted = entered.screen()
+  entered.close()
+
+  for device in Device.all {
+    tab = type_too_many()
+    press(tab, device, button)
+    expect tab.screen() == wanted
+    tab.close()
+  }
+}
