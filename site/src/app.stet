@@ -10,6 +10,13 @@ import ./panels/legend { Legend }
 import ./panels/margin { Margin }
 import ./panels/ruler { Ruler }
 import ./panels/what_if { WhatIf }
+import ./rules/year { Year }
+
+// Typed loaves are taken first. Penciling isn't listed, since taking them is itself a penciling.
+claim before Year.move() { desk.take_typed called }
+claim before Year.put_back() { desk.take_typed called }
+claim before Year.repeat() { desk.take_typed called }
+claim before Year.rub_out() { desk.take_typed called }
 
 view Page() {
   <main

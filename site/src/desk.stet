@@ -1,5 +1,6 @@
 // What's on the drafting desk: the year, and the part of it that's being looked at.
 import ./pointer
+import ./press
 import ./rules/calendar { Hour, WeekIndex, hours_per_week, weeks_per_year }
 import ./rules/gift { Offer, Pair }
 import ./rules/tally { Unit }
@@ -104,6 +105,7 @@ task follow_unit {
 }
 
 pub fn move(errand: Errand, hour: Int) {
+  take_typed()
   tour.pause()
   drop_notices()
   was = @revision.hour(errand)
@@ -112,12 +114,14 @@ pub fn move(errand: Errand, hour: Int) {
 }
 
 pub fn put_back() {
+  take_typed()
   drop_notices()
   @year.put_back(@week_index)
   @repeated = none
 }
 
 pub fn put_all_back() {
+  take_typed()
   drop_notices()
   pointer.leave()
   @year = Year()
@@ -125,26 +129,47 @@ pub fn put_all_back() {
 }
 
 pub fn pencil_in(pair: Pair) {
+  take_typed()
   cancel_drag()
   pencil(Offer { pair, loaves: 1, brought: @week.first_wet_hour(pair.receiver) else 0 })
 }
 
-pub fn give(pair: Pair, loaves: Int) {
+pub fn add_loaves(pair: Pair, more: Int) {
+  take_typed()
   cancel_drag()
+  offer = @week.offer(pair) else return
+  give(pair, offer.loaves + more)
+}
+
+fn give(pair: Pair, loaves: Int) {
   offer = @week.offer(pair) else return
   pencil(Offer { ..offer, loaves: max(loaves, 1) })
 }
 
 pub fn type_loaves(pair: Pair, loaves: Int) {
   tour.pause()
+  cancel_drag()
   @typed = Typed { pair, loaves }
 }
 
-// Does what Enter would. A slider or a drag can act while the field still has the focus, so it
-// begins with this, as does whatever puts another gift on the pad.
+// Does what Enter would. A control can act while the field still has the focus, so whatever changes
+// the year, or puts another gift on the pad, begins with this.
 pub fn take_typed() {
   Typed { pair, loaves } = @typed.take() else return
   give(pair, loaves)
+}
+
+// The number can bring a notice or drop a report, which moves the buttons below them.
+pub action finish_typing() {
+  skip if running
+
+  if not press.is_down { return take_typed() }
+  await press.release()
+
+  // The press may have been for another story than the gift's.
+  asked = pointer.spot
+  take_typed()
+  if asked is some(spot) { pointer.point_at(spot) }
 }
 
 pub fn bring(pair: Pair, hour: Int) {
@@ -165,6 +190,7 @@ fn pencil(wanted: Offer) {
 }
 
 pub fn repeat(pair: Pair) {
+  take_typed()
   tour.pause()
   cancel_drag()
   offer = @week.offer(pair) else return
@@ -172,6 +198,7 @@ pub fn repeat(pair: Pair) {
 }
 
 pub fn rub_out(pair: Pair) {
+  take_typed()
   tour.pause()
   cancel_drag()
   drop_notices()

@@ -1,8 +1,8 @@
 // Loaves that are typed, and left without pressing Enter.
 import test_tabs { BrowserTab, css, open_tab, wait }
 import ./reading {
-  ask_for, notices, offers, offers_on, open_week, open_window, pencil, pencil_in_may, report,
-  turn_to, verdict,
+  ask_for, heading, notices, offers, offers_on, open_week, open_window, pencil, pencil_in_may,
+  report, turn_to, verdict,
 }
 import ./town/households { Household }
 
@@ -273,4 +273,12 @@ test "a press on any button, after typing, leaves the page as Enter and that pre
     expect tab.screen() == wanted
     tab.close()
   }
+}
+
+test "a tap for a story takes the typed loaves, and tells that story" {
+  set_time_limit(120s)
+  tab = repeat_in_window(1024, 768)
+  tab.type("Loaves", "3")
+  tab.tap(css("#neighbor-lenz"))
+  expect offers(tab) == her_gift("3 loaves") and heading(tab) == "Mrs Lenz, baker"
 }

@@ -115,7 +115,7 @@ view Pad() {
 }
 
 view Loaves(offer: Offer) {
-  <button class="step" aria-label="A loaf fewer" on.click={desk.give(offer.pair, offer.loaves - 1)}>
+  <button class="step" aria-label="A loaf fewer" on.click={desk.add_loaves(offer.pair, -1)}>
     <Icon name={icons.minus}/>
   </button>
   <LoavesField key={(desk.week_index, offer.pair)} offer={offer}/>
@@ -123,7 +123,7 @@ view Loaves(offer: Offer) {
     id="more-loaves"
     class="step"
     aria-label="A loaf more"
-    on.click={desk.give(offer.pair, offer.loaves + 1)}
+    on.click={desk.add_loaves(offer.pair, 1)}
   >
     <Icon name={icons.plus}/>
   </button>
@@ -149,8 +149,8 @@ view LoavesField(offer: Offer) {
     value={edit @entry}
     on.focus={tour.pause()}
     on.input={desk.type_loaves(offer.pair, @entry)}
-    on.change={desk.take_typed()}
-    on.blur={desk.take_typed()}
+    on.change={desk.finish_typing()}
+    on.blur={desk.finish_typing()}
   />
 }
 
