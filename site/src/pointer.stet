@@ -1,5 +1,6 @@
 // What's being pointed at, by a mouse, a finger or the keyboard's focus.
 import ./keys
+import ./press
 import ./rules/calendar { Hour, hour_text, hours_per_week }
 import ./story/spot { Spot }
 
@@ -11,7 +12,10 @@ var hour_below: Hour? = none
 // The hour that the drawing and the account are read at, if there is one.
 pub live hour: Hour? = if @spot is some(it) and it.follows_the_hour() { @hour_below } else { none }
 
-pub fn point_at(target: Spot) { @spot = target }
+pub fn point_at(target: Spot) {
+  lose_focus.stop()
+  @spot = target
+}
 
 pub fn move_to(below: Hour?) { @hour_below = below }
 
@@ -19,6 +23,14 @@ pub fn leave() { @spot = none }
 
 pub fn leave_from(target: Spot) {
   if @spot == target { leave() }
+}
+
+// The next story may be of another height, and move the controls below it.
+pub action lose_focus(target: Spot) {
+  restart if running
+
+  await press.release()
+  leave_from(target)
 }
 
 // Its children tell the story of `target`. With a label, the Tab key reaches it too.
@@ -34,7 +46,7 @@ pub view Hotspot(target: Spot, children: view(), label: Str? = none, role: Liter
     // Turning the week drops a story, though the pointer may still be here.
     on.pointermove={point_at(target)}
     on.focus={point_at(target)}
-    on.blur={leave_from(target)}
+    on.blur={lose_focus(target)}
     ...
   >
     children()

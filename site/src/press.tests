@@ -1,6 +1,5 @@
 // A press does its control's job, whatever story is showing.
 import test_tabs { BrowserTab, becomes_true, css, wait }
-import ./drawing/street_plan
 import ./reading { heading, open_window, turn_to, verdict }
 import ./rules/calendar
 
@@ -97,10 +96,9 @@ test "no house moves from under a finger, at the foot of an upright page" {
   tab.tap("Pull back")
   for week in 27..=52 {
     tab.scroll_by(css(".ruler"), 0.0, 2000.0)
-    house = css("#house-{week} > .catch")
+    house = css("#house-{week}")
     before = tab.bounding_box(house)
-    frame = street_plan.house(week - 1)
-    tab.finger_down(css("#street"), frame.middle(), frame.floor - 5.0)
+    tab.finger_down(house, before.width / 2.0, before.height - 8.0)
     expect heading(tab).ends_with(calendar.date_text(week - 1))
     expect tab.bounding_box(house) == before
     tab.cancel_touch()

@@ -1,6 +1,7 @@
 // Playing the year. It hurries through most weeks, and stops at the turning points for long enough
 // that their diary can be read.
 import ./desk
+import ./press
 import ./rules/calendar { WeekIndex, weeks_per_year }
 
 pub table Playback | button_label: Str {
@@ -31,7 +32,9 @@ task play {
 
   while not is_at_end() {
     await sleep(if turning_points.has(desk.week_index) { 5s } else { 350ms })
-    desk.advance()
+
+    // Another week's story could move a control from under the pointer.
+    if press.is_down { await press.release() } else { desk.advance() }
   }
 
   @playback = :stopped

@@ -102,7 +102,7 @@ view House(week: Week) {
     on.pointerover={pointer.point_at(:house(week.index))}
     on.pointermove={pointer.point_at(:house(week.index))}
     on.focus={pointer.point_at(:house(week.index))}
-    on.blur={pointer.leave_from(:house(week.index))}
+    on.blur={pointer.lose_focus(:house(week.index))}
     on.click={desk.open(week.index)}
     on.keydown.enter={desk.open(week.index)}
     on.keydown.space.prevent={desk.open(week.index)}

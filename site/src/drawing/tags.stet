@@ -65,7 +65,7 @@ view Tag(tag: Placed, section: Section) {
     aria-readonly={not can_move}
     on.pointerover={pointer.point_at(:errand(errand))}
     on.focus={pointer.point_at(:errand(errand))}
-    on.blur={pointer.leave_from(:errand(errand))}
+    on.blur={pointer.lose_focus(:errand(errand))}
     on.pointerdown={if event.button == 0 { desk.pick_up(:tag(errand), event.id, event.client_x) }}
     // This also captures the pointer. A drag is followed by the drawing, which knows the scale.
     on.pointermove={pointer.point_at(:errand(errand))}

@@ -17,6 +17,14 @@ blockquote {
   font-style: italic;
 }
 
+/* A finger on a house brings up its story. If that shortened a page that's scrolled to its foot,
+   the house would slide from under the finger. */
+@media (width > 640px) and ((width < 667px) or (orientation: portrait)) {
+  :global(main:has(#street)) #story {
+    min-height: 12rem;
+  }
+}
+
 /* The panels below stay still while the story changes. */
 @media (max-width: 640px) {
   #story {
