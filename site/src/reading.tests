@@ -56,6 +56,11 @@ pub fn x_of(hour: F64) -> F64 { 136.0 + 4.5 * hour }
 
 pub fn heading(tab: BrowserTab) -> Text { tab.texts(css("#story h2")).join("") }
 
+// What's between the heading and the note.
+pub fn preface(tab: BrowserTab) -> Text { tab.texts(css("#story h2 + p")).join("") }
+
+pub const redrawn_words = "Her entry tells of the year as recorded. The figures are as you’ve redrawn it."
+
 pub fn facts(tab: BrowserTab) -> Text { tab.texts(css("#story blockquote + p")).join("") }
 
 pub fn outline(tab: BrowserTab, selector: Str) -> Text {

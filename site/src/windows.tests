@@ -1,6 +1,8 @@
 // These measure the page in windows of many shapes.
 import test_tabs { BoundingBox, BrowserTab, css, wait }
-import ./reading { ask_for, heading, open_window, pencil_in_may, x_of }
+import ./reading {
+  ask_for, heading, open_window, pencil, pencil_in_may, preface, redrawn_words, turn_to, x_of,
+}
 
 with test_tabs
 
@@ -9,7 +11,8 @@ fn is_inside(inner: BoundingBox, outer: BoundingBox) -> Bool {
     and outer.y <= inner.y <= outer.y + outer.height - inner.height
 }
 
-// The story's heading and note are in the window with these parts, and cover none of them.
+// The story's heading and note are in the window with these parts, and cover none of them. So is
+// any preface, which lies between the two.
 fn expect_in_sight(tab: BrowserTab, window: BoundingBox, parts: Str) {
   told = tab.bounding_boxes(css("#story :is(h2, blockquote)"))
   margins = tab.bounding_boxes(css("aside, #story"))
@@ -181,4 +184,24 @@ test "in any window, a finger repeats a gift and reads the report, with the draw
   expect tab.has_text(css("#report"), "1,991,503,727,910 drells")
   expect_in_panels(tab, window, "#report")
   expect not tab.overflows_horizontally(css("html, aside, .figures"))
+}
+
+test "in the smallest window, every redrawn diary fits with its preface, in both scenes" {
+  set_time_limit(600s)
+  (tab, window) = open_window(667, 375)
+  tab.set_reduced_motion(true)
+  turn_to(tab, "5 January")
+  pencil(tab, :brandl, :havel)
+  ask_for(tab, 35)
+  tab.click("Every week from here")
+  way = each("pad open", "pad shut", "street")
+  if way != "pad open" {
+    tab.click(if way == "street" { "Pull back" } else { "Done" })
+  }
+
+  for week in 1..=52 {
+    if way == "street" { tab.focus(css("#house-{week}")) } else { tab.type("Week", "{week}") }
+    expect preface(tab) == redrawn_words
+    expect_in_sight(tab, window, ".drawing")
+  }
 }
