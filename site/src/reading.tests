@@ -1,9 +1,10 @@
 // Helpers that read figures and shapes back from the page.
 import test_tabs { BoundingBox, BrowserTab, css, open_blank_tab, open_tab, wait }
-import ./plain_book { Sums }
-import ./rules/calendar
+import ./plain_book { Step, Sums }
+import ./rules/calendar { WeekIndex }
 import ./rules/gift { Offer, Pair }
 import ./rules/tally { Unit }
+import ./rules/year { Year }
 import ./story/spot { Person, Spot }
 import ./town/errands { Errand }
 import ./town/favors { Favor }
@@ -17,6 +18,15 @@ pub fn every_spot() -> List<Spot> {
     + Errand.all.map(it => Spot.errand(it))
     + Favor.all.map(it => Spot.gift(:recorded(it)))
     + Household.all.map(it => Spot.neighbor(it))
+}
+
+pub fn take_step(edit year: Year, index: WeekIndex, step: Step) {
+  match step {
+    :drag(errand, hour) => year.move(index, errand, hour)
+    :pencil(wanted) => year.pencil(index, wanted)
+    :rub_out(pair) => year.rub_out(index, pair)
+    :put_back => year.put_back(index)
+  }
 }
 
 // Switches to a unit, without waiting for the roofs to swell frame by frame.

@@ -1,5 +1,7 @@
 import test_tabs { BrowserTab, css, open_tab, role, wait }
-import ../reading { account, corners, facts, give, heading, outline, thickness, turn_to }
+import ../plain_book { PlainWeek, Step }
+import ../reading { account, corners, facts, give, heading, outline, take_step, thickness, turn_to }
+import ../town/errands { Errand }
 
 with test_tabs
 
@@ -212,4 +214,37 @@ test "a caption that a gift makes untrue is left off" {
 
   tab.click("Pull back")
   expect not captions.any(it => tab.is_visible(role(:img, it)))
+}
+
+type Steps = List<Step> where it.size <= 6
+
+// What a caption says, in the plain book's terms. Monday is from hour 60 to hour 83.
+fn holds(caption: Caption, plain: [PlainWeek]) -> Bool {
+  week = plain[caption.week]
+  match caption {
+    :roof_to_spare => week.sums(:brandl, :banknotes).saved > 0
+    :still_giving => week.gifts.any(it => it.favor.giver == :brandl and it.slices > 0)
+    :first_rain => plain.find_where(it => not it.wet_hours(:brandl).is_empty()) == caption.week
+    :at_the_gate =>
+      (week.moves.get(:payday_bread) else Errand.payday_bread.hour_in(caption.week)) <= 1
+    :monday => 60 <= week.reach(:brandl) < 84
+  }
+}
+
+const recorded = List.filled_by(52, index => PlainWeek(index))
+
+test "a caption is shown just if it's true of the plain book, whatever is done to its week" (
+  caption: Caption,
+  is_week_before: Bool,
+  is_hurried: Bool,
+  later_steps: Steps,
+) {
+  set_time_limit(300s)
+  index = if is_week_before { caption.week - 1 } else { caption.week }
+  hurry = Errand.all.filter(_ => is_hurried).map(errand => Step.drag(errand, 0))
+  steps = hurry + later_steps
+  var year = Year(), plain = recorded
+  for step in steps { take_step(edit year, index, step) }
+  plain[index] = plain_book.after_steps(index, steps)
+  expect Caption.all.filter(it => it.is_true_of(year)) == Caption.all.filter(it => holds(it, plain))
 }

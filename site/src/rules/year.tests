@@ -1,4 +1,5 @@
 import ../plain_book { PlainWeek, Step, Sums }
+import ../reading { take_step }
 import ./calendar { Hour }
 
 test "the year's wage is the sum of its pay packets" {
@@ -98,18 +99,9 @@ test "the year matches the plain book when everyone gives away all that they can
   }
 }
 
-fn Year.take_step(edit self, index: WeekIndex, step: Step) {
-  match step {
-    :drag(errand, hour) => @move(index, errand, hour)
-    :pencil(wanted) => @pencil(index, wanted)
-    :rub_out(pair) => @rub_out(index, pair)
-    :put_back => @put_back(index)
-  }
-}
-
 fn expect_repeat_matches(steps: [(WeekIndex, Step)], from: WeekIndex, wanted: Offer) {
   var year = Year()
-  for (index, step) in steps { year.take_step(index, step) }
+  for (index, step) in steps { take_step(edit year, index, step) }
   before = copy year
   done = year.repeat(from, wanted)
   expect year.revisions[..from + 1] == before.revisions[..from + 1]

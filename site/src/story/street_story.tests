@@ -1,4 +1,6 @@
-import ../plain_book { PlainWeek }
+import ../plain_book { PlainWeek, Step }
+import ../reading { take_step }
+import ../rules/calendar { WeekIndex }
 import ../rules/year { Year }
 import ../town/errands { Errand }
 import ../town/favors { Favor }
@@ -43,5 +45,35 @@ test "with all on payday all year, a favor shelters in just the weeks that neede
     expect facts.contains(" in {needed} week")
     expect facts.contains(" with {hours.size * favor.loaves}.0 loaves in all")
     expect facts.contains(if roofed == 0 { "in all." } else { "counting {roofed} more week" })
+  }
+}
+
+type Steps = List<Step> where it.size <= 3
+
+// All of a house's story but its figures.
+fn words_of(weeks: [Week], index: WeekIndex) -> Story {
+  Story { ..(of_spot(weeks, :house(index), :bread) else panic("untold")), facts: "" }
+}
+
+test "a diary keeps its entry, and reads as on a fresh page just until the first redrawn week" (
+  one: (WeekIndex, Steps),
+  other: (WeekIndex, Steps),
+) {
+  set_time_limit(300s)
+  var year = Year()
+  recorded = year.weeks()
+  var first = 52
+  for (index, steps) in [one, other] {
+    for step in steps { take_step(edit year, index, step) }
+    all_steps = [one, other].filter(it => it.0 == index).flat_map(it => it.1)
+    plain = plain_book.after_steps(index, all_steps)
+    has_moved = plain.moves.any((errand, hour) => hour != errand.hour_in(index))
+    if has_moved or not plain.offers.is_empty() { first = min(first, index) }
+  }
+
+  weeks = year.weeks()
+  for index in 0..52 {
+    (told, fresh) = (words_of(weeks, index), words_of(recorded, index))
+    expect told.note == fresh.note and (told == fresh) == (index < first)
   }
 }
