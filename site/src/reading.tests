@@ -69,7 +69,8 @@ pub fn heading(tab: BrowserTab) -> Text { tab.texts(css("#story h2")).join("") }
 // What's between the heading and the note.
 pub fn preface(tab: BrowserTab) -> Text { tab.texts(css("#story h2 + p")).join("") }
 
-pub const redrawn_words = "Her entry tells of the year as recorded. The figures are as you’ve redrawn it."
+pub const redrawn_words =
+  "Her entry tells of the year as recorded. The figures are as you’ve redrawn it."
 
 pub fn facts(tab: BrowserTab) -> Text { tab.texts(css("#story blockquote + p")).join("") }
 

@@ -199,9 +199,24 @@ test "in the smallest window, every redrawn diary fits with its preface, in both
     tab.click(if way == "street" { "Pull back" } else { "Done" })
   }
 
-  for week in 1..=52 {
+  for week in reverse 1..=52 {
     if way == "street" { tab.focus(css("#house-{week}")) } else { tab.type("Week", "{week}") }
     expect preface(tab) == redrawn_words
     expect_in_sight(tab, window, ".drawing")
   }
+}
+
+test "in any wide window, the longest diary is in sight with its preface" {
+  set_time_limit(300s)
+
+  // A small laptop has the largest handwriting for the narrowest margin.
+  (width, height) = each(sizes[..] + [(1366, 650), (1366, 741)])
+  (tab, window) = open_window(width, height)
+  tab.click("All on payday")
+  turn_to(tab, "28 December")
+  expect preface(tab) == redrawn_words
+  expect_in_sight(tab, window, "#week")
+  tab.click("Pencil in a gift")
+  expect preface(tab) == redrawn_words
+  expect_in_sight(tab, window, "#week, #giver")
 }

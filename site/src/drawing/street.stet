@@ -21,12 +21,12 @@ table Caption   | week: WeekIndex | text: Str {
   monday        | 42              | "it ends on Monday"
 }
 
-// Penciled gifts can make a caption untrue, and it's then left off.
+// A move or a penciled gift can make a caption untrue, and it's then left off.
 fn Caption.is_true_of(self, year: Year) -> Bool {
-  reach = year.revisions[@week].unmoved.roof(:brandl).reach()
+  reach = year.revisions[@week].redrawn.roof(:brandl).reach()
   match self {
     :roof_to_spare => reach == calendar.hours_per_week
-    :first_rain => year.revisions.find_where(it => it.unmoved.wet_hours(:brandl) > 0) == @week
+    :first_rain => year.revisions.find_where(it => it.redrawn.wet_hours(:brandl) > 0) == @week
     :monday => calendar.day_names[calendar.day_of(reach)] == "Monday"
     :still_giving | :at_the_gate => true
   }

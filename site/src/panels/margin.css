@@ -11,6 +11,10 @@ blockquote {
   font-size: var(--note-size);
 }
 
+.preface {
+  color: var(--violet);
+}
+
 #story .hint {
   margin-top: auto;
   color: var(--soft);
@@ -30,6 +34,10 @@ blockquote {
   #story {
     min-height: 13.5rem;
   }
+
+  :global(main:not(.giving)) #story.redrawn {
+    min-height: 17.5rem;
+  }
 }
 
 @media (orientation: landscape) and (min-width: 667px) and ((max-width: 960px) or (max-height: 624px)) {
@@ -44,4 +52,9 @@ blockquote {
 :global(.giving) #story {
   flex: 0 0 max(8 * var(--note-size) + 3.2rem, 30vh);
   overflow-y: auto;
+}
+
+/* In a low window, an entry is then written smaller to make room for its preface. */
+:global(.giving) .preface + blockquote {
+  font-size: min(var(--note-size), max(1.05rem, 2.2vh));
 }

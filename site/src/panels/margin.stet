@@ -15,7 +15,7 @@ fn pointed_story() -> Story? {
 
 fn whole_story() -> Story {
   match desk.scene {
-    :week => story.of_week(desk.week, desk.unit)
+    :week => story.of_week(desk.weeks, desk.week_index, desk.unit)
     :street => street_story.of_year(desk.weeks, desk.unit)
   }
 }
@@ -28,8 +28,15 @@ table hint(scene: desk.Scene) -> Str {
 pub view Margin() {
   live told = pointed_story() else whole_story()
 
-  <section id="story" class="panel" aria-label="The story" aria-live="polite">
+  <section
+    id="story"
+    class="panel"
+    class.redrawn={desk.year.revisions.any(it => it.is_changed())}
+    aria-label="The story"
+    aria-live="polite"
+  >
     <h2>{@told.heading}</h2>
+    if @told.preface is some(preface) { <p class="preface">{preface}</p> }
     <blockquote><Writing text={@told.note}/></blockquote>
     <p>{@told.facts}</p>
     if pointer.spot is none { <p class="hint">{hint(desk.scene)}</p> }

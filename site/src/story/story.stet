@@ -1,6 +1,6 @@
 // What the margin says about each part of a week. The notes are Ilka's, and every figure in the
 // facts is read from the same roofs that are drawn.
-import ../rules/calendar { Hour, date_text, hour_text, hours_per_week }
+import ../rules/calendar { Hour, WeekIndex, date_text, hour_text, hours_per_week }
 import ../rules/gift { Gift }
 import ../rules/revision { Revision }
 import ../rules/tally { Unit }
@@ -13,9 +13,16 @@ import ./figures { with_unit }
 import ./notes
 import ./spot { Spot }
 
-pub data Story { heading: Text, note: Text, facts: Text }
+// The preface is in the page's own voice, and comes before the note.
+pub data Story { heading: Text, preface: Text? = none, note: Text, facts: Text }
 
-pub fn of_week(week: Week, unit: Unit) -> Story {
+const redrawn_preface =
+  "Her entry tells of the year as recorded. The figures are as you’ve redrawn it."
+
+// An entry can look back on earlier weeks, so a change to any of them may make it untrue.
+pub fn of_week(weeks: [Week], index: WeekIndex, unit: Unit) -> Story {
+  week = weeks[index]
+  is_redrawn = weeks[..index + 1].any(it => not it.moves.is_empty() or not it.offers.is_empty())
   prices = week.roof(:brandl).prices
   (opening, closing) = (prices.at(0).with_commas(), prices.at(hours_per_week).with_commas())
   change = if opening == closing {
@@ -26,6 +33,7 @@ pub fn of_week(week: Week, unit: Unit) -> Story {
 
   Story {
     heading: "Ilka Brandl’s diary, {date_text(week.index)}",
+    preface: if is_redrawn { redrawn_preface } else { none },
     note: diary.entry(week.index),
     facts: match unit {
       :bread => "A loaf {change} drells. {shelter(week, :brandl)}"

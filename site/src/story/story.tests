@@ -3,12 +3,13 @@ import ../plain_book { PlainWeek }
 import ../reading { every_spot }
 import ../rules/gift { Offer, Pair }
 import ../rules/revision { Revision }
+import ../rules/year { Year }
 import ../town/favors { Favor }
 
 test "everything that's drawn has a story, in letters that the alphabet has" {
   revision = Revision(each(0..52))
   week = revision.unmoved
-  expect can_write(of_week(week, :bread).note)
+  expect can_write(diary.entry(week.index))
   for spot in every_spot() {
     if spot is :gift(:recorded(favor)) and week.awning(:recorded(favor)) is none { continue }
     for day in 0..=7 {
@@ -71,8 +72,8 @@ test "as any week's roof grows, the neighbors are credited with just the hours b
 
 test "nobody is given oranges on 19 January, or a stranger's bread on 19 October" {
   expect Week(2).awnings().is_empty()
-  expect not of_week(Week(2), :bread).note.contains("brought the children oranges")
-  expect not of_week(Week(41), :bread).note.contains("gave me")
+  expect not diary.entry(2).contains("brought the children oranges")
+  expect not diary.entry(41).contains("gave me")
   expect not notes.household(:havel).contains("presents")
 }
 
@@ -97,10 +98,11 @@ fn names(note: Str, favor: Favor) -> Bool {
 
 // A favor's own note is left out, since it's only told where that favor is drawn.
 test "a note that tells of giving names a gift that's charted in its week" {
+  weeks = Year().weeks()
   var uncharted = List<Text>()
   for index in 0..52 {
     (revision, gifts) = (Revision(index), PlainWeek(index).gifts)
-    var stories: List<Story> = [of_week(revision.unmoved, :bread)]
+    var stories: List<Story> = [of_week(weeks, index, :bread)]
     for spot in every_spot().filter(it => it is not :gift(_)) {
       for day in 0..=7 {
         stories.push(

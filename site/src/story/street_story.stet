@@ -19,7 +19,7 @@ pub fn of_year(weeks: [Week], unit: Unit) -> Story {
 
 pub fn of_spot(weeks: [Week], spot: Spot, unit: Unit) -> Story? {
   match spot {
-    :house(index) => story.of_week(weeks[index], unit)
+    :house(index) => story.of_week(weeks, index, unit)
     :neighbor(who) => Story {
       heading: "{who.title}, {who.trade}",
       note: notes.household(who),
