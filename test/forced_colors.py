@@ -20,13 +20,38 @@ SAME_COLOR = 32
 # The share of a part's pixels that may differ all the same, where a letter is smoothed otherwise.
 STRAY_PIXELS = 0.002
 
-# The parts of 12 October that have to be told from what's behind them.
-PARTS = ".week, #account .bar, #account .swatch, #week, #week .hotspot"
+# Each screen is reached from the one before it, by pressing these buttons.
+SCREENS = {
+    "12 October": [],
+    "a redrawn week": ["All on payday", "Pencil in a gift", "Pencil it in", "Done"],
+    "the week in banknotes": ["Banknotes"],
+    "the street in banknotes": ["Pull back"],
+    "the street": ["Bread"],
+    "the guide": ["How to read this"],
+}
 
-BOXES = """parts => [...document.querySelectorAll(parts)].map(part => {
-  const {left, top, right, bottom} = part.getBoundingClientRect()
-  return [part.id || part.ariaLabel || part.getAttribute("class"), left, top, right, bottom]
-})"""
+PRESS = """label => [...document.querySelectorAll("button")]
+  .find(button => (button.ariaLabel || button.textContent).trim() == label).click()"""
+
+# Whatever speaks by its colors: a drawing and each thing in it, the key to the street's lines, and
+# any element that has a background and no words. A roof of banknotes is cut off at its drawing.
+BOXES = """() => {
+  const top = document.querySelector("dialog[open]") || document.querySelector("main")
+  const isPatch = part => {
+    const style = getComputedStyle(part)
+    const isPainted = style.backgroundImage != "none" || style.backgroundColor != "rgba(0, 0, 0, 0)"
+    return isPainted && !part.textContent && !part.matches("button, input") && part.checkVisibility()
+  }
+  const drawn = ".drawing, .hotspot, .house, .line:is(g), .week, #legend span"
+  return [...top.querySelectorAll("*")].filter(it => it.matches(drawn) || isPatch(it)).map(part => {
+    const [own, limit] = [part, part.closest(".drawing") || part].map(it => it.getBoundingClientRect())
+    return [
+      part.id || part.ariaLabel || part.getAttribute("class"),
+      ...["left", "top"].map(side => Math.max(own[side], limit[side])),
+      ...["right", "bottom"].map(side => Math.min(own[side], limit[side])),
+    ]
+  })
+}"""
 
 # For each box, the share of its pixels that differ between two pictures.
 DIFFERENCES = """async (pictures, boxes, sameColor) => {
@@ -97,13 +122,17 @@ class Tab:
 
 
 def faults(tab):
-    usual = tab.picture()
-    boxes = tab.call(BOXES, PARTS)
-    assert len(boxes) > 52
-    for theme in ["light", "dark"]:
-        for name, share in tab.call(DIFFERENCES, [usual, tab.picture(theme)], boxes, SAME_COLOR):
-            if share > STRAY_PIXELS:
-                yield f"on a {theme} theme, {share:.1%} of '{name}' looks different"
+    for screen, buttons in SCREENS.items():
+        for button in buttons:
+            tab.call(PRESS, button)
+            tab.call(SETTLE)
+        usual = tab.picture()
+        boxes = tab.call(BOXES)
+        assert len(boxes) >= 5, f"nothing was found in {screen}"
+        for theme in ["light", "dark"]:
+            for name, share in tab.call(DIFFERENCES, [usual, tab.picture(theme)], boxes, SAME_COLOR):
+                if share > STRAY_PIXELS:
+                    yield f"in {screen}, on a {theme} theme, '{name}' looks different"
 
 
 class Site(http.server.SimpleHTTPRequestHandler):
