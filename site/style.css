@@ -197,6 +197,36 @@ button[aria-pressed="true"]:enabled {
   background: radial-gradient(var(--spoil) 1px, transparent 1.3px) 0 0 / 4px 4px;
 }
 
+/* A chart speaks by its colors, so it keeps them and its paper. The words and the controls round it
+   take the reader's. */
+@media (forced-colors: active) {
+  .chart {
+    forced-color-adjust: none;
+    background-color: var(--paper);
+    color: var(--ink);
+  }
+
+  /* Its palest colors mustn't touch a light theme's white. */
+  .chart:not(.stage) {
+    background-color: var(--deep);
+    box-shadow: 0 0 0 3px var(--deep);
+  }
+
+  /* A swatch is as it would be over the paper. */
+  .swatch {
+    forced-color-adjust: none;
+    box-shadow: 0 0 0 2px var(--deep);
+  }
+
+  .swatch.swatch-spent {
+    background-color: color-mix(in srgb, var(--soft) 25%, var(--deep));
+  }
+
+  .swatch.swatch-spoiled {
+    background-color: var(--deep);
+  }
+}
+
 @media (max-width: 640px) {
   body {
     padding: 6px;

@@ -34,7 +34,7 @@ view Page() {
       </hgroup>
       <Controls/>
     </header>
-    <div class="stage">
+    <div class="stage chart">
       if desk.scene == :week { <WeekDrawing/> } else { <Street/> }
     </div>
     <aside>

@@ -36,7 +36,7 @@ pub view Account() {
 view Sum(tally: Tally) {
   live parts = [("spent", tally.spent), ("saved", tally.saved), ("spoiled", tally.spoiled)]
 
-  <div class="bar" aria-hidden="true">
+  <div class="bar chart" aria-hidden="true">
     for (name, amount) in @parts key name {
       <span
         class="swatch-{name}"

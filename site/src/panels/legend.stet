@@ -9,7 +9,7 @@ pub view Legend() {
 
   <section id="legend" class="panel" aria-label="Who sheltered whom">
     <h2>"Who sheltered whom"</h2>
-    <p>
+    <p class="chart">
       <span class="tone-gift">"──▶ a neighbor’s gift"</span><br/>"──▶ the Brandls’ gift"
       if desk.weeks.any(week => not week.offers.is_empty()) {
         <br/><span class="tone-penciled">"- -▶ a gift that you penciled in"</span>

@@ -52,6 +52,12 @@ small {
   outline-offset: 4px;
 }
 
+@media (forced-colors: active) {
+  .weeks:has(:focus-visible) {
+    outline-color: CanvasText;
+  }
+}
+
 .week {
   position: relative;
   flex: 1;

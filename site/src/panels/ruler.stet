@@ -33,7 +33,7 @@ pub view Ruler() {
         <Icon name={icons.chevron_right}/>
       </button>
     </div>
-    <div class="weeks">
+    <div class="weeks chart">
       for index, revision in desk.year.revisions key index { <Bar week={revision.redrawn}/> }
       <input
         type="range"
