@@ -282,3 +282,19 @@ test "a tap for a story takes the typed loaves, and tells that story" {
   tab.tap(css("#neighbor-lenz"))
   expect offers(tab) == her_gift("3 loaves") and heading(tab) == "Mrs Lenz, baker"
 }
+
+test "after a finger's slide has taken the loaves, the field goes on from those" {
+  set_time_limit(120s)
+  (text, key, loaves) = each(("", "tab", "5 loaves"), ("1", "enter", "1 loaf"))
+  tab = repeat_in_window(390, 844)
+  tab.type("Loaves", "5")
+  tab.finger_down("When it’s brought", 20.0, 10.0)
+  tab.finger_move("When it’s brought", 120.0, 10.0)
+  tab.finger_up()
+  expect tab.is_focused("Loaves") and offers(tab)[0].contains("5 loaves")
+
+  tab.press("backspace")
+  if not text.is_empty() { tab.press(text) }
+  tab.press(key)
+  expect offers(tab)[0].contains(loaves) and loaves.starts_with("{tab.value("Loaves")} ")
+}

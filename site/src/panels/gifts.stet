@@ -131,7 +131,6 @@ view Loaves(offer: Offer) {
 }
 
 view LoavesField(offer: Offer) {
-  // While the text isn't a whole number, this has the loaves from before it was typed.
   var entry: Int = offer.loaves
 
   task follow_gift {
@@ -148,7 +147,10 @@ view LoavesField(offer: Offer) {
     min="1"
     value={edit @entry}
     on.focus={tour.pause()}
-    on.input={desk.type_loaves(offer.pair, @entry)}
+    // Text that isn't a whole number leaves the gift as it is, and Stet says what's wrong with it.
+    on.input={desk.type_loaves(offer.pair, value.to_int() else offer.loaves)}
+    // There's no change event if the text is back at what it was when the focus came.
+    on.keydown.enter={desk.finish_typing()}
     on.change={desk.finish_typing()}
     on.blur={desk.finish_typing()}
   />
