@@ -1,5 +1,6 @@
 import test_tabs { css, open_tab, role, wait }
-import ./reading { account, corners, facts, heading, outline, thickness, x_of }
+import ./testing/driving { open_crowded_week }
+import ./testing/reading { account, corners, facts, heading, outline, thickness, x_of }
 
 with test_tabs
 
@@ -152,7 +153,7 @@ test "random use doesn't break the page" {
 
 test "random use doesn't break a week that's full of penciled gifts" {
   set_time_limit(120s)
-  reading.open_crowded_week().run_random_steps(40)
+  open_crowded_week().run_random_steps(40)
 }
 
 test "a neighbor's cottage has its own rain, and the Brandls' gift to it" {

@@ -1,9 +1,11 @@
 // These use the page with only a keyboard.
 import test_tabs { BrowserTab, css, open_tab }
-import ./reading { account, choose, every_spot, facts, heading }
 import ./rules/calendar { Hour }
 import ./rules/revision { Revision }
 import ./story/story
+import ./testing/driving { choose, pencil }
+import ./testing/fixtures { every_spot }
+import ./testing/reading { account, facts, heading }
 
 with test_tabs
 
@@ -93,9 +95,9 @@ test "in the street, the keyboard reaches the chosen house, each cottage and eac
 test "the keyboard reaches each penciled gift in the drawing" {
   set_time_limit(300s)
   tab = open_tab("/")
-  reading.pencil(tab, :lenz, :brandl)
-  reading.pencil(tab, :brandl, :tull)
-  reading.pencil(tab, :gorse, :sabo)
+  pencil(tab, :lenz, :brandl)
+  pencil(tab, :brandl, :tull)
+  pencil(tab, :gorse, :sabo)
   tab.focus("How to read this")
   var told = List<Text>()
   while not tab.is_focused("All on payday") {

@@ -1,5 +1,6 @@
 import test_tabs { BrowserTab, css, open_tab }
-import ./reading { account, choose, facts, heading, x_of }
+import ./testing/driving { choose }
+import ./testing/reading { account, facts, heading, x_of }
 
 with test_tabs
 

@@ -1,7 +1,8 @@
 // A press does its control's job, whatever story is showing.
 import test_tabs { BrowserTab, becomes_true, css, wait }
-import ./reading { heading, open_window, turn_to, verdict }
 import ./rules/calendar
+import ./testing/driving { open_window, turn_to }
+import ./testing/reading { heading, verdict }
 
 with test_tabs
 

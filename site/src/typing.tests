@@ -1,9 +1,9 @@
 // Loaves that are typed, and left without pressing Enter.
-import test_tabs { BrowserTab, css, open_tab, wait }
-import ./reading {
-  ask_for, heading, notices, offers, offers_on, open_week, open_window, pencil, pencil_in_may,
-  report, turn_to, verdict,
+import test_tabs { BrowserTab, css, wait }
+import ./testing/driving {
+  ask_for, offers_on, open_week, open_window, pencil, pencil_in_may, turn_to,
 }
+import ./testing/reading { heading, notices, offers, report, verdict }
 import ./town/households { Household }
 
 with test_tabs

@@ -1,8 +1,8 @@
 // These measure the page in windows of many shapes.
 import test_tabs { BoundingBox, BrowserTab, css, wait }
-import ./reading {
-  ask_for, heading, open_window, pencil, pencil_in_may, preface, redrawn_words, turn_to, x_of,
-}
+import ./testing/driving { ask_for, open_window, pencil, pencil_in_may, turn_to }
+import ./testing/fixtures { redrawn_words }
+import ./testing/reading { heading, preface, x_of }
 
 with test_tabs
 

@@ -1,8 +1,9 @@
 // These follow every line that the page draws for a gift, and point at it.
 import test_tabs { BrowserTab, css, open_tab, wait }
-import ../reading { heading, outline }
 import ../rules/gift { Pair }
 import ../story/notes
+import ../testing/driving { give }
+import ../testing/reading { heading, outline }
 import ../town/favors { Favor }
 import ../town/households { Household }
 
@@ -172,7 +173,7 @@ fn pencil_lookalikes(tab: BrowserTab) -> List<Gift> {
   ]
 
   wanted.map(((giver, receiver, loaves, brought)) => {
-    reading.give(tab, giver, receiver, loaves, brought)
+    give(tab, giver, receiver, loaves, brought)
     Gift.penciled(Pair { giver, receiver })
   })
 }

@@ -1,5 +1,6 @@
 import test_tabs { BoundingBox, BrowserTab, css, wait }
-import ../reading { ask_for, open_week, pencil, x_of }
+import ../testing/driving { ask_for, open_week, pencil }
+import ../testing/reading { outline, x_of }
 
 with test_tabs
 
@@ -33,7 +34,7 @@ test "the hint goes to a tag that can move, and there's none if no tag can" {
   pencil(tab, :brandl, :havel)
   ask_for(tab, 42)
   expect tab.count(css(".movable")) == 2
-  expect reading.outline(tab, "#week .hint > path").starts_with("M{x_of(21.0) - 56.0} ")
+  expect outline(tab, "#week .hint > path").starts_with("M{x_of(21.0) - 56.0} ")
   ask_for(tab, 57)
   expect tab.count(css(".movable, #week .hint")) == 0 and tab.is_disabled("All on payday")
   expect tab.texts(css("#what-if p"))

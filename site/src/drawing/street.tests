@@ -1,6 +1,8 @@
 import test_tabs { BrowserTab, css, open_tab, role, wait }
-import ../plain_book { PlainWeek, Step }
-import ../reading { account, corners, facts, give, heading, outline, take_step, thickness, turn_to }
+import ../testing/driving { give, turn_to }
+import ../testing/plain_book { PlainWeek, Step }
+import ../testing/reading { account, corners, facts, heading, outline, thickness }
+import ../testing/stepping { take_step }
 import ../town/errands { Errand }
 
 with test_tabs

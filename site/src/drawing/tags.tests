@@ -1,5 +1,5 @@
 import test_tabs { BrowserTab, css, open_tab }
-import ../reading { account, corners, facts, outline, x_of }
+import ../testing/reading { account, corners, facts, outline, x_of }
 
 with test_tabs
 

@@ -1,6 +1,6 @@
 // A test can't read the colors of an SVG, so these check what the picture is made of.
 import test_tabs { BrowserTab, css, open_tab, wait }
-import ../reading { corners, thickness }
+import ../testing/reading { corners, thickness }
 import ../town/households { neighbors }
 
 with test_tabs

@@ -1,8 +1,10 @@
 // These measure what's drawn for each week, and compare it with the plain book.
 import test_tabs { BrowserTab, css, open_tab, wait }
-import ../plain_book { Gift, PlainWeek, Step }
-import ../reading { corners, give, outline, printed, x_of }
 import ../rules/tally { Unit }
+import ../testing/driving { give }
+import ../testing/fixtures { a_crowd_of_offers }
+import ../testing/plain_book { Gift, PlainWeek, Step }
+import ../testing/reading { corners, outline, printed, x_of }
 import ../town/households { Household }
 
 with test_tabs
@@ -181,7 +183,7 @@ test "penciled gifts are drawn to their figures, in the week and in the street" 
   tab = open_tab("/")
   tab.type("Week", "{index + 1}")
   var steps = List<Step>()
-  for offer in reading.a_crowd_of_offers() {
+  for offer in a_crowd_of_offers() {
     give(tab, offer.pair.giver, offer.pair.receiver, offer.loaves, offer.brought)
     steps.push(:pencil(offer))
   }

@@ -1,8 +1,9 @@
 // These read back each account that the pointer can bring up, and compare it with the plain book.
 import test_tabs { BrowserTab, css, open_tab, wait }
-import ../plain_book { PlainWeek, Sums }
-import ../reading { account, choose, printed_sums, x_of }
 import ../rules/tally { Unit }
+import ../testing/driving { choose }
+import ../testing/plain_book { PlainWeek, Sums }
+import ../testing/reading { printed_sums, x_of }
 import ../town/households { neighbors }
 
 with test_tabs

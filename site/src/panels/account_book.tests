@@ -1,6 +1,7 @@
 import test_tabs { BrowserTab, css, open_tab, wait }
-import ../plain_book { PlainWeek }
-import ../reading { choose, printed, printed_sums }
+import ../testing/driving { choose }
+import ../testing/plain_book { PlainWeek }
+import ../testing/reading { printed, printed_sums }
 
 with test_tabs
 

@@ -1,10 +1,8 @@
 // The hours here count from Friday noon, so 45 is Sunday 9 am, 77 Monday 5 pm and 117 Wednesday 9
 // am.
 import test_tabs { BrowserTab, css, open_tab, wait }
-import ../reading {
-  account, ask_for, choose, facts, give, heading, notices, offers, offers_on, open_week, pencil,
-  report, turn_to, verdict,
-}
+import ../testing/driving { ask_for, choose, give, offers_on, open_week, pencil, turn_to }
+import ../testing/reading { account, facts, heading, notices, offers, report, verdict }
 
 with test_tabs
 

@@ -1,6 +1,6 @@
 import test_tabs { BoundingBox, BrowserTab, css, open_tab, wait }
-import ../plain_book { PlainWeek }
-import ../reading
+import ../testing/driving { give }
+import ../testing/plain_book { PlainWeek }
 
 with test_tabs
 
@@ -55,6 +55,6 @@ test "every bar has its own week's hours under the roof and under awnings" {
 
 test "a bar shows the hours that penciled gifts cover apart from the recorded ones" {
   tab = open_tab("/")
-  reading.give(tab, :gorse, :brandl, 6, 89)
+  give(tab, :gorse, :brandl, 6, 89)
   expect ["roofed", "helped", "penciled"].map(it => hours_of(tab, ".current .{it}")) == [77, 60, 8]
 }

@@ -1,6 +1,7 @@
 import test_tabs { css, open_tab }
-import ../plain_book { PlainWeek }
-import ../reading { choose, printed }
+import ../testing/driving { choose }
+import ../testing/plain_book { PlainWeek }
+import ../testing/reading { printed }
 import ../town/records
 
 test "every week shows what buying all on payday would have saved" with test_tabs {

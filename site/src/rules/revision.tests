@@ -1,4 +1,4 @@
-import ../plain_book { PlainWeek, Step, Sums }
+import ../testing/plain_book { PlainWeek, Step, Sums }
 
 test "coal bought on payday carries October's roof from Monday into Tuesday" {
   var revision = Revision(40)

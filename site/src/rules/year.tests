@@ -1,5 +1,5 @@
-import ../plain_book { PlainWeek, Step, Sums }
-import ../reading { take_step }
+import ../testing/plain_book { PlainWeek, Step, Sums }
+import ../testing/stepping { take_step }
 import ./calendar { Hour }
 
 test "the year's wage is the sum of its pay packets" {

@@ -1,6 +1,8 @@
 import test_tabs { BrowserTab, css, open_tab, role }
-import ../reading { heading, note, preface, redrawn_words, turn_to }
 import ../rules/calendar
+import ../testing/driving { turn_to }
+import ../testing/fixtures { redrawn_words }
+import ../testing/reading { heading, note, preface }
 
 with test_tabs
 

@@ -1,9 +1,9 @@
 import ../drawing/lettering { can_write }
-import ../plain_book { PlainWeek }
-import ../reading { every_spot }
 import ../rules/gift { Offer, Pair }
 import ../rules/revision { Revision }
 import ../rules/year { Year }
+import ../testing/fixtures { every_spot }
+import ../testing/plain_book { PlainWeek }
 import ../town/favors { Favor }
 
 test "everything that's drawn has a story, in letters that the alphabet has" {

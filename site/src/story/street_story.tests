@@ -1,7 +1,7 @@
-import ../plain_book { PlainWeek, Step }
-import ../reading { take_step }
 import ../rules/calendar { WeekIndex }
 import ../rules/year { Year }
+import ../testing/plain_book { PlainWeek, Step }
+import ../testing/stepping { take_step }
 import ../town/errands { Errand }
 import ../town/favors { Favor }
 

@@ -1,12 +1,12 @@
 // The year as a clerk would keep it, an hour at a time. It reads the town's records, and must share
 // no arithmetic with rules/, since the tests compare both those and the page against it.
-import ./rules/calendar { Hour, WeekIndex }
-import ./rules/gift { Offer, Pair }
-import ./rules/tally { Unit }
-import ./town/errands { Errand }
-import ./town/favors { Favor }
-import ./town/households { Household }
-import ./town/records
+import ../rules/calendar { Hour, WeekIndex }
+import ../rules/gift { Offer, Pair }
+import ../rules/tally { Unit }
+import ../town/errands { Errand }
+import ../town/favors { Favor }
+import ../town/households { Household }
+import ../town/records
 
 pub data Sums { spent: Int = 0, saved: Int = 0, spoiled: Int = 0, wage: Int = 0 }
 

@@ -1,0 +1,34 @@
+// Values that several files of tests begin from, or expect.
+import ../rules/gift { Offer, Pair }
+import ../story/spot { Person, Spot }
+import ../town/errands { Errand }
+import ../town/favors { Favor }
+import ../town/households { Household }
+
+pub const redrawn_words =
+  "Her entry tells of the year as recorded. The figures are as you’ve redrawn it."
+
+// Everything that can have a story in a week.
+pub fn every_spot() -> List<Spot> {
+  fixed: List<Spot> = [:sky, :roof, :shavings, :kitchen, :gate, :bakery]
+  fixed
+    + Person.all.map(it => Spot.person(it))
+    + Errand.all.map(it => Spot.errand(it))
+    + Favor.all.map(it => Spot.gift(:recorded(it)))
+    + Household.all.map(it => Spot.neighbor(it))
+}
+
+// Five awnings over the Brandls and five over Mr Havel. In October, most of them overlap each other
+// and a recorded one, and the rest are as small as can be. The Brandls give all that they can.
+pub fn a_crowd_of_offers() -> List<Offer> {
+  wanted: List<(Household, Household, Int, Int)> = [
+    (:lenz, :brandl, 4, 93), (:gorse, :brandl, 6, 89), (:tull, :brandl, 1, 97),
+    (:sabo, :brandl, 1, 167), (:havel, :brandl, 1, 99), (:lenz, :havel, 4, 122),
+    (:gorse, :havel, 1, 167), (:tull, :havel, 1, 163), (:sabo, :havel, 2, 125),
+    (:brandl, :havel, 99, 45),
+  ]
+
+  wanted.map(((giver, receiver, loaves, brought)) => {
+    Offer { pair: Pair { giver, receiver }, loaves, brought }
+  })
+}
