@@ -3,12 +3,11 @@ import test_tabs { BrowserTab, css, wait }
 import ./testing/driving {
   ask_for, offers_on, open_week, open_window, pencil, pencil_in_may, turn_to,
 }
+import ./testing/fixtures { every_week }
 import ./testing/reading { heading, notices, offers, report, verdict }
 import ./town/households { Household }
 
 with test_tabs
-
-const every_week = "Every week from here"
 
 type Device = mouse | finger
 

@@ -1,7 +1,7 @@
 // These measure the page in windows of many shapes.
 import test_tabs { BoundingBox, BrowserTab, css, wait }
 import ./testing/driving { ask_for, open_window, pencil, pencil_in_may, turn_to }
-import ./testing/fixtures { redrawn_words }
+import ./testing/fixtures { every_week, redrawn_words }
 import ./testing/reading { heading, preface, x_of }
 
 with test_tabs
@@ -179,7 +179,7 @@ test "in any window, a finger repeats a gift and reads the report, with the draw
   pencil_in_may(tab)
   ask_for(tab, 9)
   tab.press_in("Done", "b")
-  tab.tap("Every week from here")
+  tab.tap(every_week)
   wait(2s)
   expect tab.has_text(css("#report"), "1,991,503,727,910 drells")
   expect_in_panels(tab, window, "#report")
@@ -193,7 +193,7 @@ test "in the smallest window, every redrawn diary fits with its preface, in both
   turn_to(tab, "5 January")
   pencil(tab, :brandl, :havel)
   ask_for(tab, 35)
-  tab.click("Every week from here")
+  tab.click(every_week)
   way = each("pad open", "pad shut", "street")
   if way != "pad open" {
     tab.click(if way == "street" { "Pull back" } else { "Done" })

@@ -1,6 +1,6 @@
 import test_tabs { BrowserTab, css, open_tab, wait }
 import ../story/notes
-import ../testing/driving { give, open_crowded_week }
+import ../testing/driving { give, hold, open_crowded_week }
 import ../testing/fixtures { a_crowd_of_offers }
 import ../testing/reading { facts, heading, outline, x_of }
 
@@ -57,15 +57,9 @@ fn open_with_gift() -> BrowserTab {
 
 fn brought(tab: BrowserTab) -> Text? { tab.attribute("Your gift from Mrs Lenz", "aria-valuetext") }
 
-fn hold(tab: BrowserTab, from: F64, to: F64) {
-  tab.point_at(css("#week"), x_of(from), top_row)
-  tab.pointer_down()
-  tab.point_at(css("#week"), x_of(to), top_row)
-}
-
 test "an awning is dragged either way, and Escape returns it" {
   tab = open_with_gift()
-  hold(tab, 80.0, 72.0)
+  hold(tab, top_row, 80.0, 72.0)
   expect brought(tab) == "Monday 9 am"
   expect facts(tab).ends_with("for 8 hours, with 8 more under the roof.")
   tab.point_at(css("#week"), x_of(167.0), 600.0)
@@ -80,7 +74,7 @@ test "an awning is dragged either way, and Escape returns it" {
 test "a dropped awning stays put, at either end of the week, whatever else changes" {
   (to, hour) = each((-25.0, "Friday noon"), (72.0, "Monday 9 am"), (190.0, "next Friday 11 am"))
   tab = open_with_gift()
-  hold(tab, 80.0, to)
+  hold(tab, top_row, 80.0, to)
   tab.pointer_up()
   tab.press("escape")
   tab.click("All on payday")
@@ -99,7 +93,7 @@ test "a finger drags an awning past another, and an interrupted drag is undone" 
 
 test "a finger on a tag doesn't take over an awning's drag" {
   tab = open_with_gift()
-  hold(tab, 80.0, 72.0)
+  hold(tab, top_row, 80.0, 72.0)
   tab.finger_down(css("#week"), x_of(68.0), 256.0)
   tab.finger_move(css("#week"), x_of(24.0), 256.0)
   tab.finger_up()
@@ -108,7 +102,7 @@ test "a finger on a tag doesn't take over an awning's drag" {
 
 test "turning the week in the middle of an awning's drag changes neither week" {
   tab = open_with_gift()
-  hold(tab, 80.0, 72.0)
+  hold(tab, top_row, 80.0, 72.0)
   tab.press("]")
   tab.point_at(css("#week"), x_of(10.0), top_row)
   tab.pointer_up()

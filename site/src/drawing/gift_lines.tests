@@ -2,8 +2,8 @@
 import test_tabs { BrowserTab, css, open_tab, wait }
 import ../rules/gift { Pair }
 import ../story/notes
-import ../testing/driving { give }
-import ../testing/reading { heading, outline }
+import ../testing/driving { give, open_street }
+import ../testing/reading { curve, heading }
 import ../town/favors { Favor }
 import ../town/households { Household }
 
@@ -14,13 +14,7 @@ type Traced { gift: Gift, points: List<Point> }
 
 // Points along a path that's a single cubic curve.
 fn trace_curve(tab: BrowserTab, gift: Gift, selector: Str) -> Traced {
-  numbers = outline(tab, selector)
-    .replace("M", "")
-    .replace("C", " ")
-    .words()
-    .list()
-    .filter_map(it => it.to_float())
-  [x0, y0, x1, y1, x2, y2, x3, y3] = numbers else panic("{selector} isn't one curve")
+  [(x0, y0), (x1, y1), (x2, y2), (x3, y3)] = curve(tab, selector)
   points = List.filled_by(1001, i => {
     t = F64(i) / 1000.0
     u = 1.0 - t
@@ -102,9 +96,7 @@ fn is_roadway(at: Point) -> Bool { 148.0 < at.1 < 286.0 or 362.0 < at.1 < 490.0 
 
 test "every line in the street tells its own favor's story" {
   set_time_limit(300s)
-  tab = open_tab("/")
-  tab.click("Pull back")
-  wait(1s)
+  tab = open_street()
   lines = street_lines(tab)
   expect lines.size == tab.count(css(".line"))
   expect_stories(tab, "#street", lines, is_roadway)
@@ -112,9 +104,7 @@ test "every line in the street tells its own favor's story" {
 
 test "where a line reaches a house or a cottage, that keeps its story and its click" {
   set_time_limit(120s)
-  tab = open_tab("/")
-  tab.click("Pull back")
-  wait(1s)
+  tab = open_street()
   for line in street_lines(tab).filter(it => it.gift.involves(:brandl)) {
     for (who, at) in [
       (line.gift.giver(), line.points[0]),

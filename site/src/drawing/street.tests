@@ -1,18 +1,11 @@
-import test_tabs { BrowserTab, css, open_tab, role, wait }
-import ../testing/driving { give, turn_to }
+import test_tabs { css, open_tab, role }
+import ../testing/driving { give, open_street, turn_to }
 import ../testing/plain_book { PlainWeek, Step }
 import ../testing/reading { account, corners, facts, heading, outline, thickness }
 import ../testing/stepping { take_step }
 import ../town/errands { Errand }
 
 with test_tabs
-
-fn open_street() -> BrowserTab {
-  tab = open_tab("/")
-  tab.click("Pull back")
-  wait(1s)
-  tab
-}
 
 test "the street has each week's roof, and the year's account" {
   tab = open_street()

@@ -1,5 +1,6 @@
 import test_tabs { BrowserTab, css, open_tab }
-import ../testing/reading { account, corners, facts, outline, x_of }
+import ../testing/driving { hold }
+import ../testing/reading { account, corners, facts, outline, verdict, x_of }
 
 with test_tabs
 
@@ -8,19 +9,11 @@ const tag_y = 256.0
 const stays_fixed =
   "It stays fixed: in the week as it was, going earlier would only empty the purse sooner."
 
-fn verdict(tab: BrowserTab) -> Text { tab.texts(css("#what-if p")).join("") }
-
 fn coal_time(tab: BrowserTab) -> Text? { tab.attribute(css("#tag-coal_yard"), "aria-valuetext") }
-
-fn hold(tab: BrowserTab, from: F64, to: F64) {
-  tab.point_at(css("#week"), x_of(from), tag_y)
-  tab.pointer_down()
-  tab.point_at(css("#week"), x_of(to), tag_y)
-}
 
 test "dragging the coal past the other tags to payday lengthens the roof" {
   tab = open_tab("/")
-  hold(tab, 68.0, 24.0)
+  hold(tab, tag_y, 68.0, 24.0)
   expect coal_time(tab) == "Saturday noon"
   tab.point_at(css("#week"), 20.0, 600.0)
   tab.pointer_up()
@@ -37,14 +30,14 @@ test "dragging the coal past the other tags to payday lengthens the roof" {
 
 test "a purchase can't be dragged later than it was made" {
   tab = open_tab("/")
-  hold(tab, 68.0, 120.0)
+  hold(tab, tag_y, 68.0, 120.0)
   tab.pointer_up()
   expect coal_time(tab) == "Monday 8 am" and tab.is_disabled("Put back")
 }
 
 test "what they couldn't afford stays where it is, and says why" {
   tab = open_tab("/")
-  hold(tab, 93.0, 10.0)
+  hold(tab, tag_y, 93.0, 10.0)
   expect facts(tab)
     == "It costs 23,745,220 drells, the price of 2 loaves. There is no money left for it."
   tab.pointer_up()
@@ -53,7 +46,7 @@ test "what they couldn't afford stays where it is, and says why" {
 
 test "Escape abandons a drag" {
   tab = open_tab("/")
-  hold(tab, 68.0, 24.0)
+  hold(tab, tag_y, 68.0, 24.0)
   tab.press("escape")
   tab.point_at(css("#week"), x_of(10.0), tag_y)
   tab.pointer_up()
@@ -95,7 +88,7 @@ test "each week keeps its own moves until they're put back" {
 
 test "turning the week in the middle of a drag changes neither week" {
   tab = open_tab("/")
-  hold(tab, 68.0, 24.0)
+  hold(tab, tag_y, 68.0, 24.0)
   tab.press("]")
   tab.point_at(css("#week"), x_of(10.0), tag_y)
   tab.pointer_up()
@@ -139,7 +132,7 @@ test "a second finger on another tag doesn't end a drag" {
 test "a drag follows its own pointer, whatever another one does meanwhile" {
   set_time_limit(120s)
   tab = open_tab("/")
-  hold(tab, 68.0, 55.0)
+  hold(tab, tag_y, 68.0, 55.0)
   hour = each(21.0, 116.0, 110.0)
   tab.finger_down(css("#week"), x_of(hour), tag_y)
   tab.finger_move(css("#week"), x_of(hour - 10.0), tag_y)
@@ -154,7 +147,7 @@ test "a drag follows its own pointer, whatever another one does meanwhile" {
 test "a finger that rests on a tag that can't move doesn't hold up the others" {
   tab = open_tab("/")
   tab.finger_down(css("#week"), x_of(116.0), tag_y)
-  hold(tab, 68.0, 24.0)
+  hold(tab, tag_y, 68.0, 24.0)
   expect coal_time(tab) == "Saturday noon"
 }
 
@@ -167,7 +160,7 @@ fn open_worst_week() -> BrowserTab {
 test "the coal that ends the roof of 16 November can be dragged to payday" {
   tab = open_worst_week()
   expect tab.count(css("#tag-coal_yard.movable")) == 1
-  hold(tab, 68.0, 0.0)
+  hold(tab, tag_y, 68.0, 0.0)
   tab.pointer_up()
   tab.hover(css("h1"))
   expect verdict(tab) == "3.2 loaves of roof saved. It now ends Monday 5 pm, 9 hours later."
@@ -178,7 +171,7 @@ test "the coal that ends the roof of 16 November can be dragged to payday" {
 
 test "a drag to an hour that would only empty the purse lands on the latest that wouldn't" {
   tab = open_worst_week()
-  hold(tab, 68.0, 58.0)
+  hold(tab, tag_y, 68.0, 58.0)
   expect coal_time(tab) == "Sunday 9 pm"
   tab.point_at(css("#week"), x_of(67.0), tag_y)
   expect coal_time(tab) == "Sunday 9 pm"

@@ -4,7 +4,7 @@ import ../rules/tally { Unit }
 import ../testing/driving { give }
 import ../testing/fixtures { a_crowd_of_offers }
 import ../testing/plain_book { Gift, PlainWeek, Step }
-import ../testing/reading { corners, outline, printed, x_of }
+import ../testing/reading { corners, curve, outline, printed, x_of }
 import ../town/households { Household }
 
 with test_tabs
@@ -243,11 +243,7 @@ test "in banknotes, every roof is as thick as the notes that are left" {
 
 // It leaves its giver's house at the hour of the notch, and comes to the middle of the awning.
 fn expect_line(tab: BrowserTab, selector: Str, gift: Gift, giver: Scale, receiver: Scale) {
-  curve = outline(tab, selector).replace("M", "").replace("C", " ")
-  [from, _, _, _, _, _, to, _] = curve.words().list().filter_map(it => it.to_float()) else {
-    panic("{selector} isn't one curve")
-  }
-
+  [(from, _), _, _, (to, _)] = curve(tab, selector)
   expect giver.hour_at(from) == gift.favor.bought
   expect receiver.hour_at(to) == gift.favor.brought + gift.hours() / 2
 }

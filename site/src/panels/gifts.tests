@@ -2,6 +2,7 @@
 // am.
 import test_tabs { BrowserTab, css, open_tab, wait }
 import ../testing/driving { ask_for, choose, give, offers_on, open_week, pencil, turn_to }
+import ../testing/fixtures { every_week }
 import ../testing/reading { account, facts, heading, notices, offers, report, verdict }
 
 with test_tabs
@@ -209,8 +210,6 @@ test "penciling pauses the year" {
   wait(10s)
   expect tab.is_visible("Play on") and offers(tab).size == 1
 }
-
-const every_week = "Every week from here"
 
 fn repeat_from_may() -> BrowserTab {
   tab = open_week("11 May")

@@ -1,7 +1,7 @@
-import test_tabs { css, open_tab }
+import test_tabs { open_tab }
 import ../testing/driving { choose }
 import ../testing/plain_book { PlainWeek }
-import ../testing/reading { printed }
+import ../testing/reading { printed, verdict }
 import ../town/records
 
 test "every week shows what buying all on payday would have saved" with test_tabs {
@@ -21,11 +21,10 @@ test "every week shows what buying all on payday would have saved" with test_tab
 
     tab.type("Week", "{index + 1}")
     tab.click("All on payday")
-    verdict = tab.texts(css("#what-if p")).join("")
-    expect verdict.starts_with("{printed(saving, unit)} {figures.noun(unit)} of roof saved.")
+    expect verdict(tab).starts_with("{printed(saving, unit)} {figures.noun(unit)} of roof saved.")
 
     reach = figures.reach_text(now.reach(:brandl))
-    expect verdict.ends_with(match now.reach(:brandl) - was.reach(:brandl) {
+    expect verdict(tab).ends_with(match now.reach(:brandl) - was.reach(:brandl) {
       0 => "It still {reach}."
       gained => "It now {reach}, {gained.with_noun("hour", "hours")} later."
     })

@@ -1,4 +1,7 @@
+import ../testing/fixtures { offer_of }
 import ../testing/plain_book { PlainWeek, Step, Sums }
+import ../testing/stepping { take_step }
+import ./year { Year }
 
 test "coal bought on payday carries October's roof from Monday into Tuesday" {
   var revision = Revision(40)
@@ -133,15 +136,6 @@ test "single steps visit each of an errand's hours once, out to payday and back"
   }
 }
 
-fn Revision.take_step(edit self, step: Step) {
-  match step {
-    :drag(errand, hour) => @move(errand, hour)
-    :pencil(wanted) => @pencil(wanted)
-    :rub_out(pair) => @rub_out(pair)
-    :put_back => @put_back()
-  }
-}
-
 // The ticket's three rules, read from the week itself.
 fn expect_no_harm(revision: Revision) {
   (shown, unpenciled) = (revision.redrawn, revision.unpenciled())
@@ -159,13 +153,13 @@ fn expect_no_harm(revision: Revision) {
 }
 
 fn expect_steps_match(index: WeekIndex, steps: [Step]) {
-  var revision = Revision(index)
+  var year = Year()
   for step in steps {
-    revision.take_step(step)
-    expect_no_harm(revision)
+    take_step(edit year, index, step)
+    expect_no_harm(year.revisions[index])
   }
 
-  expect_match(revision.redrawn, plain_book.after_steps(index, steps))
+  expect_match(year.revisions[index].redrawn, plain_book.after_steps(index, steps))
 }
 
 type Steps = List<Step> where it.size <= 12
@@ -178,40 +172,37 @@ test "a week matches the plain book, whatever is penciled, moved or rubbed out" 
   expect_steps_match(index, steps)
 }
 
-fn give(giver: Household, receiver: Household, loaves: Loaves, brought: Arrival) -> Step {
-  :pencil(Offer { pair: Pair { giver, receiver }, loaves, brought })
-}
-
 test "in every week, a hurried week matches the plain book as the Brandls give more and more" {
   set_time_limit(120s)
   (index, loaves) = (each(0..52), each(3, 8, 20, 99))
   hurry = Errand.all.map(errand => Step.drag(errand, errand.usual_hour / 2))
-  expect_steps_match(index, hurry + [give(:brandl, :havel, loaves, 45)])
+  expect_steps_match(index, hurry + [Step.pencil(offer_of(:brandl, :havel, loaves, 45))])
 }
 
 test "in every week, everyone can give as much as the plain book allows, and then no more" {
   set_time_limit(120s)
-  steps = Household.all.flat_map(giver => {
+  offers = Household.all.flat_map(giver => {
     others = Household.all.filter(it => it != giver)
-    [give(giver, others[0], 2, 100), give(giver, others[1], 99, 0), give(giver, others[2], 1, 0)]
+    [
+      offer_of(giver, others[0], 2, 100),
+      offer_of(giver, others[1], 99, 0),
+      offer_of(giver, others[2], 1, 0),
+    ]
   })
 
-  expect_steps_match(each(0..52), steps)
+  expect_steps_match(each(0..52), offers.map(offer => Step.pencil(offer)))
 }
 
 test "a changed gift keeps its place, and one that's rubbed out and made again goes last" {
   (lenz, gorse) =
     (Pair { giver: :lenz, receiver: :brandl }, Pair { giver: :gorse, receiver: :brandl })
   var revision = Revision(40)
-  for step in [
-    give(:lenz, :brandl, 4, 77), give(:gorse, :brandl, 6, 89), give(:lenz, :brandl, 5, 9),
-  ] {
-    revision.take_step(step)
-  }
-
+  revision.pencil(offer_of(:lenz, :brandl, 4, 77))
+  revision.pencil(offer_of(:gorse, :brandl, 6, 89))
+  revision.pencil(offer_of(:lenz, :brandl, 5, 9))
   expect revision.redrawn.offers.map(it => it.pair) == [lenz, gorse]
   revision.rub_out(lenz)
-  revision.take_step(give(:lenz, :brandl, 4, 77))
+  revision.pencil(offer_of(:lenz, :brandl, 4, 77))
   expect revision.redrawn.offers.map(it => it.pair) == [gorse, lenz]
   for pair in [lenz, gorse] { revision.rub_out(pair) }
   expect revision == Revision(40)

@@ -1,4 +1,4 @@
-import ./gift { Arrival, Loaves }
+import ../testing/fixtures { offer_of }
 import ./tally { Unit }
 
 test "in January the Brandls' roof spans the week easily" {
@@ -41,12 +41,8 @@ test "rain falls wherever there's neither roof nor awning" {
   expect covers.count(it => it == :rain) == 168 - 77 - (16 + 20 + 12 + 12)
 }
 
-fn offer(giver: Household, loaves: Loaves, brought: Arrival) -> Offer {
-  Offer { pair: Pair { giver, receiver: :brandl }, loaves, brought }
-}
-
 test "an hour goes to the roof, then to a recorded gift, then to the oldest penciled one" {
-  week = Week(40, offers: [offer(:sabo, 3, 73), offer(:lenz, 6, 73)])
+  week = Week(40, offers: [offer_of(:sabo, :brandl, 3, 73), offer_of(:lenz, :brandl, 6, 73)])
   (older, newer) = (Gift.penciled(week.offers[0].pair), Gift.penciled(week.offers[1].pair))
   covers = week.covers(:brandl)
   expect covers[76] == :roof and covers[77] == :awning(older) and covers[84] == :awning(older)
@@ -56,7 +52,7 @@ test "an hour goes to the roof, then to a recorded gift, then to the oldest penc
 }
 
 test "a penciled gift is cut at payday's price, and its awning stops at the next payday" {
-  week = Week(40, offers: [offer(:lenz, 4, 167)])
+  week = Week(40, offers: [offer_of(:lenz, :brandl, 4, 167)])
   awning = week.awning(:penciled(week.offers[0].pair)) else panic("no awning")
   expect week.roof(:lenz).notches[0] == awning.notch and awning.notch.purchase.hour == 0
   expect awning.notch.depth(:banknotes) == 4 * 6_850_000

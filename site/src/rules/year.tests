@@ -1,3 +1,4 @@
+import ../testing/fixtures { offer_of }
 import ../testing/plain_book { PlainWeek, Step, Sums }
 import ../testing/stepping { take_step }
 import ./calendar { Hour }
@@ -81,10 +82,10 @@ test "the year matches the plain book when everyone gives away all that they can
   var year = Year()
   for index in 0..52 {
     for giver in Household.all {
-      pair = Pair { giver, receiver: if giver == :havel { :brandl } else { :havel } }
+      receiver: Household = if giver == :havel { :brandl } else { :havel }
       left = year.revisions[index].unmoved.roof(giver).friday.bread.saved / 10
       loaves = gift.Loaves.of(if index < keeps_from { 99 } else { left }) else continue
-      year.pencil(index, Offer { pair, loaves, brought: 0 })
+      year.pencil(index, offer_of(giver, receiver, loaves, 0))
     }
 
     for errand in Errand.all { year.move(index, errand, 0) }
@@ -145,23 +146,19 @@ fn expect_repeat_matches(steps: [(WeekIndex, Step)], from: WeekIndex, wanted: Of
   expect year == once
 }
 
-fn offer(giver: Household, receiver: Household, loaves: gift.Loaves, hour: gift.Arrival) -> Offer {
-  Offer { pair: Pair { giver, receiver }, loaves, brought: hour }
-}
-
 // These copies change older gifts, follow others, stop short, aren't made, and send purchases back.
 test "a repeat from either end of the year matches the plain book, among other gifts and moves" {
   set_time_limit(120s)
   from = each(0, 39, 50, 51)
-  wanted = each(offer(:brandl, :havel, 8, 45), offer(:havel, :brandl, 7, 167))
+  wanted = each(offer_of(:brandl, :havel, 8, 45), offer_of(:havel, :brandl, 7, 167))
   steps: List<(WeekIndex, Step)> = [
     (40, :drag(:coal_yard, 0)),
     (40, :drag(:market, 3)),
     (41, :drag(:coal_yard, 0)),
     (42, :pencil(Offer { ..wanted, loaves: 1, brought: 0 })),
-    (42, :pencil(offer(:lenz, :havel, 2, 9))),
-    (43, :pencil(offer(:havel, :tull, 99, 9))),
-    (44, :pencil(offer(:brandl, :tull, 99, 9))),
+    (42, :pencil(offer_of(:lenz, :havel, 2, 9))),
+    (43, :pencil(offer_of(:havel, :tull, 99, 9))),
+    (44, :pencil(offer_of(:brandl, :tull, 99, 9))),
     (51, :pencil(Offer { ..wanted, loaves: 99 })),
   ]
 

@@ -1,8 +1,7 @@
 import ../drawing/lettering { can_write }
-import ../rules/gift { Offer, Pair }
 import ../rules/revision { Revision }
 import ../rules/year { Year }
-import ../testing/fixtures { every_spot }
+import ../testing/fixtures { every_spot, offer_of }
 import ../testing/plain_book { PlainWeek }
 import ../town/favors { Favor }
 
@@ -122,8 +121,7 @@ test "a note that tells of giving names a gift that's charted in its week" {
 
 fn given_away(index: Int, giver: Household) -> Revision {
   var revision = Revision(index)
-  pair = Pair { giver, receiver: if giver == :havel { :brandl } else { :havel } }
-  revision.pencil(Offer { pair, loaves: 99, brought: 0 })
+  revision.pencil(offer_of(giver, if giver == :havel { :brandl } else { :havel }, 99, 0))
   revision
 }
 

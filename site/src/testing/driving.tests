@@ -1,10 +1,10 @@
 // Helpers that open the page, and do to it what a reader would.
-import test_tabs { BoundingBox, BrowserTab, open_blank_tab, open_tab, wait }
+import test_tabs { BoundingBox, BrowserTab, css, open_blank_tab, open_tab, wait }
 import ../rules/calendar
 import ../rules/tally { Unit }
 import ../town/households { Household }
 import ./fixtures { a_crowd_of_offers }
-import ./reading { offers }
+import ./reading { offers, x_of }
 
 pub fn open_window(width: Int, height: Int) -> (BrowserTab, BoundingBox) {
   tab = open_blank_tab()
@@ -20,6 +20,13 @@ pub fn open_window(width: Int, height: Int) -> (BrowserTab, BoundingBox) {
 pub fn open_week(date: Str) -> BrowserTab {
   tab = open_tab("/")
   turn_to(tab, date)
+  tab
+}
+
+pub fn open_street() -> BrowserTab {
+  tab = open_tab("/")
+  tab.click("Pull back")
+  wait(1s)
   tab
 }
 
@@ -73,4 +80,11 @@ pub fn give(tab: BrowserTab, giver: Household, receiver: Household, loaves: Int,
   pencil(tab, giver, receiver)
   ask_for(tab, loaves)
   tab.type("When it’s brought", "{brought}")
+}
+
+// Drags along one height in the week's drawing, from an hour to another, and keeps the button down.
+pub fn hold(tab: BrowserTab, y: F64, from: F64, to: F64) {
+  tab.point_at(css("#week"), x_of(from), y)
+  tab.pointer_down()
+  tab.point_at(css("#week"), x_of(to), y)
 }

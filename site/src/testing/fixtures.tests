@@ -1,9 +1,11 @@
 // Values that several files of tests begin from, or expect.
-import ../rules/gift { Offer, Pair }
+import ../rules/gift { Arrival, Loaves, Offer, Pair }
 import ../story/spot { Person, Spot }
 import ../town/errands { Errand }
 import ../town/favors { Favor }
 import ../town/households { Household }
+
+pub const every_week = "Every week from here"
 
 pub const redrawn_words =
   "Her entry tells of the year as recorded. The figures are as you’ve redrawn it."
@@ -18,17 +20,18 @@ pub fn every_spot() -> List<Spot> {
     + Household.all.map(it => Spot.neighbor(it))
 }
 
+pub fn offer_of(giver: Household, receiver: Household, loaves: Loaves, brought: Arrival) -> Offer {
+  Offer { pair: Pair { giver, receiver }, loaves, brought }
+}
+
 // Five awnings over the Brandls and five over Mr Havel. In October, most of them overlap each other
 // and a recorded one, and the rest are as small as can be. The Brandls give all that they can.
 pub fn a_crowd_of_offers() -> List<Offer> {
-  wanted: List<(Household, Household, Int, Int)> = [
-    (:lenz, :brandl, 4, 93), (:gorse, :brandl, 6, 89), (:tull, :brandl, 1, 97),
-    (:sabo, :brandl, 1, 167), (:havel, :brandl, 1, 99), (:lenz, :havel, 4, 122),
-    (:gorse, :havel, 1, 167), (:tull, :havel, 1, 163), (:sabo, :havel, 2, 125),
-    (:brandl, :havel, 99, 45),
+  [
+    offer_of(:lenz, :brandl, 4, 93), offer_of(:gorse, :brandl, 6, 89),
+    offer_of(:tull, :brandl, 1, 97), offer_of(:sabo, :brandl, 1, 167),
+    offer_of(:havel, :brandl, 1, 99), offer_of(:lenz, :havel, 4, 122),
+    offer_of(:gorse, :havel, 1, 167), offer_of(:tull, :havel, 1, 163),
+    offer_of(:sabo, :havel, 2, 125), offer_of(:brandl, :havel, 99, 45),
   ]
-
-  wanted.map(((giver, receiver, loaves, brought)) => {
-    Offer { pair: Pair { giver, receiver }, loaves, brought }
-  })
 }

@@ -23,6 +23,16 @@ pub fn corners(tab: BrowserTab, selector: Str) -> List<(F64, F64)> {
   })
 }
 
+// The four points of a path that's a single cubic curve: its start, its two handles and its end.
+pub fn curve(tab: BrowserTab, selector: Str) -> [(F64, F64); 4] {
+  path = outline(tab, selector).replace("M", "").replace("C", " ")
+  [x0, y0, x1, y1, x2, y2, x3, y3] = path.words().list().filter_map(it => it.to_float()) else {
+    panic("{selector} isn't one curve")
+  }
+
+  [(x0, y0), (x1, y1), (x2, y2), (x3, y3)]
+}
+
 // How thick a shape is, at an x where it has corners.
 pub fn thickness(tab: BrowserTab, selector: Str, x: F64) -> F64 {
   heights = corners(tab, selector).filter(it => it.0.is_near(x, 0.06)).map(it => it.1)
