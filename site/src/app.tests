@@ -1,6 +1,7 @@
 import test_tabs { css, open_tab, role, wait }
-import ./testing/driving { open_crowded_week }
-import ./testing/reading { account, corners, facts, heading, outline, thickness, x_of }
+import ./testing/driving { open_crowded_week, open_week, turn_to }
+import ./testing/fixtures { paydays }
+import ./testing/reading { account, chosen_week, corners, facts, heading, outline, thickness, x_of }
 
 with test_tabs
 
@@ -23,18 +24,16 @@ test "October's roof is as thick as what's left, and ends on Monday" {
 }
 
 test "January's roof reaches the far wall" {
-  tab = open_tab("/")
-  tab.type("Week", "1")
+  tab = open_week("5 January")
   expect account(tab) == ["46.0", "11.1", "0.6", "57.7"]
   expect thickness(tab, "#roof", x_of(168.0)).is_near(11.1 * 3.2, 0.11)
 }
 
 test "the weeks can be stepped through, as far as the year's ends" {
-  tab = open_tab("/")
-  tab.type("Week", "2")
+  tab = open_week("12 January")
   tab.click("Previous week")
   expect tab.texts(css("#date")) == ["Week 1 5 January"] and tab.is_disabled("Previous week")
-  tab.type("Week", "51")
+  turn_to(tab, "21 December")
   tab.click("Next week")
   expect tab.texts(css("#date")) == ["Week 52 28 December"] and tab.is_disabled("Next week")
 }
@@ -56,7 +55,7 @@ test "rain reaches the floor in just the hours that nothing covers" {
     expect streak.ends_with("V452.0")
   }
 
-  tab.type("Week", "1")
+  turn_to(tab, "5 January")
   expect tab.attribute(css("#rain"), "d") == ""
 }
 
@@ -71,7 +70,7 @@ test "each awning is as long as its gift, which is missing from the giver's roof
   line = outline(tab, "#gift-coal .thread")
   expect line.starts_with("M443.6 ") and line.ends_with(" {x_of(124.0).to_fixed(1)} 455.0")
 
-  tab.type("Week", "1")
+  turn_to(tab, "5 January")
   expect tab.count(css(".awning, .gift, .shelter, .gift-line")) == 0
 }
 
@@ -82,7 +81,7 @@ test "the margin has the week's diary and its figures" {
   expect facts(tab)
     == "A loaf goes from 6,850,000 to 18,500,000 drells. "
       + "The roof ends Monday 5 pm, 91 hours short. Neighbors cover 60 of them."
-  tab.type("Week", "52")
+  turn_to(tab, "28 December")
   expect facts(tab) == "A loaf stays at 51,900,000,000 drells. The roof holds until payday."
 }
 
@@ -95,7 +94,7 @@ test "in banknotes nothing spoils, and the roof swells off the sheet" {
   expect tab.is_visible(role(:img, "536 meters thick"))
 
   // On the first payday, the two units give the same roof.
-  tab.type("Week", "1")
+  turn_to(tab, "5 January")
   expect account(tab) == ["18,557", "4,543", "0", "23,100"]
   expect thickness(tab, "#roof", x_of(0.0)).is_near(57.75 * 3.2, 0.11)
   expect tab.count(css("#off-the-sheet")) == 0
@@ -117,7 +116,7 @@ test "the keys do what the guide says" {
   expect tab.has_text(css("dialog"), "Every week from here")
   tab.click("Close")
   for key in ["]", "]", "[", "b", "s"] { tab.press(key) }
-  expect tab.value("Week") == "42" and tab.is_visible(css("#street"))
+  expect chosen_week(tab) == "19 October" and tab.is_visible(css("#street"))
   expect tab.attribute("Banknotes", "aria-pressed") == "true"
   tab.press("p")
   expect tab.is_visible("Pause")
@@ -177,8 +176,8 @@ test "the account's figures and its bar add up to the wage, in every week and bo
   set_time_limit(120s)
   tab = open_tab("/")
   tab.click(each("Bread", "Banknotes"))
-  for week in 1..=52 {
-    tab.type("Week", "{week}")
+  for date in paydays {
+    turn_to(tab, date)
     amounts = account(tab).filter_map(it => it.replace(",", "").replace(".", "").to_int())
     expect amounts.size == 4 and amounts[..3].sum() == amounts[3]
     for i, part in ["spent", "saved", "spoiled"] {

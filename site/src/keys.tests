@@ -3,8 +3,8 @@ import test_tabs { BrowserTab, css, open_tab }
 import ./rules/calendar { Hour }
 import ./rules/revision { Revision }
 import ./story/story
-import ./testing/driving { choose, pencil }
-import ./testing/fixtures { every_spot }
+import ./testing/driving { choose, pencil, turn_to }
+import ./testing/fixtures { every_spot, week_of }
 import ./testing/reading { account, facts, heading }
 
 with test_tabs
@@ -71,10 +71,11 @@ fn stories_by_keyboard(tab: BrowserTab) -> List<(Text, Text)> {
 // These four weeks have all of the favors between them.
 test "the keyboard reaches every story that a week has" {
   set_time_limit(300s)
-  revision = Revision(each(6, 14, 43, 51))
+  date = each("16 February", "13 April", "2 November", "28 December")
+  revision = Revision(week_of(date))
   tab = open_tab("/")
   choose(tab, :bread)
-  tab.type("Week", "{revision.unmoved.index + 1}")
+  turn_to(tab, date)
   told = stories_by_keyboard(tab)
   for spot in every_spot().filter(it => it != :neighbor(:brandl)) {
     for day in 0..=7 {

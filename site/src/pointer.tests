@@ -1,5 +1,5 @@
 import test_tabs { BrowserTab, css, open_tab }
-import ./testing/driving { choose }
+import ./testing/driving { choose, open_week, turn_to }
 import ./testing/reading { account, facts, heading, x_of }
 
 with test_tabs
@@ -38,8 +38,7 @@ test "the rain, the awnings and the gate each tell their own story" {
 }
 
 test "the keyboard reaches a neighbor, whose own account is then shown" {
-  tab = open_tab("/")
-  tab.type("Week", "1")
+  tab = open_week("5 January")
   tab.focus(css("#neighbor-sabo"))
   expect tab.texts(css("#account h2")) == ["Miss Sabo, by next payday"]
   expect account(tab) == ["28.0", "7.5", "0.5", "36.0"]
@@ -127,7 +126,7 @@ test "an awning takes no credit for the hours that a longer roof covers" {
   tab.click("All on payday")
   expect hours_told(tab, "Mrs Tull") == "{table} 7 hours, with 9 more under the roof."
 
-  tab.type("Week", "39")
+  turn_to(tab, "28 September")
   tab.click("All on payday")
   expect facts(tab).ends_with("Neighbors cover 42 of them.")
   expect hours_told(tab, "Mrs Tull") == "{table} no hours, since all 16 fall under the roof."

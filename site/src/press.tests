@@ -1,8 +1,8 @@
 // A press does its control's job, whatever story is showing.
 import test_tabs { BrowserTab, becomes_true, css, wait }
-import ./rules/calendar
 import ./testing/driving { open_window, turn_to }
-import ./testing/reading { heading, verdict }
+import ./testing/fixtures { paydays, week_of }
+import ./testing/reading { chosen_week, heading, house_of, verdict }
 
 with test_tabs
 
@@ -63,7 +63,7 @@ test "no control moves during a press, and the story that had the focus goes at 
     "A gift from Mrs Tull",
     "Mrs Lenz",
   ]
-  in_street: List<Text> = [css("#house-41"), css("#bond-soup"), css("#neighbor-lenz")]
+  in_street: List<Text> = [css(house_of("12 October")), css("#bond-soup"), css("#neighbor-lenz")]
   for (scene, spots) in [("One week", in_week), ("Pull back", in_street)] {
     tab.click(scene)
     whole = heading(tab)
@@ -83,9 +83,9 @@ test "no control moves during a press while the year plays, and it plays on afte
   tab.click("Play the year")
   for _ in 0..6 {
     wait(5100ms)
-    week = tab.value("Week")
+    week = chosen_week(tab)
     expect_still_while_pressed(tab)
-    expect becomes_true(5100ms, () => tab.value("Week") != week)
+    expect becomes_true(5100ms, () => chosen_week(tab) != week)
   }
 }
 
@@ -96,12 +96,12 @@ test "no house moves from under a finger, at the foot of an upright page" {
   tab = open_redrawn(width, height)
   tab.tap("Pull back")
   length = tab.bounding_box(css("main")).height
-  for week in 27..=52 {
+  for date in paydays[week_of("6 July")..] {
     tab.scroll_by(css(".ruler"), 0.0, 2000.0)
-    house = css("#house-{week}")
+    house = css(house_of(date))
     before = tab.bounding_box(house)
     tab.finger_down(house, before.width / 2.0, before.height - 8.0)
-    expect heading(tab).ends_with(calendar.date_text(week - 1))
+    expect heading(tab).ends_with(date)
     expect tab.bounding_box(css("main")).height == length
 
     // The test browser itself scrolls to a house that's partly above the window.

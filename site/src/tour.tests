@@ -1,19 +1,20 @@
 import test_tabs { css, open_tab, wait }
+import ./testing/reading { chosen_week }
 
 with test_tabs
 
 test "the year plays from January to its end, and can be paused on the way" {
   tab = open_tab("/")
   tab.click("Play the year")
-  expect tab.value("Week") == "1"
+  expect chosen_week(tab) == "5 January"
   wait(5.5s)
   tab.click("Pause")
   wait(10s)
-  expect tab.value("Week") == "3"
+  expect chosen_week(tab) == "19 January"
   tab.click("Play on")
-  expect tab.value("Week") == "3"
+  expect chosen_week(tab) == "19 January"
   wait(80s)
-  expect tab.value("Week") == "52" and tab.is_visible("Play the year")
+  expect chosen_week(tab) == "28 December" and tab.is_visible("Play the year")
 }
 
 test "choosing a week or moving a purchase pauses the year" {

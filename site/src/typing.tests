@@ -3,7 +3,7 @@ import test_tabs { BrowserTab, css, wait }
 import ./testing/driving {
   ask_for, offers_on, open_week, open_window, pencil, pencil_in_may, turn_to,
 }
-import ./testing/fixtures { every_week }
+import ./testing/fixtures { every_week, paydays, week_of }
 import ./testing/reading { heading, notices, offers, report, verdict }
 import ./town/households { Household }
 
@@ -13,13 +13,12 @@ type Device = mouse | finger
 
 fn her_gift(loaves: Str) -> List<Text> { ["Mrs Lenz to Mr Havel {loaves}, Wednesday 9 am"] }
 
-// Presses on the first of these weeks on the ruler, and slides through the rest. Weeks count
-// from 1.
-fn press_ruler(tab: BrowserTab, device: Device, weeks: [Int]) {
+// Presses on the first of these weeks on the ruler, and slides through the rest.
+fn press_ruler(tab: BrowserTab, device: Device, dates: [Text]) {
   ruler = css(".weeks")
   width = tab.bounding_box(ruler).width
-  for i, week in weeks {
-    x = width * (F64(week) - 0.5) / 52.0
+  for i, date in dates {
+    x = width * (F64(week_of(date)) + 0.5) / 52.0
     match device {
       :mouse => {
         tab.point_at(ruler, x, 10.0)
@@ -50,7 +49,12 @@ test "9 loaves that are typed on 11 May stay there, when the ruler goes to 12 Oc
   (device, is_slide) = each((Device.mouse, false), (Device.finger, false), (Device.finger, true))
   tab = if device == :mouse { repeat_in_window(1440, 900) } else { repeat_in_window(390, 844) }
   tab.type("Loaves", "9")
-  if is_slide { press_ruler(tab, device, [19, 25, 33, 41]) } else { press_ruler(tab, device, [41]) }
+  if is_slide {
+    press_ruler(tab, device, ["11 May", "22 June", "17 August", "12 October"])
+  } else {
+    press_ruler(tab, device, ["12 October"])
+  }
+
   expect tab.texts(css("#date")) == ["Week 41 12 October"]
   expect tab.value("Loaves") == "1" and offers(tab) == her_gift("1 loaf")
   tab.tap("Done")
@@ -62,7 +66,7 @@ test "they aren't lost when the ruler goes to 9 March, which has no such gift" {
   set_time_limit(120s)
   tab = repeat_in_window(1440, 900)
   tab.type("Loaves", "9")
-  press_ruler(tab, :mouse, [10])
+  press_ruler(tab, :mouse, ["9 March"])
   expect tab.texts(css("#date")) == ["Week 10 9 March"] and offers(tab) == []
   expect offers_on(tab, "11 May") == her_gift("9 loaves")
 }
@@ -75,7 +79,7 @@ test "30 loaves that are typed on 11 May send back none of October's moves" {
   pencil(tab, :brandl, :havel)
   tab.click(every_week)
   tab.type("Loaves", "30")
-  press_ruler(tab, :mouse, [41])
+  press_ruler(tab, :mouse, ["12 October"])
   expect offers(tab) == ["The Brandls to Mr Havel 1 loaf, Wednesday 9 am"] and notices(tab) == []
   expect verdict(tab) == "3.9 loaves of roof saved. It now ends Tuesday 9 am, 16 hours later."
   expect offers_on(tab, "11 May") == ["The Brandls to Mr Havel 30 loaves, Wednesday 9 am"]
@@ -93,9 +97,9 @@ test "going into the field pauses the year, so the loaves go to that week's gift
   wait(2s)
   tab.press("enter")
   expect tab.texts(css("#date")) == ["Week 3 19 January"] and tab.is_visible("Play on")
-  for week in 1..=52 {
-    tab.type("Week", "{week}")
-    expect tab.value("Loaves") == if week == 3 { "12" } else { "1" }
+  for date in paydays {
+    turn_to(tab, date)
+    expect tab.value("Loaves") == if date == "19 January" { "12" } else { "1" }
   }
 }
 
@@ -126,9 +130,9 @@ fn go_on(tab: BrowserTab, device: Device, way: WayOn) {
   match way {
     :arrival => press(tab, device, "When it’s brought")
     :tag => press(tab, device, css("#tag-market circle"))
-    :later_week => press_ruler(tab, device, [52])
-    :earlier_week => press_ruler(tab, device, [10])
-    :slide => press_ruler(tab, device, [50, 52, 10, 51])
+    :later_week => press_ruler(tab, device, ["28 December"])
+    :earlier_week => press_ruler(tab, device, ["9 March"])
+    :slide => press_ruler(tab, device, ["14 December", "28 December", "9 March", "21 December"])
     :next => press(tab, device, "Next week")
     :previous => press(tab, device, "Previous week")
     :key => for key in ["tab", "]"] { tab.press(key) }

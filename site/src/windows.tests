@@ -1,8 +1,8 @@
 // These measure the page in windows of many shapes.
 import test_tabs { BoundingBox, BrowserTab, css, wait }
 import ./testing/driving { ask_for, open_window, pencil, pencil_in_may, turn_to }
-import ./testing/fixtures { every_week, redrawn_words }
-import ./testing/reading { heading, preface, x_of }
+import ./testing/fixtures { every_week, paydays, redrawn_words }
+import ./testing/reading { heading, house_of, preface, x_of }
 
 with test_tabs
 
@@ -75,8 +75,8 @@ test "in the smallest window, every week's diary fits, and the panels below it s
   (tab, window) = open_window(667, 375)
   panel_top = tab.bounding_box(css("#what-if")).y
   expect panel_top + 60.0 <= tab.bounding_box(css(".ruler")).y
-  for week in 1..=52 {
-    tab.type("Week", "{week}")
+  for date in paydays {
+    turn_to(tab, date)
     expect_in_sight(tab, window, "#week, #what-if h2")
     expect tab.bounding_box(css("#what-if")).y == panel_top
   }
@@ -199,8 +199,8 @@ test "in the smallest window, every redrawn diary fits with its preface, in both
     tab.click(if way == "street" { "Pull back" } else { "Done" })
   }
 
-  for week in reverse 1..=52 {
-    if way == "street" { tab.focus(css("#house-{week}")) } else { tab.type("Week", "{week}") }
+  for date in reverse paydays {
+    if way == "street" { tab.focus(css(house_of(date))) } else { turn_to(tab, date) }
     expect preface(tab) == redrawn_words
     expect_in_sight(tab, window, ".drawing")
   }

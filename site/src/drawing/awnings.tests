@@ -1,7 +1,7 @@
 import test_tabs { BrowserTab, css, open_tab, wait }
 import ../story/notes
 import ../testing/driving { give, hold, open_crowded_week }
-import ../testing/fixtures { a_crowd_of_offers }
+import ../testing/fixtures { a_crowd_of_offers, week_of }
 import ../testing/reading { facts, heading, outline, x_of }
 
 with test_tabs
@@ -22,7 +22,7 @@ test "over the Brandls, no awning hides another, and each tells its own story" {
   boxes = tab.bounding_boxes(css(".cloth, .awning .hand"))
   for i, box in boxes { expect not boxes[..i].any(it => it.overlaps(box)) }
 
-  for awning in Week(40, offers: a_crowd_of_offers()).awnings_over(:brandl) {
+  for awning in Week(week_of("12 October"), offers: a_crowd_of_offers()).awnings_over(:brandl) {
     told = heading_in_middle(tab, "#awning-{awning.gift.name()} :is(.cloth, .canvas)")
     expect told == notes.on_gift(awning.gift).0
   }
@@ -31,7 +31,7 @@ test "over the Brandls, no awning hides another, and each tells its own story" {
 test "over a cottage with penciled awnings, each of its awnings tells its own story" {
   set_time_limit(120s)
   tab = open_crowded_week()
-  for i, awning in Week(40, offers: a_crowd_of_offers()).awnings_over(:havel) {
+  for i, awning in Week(week_of("12 October"), offers: a_crowd_of_offers()).awnings_over(:havel) {
     told = heading_in_middle(tab, "#neighbor-havel :nth-child({i + 1} of .shelter)")
     expect told == notes.on_gift(awning.gift).0
   }

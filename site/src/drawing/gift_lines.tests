@@ -2,7 +2,7 @@
 import test_tabs { BrowserTab, css, open_tab, wait }
 import ../rules/gift { Pair }
 import ../story/notes
-import ../testing/driving { give, open_street }
+import ../testing/driving { give, open_street, turn_to }
 import ../testing/reading { curve, heading }
 import ../town/favors { Favor }
 import ../town/households { Household }
@@ -133,8 +133,8 @@ test "every line in a week tells its gift's story, and leaves the house and cott
   tab.click(each("Bread", "Banknotes"))
   wait(2s)
   var seen = Set<Gift>()
-  for week in ["7", "15", "44", "52"] {
-    tab.type("Week", week)
+  for date in ["16 February", "13 April", "2 November", "28 December"] {
+    turn_to(tab, date)
     lines = Favor.all
       .filter(it => tab.count(css("#gift-{it.name}")) > 0)
       .map(it => trace_curve(tab, :recorded(it), "#gift-{it.name} :is(.thread, .between)"))

@@ -1,7 +1,7 @@
 import test_tabs { css, open_tab, role }
-import ../testing/driving { give, open_street, turn_to }
+import ../testing/driving { give, open_street, open_week, turn_to }
 import ../testing/plain_book { PlainWeek, Step }
-import ../testing/reading { account, corners, facts, heading, outline, thickness }
+import ../testing/reading { account, corners, facts, heading, house_of, outline, thickness }
 import ../testing/stepping { take_step }
 import ../town/errands { Errand }
 
@@ -10,10 +10,10 @@ with test_tabs
 test "the street has each week's roof, and the year's account" {
   tab = open_street()
   expect tab.count(css(".house")) == 52
-  expect thickness(tab, "#house-1 .saved", 22.0).is_near(577.0 * 0.055, 0.11)
-  expect thickness(tab, "#house-1 .saved", 54.0).is_near(111.0 * 0.055, 0.11)
-  expect corners(tab, "#house-41 .saved").map(it => it.0).max() == 554.7
-  expect tab.count(css("#house-41 .shelter")) == 4
+  expect thickness(tab, "{house_of("5 January")} .saved", 22.0).is_near(577.0 * 0.055, 0.11)
+  expect thickness(tab, "{house_of("5 January")} .saved", 54.0).is_near(111.0 * 0.055, 0.11)
+  expect corners(tab, "{house_of("12 October")} .saved").map(it => it.0).max() == 554.7
+  expect tab.count(css("{house_of("12 October")} .shelter")) == 4
   expect account(tab) == ["2,122.2", "6.8", "326.2", "2,455.2"]
   expect facts(tab)
     == "The Brandls fell short in 31 of 52 weeks, gave 56.0 loaves and received 241.0 loaves."
@@ -57,8 +57,7 @@ test "the year counts a redrawn week, until it's put back" {
 }
 
 test "hurrying in December leaves more in the thrift club" {
-  tab = open_tab("/")
-  tab.type("Week", "51")
+  tab = open_week("21 December")
   tab.click("All on payday")
   tab.click("Pull back")
   expect account(tab) == ["2,122.2", "7.1", "325.9", "2,455.2"]
@@ -132,13 +131,12 @@ test "the Tab key stops once at each favor" {
 
 test "it rains in the house that's captioned as the first rain" {
   tab = open_street()
-  expect outline(tab, "#house-19 .drizzle") == ""
-  expect outline(tab, "#house-20 .drizzle") != ""
+  expect outline(tab, "{house_of("11 May")} .drizzle") == ""
+  expect outline(tab, "{house_of("18 May")} .drizzle") != ""
 }
 
 test "a week whose gift fell wholly under the roof isn't counted as sheltered" {
-  tab = open_tab("/")
-  tab.type("Week", "39")
+  tab = open_week("28 September")
   tab.click("All on payday")
   tab.click("Pull back")
   tab.focus(css("#bond-soup"))

@@ -1,6 +1,6 @@
 import test_tabs { BrowserTab, css, open_tab }
-import ../testing/driving { hold }
-import ../testing/reading { account, corners, facts, outline, verdict, x_of }
+import ../testing/driving { hold, open_week }
+import ../testing/reading { account, chosen_week, corners, facts, outline, verdict, x_of }
 
 with test_tabs
 
@@ -92,7 +92,7 @@ test "turning the week in the middle of a drag changes neither week" {
   tab.press("]")
   tab.point_at(css("#week"), x_of(10.0), tag_y)
   tab.pointer_up()
-  expect tab.value("Week") == "42" and coal_time(tab) == "Monday 8 am"
+  expect chosen_week(tab) == "19 October" and coal_time(tab) == "Monday 8 am"
   tab.press("[")
   expect coal_time(tab) == "Monday 8 am"
 }
@@ -151,14 +151,8 @@ test "a finger that rests on a tag that can't move doesn't hold up the others" {
   expect coal_time(tab) == "Saturday noon"
 }
 
-fn open_worst_week() -> BrowserTab {
-  tab = open_tab("/")
-  tab.type("Week", "46")
-  tab
-}
-
 test "the coal that ends the roof of 16 November can be dragged to payday" {
-  tab = open_worst_week()
+  tab = open_week("16 November")
   expect tab.count(css("#tag-coal_yard.movable")) == 1
   hold(tab, tag_y, 68.0, 0.0)
   tab.pointer_up()
@@ -170,7 +164,7 @@ test "the coal that ends the roof of 16 November can be dragged to payday" {
 }
 
 test "a drag to an hour that would only empty the purse lands on the latest that wouldn't" {
-  tab = open_worst_week()
+  tab = open_week("16 November")
   hold(tab, tag_y, 68.0, 58.0)
   expect coal_time(tab) == "Sunday 9 pm"
   tab.point_at(css("#week"), x_of(67.0), tag_y)
@@ -185,7 +179,7 @@ test "a drag to an hour that would only empty the purse lands on the latest that
 }
 
 test "All on payday takes the coal of 16 November too" {
-  tab = open_worst_week()
+  tab = open_week("16 November")
   tab.click("All on payday")
   expect verdict(tab) == "4.9 loaves of roof saved. It now ends Tuesday 9 am, 25 hours later."
   expect outline(tab, "#rain").bytes.count(it => it == 'M') == 15
@@ -193,7 +187,7 @@ test "All on payday takes the coal of 16 November too" {
 }
 
 test "the keys step straight between the latest hour and the recorded one" {
-  tab = open_worst_week()
+  tab = open_week("16 November")
   tab.press_in(css("#tag-coal_yard"), "left")
   expect coal_time(tab) == "Sunday 9 pm"
   expect verdict(tab) == "0.7 loaves of roof saved. It now ends Monday 5 pm, 9 hours later."
@@ -202,8 +196,7 @@ test "the keys step straight between the latest hour and the recorded one" {
 }
 
 test "the Page keys cross a gap of more than a day" {
-  tab = open_tab("/")
-  tab.type("Week", "40")
+  tab = open_week("5 October")
   tab.press_in(css("#tag-monday_bread"), "pagedown")
   expect tab.attribute(css("#tag-monday_bread"), "aria-valuetext") == "Sunday 1 pm"
   tab.press("pageup")
@@ -219,11 +212,10 @@ test "Monday's bread on 12 October stays fixed after All on payday, and says why
 }
 
 test "a white tag that ends the roof gives its latest hour, before and after the moves" {
-  (week, errand, latest) =
-    each(("40", "monday_bread", "Sunday 1 pm"), ("46", "coal_yard", "Sunday 9 pm"))
+  (date, errand, latest) =
+    each(("5 October", "monday_bread", "Sunday 1 pm"), ("16 November", "coal_yard", "Sunday 9 pm"))
   limit = " To make the roof last longer than it did, go by {latest} at the latest."
-  tab = open_tab("/")
-  tab.type("Week", week)
+  tab = open_week(date)
   tab.focus(css("#tag-{errand}.movable"))
   expect facts(tab).ends_with("worth.{limit}")
   tab.click("All on payday")

@@ -1,6 +1,8 @@
 // A test can't read the colors of an SVG, so these check what the picture is made of.
 import test_tabs { BrowserTab, css, open_tab, wait }
-import ../testing/reading { corners, thickness }
+import ../testing/driving { turn_to }
+import ../testing/fixtures { paydays, week_of }
+import ../testing/reading { corners, house_of, thickness }
 import ../town/households { neighbors }
 
 with test_tabs
@@ -15,22 +17,25 @@ fn open_banknotes(scene: Str) -> BrowserTab {
 
 test "October's house and Mrs Tull's cottage carry banknotes off the top of the street" {
   tab = open_banknotes("Pull back")
-  for house in ["#house-41", "#neighbor-tull"] {
+  for house in [house_of("12 October"), "#neighbor-tull"] {
     expect tab.count(css("{house} .saved.paper")) == 1
     expect corners(tab, "{house} .saved").any(it => it.1 < 0.0)
   }
 
   // On 6 July the wage is 192,000 drells, and January's scale has 40 of them to a slice.
-  expect thickness(tab, "#house-27 .saved", 22.0).is_near(192_000.0 / 40.0 * 0.055, 0.11)
+  expect thickness(tab, "{house_of("6 July")} .saved", 22.0).is_near(192_000.0 / 40.0 * 0.055, 0.11)
 }
 
 test "every roof that rises behind something is of banknotes, and clear where it stands" {
   set_time_limit(120s)
   scene = each("One week", "Pull back")
   tab = open_banknotes(scene)
-  tab.type("Week", each("1", "27", "52"))
+  turn_to(tab, each("5 January", "6 July", "28 December"))
   var houses = neighbors.map(it => "#neighbor-{it.name}")
-  if scene == "Pull back" { houses += List.filled_by(26, i => "#house-{27 + i}") }
+  if scene == "Pull back" {
+    houses += paydays[week_of("6 July")..].map(date => house_of(date))
+  }
+
   expect tab.count(css("svg:has(pattern#small-notes)")) == 1
   for house in houses {
     expect tab.count(css("{house} .saved.paper ~ .haze")) == 1

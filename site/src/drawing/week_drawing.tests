@@ -1,10 +1,10 @@
 // These measure what's drawn for each week, and compare it with the plain book.
 import test_tabs { BrowserTab, css, open_tab, wait }
 import ../rules/tally { Unit }
-import ../testing/driving { give }
-import ../testing/fixtures { a_crowd_of_offers }
+import ../testing/driving { give, open_week, turn_to }
+import ../testing/fixtures { a_crowd_of_offers, paydays, week_of }
 import ../testing/plain_book { Gift, PlainWeek, Step }
-import ../testing/reading { corners, curve, outline, printed, x_of }
+import ../testing/reading { corners, curve, house_of, outline, printed, x_of }
 import ../town/households { Household }
 
 with test_tabs
@@ -166,8 +166,8 @@ test "every week's roofs, rain and awnings are drawn to their figures" {
   set_time_limit(300s)
   is_hurried = each(false, true)
   tab = open_tab("/")
-  for index in 0..52 {
-    tab.type("Week", "{index + 1}")
+  for index, date in paydays {
+    turn_to(tab, date)
     if is_hurried { tab.click("All on payday") }
     week = if is_hurried { plain_book.all_on_payday(index) } else { PlainWeek(index) }
     expect_house(tab, week)
@@ -179,9 +179,9 @@ test "every week's roofs, rain and awnings are drawn to their figures" {
 
 test "penciled gifts are drawn to their figures, in the week and in the street" {
   set_time_limit(300s)
-  index = each(0, 43)
-  tab = open_tab("/")
-  tab.type("Week", "{index + 1}")
+  date = each("5 January", "2 November")
+  index = week_of(date)
+  tab = open_week(date)
   var steps = List<Step>()
   for offer in a_crowd_of_offers() {
     give(tab, offer.pair.giver, offer.pair.receiver, offer.loaves, offer.brought)
@@ -195,7 +195,7 @@ test "penciled gifts are drawn to their figures, in the week and in the street" 
   }
 
   tab.click("Pull back")
-  expect_cottage(tab, "#house-{index + 1}", street_scale(:brandl, index), 16, week, :brandl)
+  expect_cottage(tab, house_of(date), street_scale(:brandl, index), 16, week, :brandl)
 }
 
 test "every house in the street is drawn to its own week's figures" {
@@ -203,14 +203,15 @@ test "every house in the street is drawn to its own week's figures" {
   tab = open_tab("/")
   tab.click("All on payday")
   tab.click("Pull back")
-  for index in 0..52 {
-    week = if index == 40 { plain_book.all_on_payday(index) } else { PlainWeek(index) }
-    expect_cottage(tab, "#house-{index + 1}", street_scale(:brandl, index), 16, week, :brandl)
+  for index, date in paydays {
+    week = if date == "12 October" { plain_book.all_on_payday(index) } else { PlainWeek(index) }
+    expect_cottage(tab, house_of(date), street_scale(:brandl, index), 16, week, :brandl)
   }
 
+  chosen = week_of("12 October")
   for neighbor in households.neighbors {
-    scale = street_scale(neighbor, 40)
-    expect_cottage(tab, "#neighbor-{neighbor.name}", scale, 7, PlainWeek(40), neighbor)
+    scale = street_scale(neighbor, chosen)
+    expect_cottage(tab, "#neighbor-{neighbor.name}", scale, 7, PlainWeek(chosen), neighbor)
   }
 }
 
@@ -220,8 +221,8 @@ test "in banknotes, every roof is as thick as the notes that are left" {
   tab.click("Banknotes")
   wait(2s)
   var weeks = List<PlainWeek>()
-  for index in 0..52 {
-    tab.type("Week", "{index + 1}")
+  for index, date in paydays {
+    turn_to(tab, date)
     is_hurried = index % 5 == 0
     if is_hurried { tab.click("All on payday") }
     week = if is_hurried { plain_book.all_on_payday(index) } else { PlainWeek(index) }
@@ -236,7 +237,7 @@ test "in banknotes, every roof is as thick as the notes that are left" {
 
   tab.click("Pull back")
   for index, week in weeks {
-    (id, scale) = ("#house-{index + 1}", street_scale(:brandl, index))
+    (id, scale) = (house_of(paydays[index]), street_scale(:brandl, index))
     expect_layers(tab, "{id} .saved", "{id} .spoiled", scale, week, :brandl, unit: :banknotes)
   }
 }
@@ -255,7 +256,7 @@ test "every gift's line runs from its notch to its awning, in its week and in th
   wait(2s)
   weeks = List.filled_by(52, index => PlainWeek(index))
   for index, week in weeks {
-    tab.type("Week", "{index + 1}")
+    turn_to(tab, paydays[index])
     expect tab.count(css(".gift-line")) == week.gifts.size
     for gift in week.gifts {
       line = "#gift-{gift.favor.name} :is(.thread, .between)"

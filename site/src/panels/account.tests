@@ -1,9 +1,10 @@
 // These read back each account that the pointer can bring up, and compare it with the plain book.
 import test_tabs { BrowserTab, css, open_tab, wait }
 import ../rules/tally { Unit }
-import ../testing/driving { choose }
+import ../testing/driving { choose, turn_to }
+import ../testing/fixtures { paydays, week_of }
 import ../testing/plain_book { PlainWeek, Sums }
-import ../testing/reading { printed_sums, x_of }
+import ../testing/reading { house_of, printed_sums, x_of }
 import ../town/households { neighbors }
 
 with test_tabs
@@ -19,9 +20,9 @@ test "every household's account is right in every week" {
   choose(tab, unit)
   noun = if unit == :bread { "loaves" } else { "drells" }
   expect tab.texts(css("#account dt")) == ["spent", "saved", "spoiled", "wage, {noun}"]
-  for index in 0..52 {
+  for index, date in paydays {
     week = PlainWeek(index)
-    tab.type("Week", "{index + 1}")
+    turn_to(tab, date)
     expect_account(tab, "The Brandls, by next payday", week.sums(:brandl, unit), unit)
     for neighbor in neighbors {
       tab.focus(css("#neighbor-{neighbor.name}"))
@@ -34,10 +35,11 @@ test "every household's account is right in every week" {
 test "the account is right at every hour, as recorded and after a move" {
   set_time_limit(300s)
   unit = each(Unit.all)
-  (index, is_moved) = each((6, false), (43, false), (43, true))
+  (date, is_moved) = each(("16 February", false), ("2 November", false), ("2 November", true))
+  index = week_of(date)
   tab = open_tab("/")
   choose(tab, unit)
-  tab.type("Week", "{index + 1}")
+  turn_to(tab, date)
   if is_moved { tab.press_in(css("#tag-butcher"), "pagedown") }
   week = if is_moved { plain_book.dragged(index, [(:butcher, 29 - 24)]) } else { PlainWeek(index) }
   for hour in 0..168 {
@@ -57,10 +59,10 @@ test "in the street, every house has its week's account, and every household its
   tab = open_tab("/")
   choose(tab, unit)
   var weeks = List.filled_by(52, index => PlainWeek(index))
-  for index in [18, 40, 50] {
-    tab.type("Week", "{index + 1}")
+  for date in ["11 May", "12 October", "21 December"] {
+    turn_to(tab, date)
     tab.click("All on payday")
-    weeks[index] = plain_book.all_on_payday(index)
+    weeks[week_of(date)] = plain_book.all_on_payday(week_of(date))
   }
 
   tab.click("Pull back")
@@ -72,7 +74,7 @@ test "in the street, every house has its week's account, and every household its
   }
 
   for index, week in weeks {
-    tab.hover(css("#house-{index + 1} .room"))
+    tab.hover(css("{house_of(paydays[index])} .room"))
     expect_account(tab, "The Brandls, week {index + 1}", week.sums(:brandl, unit), unit)
   }
 }

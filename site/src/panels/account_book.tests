@@ -1,14 +1,15 @@
 import test_tabs { BrowserTab, css, open_tab, wait }
-import ../testing/driving { choose }
+import ../testing/driving { choose, turn_to }
+import ../testing/fixtures { paydays }
 import ../testing/plain_book { PlainWeek }
 import ../testing/reading { printed, printed_sums }
 
 with test_tabs
 
-fn row_for(index: WeekIndex, week: PlainWeek, unit: Unit) -> Text {
+fn row_for(date: Str, week: PlainWeek, unit: Unit) -> Text {
   sums = printed_sums(week.sums(:brandl, unit), unit).join(" ")
   received = printed(week.gifts_to(:brandl).sum(gift => gift.amount(unit)), unit)
-  "{calendar.date_text(index)} {sums} {received} {week.wet_hours(:brandl).size}"
+  "{date} {sums} {received} {week.wet_hours(:brandl).size}"
 }
 
 // The table only draws the rows that are in view, so the window is made tall enough for them all.
@@ -26,13 +27,13 @@ test "every row of the account book is right, in both units and with some weeks 
   tab = open_tab("/")
   choose(tab, unit)
   var expected = List<Text>()
-  for index in 0..52 {
+  for index, date in paydays {
     if has_moves and index % 5 == 0 {
-      tab.type("Week", "{index + 1}")
+      turn_to(tab, date)
       tab.click("All on payday")
-      expected.push(row_for(index, plain_book.all_on_payday(index), unit))
+      expected.push(row_for(date, plain_book.all_on_payday(index), unit))
     } else {
-      expected.push(row_for(index, PlainWeek(index), unit))
+      expected.push(row_for(date, PlainWeek(index), unit))
     }
   }
 

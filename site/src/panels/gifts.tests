@@ -3,7 +3,7 @@
 import test_tabs { BrowserTab, css, open_tab, wait }
 import ../testing/driving { ask_for, choose, give, offers_on, open_week, pencil, turn_to }
 import ../testing/fixtures { every_week }
-import ../testing/reading { account, facts, heading, notices, offers, report, verdict }
+import ../testing/reading { account, chosen_week, facts, heading, notices, offers, report, verdict }
 
 with test_tabs
 
@@ -377,7 +377,7 @@ test "repeating pauses the year, and playing on drops the report" {
   expect report(tab)[0].starts_with("51 later weeks")
   tab.click("Play on")
   wait(5100ms)
-  expect tab.value("Week") == "2" and report(tab) == []
+  expect chosen_week(tab) == "12 January" and report(tab) == []
 }
 
 // His wage always buys 5 loaves, but from 2 to 23 November it doesn't buy 6, and the tea takes one.

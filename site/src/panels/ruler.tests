@@ -1,6 +1,8 @@
 import test_tabs { BoundingBox, BrowserTab, css, open_tab, wait }
 import ../testing/driving { give }
+import ../testing/fixtures { paydays, week_of }
 import ../testing/plain_book { PlainWeek }
+import ../testing/reading { chosen_week }
 
 with test_tabs
 
@@ -27,9 +29,9 @@ test "either side of a bar opens that bar's week, at any width" {
   wait(1s)
   bars = tab.bounding_boxes(css(".weeks .week"))
   for across in [0.2, 0.8] {
-    for index in [0, 50, 1, 51, 25] {
-      press_bar(tab, bars[index], across)
-      expect tab.value("Week") == "{index + 1}"
+    for date in ["5 January", "21 December", "12 January", "28 December", "29 June"] {
+      press_bar(tab, bars[week_of(date)], across)
+      expect chosen_week(tab) == date
     }
   }
 }
@@ -44,8 +46,8 @@ test "every bar has its own week's hours under the roof and under awnings" {
   set_time_limit(120s)
   tab = open_tab("/")
   tab.click("All on payday")
-  for index in 0..52 {
-    week = if index == 40 { plain_book.all_on_payday(index) } else { PlainWeek(index) }
+  for index, date in paydays {
+    week = if date == "12 October" { plain_book.all_on_payday(index) } else { PlainWeek(index) }
     bar = ".weeks > :nth-child({index + 1})"
     expect hours_of(tab, "{bar} .roofed") == week.reach(:brandl)
     expect hours_of(tab, "{bar} .helped")

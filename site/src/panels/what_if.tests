@@ -1,5 +1,6 @@
 import test_tabs { open_tab }
-import ../testing/driving { choose }
+import ../testing/driving { choose, turn_to }
+import ../testing/fixtures { paydays }
 import ../testing/plain_book { PlainWeek }
 import ../testing/reading { printed, verdict }
 import ../town/records
@@ -9,7 +10,7 @@ test "every week shows what buying all on payday would have saved" with test_tab
   unit = each(Unit.all)
   tab = open_tab("/")
   choose(tab, unit)
-  for index in 0..52 {
+  for index, date in paydays {
     (was, now, prices) = (PlainWeek(index), plain_book.all_on_payday(index), records.prices(index))
     saving = if unit == :bread {
       was.sums(:brandl, unit).spoiled - now.sums(:brandl, unit).spoiled
@@ -19,7 +20,7 @@ test "every week shows what buying all on payday would have saved" with test_tab
         .sum(errand => errand.loaves * (prices.at(errand.hour_in(index)) - prices.at(0)))
     }
 
-    tab.type("Week", "{index + 1}")
+    turn_to(tab, date)
     tab.click("All on payday")
     expect verdict(tab).starts_with("{printed(saving, unit)} {figures.noun(unit)} of roof saved.")
 

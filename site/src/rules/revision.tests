@@ -1,10 +1,10 @@
-import ../testing/fixtures { offer_of }
+import ../testing/fixtures { offer_of, paydays, week_of }
 import ../testing/plain_book { PlainWeek, Step, Sums }
 import ../testing/stepping { take_step }
 import ./year { Year }
 
 test "coal bought on payday carries October's roof from Monday into Tuesday" {
-  var revision = Revision(40)
+  var revision = Revision(week_of("12 October"))
   revision.move(:coal_yard, 0)
 
   // A loaf was 6,850,000 on payday, and 10,240,890 on Monday morning. The coal costs eight.
@@ -13,17 +13,17 @@ test "coal bought on payday carries October's roof from Monday into Tuesday" {
 }
 
 test "an errand stops at payday and at its recorded hour" {
-  var revision = Revision(40)
+  var revision = Revision(week_of("12 October"))
   revision.move(:market, -5)
   expect revision.hour(:market) == 0
   revision.move(:market, 500)
-  expect revision == Revision(40)
+  expect revision == Revision(week_of("12 October"))
 }
 
 test "on 12 October, neither the errand that ends the roof nor a later one can be moved" {
-  var revision = Revision(40)
+  var revision = Revision(week_of("12 October"))
   revision.move(each(Errand.monday_bread, Errand.soap), 0)
-  expect revision == Revision(40)
+  expect revision == Revision(week_of("12 October"))
 }
 
 test "what was paid in full can be moved, and in ten weeks so can what ends the roof" {
@@ -36,7 +36,7 @@ test "what was paid in full can be moved, and in ten weeks so can what ends the 
   revision = Revision(index)
   for errand in Errand.all {
     notch = notch_of(errand, revision.unmoved)
-    is_freed = notch.depth(:banknotes) > 0 and ten_weeks.has(calendar.date_text(index))
+    is_freed = notch.depth(:banknotes) > 0 and ten_weeks.has(paydays[index])
     expect revision.can_move(errand) == (notch.is_paid_in_full() or is_freed)
   }
 }
@@ -196,7 +196,7 @@ test "in every week, everyone can give as much as the plain book allows, and the
 test "a changed gift keeps its place, and one that's rubbed out and made again goes last" {
   (lenz, gorse) =
     (Pair { giver: :lenz, receiver: :brandl }, Pair { giver: :gorse, receiver: :brandl })
-  var revision = Revision(40)
+  var revision = Revision(week_of("12 October"))
   revision.pencil(offer_of(:lenz, :brandl, 4, 77))
   revision.pencil(offer_of(:gorse, :brandl, 6, 89))
   revision.pencil(offer_of(:lenz, :brandl, 5, 9))
@@ -205,5 +205,5 @@ test "a changed gift keeps its place, and one that's rubbed out and made again g
   revision.pencil(offer_of(:lenz, :brandl, 4, 77))
   expect revision.redrawn.offers.map(it => it.pair) == [gorse, lenz]
   for pair in [lenz, gorse] { revision.rub_out(pair) }
-  expect revision == Revision(40)
+  expect revision == Revision(week_of("12 October"))
 }

@@ -1,13 +1,13 @@
-import ../testing/fixtures { offer_of }
+import ../testing/fixtures { offer_of, week_of }
 import ./tally { Unit }
 
 test "in January the Brandls' roof spans the week easily" {
-  roof = Week(each(0..4)).roof(:brandl)
+  roof = Week(each(week_of("5 January")..=week_of("26 January"))).roof(:brandl)
   expect roof.reach() == 168 and roof.friday.bread.saved >= 100
 }
 
 test "from October to late November their roof ends on Monday" {
-  reach = Week(each(39..=46)).roof(:brandl).reach()
+  reach = Week(each(week_of("5 October")..=week_of("23 November"))).roof(:brandl).reach()
   expect calendar.day_names[calendar.day_of(reach)] == "Monday"
 }
 
@@ -33,7 +33,7 @@ test "the lane receives just what it gives" {
 }
 
 test "rain falls wherever there's neither roof nor awning" {
-  covers = Week(40).covers(:brandl)
+  covers = Week(week_of("12 October")).covers(:brandl)
   expect covers[76] == :roof and covers[77] == :rain and covers[92] == :rain
   expect covers[93] == :awning(:recorded(:soup))
     and covers[108] == :awning(:recorded(:soup))
@@ -42,7 +42,9 @@ test "rain falls wherever there's neither roof nor awning" {
 }
 
 test "an hour goes to the roof, then to a recorded gift, then to the oldest penciled one" {
-  week = Week(40, offers: [offer_of(:sabo, :brandl, 3, 73), offer_of(:lenz, :brandl, 6, 73)])
+  week = Week(week_of("12 October"), offers: [
+    offer_of(:sabo, :brandl, 3, 73), offer_of(:lenz, :brandl, 6, 73),
+  ])
   (older, newer) = (Gift.penciled(week.offers[0].pair), Gift.penciled(week.offers[1].pair))
   covers = week.covers(:brandl)
   expect covers[76] == :roof and covers[77] == :awning(older) and covers[84] == :awning(older)
@@ -52,7 +54,7 @@ test "an hour goes to the roof, then to a recorded gift, then to the oldest penc
 }
 
 test "a penciled gift is cut at payday's price, and its awning stops at the next payday" {
-  week = Week(40, offers: [offer_of(:lenz, :brandl, 4, 167)])
+  week = Week(week_of("12 October"), offers: [offer_of(:lenz, :brandl, 4, 167)])
   awning = week.awning(:penciled(week.offers[0].pair)) else panic("no awning")
   expect week.roof(:lenz).notches[0] == awning.notch and awning.notch.purchase.hour == 0
   expect awning.notch.depth(:banknotes) == 4 * 6_850_000

@@ -1,4 +1,4 @@
-import ../testing/fixtures { offer_of }
+import ../testing/fixtures { offer_of, paydays, week_of }
 import ../testing/plain_book { PlainWeek, Step, Sums }
 import ../testing/stepping { take_step }
 import ./calendar { Hour }
@@ -34,7 +34,7 @@ test "the payout buys the year's saved bread and not a slice more, whatever is m
 }
 
 test "everyone's year matches the plain book, however many of its weeks are hurried" {
-  hurried = each(0, 45, 52)
+  hurried = each(0, Int(week_of("16 November")), paydays.size)
   var year = Year()
   for index in 0..hurried {
     for errand in Errand.all { year.move(index, errand, 0) }
@@ -78,7 +78,7 @@ expect bonds([], :bread).all(it => it.amount == 0)
 // That leaves the least to spoil, while the odd notes of December's Fridays still add up.
 test "the year matches the plain book when everyone gives away all that they can spare" {
   set_time_limit(120s)
-  keeps_from = each(46, 52)
+  keeps_from = each(Int(week_of("23 November")), paydays.size)
   var year = Year()
   for index in 0..52 {
     for giver in Household.all {
@@ -119,7 +119,7 @@ fn expect_repeat_matches(steps: [(WeekIndex, Step)], from: WeekIndex, wanted: Of
   }
 
   (later, Pair { giver, receiver }) = (plain[from + 1..], wanted.pair)
-  were = plain_book.after_repeating(steps, 51, wanted)[from + 1..]
+  were = plain_book.after_repeating(steps, week_of("28 December"), wanted)[from + 1..]
   for (household, was_wet) in [(giver, done.giver_was_wet), (receiver, done.receiver_was_wet)] {
     expect was_wet == were.sum(it => it.wet_hours(household).size)
     expect year.wet_hours_after(from, household) == later.sum(it => it.wet_hours(household).size)
@@ -149,23 +149,24 @@ fn expect_repeat_matches(steps: [(WeekIndex, Step)], from: WeekIndex, wanted: Of
 // These copies change older gifts, follow others, stop short, aren't made, and send purchases back.
 test "a repeat from either end of the year matches the plain book, among other gifts and moves" {
   set_time_limit(120s)
-  from = each(0, 39, 50, 51)
+  from = week_of(each("5 January", "5 October", "21 December", "28 December"))
   wanted = each(offer_of(:brandl, :havel, 8, 45), offer_of(:havel, :brandl, 7, 167))
   steps: List<(WeekIndex, Step)> = [
-    (40, :drag(:coal_yard, 0)),
-    (40, :drag(:market, 3)),
-    (41, :drag(:coal_yard, 0)),
-    (42, :pencil(Offer { ..wanted, loaves: 1, brought: 0 })),
-    (42, :pencil(offer_of(:lenz, :havel, 2, 9))),
-    (43, :pencil(offer_of(:havel, :tull, 99, 9))),
-    (44, :pencil(offer_of(:brandl, :tull, 99, 9))),
-    (51, :pencil(Offer { ..wanted, loaves: 99 })),
+    (week_of("12 October"), :drag(:coal_yard, 0)),
+    (week_of("12 October"), :drag(:market, 3)),
+    (week_of("19 October"), :drag(:coal_yard, 0)),
+    (week_of("26 October"), :pencil(Offer { ..wanted, loaves: 1, brought: 0 })),
+    (week_of("26 October"), :pencil(offer_of(:lenz, :havel, 2, 9))),
+    (week_of("2 November"), :pencil(offer_of(:havel, :tull, 99, 9))),
+    (week_of("9 November"), :pencil(offer_of(:brandl, :tull, 99, 9))),
+    (week_of("28 December"), :pencil(Offer { ..wanted, loaves: 99 })),
   ]
 
   expect_repeat_matches(steps, from, wanted)
 }
 
-// The steps and the repeat fall in a few weeks, so that they meet, and the plain book is quick.
+// The steps and the repeat fall in the last six weeks, so that they meet, and the plain book is
+// quick.
 type LateWeek = Int where 46 <= it < 52
 type LateSteps = List<(LateWeek, Step)> where it.size <= 8
 

@@ -1,25 +1,24 @@
 import test_tabs { BrowserTab, css, open_tab, role }
-import ../rules/calendar
 import ../testing/driving { turn_to }
-import ../testing/fixtures { redrawn_words }
-import ../testing/reading { heading, note, preface }
+import ../testing/fixtures { redrawn_words, week_of }
+import ../testing/reading { heading, house_of, note, preface }
 
 with test_tabs
 
 // The heading, the preface and the entry of a week, in the week and from its house in the street.
-fn diaries(tab: BrowserTab, index: WeekIndex) -> List<(Text, Text, Text)> {
+fn diaries(tab: BrowserTab, date: Str) -> List<(Text, Text, Text)> {
   tab.click("One week")
-  turn_to(tab, calendar.date_text(index))
+  turn_to(tab, date)
   in_week = (heading(tab), preface(tab), note(tab))
   turn_to(tab, "5 January")
   tab.click("Pull back")
-  tab.focus(css("#house-{index + 1}"))
+  tab.focus(css(house_of(date)))
   [in_week, (heading(tab), preface(tab), note(tab))]
 }
 
-fn expect_diary(tab: BrowserTab, index: WeekIndex, wanted_preface: Str) {
-  wanted = ("Ilka Brandl’s diary, {calendar.date_text(index)}", Text(wanted_preface), entry(index))
-  expect diaries(tab, index) == [wanted, wanted]
+fn expect_diary(tab: BrowserTab, date: Str, wanted_preface: Str) {
+  wanted = ("Ilka Brandl’s diary, {date}", Text(wanted_preface), entry(week_of(date)))
+  expect diaries(tab, date) == [wanted, wanted]
 }
 
 const captions: List<Text> = [
@@ -42,11 +41,11 @@ test "after moves on 18 May and 26 October, the diary says which year it tells o
     tab.click("All on payday")
   }
 
-  expect_diary(tab, 18, "")
-  for index in [19, 20, 51] { expect_diary(tab, index, redrawn_words) }
+  expect_diary(tab, "11 May", "")
+  for date in ["18 May", "25 May", "28 December"] { expect_diary(tab, date, redrawn_words) }
   expect captions_shown(tab) == ["roof to spare", "we could still give", "I wait at the gate"]
 
   tab.click("Put back 2 redrawn weeks")
   expect captions_shown(tab) == captions
-  for index in [18, 19, 20, 51] { expect_diary(tab, index, "") }
+  for date in ["11 May", "18 May", "25 May", "28 December"] { expect_diary(tab, date, "") }
 }

@@ -1,7 +1,7 @@
 import ../drawing/lettering { can_write }
 import ../rules/revision { Revision }
 import ../rules/year { Year }
-import ../testing/fixtures { every_spot, offer_of }
+import ../testing/fixtures { every_spot, offer_of, paydays, week_of }
 import ../testing/plain_book { PlainWeek }
 import ../town/favors { Favor }
 
@@ -70,9 +70,9 @@ test "as any week's roof grows, the neighbors are credited with just the hours b
 }
 
 test "nobody is given oranges on 19 January, or a stranger's bread on 19 October" {
-  expect Week(2).awnings().is_empty()
-  expect not diary.entry(2).contains("brought the children oranges")
-  expect not diary.entry(41).contains("gave me")
+  expect Week(week_of("19 January")).awnings().is_empty()
+  expect not diary.entry(week_of("19 January")).contains("brought the children oranges")
+  expect not diary.entry(week_of("19 October")).contains("gave me")
   expect not notes.household(:havel).contains("presents")
 }
 
@@ -119,14 +119,15 @@ test "a note that tells of giving names a gift that's charted in its week" {
   expect uncharted == []
 }
 
-fn given_away(index: Int, giver: Household) -> Revision {
-  var revision = Revision(index)
+fn given_away(date: Str, giver: Household) -> Revision {
+  var revision = Revision(week_of(date))
   revision.pencil(offer_of(giver, if giver == :havel { :brandl } else { :havel }, 99, 0))
   revision
 }
 
 test "whoever gives all that they can, every story is told in letters that the alphabet has" {
-  revision = given_away(each(0, 18, 40, 51), each(Household.all))
+  date = each("5 January", "11 May", "12 October", "28 December")
+  revision = given_away(date, each(Household.all))
   gift = Spot.gift(:penciled(revision.redrawn.offers[0].pair))
   for spot in every_spot().filter(it => it is not :gift(_)) + [gift] {
     for day in 0..=7 {
@@ -141,15 +142,16 @@ fn note_at(revision: Revision, spot: Spot, hour: Hour = 0) -> Text {
 }
 
 test "each wet day has its own note, and only the last says that it's a few hours more" {
-  revision = given_away(0, :brandl)
+  revision = given_away("5 January", :brandl)
   told = [6, 24, 48, 72, 96, 120, 144, 160].map(hour => note_at(revision, :kitchen, hour: hour))
   expect Set.of(told).size == 8 and told.find_where(it => it.contains("few hours more")) == 7
   expect told[0].starts_with("Payday") and told[2].starts_with("Sunday")
-  expect note_at(given_away(40, :brandl), :kitchen, hour: 24).starts_with("Saturday, and nothing")
+  expect note_at(given_away("12 October", :brandl), :kitchen, hour: 24)
+    .starts_with("Saturday, and nothing")
 }
 
 test "under a roof that ends on payday, no note has money, coal or a dry corner" {
-  revision = given_away(each(0..52), :brandl)
+  revision = given_away(each(paydays), :brandl)
   if revision.redrawn.roof(:brandl).reach() > 12 { return }
   spots = every_spot().filter(it => it is :roof | :person(_) | :errand(:coal_yard))
   for note in spots.map(spot => note_at(revision, spot, hour: 24)) {
@@ -160,6 +162,7 @@ test "under a roof that ends on payday, no note has money, coal or a dry corner"
 }
 
 test "if the wage was given before any could spoil, the shavings' note says so" {
-  expect note_at(given_away(0, :brandl), :shavings, hour: 100) == notes.no_shavings
-  expect note_at(given_away(45, :brandl), :shavings, hour: 100) == notes.shavings(:runaway)
+  expect note_at(given_away("5 January", :brandl), :shavings, hour: 100) == notes.no_shavings
+  expect note_at(given_away("16 November", :brandl), :shavings, hour: 100)
+    == notes.shavings(:runaway)
 }

@@ -1,9 +1,8 @@
 // Helpers that open the page, and do to it what a reader would.
 import test_tabs { BoundingBox, BrowserTab, css, open_blank_tab, open_tab, wait }
-import ../rules/calendar
 import ../rules/tally { Unit }
 import ../town/households { Household }
-import ./fixtures { a_crowd_of_offers }
+import ./fixtures { a_crowd_of_offers, week_of }
 import ./reading { offers, x_of }
 
 pub fn open_window(width: Int, height: Int) -> (BrowserTab, BoundingBox) {
@@ -39,10 +38,7 @@ pub fn open_crowded_week() -> BrowserTab {
   tab
 }
 
-pub fn turn_to(tab: BrowserTab, date: Str) {
-  dates = List.filled_by(52, index => calendar.date_text(index))
-  tab.type("Week", "{(dates.find(date) else panic("{date} isn't a payday")) + 1}")
-}
+pub fn turn_to(tab: BrowserTab, date: Str) { tab.type("Week", "{week_of(date) + 1}") }
 
 pub fn offers_on(tab: BrowserTab, date: Str) -> List<Text> {
   turn_to(tab, date)

@@ -1,9 +1,16 @@
 // Values that several files of tests begin from, or expect.
+import ../rules/calendar { WeekIndex }
 import ../rules/gift { Arrival, Loaves, Offer, Pair }
 import ../story/spot { Person, Spot }
 import ../town/errands { Errand }
 import ../town/favors { Favor }
 import ../town/households { Household }
+
+// A test names a week by the date of its payday, and goes through the year by this list. The rules
+// count weeks from 0 and the page from 1, so those numbers are left to the helpers.
+pub const paydays: List<Text> = List.filled_by(52, index => calendar.date_text(index))
+
+pub fn week_of(date: Str) -> WeekIndex { paydays.find(date) else panic("{date} isn't a payday") }
 
 pub const every_week = "Every week from here"
 

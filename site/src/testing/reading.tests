@@ -1,6 +1,7 @@
 // Helpers that read words, figures and shapes back from the page. None of them changes it.
 import test_tabs { BrowserTab, css }
 import ../rules/tally { Unit }
+import ./fixtures { paydays, week_of }
 import ./plain_book { Sums }
 
 // How the page should print an amount.
@@ -41,6 +42,14 @@ pub fn thickness(tab: BrowserTab, selector: Str, x: F64) -> F64 {
 
 // Where an hour is in the week's drawing.
 pub fn x_of(hour: F64) -> F64 { 136.0 + 4.5 * hour }
+
+// The selector of a week's house in the street.
+pub fn house_of(date: Str) -> Text { "#house-{week_of(date) + 1}" }
+
+// The payday that the ruler's slider is at.
+pub fn chosen_week(tab: BrowserTab) -> Text {
+  paydays[(tab.value("Week").to_int() else panic("the slider has no number")) - 1]
+}
 
 pub fn heading(tab: BrowserTab) -> Text { tab.texts(css("#story h2")).join("") }
 
