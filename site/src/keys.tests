@@ -5,9 +5,22 @@ import ./rules/revision { Revision }
 import ./story/story
 import ./testing/driving { choose, pencil, turn_to }
 import ./testing/fixtures { every_spot, week_of }
-import ./testing/reading { account, facts, heading }
+import ./testing/reading { account, chosen_week, facts, heading }
 
 with test_tabs
+
+test "the keys do what the guide says" {
+  tab = open_tab("/")
+  tab.click("How to read this")
+  expect tab.is_visible("Bread or banknotes") and tab.has_text(css("dialog"), "Pencil in a gift")
+  expect tab.has_text(css("dialog"), "Every week from here")
+  tab.click("Close")
+  for key in ["]", "]", "[", "b", "s"] { tab.press(key) }
+  expect chosen_week(tab) == "19 October" and tab.is_visible(css("#street"))
+  expect tab.attribute("Banknotes", "aria-pressed") == "true"
+  tab.press("p")
+  expect tab.is_visible("Pause")
+}
 
 fn tab_to(tab: BrowserTab, wanted: Str) {
   for _ in 0..60 {

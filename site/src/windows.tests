@@ -1,5 +1,5 @@
 // These measure the page in windows of many shapes.
-import test_tabs { BoundingBox, BrowserTab, css, wait }
+import test_tabs { BoundingBox, BrowserTab, css, open_tab, wait }
 import ./testing/driving { ask_for, open_window, pencil, pencil_in_may, turn_to }
 import ./testing/fixtures { every_week, paydays, redrawn_words }
 import ./testing/reading { heading, house_of, preface, x_of }
@@ -91,6 +91,19 @@ test "in a small window, a finger can still drag a tag" {
   tab.finger_up()
   expect heading(tab) == "For coal, Saturday noon"
   expect_in_sight(tab, window, "#week")
+}
+
+test "on a phone the whole week fits, and a finger can still drag" {
+  tab = open_tab("/")
+  tab.resize(375, 740)
+  wait(1s)
+  expect not tab.overflows_horizontally(css("html"))
+  tab.finger_down(css("#week"), 8.0 + 3.0 * 68.0, 256.0)
+  tab.finger_move(css("#week"), 8.0 + 3.0 * 24.0, 256.0)
+  tab.finger_up()
+  expect heading(tab) == "For coal, Saturday noon"
+  tab.click("Pull back")
+  expect not tab.overflows_horizontally(css("html"))
 }
 
 test "on an upright phone, the story is still below the drawing" {

@@ -1,10 +1,25 @@
 import test_tabs { BrowserTab, css, open_tab, wait }
 import ../story/notes
-import ../testing/driving { give, hold, open_crowded_week }
+import ../testing/driving { give, hold, open_crowded_week, turn_to }
 import ../testing/fixtures { a_crowd_of_offers, week_of }
-import ../testing/reading { facts, heading, outline, x_of }
+import ../testing/reading { facts, heading, outline, thickness, x_of }
 
 with test_tabs
+
+test "each awning is as long as its gift, which is missing from the giver's roof" {
+  tab = open_tab("/")
+  expect tab.count(css(".awning")) == 4
+  expect tab.attribute(css("#awning-coal"), "transform") == "translate(649.0 292.2)"
+  expect tab.attribute(css("#awning-coal .dry"), "width") == "90"
+
+  // Mr Gorse's cottage is 120 wide and starts at 440, and he pays for the coal at hour 5.
+  expect thickness(tab, "#neighbor-gorse .piece-coal", 443.6).is_near(50.0 * 0.075, 0.11)
+  line = outline(tab, "#gift-coal .thread")
+  expect line.starts_with("M443.6 ") and line.ends_with(" {x_of(124.0).to_fixed(1)} 455.0")
+
+  turn_to(tab, "5 January")
+  expect tab.count(css(".awning, .gift, .shelter, .gift-line")) == 0
+}
 
 fn heading_in_middle(tab: BrowserTab, selector: Str) -> Text {
   (drawing, box) = (tab.bounding_box(css("#week")), tab.bounding_box(css(selector)))

@@ -275,3 +275,9 @@ test "every gift's line runs from its notch to its awning, in its week and in th
     }
   }
 }
+
+test "the days are named under their own hours" {
+  tab = open_tab("/")
+  expect tab.texts(css(".days text")) == ["Fri", "Sat", "Sun", "Mon", "Tue", "Wed", "Thu", "Fri"]
+  expect tab.attribute(css(".days text", text: "Mon"), "x") == "460"
+}

@@ -4,7 +4,7 @@ import ../rules/tally { Unit }
 import ../testing/driving { choose, turn_to }
 import ../testing/fixtures { paydays, week_of }
 import ../testing/plain_book { PlainWeek, Sums }
-import ../testing/reading { house_of, printed_sums, x_of }
+import ../testing/reading { account, house_of, printed_sums, x_of }
 import ../town/households { neighbors }
 
 with test_tabs
@@ -76,5 +76,21 @@ test "in the street, every house has its week's account, and every household its
   for index, week in weeks {
     tab.hover(css("{house_of(paydays[index])} .room"))
     expect_account(tab, "The Brandls, week {index + 1}", week.sums(:brandl, unit), unit)
+  }
+}
+
+test "the account's figures and its bar add up to the wage, in every week and both units" {
+  set_time_limit(120s)
+  tab = open_tab("/")
+  tab.click(each("Bread", "Banknotes"))
+  for date in paydays {
+    turn_to(tab, date)
+    amounts = account(tab).filter_map(it => it.replace(",", "").replace(".", "").to_int())
+    expect amounts.size == 4 and amounts[..3].sum() == amounts[3]
+    for i, part in ["spent", "saved", "spoiled"] {
+      style = tab.attribute(css(".bar .swatch-{part}"), "style") else ""
+      percent = style.replace("width: ", "").replace("%;", "").to_float() else panic("no width")
+      expect percent.is_near(100.0 * F64(amounts[i]) / F64(amounts[3]), 0.001)
+    }
   }
 }

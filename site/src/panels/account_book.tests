@@ -6,6 +6,16 @@ import ../testing/reading { printed, printed_sums }
 
 with test_tabs
 
+test "the account book lists the weeks, and opens the one that's chosen" {
+  tab = open_tab("/")
+  tab.click("The account book")
+  expect tab.texts(css("tbody tr")).has("5 January 46.0 11.1 0.6 57.7 0.0 0")
+  tab.click("= Wage")
+  expect tab.texts(css("tbody tr")).has("12 October 28.7 0.0 7.5 36.2 15.0 31")
+  tab.click("2 November")
+  expect tab.texts(css("#date")) == ["Week 44 2 November"] and tab.count(css("dialog")) == 0
+}
+
 fn row_for(date: Str, week: PlainWeek, unit: Unit) -> Text {
   sums = printed_sums(week.sums(:brandl, unit), unit).join(" ")
   received = printed(week.gifts_to(:brandl).sum(gift => gift.amount(unit)), unit)

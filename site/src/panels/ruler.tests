@@ -1,10 +1,25 @@
 import test_tabs { BoundingBox, BrowserTab, css, open_tab, wait }
-import ../testing/driving { give }
+import ../testing/driving { give, open_week, turn_to }
 import ../testing/fixtures { paydays, week_of }
 import ../testing/plain_book { PlainWeek }
 import ../testing/reading { chosen_week }
 
 with test_tabs
+
+test "the weeks can be stepped through, as far as the year's ends" {
+  tab = open_week("12 January")
+  tab.click("Previous week")
+  expect tab.texts(css("#date")) == ["Week 1 5 January"] and tab.is_disabled("Previous week")
+  turn_to(tab, "21 December")
+  tab.click("Next week")
+  expect tab.texts(css("#date")) == ["Week 52 28 December"] and tab.is_disabled("Next week")
+}
+
+test "a week's bar shows its hours under the roof and under awnings" {
+  tab = open_tab("/")
+  expect tab.attribute(css(".current .roofed"), "style") == "height: 45.8%;"
+  expect tab.attribute(css(".current .helped"), "style") == "height: 35.7%;"
+}
 
 // Presses the slider that lies over a bar, at a fraction of the way across that bar.
 fn press_bar(tab: BrowserTab, bar: BoundingBox, across: F64) {
