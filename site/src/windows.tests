@@ -2,7 +2,7 @@
 import test_tabs { BoundingBox, BrowserTab, css, open_tab, wait }
 import ./testing/driving { ask_for, open_window, pencil, pencil_in_may, turn_to }
 import ./testing/fixtures { every_week, paydays, redrawn_words }
-import ./testing/reading { heading, house_of, preface, x_of }
+import ./testing/reading { heading, house_of, preface, tag_y, x_of }
 
 with test_tabs
 
@@ -40,6 +40,26 @@ test "in a small window, the story is in sight beside the week and the street" {
   tab.point_at(css("#street"), 40.0, 120.0)
   expect heading(tab) == "Ilka Brandl’s diary, 5 January"
   expect_in_sight(tab, window, "#street, #street :is(.house, .hotspot, .month)")
+}
+
+test "a phone's drawing, which has no bakery, is for up to 640 pixels" {
+  (width, has_bakery) = each((640, false), (641, true))
+  (tab, _) = open_window(width, 900)
+  expect tab.is_visible("The bakery") == has_bakery
+}
+
+test "the story is beside the drawing from 667 pixels, and below it until then" {
+  (width, is_beside) = each((666, false), (667, true))
+  (tab, _) = open_window(width, 375)
+  (drawing, story) = (tab.bounding_box(css("#week")), tab.bounding_box(css("#story")))
+  expect (story.x >= drawing.x + drawing.width) == is_beside
+  expect (story.y >= drawing.y + drawing.height) != is_beside
+}
+
+test "the line under the title is dropped on a phone on its side, up to 960 by 450" {
+  (width, height, is_shown) = each((960, 450, false), (961, 450, true), (960, 451, true))
+  (tab, _) = open_window(width, height)
+  expect tab.is_visible(css("hgroup p")) == is_shown
 }
 
 // These are the extremes, and either side of each size at which the styles change.
@@ -86,8 +106,8 @@ test "in a small window, a finger can still drag a tag" {
   set_time_limit(120s)
   (width, height) = each((900, 600), (844, 390), (667, 375))
   (tab, window) = open_window(width, height)
-  tab.finger_down(css("#week"), x_of(68.0), 256.0)
-  tab.finger_move(css("#week"), x_of(24.0), 256.0)
+  tab.finger_down(css("#week"), x_of(68.0), tag_y)
+  tab.finger_move(css("#week"), x_of(24.0), tag_y)
   tab.finger_up()
   expect heading(tab) == "For coal, Saturday noon"
   expect_in_sight(tab, window, "#week")
@@ -98,8 +118,8 @@ test "on a phone the whole week fits, and a finger can still drag" {
   tab.resize(375, 740)
   wait(1s)
   expect not tab.overflows_horizontally(css("html"))
-  tab.finger_down(css("#week"), 8.0 + 3.0 * 68.0, 256.0)
-  tab.finger_move(css("#week"), 8.0 + 3.0 * 24.0, 256.0)
+  tab.finger_down(css("#week"), 8.0 + 3.0 * 68.0, tag_y)
+  tab.finger_move(css("#week"), 8.0 + 3.0 * 24.0, tag_y)
   tab.finger_up()
   expect heading(tab) == "For coal, Saturday noon"
   tab.click("Pull back")

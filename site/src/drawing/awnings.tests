@@ -2,7 +2,7 @@ import test_tabs { BrowserTab, css, open_tab, wait }
 import ../story/notes
 import ../testing/driving { give, hold, open_crowded_week, turn_to }
 import ../testing/fixtures { a_crowd_of_offers, week_of }
-import ../testing/reading { facts, heading, outline, thickness, x_of }
+import ../testing/reading { facts, heading, outline, tag_y, thickness, x_of }
 
 with test_tabs
 
@@ -109,8 +109,8 @@ test "a finger drags an awning past another, and an interrupted drag is undone" 
 test "a finger on a tag doesn't take over an awning's drag" {
   tab = open_with_gift()
   hold(tab, top_row, 80.0, 72.0)
-  tab.finger_down(css("#week"), x_of(68.0), 256.0)
-  tab.finger_move(css("#week"), x_of(24.0), 256.0)
+  tab.finger_down(css("#week"), x_of(68.0), tag_y)
+  tab.finger_move(css("#week"), x_of(24.0), tag_y)
   tab.finger_up()
   expect brought(tab) == "Monday 9 am" and tab.is_disabled("Put back")
 }

@@ -83,6 +83,15 @@ test "the keyboard opens a house too" {
   expect heading(tab) == "Ilka Brandl’s diary, 3 August" and tab.is_visible(css("#week"))
 }
 
+test "the space bar opens the house that has the focus, wherever the ruler has gone" {
+  tab = open_street()
+  tab.focus("Open the week of 12 October")
+  for key in ["]", "]"] { tab.press(key) }
+  expect tab.texts(css("#date")) == ["Week 43 26 October"]
+  tab.press("space")
+  expect tab.is_visible(css("#week")) and tab.texts(css("#date")) == ["Week 41 12 October"]
+}
+
 test "an arch rises from the giver's cottage, and comes down on the receiver's" {
   tab = open_street()
 

@@ -1,15 +1,13 @@
-import test_tabs { BrowserTab, css, open_tab }
+import test_tabs { css, open_tab }
 import ../testing/driving { hold, open_week }
-import ../testing/reading { account, chosen_week, corners, facts, outline, verdict, x_of }
+import ../testing/reading {
+  account, chosen_week, coal_time, corners, facts, outline, tag_y, verdict, x_of,
+}
 
 with test_tabs
 
-const tag_y = 256.0
-
 const stays_fixed =
   "It stays fixed: in the week as it was, going earlier would only empty the purse sooner."
-
-fn coal_time(tab: BrowserTab) -> Text? { tab.attribute(css("#tag-coal_yard"), "aria-valuetext") }
 
 test "dragging the coal past the other tags to payday lengthens the roof" {
   tab = open_tab("/")

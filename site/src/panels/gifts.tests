@@ -1,6 +1,6 @@
 // The hours here count from Friday noon, so 45 is Sunday 9 am, 77 Monday 5 pm and 117 Wednesday 9
 // am.
-import test_tabs { BrowserTab, css, open_tab, wait }
+import test_tabs { BrowserTab, css, open_tab, role, wait }
 import ../testing/driving { ask_for, choose, give, offers_on, open_week, pencil, turn_to }
 import ../testing/fixtures { every_week }
 import ../testing/reading { account, chosen_week, facts, heading, notices, offers, report, verdict }
@@ -54,6 +54,19 @@ test "on 12 October, Mrs Lenz's gift to the Brandls gets her wet" {
   tab.type("When it’s brought", "164")
   expect tab.texts(css("#arrival")) == ["Brought next Friday 8 am"]
   expect facts(tab).ends_with("for 1 hour, with 3 more under other awnings.")
+}
+
+test "on 9 November, one gift lies under the roof, in the rain and under other awnings" {
+  set_time_limit(120s)
+  tab = open_week("9 November")
+  give(tab, :lenz, :brandl, 7, 64)
+  expect offers(tab) == ["Mrs Lenz to the Brandls 7 loaves, Monday 4 am"]
+  expect facts(tab).ends_with("for 20 hours, with 4 under the roof and 4 under other awnings.")
+  expect wet_hours(tab) == ["The Brandls: 36 without, 16 with", "Mrs Lenz: 43 without, 67 with"]
+  choose(tab, :banknotes)
+  for words in ["43 km thick", "higher than any mountain"] {
+    expect tab.is_visible(role(:img, words))
+  }
 }
 
 test "of two penciled gifts the older has the credit, until it's rubbed out" {

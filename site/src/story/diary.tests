@@ -1,6 +1,6 @@
 import test_tabs { BrowserTab, css, open_tab, role }
-import ../testing/driving { turn_to }
-import ../testing/fixtures { redrawn_words, week_of }
+import ../testing/driving { open_week, pencil, turn_to }
+import ../testing/fixtures { paydays, redrawn_words, week_of }
 import ../testing/reading { heading, house_of, note, preface }
 
 with test_tabs
@@ -48,4 +48,30 @@ test "after moves on 18 May and 26 October, the diary says which year it tells o
   tab.click("Put back 2 redrawn weeks")
   expect captions_shown(tab) == captions
   for date in ["11 May", "18 May", "25 May", "28 December"] { expect_diary(tab, date, "") }
+}
+
+// Any week's preface is either those words or nothing.
+fn weeks_with_preface(tab: BrowserTab) -> List<Text> {
+  paydays.filter(date => {
+    turn_to(tab, date)
+    expect preface(tab) == redrawn_words or preface(tab) == ""
+    preface(tab) != ""
+  })
+}
+
+test "the preface starts at the first week with a move or a gift, as those come and go" {
+  set_time_limit(300s)
+  tab = open_week("12 October")
+  tab.click("All on payday")
+  turn_to(tab, "9 March")
+  pencil(tab, :lenz, :havel)
+  expect weeks_with_preface(tab) == paydays[week_of("9 March")..]
+
+  turn_to(tab, "9 March")
+  tab.click("Rub out Mrs Lenz to Mr Havel")
+  expect weeks_with_preface(tab) == paydays[week_of("12 October")..]
+
+  turn_to(tab, "12 October")
+  tab.click("Put back")
+  expect weeks_with_preface(tab) == []
 }

@@ -43,6 +43,9 @@ pub fn thickness(tab: BrowserTab, selector: Str, x: F64) -> F64 {
 // Where an hour is in the week's drawing.
 pub fn x_of(hour: F64) -> F64 { 136.0 + 4.5 * hour }
 
+// The height at which the tags hang in that drawing.
+pub const tag_y = 256.0
+
 // The selector of a week's house in the street.
 pub fn house_of(date: Str) -> Text { "#house-{week_of(date) + 1}" }
 
@@ -71,3 +74,7 @@ pub fn notices(tab: BrowserTab) -> List<Text> { tab.texts(css("#caveats p")) }
 pub fn report(tab: BrowserTab) -> List<Text> { tab.texts(css("#report p")) }
 
 pub fn verdict(tab: BrowserTab) -> Text { tab.texts(css("#what-if p")).join("") }
+
+pub fn coal_time(tab: BrowserTab) -> Text? {
+  tab.attribute(css("#tag-coal_yard"), "aria-valuetext")
+}
