@@ -1,7 +1,8 @@
 // What's on the drafting desk: the year, and the part of it that's being looked at.
+import ./drag
 import ./pointer
 import ./press
-import ./rules/calendar { Hour, WeekIndex, hours_per_week, weeks_per_year }
+import ./rules/calendar { WeekIndex, hours_per_week, weeks_per_year }
 import ./rules/gift { Offer, Pair }
 import ./rules/tally { Unit }
 import ./rules/year { Repeat, Year }
@@ -10,14 +11,8 @@ import ./town/errands { Errand }
 
 // The page opens in October, when there's most to see.
 const opening_week = 40
-const swelling_ms = 1300.0
 
 pub type Scene = week | street
-
-pub type Piece = tag(Errand) | awning(Pair)
-
-// What's being dragged, and where it and the pointer were when it was picked up.
-type Drag { piece: Piece, hour: Hour, pointer_id: Int, pointer_x: F64 }
 
 // What's been typed for a gift of this week, and hasn't yet taken effect.
 type Typed { pair: Pair, loaves: Int }
@@ -27,9 +22,6 @@ pub var week_index: WeekIndex = opening_week
 pub var scene = Scene.week
 pub var unit = Unit.bread
 
-// How far the roofs have swollen, from 0 in bread to 1 in banknotes.
-pub var swell = 0.0
-var drag: Drag? = none
 var typed: Typed? = none
 
 // The pair whose gift was last asked to be more than its giver can pay for.
@@ -41,7 +33,6 @@ pub var returned: List<Errand> = []
 // The gift that was last repeated, until the year is changed again or the week is turned.
 pub var repeated: Repeat? = none
 
-pub live is_swollen = @swell > 0.0
 pub live is_typing = @typed is not none
 pub live weeks = @year.weeks()
 pub live revision = @year.revisions[@week_index]
@@ -51,7 +42,7 @@ pub live roof = @week.roof(:brandl)
 pub fn turn_to(index: Int) {
   take_typed()
   tour.pause()
-  cancel_drag()
+  drag.abandon()
   drop_notices()
   pointer.leave()
   chosen = index.clamp(0, weeks_per_year - 1)
@@ -61,7 +52,7 @@ pub fn turn_to(index: Int) {
 
 // Turns to the next week without pausing the tour.
 pub fn advance() {
-  cancel_drag()
+  drag.abandon()
   drop_notices()
   @repeated = none
   @week_index += 1
@@ -74,7 +65,7 @@ fn drop_notices() {
 
 pub fn show(chosen: Scene) {
   take_typed()
-  cancel_drag()
+  drag.abandon()
   pointer.leave()
   @scene = chosen
 }
@@ -85,24 +76,6 @@ pub fn open(index: WeekIndex) {
 }
 
 pub fn measure_in(chosen: Unit) { @unit = chosen }
-
-task follow_unit {
-  restart on @unit
-
-  (from, to) = (@swell.cbrt(), if @unit == :bread { 0.0 } else { 1.0 })
-  if from != to and not Window.matches_media("(prefers-reduced-motion: reduce)") {
-    start = await Window.next_frame()
-    loop {
-      progress = ((await Window.next_frame()) - start) / swelling_ms
-      if progress >= 1.0 { break }
-
-      // The cube gives most of the time to the part of the growth that's still on the sheet.
-      @swell = (from + (to - from) * progress).powi(3)
-    }
-  }
-
-  @swell = to
-}
 
 pub fn move(errand: Errand, hour: Int) {
   take_typed()
@@ -130,13 +103,13 @@ pub fn put_all_back() {
 
 pub fn pencil_in(pair: Pair) {
   take_typed()
-  cancel_drag()
+  drag.abandon()
   pencil(Offer { pair, loaves: 1, brought: @week.first_wet_hour(pair.receiver) else 0 })
 }
 
 pub fn add_loaves(pair: Pair, more: Int) {
   take_typed()
-  cancel_drag()
+  drag.abandon()
   offer = @week.offer(pair) else return
   give(pair, offer.loaves + more)
 }
@@ -148,7 +121,7 @@ fn give(pair: Pair, loaves: Int) {
 
 pub fn type_loaves(pair: Pair, loaves: Int) {
   tour.pause()
-  cancel_drag()
+  drag.abandon()
   @typed = Typed { pair, loaves }
 }
 
@@ -192,7 +165,7 @@ fn pencil(wanted: Offer) {
 pub fn repeat(pair: Pair) {
   take_typed()
   tour.pause()
-  cancel_drag()
+  drag.abandon()
   offer = @week.offer(pair) else return
   @repeated = @year.repeat(@week_index, offer)
 }
@@ -200,56 +173,9 @@ pub fn repeat(pair: Pair) {
 pub fn rub_out(pair: Pair) {
   take_typed()
   tour.pause()
-  cancel_drag()
+  drag.abandon()
   drop_notices()
   pointer.leave_from(:gift(:penciled(pair)))
   @year.rub_out(@week_index, pair)
   @repeated = none
-}
-
-fn is_held_by_another(pointer_id: Int) -> Bool {
-  @drag is some(held) and held.pointer_id != pointer_id
-}
-
-// Returns none if the piece can't be moved.
-fn hour_of(piece: Piece) -> Hour? {
-  match piece {
-    :tag(errand) => if @revision.can_move(errand) { @revision.hour(errand) } else { none }
-    :awning(pair) => (try @week.offer(pair)).brought
-  }
-}
-
-fn slide(piece: Piece, hour: Int) {
-  match piece {
-    :tag(errand) => move(errand, hour)
-    :awning(pair) => bring(pair, hour)
-  }
-}
-
-pub fn pick_up(piece: Piece, pointer_id: Int, pointer_x: F64) {
-  take_typed()
-  tour.pause()
-  if is_held_by_another(pointer_id) { return }
-  hour = hour_of(piece) else return
-  @drag = Drag { piece, hour, pointer_id, pointer_x }
-}
-
-pub fn drag_to(pointer_id: Int, pointer_x: F64, pixels_per_hour: F64) {
-  held = @drag else return
-  if held.pointer_id != pointer_id { return }
-  hour = F64(held.hour) + (pointer_x - held.pointer_x) / pixels_per_hour
-  slide(held.piece, hour.round().to_int_clamped())
-}
-
-pub fn let_go(pointer_id: Int) {
-  if @drag?.pointer_id == pointer_id { @drag = none }
-}
-
-pub fn lose_pointer(pointer_id: Int) {
-  if @drag?.pointer_id == pointer_id { cancel_drag() }
-}
-
-pub fn cancel_drag() {
-  held = @drag.take() else return
-  slide(held.piece, held.hour)
 }

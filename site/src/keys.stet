@@ -1,6 +1,7 @@
 // The keyboard shortcuts.
 import widgets/shortcuts { Command }
 import ./desk
+import ./drag
 import ./rules/calendar { hours_per_week }
 import ./tour
 
@@ -17,7 +18,7 @@ pub live commands: List<Command<Shortcut>> = [
 var listener = shortcuts.Listener()
 
 pub fn press(event: KeyEvent) {
-  if event.key == "Escape" { desk.cancel_drag() }
+  if event.key == "Escape" { drag.abandon() }
   shortcut = @listener.press(event, @commands) else return
   match shortcut {
     :previous_week => desk.turn_to(desk.week_index - 1)

@@ -1,5 +1,6 @@
 // What other hands have penciled in over the Brandls' table.
 import ../desk
+import ../drag
 import ../keys
 import ../pointer { Hotspot }
 import ../rules/calendar { hour_text, hours_per_week }
@@ -55,7 +56,7 @@ view PenciledAwning(pair: Pair, hung: Hung, frame: Frame) {
     aria-valuenow={hung.awning.from()}
     aria-valuetext={hour_text(hung.awning.from())}
     // A drag is followed by the drawing, as a tag's is.
-    on.pointerdown={if event.button == 0 { desk.pick_up(:awning(pair), event.id, event.client_x) }}
+    on.pointerdown={if event.button == 0 { drag.pick_up(:awning(pair), event.id, event.client_x) }}
     on.keydown={
       if keys.take_hours(event) is some(hours) { desk.bring(pair, hung.awning.from() + hours) }
     }

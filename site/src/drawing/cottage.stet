@@ -7,6 +7,7 @@ import ./gift_lines { Route }
 import ./rain
 import ./section { Section }
 import ./stacking
+import ./swell
 import ./towers { Haze }
 
 // A gift is marked for this long after its notch, so that it can be seen at a small size.
@@ -15,14 +16,14 @@ const gift_hours = 36
 pub const row_height = 5.4
 
 pub view Cottage(week: Week, household: Household, frame: Frame, has_open_sky: Bool = false) {
-  live section = Section(week.roof(household), frame, desk.swell)
+  live section = Section(week.roof(household), frame, swell.amount)
   live rain_step = (3.0 / frame.hour_width()).ceil().to_int_clamped(1, 24)
   live rainfall =
     rain.indoors(frame, week.covers(household), frame.eaves - frame.pitch * 2.0, step: @rain_step)
   live gifts = week.awnings().filter(it => it.gift.giver() == household)
   live pieces = @gifts.map(it => (it.gift, @section.strip(it.notch, hours: gift_hours)))
   live saved = @section.saved()
-  live is_tower = desk.is_swollen and not has_open_sky
+  live is_tower = swell.has_begun and not has_open_sky
 
   <path class="solid room" d={frame.room()}/>
   <path d={frame.walls()}/>

@@ -3,6 +3,7 @@ import ../desk
 import ../pointer { Hotspot }
 import ../rules/gift { Gift }
 import ./frame { point }
+import ./swell
 
 // The narrower strokes lie over all of the wider ones, so that of two lines the nearer answers.
 const catch_widths = [12, 6, 3]
@@ -32,7 +33,7 @@ pub view Thread(ends: Ends) {
 
 // A dark edge for a line of that width, by which it shows against the banknotes.
 pub view Casing(path: Str, width: F64) {
-  if desk.is_swollen {
+  if swell.has_begun {
     <path class="casing" d={path} stroke-width={width + 1.6}/>
   }
 }

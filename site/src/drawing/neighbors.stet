@@ -8,6 +8,7 @@ import ./cottage { Cottage }
 import ./frame { Frame, point }
 import ./gift_lines { Casing, Ends, Route, Thread }
 import ./layout
+import ./swell
 
 // The cottages stand in a row below the Brandls' house.
 fn frame_for(neighbor: Household, house: Frame) -> Frame {
@@ -79,7 +80,7 @@ pub view Gifts(house: Frame) {
       id="gift-{awning.gift.name()}"
       class="gift-line"
       class.penciled={awning.gift.is_penciled()}
-      class.bold={desk.is_swollen}
+      class.bold={swell.has_begun}
       class.lit={is_lit(awning.gift)}
     >
       <Casing path={curve} width={if is_lit(awning.gift) { 2.2 } else { 1.0 }}/>

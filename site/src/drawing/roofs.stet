@@ -9,6 +9,7 @@ import ./frame { Frame }
 import ./layout
 import ./lettering { Label }
 import ./section { Section }
+import ./swell
 
 pub view Hatching() {
   <defs>
@@ -50,7 +51,7 @@ pub view LargeRoof(section: Section) {
     <path id="roof" class="saved" class.paper={desk.unit == :banknotes} d={section.saved()}/>
   </HourlySpot>
   if desk.revision.has_moves() { <Gain section={section}/> }
-  if desk.swell == 0.0 and layout.has_margins { <Dimensions section={section}/> }
+  if swell.amount == 0.0 and layout.has_margins { <Dimensions section={section}/> }
   if desk.unit == :banknotes and section.thickness > section.frame.eaves {
     <OffTheSheet frame={section.frame}/>
   }
@@ -58,7 +59,7 @@ pub view LargeRoof(section: Section) {
 
 // The roof with nothing moved, in outline, and whatever the redrawn one has beyond that.
 view Gain(section: Section) {
-  live unmoved = Section(desk.revision.unmoved.roof(:brandl), section.frame, desk.swell).saved()
+  live unmoved = Section(desk.revision.unmoved.roof(:brandl), section.frame, swell.amount).saved()
 
   <clipPath id="beyond-recorded">
     <path clip-rule="evenodd" d="M0 -5000H5000V5000H0Z{@unmoved}"/>

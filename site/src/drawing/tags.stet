@@ -1,5 +1,6 @@
 // The week's shopping, which hangs from the notches on strings and can be dragged earlier.
 import ../desk
+import ../drag
 import ../keys
 import ../pointer
 import ../rules/calendar { hour_text }
@@ -66,7 +67,7 @@ view Tag(tag: Placed, section: Section) {
     on.pointerover={pointer.point_at(:errand(errand))}
     on.focus={pointer.point_at(:errand(errand))}
     on.blur={pointer.lose_focus(:errand(errand))}
-    on.pointerdown={if event.button == 0 { desk.pick_up(:tag(errand), event.id, event.client_x) }}
+    on.pointerdown={if event.button == 0 { drag.pick_up(:tag(errand), event.id, event.client_x) }}
     // This also captures the pointer. A drag is followed by the drawing, which knows the scale.
     on.pointermove={pointer.point_at(:errand(errand))}
     on.keydown={nudge(errand, event)}

@@ -1,5 +1,6 @@
 // One week, drawn as a section through the Brandls' house.
 import ../desk
+import ../drag
 import ../pointer { Hotspot, HourlySpot }
 import ../rules/calendar { Hour }
 import ../story/figures
@@ -15,16 +16,17 @@ import ./rain { Rain }
 import ./remarks { Remarks }
 import ./roofs
 import ./section { Section }
+import ./swell
 import ./tags { Tags }
 import ./towers { NotePaper }
 
 fn follow(event: PointerEvent) {
   pointer.move_to(layout.house.hour_at(layout.x_of(event)))
-  desk.drag_to(event.id, event.client_x, layout.house.hour_width() * layout.scale(event))
+  drag.follow(event.id, event.client_x, layout.house.hour_width() * layout.scale(event))
 }
 
 pub view WeekDrawing() {
-  live section = Section(desk.roof, layout.house, desk.swell)
+  live section = Section(desk.roof, layout.house, swell.amount)
   live hung = awnings.hang(desk.week, layout.house)
   house = layout.house
 
@@ -36,8 +38,8 @@ pub view WeekDrawing() {
     aria-label="The Brandls’ roof, which {figures.reach_text(desk.roof.reach())}"
     on.pointerover={follow(event)}
     on.pointermove={follow(event)}
-    on.pointerup={desk.let_go(event.id)}
-    on.pointercancel={desk.lose_pointer(event.id)}
+    on.pointerup={drag.let_go(event.id)}
+    on.pointercancel={drag.lose_pointer(event.id)}
     on.pointerleave={if not event.touch { pointer.leave() }}
   >
     <roofs.Hatching/>
@@ -63,7 +65,7 @@ pub view WeekDrawing() {
     <Kitchen frame={house}/>
     <path class="walls" d={house.walls()}/>
     <roofs.LargeRoof section={@section}/>
-    if desk.swell == 0.0 { <Remarks section={@section}/> }
+    if swell.amount == 0.0 { <Remarks section={@section}/> }
     <Tags section={@section}/>
     <awnings.Penciled hung={@hung} frame={house}/>
     <Days frame={house}/>
