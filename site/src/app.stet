@@ -11,12 +11,13 @@ import ./panels/margin { Margin }
 import ./panels/ruler { Ruler }
 import ./panels/what_if { WhatIf }
 import ./rules/year { Year }
+import ./typing
 
 // Typed loaves are taken first. Penciling isn't listed, since taking them is itself a penciling.
-claim before Year.move() { desk.take_typed called }
-claim before Year.put_back() { desk.take_typed called }
-claim before Year.repeat() { desk.take_typed called }
-claim before Year.rub_out() { desk.take_typed called }
+claim before Year.move() { typing.take_loaves called }
+claim before Year.put_back() { typing.take_loaves called }
+claim before Year.repeat() { typing.take_loaves called }
+claim before Year.rub_out() { typing.take_loaves called }
 
 view Page() {
   <main

@@ -4,6 +4,7 @@ import ./rules/calendar { Hour }
 import ./rules/gift { Pair }
 import ./tour
 import ./town/errands { Errand }
+import ./typing
 
 pub type Piece = tag(Errand) | awning(Pair)
 
@@ -32,7 +33,7 @@ fn slide(piece: Piece, hour: Int) {
 }
 
 pub fn pick_up(piece: Piece, pointer_id: Int, pointer_x: F64) {
-  desk.take_typed()
+  typing.take_loaves()
   tour.pause()
   if is_held_by_another(pointer_id) { return }
   hour = hour_of(piece) else return

@@ -3,6 +3,7 @@
 import ./desk
 import ./press
 import ./rules/calendar { WeekIndex, weeks_per_year }
+import ./typing
 
 pub table Playback | button_label: Str {
   stopped          | "Play the year"
@@ -15,7 +16,7 @@ const turning_points: List<WeekIndex> = [0, 6, 14, 19, 25, 30, 35, 38, 40, 43, 4
 pub var playback = Playback.stopped
 
 pub fn toggle() {
-  desk.take_typed()
+  typing.take_loaves()
   if @playback == :playing { return pause() }
   if @playback == :stopped or is_at_end() { desk.turn_to(0) }
   @playback = :playing

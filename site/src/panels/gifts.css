@@ -27,7 +27,7 @@
 }
 
 select,
-[type="number"] {
+.loaves {
   min-width: 0;
   min-height: 32px;
   padding-block: 0;
@@ -43,14 +43,14 @@ select {
   padding-right: 26px;
 }
 
-[type="number"] {
+.loaves {
   width: 2.6rem;
   padding: 0;
   text-align: center;
   appearance: textfield;
 }
 
-[type="number"]::-webkit-inner-spin-button {
+.loaves::-webkit-inner-spin-button {
   appearance: none;
 }
 

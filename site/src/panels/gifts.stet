@@ -2,17 +2,18 @@
 import icons { Icon }
 import ../desk
 import ../keys
+import ../notices
 import ../rules/calendar { hour_text, hours_per_week, weeks_per_year }
 import ../rules/gift { Offer, Pair }
 import ../story/giving { loaves_text }
-import ../tour
 import ../town/households { Household }
+import ../typing { LoavesField }
 
 pub var is_pad_open = false
 var chosen = Pair { giver: :lenz, receiver: :havel }
 
 fn choose_pair(pair: Pair) {
-  desk.take_typed()
+  typing.take_loaves()
   @chosen = pair
 }
 
@@ -24,7 +25,7 @@ fn open_pad(pair: Pair) {
 }
 
 fn close_pad() {
-  desk.take_typed()
+  typing.take_loaves()
   @is_pad_open = false
   Window.focus("open-pad")
 }
@@ -38,9 +39,9 @@ fn choose_giver(giver: Household) {
 pub view Gifts() {
   // In a small window a new notice has to be fetched. Opening the pad doesn't fetch an old one.
   task show_notices {
-    restart on desk.stopped, desk.returned
+    restart on notices.stopped, notices.returned
 
-    if desk.stopped is not none or not desk.returned.is_empty() {
+    if notices.stopped is not none or not notices.returned.is_empty() {
       Window.scroll_into_view("caveats")
     }
   }
@@ -118,7 +119,7 @@ view Loaves(offer: Offer) {
   <button class="step" aria-label="A loaf fewer" on.click={desk.add_loaves(offer.pair, -1)}>
     <Icon name={icons.minus}/>
   </button>
-  <LoavesField key={(desk.week_index, offer.pair)} offer={offer}/>
+  <LoavesField class="loaves" key={(desk.week_index, offer.pair)} offer={offer}/>
   <button
     id="more-loaves"
     class="step"
@@ -128,32 +129,6 @@ view Loaves(offer: Offer) {
     <Icon name={icons.plus}/>
   </button>
   if offer.loaves == 1 { "loaf" } else { "loaves" }
-}
-
-view LoavesField(offer: Offer) {
-  var entry: Int = offer.loaves
-
-  task follow_gift {
-    run while not desk.is_typing
-    restart on offer.loaves
-
-    @entry = offer.loaves
-  }
-
-  <input
-    type="number"
-    inputmode="numeric"
-    aria-label="Loaves"
-    min="1"
-    value={edit @entry}
-    on.focus={tour.pause()}
-    // Text that isn't a whole number leaves the gift as it is, and Stet says what's wrong with it.
-    on.input={desk.type_loaves(offer.pair, value.to_int() else offer.loaves)}
-    // There's no change event if the text is back at what it was when the focus came.
-    on.keydown.enter={desk.finish_typing()}
-    on.change={desk.finish_typing()}
-    on.blur={desk.finish_typing()}
-  />
 }
 
 view Arrival(offer: Offer) {
@@ -193,16 +168,16 @@ view Arrival(offer: Offer) {
 // They're below the controls, which so stay still.
 view Notices() {
   <div id="caveats" role="status">
-    if desk.stopped == @chosen { <p>{giving.limit_text(desk.revision, @chosen)}</p> }
-    if not desk.returned.is_empty() {
-      <p>{giving.returned_text(desk.revision, desk.returned)}</p>
+    if notices.stopped == @chosen { <p>{giving.limit_text(desk.revision, @chosen)}</p> }
+    if not notices.returned.is_empty() {
+      <p>{giving.returned_text(desk.revision, notices.returned)}</p>
     }
   </div>
 }
 
 view Report() {
   <div id="report" role="status">
-    if desk.repeated is some(done) {
+    if notices.report is some(done) {
       for i, line in giving.report(desk.year, desk.week_index, done, desk.unit) key i {
         <p>{line}</p>
       }
