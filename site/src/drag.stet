@@ -1,10 +1,9 @@
 // Dragging a tag or an awning along the week. One pointer does that at a time.
 import ./desk
+import ./interruptions { make_way_for }
 import ./rules/calendar { Hour }
 import ./rules/gift { Pair }
-import ./tour
 import ./town/errands { Errand }
-import ./typing
 
 pub type Piece = tag(Errand) | awning(Pair)
 
@@ -33,8 +32,7 @@ fn slide(piece: Piece, hour: Int) {
 }
 
 pub fn pick_up(piece: Piece, pointer_id: Int, pointer_x: F64) {
-  typing.take_loaves()
-  tour.pause()
+  make_way_for(:picking_up)
   if is_held_by_another(pointer_id) { return }
   hour = hour_of(piece) else return
   @current = Drag { piece, hour, pointer_id, pointer_x }

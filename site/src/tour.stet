@@ -1,9 +1,9 @@
 // Playing the year. It hurries through most weeks, and stops at the turning points for long enough
 // that their diary can be read.
 import ./desk
+import ./interruptions { make_way_for }
 import ./press
 import ./rules/calendar { WeekIndex, weeks_per_year }
-import ./typing
 
 pub table Playback | button_label: Str {
   stopped          | "Play the year"
@@ -16,7 +16,7 @@ const turning_points: List<WeekIndex> = [0, 6, 14, 19, 25, 30, 35, 38, 40, 43, 4
 pub var playback = Playback.stopped
 
 pub fn toggle() {
-  typing.take_loaves()
+  make_way_for(:pressing_play)
   if @playback == :playing { return pause() }
   if @playback == :stopped or is_at_end() { desk.turn_to(0) }
   @playback = :playing

@@ -1,11 +1,10 @@
 // The field for a gift's loaves. What's typed there waits, with the gift that it was typed for,
 // until Enter or until the reader goes on to something else.
 import ./desk
-import ./drag
+import ./interruptions { make_way_for }
 import ./pointer
 import ./press
 import ./rules/gift { Offer, Pair }
-import ./tour
 
 // It's for a gift of the week that's on the desk, and hasn't yet taken effect.
 type Typed { pair: Pair, loaves: Int }
@@ -13,8 +12,7 @@ type Typed { pair: Pair, loaves: Int }
 var typed: Typed? = none
 
 fn keep(pair: Pair, loaves: Int) {
-  tour.pause()
-  drag.abandon()
+  make_way_for(:typing)
   @typed = Typed { pair, loaves }
 }
 
@@ -53,7 +51,7 @@ pub view LoavesField(offer: Offer, ...input) {
     aria-label="Loaves"
     min="1"
     value={edit @entry}
-    on.focus={tour.pause()}
+    on.focus={make_way_for(:entering_field)}
     // Text that isn't a whole number leaves the gift as it is, and Stet says what's wrong with it.
     on.input={keep(offer.pair, value.to_int() else offer.loaves)}
     // There's no change event if the text is back at what it was when the focus came.

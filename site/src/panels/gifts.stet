@@ -1,6 +1,7 @@
 // The pad on which the reader pencils in gifts, and what this week's have done.
 import icons { Icon }
 import ../desk
+import ../interruptions { make_way_for }
 import ../keys
 import ../notices
 import ../rules/calendar { hour_text, hours_per_week, weeks_per_year }
@@ -13,7 +14,7 @@ pub var is_pad_open = false
 var chosen = Pair { giver: :lenz, receiver: :havel }
 
 fn choose_pair(pair: Pair) {
-  typing.take_loaves()
+  make_way_for(:using_the_pad)
   @chosen = pair
 }
 
@@ -25,7 +26,7 @@ fn open_pad(pair: Pair) {
 }
 
 fn close_pad() {
-  typing.take_loaves()
+  make_way_for(:using_the_pad)
   @is_pad_open = false
   Window.focus("open-pad")
 }
