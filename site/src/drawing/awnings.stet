@@ -42,7 +42,7 @@ pub view Penciled(hung: [Hung], frame: Frame) {
 
 // The reader's awnings are violet, have a pinked hem, and bear their giver's name.
 view PenciledAwning(pair: Pair, hung: Hung, frame: Frame) {
-  (left, top) = (frame.x(hung.awning.from()), top_of(hung.row, frame))
+  (left, top) = (frame.x(hung.awning.brought), top_of(hung.row, frame))
   width = frame.x(hung.awning.until()) - left
   grip = max(width, least_width)
   name = pair.giver.surname()
@@ -53,12 +53,12 @@ view PenciledAwning(pair: Pair, hung: Hung, frame: Frame) {
     role="slider"
     aria-valuemin="0"
     aria-valuemax={hours_per_week - 1}
-    aria-valuenow={hung.awning.from()}
-    aria-valuetext={hour_text(hung.awning.from())}
+    aria-valuenow={hung.awning.brought}
+    aria-valuetext={hour_text(hung.awning.brought)}
     // A drag is followed by the drawing, as a tag's is.
     on.pointerdown={if event.button == 0 { drag.pick_up(:awning(pair), event.id, event.client_x) }}
     on.keydown={
-      if keys.take_hours(event) is some(hours) { desk.bring(pair, hung.awning.from() + hours) }
+      if keys.take_hours(event) is some(hours) { desk.bring(pair, hung.awning.brought + hours) }
     }
   >
     <g id="awning-{hung.gift.name()}" class="penciled" transform="translate({point(left, top)})">
@@ -84,12 +84,12 @@ fn pinked(width: F64) -> Text {
 }
 
 view LargeAwning(awning: Awning, frame: Frame) {
-  live width = frame.x(awning.until()) - frame.x(awning.from())
+  live width = frame.x(awning.until()) - frame.x(awning.brought)
 
   <g
     id="awning-{awning.gift.name()}"
     class="awning"
-    transform="translate({point(frame.x(awning.from()), frame.awning_top())})"
+    transform="translate({point(frame.x(awning.brought), frame.awning_top())})"
   >
     <rect class="dry" y={drop} width={@width} height={frame.floor - frame.awning_top() - drop}/>
     <path class="canvas" pathLength="1" d={canopy(@width)}/>

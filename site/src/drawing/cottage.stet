@@ -50,7 +50,7 @@ pub fn shelters(week: Week, household: Household, frame: Frame) -> List<Route> {
   least_hours = (2.0 * row_height / frame.hour_width()).ceil().to_int_clamped()
   stacking.stack(week.awnings_over(household), least_hours).map(it => {
     y = frame.awning_top() + row_height * F64(it.row)
-    (from, to) = (frame.x(it.awning.from()), frame.x(it.awning.until()))
+    (from, to) = (frame.x(it.awning.brought), frame.x(it.awning.until()))
     Route { gift: it.gift, path: "M{point(from, y)}L{point(to, y)}" }
   })
 }

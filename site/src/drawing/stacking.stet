@@ -24,9 +24,9 @@ fn clash(earlier: Awning, later: Awning, least_hours: Int) -> Bool {
     0
   }
 
-  earlier.from() < later.until() + gap and later.from() < earlier.until() + gap
+  earlier.brought < later.until() + gap and later.brought < earlier.until() + gap
 }
 
 fn margin(awning: Awning, least_hours: Int) -> Int {
-  max(0, least_hours - (awning.until() - awning.from())).ceil_div(2)
+  max(0, least_hours - (awning.until() - awning.brought)).ceil_div(2)
 }

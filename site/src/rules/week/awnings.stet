@@ -5,7 +5,7 @@ part of week
 const hours_per_loaf = 4
 
 // An awning has no size of its own. It's the very piece that was cut from the giver's roof.
-pub type Awning { pub readonly gift: Gift, brought: Hour, pub readonly notch: Notch }
+pub type Awning { pub readonly gift: Gift, pub readonly brought: Hour, pub readonly notch: Notch }
   claim @notch.purchase.purpose == :gift(@gift)
   claim @notch.purchase.hour == @gift.bought() <= @brought
   claim if @gift is :recorded(favor) {
@@ -18,15 +18,13 @@ pub spec fn Awning.is_up_at(self, hour: Int) -> Bool {
   @brought <= hour and (hour + 1 - @brought) * 10 <= @notch.depth(:bread) * 4
 }
 
-pub fn Awning.from(self) -> Hour { @brought }
-
 pub fn Awning.until(self) -> Hour {
-  claim every hour in 0..hours_per_week { (@from() <= hour < result) == @is_up_at(hour) }
+  claim every hour in 0..hours_per_week { (@brought <= hour < result) == @is_up_at(hour) }
 
-  min(@from() + @notch.depth(:bread) * hours_per_loaf / slices_per_loaf, hours_per_week)
+  min(@brought + @notch.depth(:bread) * hours_per_loaf / slices_per_loaf, hours_per_week)
 }
 
-pub fn Awning.middle(self) -> Hour { (@from() + @until()) / 2 }
+pub fn Awning.middle(self) -> Hour { (@brought + @until()) / 2 }
 
 fn Week.hour_brought(self, gift: Gift) -> Hour? {
   claim every offer in @offers {
@@ -87,9 +85,9 @@ pub spec fn Week.keeps_promise(self, gift: Gift) -> Bool {
     and roof.notches.has(awning.notch)
     and awning.notch.depth(:bread) == loaves * slices_per_loaf
     and awning.notch.depth(:banknotes) == loaves * roof.prices.at(gift.bought())
-    and @hour_brought(gift) == awning.from()
+    and @hour_brought(gift) == awning.brought
     and every hour: Int {
-      awning.is_up_at(hour) == (0 <= hour - awning.from() < 4 * loaves)
+      awning.is_up_at(hour) == (0 <= hour - awning.brought < 4 * loaves)
     }
 }
 
@@ -224,7 +222,7 @@ pub fn Week.covers(self, household: Household) -> List<Cover> {
   awnings = @awnings_over(household)
   List.filled_by(hours_per_week, hour => {
     if hour < reach { return Cover.roof }
-    awning = awnings.first_where(it => it.from() <= hour < it.until()) else return Cover.rain
+    awning = awnings.first_where(it => it.brought <= hour < it.until()) else return Cover.rain
     prove every other in awnings {
       if other.is_up_at(hour) { @turn(awning.gift) <= @turn(other.gift) }
     }
@@ -252,19 +250,19 @@ pub fn Week.first_wet_hour(self, household: Household) -> Arrival? {
 pub data Hours { covered: Int, roofed: Int, shared: Int }
 
 pub fn Week.hours_of(self, awning: Awning) -> Hours {
-  spec hours = range_list(awning.from(), awning.until())
+  spec hours = range_list(awning.brought, awning.until())
   spec receiver = awning.gift.receiver()
   claim result.covered == hours.count(hour => @is_credited(awning.gift, receiver, hour))
   claim result.roofed == hours.count(hour => @roof(receiver).notes_at(hour) > 0)
   claim result.shared >= 0 and result.covered + result.roofed + result.shared == hours.size
 
-  covers = @covers(awning.gift.receiver())[awning.from()..awning.until()]
+  covers = @covers(awning.gift.receiver())[awning.brought..awning.until()]
   prove every i, cover in covers {
-    (cover == :awning(awning.gift)) == @is_credited(awning.gift, receiver, awning.from() + i)
+    (cover == :awning(awning.gift)) == @is_credited(awning.gift, receiver, awning.brought + i)
   } by {
     // An hour that's another gift's can't be this one's too.
     if cover is :awning(other) {
-      no_hour_is_credited_twice(self, awning.gift, other, receiver, awning.from() + i)
+      no_hour_is_credited_twice(self, awning.gift, other, receiver, awning.brought + i)
     }
   }
 

@@ -48,5 +48,5 @@ test "a penciled gift is cut at payday's price, and its awning stops at the next
   awning = week.awning(:penciled(week.offers[0].pair)) else panic("no awning")
   expect week.roof(:lenz).notches[0] == awning.notch and awning.notch.purchase.hour == 0
   expect awning.notch.depth(:banknotes) == 4 * 6_850_000
-  expect (awning.from(), awning.until()) == (167, 168)
+  expect (awning.brought, awning.until()) == (167, 168)
 }
