@@ -17,6 +17,11 @@ part week/purchases
 part proofs/giving
 part proofs/week
 
+const household_count = Household.all.size
+
+// A pair has one penciled gift at most, and there are no more pairs than this.
+const most_offers = household_count * household_count
+
 pub type Week {
   pub readonly index: WeekIndex,
   // The penciled gifts, oldest first.
@@ -25,8 +30,9 @@ pub type Week {
   roofs: List<Roof>,
 }
   claim @offers.all_distinct(offer => offer.pair)
-  claim @offers.size <= Household.all.size * Household.all.size
-  claim @roofs.size == Household.all.size
+  // Without some bound, a proof couldn't be sure that a household's purchases fit in a list.
+  claim @offers.size <= most_offers
+  claim @roofs.size == household_count
   // Each roof is its own household's wage, spent on its own purchases at this week's prices.
   claim every household: Household {
     is_roof_of(@roofs[Int(household)], household, @index, @offers, @moves)
@@ -57,11 +63,14 @@ pub fn Week.new(index: WeekIndex, offers: List<Offer> = [], moves: Moves = Map()
   proved require offers.all_distinct(offer => offer.pair)
   claim result.index == index and result.offers == offers and identical(result.moves, moves)
 
-  proof pigeonhole_in_range(offers, it => Int(it.pair.giver) * 6 + Int(it.pair.receiver), 0, 36)
+  proof pigeonhole_in_range(offers, offer => number_of(offer.pair), 0, most_offers)
   prices = records.prices(index)
   roofs = Household.all.map(household => roof_of(household, index, offers, moves, prices))
   Week { index, offers, moves, roofs }
 }
+
+// Each pair has its own number, below `most_offers`.
+spec fn number_of(pair: Pair) -> Int { Int(pair.giver) * household_count + Int(pair.receiver) }
 
 fn roof_of(
   household: Household,

@@ -9,7 +9,6 @@ pub spec fn penciled_loaves(giver: Household, offers: [Offer]) -> Int {
 }
 
 proof fn offers_are_due(giver: Household, offers: [Offer], prices: Prices, hour: Hour) {
-  require offers.size <= 36
   claim roof.due_by(offers_from(giver, offers), prices, hour)
     == penciled_loaves(giver, offers) * prices.at(0)
 

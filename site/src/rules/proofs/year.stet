@@ -3,9 +3,36 @@
 // everything before it spoils. But only December's odd notes are worth much at New Year. In this
 // town's records they come to less than a slice, but for three neighbors who each lose more than
 // that on a favor in the worst week.
+//
+// Losses are in tenths of a note, so `closing_price` of them is one slice at New Year. The year is
+// safe while a household's weeks gain less than that between them. The constants below share that
+// slice out, and were picked by hand to fit the town's figures. If those figures change:
+//
+// - and `early_losses` fails, end the early weeks sooner, or allow each of them more. `late_losses`
+//   lists its weeks one by one, so add any that it takes over.
+// - and `late_losses` fails, allow the late weeks more, or find a loss that's sure to happen and
+//   put it in `least_loss`, as the three favors are.
+// - and `late_favor_spoils` fails, look again at `worst_week`, `is_steep` and `gives_late`.
+//
+// The two shares have to come to less than the whole slice. If none will do, some year may really
+// end with more bread than went unspent, and it's `Year.tally` that has to change.
 part of year
 
 import ../roof
+
+// The early weeks run to that of 2 November.
+const early_weeks = 44
+
+// A week gains at most its odd notes, which are under a slice at its own payday's price. On
+// 2 November that's a 307th of a slice at New Year, and before then it's less.
+const most_weekly_gain = closing_price / 250
+
+// That's 44 / 250, rounded up.
+const most_early_gain = closing_price / 5
+
+// The Brandls come nearest, with 0.62 of a slice from the last two weeks. Mrs Tull, Mr Gorse and
+// Mrs Lenz have up to 2.4, but each is sure to lose 2 in the worst week.
+const most_late_gain = closing_price * 3 / 4
 
 // What a purse's notes fall short of buying its unspent bread at New Year, in tenths of a note.
 spec fn loss(purse: Purse) -> Int {
@@ -19,6 +46,8 @@ spec fn odd_notes(household: Household, index: WeekIndex) -> Int {
 
 spec fn gives_late(household: Household) -> Bool { household is :tull | :gorse | :lenz }
 
+// A late favor spoils three slices, which leaves two once the week's own odd notes are taken off.
+// Otherwise a week can only gain its odd notes, and only if its wage might leave some.
 spec fn least_loss(household: Household, index: WeekIndex) -> Int {
   (wage, opening) = (records.wage(household, index), records.friday_prices[index])
   if index == worst_week and gives_late(household) { return 2 * closing_price }
@@ -84,22 +113,22 @@ proof fn week_loses_enough(changed: Revision, household: Household) {
   }
 }
 
-// Until November, a slice costs next to nothing of New Year's money.
+// In the early weeks, a slice costs next to nothing of New Year's money.
 proof fn early_losses(purses: [Purse], household: Household) {
   require purses.size == weeks_per_year
   require every index in 0..weeks_per_year { loss(purses[index]) >= least_loss(household, index) }
-  claim purses[..44].sum(loss) >= -closing_price / 5
+  claim purses[..early_weeks].sum(loss) >= -most_early_gain
 
-  prove every index in 0..44 { least_loss(household, index) >= -closing_price / 250 }
+  prove every index in 0..early_weeks { least_loss(household, index) >= -most_weekly_gain }
 }
 
 // The last eight weeks are added up from the town's figures.
 proof fn late_losses(purses: [Purse], household: Household) {
   require purses.size == weeks_per_year
   require every index in 0..weeks_per_year { loss(purses[index]) >= least_loss(household, index) }
-  claim purses[44..].sum(loss) >= -closing_price * 3 / 4
+  claim purses[early_weeks..].sum(loss) >= -most_late_gain
 
-  prove purses[44..].sum(loss)
+  prove purses[early_weeks..].sum(loss)
     == loss(purses[44])
       + loss(purses[45])
       + loss(purses[46])
