@@ -5,7 +5,7 @@ import ./drawing/week_drawing { WeekDrawing }
 import ./keys
 import ./panels/account { Account }
 import ./panels/controls { Controls }
-import ./panels/gifts { Gifts }
+import ./panels/gifts { YourGifts }
 import ./panels/legend { Legend }
 import ./panels/margin { Margin }
 import ./panels/ruler { Ruler }
@@ -43,7 +43,7 @@ view Page() {
       <div class="figures">
         if desk.scene == :week {
           <WhatIf/>
-          <Gifts/>
+          <YourGifts/>
         } else {
           <Legend/>
         }

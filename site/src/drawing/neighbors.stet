@@ -73,7 +73,7 @@ pub fn routes(week: Week, house: Frame) -> List<Route> {
   week.awnings().map(awning => Route { gift: awning.gift, path: curve_of(awning, house) })
 }
 
-pub view Gifts(house: Frame) {
+pub view GiftLines(house: Frame) {
   for awning in desk.week.awnings() key awning.gift {
     curve = curve_of(awning, house)
     <g

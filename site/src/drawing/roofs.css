@@ -62,7 +62,7 @@
   stroke: none;
 }
 
-#recorded {
+#unmoved {
   stroke: var(--gain);
   stroke-width: 1;
   stroke-dasharray: 4 4;

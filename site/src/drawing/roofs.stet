@@ -61,11 +61,11 @@ pub view LargeRoof(section: Section) {
 view Gain(section: Section) {
   live unmoved = Section(desk.revision.unmoved.roof(:brandl), section.frame, swell.amount).saved()
 
-  <clipPath id="beyond-recorded">
+  <clipPath id="beyond-unmoved">
     <path clip-rule="evenodd" d="M0 -5000H5000V5000H0Z{@unmoved}"/>
   </clipPath>
-  <path class="gain untouchable" d={section.saved()} clip-path="url(#beyond-recorded)"/>
-  <path id="recorded" class="untouchable" d={@unmoved}/>
+  <path class="gain untouchable" d={section.saved()} clip-path="url(#beyond-unmoved)"/>
+  <path id="unmoved" class="untouchable" d={@unmoved}/>
 }
 
 view Strip(section: Section, notch: Notch) {

@@ -40,11 +40,11 @@ fn Section.add(edit self, hour: Hour, held: Purse) {
   @samples.push(Sample { hour, layers: @layers(held), has_notes: held.notes.saved > 0 })
 }
 
-// Both units share one scale, on which a loaf is as thick as the notes that bought it at New Year.
+// Both units share one scale, on which a loaf is as thick as the notes that bought it on 5 January.
 // The two can differ a hundred million times over, so a roof swells by a ratio and not by a sum.
 fn wage_thickness(payday: Purse, frame: Frame, swell: F64) -> F64 {
   in_bread = F64(payday.bread.wage)
-  in_notes = F64(payday.notes.wage * purse.slices_per_loaf) / F64(records.new_year_price)
+  in_notes = F64(payday.notes.wage * purse.slices_per_loaf) / F64(records.opening_price)
   in_bread.pow(1.0 - swell) * in_notes.pow(swell) * frame.slice_thickness
 }
 

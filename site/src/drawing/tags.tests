@@ -21,7 +21,7 @@ test "dragging the coal past the other tags to payday lengthens the roof" {
   expect verdict(tab) == "2.4 loaves of roof saved. It now ends Tuesday 9 am, 16 hours later."
   expect account(tab) == ["31.1", "0.0", "5.1", "36.2"]
   expect corners(tab, "#roof").map(it => it.0).max() == x_of(93.0)
-  expect corners(tab, "#recorded").map(it => it.0).max() == x_of(77.0)
+  expect corners(tab, "#unmoved").map(it => it.0).max() == x_of(77.0)
   tab.click("Banknotes")
   expect verdict(tab).starts_with("27,127,120 drells of roof saved.")
 }

@@ -58,7 +58,7 @@ pub view WeekDrawing() {
     <HourlySpot target={:kitchen} label="The kitchen">
       <path class="room" d={house.room()}/>
     </HourlySpot>
-    <neighbors.Gifts house={house}/>
+    <neighbors.GiftLines house={house}/>
     <Lamplight frame={house}/>
     <Rain frame={house} covers={desk.week.covers(:brandl)} hung={@hung}/>
     <awnings.Recorded hung={@hung} frame={house}/>

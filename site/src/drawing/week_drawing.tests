@@ -3,7 +3,7 @@ import test_tabs { BrowserTab, css, open_tab, wait }
 import ../rules/tally { Unit }
 import ../testing/driving { give, open_week, turn_to }
 import ../testing/fixtures { a_crowd_of_offers, paydays, week_of }
-import ../testing/plain_book { Gift, PlainWeek, Step }
+import ../testing/plain_book { PlainWeek, RecordedGift, Step }
 import ../testing/reading { corners, curve, house_of, outline, printed, x_of }
 import ../town/households { Household }
 
@@ -243,7 +243,7 @@ test "in banknotes, every roof is as thick as the notes that are left" {
 }
 
 // It leaves its giver's house at the hour of the notch, and comes to the middle of the awning.
-fn expect_line(tab: BrowserTab, selector: Str, gift: Gift, giver: Scale, receiver: Scale) {
+fn expect_line(tab: BrowserTab, selector: Str, gift: RecordedGift, giver: Scale, receiver: Scale) {
   [(from, _), _, _, (to, _)] = curve(tab, selector)
   expect giver.hour_at(from) == gift.favor.bought
   expect receiver.hour_at(to) == gift.favor.brought + gift.hours() / 2

@@ -37,7 +37,7 @@ fn choose_giver(giver: Household) {
   choose_pair(Pair { giver, receiver })
 }
 
-pub view Gifts() {
+pub view YourGifts() {
   // In a small window a new notice has to be fetched. Opening the pad doesn't fetch an old one.
   task show_notices {
     restart on notices.stopped, notices.returned
@@ -169,7 +169,7 @@ view Arrival(offer: Offer) {
 // They're below the controls, which so stay still.
 view Notices() {
   <div id="caveats" role="status">
-    if notices.stopped == @chosen { <p>{giving.limit_text(desk.revision, @chosen)}</p> }
+    if notices.stopped == @chosen { <p>{giving.most_loaves_text(desk.revision, @chosen)}</p> }
     if not notices.returned.is_empty() {
       <p>{giving.returned_text(desk.revision, notices.returned)}</p>
     }

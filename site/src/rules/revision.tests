@@ -136,7 +136,8 @@ test "single steps visit each of an errand's hours once, out to payday and back"
   }
 }
 
-// The ticket's three rules, read from the week itself.
+// Every gift is paid in full, no hour is credited twice, and penciled gifts make nobody wetter but
+// their givers. All three are read from the week itself, and not from the plain book.
 fn expect_no_harm(revision: Revision) {
   (shown, unpenciled) = (revision.redrawn, revision.unpenciled())
   for household in Household.all {

@@ -209,45 +209,46 @@ pub spec fn is_hurried(sooner: [Purchase], later: [Purchase], end: Int) -> Bool 
 }
 
 // It reaches as far, keeps as many notes, buys as much and spoils no more. Each purchase that it
-// doesn't outlast gets at least what it got under the recorded roof.
-pub spec fn Roof.is_no_worse_than(self, recorded: Roof) -> Bool {
-  @reach() >= recorded.reach()
-    and @friday.notes.saved >= recorded.friday.notes.saved
-    and @friday.bread.spent >= recorded.friday.bread.spent
-    and @friday.bread.spoiled <= recorded.friday.bread.spoiled
-    and @notches.size == recorded.notches.size
-    and every i, notch in recorded.notches {
+// doesn't outlast gets at least what it got under the unmoved roof.
+pub spec fn Roof.is_no_worse_than(self, unmoved: Roof) -> Bool {
+  @reach() >= unmoved.reach()
+    and @friday.notes.saved >= unmoved.friday.notes.saved
+    and @friday.bread.spent >= unmoved.friday.bread.spent
+    and @friday.bread.spoiled <= unmoved.friday.bread.spoiled
+    and @notches.size == unmoved.notches.size
+    and every i, notch in unmoved.notches {
       if notch.purchase.hour >= @reach() {
         @notches[i].purchase == notch.purchase and @notches[i].depth(:bread) >= notch.depth(:bread)
       }
     }
 }
 
-// Hurrying purchases leaves a roof no worse, so long as either roof outlasts their recorded hours.
+// Hurrying purchases leaves a roof no worse, so long as either roof outlasts their hours in
+// `later`.
 pub proof fn hurrying_never_hurts(
   redrawn: Roof,
-  recorded: Roof,
+  unmoved: Roof,
   sooner: [Purchase],
   later: [Purchase],
 ) {
-  require has_same_start(redrawn, recorded)
-  require redrawn.is_cut_by(sooner) and recorded.is_cut_by(later)
-  require is_hurried(sooner, later, max(recorded.reach(), redrawn.reach()))
+  require has_same_start(redrawn, unmoved)
+  require redrawn.is_cut_by(sooner) and unmoved.is_cut_by(later)
+  require is_hurried(sooner, later, max(unmoved.reach(), redrawn.reach()))
   require later.all_distinct(purchase => purchase)
-  claim redrawn.is_no_worse_than(recorded)
+  claim redrawn.is_no_worse_than(unmoved)
 
   last_dry = redrawn.reach() - 1
-  count = count_by(recorded, last_dry)
-  fronts_compare(redrawn, recorded, sooner, later)
-  backs_agree(redrawn, recorded, sooner, later, last_dry)
-  lead_is_kept(redrawn, recorded, count, recorded.notches.size)
-  prove every i in count..recorded.notches.size {
-    redrawn.notches[i].depth(:bread) >= recorded.notches[i].depth(:bread)
+  count = count_by(unmoved, last_dry)
+  fronts_compare(redrawn, unmoved, sooner, later)
+  backs_agree(redrawn, unmoved, sooner, later, last_dry)
+  lead_is_kept(redrawn, unmoved, count, unmoved.notches.size)
+  prove every i in count..unmoved.notches.size {
+    redrawn.notches[i].depth(:bread) >= unmoved.notches[i].depth(:bread)
   } by {
     // The redrawn roof still has its lead when it comes to this purchase.
-    lead_is_kept(redrawn, recorded, count, i)
-    lead_buys_no_less(redrawn, recorded, i)
+    lead_is_kept(redrawn, unmoved, count, i)
+    lead_buys_no_less(redrawn, unmoved, i)
   }
 
-  lead_on_friday(redrawn, recorded)
+  lead_on_friday(redrawn, unmoved)
 }

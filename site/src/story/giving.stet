@@ -11,7 +11,7 @@ import ./figures
 
 pub fn loaves_text(loaves: Int) -> Text { loaves.with_noun("loaf", "loaves") }
 
-pub fn limit_text(revision: Revision, pair: Pair) -> Text {
+pub fn most_loaves_text(revision: Revision, pair: Pair) -> Text {
   others = revision.unmoved.awnings()
     .map(awning => awning.gift)
     .filter(gift => gift.giver() == pair.giver and gift != :penciled(pair))

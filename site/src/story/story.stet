@@ -165,12 +165,12 @@ fn of_errand(revision: Revision, errand: Errand) -> Story? {
     } else {
       notes.purchase(errand.good, notch.is_paid_in_full())
     },
-    facts: "It costs {cost}, the price of {errand.loaves} loaves.{outcome}{limit_text(revision, errand)}",
+    facts: "It costs {cost}, the price of {errand.loaves} loaves.{outcome}{latest_move_text(revision, errand)}",
   }
 }
 
 // How far the errand that ends the unmoved roof can move, whatever has been moved since.
-fn limit_text(revision: Revision, errand: Errand) -> Text {
+fn latest_move_text(revision: Revision, errand: Errand) -> Text {
   if revision.recorded_hour(errand) != revision.unmoved.roof(:brandl).reach() { return "" }
   basis = if have_brandls_given(revision.unmoved) {
     "with what they’ve given"

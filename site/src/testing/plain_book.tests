@@ -17,20 +17,20 @@ pub fn Line.sums(self, unit: Unit) -> Sums {
   if unit == :bread { @bread } else { @notes }
 }
 
-pub data Gift { favor: Favor, slices: Int, notes: Int }
+// A favor that was done in a week, and what its giver could pay for it.
+pub data RecordedGift { favor: Favor, slices: Int, notes: Int }
 
-pub fn Gift.amount(self, unit: Unit) -> Int {
+pub fn RecordedGift.amount(self, unit: Unit) -> Int {
   if unit == :bread { @slices } else { @notes }
 }
 
-pub fn Gift.hours(self) -> Int { @slices * 4 / 10 }
+pub fn RecordedGift.hours(self) -> Int { @slices * 4 / 10 }
 
 pub type PlainWeek {
   pub readonly moves: Map<Errand, Hour>,
   pub readonly offers: List<Offer>,
   lines: Map<Household, List<Line>> = Map(),
-  // The recorded gifts.
-  pub readonly gifts: List<Gift> = [],
+  pub readonly gifts: List<RecordedGift> = [],
   // The households that couldn't pay in full for some gift, recorded or penciled.
   pub readonly debtors: List<Household> = [],
 }
@@ -60,7 +60,10 @@ pub fn PlainWeek.new(
         (slices, cost) = (min(loaves * 10, bread.saved), min(loaves * price, notes.saved))
         bread.spend(slices)
         notes.spend(cost)
-        if favor is some(given) { week.gifts.push(Gift { favor: given, slices, notes: cost }) }
+        if favor is some(given) {
+          week.gifts.push(RecordedGift { favor: given, slices, notes: cost })
+        }
+
         if favor is not none and cost < loaves * price { week.debtors.push(household) }
       }
 
@@ -187,12 +190,12 @@ pub fn PlainWeek.reach(self, household: Household) -> Int {
   @lines[household][..168].count(line => line.notes.saved > 0)
 }
 
-pub fn PlainWeek.gifts_to(self, household: Household) -> List<Gift> {
+pub fn PlainWeek.gifts_to(self, household: Household) -> List<RecordedGift> {
   @gifts.filter(gift => gift.favor.receiver == household)
 }
 
 // Those of a gift's hours in which its receiver had no money.
-pub fn PlainWeek.hours_needed(self, gift: Gift) -> Int {
+pub fn PlainWeek.hours_needed(self, gift: RecordedGift) -> Int {
   from = gift.favor.brought
   @lines[gift.favor.receiver][from..from + gift.hours()].count(line => line.notes.saved == 0)
 }

@@ -6,7 +6,8 @@ import ../rules/tally { Amount }
 import ./favors { Favor }
 import ./households { Household }
 
-pub const new_year_price = 400
+// What a loaf costs on 5 January, the first payday.
+pub const opening_price = 400
 
 // The percentage by which bread rose in each week, with a line for each month.
 const rises_by_month: List<List<Int>> = [
@@ -26,7 +27,7 @@ const rises_by_month: List<List<Int>> = [
 
 const rises: List<Int> = rises_by_month.flat_map(month => month)
 
-// The loaves that a household's weekly wage would buy on the first of each month, and at the next
+// The loaves that a household's weekly wage would buy on the first of each month, and last at
 // New Year.
 table monthly_worth(household: Household) -> List<Int> {
   :brandl => [58, 57, 56, 55, 53, 50, 47, 44, 41, 37, 35, 36, 56]
@@ -62,7 +63,7 @@ fn to_three_figures(notes: Int) -> Int {
 }
 
 fn price_after(weeks: Size) -> Price {
-  var price = new_year_price
+  var price = opening_price
   for rise in rises[..weeks] { price = to_three_figures(price * (100 + rise) / 100) }
   price
 }

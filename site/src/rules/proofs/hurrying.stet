@@ -8,13 +8,13 @@ spec fn has_same_start(a: Roof, b: Roof) -> Bool {
 }
 
 // Its first `count` notches have cost the redrawn roof no more, and have bought it no less.
-spec fn leads(redrawn: Roof, recorded: Roof, count: Int) -> Bool {
-  0 <= count <= recorded.notches.size
-    and redrawn.notches.size == recorded.notches.size
+spec fn leads(redrawn: Roof, unmoved: Roof, count: Int) -> Bool {
+  0 <= count <= unmoved.notches.size
+    and redrawn.notches.size == unmoved.notches.size
     and bill(bought(redrawn.notches[..count]), redrawn.prices)
-      <= bill(bought(recorded.notches[..count]), recorded.prices)
+      <= bill(bought(unmoved.notches[..count]), unmoved.prices)
     and redrawn.notches[..count].sum(notch => notch.depth(:bread))
-      >= recorded.notches[..count].sum(notch => notch.depth(:bread))
+      >= unmoved.notches[..count].sum(notch => notch.depth(:bread))
 }
 
 spec fn agree_from(a: Roof, b: Roof, from: Int) -> Bool {
@@ -73,24 +73,24 @@ pub proof fn due_in_any_order(roof: Roof, purchases: [Purchase], hour: Int) {
 
 pub proof fn due_falls(
   redrawn: Roof,
-  recorded: Roof,
+  unmoved: Roof,
   sooner: [Purchase],
   later: [Purchase],
   hour: Hour,
   at: Int,
 ) {
-  require has_same_start(redrawn, recorded) and is_hurried(sooner, later, hour + 1)
-  require redrawn.is_cut_by(sooner) and recorded.is_cut_by(later)
+  require has_same_start(redrawn, unmoved) and is_hurried(sooner, later, hour + 1)
+  require redrawn.is_cut_by(sooner) and unmoved.is_cut_by(later)
 
-  spec fall = recorded.due_at(hour) - redrawn.due_at(hour)
-  claim fall >= saving_at(sooner, later, recorded.prices, at)
-  claim if moves_only(sooner, later, at) { fall == saving_at(sooner, later, recorded.prices, at) }
+  spec fall = unmoved.due_at(hour) - redrawn.due_at(hour)
+  claim fall >= saving_at(sooner, later, unmoved.prices, at)
+  claim if moves_only(sooner, later, at) { fall == saving_at(sooner, later, unmoved.prices, at) }
 
-  saving_is_kept(sooner, later, recorded.prices, hour, at)
+  saving_is_kept(sooner, later, unmoved.prices, hour, at)
 
   // A roof sorts its purchases by the hour, which doesn't change what's due.
   due_in_any_order(redrawn, sooner, hour)
-  due_in_any_order(recorded, later, hour)
+  due_in_any_order(unmoved, later, hour)
 }
 
 proof fn front_in_any_order(roof: Roof, purchases: [Purchase], hour: Int) {
@@ -126,22 +126,22 @@ proof fn buys_no_more_than_wanted(notches: [Notch]) {
   if notches.size > 0 { buys_no_more_than_wanted(notches[1..]) }
 }
 
-proof fn fronts_compare(redrawn: Roof, recorded: Roof, sooner: [Purchase], later: [Purchase]) {
-  require has_same_start(redrawn, recorded)
-  require is_hurried(sooner, later, max(recorded.reach(), redrawn.reach()))
-  require redrawn.is_cut_by(sooner) and recorded.is_cut_by(later)
+proof fn fronts_compare(redrawn: Roof, unmoved: Roof, sooner: [Purchase], later: [Purchase]) {
+  require has_same_start(redrawn, unmoved)
+  require is_hurried(sooner, later, max(unmoved.reach(), redrawn.reach()))
+  require redrawn.is_cut_by(sooner) and unmoved.is_cut_by(later)
 
-  spec hour = max(recorded.reach(), redrawn.reach()) - 1
-  claim count_by(redrawn, hour) == count_by(recorded, hour)
-  claim redrawn.reach() >= recorded.reach()
-  claim leads(redrawn, recorded, count_by(recorded, hour))
+  spec hour = max(unmoved.reach(), redrawn.reach()) - 1
+  claim count_by(redrawn, hour) == count_by(unmoved, hour)
+  claim redrawn.reach() >= unmoved.reach()
+  claim leads(redrawn, unmoved, count_by(unmoved, hour))
 
-  hurried_fronts(sooner, later, recorded.prices, hour)
+  hurried_fronts(sooner, later, unmoved.prices, hour)
   front_in_any_order(redrawn, sooner, hour)
-  front_in_any_order(recorded, later, hour)
+  front_in_any_order(unmoved, later, hour)
 
-  // The redrawn front is paid in full, and the recorded one can't do better than that.
-  buys_no_more_than_wanted(recorded.notches[..count_by(recorded, hour)])
+  // The redrawn front is paid in full, and the unmoved one can't do better than that.
+  buys_no_more_than_wanted(unmoved.notches[..count_by(unmoved, hour)])
   front_is_paid(redrawn, count_by(redrawn, hour))
 }
 
@@ -185,22 +185,22 @@ proof fn back_is_sorted(roof: Roof, sooner: [Purchase], later: [Purchase], hour:
 
 proof fn backs_agree(
   redrawn: Roof,
-  recorded: Roof,
+  unmoved: Roof,
   sooner: [Purchase],
   later: [Purchase],
   hour: Int,
 ) {
-  require redrawn.is_cut_by(sooner) and recorded.is_cut_by(later)
+  require redrawn.is_cut_by(sooner) and unmoved.is_cut_by(later)
   require is_hurried(sooner, later, hour + 1) and later.all_distinct(purchase => purchase)
-  require count_by(redrawn, hour) == count_by(recorded, hour)
-  claim agree_from(redrawn, recorded, count_by(recorded, hour))
+  require count_by(redrawn, hour) == count_by(unmoved, hour)
+  claim agree_from(redrawn, unmoved, count_by(unmoved, hour))
 
-  count = count_by(recorded, hour)
+  count = count_by(unmoved, hour)
   back_is_sorted(redrawn, sooner, later, hour)
-  back_is_sorted(recorded, later, later, hour)
+  back_is_sorted(unmoved, later, later, hour)
   same_members_sorted(
     bought(redrawn.notches)[count..],
-    bought(recorded.notches)[count..],
+    bought(unmoved.notches)[count..],
     (a, b) => comes_first(later, a, b),
   )
 }
@@ -210,34 +210,33 @@ proof fn more_notes_buy_no_less(rich: Purse, poor: Purse) {
   claim rich.bread.saved >= poor.bread.saved
 }
 
-proof fn lead_buys_no_less(redrawn: Roof, recorded: Roof, at: Int) {
-  require has_same_start(redrawn, recorded) and leads(redrawn, recorded, at)
-  require at < recorded.notches.size
-    and redrawn.notches[at].purchase == recorded.notches[at].purchase
-  claim redrawn.notches[at].depth(:bread) >= recorded.notches[at].depth(:bread)
-  claim leads(redrawn, recorded, at + 1)
+proof fn lead_buys_no_less(redrawn: Roof, unmoved: Roof, at: Int) {
+  require has_same_start(redrawn, unmoved) and leads(redrawn, unmoved, at)
+  require at < unmoved.notches.size and redrawn.notches[at].purchase == unmoved.notches[at].purchase
+  claim redrawn.notches[at].depth(:bread) >= unmoved.notches[at].depth(:bread)
+  claim leads(redrawn, unmoved, at + 1)
 
-  more_notes_buy_no_less(redrawn.notches[at].before, recorded.notches[at].before)
+  more_notes_buy_no_less(redrawn.notches[at].before, unmoved.notches[at].before)
   bill_grows(redrawn.notches, redrawn.prices, at, at + 1)
-  bill_grows(recorded.notches, recorded.prices, at, at + 1)
+  bill_grows(unmoved.notches, unmoved.prices, at, at + 1)
 }
 
-proof fn lead_is_kept(redrawn: Roof, recorded: Roof, from: Int, to: Int) {
-  require has_same_start(redrawn, recorded) and from <= to <= recorded.notches.size
-  require leads(redrawn, recorded, from) and agree_from(redrawn, recorded, from)
-  claim leads(redrawn, recorded, to)
+proof fn lead_is_kept(redrawn: Roof, unmoved: Roof, from: Int, to: Int) {
+  require has_same_start(redrawn, unmoved) and from <= to <= unmoved.notches.size
+  require leads(redrawn, unmoved, from) and agree_from(redrawn, unmoved, from)
+  claim leads(redrawn, unmoved, to)
 
   if from < to {
-    lead_is_kept(redrawn, recorded, from, to - 1)
-    lead_buys_no_less(redrawn, recorded, to - 1)
+    lead_is_kept(redrawn, unmoved, from, to - 1)
+    lead_buys_no_less(redrawn, unmoved, to - 1)
   }
 }
 
-proof fn lead_on_friday(redrawn: Roof, recorded: Roof) {
-  require has_same_start(redrawn, recorded) and leads(redrawn, recorded, recorded.notches.size)
-  claim redrawn.friday.notes.saved >= recorded.friday.notes.saved
-  claim redrawn.friday.bread.spent >= recorded.friday.bread.spent
-  claim redrawn.friday.bread.spoiled <= recorded.friday.bread.spoiled
+proof fn lead_on_friday(redrawn: Roof, unmoved: Roof) {
+  require has_same_start(redrawn, unmoved) and leads(redrawn, unmoved, unmoved.notches.size)
+  claim redrawn.friday.notes.saved >= unmoved.friday.notes.saved
+  claim redrawn.friday.bread.spent >= unmoved.friday.bread.spent
+  claim redrawn.friday.bread.spoiled <= unmoved.friday.bread.spoiled
 
-  more_notes_buy_no_less(redrawn.friday, recorded.friday)
+  more_notes_buy_no_less(redrawn.friday, unmoved.friday)
 }
