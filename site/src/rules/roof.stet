@@ -179,27 +179,6 @@ spec fn is_no_later(sooner: [Purchase], later: [Purchase]) -> Bool {
   }
 }
 
-proof fn sooner_costs_no_more(prices: Prices, sooner: [Purchase], later: [Purchase]) {
-  require is_no_later(sooner, later)
-  claim bill(sooner, prices) <= bill(later, prices)
-
-  if sooner.size > 0 { sooner_costs_no_more(prices, sooner[1..], later[1..]) }
-}
-
-// Buying the same things earlier never leaves a household with less money on Friday.
-pub proof fn sooner_leaves_no_less(
-  wage: Amount,
-  prices: Prices,
-  sooner: [Purchase],
-  later: [Purchase],
-) {
-  require is_no_later(sooner, later)
-  claim Roof(wage, prices, sooner).friday.notes.saved
-    >= Roof(wage, prices, later).friday.notes.saved
-
-  sooner_costs_no_more(prices, sooner, later)
-}
-
 // The same shopping list, but for some purchases before the hour `end` that are made earlier still.
 pub spec fn is_hurried(sooner: [Purchase], later: [Purchase], end: Int) -> Bool {
   is_no_later(sooner, later) and every i in 0..sooner.size {
