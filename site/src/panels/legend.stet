@@ -5,7 +5,7 @@ import ../story/figures
 pub view Legend() {
   live put_by = desk.year.put_by(:brandl, :bread)
   live left = desk.year.tally(:brandl, :bread).saved
-  live redrawn = desk.year.revisions.count(revision => revision.is_changed())
+  live redrawn = desk.year.revisions.count(it => it.redrawn.is_changed())
 
   <section id="legend" class="panel" aria-label="Who sheltered whom">
     <h2>"Who sheltered whom"</h2>

@@ -31,7 +31,7 @@ pub view Margin() {
   <section
     id="story"
     class="panel"
-    class.redrawn={desk.year.revisions.any(it => it.is_changed())}
+    class.redrawn={desk.year.revisions.any(it => it.redrawn.is_changed())}
     aria-label="The story"
     aria-live="polite"
   >

@@ -22,7 +22,7 @@ pub type Revision { pub readonly unmoved: Week, pub readonly redrawn: Week }
   claim every errand, hour in @redrawn.moves { @unmoved.allows_move(errand, hour) }
 
 pub fn Revision.new(index: WeekIndex) -> Revision {
-  claim result.unmoved.index == index and not result.is_changed()
+  claim result.unmoved.index == index and not result.redrawn.is_changed()
 
   unmoved = Week(index)
   for giver in Household.all {
@@ -35,8 +35,6 @@ pub fn Revision.new(index: WeekIndex) -> Revision {
 }
 
 pub fn Revision.has_moves(self) -> Bool { not @redrawn.moves.is_empty() }
-
-pub fn Revision.is_changed(self) -> Bool { @has_moves() or not @unmoved.offers.is_empty() }
 
 // An errand can move to this hour or any before it.
 pub fn Revision.latest_move(self, errand: Errand) -> Hour? {

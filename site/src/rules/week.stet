@@ -88,6 +88,9 @@ fn roof_of(
   roof
 }
 
+// Whether the reader has redrawn it, by a move or a penciled gift.
+pub fn Week.is_changed(self) -> Bool { not @moves.is_empty() or not @offers.is_empty() }
+
 pub fn Week.offer(self, pair: Pair) -> Offer? {
   claim every offer: Offer {
     (result == offer) == (offer.pair == pair and @offers.has(offer))

@@ -27,7 +27,7 @@ fn is_steep(index: WeekIndex) -> Bool {
 }
 
 pub fn Year.new() -> Year {
-  claim every revision in result.revisions { not revision.is_changed() }
+  claim every revision in result.revisions { not revision.redrawn.is_changed() }
 
   if not is_steep(worst_week) { panic("in the worst week, bread rises by a tenth in a day") }
   Year { revisions: List.filled_by(weeks_per_year, index => Revision(index)) }

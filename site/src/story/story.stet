@@ -22,7 +22,7 @@ const redrawn_preface =
 // An entry can look back on earlier weeks, so a change to any of them may make it untrue.
 pub fn of_week(weeks: [Week], index: WeekIndex, unit: Unit) -> Story {
   week = weeks[index]
-  is_redrawn = weeks[..index + 1].any(it => not it.moves.is_empty() or not it.offers.is_empty())
+  is_redrawn = weeks[..index + 1].any(it => it.is_changed())
   prices = week.roof(:brandl).prices
   (opening, closing) = (prices.at(0).with_commas(), prices.at(hours_per_week).with_commas())
   change = if opening == closing {
