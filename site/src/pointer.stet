@@ -33,15 +33,9 @@ pub action lose_focus(target: Spot) {
   leave_from(target)
 }
 
-// Its children tell the story of `target`. With a label, the Tab key reaches it too.
-pub view Hotspot(target: Spot, children: view(), label: Str? = none, role: Literal = "img", ...g) {
+// Its children tell the story of `target`. It has no look or role, so most parts use a Hotspot.
+pub view Pointable(target: Spot, children: view(), ...g) {
   <g
-    class="hotspot"
-    class.pointed={@spot == target}
-    role={if label is none { none } else { role }}
-    aria-label={label}
-    // Without a tabindex, Chromium would stop here for the sake of the focus handler.
-    tabindex={if label is none { -1 } else { 0 }}
     on.pointerover={point_at(target)}
     // Turning the week drops a story, though the pointer may still be here.
     on.pointermove={point_at(target)}
@@ -51,6 +45,28 @@ pub view Hotspot(target: Spot, children: view(), label: Str? = none, role: Liter
   >
     children()
   </g>
+}
+
+// A part that lights up while its story is told. With a label, the Tab key reaches it too.
+pub view Hotspot(
+  target: Spot,
+  children: view(),
+  label: Str? = none,
+  role: Literal = "img",
+  ...Pointable,
+) {
+  <Pointable
+    target={target}
+    class="hotspot"
+    class.pointed={@spot == target}
+    role={if label is none { none } else { role }}
+    aria-label={label}
+    // Without a tabindex, Chromium would stop here for the sake of the focus handler.
+    tabindex={if label is none { -1 } else { 0 }}
+    ...
+  >
+    children()
+  </Pointable>
 }
 
 // A hotspot whose story follows the hour. The keys move along it, as the pointer does.

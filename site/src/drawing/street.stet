@@ -1,7 +1,7 @@
 // The whole year, as a street with a house for each of the Brandls' weeks.
 import extra/zoomable { Zoomable }
 import ../desk
-import ../pointer { Hotspot }
+import ../pointer { Hotspot, Pointable }
 import ../rules/calendar { WeekIndex }
 import ../rules/week { Week }
 import ../rules/year { Year }
@@ -89,20 +89,18 @@ view Side(is_far: Bool) {
   }
 }
 
+// It isn't a Hotspot, since the Tab key only stops at the chosen house, though all have labels.
 view House(week: Week) {
   live frame = street_plan.house(week.index)
 
-  <g
+  <Pointable
     id="house-{week.index + 1}"
+    target={:house(week.index)}
     class="house"
     class.pointed={pointer.spot == :house(week.index)}
     role="button"
     aria-label="Open the week of {calendar.date_text(week.index)}"
     tabindex={if week.index == desk.week_index { 0 } else { -1 }}
-    on.pointerover={pointer.point_at(:house(week.index))}
-    on.pointermove={pointer.point_at(:house(week.index))}
-    on.focus={pointer.point_at(:house(week.index))}
-    on.blur={pointer.lose_focus(:house(week.index))}
     on.click={desk.open(week.index)}
     on.keydown.enter={desk.open(week.index)}
     on.keydown.space.prevent={desk.open(week.index)}
@@ -121,7 +119,7 @@ view House(week: Week) {
       frame={@frame}
       has_open_sky={street_plan.is_on_far_side(week.index)}
     />
-  </g>
+  </Pointable>
 }
 
 view Months() {

@@ -2,7 +2,7 @@
 import ../desk
 import ../drag
 import ../keys
-import ../pointer
+import ../pointer { Pointable }
 import ../rules/calendar { hour_text }
 import ../rules/roof { Notch, Roof }
 import ../town/errands { Errand, Good }
@@ -44,14 +44,16 @@ pub view Tags(section: Section) {
   if not desk.revision.has_moves() { <Hint frame={section.frame}/> }
 }
 
+// It isn't a Hotspot, whose light would hide the color that says whether it was bought or moved.
 view Tag(tag: Placed, section: Section) {
   (errand, frame, hour) = (tag.errand, section.frame, tag.notch.purchase.hour)
   can_move = desk.revision.can_move(errand)
   y = frame.eaves + 20.0
   top = frame.rafter(hour) - section.layers(tag.notch.before).saved
 
-  <g
+  <Pointable
     id="tag-{errand.name}"
+    target={:errand(errand)}
     class="hotspot"
     class.movable={can_move}
     class.missed={tag.notch.depth(:banknotes) == 0}
@@ -64,12 +66,9 @@ view Tag(tag: Placed, section: Section) {
     aria-valuenow={hour}
     aria-valuetext={hour_text(hour)}
     aria-readonly={not can_move}
-    on.pointerover={pointer.point_at(:errand(errand))}
-    on.focus={pointer.point_at(:errand(errand))}
-    on.blur={pointer.lose_focus(:errand(errand))}
+    // With Pointable's pointermove, this captures the pointer. The drawing, which knows the scale,
+    // then follows the drag.
     on.pointerdown={if event.button == 0 { drag.pick_up(:tag(errand), event.id, event.client_x) }}
-    // This also captures the pointer. A drag is followed by the drawing, which knows the scale.
-    on.pointermove={pointer.point_at(:errand(errand))}
     on.keydown={nudge(errand, event)}
   >
     <path class="grip" d="M{point(frame.x(hour), max(top, 0.0))}L{frame.above(hour, 0.0)}"/>
@@ -79,7 +78,7 @@ view Tag(tag: Placed, section: Section) {
       <circle r={radius}/>
       <path class="picture" d={picture(errand.good)}/>
     </g>
-  </g>
+  </Pointable>
 }
 
 fn nudge(errand: Errand, event: KeyEvent) {
