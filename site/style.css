@@ -1,5 +1,7 @@
 @import "stet/look";
 
+/* The shapes of window that the media queries name are listed in src/shapes.stet. */
+
 @palette { color: #2f6fc0 }
 
 /* A blueprint is the same by day and by night. */
@@ -227,13 +229,13 @@ button[aria-pressed="true"]:enabled {
   }
 }
 
-@media (max-width: 640px) {
+@media /* phone */ (max-width: 640px) {
   body {
     padding: 6px;
   }
 }
 
-@media (max-height: 740px) {
+@media /* low */ (max-height: 740px) {
   .panel {
     gap: 4px;
     padding-block: 7px;
@@ -241,7 +243,8 @@ button[aria-pressed="true"]:enabled {
   }
 }
 
-@media (orientation: landscape) and (min-width: 667px) and ((max-width: 960px) or (max-height: 624px)) {
+@media /* small_wide */
+  (orientation: landscape) and (min-width: 667px) and ((max-width: 960px) or (max-height: 624px)) {
   body {
     padding: 5px;
   }
@@ -266,7 +269,7 @@ button[aria-pressed="true"]:enabled {
 }
 
 /* Whatever is scrolled to has to clear the drawing, which is then at the top. */
-@media (width < 667px), (orientation: portrait) {
+@media /* upright */ (width < 667px), (orientation: portrait) {
   :root:has(.giving) {
     scroll-padding-block: 50dvh 8px;
   }

@@ -62,7 +62,8 @@ aside {
 }
 
 /* A small, wide window keeps the story beside the drawing, and trims what's around them. */
-@media (orientation: landscape) and (min-width: 667px) and ((max-width: 960px) or (max-height: 624px)) {
+@media /* small_wide */
+  (orientation: landscape) and (min-width: 667px) and ((max-width: 960px) or (max-height: 624px)) {
   .blueprint {
     grid-template-columns: minmax(0, 1fr) clamp(250px, 33vw, 400px);
     height: calc(100dvh - 10px);
@@ -97,13 +98,14 @@ aside {
   }
 }
 
-@media (orientation: landscape) and (667px <= width <= 960px) and (max-height: 450px) {
+@media /* phone_on_side */
+  (orientation: landscape) and (min-width: 667px) and (max-width: 960px) and (max-height: 450px) {
   hgroup p {
     display: none;
   }
 }
 
-@media (width < 667px), (orientation: portrait) {
+@media /* upright */ (width < 667px), (orientation: portrait) {
   .blueprint {
     grid-template: "header" "stage" "aside" "ruler" / minmax(0, 1fr);
     height: auto;
@@ -142,7 +144,7 @@ aside {
   }
 }
 
-@media (max-width: 640px) {
+@media /* phone */ (max-width: 640px) {
   .stage {
     aspect-ratio: 1.1;
   }

@@ -62,7 +62,7 @@ test "the line under the title is dropped on a phone on its side, up to 960 by 4
   expect tab.is_visible(css("hgroup p")) == is_shown
 }
 
-// These are the extremes, and either side of each size at which the styles change.
+// These are the extremes, and either side of the sizes in shapes.stet.
 const sizes = [
   (667, 375), (667, 666), (961, 375), (960, 959), (961, 624), (961, 625), (1100, 450), (1280, 600),
   (2560, 375), (2560, 625), (2560, 1440),

@@ -1,12 +1,11 @@
 // The measurements of the week's drawing. On a phone it loses its margins and the house is
 // narrower, so that the whole week still fits at a size that can be read and touched.
+import ../shapes { Shape }
 import ./frame { Frame }
-
-const phone = "(max-width: 640px)"
 
 pub const height = 640.0
 
-var is_narrow = Window.matches_media(phone)
+var is_narrow = Window.matches_media(Shape.phone.query)
 
 pub live has_margins = not @is_narrow
 pub live width = if @is_narrow { 520.0 } else { 1000.0 }
@@ -23,7 +22,7 @@ pub live house = Frame {
 task follow_window {
   loop {
     await Window.wait_for(["resize"])
-    @is_narrow = Window.matches_media(phone)
+    @is_narrow = Window.matches_media(Shape.phone.query)
   }
 }
 

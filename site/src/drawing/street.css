@@ -39,7 +39,7 @@ text {
   }
 }
 
-@media (max-width: 640px) {
+@media /* phone */ (max-width: 640px) {
   text {
     font-size: 18px;
     letter-spacing: 0;

@@ -44,8 +44,9 @@ h2 {
   font-size: 1.6rem;
 }
 
-@media (max-width: 640px),
-  (orientation: landscape) and (min-width: 667px) and ((max-width: 960px) or (max-height: 624px)) {
+@media /* small_wide */
+  (orientation: landscape) and (min-width: 667px) and ((max-width: 960px) or (max-height: 624px)),
+  /* phone */ (max-width: 640px) {
   .controls {
     gap: 6px;
   }

@@ -118,7 +118,8 @@ li {
 }
 
 /* In a small, wide window the pad's three lines only just fit, so the hour must never wrap. */
-@media (orientation: landscape) and (min-width: 667px) and ((max-width: 960px) or (max-height: 624px)) {
+@media /* small_wide */
+  (orientation: landscape) and (min-width: 667px) and ((max-width: 960px) or (max-height: 624px)) {
   #gifts.open {
     gap: 3px;
     padding-top: 3px;

@@ -23,14 +23,14 @@ blockquote {
 
 /* A finger on a house brings up its story. If that shortened a page that's scrolled to its foot,
    the house would slide from under the finger. */
-@media (width > 640px) and ((width < 667px) or (orientation: portrait)) {
+@media /* tablet */ (width > 640px) and ((width < 667px) or (orientation: portrait)) {
   :global(main:has(#street)) #story {
     min-height: 12rem;
   }
 }
 
 /* The panels below stay still while the story changes. */
-@media (max-width: 640px) {
+@media /* phone */ (max-width: 640px) {
   #story {
     min-height: 13.5rem;
   }
@@ -40,7 +40,8 @@ blockquote {
   }
 }
 
-@media (orientation: landscape) and (min-width: 667px) and ((max-width: 960px) or (max-height: 624px)) {
+@media /* small_wide */
+  (orientation: landscape) and (min-width: 667px) and ((max-width: 960px) or (max-height: 624px)) {
   #story {
     --note-size: clamp(0.9rem, min(3.2vh, 1.8vw), 1.15rem);
     flex-basis: max(12.5rem, 50%);

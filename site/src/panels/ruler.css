@@ -118,7 +118,9 @@ input::-moz-range-thumb {
   border: 0;
 }
 
-@media (max-width: 960px), (max-height: 624px), (orientation: portrait) {
+@media /* small_wide */
+  (orientation: landscape) and (min-width: 667px) and ((max-width: 960px) or (max-height: 624px)),
+  /* upright */ (width < 667px), (orientation: portrait) {
   .ruler {
     position: sticky;
     bottom: 0;
@@ -148,7 +150,7 @@ input::-moz-range-thumb {
 }
 
 /* A wide window has no height to spare for a second row. */
-@media (orientation: landscape) and (min-width: 667px) {
+@media /* wide */ (orientation: landscape) and (min-width: 667px) {
   .weeks {
     flex-basis: 0;
   }
