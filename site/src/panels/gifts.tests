@@ -3,11 +3,11 @@
 import test_tabs { BrowserTab, css, open_tab, role, wait }
 import ../testing/driving { ask_for, choose, give, offers_on, open_week, pencil, turn_to }
 import ../testing/fixtures { every_week }
-import ../testing/reading { account, chosen_week, facts, heading, notices, offers, report, verdict }
+import ../testing/reading {
+  account, chosen_week, facts, heading, notices, offers, report, verdict, wet_hours,
+}
 
 with test_tabs
-
-fn wet_hours(tab: BrowserTab) -> List<Text> { tab.texts(css("#wet-hours li")) }
 
 fn account_of(tab: BrowserTab, neighbor: Household) -> List<Text> {
   tab.focus(css("#neighbor-{neighbor.name}"))

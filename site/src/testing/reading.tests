@@ -69,6 +69,8 @@ pub fn note(tab: BrowserTab) -> Text { tab.texts(css("#story blockquote")).join(
 
 pub fn offers(tab: BrowserTab) -> List<Text> { tab.texts(css("#offers span")) }
 
+pub fn wet_hours(tab: BrowserTab) -> List<Text> { tab.texts(css("#wet-hours li")) }
+
 pub fn notices(tab: BrowserTab) -> List<Text> { tab.texts(css("#caveats p")) }
 
 pub fn report(tab: BrowserTab) -> List<Text> { tab.texts(css("#report p")) }
