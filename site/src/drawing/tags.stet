@@ -44,7 +44,7 @@ pub view Tags(section: Section) {
   if not desk.revision.has_moves() { <Hint frame={section.frame}/> }
 }
 
-// It isn't a Hotspot, whose light would hide the color that says whether it was bought or moved.
+// It isn't a Hotspot, since it doesn't light up as a whole. Only its ring answers the pointer.
 view Tag(tag: Placed, section: Section) {
   (errand, frame, hour) = (tag.errand, section.frame, tag.notch.purchase.hour)
   can_move = desk.revision.can_move(errand)
