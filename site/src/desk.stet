@@ -2,7 +2,6 @@
 import ./interruptions { change_week, make_way_for }
 import ./notices
 import ./pointer
-import ./press
 import ./rules/calendar { WeekIndex, hours_per_week, weeks_per_year }
 import ./rules/gift { Offer, Pair }
 import ./rules/tally { Unit }

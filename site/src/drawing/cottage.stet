@@ -1,5 +1,4 @@
 // Any household's week, drawn small.
-import ../desk
 import ../rules/week { Week }
 import ../town/households { Household }
 import ./frame { Frame, point }

@@ -1,5 +1,4 @@
 // The lines that are drawn for gifts, in a week or in the street.
-import ../desk
 import ../pointer { Hotspot }
 import ../rules/gift { Gift }
 import ./frame { point }

@@ -4,7 +4,7 @@ import ../town/errands { Errand }
 import ../town/households { Household }
 import ../town/records
 import ./calendar { Hour, WeekIndex, hours_per_week }
-import ./gift { Arrival, Gift, Loaves, Offer, Pair }
+import ./gift { Gift, Loaves, Offer, Pair }
 import ./purse { slices_per_loaf }
 import ./roof { Notch }
 import ./tally { Unit }
